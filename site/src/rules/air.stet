@@ -26,6 +26,8 @@ pub fn Air.capped(temperature: Temperature, moisture: Moisture) -> Air {
   Air { temperature, moisture: min(moisture, saturation(temperature)) }
 }
 
+pub fn Air.is_saturated(self) -> Bool { @moisture == saturation(@temperature) }
+
 // Enthalpy is the heat in a kilogram of dry air and its moisture, above dry air at 0 °C. It's
 // counted in ten-millionths of a joule, which makes the usual formula exact in whole numbers.
 pub const joule = 10_000_000
@@ -40,11 +42,10 @@ pub fn enthalpy(temperature: Temperature, moisture: Moisture) -> Int {
 
 pub fn Air.enthalpy(self) -> Int { enthalpy(@temperature, @moisture) }
 
-// These two solve that formula for one of its inputs, rounding down.
-pub fn temperature_at(heat: Int, moisture: Moisture) -> Int {
-  (heat - latent_heat * moisture).floor_div(air_heat + vapor_heat * moisture)
-}
+// The enthalpy that this air gains for each step in its temperature.
+pub fn Air.heat_capacity(self) -> Int { air_heat + vapor_heat * @moisture }
 
+// The moisture of air that has this enthalpy, rounded down.
 pub fn moisture_at(heat: Int, temperature: Temperature) -> Int {
   (heat - air_heat * temperature).floor_div(latent_heat + vapor_heat * temperature)
 }
