@@ -1,0 +1,73 @@
+// The cooling plant: what it has, how far each part can go, and what running it costs.
+import json { Json }
+import ./air { Air, Percent }
+import ./journey { Journey, Settings, Stage, follow }
+import ./legs { Leg }
+import ./outline { Outline, Preset }
+import ./saturation { Temperature, degree }
+
+pub type CoilTemperature = Temperature where 0 <= it <= 30 * degree
+
+// Tenths of a joule of heat that the chiller removes for each joule of electricity.
+pub type Performance = Int where 10 <= it <= 100
+
+// Cents for a kilowatt-hour, or for a cubic meter.
+pub type Price = Int where 0 <= it <= 10_000
+
+pub data Plant {
+  returned: Air = Air.capped(36 * degree, 8000),
+  outline: Outline = Preset.recommended.outline,
+  switched_off: List<Stage> = [],
+  most_return: Percent = 80,
+  most_wetting: Percent = 90,
+  coil: CoilTemperature = 7 * degree,
+  performance: Performance = 40,
+  electricity_price: Price = 12,
+  water_price: Price = 250,
+}
+
+pub Plant is Json
+
+pub fn Plant.has(self, stage: Stage) -> Bool { not @switched_off.has(stage) }
+
+pub fn Plant.switch(edit self, stage: Stage, is_on: Bool) {
+  @switched_off =
+    Stage.all.filter(other => if other == stage { not is_on } else { not @has(other) })
+}
+
+// Holds settings to what the plant can do.
+pub fn Plant.limit(self, wanted: Settings) -> Settings {
+  claim @allows(result)
+  claim if @allows(wanted) { result == wanted }
+
+  Settings {
+    return_share: if @has(:mix) { min(wanted.return_share, @most_return) } else { 0 },
+    wetting: if @has(:evaporate) { min(wanted.wetting, @most_wetting) } else { 0 },
+    chill: if @has(:chill) { wanted.chill } else { 0 },
+    reheat: if @has(:reheat) { wanted.reheat } else { 0 },
+  }
+}
+
+pub spec fn Plant.allows(self, settings: Settings) -> Bool {
+  settings.return_share <= @most_return
+    and settings.wetting <= @most_wetting
+    and every stage: Stage { @has(stage) or settings.amount(stage) == 0 }
+}
+
+pub fn Plant.run(self, outside: Air, wanted: Settings) -> Journey {
+  follow(outside, @returned, @limit(wanted), @coil)
+}
+
+// Joules of electricity for each kilogram of air. The heater is electric. The fans are left out,
+// since they move the same air whatever is done to it.
+pub fn Plant.electricity(self, leg: Leg) -> Int {
+  (leg.heat_removed * 10).ceil_div(@performance) + leg.heat_added
+}
+
+// Billionths of a cent for each kilogram of air.
+pub fn Plant.cost(self, journey: Journey) -> Int {
+  joules = @electricity(journey.chilled) + @electricity(journey.reheated)
+
+  // A kilowatt-hour is 3.6 million joules, and a cubic meter of water is a billion milligrams.
+  joules * @electricity_price * 10_000 / 36 + journey.evaporated() * @water_price
+}
