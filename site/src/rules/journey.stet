@@ -1,16 +1,17 @@
 // The air's whole way from outside to the servers' intake.
 import json { Json }
-import ./air { Air, Percent }
+import ./moist_air { Air, Percent }
 import ./legs { Drop, Leg, blended_moisture }
 import ./saturation { Temperature }
 
 // The stages, in the order that the air meets them.
 pub type Stage = mix | evaporate | chill | reheat
 
-// How hard each stage works. Zero leaves it idle.
+// How hard each stage works: the share of return air in the mixture, and how far each of the others
+// moves the temperature. Zero leaves a stage idle.
 pub data Settings {
   return_share: Percent = 0,
-  wetting: Percent = 0,
+  wetting: Drop = 0,
   chill: Drop = 0,
   reheat: Drop = 0,
 }
@@ -35,7 +36,13 @@ pub data Journey {
   reheated: Leg,
 }
 
-pub fn follow(outside: Air, returned: Air, settings: Settings, coil: Temperature) -> Journey {
+pub fn follow(
+  outside: Air,
+  returned: Air,
+  settings: Settings,
+  pad: Percent,
+  coil: Temperature,
+) -> Journey {
   // Every milligram of water that comes in either reaches the servers or is drained.
   claim blended_moisture(outside, returned, settings.return_share) + result.evaporated()
     == result.intake().moisture + result.drained()
@@ -44,7 +51,7 @@ pub fn follow(outside: Air, returned: Air, settings: Settings, coil: Temperature
   claim if settings == Settings {} { result.intake() == outside }
 
   mixed = legs.mix(outside, returned, settings.return_share)
-  wetted = legs.evaporate(mixed.air, settings.wetting)
+  wetted = legs.evaporate(mixed.air, settings.wetting, pad)
   chilled = legs.chill(wetted.air, settings.chill, coil)
   reheated = legs.reheat(chilled.air, settings.reheat)
   Journey { outside, settings, mixed, wetted, chilled, reheated }

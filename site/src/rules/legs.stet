@@ -1,5 +1,5 @@
 // The four things that an air handler can do to air, each along its own physical path.
-import ./air { Air, Percent, enthalpy, joule, moisture_at, wet_bulb }
+import ./moist_air { Air, Percent, enthalpy, joule, moisture_at, wet_bulb }
 import ./saturation {
   Moisture, Temperature, highest_temperature, lowest_temperature, saturation, warmer_air_holds_more,
 }
@@ -47,22 +47,30 @@ pub fn mix(outside: Air, returned: Air, share: Percent) -> Leg {
   Leg { air: fogged, drained: moisture - fogged.moisture }
 }
 
-// Evaporation trades temperature for moisture at constant enthalpy. `wetting` is how much of the
-// way it goes to the air's wet bulb.
-pub fn evaporate(entering: Air, wetting: Percent) -> Leg {
-  claim result.air.moisture == entering.moisture + result.evaporated
-  claim result.evaporated >= 0 and result.air.temperature <= entering.temperature
+// The coolest that a pad can make this air, if it goes `efficiency` percent of the way to the wet
+// bulb.
+pub fn pad_limit(entering: Air, efficiency: Percent) -> Temperature {
+  claim result <= entering.temperature
+  claim result == entering.temperature or result >= wet_bulb(entering.enthalpy())
+
+  depression = max(entering.temperature - wet_bulb(entering.enthalpy()), 0)
+  entering.temperature - depression * efficiency / 100
+}
+
+// Evaporation trades temperature for moisture at constant enthalpy.
+pub fn evaporate(entering: Air, drop: Drop, efficiency: Percent) -> Leg {
+  claim result.air.moisture == entering.moisture + result.evaporated and result.evaporated >= 0
+  claim result.air.temperature == max(entering.temperature - drop, pad_limit(entering, efficiency))
   claim 0 <= entering.enthalpy() - result.air.enthalpy() < 3 * joule
   claim result == Leg { air: result.air, evaporated: result.evaporated }
-  claim if wetting == 0 { result == Leg { air: entering } }
+  claim if drop == 0 { result == Leg { air: entering } }
 
-  if wetting == 0 { return Leg { air: entering } }
-  limit = wet_bulb(entering.enthalpy())
-  if limit >= entering.temperature { return Leg { air: entering } }
+  if drop == 0 { return Leg { air: entering } }
+  temperature = max(entering.temperature - drop, pad_limit(entering, efficiency))
+  if temperature == entering.temperature { return Leg { air: entering } }
 
-  temperature = entering.temperature - (entering.temperature - limit) * wetting / 100
   moisture = moisture_at(entering.enthalpy(), temperature)
-  proof warmer_air_holds_more(limit, temperature)
+  proof warmer_air_holds_more(wet_bulb(entering.enthalpy()), temperature)
   Leg { air: Air(temperature, moisture), evaporated: moisture - entering.moisture }
 }
 

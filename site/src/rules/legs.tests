@@ -25,13 +25,14 @@ test "a mixture has the enthalpy of its parts" (outside: Air, returned: Air, sha
 }
 
 test "evaporation cools desert air toward its wet bulb" {
-  half = evaporate(air_at(40.0, 5.0), 50)
-  expect (half.air.temperature - 2940).abs() <= 5 and (half.evaporated - 4212).abs() <= 20
-  expect evaporate(air_at(40.0, 5.0), 100).air.humidity() > 99.8
+  desert = air_at(40.0, 5.0)
+  expect evaporate(desert, 1000, 90) == Leg { air: air_at(30.0, 8.97), evaporated: 3970 }
+  expect (evaporate(desert, 9000, 50).air.temperature - 2940).abs() <= 5
+  expect evaporate(desert, 9000, 100).air.humidity() > 99.8
 }
 
 test "saturated air takes up no more water" {
-  expect evaporate(air_at(20.0, 99.0), 100) == Leg { air: air_at(20.0, 99.0) }
+  expect evaporate(air_at(20.0, 99.0), 500, 100) == Leg { air: air_at(20.0, 99.0) }
 }
 
 test "chilling above the dew point drains nothing" {

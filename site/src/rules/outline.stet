@@ -1,6 +1,6 @@
 // The outline of the air that the servers accept.
 import json { Json }
-import ./air { Air, coolest_where, moisture_at_humidity }
+import ./moist_air { Air, coolest_where, moisture_at_humidity }
 import ./saturation { Moisture, Temperature, degree, saturation }
 
 // The driest and dampest edges are dew points, and the humidity edge is a percentage.
@@ -46,6 +46,9 @@ pub fn Outline.least_moisture(self) -> Moisture { saturation(@driest) }
 pub fn Outline.most_moisture(self, temperature: Temperature) -> Int {
   min(saturation(@dampest), moisture_at_humidity(temperature, @humidity))
 }
+
+// The most moisture of any air in the outline.
+pub fn Outline.top(self) -> Int { @most_moisture(@warmest) }
 
 // Air on an edge is inside.
 pub fn Outline.holds(self, air: Air) -> Bool {

@@ -1,6 +1,6 @@
 // The cooling plant: what it has, how far each part can go, and what running it costs.
 import json { Json }
-import ./air { Air, Percent }
+import ./moist_air { Air, Percent }
 import ./journey { Journey, Settings, Stage, follow }
 import ./legs { Leg }
 import ./outline { Outline, Preset }
@@ -19,7 +19,7 @@ pub data Plant {
   outline: Outline = Preset.recommended.outline,
   switched_off: List<Stage> = [],
   most_return: Percent = 80,
-  most_wetting: Percent = 90,
+  pad: Percent = 90,
   coil: CoilTemperature = 7 * degree,
   performance: Performance = 40,
   electricity_price: Price = 12,
@@ -42,7 +42,7 @@ pub fn Plant.limit(self, wanted: Settings) -> Settings {
 
   Settings {
     return_share: if @has(:mix) { min(wanted.return_share, @most_return) } else { 0 },
-    wetting: if @has(:evaporate) { min(wanted.wetting, @most_wetting) } else { 0 },
+    wetting: if @has(:evaporate) { wanted.wetting } else { 0 },
     chill: if @has(:chill) { wanted.chill } else { 0 },
     reheat: if @has(:reheat) { wanted.reheat } else { 0 },
   }
@@ -50,12 +50,11 @@ pub fn Plant.limit(self, wanted: Settings) -> Settings {
 
 pub spec fn Plant.allows(self, settings: Settings) -> Bool {
   settings.return_share <= @most_return
-    and settings.wetting <= @most_wetting
     and every stage: Stage { @has(stage) or settings.amount(stage) == 0 }
 }
 
 pub fn Plant.run(self, outside: Air, wanted: Settings) -> Journey {
-  follow(outside, @returned, @limit(wanted), @coil)
+  follow(outside, @returned, @limit(wanted), @pad, @coil)
 }
 
 // Joules of electricity for each kilogram of air. The heater is electric. The fans are left out,

@@ -3,11 +3,11 @@ import ./samples { air_at }
 test "a stage that's switched off stays idle, and the others keep to their limits" {
   wanted = Settings { return_share: 95, wetting: 100, chill: 300, reheat: 200 }
   var plant = Plant {}
-  expect plant.limit(wanted) == Settings { ..wanted, return_share: 80, wetting: 90 }
+  expect plant.limit(wanted) == Settings { ..wanted, return_share: 80 }
   plant.switch(:mix, false)
   plant.switch(:reheat, false)
   plant.switch(:reheat, false)
-  expect plant.limit(wanted) == Settings { wetting: 90, chill: 300 }
+  expect plant.limit(wanted) == Settings { wetting: 100, chill: 300 }
   plant.switch(:reheat, true)
   expect plant.switched_off == [Stage.mix]
 }
@@ -22,7 +22,7 @@ test "chilling and reheating are paid for in electricity" {
 
 test "evaporation is paid for in water, and mixing is free" {
   plant = Plant {}
-  journey = plant.run(air_at(40.0, 5.0), Settings { wetting: 50 })
-  expect plant.cost(journey) == journey.evaporated() * 250 and journey.evaporated() > 4000
+  journey = plant.run(air_at(40.0, 5.0), Settings { wetting: 1000 })
+  expect plant.cost(journey) == journey.evaporated() * 250 and journey.evaporated() == 3970
   expect plant.cost(plant.run(air_at(0.0, 2.0), Settings { return_share: 60 })) == 0
 }

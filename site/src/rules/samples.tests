@@ -1,5 +1,5 @@
 // Air for the tests, in the units that people use.
-import ./air { Air }
+import ./moist_air { Air }
 
 pub fn air_at(celsius: F64, grams: F64) -> Air {
   Air.capped(

@@ -45,7 +45,11 @@ pub fn Air.enthalpy(self) -> Int { enthalpy(@temperature, @moisture) }
 // The enthalpy that this air gains for each step in its temperature.
 pub fn Air.heat_capacity(self) -> Int { air_heat + vapor_heat * @moisture }
 
-// The moisture of air that has this enthalpy, rounded down.
+// These two solve the formula for one of its inputs, rounding down.
+pub fn temperature_at(heat: Int, moisture: Moisture) -> Int {
+  (heat - latent_heat * moisture).floor_div(air_heat + vapor_heat * moisture)
+}
+
 pub fn moisture_at(heat: Int, temperature: Temperature) -> Int {
   (heat - air_heat * temperature).floor_div(latent_heat + vapor_heat * temperature)
 }

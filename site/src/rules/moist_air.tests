@@ -24,7 +24,8 @@ test "full humidity is saturation, and none is dry" (temperature: Temperature) {
   expect moisture_at_humidity(temperature, 0) == 0
 }
 
-test "enthalpy can be solved for the moisture" (air: Air) {
+test "enthalpy can be solved for either input" (air: Air) {
+  expect temperature_at(air.enthalpy(), air.moisture) == air.temperature
   expect moisture_at(air.enthalpy(), air.temperature) == air.moisture
 }
 

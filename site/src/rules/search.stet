@@ -1,0 +1,90 @@
+// Finds the cheapest treatment that brings outside air into the outline.
+import ./moist_air { Air, Percent }
+import ./journey { Journey, Settings }
+import ./legs
+import ./plant { Plant }
+import ./proposals { most_wetting, proposal, wet_then_chill }
+import ./treatment { Treatment }
+
+pub data Plan { treatment: Treatment, journey: Journey, cost: Int }
+
+// The plan is what the plant would really do to this air, and it ends inside the outline.
+pub spec fn is_sound(plan: Plan, plant: Plant, outside: Air) -> Bool {
+  plan.journey == plant.run(outside, plan.journey.settings)
+    and plant.allows(plan.journey.settings)
+    and plan.treatment.permits(plan.journey.settings)
+    and plant.outline.holds(plan.journey.intake())
+    and plan.cost == plant.cost(plan.journey)
+    and plan.cost >= 0
+}
+
+// Having no plan is dearer than any plan.
+pub spec fn is_no_dearer(first: Plan?, second: Plan?) -> Bool {
+  if second is some(other) { first is some(plan) and plan.cost <= other.cost } else { true }
+}
+
+// It's none if the air is unreachable.
+pub fn cheapest(plant: Plant, outside: Air) -> Plan? {
+  claim if result is some(plan) {
+    is_sound(plan, plant, outside) and plan.treatment.is_listed(plant)
+  }
+
+  claim every treatment in Treatment.all {
+    if treatment.is_listed(plant) { is_no_dearer(result, cheapest_by(treatment, plant, outside)) }
+  }
+
+  var best: Plan? = none
+  for treatment in Treatment.all {
+    if not treatment.is_listed(plant) { continue }
+    best = cheaper(best, cheapest_by(treatment, plant, outside))
+    if is_free(best) { break }
+  }
+
+  best
+}
+
+fn is_free(plan: Plan?) -> Bool { plan is some(found) and found.cost == 0 }
+
+// On a tie, the first wins.
+fn cheaper(take first: Plan?, take second: Plan?) -> Plan? {
+  if first is some(one) and second is some(other) and other.cost < one.cost { return second }
+  if first is none { second } else { first }
+}
+
+// Tries every whole percentage of return air, from the least.
+pub fn cheapest_by(treatment: Treatment, plant: Plant, outside: Air) -> Plan? {
+  claim if result is some(plan) {
+    is_sound(plan, plant, outside) and plan.treatment == treatment
+  }
+
+  most_return = if treatment.may_use(:mix) and plant.has(:mix) { plant.most_return } else { 0 }
+  var best: Plan? = none
+  for share in 0..most_return + 1 {
+    best = cheaper(best, cheapest_with_share(treatment, plant, outside, share))
+    if is_free(best) { break }
+  }
+
+  best
+}
+
+fn cheapest_with_share(treatment: Treatment, plant: Plant, outside: Air, share: Percent) -> Plan? {
+  mixed = legs.mix(outside, plant.returned, share).air
+  settings = try proposal(treatment, plant, mixed)
+  plan = checked(treatment, plant, outside, Settings { ..settings, return_share: share })
+  if treatment != :evaporate_chill { return plan }
+
+  // Each degree that the pad takes off the chiller saves about the same, so the best is at one end:
+  // as little water as will do, or as much.
+  wettest = wet_then_chill(plant, mixed, most_wetting(plant.outline, mixed))
+  cheaper(plan, checked(treatment, plant, outside, Settings { ..wettest, return_share: share }))
+}
+
+// The search only proposes settings. Running them through the plant decides.
+fn checked(treatment: Treatment, plant: Plant, outside: Air, settings: Settings) -> Plan? {
+  journey = plant.run(outside, settings)
+  if not treatment.permits(journey.settings) or not plant.outline.holds(journey.intake()) {
+    return none
+  }
+
+  Plan { treatment, journey, cost: plant.cost(journey) }
+}

@@ -1,0 +1,38 @@
+// The list of treatments that an hour can get.
+import ./journey { Settings, Stage }
+import ./plant { Plant }
+
+// A treatment can't do without the stages that it `needs`. Mixing costs nothing, so the two that
+// reheat may mix as well. Of two treatments that cost the same, an hour gets the earlier.
+pub table Treatment | label: Str          | needs: List<Stage> {
+  untreated         | "Outside air alone" | []
+  mix               | "Mix"               | [:mix]
+  evaporate         | "Evaporate"         | [:evaporate]
+  mix_evaporate     | "Mix + evaporate"   | [:mix, :evaporate]
+  chill             | "Chill"             | [:chill]
+  mix_chill         | "Mix + chill"       | [:mix, :chill]
+  evaporate_chill   | "Evaporate + chill" | [:evaporate, :chill]
+  reheat            | "Reheat"            | [:reheat]
+  chill_reheat      | "Chill + reheat"    | [:chill, :reheat]
+}
+
+pub table Treatment.may_use(self, stage: Stage) -> Bool {
+  :mix or :mix_evaporate or :mix_chill or :reheat or :chill_reheat | :mix => true
+  :evaporate or :mix_evaporate or :evaporate_chill | :evaporate      => true
+  :chill or :mix_chill or :evaporate_chill or :chill_reheat | :chill => true
+  :reheat or :chill_reheat | :reheat                                 => true
+  _                        | _                                       => false
+}
+
+// A treatment is struck off the list when a stage that it needs is switched off.
+pub fn Treatment.is_listed(self, plant: Plant) -> Bool { @needs.all(stage => plant.has(stage)) }
+
+pub fn Treatment.permits(self, settings: Settings) -> Bool {
+  (settings.return_share == 0 or @may_use(:mix))
+    and (settings.wetting == 0 or @may_use(:evaporate))
+    and (settings.chill == 0 or @may_use(:chill))
+    and (settings.reheat == 0 or @may_use(:reheat))
+}
+
+// Outside air does the job when neither the chiller nor the heater has to run.
+pub fn Treatment.is_free_cooling(self) -> Bool { not @may_use(:chill) and not @may_use(:reheat) }
