@@ -1,0 +1,17 @@
+import ./samples { air_at }
+
+test "hours are counted and added up under their treatments" {
+  plant = Plant { switched_off: [:chill] }
+  desert = air_at(37.0, 5.0)
+  hours = [air_at(22.0, 7.0), desert, air_at(30.0, 25.0), air_at(5.0, 4.0), desert]
+  outcomes = sort_hours(Plant { ..plant, returned: air_at(40.0, 9.0) }, hours)
+  expect tally(outcomes).map(row => row.hours) == [1, 1, 2, 0, 0, 0, 0, 0, 0, 1]
+  expect free_cooling_hours(outcomes) == 4
+
+  // Ten degrees of 1,015.3 J each evaporate 3,979 mg at 2,551.2 J a gram.
+  expect tally(outcomes)[2].usage == Usage { evaporated: 2 * 3979, cost: 2 * 3979 * 250 }
+}
+
+test "no hours make empty tallies" {
+  expect tally([]).size == 10 and tally([]).all(row => row.hours == 0 and row.usage == Usage {})
+}

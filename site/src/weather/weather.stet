@@ -1,0 +1,27 @@
+// A run of hourly weather.
+import json { Json }
+import ../rules/moist_air { Air }
+
+pub const hours_in_a_day = 24
+
+// `position` counts hours from the first, including any that couldn't be read, so that a gap in the
+// data stays a gap in the calendar. `when` is for people to read.
+pub data Hour { position: Size, when: Text, air: Air }
+
+// `left_out` is how many lines of a pasted text couldn't be read.
+pub data Weather { name: Text, hours: List<Hour>, left_out: Size = 0 }
+
+pub Weather is Json
+
+const month_names: List<Text> = [
+  "Jan", "Feb", "Mar", "Apr", "May", "Jun", "Jul", "Aug", "Sep", "Oct", "Nov", "Dec",
+]
+
+pub fn calendar_time(month: Int, day: Int, hour: Int) -> Text? {
+  "{day} {try month_names.get(month - 1)}, {hour.zero_pad(2)}:00"
+}
+
+// For an hour that came with no date.
+pub fn counted_time(position: Size) -> Text {
+  "Day {position / hours_in_a_day + 1}, {(position % hours_in_a_day).zero_pad(2)}:00"
+}
