@@ -1,0 +1,119 @@
+// Works out which columns of a pasted table hold the weather.
+import csv
+import unicode
+
+pub table Unit | label: Str {
+  celsius      | "°C"
+  fahrenheit   | "°F"
+}
+
+pub table Measure | label: Str {
+  humidity        | "Relative humidity, %"
+  dew_point       | "Dew point"
+}
+
+// What to take the numbers for, where no heading says.
+pub data Defaults { unit: Unit = :celsius, measure: Measure = :humidity }
+
+pub data Columns {
+  temperature: Int,
+  moisture: Int,
+  measure: Measure,
+  unit: Unit,
+  dew_unit: Unit,
+  time: List<Int> = [],
+}
+
+pub type Separator = tab | semicolon | comma | spaces
+
+pub fn Separator.of(line: Str) -> Separator {
+  if line.has('\t') { return :tab }
+  if line.has(';') { return :semicolon }
+  if line.has(',') { :comma } else { :spaces }
+}
+
+// A line whose quotes don't pair up has no cells.
+pub fn Separator.cells(self, line: Str) -> List<Text> {
+  mark: csv.Separator = match self {
+    :tab => '\t'
+    :semicolon => ';'
+    :comma => ','
+    :spaces => return line.words().list().map(word => Text(word))
+  }
+
+  rows = csv.rows(line, mark) catch _ { return [] }
+  (rows.first() else return []).map(cell => Text(unicode.trim(cell)))
+}
+
+// A comma inside a cell is a decimal mark.
+pub fn number(cell: Str) -> F64? {
+  value = try cell.replace(",", ".").replace("−", "-").to_float()
+  if value.is_finite() { value } else { none }
+}
+
+// It's none unless the headings name a temperature, and a humidity or a dew point.
+pub fn Columns.from_headings(headings: [Text], defaults: Defaults) -> Columns? {
+  names = headings.map(heading => heading.lower_ascii())
+  temperature = try names.find_where(name => is_temperature(name))
+  unit = unit_of(names[temperature]) else defaults.unit
+  (moisture, measure) = match names.find_where(name => is_humidity(name)) {
+    some(at) => (at, Measure.humidity)
+    none => (try names.find_where(name => is_dew_point(name)), Measure.dew_point)
+  }
+
+  if moisture == temperature { return none }
+
+  var time = List<Int>()
+  for at, name in names {
+    if mentions(name, ["time", "date"]) { time.push(at) }
+  }
+
+  Columns {
+    temperature,
+    moisture,
+    measure,
+    unit,
+    dew_unit: unit_of(names[moisture]) else unit,
+    time,
+  }
+}
+
+// With no headings, a line is two numbers, perhaps after a date and a time. It's none if there are
+// more numbers than that, since there's no telling which are meant.
+pub fn Columns.from_cells(cells: [Text], defaults: Defaults) -> Columns? {
+  if cells.size < 2 or cells[..cells.size - 2].any(cell => number(cell) is not none) { return none }
+  Columns {
+    temperature: cells.size - 2,
+    moisture: cells.size - 1,
+    measure: defaults.measure,
+    unit: defaults.unit,
+    dew_unit: defaults.unit,
+    time: List.filled_by(cells.size - 2, at => at),
+  }
+}
+
+fn is_temperature(name: Str) -> Bool {
+  (mentions(name, ["temp", "dry"]) or has_word(name, ["t", "db", "tdb", "t2m", "tmpc", "tmpf"]))
+    and not mentions(name, ["dew", "wet", "apparent", "feel", "soil"])
+}
+
+fn is_humidity(name: Str) -> Bool {
+  (mentions(name, ["humid"]) or has_word(name, ["rh", "rh2m", "relh", "rhum"]))
+    and not mentions(name, ["ratio", "specific", "absolute", "g/kg"])
+}
+
+fn is_dew_point(name: Str) -> Bool {
+  mentions(name, ["dew"]) or has_word(name, ["dp", "td", "dwpt", "dwpc", "dwpf"])
+}
+
+fn unit_of(name: Str) -> Unit? {
+  if has_word(name, ["f", "degf", "fahrenheit", "tmpf", "dwpf", "tempf"]) { return :fahrenheit }
+  if has_word(name, ["c", "degc", "celsius", "tmpc", "dwpc", "tempc"]) { :celsius } else { none }
+}
+
+fn mentions(name: Str, parts: [Str]) -> Bool { parts.any(part => name.contains(part)) }
+
+fn has_word(name: Str, wanted: [Str]) -> Bool {
+  spaced = name.bytes.map(byte => if byte is 'a'..='z' | '0'..='9' { byte } else { ' ' })
+  spaced.words().any(word => wanted.any(other => other.bytes == word))
+}
