@@ -27,6 +27,15 @@ pub fn Settings.amount(self, stage: Stage) -> Int {
   }
 }
 
+pub fn Settings.with_amount(self, stage: Stage, amount: Int) -> Settings {
+  match stage {
+    :mix => Settings { ..self, return_share: amount }
+    :evaporate => Settings { ..self, wetting: amount }
+    :chill => Settings { ..self, chill: amount }
+    :reheat => Settings { ..self, reheat: amount }
+  }
+}
+
 pub data Journey {
   outside: Air,
   settings: Settings,
@@ -79,4 +88,10 @@ pub fn Journey.entering(self, stage: Stage) -> Air {
     :chill => @wetted.air
     :reheat => @chilled.air
   }
+}
+
+// How much of its setting a stage managed, since a pad or a coil can only go so far.
+pub fn Journey.done(self, stage: Stage) -> Int {
+  if stage == :mix { return @settings.return_share }
+  (@leg(stage).air.temperature - @entering(stage).temperature).abs()
 }

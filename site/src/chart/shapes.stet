@@ -1,0 +1,58 @@
+// The chart's lines, as SVG paths in a square of 100 by 100.
+import ../rules/journey { Journey, Stage }
+import ../rules/moist_air { Air, Percent, dew_point, moisture_at_humidity }
+import ../rules/outline { Outline }
+import ../rules/saturation { Temperature, degree }
+import ../rules/study { Study }
+import ./frame { Frame, Spot }
+
+fn point(spot: Spot) -> Text { "{spot.x.to_fixed(2)} {spot.y.to_fixed(2)}" }
+
+pub fn line(spots: [Spot]) -> Text { "M" + spots.map(spot => point(spot)).join("L") }
+
+// From `low` to `high`, with both ends, and no more than `stride` apart.
+pub fn steps(low: Int, high: Int, stride: Int) -> List<Int> {
+  List.filled_by((high - low).ceil_div(stride) + 1, at => min(low + at * stride, high))
+}
+
+// At 100% this is the saturation curve.
+pub fn humidity_curve(frame: Frame, humidity: Percent) -> Text {
+  line(steps(frame.coldest, frame.hottest, degree).map(temperature => {
+    Spot { x: frame.x(temperature), y: frame.y(moisture_at_humidity(temperature, humidity)) }
+  }))
+}
+
+// All the air that can exist, which is everything under the saturation curve.
+pub fn possible_air(frame: Frame) -> Text { humidity_curve(frame, 100) + "V100H0Z" }
+
+// Where a humidity curve leaves the frame, or nearly.
+pub fn humidity_label(frame: Frame, humidity: Percent) -> Spot {
+  height = frame.dampest * 96 / 100
+  crossing = moist_air.coolest_where(at => moisture_at_humidity(at, humidity) >= height)
+  temperature = min(crossing, frame.hottest - (frame.hottest - frame.coldest) * 4 / 100)
+  Spot { x: frame.x(temperature), y: frame.y(moisture_at_humidity(temperature, humidity)) }
+}
+
+pub fn outline_shape(frame: Frame, outline: Outline) -> Text {
+  left = outline.coolest_for(outline.least_moisture())
+  shoulder = outline.coolest_for(outline.top())
+  top = (steps(left, shoulder, degree / 2) + [outline.warmest]).map(temperature => {
+    Spot { x: frame.x(temperature), y: frame.y(outline.most_moisture(temperature)) }
+  })
+
+  bottom = frame.y(outline.least_moisture())
+  line(
+    [Spot { x: frame.x(left), y: bottom }] + top + [Spot { x: frame.x(outline.warmest), y: bottom }]
+  ) + "Z"
+}
+
+// The way that a stage takes the air, from idle up to `amount`.
+pub fn track(frame: Frame, study: Study, journey: Journey, stage: Stage, amount: Int) -> Text {
+  var amounts = steps(0, amount, if stage == :mix { 5 } else { degree })
+
+  // The chiller's path turns a sharp corner at the dew point.
+  entering = journey.entering(stage)
+  corner = entering.temperature - dew_point(entering.moisture)
+  if stage == :chill and 0 < corner < amount { amounts.push(corner) }
+  line(amounts.sorted().map(step => frame.spot(study.air_after(journey, stage, step))))
+}

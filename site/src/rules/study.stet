@@ -1,0 +1,59 @@
+// Everything that a person sets on the page, as one value that can be saved and undone.
+import json { Json }
+import ./journey { Journey, Settings, Stage }
+import ./legs
+import ./moist_air { Air }
+import ./plant { Plant }
+import ./saturation { degree }
+import ./search { Plan }
+
+// Kilograms of dry air each second.
+pub type Airflow = Int where 1 <= it <= 100_000, "Give from 1 to 100,000 kg/s."
+
+// While `by_hand` is none, the journey is the cheapest one.
+pub data Study {
+  plant: Plant = Plant {},
+  airflow: Airflow = 100,
+  outside: Air = Air.capped(42 * degree, 15_000),
+  by_hand: Settings? = none,
+}
+
+pub Study is Json
+
+// The first journey that people see is a wasteful one, so that it shows all four legs.
+pub const example = Study {
+  by_hand: Settings { return_share: 35, wetting: 1000, chill: 1750, reheat: 1000 },
+}
+
+const hottest_reheat = 50 * degree
+
+pub fn Study.cheapest(self) -> Plan? { search.cheapest(@plant, @outside) }
+
+// Unreachable air is left untreated.
+pub fn Study.journey(self) -> Journey {
+  @plant.run(@outside, @by_hand else (@cheapest()?.journey.settings else Settings {}))
+}
+
+// How far a stage can take the air that now enters it.
+pub fn Study.reach(self, journey: Journey, stage: Stage) -> Int {
+  if not @plant.has(stage) { return 0 }
+  entering = journey.entering(stage)
+  match stage {
+    :mix => @plant.most_return
+    :evaporate => entering.temperature - legs.pad_limit(entering, @plant.pad)
+    :chill => max(entering.temperature - @plant.coil, 0)
+    :reheat => max(hottest_reheat - entering.temperature, journey.done(:reheat))
+  }
+}
+
+// Takes over one stage by hand, and leaves the others as they were.
+pub fn Study.with_amount(self, stage: Stage, amount: Int) -> Study {
+  journey = @journey()
+  settings = journey.settings.with_amount(stage, amount.clamp(0, @reach(journey, stage)))
+  Study { ..self, by_hand: settings }
+}
+
+// Where a stage would leave the air if it were set to `amount`.
+pub fn Study.air_after(self, journey: Journey, stage: Stage, amount: Int) -> Air {
+  @plant.run(@outside, journey.settings.with_amount(stage, amount)).leg(stage).air
+}

@@ -1,0 +1,6 @@
+.chart { position: relative; padding: 14px 48px 40px 14px; overflow: clip; user-select: none }
+.plot { position: relative; height: clamp(340px, 100dvh - 340px, 720px); touch-action: pan-y }
+.plot > :global(svg) { position: absolute; inset: 0; width: 100%; height: 100%; pointer-events: none }
+
+/* The drawings stretch to fit the plot, but their lines keep their width. */
+.plot > :global(svg) :global(path) { vector-effect: non-scaling-stroke }

@@ -1,0 +1,14 @@
+path { fill: none; stroke-linecap: round; stroke-linejoin: round }
+.outline { fill: color-mix(in srgb, var(--foreground) 5%, transparent); stroke: var(--foreground); stroke-width: 2 }
+.rail { stroke: var(--tone); stroke-width: 1.5; stroke-dasharray: 4 5 }
+.halo { stroke: var(--card); stroke-width: 11 }
+.duct { stroke: var(--tone); stroke-width: 7 }
+
+/* The beads run the way that the air does. */
+.current { stroke: var(--card); stroke-width: 3; stroke-dasharray: 0 14 }
+
+@media (prefers-reduced-motion: no-preference) {
+  .current { animation: flow .7s linear infinite }
+}
+
+@keyframes flow { to { stroke-dashoffset: -14 } }

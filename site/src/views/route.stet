@@ -1,0 +1,25 @@
+// The outline and the air's journey, drawn over the chart.
+import ../chart/frame { Frame }
+import ../chart/shapes
+import ../rules/journey { Journey, Stage }
+import ../rules/study { Study }
+
+pub view Route(frame: Frame, study: Study, journey: Journey) {
+  live returned = frame.spot(study.plant.returned)
+
+  <svg viewBox="0 0 100 100" preserveAspectRatio="none" aria-hidden="true">
+    <path class="outline" d={shapes.outline_shape(frame, study.plant.outline)}/>
+    if study.plant.has(:mix) {
+      <path class="rail stage-mix" d={shapes.line([frame.spot(journey.mixed.air), @returned])}/>
+    }
+    for stage in Stage.all {
+      if journey.done(stage) == 0 { continue }
+      way = shapes.track(frame, study, journey, stage, journey.done(stage))
+      <g class="leg stage-{stage.name}">
+        <path class="halo" d={way}/>
+        <path class="duct" d={way}/>
+        <path class="current" d={way}/>
+      </g>
+    }
+  </svg>
+}
