@@ -1,8 +1,69 @@
 import test_tabs { css, open_tab }
+import ./pointing { open_page, pull, reading }
 
 with test_tabs
 
 test "the first screen shows a journey with all four legs" {
   tab = open_tab("/")
-  expect tab.count(css(".leg")) == 4 and tab.count(css(".outline")) == 1
+  expect tab.count(css(".leg")) == 4
+  expect ["Outside", "Mix", "Evaporate", "Chill", "Reheat"].map(grip => reading(tab, grip)) == [
+    "42.0 °C · 15.0 g/kg · 29%",
+    "39.9 °C · 12.6 g/kg · 27%",
+    "29.9 °C · 16.6 g/kg · 62%",
+    "12.4 °C · 9.0 g/kg · 100%",
+    "22.4 °C · 9.0 g/kg · 53%",
+  ]
+}
+
+test "a dragged point keeps to its path, and is one step to undo" {
+  tab = open_page()
+  pull(tab, "Reheat", 0.1, 0.3)
+  tab.pointer_up()
+  dragged = reading(tab, "Reheat")
+  expect dragged == "26.9 °C · 9.0 g/kg · 41%"
+  tab.click("Undo")
+  expect reading(tab, "Reheat").starts_with("22.4 °C") and tab.is_disabled("Undo")
+  tab.press("ctrl+shift+z")
+  tab.reload()
+  expect reading(tab, "Reheat") == dragged
+}
+
+test "outside air can't be dragged past saturation" {
+  tab = open_page()
+  pull(tab, "Outside", -0.6, 0.2)
+  expect reading(tab, "Outside").ends_with("100%")
+}
+
+test "Escape calls off a drag, and a click changes nothing" {
+  tab = open_page()
+  pull(tab, "Warmest", 0.1, 0.0)
+  expect reading(tab, "Warmest") == "31.5 °C"
+  tab.press("escape")
+  tab.point_at(css(".plot"), 700.0, 300.0)
+  tab.pointer_up()
+  tab.click("Drag: Chill")
+  expect reading(tab, "Warmest") == "27.0 °C" and tab.is_disabled("Undo")
+}
+
+test "a touch that the browser takes over leaves things as they were" {
+  tab = open_page()
+  tab.finger_down("Drag: Outside", 15.0, 15.0)
+  tab.finger_move(css(".plot"), 600.0, 400.0)
+  expect not reading(tab, "Outside").starts_with("42.0 °C")
+  tab.cancel_touch()
+  expect reading(tab, "Outside").starts_with("42.0 °C") and tab.is_disabled("Undo")
+}
+
+test "the arrow keys move a grip" {
+  tab = open_tab("/")
+  tab.press_in("Drag: Highest humidity", "up")
+  expect reading(tab, "Highest humidity") == "61%"
+}
+
+test "another tab's change shows here, and can't be undone from here" {
+  (first, second) = (open_tab("/"), open_tab("/"))
+  first.press_in("Drag: Warmest", "right")
+  second.press_in("Drag: Coolest", "left")
+  expect (reading(first, "Coolest"), reading(second, "Warmest")) == ("17.5 °C", "27.5 °C")
+  expect first.is_disabled("Undo") and second.is_enabled("Undo")
 }

@@ -1,11 +1,14 @@
 // The part of the chart that's on show, and where air lies in it.
 import ../rules/moist_air { Air }
-import ../rules/saturation {
-  Moisture, Temperature, degree, highest_temperature, lowest_temperature,
-}
+import ../rules/saturation { Moisture, Temperature, degree }
 
 // A place on the chart, in percent of its width from the left and of its height from the top.
 pub data Spot { x: F64, y: F64 }
+
+// In hundredths of the plot's height, where `aspect` is its width over its height.
+pub fn Spot.distance(self, other: Spot, aspect: F64) -> F64 {
+  ((@x - other.x) * aspect).hypot(@y - other.y)
+}
 
 pub data Frame {
   coldest: Temperature = 0,
@@ -38,6 +41,17 @@ pub fn Frame.x(self, temperature: Int) -> F64 {
 pub fn Frame.y(self, moisture: Int) -> F64 { 100.0 - 100.0 * F64(moisture) / F64(@dampest) }
 
 pub fn Frame.spot(self, air: Air) -> Spot { Spot { x: @x(air.temperature), y: @y(air.moisture) } }
+
+// The air at a spot, to a tenth of a degree and of a gram. A spot that's off the chart, or above
+// saturation, is brought back to the edge.
+pub fn Frame.air_at(self, spot: Spot) -> Air {
+  temperature = F64(@coldest) + spot.x / 100.0 * F64(@hottest - @coldest)
+  moisture = (1.0 - spot.y / 100.0) * F64(@dampest)
+  Air.capped(
+    (temperature / 10.0).round().to_int_clamped(@coldest / 10, @hottest / 10) * 10,
+    (moisture / 100.0).round().to_int_clamped(0, @dampest / 100) * 100,
+  )
+}
 
 pub fn Frame.temperature_lines(self) -> List<Int> {
   gap = if @hottest - @coldest > 60 * degree { 2 * temperature_step } else { temperature_step }

@@ -3,6 +3,7 @@ import json { Json }
 import ./journey { Journey, Settings, Stage }
 import ./legs
 import ./moist_air { Air }
+import ./outline { Edge }
 import ./plant { Plant }
 import ./saturation { degree }
 import ./search { Plan }
@@ -51,6 +52,14 @@ pub fn Study.with_amount(self, stage: Stage, amount: Int) -> Study {
   journey = @journey()
   settings = journey.settings.with_amount(stage, amount.clamp(0, @reach(journey, stage)))
   Study { ..self, by_hand: settings }
+}
+
+pub fn Study.with_returned(self, returned: Air) -> Study {
+  Study { ..self, plant: Plant { ..@plant, returned } }
+}
+
+pub fn Study.with_edge(self, edge: Edge, goal: Int) -> Study {
+  Study { ..self, plant: Plant { ..@plant, outline: @plant.outline.moved(edge, goal) } }
 }
 
 // Where a stage would leave the air if it were set to `amount`.

@@ -1,14 +1,28 @@
 // The chart of temperature against moisture.
-import ../chart/frame { Frame }
-import ../rules/study { example }
+import ../state/desk
+import ../state/gesture
 import ./backdrop { Backdrop }
+import ./handles { Handles }
 import ./route { Route }
 
 pub view Chart() {
   <div class="chart">
-    <div class="plot" role="group" aria-label="Chart of temperature against moisture">
-      <Backdrop frame={Frame {}}/>
-      <Route frame={Frame {}} study={example} journey={example.journey()}/>
+    <div
+      class="plot"
+      role="group"
+      aria-label="Chart of temperature against moisture"
+      on.pointermove={gesture.follow(event)}
+      on.pointerup={gesture.release(event)}
+      on.pointercancel={gesture.cancel()}
+    >
+      <Backdrop frame={gesture.shown_frame}/>
+      <Route
+        frame={gesture.shown_frame}
+        study={desk.current}
+        journey={desk.journey}
+        held={gesture.held}
+      />
+      <Handles frame={gesture.shown_frame}/>
     </div>
   </div>
 }

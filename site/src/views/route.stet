@@ -1,16 +1,21 @@
 // The outline and the air's journey, drawn over the chart.
 import ../chart/frame { Frame }
+import ../chart/grips { Grip }
 import ../chart/shapes
 import ../rules/journey { Journey, Stage }
 import ../rules/study { Study }
 
-pub view Route(frame: Frame, study: Study, journey: Journey) {
+pub view Route(frame: Frame, study: Study, journey: Journey, held: Grip?) {
   live returned = frame.spot(study.plant.returned)
 
   <svg viewBox="0 0 100 100" preserveAspectRatio="none" aria-hidden="true">
     <path class="outline" d={shapes.outline_shape(frame, study.plant.outline)}/>
     if study.plant.has(:mix) {
       <path class="rail stage-mix" d={shapes.line([frame.spot(journey.mixed.air), @returned])}/>
+    }
+    if held is some(:stage(stage)) {
+      whole_way = shapes.track(frame, study, journey, stage, study.reach(journey, stage))
+      <path class="rail stage-{stage.name}" d={whole_way}/>
     }
     for stage in Stage.all {
       if journey.done(stage) == 0 { continue }

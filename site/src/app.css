@@ -1,0 +1,4 @@
+.masthead { display: flex; flex-wrap: wrap; align-items: center; justify-content: space-between; gap: 8px 20px; margin-bottom: 12px }
+.masthead .row { --gap: 8px }
+h1 { display: flex; align-items: center; gap: 9px; font-size: 1.25rem }
+h1 :global(svg) { color: var(--primary-text) }

@@ -1,0 +1,23 @@
+// Helpers for the page tests.
+import test_tabs { BrowserTab, css, open_tab }
+
+// A tab that's large enough to show the whole chart.
+pub fn open_page() -> BrowserTab {
+  tab = open_tab("/")
+  tab.resize(1400, 1000)
+  tab
+}
+
+pub fn reading(tab: BrowserTab, grip: Str) -> Text {
+  tab.attribute("Drag: {grip}", "aria-description") else panic("a grip has no reading")
+}
+
+// Presses a grip and moves it by a share of the plot's width and height, without letting go.
+pub fn pull(tab: BrowserTab, grip: Str, right: F64, up: F64) {
+  plot = tab.bounding_box(css(".plot"))
+  button = tab.bounding_box("Drag: {grip}")
+  (x, y) = (button.x + button.width / 2.0 - plot.x, button.y + button.height / 2.0 - plot.y)
+  tab.point_at(css(".plot"), x, y)
+  tab.pointer_down()
+  tab.point_at(css(".plot"), x + right * plot.width, y - up * plot.height)
+}

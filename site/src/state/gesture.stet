@@ -1,0 +1,67 @@
+// A drag across the chart, from the press to the release.
+import ../chart/frame { Frame, Spot }
+import ../chart/grips { Grip, all_grips }
+import ../rules/study { Study }
+import ./desk
+
+// A press that moves fewer pixels than this is only a click.
+const slack = 3.0
+
+// Each move is worked out afresh from how things were at the press. The frame is held too, or it
+// could shrink under the pointer.
+data Drag {
+  grip: Grip,
+  pointer: Int,
+  pressed_at: (F64, F64),
+  anchor: Spot,
+  frame: Frame,
+  before: Study,
+  has_moved: Bool = false,
+}
+
+var drag: Drag? = none
+
+pub live held: Grip? = @drag?.grip
+pub live shown_frame = @drag?.frame else fitted_frame()
+
+fn fitted_frame() -> Frame {
+  Frame {}.including_all(all_grips(desk.current).map(grip => grip.air(desk.current, desk.journey)))
+}
+
+pub fn press(grip: Grip, event: PointerEvent) {
+  if event.button != 0 or @drag is not none { return }
+  @drag = Drag {
+    grip,
+    pointer: event.id,
+    pressed_at: (event.client_x, event.client_y),
+    anchor: @shown_frame.spot(grip.air(desk.current, desk.journey)),
+    frame: @shown_frame,
+    before: desk.current,
+  }
+}
+
+// The event has to be the plot's, which gives the plot's size.
+pub fn follow(event: PointerEvent) {
+  now = @drag else return
+  (across, down) = (event.client_x - now.pressed_at.0, event.client_y - now.pressed_at.1)
+  if event.id != now.pointer or (not now.has_moved and across.hypot(down) < slack) { return }
+
+  to = Spot {
+    x: now.anchor.x + 100.0 * across / event.width,
+    y: now.anchor.y + 100.0 * down / event.height,
+  }
+
+  desk.preview(now.grip.dragged(now.before, now.frame, to, event.width / event.height))
+  @drag = Drag { ..now, has_moved: true }
+}
+
+pub fn release(event: PointerEvent) {
+  if @drag?.pointer != event.id { return }
+  @drag = none
+  desk.keep()
+}
+
+pub fn cancel() {
+  @drag = none
+  desk.discard()
+}
