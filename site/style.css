@@ -15,6 +15,7 @@
 .stage-chill { --tone: light-dark(#7a3fd8, #b391ff) }
 .stage-reheat { --tone: light-dark(#d4500f, #ff9350) }
 
-body { background: light-dark(#e9eff2, #0c1014) }
+html, body { background: light-dark(#e9eff2, #0c1014) }
+h2 { font-size: 1.05rem }
 main { max-width: 1500px; margin-inline: auto; padding: 12px 20px 40px }
 .panel { min-width: 0; padding: 14px 16px; border-radius: 14px; background: var(--card); box-shadow: 0 0 0 1px var(--border) }

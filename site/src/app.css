@@ -2,3 +2,9 @@
 .masthead .row { --gap: 8px }
 h1 { display: flex; align-items: center; gap: 9px; font-size: 1.25rem }
 h1 :global(svg) { color: var(--primary-text) }
+
+.bench { display: grid; grid-template-columns: minmax(0, 1fr) 370px; gap: 14px }
+
+@media (width < 900px) {
+  .bench { grid-template-columns: minmax(0, 1fr) }
+}

@@ -4,6 +4,7 @@ import widgets/tooltips { Tooltips }
 import ./state/desk
 import ./state/gesture
 import ./views/chart { Chart }
+import ./views/journey_panel { JourneyPanel }
 
 type Shortcut = undo | redo
 
@@ -27,7 +28,10 @@ fn hear_key(event: KeyEvent) {
 view Page() {
   <main on.keydown={hear_key(event)}>
     <Masthead/>
-    <section class="panel"><Chart/></section>
+    <div class="bench">
+      <section class="panel" aria-label="The chart"><Chart/></section>
+      <JourneyPanel/>
+    </div>
     <Tooltips/>
   </main>
 }

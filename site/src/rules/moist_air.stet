@@ -60,6 +60,13 @@ pub fn moisture_at_humidity(temperature: Temperature, humidity: Percent) -> Int 
   humidity * full * water_per_air / (100 * water_per_air + (100 - humidity) * full)
 }
 
+// Air at a relative humidity that needn't be a whole percentage.
+pub fn Air.at_humidity(temperature: Temperature, percent: F64) -> Air {
+  if percent >= 100.0 { return Air(temperature, saturation(temperature)) }
+  vapor = percent / 100.0 * vapor_share(saturation(temperature))
+  Air.capped(temperature, (F64(water_per_air) * vapor / (1.0 - vapor)).to_int_clamped(0, 200_000))
+}
+
 // Relative humidity, in percent.
 pub fn Air.humidity(self) -> F64 {
   100.0 * vapor_share(@moisture) / vapor_share(saturation(@temperature))

@@ -1,6 +1,7 @@
 // The study that's on the page, which is saved in the browser and can be undone.
 import storage
 import extra/undo
+import ../rules/plant { Plant }
 import ../rules/study { Study, example }
 
 var history = undo.History<Study>.new()
@@ -30,6 +31,12 @@ pub fn keep() {
 pub fn change(next: Study) {
   preview(next)
   keep()
+}
+
+pub fn change_plant(alter: fn(edit Plant)) {
+  var next = copy @current
+  alter(edit next.plant)
+  change(next)
 }
 
 pub fn go_back() {

@@ -30,3 +30,14 @@ pub fn describe(air: Air) -> Text {
 pub fn edge_value(outline: Outline, edge: Edge) -> Text {
   if edge == :humidity { "{outline.humidity}%" } else { celsius(outline.at(edge)) }
 }
+
+// A small amount gets one decimal place.
+pub fn figure(amount: F64) -> Text {
+  if 0.0 < amount < 99.95 { amount.to_fixed(1) } else { whole(amount) }
+}
+
+pub fn money(dollars: F64) -> Text {
+  if 0.0 < dollars < 99.995 { "${dollars.to_fixed(2)}" } else { "${whole(dollars)}" }
+}
+
+fn whole(amount: F64) -> Text { amount.round().to_int_clamped().with_commas() }

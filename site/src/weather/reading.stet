@@ -1,6 +1,6 @@
 // Reads pasted weather: a table with or without headings, or an EnergyPlus (EPW) file.
 import ../rules/moist_air { Air }
-import ../rules/saturation { Temperature, degree, lowest_temperature, saturation, water_per_air }
+import ../rules/saturation { Temperature, degree, lowest_temperature, saturation }
 import ./columns { Columns, Defaults, Measure, Separator, Unit, number }
 import ./weather { Hour, calendar_time, counted_time }
 
@@ -140,10 +140,7 @@ fn in_hundredths(reading: F64, unit: Unit) -> Int {
 // Instruments in fog read a little past saturation, so these two take that as saturated.
 fn at_humidity(temperature: Temperature, percent: F64) -> Air {
   if not (0.0 <= percent <= 105.0) { fail Fault.humidity_range }
-  if percent >= 100.0 { return Air(temperature, saturation(temperature)) }
-  full = F64(saturation(temperature))
-  vapor = percent / 100.0 * full / (F64(water_per_air) + full)
-  Air.capped(temperature, (F64(water_per_air) * vapor / (1.0 - vapor)).to_int_clamped(0, 200_000))
+  Air.at_humidity(temperature, percent)
 }
 
 // A dew point may be below the coldest temperature that the rules know, where air is all but dry.

@@ -1,0 +1,77 @@
+// Turns what a kilogram of air takes into what the whole airflow does.
+import ./journey { Journey, Stage }
+import ./moist_air { Air, joule }
+import ./study { Airflow, Study }
+
+const seconds_in_an_hour = 3600.0
+
+// Over an hour, these three are kilowatt-hours, liters and dollars.
+pub fn kilowatts(joules: Int, airflow: Airflow) -> F64 { F64(joules) * F64(airflow) / 1000.0 }
+
+pub fn liters_an_hour(milligrams: Int, airflow: Airflow) -> F64 {
+  F64(milligrams) * F64(airflow) * seconds_in_an_hour / 1e6
+}
+
+pub fn dollars_an_hour(cost: Int, airflow: Airflow) -> F64 {
+  F64(cost) * F64(airflow) * seconds_in_an_hour / 1e11
+}
+
+pub table Quantity | label: Str    | unit: Str {
+  outside_air      | "Outside air" | "kg/s"
+  cooling          | "Cooling"     | "kW"
+  heat_let_in      | "Heat let in" | "kW"
+  heating          | "Heating"     | "kW"
+  electricity      | "Electricity" | "kW"
+  water            | "Water used"  | "L/h"
+  drained          | "Drained"     | "L/h"
+}
+
+pub data Demand { key quantity: Quantity, amount: F64 }
+
+fn power(quantity: Quantity, joules: Int, airflow: Airflow) -> Demand {
+  Demand { quantity, amount: kilowatts(joules, airflow) }
+}
+
+fn water(quantity: Quantity, milligrams: Int, airflow: Airflow) -> Demand {
+  Demand { quantity, amount: liters_an_hour(milligrams, airflow) }
+}
+
+// What one leg of a journey demands.
+pub fn demands(study: Study, journey: Journey, stage: Stage) -> List<Demand> {
+  (leg, airflow) = (journey.leg(stage), study.airflow)
+  electricity = power(:electricity, study.plant.electricity(leg), airflow)
+  match stage {
+    :mix => mixing_demands(study, journey)
+    :evaporate => [
+      power(:cooling, sensible_cooling(journey.entering(stage), leg.air), airflow),
+      water(:water, leg.evaporated, airflow),
+    ]
+    :chill => [
+      power(:cooling, leg.heat_removed, airflow),
+      electricity,
+      water(:drained, leg.drained, airflow),
+    ]
+    :reheat => [power(:heating, leg.heat_added, airflow), electricity]
+  }
+}
+
+// Outside air's cooling is measured against sending all the return air round again.
+fn mixing_demands(study: Study, journey: Journey) -> List<Demand> {
+  outside_air = F64(study.airflow * (100 - journey.settings.return_share)) / 100.0
+  cooling = sensible_cooling(study.plant.returned, journey.mixed.air)
+  var found: List<Demand> = [
+    Demand { quantity: :outside_air, amount: outside_air },
+    power(if cooling < 0 { :heat_let_in } else { :cooling }, cooling.abs(), study.airflow),
+  ]
+
+  if journey.mixed.drained > 0 {
+    found.push(water(:drained, journey.mixed.drained, study.airflow))
+  }
+
+  found
+}
+
+// The joules that the fall in temperature alone stands for.
+fn sensible_cooling(from: Air, to: Air) -> Int {
+  from.heat_capacity() * (from.temperature - to.temperature) / joule
+}

@@ -1,0 +1,83 @@
+import test_tabs { BrowserTab, css, open_tab }
+import ../pointing { reading }
+
+with test_tabs
+
+fn figures(tab: BrowserTab, card: Str) -> List<Text> {
+  tab.texts(css("{card} :is(.effort, dt, dd)"))
+}
+
+fn verdict(tab: BrowserTab) -> List<Text> { tab.texts(css(".verdict > *")) }
+
+fn set_outside(tab: BrowserTab, temperature: Str, humidity: Str) {
+  tab.type("Outside temperature", temperature)
+  tab.type("Outside humidity", humidity)
+  tab.press("enter")
+}
+
+// These figures were worked out in floating point, apart from the page's code. They agree with it
+// to a part in a thousand, which is what rounding air to a hundredth of a degree costs.
+test "each leg shows its energy, water and outside air" {
+  tab = open_tab("/")
+  expect figures(tab, ".card-mix")
+    == ["35% return air", "Outside air", "65.0 kg/s", "Heat let in", "400 kW"]
+  expect figures(tab, ".card-evaporate")
+    == ["by 10.0 °C", "Cooling", "1,029 kW", "Water used", "1,449 L/h"]
+  expect figures(tab, ".card-chill")
+    == ["by 17.5 °C", "Cooling", "3,732 kW", "Electricity", "933 kW", "Drained", "2,734 L/h"]
+  expect figures(tab, ".card-reheat")
+    == ["by 10.0 °C", "Heating", "1,023 kW", "Electricity", "1,023 kW"]
+
+  // 1,956 kW at 12 cents, and 1.449 cubic meters at $2.50.
+  expect verdict(tab)[0] == "Fit for the servers, at $238 an hour"
+}
+
+test "a slider sets its leg, and the verdict says what's wrong" {
+  tab = open_tab("/")
+  tab.type("How much to reheat", "100")
+  expect verdict(tab)[..2] == ["The intake is too cold and too damp", "13.4 °C · 9.0 g/kg · 94%"]
+  tab.click("Undo")
+  expect tab.value("How much to reheat") == "1000"
+}
+
+test "the cheapest journey follows the outside air, until a leg is set by hand" {
+  tab = open_tab("/")
+  tab.click("Use Mix + chill")
+  set_outside(tab, "5", "80")
+  expect verdict(tab)[0] == "Fit for the servers, at no cost"
+  expect verdict(tab)[2] == "The cheapest treatment is Mix."
+  expect figures(tab, ".card-mix")
+    == ["42% return air", "Outside air", "58.0 kg/s", "Cooling", "1,830 kW"]
+
+  tab.type("How much to reheat", "200")
+  expect tab.attribute("By hand", "aria-pressed") == "true"
+  expect verdict(tab) == [
+    "Fit for the servers, at $24.40 an hour",
+    "20.1 °C · 5.9 g/kg · 40%",
+    "Use Mix, at no cost.",
+  ]
+}
+
+test "fog in the mixing box shows as drained water" {
+  tab = open_tab("/")
+  set_outside(tab, "-30", "100")
+  tab.type("How much to mix", "20")
+  expect reading(tab, "Mix").ends_with("100%") and figures(tab, ".card-mix").has("Drained")
+}
+
+test "switching a stage off takes away its leg, and can leave air unreachable" {
+  tab = open_tab("/")
+  tab.click("Chiller")
+  expect figures(tab, ".card-chill") == ["switched off"] and tab.count(css(".leg")) == 3
+  expect verdict(tab)[2] == "Unreachable: no listed treatment brings this air in."
+  tab.click("Chiller")
+  expect figures(tab, ".card-chill")[0] == "by 17.5 °C"
+}
+
+test "an entry that's out of range is brought into it, and a blank one changes nothing" {
+  tab = open_tab("/")
+  set_outside(tab, "900", "-4")
+  expect (tab.value("Outside temperature"), tab.value("Outside humidity")) == ("60", "0")
+  set_outside(tab, "", "")
+  expect reading(tab, "Outside") == "60.0 °C · 0.0 g/kg · 0%"
+}

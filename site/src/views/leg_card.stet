@@ -1,0 +1,67 @@
+// One stage: its switch, how hard it works, and what that demands.
+import ../chart/grips { stride }
+import ../rules/demands { demands }
+import ../rules/journey { Stage }
+import ../state/desk
+import ./handles { StageIcon }
+import ./words { celsius, figure, stage_label }
+
+table equipment(stage: Stage) -> Str {
+  :mix       => "Return dampers"
+  :evaporate => "Evaporative pad"
+  :chill     => "Chiller"
+  :reheat    => "Heater"
+}
+
+fn effort(stage: Stage, done: Int) -> Text {
+  if stage == :mix { return "{done}% return air" }
+  if done == 0 { "idle" } else { "by {celsius(done)}" }
+}
+
+pub view LegCard(stage: Stage) {
+  live is_on = desk.current.plant.has(stage)
+  live done = desk.journey.done(stage)
+
+  <li class="card-{stage.name} stage-{stage.name}" class.idle={@done == 0} class.off={not @is_on}>
+    <header>
+      <span class="symbol"><StageIcon stage={stage}/></span>
+      <h3>{stage_label(stage)}</h3>
+      <span class="effort">
+        if @is_on { {effort(stage, @done)} } else { "switched off" }
+      </span>
+      <input
+        type="checkbox"
+        role="switch"
+        aria-label={equipment(stage)}
+        data-tip="{equipment(stage)}: on or off for the whole year"
+        checked={@is_on}
+        on.change={desk.change_plant(plant => plant.switch(stage, checked))}
+      />
+    </header>
+    if @is_on {
+      <input
+        type="range"
+        aria-label="How much to {stage.name}"
+        aria-valuetext={effort(stage, @done)}
+        min="0"
+        max={desk.current.reach(desk.journey, stage)}
+        step={stride(stage)}
+        value={@done}
+        on.input={desk.preview(desk.current.with_amount(stage, value))}
+        on.change={desk.keep()}
+        on.pointerup={desk.keep()}
+      />
+    }
+    // Outside air still comes in when the dampers are off.
+    if @is_on or stage == :mix {
+      <dl>
+        for demand in demands(desk.current, desk.journey, stage) {
+          <div>
+            <dt>{demand.quantity.label}</dt>
+            <dd>"{figure(demand.amount)} " <small>{demand.quantity.unit}</small></dd>
+          </div>
+        }
+      </dl>
+    }
+  </li>
+}
