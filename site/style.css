@@ -16,6 +16,21 @@
 .stage-reheat { --tone: light-dark(#d4500f, #ff9350) }
 
 html, body { background: light-dark(#e9eff2, #0c1014) }
+h1, h2, h3 { margin: 0 }
 h2 { font-size: 1.05rem }
 main { max-width: 1500px; margin-inline: auto; padding: 12px 20px 40px }
 .panel { min-width: 0; padding: 14px 16px; border-radius: 14px; background: var(--card); box-shadow: 0 0 0 1px var(--border) }
+
+/* The same for treatments. Greens and blues need no chiller or heater. */
+.gets-untreated { --tone: light-dark(#6cb52d, #a3e055) }
+.gets-mix { --tone: light-dark(#14a596, #22b8a7) }
+.gets-evaporate { --tone: light-dark(#49b4f2, #7ccbff) }
+.gets-mix_evaporate { --tone: light-dark(#2155c9, #4a80f5) }
+.gets-chill { --tone: light-dark(#bb9af5, #d6c2ff) }
+.gets-mix_chill { --tone: light-dark(#8440d9, #a06cf5) }
+.gets-evaporate_chill { --tone: light-dark(#e256ae, #f27cc6) }
+.gets-reheat { --tone: light-dark(#edb018, #f7cb4d) }
+.gets-chill_reheat { --tone: light-dark(#e8601c, #ff8445) }
+.gets-unreachable { --tone: light-dark(#30343b, #e8eaed) }
+
+.swatch { display: inline-block; flex: none; width: 10px; height: 10px; margin-inline-end: 6px; border-radius: 50%; background: var(--tone) }

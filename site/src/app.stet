@@ -1,10 +1,13 @@
 import icons { Icon }
 import widgets/shortcuts { Command }
 import widgets/tooltips { Tooltips }
+import ./state/almanac
 import ./state/desk
 import ./state/gesture
 import ./views/chart { Chart }
+import ./views/headline { Headline }
 import ./views/journey_panel { JourneyPanel }
+import ./weather/climates { Climate }
 
 type Shortcut = undo | redo
 
@@ -29,7 +32,10 @@ view Page() {
   <main on.keydown={hear_key(event)}>
     <Masthead/>
     <div class="bench">
-      <section class="panel" aria-label="The chart"><Chart/></section>
+      <div class="year">
+        <Headline/>
+        <section class="panel" aria-label="The chart"><Chart/></section>
+      </div>
       <JourneyPanel/>
     </div>
     <Tooltips/>
@@ -40,6 +46,11 @@ view Masthead() {
   <header class="masthead">
     <h1><Icon name={icons.wind}/>"Air path through cooling"</h1>
     <div class="row">
+      <select aria-label="Weather" value={almanac.climate} on.change={almanac.choose(value)}>
+        <optgroup label="Made-up years">
+          for climate in Climate.all { <option value={climate.name}>{climate.label}</option> }
+        </optgroup>
+      </select>
       <button
         class="ghost icon"
         aria-label="Undo"

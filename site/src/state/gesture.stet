@@ -2,6 +2,7 @@
 import ../chart/frame { Frame, Spot }
 import ../chart/grips { Grip, all_grips }
 import ../rules/study { Study }
+import ./almanac
 import ./desk
 
 // A press that moves fewer pixels than this is only a click.
@@ -25,7 +26,9 @@ pub live held: Grip? = @drag?.grip
 pub live shown_frame = @drag?.frame else fitted_frame()
 
 fn fitted_frame() -> Frame {
-  Frame {}.including_all(all_grips(desk.current).map(grip => grip.air(desk.current, desk.journey)))
+  almanac.weather_frame.including_all(
+    all_grips(desk.current).map(grip => grip.air(desk.current, desk.journey))
+  )
 }
 
 pub fn press(grip: Grip, event: PointerEvent) {

@@ -2,6 +2,7 @@
 import ../state/desk
 import ../state/gesture
 import ./backdrop { Backdrop }
+import ./cloud { Cloud }
 import ./handles { Handles }
 import ./route { Route }
 
@@ -16,6 +17,7 @@ pub view Chart() {
       on.pointercancel={gesture.cancel()}
     >
       <Backdrop frame={gesture.shown_frame}/>
+      <Cloud frame={gesture.shown_frame}/>
       <Route
         frame={gesture.shown_frame}
         study={desk.current}

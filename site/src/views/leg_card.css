@@ -8,7 +8,7 @@ h3 { font-size: .95rem; color: var(--tone) }
 .off { --tone: var(--muted-foreground) }
 .off .effort, .idle:not(.stage-mix) :is(dd, .effort) { color: var(--muted-foreground) }
 
-input[type=range] { width: 100%; height: 20px; min-height: 0; margin: 0; accent-color: var(--tone) }
+input[type=range] { width: 100%; height: 20px; min-height: 0; margin: 0; --primary: var(--tone); --ring: var(--tone); accent-color: var(--tone) }
 
 dl { display: grid; grid-template-columns: repeat(3, 1fr); gap: 8px; margin: 0 }
 dt { font-size: .72rem; font-weight: 400; color: var(--muted-foreground) }

@@ -2,6 +2,7 @@
 import ../rules/journey { Stage }
 import ../rules/moist_air { Air }
 import ../rules/outline { Edge, Outline }
+import ../rules/treatment { Treatment }
 
 pub table stage_label(stage: Stage) -> Str {
   :mix       => "Mix"
@@ -41,3 +42,14 @@ pub fn money(dollars: F64) -> Text {
 }
 
 fn whole(amount: F64) -> Text { amount.round().to_int_clamped().with_commas() }
+
+// It only says 0% or 100% when that's exact.
+pub fn percentage(part: Int, all: Int) -> Text {
+  if part == 0 { return "0%" }
+  if part == all { return "100%" }
+  "{(100.0 * F64(part) / F64(all)).clamp(0.1, 99.9).to_fixed(1)}%"
+}
+
+pub fn result_label(treatment: Treatment?) -> Text { treatment?.label else "Unreachable" }
+
+pub fn result_name(treatment: Treatment?) -> Text { treatment?.name else "unreachable" }

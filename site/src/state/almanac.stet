@@ -1,0 +1,48 @@
+// The weather that's chosen, and its hours sorted by treatment.
+import json { Json }
+import storage
+import worker
+import ../chart/frame { Frame }
+import ../rules/plant { Plant }
+import ../rules/year { Outcome, sort_hours, tally }
+import ../weather/climates { Climate }
+import ../weather/weather { Weather }
+import ./desk
+
+// With no climate, it's the pasted weather.
+data Source { climate: Climate? }
+
+Source is Json
+
+live source = storage.slot("source", Source { climate: :continental })
+
+pub live climate = @source.value.climate
+live chosen = (@climate else Climate.continental).year()
+live wanted_plant = desk.current.plant
+
+// The outcomes are kept with what they were worked out from, so the two are never shown apart.
+data Sorted { plant: Plant, weather: Weather, outcomes: List<Outcome> }
+
+var sorted: Sorted? = none
+
+pub live shown: Weather = @sorted?.weather else Weather { name: "", hours: [] }
+pub live outcomes: List<Outcome> = @sorted?.outcomes else []
+pub live tallies = tally(@outcomes)
+
+pub live is_sorting =
+  not (@sorted is some(last) and last.plant == @wanted_plant and last.weather == @chosen)
+
+pub live weather_frame = Frame {}.including_all(@shown.hours.map(hour => hour.air))
+
+pub fn choose(next: Climate?) { @source.set(Source { climate: next }) }
+
+// A sort that's under way is left to finish, so that the year keeps moving during a long drag.
+task keep_sorted {
+  loop {
+    await until @is_sorting
+    (setup, hours) = (copy @wanted_plant, copy @chosen)
+    airs = hours.hours.map(hour => hour.air)
+    found = await worker.run(() => sort_hours(setup, airs)) else sort_hours(setup, airs)
+    @sorted = Sorted { plant: setup, weather: hours, outcomes: found }
+  }
+}
