@@ -8,21 +8,21 @@ test "the first screen shows a journey with all four legs" {
   expect tab.count(css(".leg")) == 4
   expect ["Outside", "Mix", "Evaporate", "Chill", "Reheat"].map(grip => reading(tab, grip)) == [
     "42.0 °C · 15.0 g/kg · 29%",
-    "39.9 °C · 12.6 g/kg · 27%",
-    "29.9 °C · 16.6 g/kg · 62%",
-    "12.4 °C · 9.0 g/kg · 100%",
-    "22.4 °C · 9.0 g/kg · 53%",
+    "40.3 °C · 13.5 g/kg · 29%",
+    "30.3 °C · 17.5 g/kg · 64%",
+    "12.8 °C · 9.2 g/kg · 100%",
+    "22.8 °C · 9.2 g/kg · 53%",
   ]
 }
 
 test "a dragged point keeps to its path, and is one step to undo" {
   tab = open_page()
-  pull(tab, "Reheat", 0.1, 0.3)
+  pull(tab, "Reheat", 0.075, 0.3)
   tab.pointer_up()
   dragged = reading(tab, "Reheat")
-  expect dragged == "26.9 °C · 9.0 g/kg · 41%"
+  expect dragged == "27.3 °C · 9.2 g/kg · 41%"
   tab.click("Undo")
-  expect reading(tab, "Reheat").starts_with("22.4 °C") and tab.is_disabled("Undo")
+  expect reading(tab, "Reheat").starts_with("22.8 °C") and tab.is_disabled("Undo")
   tab.press("ctrl+shift+z")
   tab.reload()
   expect reading(tab, "Reheat") == dragged
@@ -30,13 +30,13 @@ test "a dragged point keeps to its path, and is one step to undo" {
 
 test "outside air can't be dragged past saturation" {
   tab = open_page()
-  pull(tab, "Outside", -0.6, 0.2)
+  pull(tab, "Outside", -0.45, 0.2)
   expect reading(tab, "Outside").ends_with("100%")
 }
 
 test "Escape calls off a drag, and a click changes nothing" {
   tab = open_page()
-  pull(tab, "Warmest", 0.1, 0.0)
+  pull(tab, "Warmest", 0.075, 0.0)
   expect reading(tab, "Warmest") == "31.5 °C"
   tab.press("escape")
   tab.point_at(css(".plot"), 700.0, 300.0)

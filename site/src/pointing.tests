@@ -1,10 +1,11 @@
 // Helpers for the page tests.
-import test_tabs { BrowserTab, css, open_tab }
+import test_tabs { BrowserTab, css, open_tab, wait }
 
 // A tab that's large enough to show the whole chart.
 pub fn open_page() -> BrowserTab {
   tab = open_tab("/")
   tab.resize(1400, 1000)
+  wait(1s)
   tab
 }
 

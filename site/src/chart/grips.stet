@@ -20,7 +20,7 @@ pub fn all_grips(study: Study) -> List<Grip> {
 pub fn Grip.air(self, study: Study, journey: Journey) -> Air {
   match self {
     :outside => study.outside
-    :returned => study.plant.returned
+    :returned => study.returned()
     :stage(stage) => journey.leg(stage).air
     :edge(edge) => middle_of(edge, study.plant.outline)
   }
@@ -48,7 +48,7 @@ pub fn Grip.dragged(self, study: Study, frame: Frame, to: Spot, aspect: F64) -> 
   air = frame.air_at(to)
   match self {
     :outside => Study { ..study, outside: air }
-    :returned => study.with_returned(air)
+    :returned => study.with_return_at(air.temperature)
     :stage(stage) => study.with_amount(stage, nearest_amount(study, stage, frame, to, aspect))
     :edge(edge) => study.with_edge(edge, edge_through(edge, air))
   }
@@ -81,7 +81,7 @@ fn to_half_degree(temperature: Int) -> Int { (temperature + 25).floor_div(50) * 
 pub fn Grip.nudged(self, study: Study, right: Int, up: Int) -> Study {
   match self {
     :outside => Study { ..study, outside: shifted(study.outside, right, up) }
-    :returned => study.with_returned(shifted(study.plant.returned, right, up))
+    :returned => study.with_return_at(study.returned().temperature + (right + up) * degree / 2)
     :stage(stage) => {
       // Up is always more. Left and right move the point that way.
       journey = study.journey()
@@ -98,7 +98,7 @@ pub fn Grip.nudged(self, study: Study, right: Int, up: Int) -> Study {
 // 1 if more of this stage moves its point to the right, and -1 if to the left.
 fn heading(stage: Stage, study: Study) -> Int {
   is_warming = stage == :reheat
-    or (stage == :mix and study.plant.returned.temperature >= study.outside.temperature)
+    or (stage == :mix and study.returned().temperature >= study.outside.temperature)
   if is_warming { 1 } else { -1 }
 }
 

@@ -10,13 +10,18 @@ fn drag(grip: Grip, x: F64, y: F64) -> Study { grip.dragged(mild, even, Spot { x
 test "air that's dragged above saturation stays on the curve" {
   expect drag(:outside, 60.0, 75.0).outside == air_at(30.0, 5.0)
   expect drag(:outside, 20.0, 0.0).outside == Air(1000, saturation(1000))
-  expect drag(:returned, 900.0, 900.0).plant.returned == air_at(50.0, 0.0)
+  expect drag(:outside, 900.0, 900.0).outside == air_at(50.0, 0.0)
+}
+
+test "the return air moves only in temperature, and stays warmer than the outline" {
+  expect drag(:returned, 80.0, 90.0).returned() == air_at(40.0, 10.0)
+  expect drag(:returned, 0.0, 50.0).returned() == air_at(29.0, 10.0)
 }
 
 test "a stage's point goes to the nearest place on its path" {
   expect drag(:stage(:reheat), 60.0, 5.0).by_hand == Settings { reheat: 500 }
   expect drag(:stage(:reheat), 10.0, 50.0).by_hand == Settings {}
-  expect drag(:stage(:mix), 61.0, 55.0).by_hand == Settings { return_share: 50 }
+  expect drag(:stage(:mix), 62.0, 20.0).by_hand == Settings { return_share: 50 }
   expect drag(:stage(:chill), 20.0, 61.85).by_hand == Settings { chill: 1500 }
 }
 

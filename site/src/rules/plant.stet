@@ -4,9 +4,15 @@ import ./moist_air { Air, Percent }
 import ./journey { Journey, Settings, Stage, follow }
 import ./legs { Leg }
 import ./outline { Outline, Preset }
-import ./saturation { Temperature, degree }
+import ./saturation { Temperature, degree, highest_temperature }
 
 pub type CoilTemperature = Temperature where 0 <= it <= 30 * degree
+
+// How much the servers warm the air that passes through them.
+pub type Rise = Int where least_rise <= it <= most_rise
+
+pub const least_rise = 2 * degree
+pub const most_rise = 25 * degree
 
 // Tenths of a joule of heat that the chiller removes for each joule of electricity.
 pub type Performance = Int where 10 <= it <= 100
@@ -15,10 +21,10 @@ pub type Performance = Int where 10 <= it <= 100
 pub type Price = Int where 0 <= it <= 10_000
 
 pub data Plant {
-  returned: Air = Air.capped(36 * degree, 8000),
+  server_rise: Rise = 10 * degree,
   outline: Outline = Preset.recommended.outline,
   switched_off: List<Stage> = [],
-  most_return: Percent = 80,
+  most_return: Percent = 100,
   pad: Percent = 90,
   coil: CoilTemperature = 7 * degree,
   performance: Performance = 40,
@@ -53,8 +59,28 @@ pub spec fn Plant.allows(self, settings: Settings) -> Bool {
     and every stage: Stage { @has(stage) or settings.amount(stage) == 0 }
 }
 
+// The air that comes back from the servers, once the room has settled. They add heat and no water,
+// and a thrifty plant feeds them air at the warmest edge, with its moisture changed no more than
+// the outline requires. Return air of a fixed moisture would pass for a dehumidifier that costs
+// nothing.
+pub fn Plant.returned(self, outside: Air) -> Air {
+  Air.capped(
+    min(@outline.warmest + @server_rise, highest_temperature),
+    max(min(outside.moisture, @outline.top()), @outline.least_moisture()),
+  )
+}
+
+// Milligrams by which the intake may be damper than the return air, which allows for rounding.
+const settling_margin = 50
+
+// Evaporating into air that goes round again would make the room damper with each pass.
+pub fn Plant.can_sustain(self, journey: Journey) -> Bool {
+  journey.settings.return_share == 0
+    or journey.intake().moisture <= @returned(journey.outside).moisture + settling_margin
+}
+
 pub fn Plant.run(self, outside: Air, wanted: Settings) -> Journey {
-  follow(outside, @returned, @limit(wanted), @pad, @coil)
+  follow(outside, @returned(outside), @limit(wanted), @pad, @coil)
 }
 
 // Joules of electricity for each kilogram of air. The heater is electric. The fans are left out,

@@ -2,7 +2,7 @@ import ./samples { air_at }
 
 test "a stage that's switched off stays idle, and the others keep to their limits" {
   wanted = Settings { return_share: 95, wetting: 100, chill: 300, reheat: 200 }
-  var plant = Plant {}
+  var plant = Plant { most_return: 80 }
   expect plant.limit(wanted) == Settings { ..wanted, return_share: 80 }
   plant.switch(:mix, false)
   plant.switch(:reheat, false)
@@ -25,4 +25,11 @@ test "evaporation is paid for in water, and mixing is free" {
   journey = plant.run(air_at(40.0, 5.0), Settings { wetting: 1000 })
   expect plant.cost(journey) == journey.evaporated() * 250 and journey.evaporated() == 3970
   expect plant.cost(plant.run(air_at(0.0, 2.0), Settings { return_share: 60 })) == 0
+}
+
+test "return air is the intake's moisture, warmed by the servers" {
+  plant = Plant {}
+  expect plant.returned(air_at(5.0, 4.0)) == air_at(37.0, 4.0)
+  expect plant.returned(air_at(30.0, 20.0)) == Air(3700, plant.outline.top())
+  expect plant.returned(air_at(-20.0, 0.3)) == Air(3700, plant.outline.least_moisture())
 }

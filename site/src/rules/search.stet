@@ -14,6 +14,7 @@ pub spec fn is_sound(plan: Plan, plant: Plant, outside: Air) -> Bool {
     and plant.allows(plan.journey.settings)
     and plan.treatment.permits(plan.journey.settings)
     and plant.outline.holds(plan.journey.intake())
+    and plant.can_sustain(plan.journey)
     and plan.cost == plant.cost(plan.journey)
     and plan.cost >= 0
 }
@@ -51,7 +52,8 @@ fn cheaper(take first: Plan?, take second: Plan?) -> Plan? {
   if first is none { second } else { first }
 }
 
-// Tries every whole percentage of return air, from the least.
+// Tries every whole percentage of return air. It starts from the most, so that of two plans that
+// cost the same, it gives the one that demands less outside air.
 pub fn cheapest_by(treatment: Treatment, plant: Plant, outside: Air) -> Plan? {
   claim if result is some(plan) {
     is_sound(plan, plant, outside) and plan.treatment == treatment
@@ -59,7 +61,7 @@ pub fn cheapest_by(treatment: Treatment, plant: Plant, outside: Air) -> Plan? {
 
   most_return = if treatment.may_use(:mix) and plant.has(:mix) { plant.most_return } else { 0 }
   var best: Plan? = none
-  for share in 0..most_return + 1 {
+  for share in reverse 0..most_return + 1 {
     best = cheaper(best, cheapest_with_share(treatment, plant, outside, share))
     if is_free(best) { break }
   }
@@ -68,7 +70,7 @@ pub fn cheapest_by(treatment: Treatment, plant: Plant, outside: Air) -> Plan? {
 }
 
 fn cheapest_with_share(treatment: Treatment, plant: Plant, outside: Air, share: Percent) -> Plan? {
-  mixed = legs.mix(outside, plant.returned, share).air
+  mixed = legs.mix(outside, plant.returned(outside), share).air
   settings = try proposal(treatment, plant, mixed)
   plan = checked(treatment, plant, outside, Settings { ..settings, return_share: share })
   if treatment != :evaporate_chill { return plan }
@@ -82,9 +84,7 @@ fn cheapest_with_share(treatment: Treatment, plant: Plant, outside: Air, share: 
 // The search only proposes settings. Running them through the plant decides.
 fn checked(treatment: Treatment, plant: Plant, outside: Air, settings: Settings) -> Plan? {
   journey = plant.run(outside, settings)
-  if not treatment.permits(journey.settings) or not plant.outline.holds(journey.intake()) {
-    return none
-  }
-
+  if not treatment.permits(journey.settings) or not plant.can_sustain(journey) { return none }
+  if not plant.outline.holds(journey.intake()) { return none }
   Plan { treatment, journey, cost: plant.cost(journey) }
 }

@@ -14,17 +14,23 @@ test "each kind of weather gets the treatment that an engineer would pick" {
   expect treatment_for(Plant { switched_off: [:evaporate] }, 29.0, 9.0) == :chill
   expect treatment_for(plant, 42.0, 7.0) == :evaporate_chill
   expect treatment_for(plant, 30.0, 18.0) == :mix_chill
-  expect treatment_for(Plant { returned: air_at(36.0, 1.0) }, -10.0, 1.0) == :mix_evaporate
+  expect treatment_for(plant, -10.0, 1.0) == :mix_evaporate
   expect treatment_for(Plant { most_return: 30 }, 0.0, 3.0) == :reheat
   expect treatment_for(Plant { most_return: 30 }, 30.0, 18.0) == :chill_reheat
 }
 
 test "a plan does no more than it has to" {
-  // Half and half gives 17.8 °C, which is just too cold.
-  expect cheapest(Plant {}, air_at(-0.5, 3.0))?.journey.settings == Settings { return_share: 51 }
+  // A quarter of air at −3 °C is the least that brings return air from 37 °C down to 27 °C.
+  expect cheapest(Plant {}, air_at(-3.0, 3.0))?.journey.settings == Settings { return_share: 75 }
   expect cheapest(Plant {}, air_at(34.0, 4.0))?.journey.settings == Settings { wetting: 700 }
   at_the_top = Air.capped(2900, Plant {}.outline.top())
   expect cheapest(Plant {}, at_the_top)?.journey.settings == Settings { chill: 200 }
+}
+
+test "return air neither dries nor dampens the room for free" {
+  expect treatment_for(Plant { switched_off: [:chill] }, 19.0, 12.0) is none
+  expect treatment_for(Plant { switched_off: [:evaporate, :chill] }, -10.0, 1.0) is none
+  expect cheapest(Plant {}, air_at(45.0, 2.5))?.journey.settings == Settings { wetting: 1800 }
 }
 
 test "dear water makes the chiller cheaper than evaporation" {
@@ -48,7 +54,7 @@ type Fifths = Int where 0 <= it <= 5
 data Trial {
   celsius: Celsius,
   humidity: Percent,
-  return_humidity: Fifths,
+  server_rise: Fifths,
   preset: Preset,
   switched_off: Stage?,
   most_return: Fifths,
@@ -67,7 +73,9 @@ fn least_cost_on_a_grid(plant: Plant, outside: Air) -> Int? {
           settings = Settings { return_share, wetting, chill, reheat }
           if not listed.any(treatment => treatment.permits(settings)) { break }
           journey = plant.run(outside, settings)
-          if plant.outline.holds(journey.intake()) { costs.push(plant.cost(journey)) }
+          if plant.outline.holds(journey.intake()) and plant.can_sustain(journey) {
+            costs.push(plant.cost(journey))
+          }
         }
       }
     }
@@ -81,7 +89,7 @@ test "no settings on a grid beat the search, or reach what it calls unreachable"
   temperature = trial.celsius * 100
   outside = Air.capped(temperature, moist_air.moisture_at_humidity(temperature, trial.humidity))
   plant = Plant {
-    returned: Air.capped(3600, 1000 + trial.return_humidity * 2500),
+    server_rise: 200 + trial.server_rise * 400,
     outline: trial.preset.outline,
     switched_off: Stage.all.filter(stage => trial.switched_off == stage),
     most_return: trial.most_return * 20,

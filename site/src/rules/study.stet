@@ -4,7 +4,7 @@ import ./journey { Journey, Settings, Stage }
 import ./legs
 import ./moist_air { Air }
 import ./outline { Edge }
-import ./plant { Plant }
+import ./plant { Plant, least_rise, most_rise }
 import ./saturation { degree }
 import ./search { Plan }
 
@@ -54,8 +54,11 @@ pub fn Study.with_amount(self, stage: Stage, amount: Int) -> Study {
   Study { ..self, by_hand: settings }
 }
 
-pub fn Study.with_returned(self, returned: Air) -> Study {
-  Study { ..self, plant: Plant { ..@plant, returned } }
+pub fn Study.returned(self) -> Air { @plant.returned(@outside) }
+
+pub fn Study.with_return_at(self, temperature: Int) -> Study {
+  server_rise = (temperature - @plant.outline.warmest).clamp(least_rise, most_rise)
+  Study { ..self, plant: Plant { ..@plant, server_rise } }
 }
 
 pub fn Study.with_edge(self, edge: Edge, goal: Int) -> Study {

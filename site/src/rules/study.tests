@@ -8,7 +8,7 @@ test "a study follows the cheapest plan until a stage is set by hand" {
 
 test "a stage can't be set past its reach" {
   mild = Study { outside: air_at(22.0, 7.0) }
-  expect mild.with_amount(:mix, 500).journey().done(:mix) == 80
+  expect mild.with_amount(:mix, 500).journey().done(:mix) == 100
   expect mild.with_amount(:chill, 99_999).journey().intake().temperature == 700
   expect mild.with_amount(:reheat, -5).journey().intake() == mild.outside
 }

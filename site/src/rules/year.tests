@@ -4,7 +4,7 @@ test "hours are counted and added up under their treatments" {
   plant = Plant { switched_off: [:chill] }
   desert = air_at(37.0, 5.0)
   hours = [air_at(22.0, 7.0), desert, air_at(30.0, 25.0), air_at(5.0, 4.0), desert]
-  outcomes = sort_hours(Plant { ..plant, returned: air_at(40.0, 9.0) }, hours)
+  outcomes = sort_hours(plant, hours)
   expect tally(outcomes).map(row => row.hours) == [1, 1, 2, 0, 0, 0, 0, 0, 0, 1]
   expect free_cooling_hours(outcomes) == 4
 

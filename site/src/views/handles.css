@@ -24,6 +24,7 @@ button:hover, .held button { box-shadow: 0 0 0 2px var(--card), 0 0 0 6px color-
 
 .source { --tone: var(--foreground) }
 .returned { --tone: var(--muted-foreground) }
+.returned button { cursor: ew-resize }
 
 /* An idle stage's point is the one before it, so each stands off in a direction of its own. */
 .pin { --size: 26px }

@@ -20,22 +20,22 @@ fn set_outside(tab: BrowserTab, temperature: Str, humidity: Str) {
 test "each leg shows its energy, water and outside air" {
   tab = open_tab("/")
   expect figures(tab, ".card-mix")
-    == ["35% return air", "Outside air", "65.0 kg/s", "Heat let in", "400 kW"]
+    == ["35% return air", "Outside air", "65.0 kg/s", "Heat let in", "334 kW"]
   expect figures(tab, ".card-evaporate")
-    == ["by 10.0 °C", "Cooling", "1,029 kW", "Water used", "1,449 L/h"]
+    == ["by 10.0 °C", "Cooling", "1,031 kW", "Water used", "1,451 L/h"]
   expect figures(tab, ".card-chill")
-    == ["by 17.5 °C", "Cooling", "3,732 kW", "Electricity", "933 kW", "Drained", "2,734 L/h"]
+    == ["by 17.5 °C", "Cooling", "3,919 kW", "Electricity", "980 kW", "Drained", "2,996 L/h"]
   expect figures(tab, ".card-reheat")
     == ["by 10.0 °C", "Heating", "1,023 kW", "Electricity", "1,023 kW"]
 
-  // 1,956 kW at 12 cents, and 1.449 cubic meters at $2.50.
-  expect verdict(tab)[0] == "Fit for the servers, at $238 an hour"
+  // 2,003 kW at 12 cents, and 1.451 cubic meters at $2.50.
+  expect verdict(tab)[0] == "Fit for the servers, at $244 an hour"
 }
 
 test "a slider sets its leg, and the verdict says what's wrong" {
   tab = open_tab("/")
   tab.type("How much to reheat", "100")
-  expect verdict(tab)[..2] == ["The intake is too cold and too damp", "13.4 °C · 9.0 g/kg · 94%"]
+  expect verdict(tab)[..2] == ["The intake is too cold and too damp", "13.8 °C · 9.2 g/kg · 94%"]
   tab.click("Undo")
   expect tab.value("How much to reheat") == "1000"
 }
@@ -47,19 +47,17 @@ test "the cheapest journey follows the outside air, until a leg is set by hand" 
   expect verdict(tab)[0] == "Fit for the servers, at no cost"
   expect verdict(tab)[2] == "The cheapest treatment is Mix."
   expect figures(tab, ".card-mix")
-    == ["42% return air", "Outside air", "58.0 kg/s", "Cooling", "1,830 kW"]
+    == ["68% return air", "Outside air", "32.0 kg/s", "Cooling", "1,038 kW"]
 
-  tab.type("How much to reheat", "200")
+  tab.type("How much to reheat", "20")
   expect tab.attribute("By hand", "aria-pressed") == "true"
-  expect verdict(tab) == [
-    "Fit for the servers, at $24.40 an hour",
-    "20.1 °C · 5.9 g/kg · 40%",
-    "Use Mix, at no cost.",
-  ]
+  expect verdict(tab)
+    == ["Fit for the servers, at $2.42 an hour", "27.0 °C · 4.3 g/kg · 20%", "Use Mix, at no cost."]
 }
 
 test "fog in the mixing box shows as drained water" {
   tab = open_tab("/")
+  for _ in 0..40 { tab.press_in("Drag: Lowest dew point", "up") }
   set_outside(tab, "-30", "100")
   tab.type("How much to mix", "20")
   expect reading(tab, "Mix").ends_with("100%") and figures(tab, ".card-mix").has("Drained")

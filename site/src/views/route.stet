@@ -6,7 +6,7 @@ import ../rules/journey { Journey, Stage }
 import ../rules/study { Study }
 
 pub view Route(frame: Frame, study: Study, journey: Journey, held: Grip?) {
-  live returned = frame.spot(study.plant.returned)
+  live returned = frame.spot(study.returned())
 
   <svg viewBox="0 0 100 100" preserveAspectRatio="none" aria-hidden="true">
     <path class="outline" d={shapes.outline_shape(frame, study.plant.outline)}/>
