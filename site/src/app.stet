@@ -1,4 +1,5 @@
 import icons { Icon }
+import site
 import widgets/shortcuts { Command }
 import widgets/tooltips { Tooltips }
 import ./state/almanac
@@ -8,6 +9,8 @@ import ./views/chart { Chart }
 import ./views/headline { Headline }
 import ./views/journey_panel { JourneyPanel }
 import ./weather/climates { Climate }
+
+const config = site.Config { base: "./", wasm: ["site/src/rules/year_wasm"] }
 
 type Shortcut = undo | redo
 

@@ -4,7 +4,8 @@ import storage
 import worker
 import ../chart/frame { Frame }
 import ../rules/plant { Plant }
-import ../rules/year { Outcome, sort_hours, tally }
+import ../rules/year { Outcome, tally }
+import ../rules/year_wasm { sort_pairs }
 import ../weather/climates { Climate }
 import ../weather/weather { Weather }
 import ./desk
@@ -41,8 +42,8 @@ task keep_sorted {
   loop {
     await until @is_sorting
     (setup, hours) = (copy @wanted_plant, copy @chosen)
-    airs = hours.hours.map(hour => hour.air)
-    found = await worker.run(() => sort_hours(setup, airs)) else sort_hours(setup, airs)
+    pairs = hours.hours.map(hour => (hour.air.temperature, hour.air.moisture))
+    found = await worker.run(() => sort_pairs(setup, pairs)) else sort_pairs(setup, pairs)
     @sorted = Sorted { plant: setup, weather: hours, outcomes: found }
   }
 }

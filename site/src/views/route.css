@@ -4,11 +4,11 @@ path { fill: none; stroke-linecap: round; stroke-linejoin: round }
 .halo { stroke: var(--card); stroke-width: 11 }
 .duct { stroke: var(--tone); stroke-width: 7 }
 
-/* The beads run the way that the air does. */
+/* The beads run the way that the air does. They stop after a while, to spare the battery. */
 .current { stroke: var(--card); stroke-width: 3; stroke-dasharray: 0 14 }
 
 @media (prefers-reduced-motion: no-preference) {
-  .current { animation: flow .7s linear infinite }
+  .current { animation: flow .7s linear 15 }
 }
 
 @keyframes flow { to { stroke-dashoffset: -14 } }
