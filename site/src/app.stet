@@ -5,6 +5,7 @@ import widgets/tooltips { Tooltips }
 import ./state/almanac
 import ./state/desk
 import ./state/gesture
+import ./views/calendar { Calendar }
 import ./views/chart { Chart }
 import ./views/headline { Headline }
 import ./views/journey_panel { JourneyPanel }
@@ -37,7 +38,7 @@ view Page() {
     <div class="bench">
       <div class="year">
         <Headline/>
-        <section class="panel" aria-label="The chart"><Chart/></section>
+        <section class="panel" aria-label="The chart"><Chart/><Calendar/></section>
       </div>
       <JourneyPanel/>
     </div>

@@ -4,7 +4,7 @@
 .saturation { fill: none; stroke: var(--curve); stroke-width: 2.5 }
 
 .scales { font-size: .75rem; color: var(--muted-foreground); font-variant-numeric: tabular-nums }
-.scales span { position: absolute; white-space: nowrap }
+.scales span { position: absolute; pointer-events: none; white-space: nowrap }
 .across { top: calc(100% + 4px); translate: -50% 0 }
 .up { left: calc(100% + 7px); translate: 0 -50% }
 .curve { translate: -50% -50%; padding: 0 3px; border-radius: 4px; background: var(--paper); font-size: .7rem }

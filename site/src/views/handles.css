@@ -22,8 +22,8 @@ button::before { content: ""; position: absolute; inset: -5px }
 button:hover, .held button { box-shadow: 0 0 0 2px var(--card), 0 0 0 6px color-mix(in srgb, var(--tone) 35%, transparent) }
 .held button { cursor: grabbing }
 
-.source { --tone: var(--foreground) }
-.returned { --tone: var(--muted-foreground) }
+.outside { --tone: var(--foreground) }
+.returned { --tone: var(--muted-foreground); --dy: -54px; --turn: -90deg; --stalk: 42px }
 .returned button { cursor: ew-resize }
 
 /* An idle stage's point is the one before it, so each stands off in a direction of its own. */
@@ -33,7 +33,7 @@ button:hover, .held button { box-shadow: 0 0 0 2px var(--card), 0 0 0 6px color-
 .stage-chill { --dx: -24px; --dy: -24px; --turn: -135deg }
 .stage-reheat { --dx: 24px; --dy: 24px; --turn: 45deg }
 .pin::before, .pin::after { content: ""; position: absolute; pointer-events: none }
-.pin:not(.idle)::before { top: -1px; width: 24px; height: 2px; background: var(--tone); rotate: var(--turn); transform-origin: 0 50% }
+.pin:not(.idle)::before { top: -1px; width: var(--stalk, 24px); height: 2px; background: var(--tone); rotate: var(--turn); transform-origin: 0 50% }
 .pin:not(.idle)::after { inset: -6px; border: 3px solid var(--tone); border-radius: 50%; background: var(--card) }
 .idle button { --size: 22px; color: var(--tone); background: var(--card); border: 1.5px dashed var(--tone); font-size: .75rem; box-shadow: none }
 
@@ -56,7 +56,8 @@ button:hover, .held button { box-shadow: 0 0 0 2px var(--card), 0 0 0 6px color-
   pointer-events: none;
 }
 
-.stage-evaporate .name, .stage-chill .name { top: auto; bottom: calc(100% + 3px) }
+.outside:not(.at-right) .name { top: auto; left: calc(100% + 5px) }
+:is(.stage-evaporate, .stage-chill, .returned) .name { top: auto; bottom: calc(100% + 3px) }
 .idle .name { display: none }
 
 .reading {
@@ -76,6 +77,7 @@ button:hover, .held button { box-shadow: 0 0 0 2px var(--card), 0 0 0 6px color-
 
 .reading b { display: block }
 .edge .reading { bottom: 18px }
+.returned .reading { bottom: auto; top: 16px }
 .near-right .reading { left: auto; right: -14px }
 .near-top .reading { bottom: auto; top: 62px }
 .held .reading, button:is(:hover, :focus-visible) + .reading { display: block }

@@ -27,6 +27,7 @@ view Handle(grip: Grip, frame: Frame) {
     class.idle={grip is :stage(stage) and desk.journey.done(stage) == 0}
     class.held={gesture.held == grip}
     class.near-right={@spot.x > 70.0}
+    class.at-right={@spot.x > 94.0}
     class.near-top={@spot.y < 20.0}
     style.left="{@spot.x}%"
     style.top="{@spot.y}%"
@@ -61,8 +62,8 @@ pub view StageIcon(stage: Stage) {
 }
 
 table look(grip: Grip) -> Literal {
-  :outside                           => "handle source outside"
-  :returned                          => "handle source returned"
+  :outside                           => "handle outside"
+  :returned                          => "handle pin returned"
   :stage(:mix)                       => "handle pin stage-mix"
   :stage(:evaporate)                 => "handle pin stage-evaporate"
   :stage(:chill)                     => "handle pin stage-chill"

@@ -5,6 +5,7 @@ import ../rules/journey { Stage }
 import ../rules/outline { Edge }
 import ../rules/study { Study }
 import ../state/desk
+import ../state/tracing
 import ./fields { AirFields }
 import ./leg_card { LegCard }
 import ./words { describe, money }
@@ -14,7 +15,7 @@ pub view JourneyPanel() {
 
   <section class="panel journey" aria-label="The journey">
     <header>
-      <h2>"The journey"</h2>
+      <h2>{tracing.hour?.when else "The journey"}</h2>
       <div class="segmented" role="group" aria-label="How the legs are set">
         <button class="small" aria-pressed={@is_by_hand} on.click={set_by_hand()}>"By hand"</button>
         <button class="small" aria-pressed={not @is_by_hand} on.click={set_cheapest()}>
@@ -64,7 +65,12 @@ view Verdict() {
   live cost = desk.current.plant.cost(desk.journey)
   live best = desk.current.cheapest()
 
-  <div class="verdict" class.missed={not @crossed.is_empty()} role="status">
+  <div
+    class="verdict"
+    class.missed={not @crossed.is_empty()}
+    role="status"
+    aria-busy={tracing.is_playing}
+  >
     <h3>
       if @crossed.is_empty() {
         <Icon name={icons.circle_check}/>"Fit for the servers, at {hourly(@cost)}"

@@ -1,4 +1,4 @@
-li { display: grid; gap: 2px; padding: 9px 0 9px 34px; border-top: 1px solid var(--border) }
+li { display: grid; align-content: center; gap: 3px; padding: 9px 0 9px 34px; border-top: 1px solid var(--border) }
 header { position: relative; display: flex; align-items: center; gap: 7px }
 h3 { font-size: .95rem; color: var(--tone) }
 .effort { flex: 1; font-size: .85rem; font-variant-numeric: tabular-nums }

@@ -13,6 +13,21 @@ pub data Weather { name: Text, hours: List<Hour>, left_out: Size = 0 }
 
 pub Weather is Json
 
+pub fn Weather.days(self) -> Int { (@hours.last() else return 0).position / hours_in_a_day + 1 }
+
+pub fn Weather.first_from(self, position: Int) -> Hour? {
+  @hours.get(@hours.partition_point(hour => hour.position < position))
+}
+
+pub fn Weather.last_until(self, position: Int) -> Hour? {
+  @hours.get(@hours.partition_point(hour => hour.position <= position) - 1)
+}
+
+pub fn Weather.at(self, position: Int) -> Hour? {
+  found = try @first_from(position)
+  if found.position == position { found } else { none }
+}
+
 const month_names: List<Text> = [
   "Jan", "Feb", "Mar", "Apr", "May", "Jun", "Jul", "Aug", "Sep", "Oct", "Nov", "Dec",
 ]
