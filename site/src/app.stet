@@ -2,14 +2,13 @@ import icons { Icon }
 import site
 import widgets/shortcuts { Command }
 import widgets/tooltips { Tooltips }
-import ./state/almanac
 import ./state/desk
 import ./state/gesture
 import ./views/calendar { Calendar }
 import ./views/chart { Chart }
 import ./views/headline { Headline }
 import ./views/journey_panel { JourneyPanel }
-import ./weather/climates { Climate }
+import ./views/weather_picker { WeatherPicker }
 
 const config = site.Config { base: "./", wasm: ["site/src/rules/year_wasm"] }
 
@@ -50,11 +49,7 @@ view Masthead() {
   <header class="masthead">
     <h1><Icon name={icons.wind}/>"Air path through cooling"</h1>
     <div class="row">
-      <select aria-label="Weather" value={almanac.climate} on.change={almanac.choose(value)}>
-        <optgroup label="Made-up years">
-          for climate in Climate.all { <option value={climate.name}>{climate.label}</option> }
-        </optgroup>
-      </select>
+      <WeatherPicker/>
       <button
         class="ghost icon"
         aria-label="Undo"

@@ -22,3 +22,13 @@ pub fn pull(tab: BrowserTab, grip: Str, right: F64, up: F64) {
   tab.pointer_down()
   tab.point_at(css(".plot"), x + right * plot.width, y - up * plot.height)
 }
+
+// One hour is fine as it is, two are cold, one is hot and dry, and two are muggy.
+pub const six_hours = "temp,rh\n22,40\n5,80\n13,50\n34,12\n30,70\n19,95"
+
+pub fn paste_weather(tab: BrowserTab, text: Str) {
+  tab.click("Paste weather")
+  tab.type("Hourly weather", text)
+  tab.click(css("dialog button.primary"))
+  wait(1s)
+}

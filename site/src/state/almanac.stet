@@ -17,8 +17,23 @@ Source is Json
 
 live source = storage.slot("source", Source { climate: :continental })
 
-pub live climate = @source.value.climate
-live chosen = (@climate else Climate.continental).year()
+live own = storage.slot<Weather?>("weather", none)
+
+pub live pasted = @own.value
+
+// If the pasted weather has been lost, the first sample stands in.
+pub live climate: Climate? = if @pasted is none {
+  @source.value.climate else Climate.continental
+} else {
+  @source.value.climate
+}
+
+live chosen: Weather = if @climate is some(sample) {
+  sample.year()
+} else {
+  @pasted else panic("with no climate there's pasted weather")
+}
+
 live wanted_plant = desk.current.plant
 
 // The outcomes are kept with what they were worked out from, so the two are never shown apart.
@@ -36,6 +51,11 @@ pub live is_sorting =
 pub live weather_frame = Frame {}.including_all(@shown.hours.map(hour => hour.air))
 
 pub fn choose(next: Climate?) { @source.set(Source { climate: next }) }
+
+pub fn adopt(next: Weather) {
+  @own.set(next)
+  choose(none)
+}
 
 // A sort that's under way is left to finish, so that the year keeps moving during a long drag.
 task keep_sorted {

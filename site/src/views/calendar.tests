@@ -40,7 +40,7 @@ test "the arrow keys walk the calendar, and stop at its start" {
   wait(1s)
   for key in ["down", "left", "right", "down"] { tab.press_in("Hour of the year", key) }
   expect title(tab) == "2 Jan, 01:00"
-  tab.type("Weather", "Cool coast")
+  tab.type("Weather", "Sample: Cool coast")
   wait(1s)
   expect title(tab) == "The journey"
 }

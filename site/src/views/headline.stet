@@ -16,6 +16,11 @@ pub view Headline() {
         "Outside air does the job for " <b>{@free.with_commas()}</b>
         " of {@total.with_noun("hour", "hours")} "
         <small>"{percentage(@free, @total)} with no chiller or heater"</small>
+        if almanac.shown.left_out > 0 {
+          <span class="badge warning">
+            "{almanac.shown.left_out.with_noun("line", "lines")} couldn't be read"
+          </span>
+        }
       }
     </p>
     <div class="bar" aria-hidden="true">

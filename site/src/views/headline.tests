@@ -10,7 +10,7 @@ test "in every climate the counts total the year, and each hour has a dot" {
   set_time_limit(120s)
   tab = open_tab("/")
   for climate in ["Hot desert", "Cool coast", "Humid tropics", "Far north", "Four seasons"] {
-    tab.type("Weather", climate)
+    tab.type("Weather", "Sample: {climate}")
     wait(1s)
     expect counts(tab).sum() == 8760
     dots = List.filled_by(counts(tab).size, at => {

@@ -1,0 +1,79 @@
+import test_tabs { BrowserTab, css, open_tab, wait }
+import ../pointing { paste_weather, six_hours }
+
+with test_tabs
+
+fn legend(tab: BrowserTab) -> List<Text> { tab.texts(css(".legend li")) }
+
+fn findings(tab: BrowserTab) -> List<Text> { tab.texts(css(".findings :is(p, li)")) }
+
+test "pasted hours are sorted, counted, and still there after a reload" {
+  tab = open_tab("/")
+  paste_weather(tab, six_hours)
+  expected: List<Text> = ["Outside air alone 1", "Mix 2", "Evaporate 1", "Mix + chill 2"]
+  expect legend(tab) == expected
+  expect tab.texts(css(".answer"))
+    == ["Outside air does the job for 4 of 6 hours 66.7% with no chiller or heater"]
+  expect tab.attribute(css(".strip .gets-mix"), "d") == "M0 1h1v2h-1z"
+
+  tab.type("Weather", "Sample: Cool coast")
+  tab.type("Weather", "Pasted weather")
+  tab.reload()
+  wait(1s)
+  expect legend(tab) == expected
+}
+
+test "the year is sorted again when the plant or the outline changes" {
+  tab = open_tab("/")
+  paste_weather(tab, six_hours)
+  tab.click("Chiller")
+  for _ in 0..11 { tab.press_in("Drag: Coolest", "left") }
+  wait(1s)
+  expect legend(tab) == ["Outside air alone 2", "Mix 1", "Evaporate 1", "Unreachable 2"]
+}
+
+test "bad lines are named before sorting, and owned up to afterward" {
+  tab = open_tab("/")
+  tab.click("Paste weather")
+  tab.type("Hourly weather", "20,40\n-3.5,90\noops,1\n20,400")
+  expect findings(tab) == [
+    "2 hours, from −3.5 °C to 20.0 °C and 40% to 90% humidity.",
+    "2 lines can't be read, and will be left out:",
+    "Line 3 has no temperature that can be read.",
+    "Line 4 has a humidity outside 0 to 100%.",
+  ]
+  tab.click("Sort 2 hours")
+  wait(1s)
+  expect tab.is_visible("2 lines couldn't be read")
+}
+
+test "text with no hours in it can't be sorted, and Cancel changes nothing" {
+  tab = open_tab("/")
+  tab.click("Paste weather")
+  expect tab.is_disabled("Sort the hours")
+  tab.type("Hourly weather", "Dear team")
+  expect findings(tab)
+    == ["The headings have to name a temperature, and a humidity or a dew point."]
+  tab.type("Hourly weather", "77,50")
+  expect tab.is_disabled("Sort the hours")
+  tab.type("Unit, if no heading says", "°F")
+  expect findings(tab) == ["1 hour, from 25.0 °C to 25.0 °C and 50% to 50% humidity."]
+  tab.click("Cancel")
+  expect tab.value("Weather") == "continental"
+}
+
+test "a dropped file is read, and gives the weather its name" {
+  tab = open_tab("/")
+  tab.click("Paste weather")
+  tab.add_file("oslo.csv", "text/csv", six_hours.bytes)
+  tab.drop_files(css(".drop-zone"), ["oslo.csv"])
+  tab.click("Sort 6 hours")
+  expect tab.texts(css("option[value='']")) == ["oslo.csv"]
+}
+
+test "weather that's too large to save can still be used" {
+  tab = open_tab("/")
+  tab.set_storage_full(true)
+  paste_weather(tab, six_hours)
+  expect legend(tab).size == 4
+}
