@@ -4,7 +4,7 @@ h1 { display: flex; align-items: center; gap: 9px; font-size: 1.25rem }
 h1 :global(svg) { color: var(--primary-text) }
 
 .bench { display: grid; grid-template-columns: minmax(0, 1fr) 370px; gap: 14px }
-.year { display: grid; grid-template-rows: auto 1fr; gap: 14px; min-width: 0 }
+.overview { display: grid; grid-template-rows: auto 1fr; gap: 14px; min-width: 0 }
 
 @media (width < 900px) {
   .bench { grid-template-columns: minmax(0, 1fr) }

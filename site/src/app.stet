@@ -9,6 +9,7 @@ import ./views/chart { Chart }
 import ./views/headline { Headline }
 import ./views/journey_panel { JourneyPanel }
 import ./views/weather_picker { WeatherPicker }
+import ./views/year_panel { YearPanel }
 
 const config = site.Config { base: "./", wasm: ["site/src/rules/year_wasm"] }
 
@@ -35,11 +36,12 @@ view Page() {
   <main on.keydown={hear_key(event)}>
     <Masthead/>
     <div class="bench">
-      <div class="year">
+      <div class="overview">
         <Headline/>
-        <section class="panel" aria-label="The chart"><Chart/><Calendar/></section>
+        <section id="chart" class="panel" aria-label="The chart"><Chart/><Calendar/></section>
       </div>
       <JourneyPanel/>
+      <YearPanel/>
     </div>
     <Tooltips/>
   </main>

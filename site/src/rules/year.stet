@@ -73,6 +73,12 @@ pub fn Usage.plus(self, other: Usage) -> Usage {
   }
 }
 
+pub fn total_usage(tallies: [Tally]) -> Usage {
+  var total = Usage {}
+  for row in tallies { total = total.plus(row.usage) }
+  total
+}
+
 // The hours in which outside air does the job, with no chiller or heater.
 pub fn free_cooling_hours(outcomes: [Outcome]) -> Size {
   outcomes.count(hour => hour.treatment is some(treatment) and treatment.is_free_cooling())
