@@ -4,10 +4,12 @@ import widgets/shortcuts { Command }
 import widgets/tooltips { Tooltips }
 import ./state/desk
 import ./state/gesture
+import ./views/assumptions { Assumptions }
 import ./views/calendar { Calendar }
 import ./views/chart { Chart }
 import ./views/headline { Headline }
 import ./views/journey_panel { JourneyPanel }
+import ./views/plant_panel { PlantPanel }
 import ./views/weather_picker { WeatherPicker }
 import ./views/year_panel { YearPanel }
 
@@ -42,7 +44,9 @@ view Page() {
       </div>
       <JourneyPanel/>
       <YearPanel/>
+      <PlantPanel/>
     </div>
+    <Assumptions/>
     <Tooltips/>
   </main>
 }

@@ -18,7 +18,9 @@ pub const most_rise = 25 * degree
 pub type Performance = Int where 10 <= it <= 100
 
 // Cents for a kilowatt-hour, or for a cubic meter.
-pub type Price = Int where 0 <= it <= 10_000
+pub type Price = Int where 0 <= it <= highest_price
+
+pub const highest_price = 10_000
 
 pub data Plant {
   server_rise: Rise = 10 * degree,

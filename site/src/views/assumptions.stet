@@ -1,0 +1,20 @@
+// What the figures take for granted.
+pub view Assumptions() {
+  <footer>
+    <p>
+      <b>"How an hour is sorted. "</b>
+      "Each listed treatment is tried at its thriftiest, and the hour gets the one that costs least in electricity and water. "
+      "A tie goes to the one that's higher in the table. Switching a stage off strikes out the treatments that need it."
+    </p>
+    <p>
+      <b>"Return air. "</b>
+      "Servers add heat and no water, so return air is the outline's warmest air plus their heat. "
+      "It's as moist as outside air, held within the outline. Sending it round again can't dry or dampen the room."
+    </p>
+    <p>
+      <b>"What's left out. "</b>
+      "This is a first estimate, at sea level. It ignores fans, pumps, the pad's bleed and the chiller's own water. "
+      "The sample years are made up, and the presets leave out ASHRAE's floor of 8% humidity."
+    </p>
+  </footer>
+}
