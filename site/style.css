@@ -18,7 +18,7 @@
 html, body { background: light-dark(#e9eff2, #0c1014) }
 h1, h2, h3 { margin: 0 }
 h2 { font-size: 1.05rem }
-main { max-width: 1500px; margin-inline: auto; padding: 12px 20px 40px }
+main { max-width: 1500px; margin-inline: auto; padding: 12px 20px 40px; overflow-x: clip }
 .panel { min-width: 0; padding: 14px 16px; border-radius: 14px; background: var(--card); box-shadow: 0 0 0 1px var(--border) }
 
 /* The same for treatments. Greens and blues need no chiller or heater. */
@@ -31,6 +31,11 @@ main { max-width: 1500px; margin-inline: auto; padding: 12px 20px 40px }
 .gets-evaporate_chill { --tone: light-dark(#e256ae, #f27cc6) }
 .gets-reheat { --tone: light-dark(#edb018, #f7cb4d) }
 .gets-chill_reheat { --tone: light-dark(#e8601c, #ff8445) }
-.gets-unreachable { --tone: light-dark(#30343b, #e8eaed) }
+.gets-unreachable { --tone: light-dark(#30343b, #9299a3) }
 
 .swatch { display: inline-block; flex: none; width: 10px; height: 10px; margin-inline-end: 6px; border-radius: 50%; background: var(--tone) }
+
+@media (width < 600px) {
+  main { padding-inline: 8px }
+  .panel { padding-inline: 12px }
+}

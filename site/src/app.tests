@@ -1,5 +1,5 @@
 import test_tabs { css, open_tab }
-import ./pointing { open_page, pull, reading }
+import ./pointing { open_page, paste_weather, pull, reading, six_hours }
 
 with test_tabs
 
@@ -17,7 +17,7 @@ test "the first screen shows a journey with all four legs" {
 
 test "a dragged point keeps to its path, and is one step to undo" {
   tab = open_page()
-  pull(tab, "Reheat", 0.075, 0.3)
+  pull(tab, "Reheat", 0.09, 0.3)
   tab.pointer_up()
   dragged = reading(tab, "Reheat")
   expect dragged == "27.3 °C · 9.2 g/kg · 41%"
@@ -30,13 +30,13 @@ test "a dragged point keeps to its path, and is one step to undo" {
 
 test "outside air can't be dragged past saturation" {
   tab = open_page()
-  pull(tab, "Outside", -0.45, 0.2)
+  pull(tab, "Outside", -0.55, 0.2)
   expect reading(tab, "Outside").ends_with("100%")
 }
 
 test "Escape calls off a drag, and a click changes nothing" {
   tab = open_page()
-  pull(tab, "Warmest", 0.075, 0.0)
+  pull(tab, "Warmest", 0.09, 0.0)
   expect reading(tab, "Warmest") == "31.5 °C"
   tab.press("escape")
   tab.point_at(css(".plot"), 700.0, 300.0)
@@ -66,4 +66,19 @@ test "another tab's change shows here, and can't be undone from here" {
   second.press_in("Drag: Coolest", "left")
   expect (reading(first, "Coolest"), reading(second, "Warmest")) == ("17.5 °C", "27.5 °C")
   expect first.is_disabled("Undo") and second.is_enabled("Undo")
+}
+
+test "the page fits a phone" {
+  tab = open_page()
+  tab.resize(360, 740)
+  expect not tab.overflows_horizontally(css("html"))
+  tab.click("Hour by hour")
+  expect not tab.overflows_horizontally(css("html"))
+}
+
+test "random use never breaks the page" {
+  set_time_limit(120s)
+  tab = open_tab("/")
+  paste_weather(tab, six_hours)
+  tab.run_random_steps(150)
 }

@@ -33,11 +33,11 @@ fn has_room(
 }
 
 // These follow ASHRAE's classes for air-cooled equipment, without their floor of 8% humidity.
-pub table Preset | label: Str           | outline: Outline {
+pub table Preset | label: Str    | outline: Outline {
   recommended    | "Recommended" | Outline { coolest: 1800, warmest: 2700, driest: -900, dampest: 1500, humidity: 60 }
-  a1             | "A1"           | Outline { coolest: 1500, warmest: 3200, driest: -1200, dampest: 1700, humidity: 80 }
-  a2             | "A2"           | Outline { coolest: 1000, warmest: 3500, driest: -1200, dampest: 2100, humidity: 80 }
-  a3             | "A3"           | Outline { coolest: 500, warmest: 4000, driest: -1200, dampest: 2400, humidity: 85 }
+  a1             | "A1"          | Outline { coolest: 1500, warmest: 3200, driest: -1200, dampest: 1700, humidity: 80 }
+  a2             | "A2"          | Outline { coolest: 1000, warmest: 3500, driest: -1200, dampest: 2100, humidity: 80 }
+  a3             | "A3"          | Outline { coolest: 500, warmest: 4000, driest: -1200, dampest: 2400, humidity: 85 }
 }
 
 pub fn Outline.least_moisture(self) -> Moisture { saturation(@driest) }

@@ -15,15 +15,15 @@ data Source { climate: Climate? }
 
 Source is Json
 
-live source = storage.slot("source", Source { climate: :continental })
+live source = storage.slot("source", Source { climate: :desert })
 
 live own = storage.slot<Weather?>("weather", none)
 
 pub live pasted = @own.value
 
-// If the pasted weather has been lost, the first sample stands in.
+// If the pasted weather has been lost, the desert stands in.
 pub live climate: Climate? = if @pasted is none {
-  @source.value.climate else Climate.continental
+  @source.value.climate else Climate.desert
 } else {
   @source.value.climate
 }

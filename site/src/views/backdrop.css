@@ -11,3 +11,8 @@
 .curve.full { translate: calc(-100% - 8px) -50%; background: none; font-weight: 600 }
 .title-across { top: calc(100% + 20px); left: 50%; translate: -50% 0 }
 .title-up { left: calc(100% + 26px); top: 50%; translate: 0 -50%; writing-mode: vertical-rl }
+
+@media (width < 600px) {
+  .across:nth-child(even), .curve:not(.full) { display: none }
+  .title-up { left: calc(100% + 22px) }
+}

@@ -1,5 +1,5 @@
 import test_tabs { BrowserTab, css, open_tab, wait }
-import ../pointing { open_page, reading }
+import ../pointing { open_page, paste_weather, reading, six_hours }
 import ../weather/climates { Climate }
 import ./words { describe }
 
@@ -15,24 +15,25 @@ test "pressing the calendar traces that hour, as one step to undo" {
   tab.point_at("Hour of the year", strip.width * 200.5 / 365.0, strip.height * 15.5 / 24.0)
   tab.pointer_up()
   expect title(tab) == "20 Jul, 15:00" and tab.attribute("Cheapest", "aria-pressed") == "true"
-  expect reading(tab, "Outside") == describe(Climate.continental.year().hours[200 * 24 + 15].air)
+  expect reading(tab, "Outside") == describe(Climate.desert.year().hours[200 * 24 + 15].air)
   tab.click("Undo")
   expect title(tab) == "The journey" and tab.is_disabled("Undo")
 }
 
 test "clicking a dot traces its hour, and clicking nothing does nothing" {
   tab = open_page()
+  paste_weather(tab, six_hours)
   plot = tab.bounding_box(css(".plot"))
   tab.point_at(css(".plot"), plot.width * 0.95, plot.height * 0.95)
   tab.pointer_down()
   tab.pointer_up()
   expect title(tab) == "The journey"
 
-  // The chart runs from −15 to 45 °C and up to 22 g/kg, so this is 6 °C and 3.3 g/kg.
-  tab.point_at(css(".plot"), plot.width * 0.35, plot.height * 0.85)
+  // The chart runs from 0 to 45 °C and up to 20 g/kg, and the fourth hour is 34 °C and 3.9 g/kg.
+  tab.point_at(css(".plot"), plot.width * 0.75, plot.height * 0.81)
   tab.pointer_down()
   tab.pointer_up()
-  expect title(tab).ends_with(":00") and reading(tab, "Outside").starts_with("6.0 °C · 3.3 g/kg")
+  expect title(tab) == "Day 1, 03:00" and reading(tab, "Outside") == "34.0 °C · 3.9 g/kg · 12%"
 }
 
 test "the arrow keys walk the calendar, and stop at its start" {

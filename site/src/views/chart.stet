@@ -12,6 +12,7 @@ import ./route { Route }
 
 pub view Chart() {
   <div class="chart">
+    <Guide/>
     <div
       class="plot"
       role="group"
@@ -22,7 +23,6 @@ pub view Chart() {
       on.pointercancel={gesture.cancel()}
     >
       <Backdrop frame={gesture.shown_frame}/>
-      <Guide/>
       <Cloud frame={gesture.shown_frame}/>
       <Route
         frame={gesture.shown_frame}

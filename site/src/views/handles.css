@@ -23,7 +23,8 @@ button:hover, .held button { box-shadow: 0 0 0 2px var(--card), 0 0 0 6px color-
 .held button { cursor: grabbing }
 
 .outside { --tone: var(--foreground) }
-.returned { --tone: var(--muted-foreground); --dy: -54px; --turn: -90deg; --stalk: 42px }
+.returned { --tone: var(--muted-foreground); --dy: 70px; --turn: 90deg; --stalk: 60px }
+.returned.near-bottom { --dy: -70px; --turn: -90deg }
 .returned button { cursor: ew-resize }
 
 /* An idle stage's point is the one before it, so each stands off in a direction of its own. */
@@ -57,7 +58,7 @@ button:hover, .held button { box-shadow: 0 0 0 2px var(--card), 0 0 0 6px color-
 }
 
 .outside:not(.at-right) .name { top: auto; left: calc(100% + 5px) }
-:is(.stage-evaporate, .stage-chill, .returned) .name { top: auto; bottom: calc(100% + 3px) }
+:is(.stage-evaporate, .stage-chill, .returned.near-bottom) .name { top: auto; bottom: calc(100% + 3px) }
 .idle .name { display: none }
 
 .reading {
@@ -77,7 +78,8 @@ button:hover, .held button { box-shadow: 0 0 0 2px var(--card), 0 0 0 6px color-
 
 .reading b { display: block }
 .edge .reading { bottom: 18px }
-.returned .reading { bottom: auto; top: 16px }
+.returned:not(.near-bottom) .reading { bottom: 16px }
+.returned.near-bottom .reading { bottom: 110px }
 .near-right .reading { left: auto; right: -14px }
 .near-top .reading { bottom: auto; top: 62px }
 .held .reading, button:is(:hover, :focus-visible) + .reading { display: block }

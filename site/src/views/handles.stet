@@ -27,7 +27,8 @@ view Handle(grip: Grip, frame: Frame) {
     class.idle={grip is :stage(stage) and desk.journey.done(stage) == 0}
     class.held={gesture.held == grip}
     class.near-right={@spot.x > 70.0}
-    class.at-right={@spot.x > 94.0}
+    class.at-right={@spot.x > 86.0}
+    class.near-bottom={@spot.y > 74.0}
     class.near-top={@spot.y < 20.0}
     style.left="{@spot.x}%"
     style.top="{@spot.y}%"

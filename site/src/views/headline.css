@@ -1,5 +1,5 @@
 .headline { display: grid; gap: 7px; padding-block: 10px }
-.answer { margin: 0; font-size: 1.3rem; font-weight: 500; line-height: 1.25; font-variant-numeric: tabular-nums }
+.answer { max-width: none; margin: 0; text-wrap: wrap; font-size: 1.3rem; font-weight: 500; line-height: 1.25; font-variant-numeric: tabular-nums }
 .answer b { color: var(--primary-text); font-size: 1.25em; font-weight: 750 }
 .badge { margin-inline-start: 8px; vertical-align: middle }
 .answer small { display: inline-block; margin-inline-start: 6px; font-size: .85rem; font-weight: 400 }

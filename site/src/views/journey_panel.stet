@@ -43,11 +43,18 @@ fn set_by_hand() {
 
 fn set_cheapest() { desk.change(Study { ..desk.current, by_hand: none }) }
 
-table complaint(edge: Edge) -> Str {
-  :coolest              => "too cold"
-  :warmest              => "too warm"
-  :driest               => "too dry"
-  :dampest or :humidity => "too damp"
+// Cold air has a high relative humidity however dry it is, so that edge is named last and alone.
+fn complaint(crossed: [Edge]) -> Text {
+  plain = crossed.filter(edge => edge != :humidity)
+  (if plain.is_empty() { crossed } else { plain }).map(edge => Text(fault(edge))).join(" and ")
+}
+
+table fault(edge: Edge) -> Str {
+  :coolest  => "too cold"
+  :warmest  => "too warm"
+  :driest   => "too dry"
+  :dampest  => "too damp"
+  :humidity => "too close to saturation"
 }
 
 fn hourly(cost: Int) -> Text {
@@ -61,7 +68,6 @@ fn hourly(cost: Int) -> Text {
 view Verdict() {
   live intake = desk.journey.intake()
   live crossed = Edge.all.filter(edge => desk.current.plant.outline.is_past(edge, @intake))
-  live complaints = Set.of(@crossed.map(edge => Text(complaint(edge))))
   live cost = desk.current.plant.cost(desk.journey)
   live best = desk.current.cheapest()
 
@@ -75,7 +81,7 @@ view Verdict() {
       if @crossed.is_empty() {
         <Icon name={icons.circle_check}/>"Fit for the servers, at {hourly(@cost)}"
       } else {
-        <Icon name={icons.triangle_alert}/>"The intake is {@complaints.keys().join(" and ")}"
+        <Icon name={icons.triangle_alert}/>"The intake is {complaint(@crossed)}"
       }
     </h3>
     <p class="intake">{describe(@intake)}</p>

@@ -35,9 +35,19 @@ test "each leg shows its energy, water and outside air" {
 test "a slider sets its leg, and the verdict says what's wrong" {
   tab = open_tab("/")
   tab.type("How much to reheat", "100")
-  expect verdict(tab)[..2] == ["The intake is too cold and too damp", "13.8 °C · 9.2 g/kg · 94%"]
+  expect verdict(tab)[..2] == ["The intake is too cold", "13.8 °C · 9.2 g/kg · 94%"]
   tab.click("Undo")
   expect tab.value("How much to reheat") == "1000"
+}
+
+test "the verdict names each edge that the intake is past" {
+  tab = open_tab("/")
+  for stage in ["Return dampers", "Evaporative pad", "Chiller", "Heater"] { tab.click(stage) }
+  expect verdict(tab)[0] == "The intake is too warm and too damp"
+  set_outside(tab, "-17", "100")
+  expect verdict(tab)[0] == "The intake is too cold and too dry"
+  set_outside(tab, "19", "70")
+  expect verdict(tab)[0] == "The intake is too close to saturation"
 }
 
 test "the cheapest journey follows the outside air, until a leg is set by hand" {

@@ -49,12 +49,17 @@ pub fn hour_rows(hours: [Hour], outcomes: [Outcome], airflow: Airflow) -> List<H
 
 pub fn hours_csv(rows: [HourRow]) -> Text {
   var sheet = csv.Writer.for_people(',')
-  sheet.write_row(["Time", "Temperature (C)", "Humidity (%)", "Treatment", "Electricity (kWh)", "Water (L)", "Drained (L)", "Cost ($)"])
+  sheet.write_row([
+    "Time", "Temperature (C)", "Humidity (%)", "Treatment", "Electricity (kWh)", "Water (L)",
+    "Drained (L)", "Cost ($)",
+  ])
   for row in rows {
     bill = row.bill
     sheet.write_row(
       [row.when, (F64(row.temperature) / 100.0).to_fixed(2), row.humidity.to_fixed(1), row.label]
-        + [bill.kilowatt_hours, bill.liters, bill.drained_liters, bill.dollars].map(amount => amount.to_fixed(2)),
+        + [bill.kilowatt_hours, bill.liters, bill.drained_liters, bill.dollars].map(
+          amount => amount.to_fixed(2)
+        )
     )
   }
 

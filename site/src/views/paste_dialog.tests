@@ -59,7 +59,7 @@ test "text with no hours in it can't be sorted, and Cancel changes nothing" {
   tab.type("Unit, if no heading says", "°F")
   expect findings(tab) == ["1 hour, from 25.0 °C to 25.0 °C and 50% to 50% humidity."]
   tab.click("Cancel")
-  expect tab.value("Weather") == "continental"
+  expect tab.value("Weather") == "desert"
 }
 
 test "a dropped file is read, and gives the weather its name" {

@@ -12,3 +12,5 @@ path { fill: none; stroke-linecap: round; stroke-linejoin: round }
 }
 
 @keyframes flow { to { stroke-dashoffset: -14 } }
+
+.caption { position: absolute; translate: -50% calc(-100% - 10px); padding: 0 5px; border-radius: 5px; background: color-mix(in srgb, var(--card) 88%, transparent); font-size: .75rem; font-weight: 650; white-space: nowrap; pointer-events: none }

@@ -6,6 +6,7 @@ import ../rules/journey { Journey, Stage }
 import ../rules/study { Study }
 
 pub view Route(frame: Frame, study: Study, journey: Journey, held: Grip?) {
+  live foot = frame.spot(Grip.edge(:driest).air(study, journey))
   live returned = frame.spot(study.returned())
 
   <svg viewBox="0 0 100 100" preserveAspectRatio="none" aria-hidden="true">
@@ -27,4 +28,5 @@ pub view Route(frame: Frame, study: Study, journey: Journey, held: Grip?) {
       </g>
     }
   </svg>
+  <span class="caption" style.left="{@foot.x}%" style.top="{@foot.y}%">"Server intake"</span>
 }

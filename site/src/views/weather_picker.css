@@ -1,1 +1,2 @@
-select { width: auto; max-width: 14rem; text-overflow: ellipsis }
+select { width: auto; min-width: 0; max-width: 14rem; text-overflow: ellipsis }
+button { flex: none }

@@ -47,9 +47,14 @@ fn whole(amount: F64) -> Text { amount.round().to_int_clamped().with_commas() }
 pub fn percentage(part: Int, all: Int) -> Text {
   if part == 0 { return "0%" }
   if part == all { return "100%" }
-  "{(100.0 * F64(part) / F64(all)).clamp(0.1, 99.9).to_fixed(1)}%"
+  if part * 1000 < all { return "<0.1%" }
+  if part * 1000 > all * 999 { return ">99.9%" }
+  "{(100.0 * F64(part) / F64(all)).to_fixed(1)}%"
 }
 
 pub fn result_label(treatment: Treatment?) -> Text { treatment?.label else "Unreachable" }
 
 pub fn result_name(treatment: Treatment?) -> Text { treatment?.name else "unreachable" }
+
+expect [0, 3, 4380, 8759, 8760].map(part => percentage(part, 8760))
+  == ["0%", "<0.1%", "50.0%", ">99.9%", "100%"]

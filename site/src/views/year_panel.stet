@@ -96,7 +96,7 @@ view Treatments() {
     column("hours", "Hours"),
     column("share", "Share", numeric: true, has_data: false),
   ] + bill_columns()
-  live table = data_table.table(@rows, row => row.label, @columns, is_paged: false)
+  live table = data_table.table(@rows, row => row.label, @columns)
 
   <data_table.Table table={@table} label="Hours by treatment" cards={false}>
     view cell(row, field) {
@@ -125,7 +125,7 @@ view Hours() {
   ] + bill_columns()
   live table = data_table.table(@rows, row => "{row.position}", @columns)
 
-  <DataTable table={@table} label="Every hour" cards={false}>
+  <DataTable table={@table} label="Every hour" cards={false} style.max-height="26rem">
     view cell(row, field) {
       match field {
         "position" => <button class="link" on.click={trace(row)}>{row.when}</button>
