@@ -55,7 +55,6 @@ pub fn follow(
   // Every milligram of water that comes in either reaches the servers or is drained.
   claim blended_moisture(outside, returned, settings.return_share) + result.evaporated()
     == result.intake().moisture + result.drained()
-  claim result.evaporated() >= 0 and result.drained() >= 0
   claim result.outside == outside and result.settings == settings
   claim if settings == Settings {} { result.intake() == outside }
 

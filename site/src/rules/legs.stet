@@ -7,14 +7,17 @@ import ./saturation {
 // How far to cool or warm, in hundredths of a degree.
 pub type Drop = Int where 0 <= it <= highest_temperature - lowest_temperature
 
+// No two airs on the chart are further apart than this.
+pub type Joules = Int where 0 <= it <= 1_000_000
+
 // The air that leaves a stage, and what it took for each kilogram of dry air. Heat is in joules and
 // water in milligrams.
 pub data Leg {
   air: Air,
-  heat_removed: Int = 0,
-  heat_added: Int = 0,
-  evaporated: Int = 0,
-  drained: Int = 0,
+  heat_removed: Joules = 0,
+  heat_added: Joules = 0,
+  evaporated: Moisture = 0,
+  drained: Moisture = 0,
 }
 
 // The water that two streams bring when `share` percent of the mixture is return air.
@@ -34,7 +37,6 @@ fn blended_temperature(outside: Air, returned: Air, share: Percent) -> Temperatu
 // fogs: the surplus condenses and drains, and its latent heat warms the air.
 pub fn mix(outside: Air, returned: Air, share: Percent) -> Leg {
   claim result.air.moisture + result.drained == blended_moisture(outside, returned, share)
-  claim result.drained >= 0
   claim result.drained == 0 or result.air.is_saturated()
   claim result == Leg { air: result.air, drained: result.drained }
   claim if share == 0 { result == Leg { air: outside } }
@@ -59,7 +61,7 @@ pub fn pad_limit(entering: Air, efficiency: Percent) -> Temperature {
 
 // Evaporation trades temperature for moisture at constant enthalpy.
 pub fn evaporate(entering: Air, drop: Drop, efficiency: Percent) -> Leg {
-  claim result.air.moisture == entering.moisture + result.evaporated and result.evaporated >= 0
+  claim result.air.moisture == entering.moisture + result.evaporated
   claim result.air.temperature == max(entering.temperature - drop, pad_limit(entering, efficiency))
   claim 0 <= entering.enthalpy() - result.air.enthalpy() < 3 * joule
   claim result == Leg { air: result.air, evaporated: result.evaporated }
@@ -78,11 +80,10 @@ pub fn evaporate(entering: Air, drop: Drop, efficiency: Percent) -> Leg {
 // curve, draining what it can no longer hold. It can't cool below its own temperature.
 pub fn chill(entering: Air, drop: Drop, coil: Temperature) -> Leg {
   claim result.air.moisture + result.drained == entering.moisture
-  claim result.drained >= 0
   claim result.drained == 0 or result.air.is_saturated()
   claim result.air.temperature == min(entering.temperature, max(entering.temperature - drop, coil))
   claim result.heat_removed == (entering.enthalpy() - result.air.enthalpy()) / joule
-  claim result.heat_removed >= 0 and result.heat_added == 0 and result.evaporated == 0
+  claim result.heat_added == 0 and result.evaporated == 0
 
   if entering.temperature <= coil { return Leg { air: entering } }
   leaving = Air.capped(max(entering.temperature - drop, coil), entering.moisture)
@@ -98,7 +99,7 @@ pub fn reheat(entering: Air, rise: Drop) -> Leg {
   claim result.air.moisture == entering.moisture
   claim result.air.temperature == min(entering.temperature + rise, highest_temperature)
   claim result.heat_added == (result.air.enthalpy() - entering.enthalpy()) / joule
-  claim result.heat_added >= 0 and result == Leg { air: result.air, heat_added: result.heat_added }
+  claim result == Leg { air: result.air, heat_added: result.heat_added }
 
   temperature = min(entering.temperature + rise, highest_temperature)
   proof warmer_air_holds_more(entering.temperature, temperature)

@@ -30,6 +30,7 @@ pub fn cheapest(plant: Plant, outside: Air) -> Plan? {
     is_sound(plan, plant, outside) and plan.treatment.is_listed(plant)
   }
 
+  claim never panics
   claim every treatment in Treatment.all {
     if treatment.is_listed(plant) { is_no_dearer(result, cheapest_by(treatment, plant, outside)) }
   }
@@ -52,6 +53,10 @@ fn cheaper(take first: Plan?, take second: Plan?) -> Plan? {
   if first is none { second } else { first }
 }
 
+pub fn most_return(treatment: Treatment, plant: Plant) -> Percent {
+  if treatment.may_use(:mix) and plant.has(:mix) { plant.most_return } else { 0 }
+}
+
 // Tries every whole percentage of return air. It starts from the most, so that of two plans that
 // cost the same, it gives the one that demands less outside air.
 pub fn cheapest_by(treatment: Treatment, plant: Plant, outside: Air) -> Plan? {
@@ -59,9 +64,13 @@ pub fn cheapest_by(treatment: Treatment, plant: Plant, outside: Air) -> Plan? {
     is_sound(plan, plant, outside) and plan.treatment == treatment
   }
 
-  most_return = if treatment.may_use(:mix) and plant.has(:mix) { plant.most_return } else { 0 }
+  claim never panics
+  claim every share in 0..most_return(treatment, plant) + 1 {
+    is_no_dearer(result, cheapest_with_share(treatment, plant, outside, share))
+  }
+
   var best: Plan? = none
-  for share in reverse 0..most_return + 1 {
+  for share in reverse 0..most_return(treatment, plant) + 1 {
     best = cheaper(best, cheapest_with_share(treatment, plant, outside, share))
     if is_free(best) { break }
   }
@@ -69,7 +78,17 @@ pub fn cheapest_by(treatment: Treatment, plant: Plant, outside: Air) -> Plan? {
   best
 }
 
-fn cheapest_with_share(treatment: Treatment, plant: Plant, outside: Air, share: Percent) -> Plan? {
+pub fn cheapest_with_share(
+  treatment: Treatment,
+  plant: Plant,
+  outside: Air,
+  share: Percent,
+) -> Plan? {
+  claim never panics
+  claim if result is some(plan) {
+    is_sound(plan, plant, outside) and plan.treatment == treatment
+  }
+
   mixed = legs.mix(outside, plant.returned(outside), share).air
   settings = try proposal(treatment, plant, mixed)
   plan = checked(treatment, plant, outside, Settings { ..settings, return_share: share })
@@ -83,6 +102,8 @@ fn cheapest_with_share(treatment: Treatment, plant: Plant, outside: Air, share: 
 
 // The search only proposes settings. Running them through the plant decides.
 fn checked(treatment: Treatment, plant: Plant, outside: Air, settings: Settings) -> Plan? {
+  claim never panics
+
   journey = plant.run(outside, settings)
   if not treatment.permits(journey.settings) or not plant.can_sustain(journey) { return none }
   if not plant.outline.holds(journey.intake()) { return none }

@@ -53,7 +53,7 @@ pub live weather_frame = Frame {}.including_all(@shown.hours.map(hour => hour.ai
 pub fn choose(next: Climate?) { @source.set(Source { climate: next }) }
 
 pub fn adopt(next: Weather) {
-  @own.set(next)
+  @own.set(copy next)
   choose(none)
 }
 

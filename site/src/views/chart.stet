@@ -11,12 +11,11 @@ import ./handles { Handles }
 import ./route { Route }
 
 pub view Chart() {
-  <div class="chart">
+  <div class="chart" role="group" aria-label="Chart of temperature against moisture">
     <Guide/>
     <div
       class="plot"
-      role="group"
-      aria-label="Chart of temperature against moisture"
+      role="presentation"
       on.click={if event.target_is_self { trace_dot(event) }}
       on.pointermove={gesture.follow(event)}
       on.pointerup={gesture.release(event)}
