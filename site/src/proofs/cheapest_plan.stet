@@ -65,7 +65,6 @@ pub spec fn rival(
 pub proof fn rival_is_tried(treatment: Treatment, plant: Plant, outside: Air, settings: Settings) {
   require proposal(treatment, plant, mixed_air(plant, outside, settings)) is not none
   require reaches(treatment, plant, outside, rival(treatment, plant, outside, settings))
-  require treatment != :evaporate_chill
   claim costs_at_most(
     cheapest_with_share(treatment, plant, outside, settings.return_share),
     plant.cost(plant.run(outside, rival(treatment, plant, outside, settings))),
