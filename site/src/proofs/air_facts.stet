@@ -24,7 +24,6 @@ proof fn fractions_keep_order(top: Int, bottom: Int, other_top: Int, other_botto
   claim top / bottom <= other_top / other_bottom
 
   prove top / bottom * bottom * other_bottom <= top * other_bottom
-  prove top / bottom * other_bottom <= other_top
 }
 
 pub proof fn outline_is_below_saturation(temperature: Temperature, humidity: Percent) {

@@ -88,7 +88,6 @@ proof fn rival_is_as_good(treatment: Treatment, plant: Plant, outside: Air, sett
     else => {}
   }
 
-  prove plant.allows(ours)
   idle_stages_do_nothing(plant, outside, ours)
   dearer_with_more(plant, plant.run(outside, ours), plant.run(outside, settings))
 }

@@ -81,7 +81,6 @@ pub proof fn least_reheating(plant: Plant, mixed: Air, rise: Drop) {
     humidity_edge_rises(cooler, warmer, outline.humidity)
   }
 
-  prove enough <= theirs.temperature
   prove mixed.moisture <= moisture_at_humidity(enough, outline.humidity)
   warmer_air_has_more_heat(enough, theirs.temperature, mixed.moisture)
 }

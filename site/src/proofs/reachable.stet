@@ -88,8 +88,6 @@ proof fn least_wetting_will_do(plant: Plant, air: Air, wetting: Drop, drop: Drop
     prove outline.least_moisture() <= ours.moisture <= wetted.moisture
     ending = min(ours.temperature, outline.warmest)
     humidity_edge_rises(theirs.temperature, ending, outline.humidity)
-    warmer_air_holds_more(theirs.temperature, ending)
-    prove chill(ours, proposed.chill, plant.coil).air.temperature == ending
   }
 }
 
@@ -113,7 +111,6 @@ proof fn chilled_and_reheated(plant: Plant, outside: Air, settings: Settings) {
     }
 
     outline_is_below_saturation(outline.warmest, outline.humidity)
-    idle_stages_do_nothing(plant, outside, alone)
     nothing_is_cheaper(
       if settings.return_share == 0 { :chill } else { :mix_chill },
       plant,
@@ -126,7 +123,6 @@ proof fn chilled_and_reheated(plant: Plant, outside: Air, settings: Settings) {
       reheat: outline.warmest - mixed.temperature,
     }
 
-    idle_stages_do_nothing(plant, outside, alone)
     nothing_is_cheaper(:reheat, plant, outside, alone)
   }
 }
@@ -140,8 +136,6 @@ proof fn mixture_is_sustained(plant: Plant, outside: Air, settings: Settings) {
   returned = plant.returned(outside)
   outline_is_below_saturation(outline.warmest, outline.humidity)
   warmer_air_holds_more(outline.warmest, returned.temperature)
-  prove legs.blended_moisture(outside, returned, settings.return_share)
-    <= max(outside.moisture, returned.moisture)
 }
 
 proof fn drying_will_do(plant: Plant, air: Air, drop: Drop, rise: Drop) {

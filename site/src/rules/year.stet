@@ -41,7 +41,6 @@ pub fn tally(outcomes: [Outcome]) -> List<Tally> {
 
   var rows = List.filled_by(unreachable_row + 1, at => Tally { treatment: Treatment.all.get(at) })
   for done, hour in outcomes {
-    invariant rows.size == unreachable_row + 1 and rows.sum(row => row.hours) == done
     invariant every at, row in rows {
       row_of(row.treatment) == at
         and row.hours == outcomes[..done].count(other => other.treatment == row.treatment)
