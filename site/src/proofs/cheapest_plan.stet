@@ -47,6 +47,17 @@ pub proof fn nothing_is_cheaper(
   prove Treatment.all[Int(treatment)] == treatment
 }
 
+// The headline never counts an hour in which the chiller or the heater runs.
+pub proof fn free_cooling_uses_no_electricity(plant: Plant, outside: Air) {
+  claim if cheapest(plant, outside) is some(plan) and plan.treatment.is_free_cooling() {
+    plan.journey.chilled.heat_removed == 0 and plan.journey.reheated.heat_added == 0
+  }
+
+  if cheapest(plant, outside) is some(plan) {
+    idle_stages_do_nothing(plant, outside, plan.journey.settings)
+  }
+}
+
 pub spec fn mixed_air(plant: Plant, outside: Air, settings: Settings) -> Air {
   legs.mix(outside, plant.returned(outside), settings.return_share).air
 }

@@ -17,7 +17,7 @@ pub const most_rise = 25 * degree
 // Tenths of a joule of heat that the chiller removes for each joule of electricity.
 pub type Performance = Int where 10 <= it <= 100
 
-// Cents for a kilowatt-hour, or for a cubic meter.
+// Tenths of a cent for a kilowatt-hour, or cents for a cubic meter.
 pub type Price = Int where 0 <= it <= highest_price
 
 pub const highest_price = 10_000
@@ -30,7 +30,7 @@ pub data Plant {
   pad: Percent = 90,
   coil: CoilTemperature = 7 * degree,
   performance: Performance = 40,
-  electricity_price: Price = 12,
+  electricity_price: Price = 120,
   water_price: Price = 250,
 }
 
@@ -96,5 +96,5 @@ pub fn Plant.cost(self, journey: Journey) -> Int {
   joules = @electricity(journey.chilled) + @electricity(journey.reheated)
 
   // A kilowatt-hour is 3.6 million joules, and a cubic meter of water is a billion milligrams.
-  joules * @electricity_price * 10_000 / 36 + journey.evaporated() * @water_price
+  joules * @electricity_price * 1000 / 36 + journey.evaporated() * @water_price
 }

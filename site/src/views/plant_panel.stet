@@ -117,7 +117,7 @@ view PriceFields() {
       amount={@now.electricity_price}
       low={0}
       high={highest_price}
-      scale={100}
+      scale={1000}
       on.set={desk.change_plant(it => it.electricity_price = value)}
     />
     <NumberField

@@ -35,6 +35,8 @@ test "prices decide which treatment is cheapest" {
   expect cost(tab) == "$21.29"
   enter(tab, "Airflow", "50")
   expect cost(tab) == "$10.64"
+  enter(tab, "Electricity price", "0.065")
+  expect tab.value("Electricity price") == "0.065" and cost(tab) == "$2.88"
 }
 
 test "the plant's limits decide what can be reached" {
