@@ -1,4 +1,4 @@
-import test_tabs { css, open_tab }
+import test_tabs { css, open_tab, wait }
 import ./pointing { open_page, paste_weather, pull, reading, six_hours }
 
 with test_tabs
@@ -13,6 +13,27 @@ test "the first screen shows a journey with all four legs" {
     "12.8 °C · 9.2 g/kg · 100%",
     "22.8 °C · 9.2 g/kg · 53%",
   ]
+}
+
+// The desert's chart runs from 0 to 50 °C and up to 20 g/kg, so a degree is 2 across and a gram 5
+// up.
+test "each leg is drawn from the point before it to its own" {
+  tab = open_tab("/")
+  wait(1s)
+  ends = ["mix", "evaporate", "chill", "reheat"].map(stage => {
+    way = tab.attribute(css(".stage-{stage} .duct"), "d") else ""
+    "{way.cut('L').0} to {way.cut_last('L').1 else ""}"
+  })
+
+  expect ends == [
+    "M84.00 25.00 to 80.52 32.62",
+    "M80.52 32.62 to 60.52 12.47",
+    "M60.52 12.47 to 25.52 54.08",
+    "M25.52 54.08 to 45.52 54.08",
+  ]
+  expect (tab.attribute(css(".outline"), "d") else "").ends_with("L54.00 46.77L54.00 90.45Z")
+  placing = tab.attribute(css(".handle.outside"), "style") else ""
+  expect placing.contains("left: 84%") and placing.contains("top: 25%")
 }
 
 test "a dragged point keeps to its path, and is one step to undo" {

@@ -41,6 +41,8 @@ test "the arrow keys walk the calendar, and stop at its start" {
   wait(1s)
   for key in ["down", "left", "right", "down"] { tab.press_in("Hour of the year", key) }
   expect title(tab) == "2 Jan, 01:00"
+  expect (tab.attribute(css(".cursor"), "style") else "").replace(" ", "").contains("top:6.25%")
+  expect tab.texts(css(".days span")) == ["1 Jan", "1 Mar", "1 May", "1 Jul", "1 Sep", "1 Nov"]
   tab.type("Weather", "Sample: Cool coast")
   wait(1s)
   expect title(tab) == "The journey"

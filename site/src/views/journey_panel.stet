@@ -68,6 +68,7 @@ fn hourly(cost: Int) -> Text {
 view Verdict() {
   live intake = desk.journey.intake()
   live crossed = Edge.all.filter(edge => desk.current.plant.outline.is_past(edge, @intake))
+  live is_fit = @crossed.is_empty() and desk.current.plant.can_sustain(desk.journey)
   live cost = desk.current.plant.cost(desk.journey)
   live best = desk.current.cheapest()
 
@@ -85,10 +86,13 @@ view Verdict() {
       }
     </h3>
     <p class="intake">{describe(@intake)}</p>
+    if @crossed.is_empty() and not @is_fit {
+      <p>"It can't last, since the room would get damper with each pass."</p>
+    }
     <p class="advice">
       match @best {
         none => "Unreachable: no listed treatment brings this air in."
-        some(plan) if @crossed.is_empty() and @cost <= plan.cost => "The cheapest treatment is " <b>
+        some(plan) if @is_fit and @cost <= plan.cost => "The cheapest listed treatment is " <b>
           {plan.treatment.label}
         </b> "."
         some(plan) => {

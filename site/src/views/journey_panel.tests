@@ -55,7 +55,7 @@ test "the cheapest journey follows the outside air, until a leg is set by hand" 
   tab.click("Use Mix + chill")
   set_outside(tab, "5", "80")
   expect verdict(tab)[0] == "Fit for the servers, at no cost"
-  expect verdict(tab)[2] == "The cheapest treatment is Mix."
+  expect verdict(tab)[2] == "The cheapest listed treatment is Mix."
   expect figures(tab, ".card-mix")
     == ["68% return air", "Outside air", "32.0 kg/s", "Cooling", "1,038 kW"]
 
@@ -63,6 +63,16 @@ test "the cheapest journey follows the outside air, until a leg is set by hand" 
   expect tab.attribute("By hand", "aria-pressed") == "true"
   expect verdict(tab)
     == ["Fit for the servers, at $2.42 an hour", "27.0 °C · 4.3 g/kg · 20%", "Use Mix, at no cost."]
+}
+
+test "a journey that evaporates into recirculated air is said not to last" {
+  tab = open_tab("/")
+  set_outside(tab, "45", "5")
+  tab.click("Cheapest")
+  tab.type("How much to mix", "100")
+  tab.type("How much to evaporate", "1100")
+  expect verdict(tab)[2] == "It can't last, since the room would get damper with each pass."
+  expect verdict(tab)[3].starts_with("Use Evaporate")
 }
 
 test "fog in the mixing box shows as drained water" {
