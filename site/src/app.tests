@@ -75,6 +75,22 @@ test "a touch that the browser takes over leaves things as they were" {
   expect reading(tab, "Outside").starts_with("42.0 °C") and tab.is_disabled("Undo")
 }
 
+test "the scales hold still during a drag, and fit again after it" {
+  tab = open_page()
+  tab.type("Outside temperature", "58")
+  tab.press("enter")
+  pull(tab, "Outside", -0.4, -0.3)
+  expect tab.texts(css(".across")).last() == "60°"
+  tab.pointer_up()
+  expect tab.texts(css(".across")).last() == "50°"
+}
+
+test "a choice that changes nothing leaves nothing to undo" {
+  tab = open_tab("/")
+  tab.click("By hand")
+  expect tab.is_disabled("Undo")
+}
+
 test "the arrow keys move a grip" {
   tab = open_tab("/")
   tab.press_in("Drag: Highest humidity", "up")

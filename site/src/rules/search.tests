@@ -27,6 +27,11 @@ test "a plan does no more than it has to" {
   expect cheapest(Plant {}, at_the_top)?.journey.settings == Settings { chill: 200 }
 }
 
+test "the pad relieves the chiller right up to the top of the outline" {
+  plan = cheapest(Plant {}, air_at(42.0, 7.0)) else panic("this air can be reached")
+  expect Plant {}.outline.top() - plan.journey.intake().moisture <= 4
+}
+
 test "return air neither dries nor dampens the room for free" {
   expect treatment_for(Plant { switched_off: [:chill] }, 19.0, 12.0) is none
   expect treatment_for(Plant { switched_off: [:evaporate, :chill] }, -10.0, 1.0) is none

@@ -14,6 +14,7 @@ test "pasted hours are sorted, counted, and still there after a reload" {
   expect legend(tab) == expected
   expect tab.texts(css(".answer"))
     == ["Outside air does the job for 4 of 6 hours 66.7% with no chiller or heater"]
+  expect (tab.attribute(css(".bar .gets-mix"), "style") else "").contains("flex-grow: 2")
   expect tab.attribute(css(".strip .gets-mix"), "d") == "M0 1h1v2h-1z"
 
   tab.type("Weather", "Sample: Cool coast")

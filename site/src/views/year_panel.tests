@@ -25,6 +25,16 @@ test "the totals and the table add up what each hour uses" {
   ]
 }
 
+// By hand: air at 30 °C and 70% is chilled to 15 °C, which takes 3,621 kW and drains 2,932 L an
+// hour, and is then warmed to 23.2 °C, which takes 840 kW.
+test "an hour that's dried pays for its reheating, and shows its drained water" {
+  tab = open_tab("/")
+  tab.click("Return dampers")
+  paste_weather(tab, "30,70")
+  expect rows(tab).has("Chill + reheat | 1 | 100% | 1,745 | 0 | 2,932 | $209")
+  expect tab.texts(css(".stats dd")) == ["1.7 MWh", "0 m³", "2.9 m³", "$209"]
+}
+
 test "unreachable hours are counted, and the totals say that they leave them out" {
   tab = open_tab("/")
   paste_weather(tab, six_hours)
