@@ -29,7 +29,7 @@ Proved, for every input:
 - An hour's plan costs no more than the one that the search finds for any other listed treatment. For seven of the nine treatments, it costs no more than any settings at all that reach the outline. For Evaporate + chill and Chill + reheat, that the search finds the thriftiest settings is only tested, against a grid.
 - A treatment that's counted as outside air doing the job never runs the chiller or the heater.
 - Each count is the number of hours that got that treatment, and the counts, with the unreachable, total the hours.
-- Each line of pasted data becomes an hour or is reported. Finding where the headings end, and reading a line rightly, are only tested.
+- Each line of a pasted text becomes an hour or is reported by its number, unless it's blank or a heading, or the whole text is refused. A heading is the one line that names the columns, or one at the top of an EPW file that starts with one of that format's keywords. Splitting the text into lines, knowing a column or a keyword by its name, and reading a line rightly are only tested.
 
 In those, "settings" are whole percentages of return air and hundredths of a degree, and to "reach" the outline they have to be able to last (see Return air, below).
 
@@ -43,7 +43,7 @@ Only tested: that the saturation, humidity and enthalpy formulas match the handb
 - **Return air** is the outline's warmest air plus the servers' heat, and is as moist as the outside air, held within the outline. A plan may not evaporate into recirculated air past that moisture, since the room would get damper with each pass. Return air of a fixed moisture would dry the room for free, and overstate the answer. Where the intake ends cooler than the warmest edge, as after reheating, real return air would be cooler than this.
 - **The air** is at sea level, from −60 to 60 °C, and saturates over liquid water. Evaporation follows constant enthalpy, which is close to constant wet bulb.
 - **The presets** follow ASHRAE's classes, without their floor of 8% humidity.
-- **Each pasted line is taken as one hour,** starting at midnight, whatever its time says. A line that can't be read is reported and counted apart. A reading just past saturation, up to 105% or a degree of dew point, is taken as saturated.
+- **Each pasted line is taken as one hour,** starting at midnight, whatever its time says. A line that can't be read is reported and counted apart, and so is any line above the headings, since a station's latitude and longitude can't be told from an hour. A reading just past saturation, up to 105% or a degree of dew point, is taken as saturated.
 
 ## The code
 

@@ -48,6 +48,21 @@ test "bad lines are named before sorting, and owned up to afterward" {
   expect tab.is_visible("2 lines couldn't be read")
 }
 
+test "lines above the headings are named and owned up to as well" {
+  tab = open_tab("/")
+  tab.click("Paste weather")
+  tab.type("Hourly weather", "Site A\n20,40\n21,45\ntemp,rh\n22,40")
+  expect findings(tab)[1..] == [
+    "3 lines can't be read, and will be left out:",
+    "Line 1 is above the headings.",
+    "Line 2 is above the headings.",
+    "Line 3 is above the headings.",
+  ]
+  tab.click("Sort 1 hour")
+  wait(1s)
+  expect tab.is_visible("3 lines couldn't be read")
+}
+
 test "text with no hours in it can't be sorted, and Cancel changes nothing" {
   tab = open_tab("/")
   tab.click("Paste weather")

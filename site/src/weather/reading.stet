@@ -5,6 +5,7 @@ import ./columns { Columns, Defaults, Measure, Separator, Unit, number }
 import ./weather { Hour, calendar_time, counted_time }
 
 pub table Fault     | text: Str {
+  above_headings    | "is above the headings"
   not_two_numbers   | "should be two numbers, or else the columns need headings"
   misaligned        | "doesn't have a cell for each heading"
   no_temperature    | "has no temperature that can be read"
@@ -26,7 +27,21 @@ data Line { number: Int, text: Text }
 
 type Layout = epw | headed(Separator, Columns, width: Size) | bare(Defaults)
 
-const epw_heading_lines = 8
+// The lines from `headings` up to `body` are the headings, and the hours start at `body`.
+data Table { layout: Layout, headings: Size = 0, body: Size = 0, place: Text? = none }
+
+// Each of an EPW file's headings starts with one of these. A file that's been cut may lack some.
+const epw_keywords: List<Text> = [
+  "LOCATION",
+  "DESIGN CONDITIONS",
+  "TYPICAL/EXTREME PERIODS",
+  "GROUND TEMPERATURES",
+  "HOLIDAYS/DAYLIGHT SAVING",
+  "HOLIDAYS/DAYLIGHT SAVINGS",
+  "COMMENTS 1",
+  "COMMENTS 2",
+  "DATA PERIODS",
+]
 
 const epw_columns = Columns {
   temperature: 6,
@@ -40,35 +55,118 @@ const epw_columns = Columns {
 const most_heading_lines = 30
 
 pub fn read_weather(text: Str, defaults: Defaults) -> Reading {
+  // No line goes missing: unless it's blank or a heading, each becomes an hour or is reported.
+  spec filled = filled_lines(text)
+  claim succeeds == (find_table(filled, defaults) succeeds)
+  claim if succeeds and find_table(filled, defaults) returns found {
+    result.hours.size + result.problems.size + (found.body - found.headings) == filled.size
+      and every at, line in filled {
+        if at < found.headings {
+          is_reported(result, line)
+        } else if at < found.body {
+          is_heading(line.text, found.layout, defaults)
+        } else {
+          is_read_or_reported(result, line, at - found.body, found.layout)
+        }
+      }
+  }
+
+  lines = filled_lines(text)
+  table = find_table(lines, defaults)
+  above = lines[..table.headings].map(line => Problem {
+    line_number: line.number,
+    fault: :above_headings,
+  })
+
+  below = read_lines(lines[table.body..], table.layout)
+  Reading { hours: below.hours, problems: above + below.problems, place: table.place }
+}
+
+spec fn is_heading(line: Str, layout: Layout, defaults: Defaults) -> Bool {
+  match layout {
+    :epw => is_epw_heading(line)
+    :headed(separator, found, _) => Columns.from_headings(separator.cells(line), defaults) == found
+    :bare(_) => false
+  }
+}
+
+spec fn is_reported(reading: Reading, line: Line) -> Bool {
+  any problem in reading.problems { problem.line_number == line.number }
+}
+
+spec fn is_read_or_reported(reading: Reading, line: Line, position: Size, layout: Layout) -> Bool {
+  if read_hour(line.text, position, layout) returns hour {
+    reading.hours.has(hour)
+  } else {
+    is_reported(reading, line)
+  }
+}
+
+// Old spreadsheets on a Mac end a line with a carriage return alone.
+fn with_plain_line_ends(text: Str) -> Text { text.replace("\r\n", "\n").replace("\r", "\n") }
+
+fn filled_lines(text: Str) -> List<Line> {
+  spec written = with_plain_line_ends(text).lines()
+  claim result.size == written.count(line => not line.is_blank())
+  claim every at, line in written {
+    line.is_blank() or any kept in result { kept.number == at + 1 and kept.text == line }
+  }
+
   var lines = List<Line>()
-  for at, line in (text.strip_prefix("\u{feff}") else text)
-      .replace("\r\n", "\n")
-      .replace("\r", "\n")
-      .lines() {
+  for at, line in with_plain_line_ends(text).lines() {
     if not line.is_blank() { lines.push(Line { number: at + 1, text: line }) }
   }
 
-  first = lines.first() else return Reading { hours: [], problems: [] }
-  opening = Separator.of(first.text).cells(first.text)
-  if opening is ["LOCATION", place, ..] {
-    return Reading { ..read_lines(lines[min(epw_heading_lines, lines.size)..], :epw), place }
+  lines
+}
+
+fn find_table(lines: [Line], defaults: Defaults) -> Table {
+  claim every at, line in lines {
+    if at < most_heading_lines
+        and Columns.from_headings(Separator.of(line.text).cells(line.text), defaults) is not none {
+      succeeds
+    }
   }
 
-  if opening.any(cell => number(cell) is not none) { return read_lines(lines, :bare(defaults)) }
+  claim if succeeds {
+    result.headings <= result.body <= lines.size
+      and (result.layout is :epw or result.body - result.headings <= 1)
+      and every at in result.headings..result.body {
+        is_heading(lines[at].text, result.layout, defaults)
+      }
+  }
+
+  first = lines.first() else return Table { layout: :bare(defaults) }
+  opening = Separator.of(first.text).cells(first.text)
+  if opening is ["LOCATION", place, ..] and Columns.from_headings(opening, defaults) is none {
+    body = lines.find_where(line => not is_epw_heading(line.text)) else lines.size
+    return Table { layout: :epw, body, place }
+  }
+
+  if opening.any(cell => number(cell) is not none) { return Table { layout: :bare(defaults) } }
 
   for at, line in lines[..min(most_heading_lines, lines.size)] {
     separator = Separator.of(line.text)
     headings = separator.cells(line.text)
     found = Columns.from_headings(headings, defaults) else continue
-    return read_lines(lines[at + 1..], :headed(separator, found, filled_width(headings)))
+    return Table {
+      layout: :headed(separator, found, filled_width(headings)),
+      headings: at,
+      body: at + 1,
+    }
   }
 
   fail UnknownHeadings {}
 }
 
+// Only the first cell is looked at, since a comment's quotes needn't pair up.
+fn is_epw_heading(line: Str) -> Bool {
+  epw_keywords.has(line.cut(',').0.replace("\"", "").trim().upper_ascii())
+}
+
 fn read_lines(lines: [Line], layout: Layout) -> Reading {
-  // No line goes missing: each becomes an hour, or is reported.
   claim result.hours.size + result.problems.size == lines.size
+  claim every position, line in lines { is_read_or_reported(result, line, position, layout) }
 
   var hours = List<Hour>(), problems = List<Problem>()
   for position, line in lines {

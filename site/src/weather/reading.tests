@@ -21,7 +21,7 @@ test "the same hour can be written in many ways" {
     "RH (%),Wind,Dry bulb (°C)\n50,3,25",
     "station,valid,tmpf,dwpf,relh\nDEN,x,77,50,50",
     `"Date","Apparent temperature","Temperature (°F)","Humidity"` + "\n" + `"Jan 1, 2026",1,77,50`,
-    "latitude,longitude\n52.5,13.4\n\ntime,temperature_2m (°C),relative_humidity_2m (%)\nx,25,50",
+    "LOCATION,temp,rh\nroof,25,50",
   ] {
     expect airs(text) == [room] and faults(text) == []
   }
@@ -34,9 +34,42 @@ test "a dew point can stand for the humidity" {
   expect airs("temp (C),dew\n25,10", defaults: Defaults { unit: :fahrenheit }) == [dewy]
 }
 
+test "lines above the headings are reported, and don't move the hours" {
+  station =
+    "latitude,longitude\n52.5,13.4\n\ntime,temperature_2m (°C),relative_humidity_2m (%)\nx,25,50"
+  expect airs(station) == [room]
+  expect faults(station) == [(1, Fault.above_headings), (2, Fault.above_headings)]
+
+  late = "Site A\n20,40\n21,45\ntemp,rh\n22,40"
+  expect read_weather(late, Defaults {}).hours.map(hour => hour.when) == ["Day 1, 00:00"]
+  expect faults(late) == [1, 2, 3].map(line_number => (line_number, Fault.above_headings))
+}
+
+const epw_headings = """
+  LOCATION,Phoenix,AZ,USA
+  DESIGN CONDITIONS,0
+  TYPICAL/EXTREME PERIODS,0
+  GROUND TEMPERATURES,0
+  HOLIDAYS/DAYLIGHT SAVINGS,No,0,0,0
+  COMMENTS 1,"Measured 6" above the roof
+  COMMENTS 2,
+  DATA PERIODS,1,1,Data,Sunday, 1/ 1,12/31
+  """
+
+const epw_hour = "1995,7,1,15,0,?9?9,35.0,8.7,20,83400\n"
+
+test "an EPW file that lacks some of its headings loses no hours" {
+  text = epw_headings.lines()[..each(1..=8)].join("\n") + "\n" + epw_hour.repeat(9)
+  expect airs(text) == List.filled(9, Air(3500, saturation(870))) and faults(text) == []
+}
+
+test "a damaged line at the top of an EPW file isn't taken for a heading" {
+  text = "LOCATION,Denver\nx995,7,1\n" + epw_hour
+  expect airs(text).size == 1 and faults(text) == [(2, Fault.no_temperature)]
+}
+
 test "an EPW file gives its place and its dates" {
-  text = "LOCATION,Phoenix,AZ,USA\n"
-    + "HEADING,1\n".repeat(7)
+  text = "{epw_headings}\n"
     + "1999,7,4,1,0,?9?9,25.0,10.0,39,97000\n1999,7,4,2,0,?9?9,99.9,99.9,999,97000\n"
   expect read_weather(text, Defaults { unit: :fahrenheit }) == Reading {
     hours: [Hour { position: 0, when: "4 Jul, 00:00", air: dewy }],
@@ -86,6 +119,52 @@ test "every hour that's written is read back" (written: List<(Temperature, Perce
     expect hours[at].temperature == temperature
     expect (hours[at].moisture - moisture_at_humidity(temperature, humidity)).abs() <= 1
   }
+}
+
+type Form = bare | headed | epw
+type Written = good(Temperature) | bad | blank
+
+table LineEnd | text: Str {
+  unix        | "\n"
+  windows     | "\r\n"
+  old_mac     | "\r"
+}
+
+table opening_lines(form: Form) -> Str {
+  :bare   => "0,50"
+  :headed => "temp,rh\n0,50"
+  :epw    => "LOCATION,Denver\n1995,7,1,1,0,?,0,-70"
+}
+
+fn line_for(form: Form, written: Written) -> Text {
+  celsius = match written {
+    :good(temperature) => (F64(temperature) / 100.0).to_fixed(2)
+    :bad => "n/a"
+    :blank => return " "
+  }
+
+  if form == :epw { "1995,7,1,1,0,?,{celsius},-70" } else { "{celsius},50" }
+}
+
+test "each line ends up as its own hour, or is reported by its own number" (
+  form: Form,
+  end: LineEnd,
+  body: List<Written>,
+) {
+  var lines = opening_lines(form).lines().map(line => Text(line))
+  var hours: List<(Int, Int)> = [(0, 0)], reported = List<Int>()
+  for written in body {
+    lines.push(line_for(form, written))
+    match written {
+      :good(temperature) => hours.push((hours.size + reported.size, temperature))
+      :bad => reported.push(lines.size)
+      :blank => {}
+    }
+  }
+
+  found = read_weather(lines.join(end.text), Defaults {})
+  expect found.hours.map(hour => (Int(hour.position), Int(hour.air.temperature))) == hours
+  expect found.problems.map(problem => problem.line_number) == reported
 }
 
 test "no text makes the reader panic" (text: Text) {
