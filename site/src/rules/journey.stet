@@ -55,6 +55,7 @@ pub fn follow(
   // Every milligram of water that comes in either reaches the servers or is drained.
   claim blended_moisture(outside, returned, settings.return_share) + result.evaporated()
     == result.intake().moisture + result.drained()
+  claim result.keeps_to_its_jobs()
   claim result.outside == outside and result.settings == settings
   claim if settings == Settings {} { result.intake() == outside }
 
@@ -63,6 +64,15 @@ pub fn follow(
   chilled = legs.chill(wetted.air, settings.chill, coil)
   reheated = legs.reheat(chilled.air, settings.reheat)
   Journey { outside, settings, mixed, wetted, chilled, reheated }
+}
+
+// Only the pad evaporates, only the coil and the heater move heat, and only fog and the coil drain.
+pub spec fn Journey.keeps_to_its_jobs(self) -> Bool {
+  @mixed == Leg { air: @mixed.air, drained: @mixed.drained }
+    and @wetted == Leg { air: @wetted.air, evaporated: @wetted.evaporated }
+    and @chilled
+      == Leg { air: @chilled.air, heat_removed: @chilled.heat_removed, drained: @chilled.drained }
+    and @reheated == Leg { air: @reheated.air, heat_added: @reheated.heat_added }
 }
 
 pub fn Journey.intake(self) -> Air { @reheated.air }

@@ -88,7 +88,20 @@ pub fn Plant.run(self, outside: Air, wanted: Settings) -> Journey {
 // Joules of electricity for each kilogram of air. The heater is electric. The fans are left out,
 // since they move the same air whatever is done to it.
 pub fn Plant.electricity(self, leg: Leg) -> Int {
+  // The heater gives what it's given. The chiller gets the fewest joules that remove the heat.
+  spec for_chiller = result - leg.heat_added
+  claim (for_chiller - 1) * @performance < leg.heat_removed * 10 <= for_chiller * @performance
+
   (leg.heat_removed * 10).ceil_div(@performance) + leg.heat_added
+}
+
+// The cost is what the electricity and the water come to, rounded down. A tenth of a cent is 10^8
+// of a cost's units.
+pub spec fn Plant.is_price_of(self, cost: Int, joules: Int, milligrams: Int) -> Bool {
+  joules_in_a_kilowatt_hour = 3_600_000
+  cost
+    == joules * @electricity_price * 100_000_000 / joules_in_a_kilowatt_hour
+      + milligrams * @water_price
 }
 
 // Billionths of a cent for each kilogram of air.

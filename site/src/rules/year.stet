@@ -1,4 +1,5 @@
 // Sorts hours of weather by the treatment that each needs, and adds them up.
+import ./journey { Journey }
 import ./moist_air { Air }
 import ./plant { Plant }
 import ./search { cheapest }
@@ -10,23 +11,49 @@ pub data Usage { electricity: Int = 0, evaporated: Int = 0, drained: Int = 0, co
 // An unreachable hour has no treatment, and uses nothing.
 pub data Outcome { treatment: Treatment?, usage: Usage = Usage {} }
 
+// The hour has the treatment of its cheapest plan, and is charged for just what that plan's legs
+// use.
+pub spec fn is_outcome_of(hour: Outcome, plant: Plant, outside: Air) -> Bool {
+  plan = cheapest(plant, outside) else return hour == Outcome { treatment: none }
+  hour.treatment == plan.treatment
+    and is_usage_of(hour.usage, plant, plan.journey)
+    and hour.usage.cost == plan.cost
+}
+
+// All four legs are counted, so this doesn't rest on which of them can use what.
+pub spec fn is_usage_of(usage: Usage, plant: Plant, journey: Journey) -> Bool {
+  (a, b, c, d) = (journey.mixed, journey.wetted, journey.chilled, journey.reheated)
+  usage.electricity
+      == plant.electricity(a) + plant.electricity(b) + plant.electricity(c) + plant.electricity(d)
+    and usage.evaporated == a.evaporated + b.evaporated + c.evaporated + d.evaporated
+    and usage.drained == a.drained + b.drained + c.drained + d.drained
+    and plant.is_price_of(usage.cost, usage.electricity, usage.evaporated)
+}
+
 pub fn sort_hours(plant: Plant, hours: [Air]) -> List<Outcome> {
   claim result.size == hours.size
-  claim every at, air in hours { result[at].treatment == cheapest(plant, air)?.treatment }
+  claim every at, air in hours { is_outcome_of(result[at], plant, air) }
 
   hours.map(air => outcome(plant, air))
 }
 
 fn outcome(plant: Plant, outside: Air) -> Outcome {
-  plan = cheapest(plant, outside) else return Outcome { treatment: none }
-  usage = Usage {
-    electricity: plant.electricity(plan.journey.chilled) + plant.electricity(plan.journey.reheated),
-    evaporated: plan.journey.evaporated(),
-    drained: plan.journey.drained(),
-    cost: plan.cost,
-  }
+  claim is_outcome_of(result, plant, outside)
 
-  Outcome { treatment: plan.treatment, usage }
+  plan = cheapest(plant, outside) else return Outcome { treatment: none }
+  Outcome { treatment: plan.treatment, usage: usage_of(plant, plan.journey) }
+}
+
+fn usage_of(plant: Plant, journey: Journey) -> Usage {
+  proved require journey.keeps_to_its_jobs()
+  claim is_usage_of(result, plant, journey) and result.cost == plant.cost(journey)
+
+  Usage {
+    electricity: plant.electricity(journey.chilled) + plant.electricity(journey.reheated),
+    evaporated: journey.evaporated(),
+    drained: journey.drained(),
+    cost: plant.cost(journey),
+  }
 }
 
 // The hours that got one treatment, or none, and what they used between them.
@@ -35,15 +62,28 @@ pub data Tally { treatment: Treatment?, hours: Int = 0, usage: Usage = Usage {} 
 // There's a tally for each treatment, in the list's order, and then one for the unreachable hours.
 pub fn tally(outcomes: [Outcome]) -> List<Tally> {
   claim result.sum(row => row.hours) == outcomes.size
+  claim result.size == Treatment.all.size + 1
+  claim every at, row in result { row.treatment == Treatment.all.get(at) }
   claim every row in result {
     row.hours == outcomes.count(hour => hour.treatment == row.treatment)
   }
+
+  claim every row in result {
+    adds_up(row.usage, outcomes.filter(hour => hour.treatment == row.treatment))
+  }
+
+  // So the year's totals leave no hour out, and count none twice.
+  claim result.sum(row => row.usage.electricity) == outcomes.sum(hour => hour.usage.electricity)
+  claim result.sum(row => row.usage.evaporated) == outcomes.sum(hour => hour.usage.evaporated)
+  claim result.sum(row => row.usage.drained) == outcomes.sum(hour => hour.usage.drained)
+  claim result.sum(row => row.usage.cost) == outcomes.sum(hour => hour.usage.cost)
 
   var rows = List.filled_by(unreachable_row + 1, at => Tally { treatment: Treatment.all.get(at) })
   for done, hour in outcomes {
     invariant every at, row in rows {
       row_of(row.treatment) == at
         and row.hours == outcomes[..done].count(other => other.treatment == row.treatment)
+        and adds_up(row.usage, outcomes[..done].filter(other => other.treatment == row.treatment))
     }
 
     at = row_of(hour.treatment)
@@ -55,6 +95,13 @@ pub fn tally(outcomes: [Outcome]) -> List<Tally> {
   }
 
   rows
+}
+
+pub spec fn adds_up(total: Usage, hours: [Outcome]) -> Bool {
+  total.electricity == hours.sum(hour => hour.usage.electricity)
+    and total.evaporated == hours.sum(hour => hour.usage.evaporated)
+    and total.drained == hours.sum(hour => hour.usage.drained)
+    and total.cost == hours.sum(hour => hour.usage.cost)
 }
 
 const unreachable_row: Int = Treatment.all.size
@@ -73,6 +120,11 @@ pub fn Usage.plus(self, other: Usage) -> Usage {
 }
 
 pub fn total_usage(tallies: [Tally]) -> Usage {
+  claim result.electricity == tallies.sum(row => row.usage.electricity)
+  claim result.evaporated == tallies.sum(row => row.usage.evaporated)
+  claim result.drained == tallies.sum(row => row.usage.drained)
+  claim result.cost == tallies.sum(row => row.usage.cost)
+
   var total = Usage {}
   for row in tallies { total = total.plus(row.usage) }
   total
@@ -80,5 +132,9 @@ pub fn total_usage(tallies: [Tally]) -> Usage {
 
 // The hours in which outside air does the job, with no chiller or heater.
 pub fn free_cooling_hours(outcomes: [Outcome]) -> Size {
+  claim result == outcomes.count(
+    hour => hour.treatment is some(:untreated | :mix | :evaporate | :mix_evaporate)
+  )
+
   outcomes.count(hour => hour.treatment is some(treatment) and treatment.is_free_cooling())
 }

@@ -12,6 +12,19 @@ test "hours are counted and added up under their treatments" {
   expect tally(outcomes)[2].usage == Usage { evaporated: 2 * 3979, cost: 2 * 3979 * 250 }
 }
 
+// By hand: air at 30 °C and 18 g/kg is chilled to 15 °C and 10.646 g/kg, which takes 34,189 J, or
+// 8,548 J of electricity. Warming it by 8.19 degrees takes 8,401 J more.
+test "the year's electricity, drained water and cost are its hours' added up" {
+  muggy = air_at(30.0, 18.0)
+  hours = [muggy, air_at(37.0, 5.0), air_at(-20.0, 0.3), muggy]
+  expect total_usage(tally(sort_hours(Plant { switched_off: [:mix] }, hours))) == Usage {
+    electricity: 2 * 16_949,
+    evaporated: 3979,
+    drained: 2 * 7354,
+    cost: 2 * 56_496_666 + 3979 * 250,
+  }
+}
+
 test "no hours make empty tallies" {
   expect tally([]).size == 10 and tally([]).all(row => row.hours == 0 and row.usage == Usage {})
 }

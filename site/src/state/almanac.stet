@@ -5,7 +5,7 @@ import worker
 import ../chart/frame { Frame }
 import ../rules/plant { Plant }
 import ../rules/year { Outcome, tally }
-import ../rules/year_wasm { sort_pairs }
+import ../rules/year_wasm { as_pairs, sort_pairs }
 import ../weather/climates { Climate }
 import ../weather/weather { Weather }
 import ./desk
@@ -62,7 +62,7 @@ task keep_sorted {
   loop {
     await until @is_sorting
     (setup, hours) = (copy @wanted_plant, copy @chosen)
-    pairs = hours.hours.map(hour => (hour.air.temperature, hour.air.moisture))
+    pairs = as_pairs(hours.hours.map(hour => hour.air))
     found = await worker.run(() => sort_pairs(setup, pairs)) else sort_pairs(setup, pairs)
     @sorted = Sorted { plant: setup, weather: hours, outcomes: found }
   }

@@ -1,4 +1,8 @@
 import test_tabs { BrowserTab, css, open_tab, wait }
+import ../pointing { paste_weather, six_hours }
+import ../rules/plant { Plant }
+import ../rules/year { sort_hours, tally }
+import ../weather/climates { Climate }
 
 with test_tabs
 
@@ -21,4 +25,22 @@ test "in every climate the counts total the year, and each hour has a dot" {
 
     expect dots == counts(tab)
   }
+}
+
+// The page sorts in Wasm, in a worker, and no proof covers the way there and back.
+test "changes from two tabs, with no pause for sorting, end in the counts that the rules give" {
+  set_time_limit(120s)
+  (first, second) = (open_tab("/"), open_tab("/"))
+  paste_weather(first, six_hours)
+  first.click("Evaporative pad")
+  second.type("Weather", "Sample: Four seasons")
+  first.click("Return dampers")
+  second.click("Evaporative pad")
+  wait(1s)
+
+  airs = Climate.continental.year().hours.map(hour => hour.air)
+  expected = tally(sort_hours(Plant { switched_off: [:mix] }, airs))
+    .map(row => row.hours)
+    .filter(hours => hours > 0)
+  expect counts(first) == expected and counts(second) == expected
 }
