@@ -23,7 +23,8 @@ Proved, for every input:
 
 - No point holds more moisture than saturated air.
 - All the water that enters a journey reaches the servers or is drained, to the milligram for each kilogram of air. Water only drains from saturated air.
-- Evaporation keeps the air's enthalpy, to within 3 J/kg. Reheating keeps its moisture. The chiller's and the heater's loads are the air's change in enthalpy.
+- The mixed point's temperature lies between the outside air's and the return air's, where the mixture has the enthalpy of its parts, to within 17 J/kg. If it fogs, it's at the first hundredth of a degree at which saturated air has that enthalpy.
+- Evaporation keeps the air's enthalpy, to within 3 J/kg, and goes no further toward the wet bulb than the pad's efficiency. Reheating keeps its moisture. The chiller's and the heater's loads are the air's change in enthalpy.
 - An hour's plan uses a listed treatment, keeps to the plant's limits, and ends inside the outline.
 - An hour is marked unreachable only if no settings of any listed treatment reach the outline.
 - An hour's plan costs no more than the one that the search finds for any other listed treatment. For seven of the nine treatments, it costs no more than any settings at all that reach the outline. For Evaporate + chill and Chill + reheat, that the search finds the thriftiest settings is only tested, against a grid.
@@ -35,7 +36,7 @@ Proved, for every input:
 
 In those, "settings" are whole percentages of return air and hundredths of a degree, and to "reach" the outline they have to be able to last (see Return air, below).
 
-Only tested: that the saturation, humidity and enthalpy formulas match the handbook; that mixing conserves enthalpy; that a tie goes to the earlier treatment; turning figures for a kilogram of air into kilowatts, liters and dollars; handing the hours to the worker, and keeping its answer with the weather and settings that it's for; and everything that's drawn, dragged, saved or shown.
+Only tested: that the saturation, humidity and enthalpy formulas match the handbook; that a tie goes to the earlier treatment; turning figures for a kilogram of air into kilowatts, liters and dollars; handing the hours to the worker, and keeping its answer with the weather and settings that it's for; and everything that's drawn, dragged, saved or shown.
 
 ## Where the brief was silent
 

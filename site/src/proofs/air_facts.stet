@@ -1,5 +1,7 @@
 // Facts about moist air that the other proofs use. Each holds in spite of rounding.
-import ../rules/moist_air { Percent, enthalpy, moisture_at, moisture_at_humidity, temperature_at }
+import ../rules/moist_air {
+  Percent, enthalpy, moisture_at, moisture_at_humidity, temperature_at, wet_bulb,
+}
 import ../rules/saturation {
   Moisture, Temperature, saturation, warmer_air_holds_more, water_per_air,
 }
@@ -44,4 +46,46 @@ pub proof fn enthalpy_solved(heat: Int, temperature: Temperature, moisture: Mois
   require heat.abs() <= 1_000_000 * moist_air.joule
   claim (enthalpy(temperature, moisture) <= heat) == (moisture <= moisture_at(heat, temperature))
   claim (enthalpy(temperature, moisture) <= heat) == (temperature <= temperature_at(heat, moisture))
+}
+
+pub proof fn damper_air_has_more_heat(temperature: Temperature, drier: Moisture, damper: Moisture) {
+  require drier <= damper
+  claim enthalpy(temperature, drier) <= enthalpy(temperature, damper)
+  claim drier == damper or enthalpy(temperature, drier) < enthalpy(temperature, damper)
+}
+
+pub proof fn saturated_heat_rises(cooler: Temperature, warmer: Temperature) {
+  require cooler <= warmer
+  claim enthalpy(cooler, saturation(cooler)) <= enthalpy(warmer, saturation(warmer))
+
+  warmer_air_holds_more(cooler, warmer)
+  warmer_air_has_more_heat(cooler, warmer, saturation(cooler))
+  damper_air_has_more_heat(warmer, saturation(cooler), saturation(warmer))
+}
+
+// Condensing its surplus warms foggy air, but not past a temperature that could hold all of it.
+pub proof fn fog_warms_the_air(
+  temperature: Temperature,
+  moisture: Moisture,
+  clear_at: Temperature,
+) {
+  require temperature <= clear_at, saturation(temperature) < moisture <= saturation(clear_at)
+
+  spec heat = enthalpy(temperature, moisture)
+  spec fogged = wet_bulb(heat)
+  claim temperature < fogged <= clear_at
+  claim saturation(fogged - 1) < moisture
+  claim enthalpy(fogged, min(moisture, saturation(fogged))) >= heat
+
+  damper_air_has_more_heat(temperature, saturation(temperature), moisture)
+  warmer_air_has_more_heat(temperature, clear_at, moisture)
+  damper_air_has_more_heat(clear_at, moisture, saturation(clear_at))
+  if fogged <= temperature { saturated_heat_rises(fogged, temperature) }
+  if fogged > clear_at { saturated_heat_rises(clear_at, fogged - 1) }
+  prove temperature < fogged <= clear_at
+  warmer_air_has_more_heat(temperature, fogged, moisture)
+  warmer_air_has_more_heat(temperature, fogged - 1, moisture)
+  if moisture <= saturation(fogged - 1) {
+    damper_air_has_more_heat(fogged - 1, moisture, saturation(fogged - 1))
+  }
 }

@@ -1,5 +1,8 @@
 // The four things that an air handler can do to air, each along its own physical path.
-import ./moist_air { Air, Percent, enthalpy, joule, moisture_at, wet_bulb }
+import ../proofs/air_facts { fog_warms_the_air }
+import ./moist_air {
+  Air, Percent, air_heat, enthalpy, joule, latent_heat, moisture_at, vapor_heat, wet_bulb,
+}
 import ./saturation {
   Moisture, Temperature, highest_temperature, lowest_temperature, saturation, warmer_air_holds_more,
 }
@@ -25,12 +28,47 @@ pub fn blended_moisture(outside: Air, returned: Air, share: Percent) -> Moisture
   (outside.moisture * (100 - share) + returned.moisture * share) / 100
 }
 
+// A hundred times the enthalpy that the two streams bring.
+pub spec fn heat_of_parts(outside: Air, returned: Air, share: Percent) -> Int {
+  outside.enthalpy() * (100 - share) + returned.enthalpy() * share
+}
+
+// What rounding a mixture to a hundredth of a degree and a milligram can do to its enthalpy.
+const mixing_error = 17 * joule
+
+pub spec fn is_between(temperature: Temperature, one: Air, other: Air) -> Bool {
+  min(one.temperature, other.temperature) <= temperature <= max(one.temperature, other.temperature)
+}
+
 // Each stream counts by its heat capacity, so that the mixture has the enthalpy of its parts.
 fn blended_temperature(outside: Air, returned: Air, share: Percent) -> Temperature {
+  claim is_between(result, outside, returned)
+  claim if share == 100 { result == returned.temperature }
+  claim (
+    enthalpy(result, blended_moisture(outside, returned, share)) * 100
+      - heat_of_parts(outside, returned, share)
+  ).abs() < 100 * mixing_error
+
   outside_weight = outside.heat_capacity() * (100 - share)
   return_weight = returned.heat_capacity() * share
   gap = returned.temperature - outside.temperature
-  outside.temperature + gap * return_weight / (outside_weight + return_weight)
+  weight = outside_weight + return_weight
+  temperature = outside.temperature + gap * return_weight / weight
+
+  // The parts' enthalpy is the mixture's, but for what the two divisions drop.
+  spec water = outside.moisture * (100 - share) + returned.moisture * share
+  spec dropped = gap * return_weight % weight
+  prove weight == 100 * air_heat + vapor_heat * water
+  prove heat_of_parts(outside, returned, share)
+    == weight * outside.temperature + gap * return_weight + latent_heat * water
+  prove heat_of_parts(outside, returned, share)
+    == weight * temperature + dropped + latent_heat * water
+  prove dropped.abs() < weight <= 1400 * joule
+  prove heat_of_parts(outside, returned, share)
+    == 100 * enthalpy(temperature, blended_moisture(outside, returned, share))
+      + dropped
+      + water % 100 * (latent_heat + vapor_heat * temperature)
+  temperature
 }
 
 // Mixing follows the line between the two airs. Where that line crosses saturation the mixture
@@ -40,11 +78,28 @@ pub fn mix(outside: Air, returned: Air, share: Percent) -> Leg {
   claim result.drained == 0 or result.air.is_saturated()
   claim result == Leg { air: result.air, drained: result.drained }
   claim if share == 0 { result == Leg { air: outside } }
+  claim if share == 100 { result == Leg { air: returned } }
+  claim is_between(result.air.temperature, outside, returned)
+
+  // The mixture has the enthalpy of its parts. Fog is warmed to the first hundredth of a degree at
+  // which saturated air has that much.
+  spec parts = heat_of_parts(outside, returned, share)
+  spec cooler = max(result.air.temperature - 1, lowest_temperature)
+  claim 100 * (result.air.enthalpy() + mixing_error) > parts
+  claim 100 * (result.air.enthalpy() - mixing_error) < parts
+    or (blended_moisture(outside, returned, share) > saturation(cooler)
+      and 100 * (enthalpy(cooler, saturation(cooler)) - mixing_error) < parts)
 
   moisture = blended_moisture(outside, returned, share)
   temperature = blended_temperature(outside, returned, share)
   if moisture <= saturation(temperature) { return Leg { air: Air(temperature, moisture) } }
 
+  proof warmer_air_holds_more(
+    min(outside.temperature, returned.temperature),
+    max(outside.temperature, returned.temperature),
+  )
+  prove moisture <= max(outside.moisture, returned.moisture)
+  proof fog_warms_the_air(temperature, moisture, max(outside.temperature, returned.temperature))
   fogged = Air.capped(wet_bulb(enthalpy(temperature, moisture)), moisture)
   Leg { air: fogged, drained: moisture - fogged.moisture }
 }
@@ -54,6 +109,10 @@ pub fn mix(outside: Air, returned: Air, share: Percent) -> Leg {
 pub fn pad_limit(entering: Air, efficiency: Percent) -> Temperature {
   claim result <= entering.temperature
   claim result == entering.temperature or result >= wet_bulb(entering.enthalpy())
+
+  spec cooled = entering.temperature - result
+  spec most = entering.temperature - wet_bulb(entering.enthalpy())
+  claim most < 0 or cooled * 100 <= most * efficiency < (cooled + 1) * 100
 
   depression = max(entering.temperature - wet_bulb(entering.enthalpy()), 0)
   entering.temperature - depression * efficiency / 100

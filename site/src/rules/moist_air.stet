@@ -32,9 +32,9 @@ pub fn Air.is_saturated(self) -> Bool { @moisture == saturation(@temperature) }
 // counted in ten-millionths of a joule, which makes the usual formula exact in whole numbers.
 pub const joule = 10_000_000
 
-const air_heat = 100_600_000    // 1.006 kJ warms a kilogram of dry air by a degree.
-const vapor_heat = 186          // 1.86 kJ warms a kilogram of vapor by a degree.
-const latent_heat = 25_010_000  // 2,501 kJ evaporates a kilogram of water.
+pub const air_heat = 100_600_000    // 1.006 kJ warms a kilogram of dry air by a degree.
+pub const vapor_heat = 186          // 1.86 kJ warms a kilogram of vapor by a degree.
+pub const latent_heat = 25_010_000  // 2,501 kJ evaporates a kilogram of water.
 
 pub fn enthalpy(temperature: Temperature, moisture: Moisture) -> Int {
   (air_heat + vapor_heat * moisture) * temperature + latent_heat * moisture
@@ -96,5 +96,8 @@ pub fn dew_point(moisture: Moisture) -> Temperature {
 
 // Where air of this enthalpy ends up if water evaporates into it until it's saturated.
 pub fn wet_bulb(heat: Int) -> Temperature {
+  claim result == highest_temperature or enthalpy(result, saturation(result)) >= heat
+  claim result == lowest_temperature or enthalpy(result - 1, saturation(result - 1)) < heat
+
   coolest_where(temperature => enthalpy(temperature, saturation(temperature)) >= heat)
 }
