@@ -28,7 +28,8 @@ Proved, for every input:
 - An hour's plan uses a listed treatment, keeps to the plant's limits, and ends inside the outline.
 - An hour is marked unreachable only if no settings of any listed treatment reach the outline.
 - An hour's plan costs no more than the one that the search finds for any other listed treatment. For seven of the nine treatments, it costs no more than any settings at all that reach the outline. For Evaporate + chill and Chill + reheat, that the search finds the thriftiest settings is only tested, against a grid.
-- A treatment that's counted as outside air doing the job never runs the chiller or the heater.
+- A tie goes to the earlier treatment: an hour only gets a later one if that costs less than any settings of an earlier one. Against Evaporate + chill, it costs less than the plan that the search finds.
+- A treatment that's counted as outside air doing the job never runs the chiller or the heater. An hour that needs nothing, or only mixing, is always counted, whatever the prices.
 - Each count is the number of hours that got that treatment, and the counts, with the unreachable, total the hours. The headline's number is the sum of the first four counts.
 - The sort that the page calls gives each hour its own plan's treatment, electricity, water, drained water and cost. Each treatment's figures are its hours' added up, and the year's are all the hours'.
 - The chiller's electricity is its load over its performance, rounded up to a joule, and an hour's cost is its electricity and water at the page's prices.
@@ -36,7 +37,7 @@ Proved, for every input:
 
 In those, "settings" are whole percentages of return air and hundredths of a degree, and to "reach" the outline they have to be able to last (see Return air, below).
 
-Only tested: that the saturation, humidity and enthalpy formulas match the handbook; that a tie goes to the earlier treatment; turning figures for a kilogram of air into kilowatts, liters and dollars; handing the hours to the worker, and keeping its answer with the weather and settings that it's for; and everything that's drawn, dragged, saved or shown.
+Only tested: that the saturation, humidity and enthalpy formulas match the handbook; turning figures for a kilogram of air into kilowatts, liters and dollars; handing the hours to the worker, and keeping its answer with the weather and settings that it's for; and everything that's drawn, dragged, saved or shown.
 
 ## Where the brief was silent
 

@@ -2,11 +2,13 @@
 // that work with their rival, which is what the search proposes in their place.
 import ../rules/journey { Journey, Settings }
 import ../rules/legs { Leg, evaporate }
-import ../rules/moist_air { Air }
+import ../rules/moist_air { Air, Percent }
 import ../rules/plant { Plant }
 import ../rules/proposals { proposal }
 import ../rules/search { Plan, cheapest, cheapest_by, cheapest_with_share }
 import ../rules/treatment { Treatment }
+import ../rules/saturation { warmer_air_holds_more }
+import ./air_facts { humidity_edge_rises, outline_is_below_saturation }
 import ./least_work { least_chilling, least_evaporation, least_reheating }
 
 // These settings are a way of giving this treatment, and they bring the air into the outline.
@@ -45,6 +47,46 @@ pub proof fn nothing_is_cheaper(
     cheapest_with_share(treatment, plant, outside, settings.return_share),
   )
   prove Treatment.all[Int(treatment)] == treatment
+}
+
+// An hour only gets a later treatment if that's cheaper than any way of giving an earlier one.
+pub proof fn a_tie_goes_to_the_earlier(
+  treatment: Treatment,
+  plant: Plant,
+  outside: Air,
+  settings: Settings,
+) {
+  require treatment.is_listed(plant), pays_for_one_stage(treatment)
+  require reaches(treatment, plant, outside, settings)
+  claim cheapest(plant, outside) is some(plan)
+    and (Int(plan.treatment) <= Int(treatment)
+      or plan.cost < plant.cost(plant.run(outside, settings)))
+
+  rival_is_as_good(treatment, plant, outside, settings)
+  rival_is_tried(treatment, plant, outside, settings)
+  prove search.is_no_dearer(
+    cheapest_by(treatment, plant, outside),
+    cheapest_with_share(treatment, plant, outside, settings.return_share),
+  )
+  prove Treatment.all[Int(treatment)] == treatment
+}
+
+// The headline never misses an hour that outside air can do for nothing, whatever the prices.
+pub proof fn free_hours_are_counted(plant: Plant, outside: Air, share: Percent) {
+  require plant.allows(Settings { return_share: share })
+  require plant.outline.holds(legs.mix(outside, plant.returned(outside), share).air)
+  claim cheapest(plant, outside) is some(plan)
+    and (plan.treatment == :untreated or (plan.treatment == :mix and share > 0))
+
+  mixing = Settings { return_share: share }
+  idle_stages_do_nothing(plant, outside, mixing)
+  mixture_is_sustained(plant, outside, mixing)
+  humidity_edge_rises(
+    mixed_air(plant, outside, mixing).temperature,
+    plant.outline.warmest,
+    plant.outline.humidity,
+  )
+  a_tie_goes_to_the_earlier(if share == 0 { :untreated } else { :mix }, plant, outside, mixing)
 }
 
 // The headline never counts an hour in which the chiller or the heater runs.
@@ -124,4 +166,15 @@ proof fn dearer_with_more(plant: Plant, less: Journey, more: Journey) {
   require less.chilled.heat_removed <= more.chilled.heat_removed, less.chilled.heat_added == 0
   require less.reheated.heat_added <= more.reheated.heat_added, less.reheated.heat_removed == 0
   claim plant.cost(less) <= plant.cost(more)
+}
+
+// Return air is as damp as the mixture, up to the top of the outline.
+pub proof fn mixture_is_sustained(plant: Plant, outside: Air, settings: Settings) {
+  claim min(mixed_air(plant, outside, settings).moisture, plant.outline.top())
+    <= plant.returned(outside).moisture
+
+  outline = plant.outline
+  returned = plant.returned(outside)
+  outline_is_below_saturation(outline.warmest, outline.humidity)
+  warmer_air_holds_more(outline.warmest, returned.temperature)
 }

@@ -11,7 +11,8 @@ import ../rules/search { cheapest, cheapest_by, cheapest_with_share, is_no_deare
 import ../rules/treatment { Treatment }
 import ./air_facts { enthalpy_solved, humidity_edge_rises, outline_is_below_saturation }
 import ./cheapest_plan {
-  idle_stages_do_nothing, mixed_air, nothing_is_cheaper, reaches, rival, rival_is_tried,
+  idle_stages_do_nothing, mixed_air, mixture_is_sustained, nothing_is_cheaper, reaches, rival,
+  rival_is_tried,
 }
 
 pub proof fn unreachable_means_unreachable(
@@ -125,17 +126,6 @@ proof fn chilled_and_reheated(plant: Plant, outside: Air, settings: Settings) {
 
     nothing_is_cheaper(:reheat, plant, outside, alone)
   }
-}
-
-// Return air is as damp as the mixture, up to the top of the outline.
-proof fn mixture_is_sustained(plant: Plant, outside: Air, settings: Settings) {
-  claim min(mixed_air(plant, outside, settings).moisture, plant.outline.top())
-    <= plant.returned(outside).moisture
-
-  outline = plant.outline
-  returned = plant.returned(outside)
-  outline_is_below_saturation(outline.warmest, outline.humidity)
-  warmer_air_holds_more(outline.warmest, returned.temperature)
 }
 
 proof fn drying_will_do(plant: Plant, air: Air, drop: Drop, rise: Drop) {

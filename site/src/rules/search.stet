@@ -35,6 +35,15 @@ pub fn cheapest(plant: Plant, outside: Air) -> Plan? {
     if treatment.is_listed(plant) { is_no_dearer(result, cheapest_by(treatment, plant, outside)) }
   }
 
+  // A tie goes to the earlier treatment.
+  claim every treatment in Treatment.all {
+    if treatment.is_listed(plant)
+        and result is some(plan)
+        and Int(treatment) < Int(plan.treatment) {
+      not is_no_dearer(cheapest_by(treatment, plant, outside), plan)
+    }
+  }
+
   var best: Plan? = none
   for treatment in Treatment.all {
     if not treatment.is_listed(plant) { continue }
