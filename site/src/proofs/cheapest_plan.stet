@@ -1,5 +1,6 @@
 // Proves that no settings cost less than the plan that the search gives. It compares any settings
 // that work with their rival, which is what the search proposes in their place.
+import ../rules/drying { Drying }
 import ../rules/journey { Journey, Settings }
 import ../rules/legs { Leg, evaporate }
 import ../rules/moist_air { Air, Percent }
@@ -43,8 +44,8 @@ pub proof fn nothing_is_cheaper(
   rival_is_as_good(treatment, plant, outside, settings)
   rival_is_tried(treatment, plant, outside, settings)
   prove search.is_no_dearer(
-    cheapest_by(treatment, plant, outside),
-    cheapest_with_share(treatment, plant, outside, settings.return_share),
+    cheapest_by(treatment, plant, Drying(plant), outside),
+    cheapest_with_share(treatment, plant, Drying(plant), outside, settings.return_share),
   )
   prove Treatment.all[Int(treatment)] == treatment
 }
@@ -65,8 +66,8 @@ pub proof fn a_tie_goes_to_the_earlier(
   rival_is_as_good(treatment, plant, outside, settings)
   rival_is_tried(treatment, plant, outside, settings)
   prove search.is_no_dearer(
-    cheapest_by(treatment, plant, outside),
-    cheapest_with_share(treatment, plant, outside, settings.return_share),
+    cheapest_by(treatment, plant, Drying(plant), outside),
+    cheapest_with_share(treatment, plant, Drying(plant), outside, settings.return_share),
   )
   prove Treatment.all[Int(treatment)] == treatment
 }
@@ -111,15 +112,16 @@ pub spec fn rival(
   outside: Air,
   settings: Settings,
 ) -> Settings {
-  proposed = proposal(treatment, plant, mixed_air(plant, outside, settings)) else Settings {}
+  proposed = proposal(treatment, plant, Drying(plant), mixed_air(plant, outside, settings))
+    else Settings {}
   Settings { ..proposed, return_share: settings.return_share }
 }
 
 pub proof fn rival_is_tried(treatment: Treatment, plant: Plant, outside: Air, settings: Settings) {
-  require proposal(treatment, plant, mixed_air(plant, outside, settings)) is not none
+  require proposal(treatment, plant, Drying(plant), mixed_air(plant, outside, settings)) is not none
   require reaches(treatment, plant, outside, rival(treatment, plant, outside, settings))
   claim costs_at_most(
-    cheapest_with_share(treatment, plant, outside, settings.return_share),
+    cheapest_with_share(treatment, plant, Drying(plant), outside, settings.return_share),
     plant.cost(plant.run(outside, rival(treatment, plant, outside, settings))),
   )
 }
@@ -128,7 +130,7 @@ proof fn rival_is_as_good(treatment: Treatment, plant: Plant, outside: Air, sett
   require pays_for_one_stage(treatment), reaches(treatment, plant, outside, settings)
 
   spec ours = rival(treatment, plant, outside, settings)
-  claim proposal(treatment, plant, mixed_air(plant, outside, settings)) is not none
+  claim proposal(treatment, plant, Drying(plant), mixed_air(plant, outside, settings)) is not none
   claim reaches(treatment, plant, outside, ours)
   claim plant.cost(plant.run(outside, ours)) <= plant.cost(plant.run(outside, settings))
 

@@ -1,5 +1,6 @@
 // If some amount of one stage takes mixed air into the outline, then the amount that's proposed
 // does too, and takes no more water or energy.
+import ../rules/drying { Drying }
 import ../rules/journey { Settings }
 import ../rules/legs { Drop, evaporate }
 import ../rules/moist_air { Air, moisture_at_humidity }
@@ -14,7 +15,7 @@ import ./air_facts {
 pub proof fn least_evaporation(treatment: Treatment, plant: Plant, mixed: Air, drop: Drop) {
   require treatment == :evaporate or treatment == :mix_evaporate
   require plant.outline.holds(evaporate(mixed, drop, plant.pad).air)
-  claim proposal(treatment, plant, mixed) is some(proposed)
+  claim proposal(treatment, plant, Drying(plant), mixed) is some(proposed)
     and proposed == Settings { wetting: proposed.wetting }
     and proposed.wetting <= drop
     and plant.outline.holds(evaporate(mixed, proposed.wetting, plant.pad).air)
@@ -25,7 +26,7 @@ pub proof fn least_evaporation(treatment: Treatment, plant: Plant, mixed: Air, d
   outline = plant.outline
   humidity_edge_rises(theirs.temperature, outline.warmest, outline.humidity)
   if not outline.holds(mixed) {
-    proposed = proposal(treatment, plant, mixed) else Settings {}
+    proposed = proposal(treatment, plant, Drying(plant), mixed) else Settings {}
     enthalpy_solved(mixed.enthalpy(), theirs.temperature, outline.least_moisture())
     prove proposed.wetting <= mixed.temperature - theirs.temperature
     ours = evaporate(mixed, proposed.wetting, plant.pad).air
@@ -42,7 +43,7 @@ pub proof fn least_chilling(treatment: Treatment, plant: Plant, mixed: Air, drop
   require treatment == :chill or treatment == :mix_chill
   require plant.outline.holds(legs.chill(mixed, drop, plant.coil).air)
   claim legs.chill(mixed, drop, plant.coil).air.moisture == mixed.moisture
-  claim proposal(treatment, plant, mixed) is some(proposed)
+  claim proposal(treatment, plant, Drying(plant), mixed) is some(proposed)
     and proposed == Settings { chill: proposed.chill }
     and proposed.chill <= drop
     and plant.outline.holds(legs.chill(mixed, proposed.chill, plant.coil).air)
@@ -62,7 +63,7 @@ pub proof fn least_chilling(treatment: Treatment, plant: Plant, mixed: Air, drop
 
 pub proof fn least_reheating(plant: Plant, mixed: Air, rise: Drop) {
   require plant.outline.holds(legs.reheat(mixed, rise).air)
-  claim proposal(:reheat, plant, mixed) is some(proposed)
+  claim proposal(:reheat, plant, Drying(plant), mixed) is some(proposed)
     and proposed == Settings { reheat: proposed.reheat }
     and proposed.reheat <= rise
     and plant.outline.holds(legs.reheat(mixed, proposed.reheat).air)

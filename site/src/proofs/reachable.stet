@@ -1,6 +1,7 @@
 // Proves that an hour is only marked unreachable if no settings of any listed treatment reach the
 // outline. cheapest_plan has that for most treatments, which leaves the two that pay for two
 // stages.
+import ../rules/drying { Drying }
 import ../rules/journey { Settings }
 import ../rules/legs { Drop, chill, evaporate, reheat }
 import ../rules/moist_air { Air, moisture_at_humidity }
@@ -33,14 +34,14 @@ pub proof fn unreachable_means_unreachable(
 
 proof fn found_by_rival(treatment: Treatment, plant: Plant, outside: Air, settings: Settings) {
   require treatment.is_listed(plant)
-  require proposal(treatment, plant, mixed_air(plant, outside, settings)) is not none
+  require proposal(treatment, plant, Drying(plant), mixed_air(plant, outside, settings)) is not none
   require reaches(treatment, plant, outside, rival(treatment, plant, outside, settings))
   claim cheapest(plant, outside) is not none
 
   rival_is_tried(treatment, plant, outside, settings)
   prove is_no_dearer(
-    cheapest_by(treatment, plant, outside),
-    cheapest_with_share(treatment, plant, outside, settings.return_share),
+    cheapest_by(treatment, plant, Drying(plant), outside),
+    cheapest_with_share(treatment, plant, Drying(plant), outside, settings.return_share),
   )
   prove Treatment.all[Int(treatment)] == treatment
 }
@@ -66,7 +67,7 @@ proof fn wet_and_chilled(plant: Plant, outside: Air, settings: Settings) {
 proof fn least_wetting_will_do(plant: Plant, air: Air, wetting: Drop, drop: Drop) {
   require plant.coil <= plant.outline.warmest
   require plant.outline.holds(chill(evaporate(air, wetting, plant.pad).air, drop, plant.coil).air)
-  claim proposal(:evaporate_chill, plant, air) is some(proposed)
+  claim proposal(:evaporate_chill, plant, Drying(plant), air) is some(proposed)
     and proposed.reheat == 0
     and plant.outline.holds(
       chill(evaporate(air, proposed.wetting, plant.pad).air, proposed.chill, plant.coil).air
@@ -79,7 +80,7 @@ proof fn least_wetting_will_do(plant: Plant, air: Air, wetting: Drop, drop: Drop
   humidity_edge_rises(theirs.temperature, outline.warmest, outline.humidity)
   prove theirs.moisture == wetted.moisture
   if not outline.holds(air) {
-    proposed = proposal(:evaporate_chill, plant, air) else Settings {}
+    proposed = proposal(:evaporate_chill, plant, Drying(plant), air) else Settings {}
     enthalpy_solved(air.enthalpy(), wetted.temperature, outline.least_moisture())
     prove proposed.wetting <= air.temperature - wetted.temperature
     ours = evaporate(air, proposed.wetting, plant.pad).air
@@ -131,7 +132,7 @@ proof fn chilled_and_reheated(plant: Plant, outside: Air, settings: Settings) {
 proof fn drying_will_do(plant: Plant, air: Air, drop: Drop, rise: Drop) {
   require air.moisture > plant.outline.top()
   require plant.outline.holds(reheat(chill(air, drop, plant.coil).air, rise).air)
-  claim proposal(:chill_reheat, plant, air) is some(proposed)
+  claim proposal(:chill_reheat, plant, Drying(plant), air) is some(proposed)
     and proposed.wetting == 0
     and plant.outline.holds(reheat(chill(air, proposed.chill, plant.coil).air, proposed.reheat).air)
     and chill(air, proposed.chill, plant.coil).air.moisture <= plant.outline.top()
@@ -151,7 +152,7 @@ proof fn drying_will_do(plant: Plant, air: Air, drop: Drop, rise: Drop) {
   theirs = chill(air, drop, plant.coil).air
   prove not outline.holds(air)
   prove theirs.moisture == saturation(theirs.temperature) and theirs.moisture <= outline.top()
-  proposed = proposal(:chill_reheat, plant, air) else Settings {}
+  proposed = proposal(:chill_reheat, plant, Drying(plant), air) else Settings {}
   ours = chill(air, proposed.chill, plant.coil).air
   prove ours.temperature == air.temperature - proposed.chill
     and ours.temperature >= theirs.temperature

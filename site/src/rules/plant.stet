@@ -92,8 +92,10 @@ pub fn Plant.electricity(self, leg: Leg) -> Int {
   spec for_chiller = result - leg.heat_added
   claim (for_chiller - 1) * @performance < leg.heat_removed * 10 <= for_chiller * @performance
 
-  (leg.heat_removed * 10).ceil_div(@performance) + leg.heat_added
+  @chiller_electricity(leg.heat_removed) + leg.heat_added
 }
+
+pub fn Plant.chiller_electricity(self, heat: Int) -> Int { (heat * 10).ceil_div(@performance) }
 
 // The cost is what the electricity and the water come to, rounded down. A tenth of a cent is 10^8
 // of a cost's units.
@@ -106,8 +108,10 @@ pub spec fn Plant.is_price_of(self, cost: Int, joules: Int, milligrams: Int) -> 
 
 // Billionths of a cent for each kilogram of air.
 pub fn Plant.cost(self, journey: Journey) -> Int {
-  joules = @electricity(journey.chilled) + @electricity(journey.reheated)
+  @price(@electricity(journey.chilled) + @electricity(journey.reheated), journey.evaporated())
+}
 
-  // A kilowatt-hour is 3.6 million joules, and a cubic meter of water is a billion milligrams.
-  joules * @electricity_price * 1000 / 36 + journey.evaporated() * @water_price
+// A kilowatt-hour is 3.6 million joules, and a cubic meter of water is a billion milligrams.
+pub fn Plant.price(self, joules: Int, milligrams: Int) -> Int {
+  joules * @electricity_price * 1000 / 36 + milligrams * @water_price
 }

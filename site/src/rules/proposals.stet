@@ -1,30 +1,33 @@
 // The least work by which each treatment could take mixed air into the outline. These are only
 // proposals, which the search then runs through the plant.
-import ./moist_air { Air, coolest_where, temperature_at }
+import ./drying { Drying }
+import ./moist_air { Air, enthalpy, joule, moisture_at, temperature_at }
 import ./journey { Settings }
 import ./legs { Drop }
 import ./outline { Outline }
 import ./plant { Plant }
-import ./saturation { highest_temperature, lowest_temperature, saturation }
-import ./treatment { Treatment }
+import ./saturation { highest_temperature, lowest_temperature }
+import ./treatment { Treatment, token_amount }
 
 // It's none where it's plain that the treatment can't help, which saves running the plant.
-pub fn proposal(treatment: Treatment, plant: Plant, mixed: Air) -> Settings? {
+pub fn proposal(treatment: Treatment, plant: Plant, drying: Drying, mixed: Air) -> Settings? {
   outline = plant.outline
   if outline.holds(mixed) { return Settings {} }
   if mixed.moisture > outline.top() {
-    return if treatment == :chill_reheat { dry_then_warm(outline, mixed) } else { none }
+    return if treatment == :chill_reheat { drying.proposal(plant, mixed) } else { none }
   }
 
   if mixed.moisture < outline.least_moisture() and not treatment.may_use(:evaporate) { return none }
   match treatment {
-    :untreated | :mix | :chill_reheat => none
+    :untreated | :mix => none
     :evaporate | :mix_evaporate => Settings {
       wetting: max(least_wetting(outline, mixed), excess_heat(outline, mixed)),
     }
     :chill | :mix_chill => Settings { chill: excess_heat(outline, mixed) }
-    :evaporate_chill => wet_then_chill(plant, mixed, least_wetting(outline, mixed))
+    :evaporate_chill => wet_then_chill(plant, mixed)
     :reheat => Settings { reheat: as_drop(outline.coolest_for(mixed.moisture) - mixed.temperature) }
+    :chill_reheat if mixed.temperature > outline.warmest => none
+    :chill_reheat => drying.proposal(plant, mixed)
   }
 }
 
@@ -40,26 +43,32 @@ fn least_wetting(outline: Outline, air: Air) -> Drop {
 }
 
 // The wetting that takes air to the warmest edge, or to the top of the outline if that comes first.
-pub fn most_wetting(outline: Outline, air: Air) -> Drop {
+fn most_wetting(outline: Outline, air: Air) -> Drop {
   too_damp_at = temperature_at(air.enthalpy(), outline.top() + 1)
   min(excess_heat(outline, air), as_drop(air.temperature - too_damp_at - 1))
 }
 
-pub fn wet_then_chill(plant: Plant, air: Air, wetting: Drop) -> Settings {
-  wetted = legs.evaporate(air, wetting, plant.pad).air
-  Settings {
-    wetting: as_drop(air.temperature - wetted.temperature),
-    chill: excess_heat(plant.outline, wetted),
+// Each degree that the pad takes off the chiller saves about the same. But when water and
+// electricity cost about the same too, rounding can favor any split, so this prices them all.
+fn wet_then_chill(plant: Plant, air: Air) -> Settings? {
+  outline = plant.outline
+  least = least_wetting(outline, air)
+  most = min(most_wetting(outline, air), air.temperature - legs.pad_limit(air, plant.pad))
+  if least > most { return none }
+
+  var best = least, lowest = split_cost(plant, air, least)
+  for wetting in max(least, min(token_amount, most))..=most {
+    cost = split_cost(plant, air, wetting)
+    if cost < lowest { (best, lowest) = (wetting, cost) }
   }
+
+  Settings { wetting: best, chill: as_drop(air.temperature - best - outline.warmest) }
 }
 
-// Condenses just enough water to get under the top of the outline, and warms the air back into it.
-fn dry_then_warm(outline: Outline, air: Air) -> Settings {
-  top = outline.top()
-  dried_at =
-    max(coolest_where(temperature => saturation(temperature) > top) - 1, lowest_temperature)
-  Settings {
-    chill: as_drop(air.temperature - dried_at),
-    reheat: as_drop(outline.coolest_for(saturation(dried_at)) - dried_at),
-  }
+// What it costs to wet air this much and chill it to the warmest edge, without running the plant.
+fn split_cost(plant: Plant, air: Air, wetting: Drop) -> Int {
+  temperature = air.temperature - wetting
+  moisture = moisture_at(air.enthalpy(), temperature)
+  heat = (enthalpy(temperature, moisture) - enthalpy(plant.outline.warmest, moisture)) / joule
+  plant.price(plant.chiller_electricity(heat), moisture - air.moisture)
 }

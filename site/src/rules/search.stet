@@ -1,9 +1,10 @@
 // Finds the cheapest treatment that brings outside air into the outline.
+import ./drying { Drying }
 import ./moist_air { Air, Percent }
 import ./journey { Journey, Settings }
 import ./legs
 import ./plant { Plant }
-import ./proposals { most_wetting, proposal, wet_then_chill }
+import ./proposals { proposal }
 import ./treatment { Treatment }
 
 pub data Plan { treatment: Treatment, journey: Journey, cost: Int }
@@ -26,13 +27,20 @@ pub spec fn is_no_dearer(first: Plan?, second: Plan?) -> Bool {
 
 // It's none if the air is unreachable.
 pub fn cheapest(plant: Plant, outside: Air) -> Plan? {
+  cheapest_given(plant, Drying(plant), outside)
+}
+
+// The hours of a year share one `drying`.
+pub fn cheapest_given(plant: Plant, drying: Drying, outside: Air) -> Plan? {
   claim if result is some(plan) {
     is_sound(plan, plant, outside) and plan.treatment.is_listed(plant)
   }
 
   claim never panics
   claim every treatment in Treatment.all {
-    if treatment.is_listed(plant) { is_no_dearer(result, cheapest_by(treatment, plant, outside)) }
+    if treatment.is_listed(plant) {
+      is_no_dearer(result, cheapest_by(treatment, plant, drying, outside))
+    }
   }
 
   // A tie goes to the earlier treatment.
@@ -40,14 +48,14 @@ pub fn cheapest(plant: Plant, outside: Air) -> Plan? {
     if treatment.is_listed(plant)
         and result is some(plan)
         and Int(treatment) < Int(plan.treatment) {
-      not is_no_dearer(cheapest_by(treatment, plant, outside), plan)
+      not is_no_dearer(cheapest_by(treatment, plant, drying, outside), plan)
     }
   }
 
   var best: Plan? = none
   for treatment in Treatment.all {
     if not treatment.is_listed(plant) { continue }
-    best = cheaper(best, cheapest_by(treatment, plant, outside))
+    best = cheaper(best, cheapest_by(treatment, plant, drying, outside))
     if is_free(best) { break }
   }
 
@@ -68,19 +76,19 @@ pub fn most_return(treatment: Treatment, plant: Plant) -> Percent {
 
 // Tries every whole percentage of return air. It starts from the most, so that of two plans that
 // cost the same, it gives the one that demands less outside air.
-pub fn cheapest_by(treatment: Treatment, plant: Plant, outside: Air) -> Plan? {
+pub fn cheapest_by(treatment: Treatment, plant: Plant, drying: Drying, outside: Air) -> Plan? {
   claim if result is some(plan) {
     is_sound(plan, plant, outside) and plan.treatment == treatment
   }
 
   claim never panics
   claim every share in 0..most_return(treatment, plant) + 1 {
-    is_no_dearer(result, cheapest_with_share(treatment, plant, outside, share))
+    is_no_dearer(result, cheapest_with_share(treatment, plant, drying, outside, share))
   }
 
   var best: Plan? = none
   for share in reverse 0..most_return(treatment, plant) + 1 {
-    best = cheaper(best, cheapest_with_share(treatment, plant, outside, share))
+    best = cheaper(best, cheapest_with_share(treatment, plant, drying, outside, share))
     if is_free(best) { break }
   }
 
@@ -90,6 +98,7 @@ pub fn cheapest_by(treatment: Treatment, plant: Plant, outside: Air) -> Plan? {
 pub fn cheapest_with_share(
   treatment: Treatment,
   plant: Plant,
+  drying: Drying,
   outside: Air,
   share: Percent,
 ) -> Plan? {
@@ -99,14 +108,8 @@ pub fn cheapest_with_share(
   }
 
   mixed = legs.mix(outside, plant.returned(outside), share).air
-  settings = try proposal(treatment, plant, mixed)
-  plan = checked(treatment, plant, outside, Settings { ..settings, return_share: share })
-  if treatment != :evaporate_chill { return plan }
-
-  // Each degree that the pad takes off the chiller saves about the same, so the best is at one end:
-  // as little water as will do, or as much.
-  wettest = wet_then_chill(plant, mixed, most_wetting(plant.outline, mixed))
-  cheaper(plan, checked(treatment, plant, outside, Settings { ..wettest, return_share: share }))
+  settings = try proposal(treatment, plant, drying, mixed)
+  checked(treatment, plant, outside, Settings { ..settings, return_share: share })
 }
 
 // The search only proposes settings. Running them through the plant decides.

@@ -1,5 +1,6 @@
+import random
 import ./journey { Stage }
-import ./outline { Preset }
+import ./outline { Edge, Outline, Preset }
 import ./samples { air_at }
 
 fn treatment_for(plant: Plant, celsius: F64, grams: F64) -> Treatment? {
@@ -40,6 +41,57 @@ test "return air neither dries nor dampens the room for free" {
 
 test "dear water makes the chiller cheaper than evaporation" {
   expect treatment_for(Plant { water_price: 10_000 }, 34.0, 4.0) == :chill
+}
+
+const dry_room = Plant {
+  outline: Outline { coolest: 1000, warmest: 3500, driest: -1200, dampest: 2100, humidity: 20 },
+  switched_off: [:mix],
+  coil: 0,
+  performance: 100,
+}
+
+// Under this outline, air that's a degree colder needs 0.22 degrees less warming. That saves 230 J,
+// and takes 180 J at the chiller.
+test "a good chiller dries air further than it has to, where that saves reheating" {
+  muggy = cheapest(dry_room, air_at(30.0, 18.0)) else panic("this air can be reached")
+  expect muggy.journey.chilled.air.temperature < 10 and muggy.cost == 104_600_000
+  expect treatment_for(dry_room, 8.0, 99.0) == :chill_reheat
+
+  poor = Plant { ..dry_room, performance: 40 }
+  expect cheapest(poor, air_at(30.0, 18.0))?.journey.settings
+    == Settings { chill: 2130, reheat: 2630 }
+}
+
+// The grid found this. Water costs within 2% of what chilling does, and neither end is the
+// cheapest.
+test "the cheapest split of evaporating and chilling can lie between the extremes" {
+  plan = cheapest(Plant { most_return: 0, water_price: 2160 }, air_at(35.0, 0.0))
+  expect plan is some(found) and found.treatment == :evaporate_chill and found.cost <= 6_772_053
+}
+
+// Water is 40% dearer than chilling here. But a first hundredth of a degree evaporates 3.97 mg,
+// which is counted as 3.
+test "rounding alone doesn't start the pad" {
+  (plant, desert) = (Plant { water_price: 3000 }, air_at(34.0, 4.0))
+  plan = cheapest(plant, desert) else panic("this air can be reached")
+  expect plan.treatment == :chill
+  expect plan.cost - plant.cost(plant.run(desert, Settings { wetting: 1, chill: 699 })) == 1000
+}
+
+test "rounding alone doesn't start the chiller in a fog" {
+  plant = Plant { switched_off: [:mix] }
+  drying = Drying(plant)
+  for temperature in 700..=1500 {
+    expect cheapest_given(plant, drying, Air.capped(temperature, 99_000))?.treatment == :reheat
+  }
+}
+
+test "a stage runs for a token amount if that's all that the air needs or can take" {
+  plant = Plant { switched_off: [:mix] }
+  nearly_full = Air.capped(3400, plant.outline.top() - 10)
+  expect cheapest(plant, nearly_full)?.journey.settings == Settings { wetting: 2, chill: 698 }
+  expect cheapest(plant, Air.capped(1503, 99_000))?.journey.settings
+    == Settings { chill: 3, reheat: 819 }
 }
 
 test "a tie goes to the earlier treatment" {
@@ -103,4 +155,85 @@ test "no settings on a grid beat the search, or reach what it calls unreachable"
 
   least = least_cost_on_a_grid(plant, outside) else return
   expect cheapest(plant, outside) is some(plan) and plan.cost <= least
+}
+
+// Every limit and price is drawn from its whole range, and often from its ends.
+fn any_plant(edit dice: random.Rng) -> Plant {
+  var outline = Preset.a2.outline
+  for (edge, low, high) in [
+    (Edge.warmest, 1000, 5000),
+    (Edge.dampest, 0, 3000),
+    (Edge.humidity, 20, 95),
+    (Edge.coolest, 0, 2500),
+    (Edge.driest, -3000, 1500),
+  ] {
+    outline = outline.moved(edge, draw(edit dice, low, high))
+  }
+
+  (electricity_price, performance) = (draw(edit dice, 0, 100).pow(2), draw(edit dice, 10, 100))
+
+  // At this price, water cools about as cheaply as the chiller does, which is the hardest case.
+  break_even = min(electricity_price * 712 / performance, 10_000)
+  idle = Stage.all.get(dice.below(8))
+  Plant {
+    server_rise: draw(edit dice, 200, 2500),
+    outline,
+    switched_off: Stage.all.filter(stage => idle == stage),
+    most_return: draw(edit dice, 0, 100),
+    pad: draw(edit dice, 0, 100),
+    coil: draw(edit dice, 0, 54).pow(2),
+    performance,
+    electricity_price,
+    water_price: if dice.below(3) == 0 { break_even } else { draw(edit dice, 0, 100).pow(2) },
+  }
+}
+
+fn draw(edit dice: random.Rng, low: Int, high: Int) -> Int {
+  spare = (high - low) / 4
+  (low - spare + dice.below(high - low + 2 * spare + 1)).clamp(low, high)
+}
+
+// Every hundredth of a degree of the first paid stage, each with the least of the second that
+// clears the outline's edges.
+fn two_stage_settings(plant: Plant, outside: Air, shares: [Percent]) -> List<Settings> {
+  var found = List<Settings>()
+  for first in 0..=6000 {
+    wetted = plant.run(outside, Settings { wetting: first }).intake()
+    found.push(Settings {
+      wetting: first,
+      chill: max(wetted.temperature - plant.outline.warmest, 0),
+    })
+
+    for return_share in shares {
+      chilled = plant.run(outside, Settings { return_share, chill: first }).intake()
+      reheat = max(plant.outline.coolest_for(chilled.moisture) - chilled.temperature, 0)
+      found.push(Settings { return_share, chill: first, reheat })
+    }
+  }
+
+  found
+}
+
+test "in any plant, no settings beat the search" (seed: u32) {
+  set_time_limit(120s)
+  var dice = random.new(seed)
+  plant = any_plant(edit dice)
+  temperature = dice.below(6500) - 1000
+  outside =
+    Air.capped(temperature, moist_air.moisture_at_humidity(temperature, draw(edit dice, 0, 100)))
+  shares: List<Percent> = [0, dice.below(101), 100]
+  found = cheapest(plant, outside)
+  if least_cost_on_a_grid(plant, outside) is some(least) {
+    expect found is some(plan) and plan.cost <= least
+  }
+
+  for settings in two_stage_settings(plant, outside, shares) {
+    journey = plant.run(outside, settings)
+    if not plant.outline.holds(journey.intake()) or not plant.can_sustain(journey) { continue }
+
+    // What the search skips never saves as much as 30 J, which warms air by 0.03 degrees.
+    first_stage = if settings.wetting > 0 { settings.wetting } else { settings.chill }
+    skipped_saving = if 0 < first_stage < 10 { plant.price(30, 0) } else { 0 }
+    expect found is some(plan) and plan.cost <= plant.cost(journey) + skipped_saving
+  }
 }

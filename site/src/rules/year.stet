@@ -1,8 +1,9 @@
 // Sorts hours of weather by the treatment that each needs, and adds them up.
+import ./drying { Drying }
 import ./journey { Journey }
 import ./moist_air { Air }
 import ./plant { Plant }
-import ./search { cheapest }
+import ./search { cheapest, cheapest_given }
 import ./treatment { Treatment }
 
 // For each kilogram of air: joules, milligrams, and billionths of a cent.
@@ -34,13 +35,15 @@ pub fn sort_hours(plant: Plant, hours: [Air]) -> List<Outcome> {
   claim result.size == hours.size
   claim every at, air in hours { is_outcome_of(result[at], plant, air) }
 
-  hours.map(air => outcome(plant, air))
+  drying = Drying(plant)
+  hours.map(air => outcome(plant, drying, air))
 }
 
-fn outcome(plant: Plant, outside: Air) -> Outcome {
+fn outcome(plant: Plant, drying: Drying, outside: Air) -> Outcome {
+  proved require drying == Drying(plant)
   claim is_outcome_of(result, plant, outside)
 
-  plan = cheapest(plant, outside) else return Outcome { treatment: none }
+  plan = cheapest_given(plant, drying, outside) else return Outcome { treatment: none }
   Outcome { treatment: plan.treatment, usage: usage_of(plant, plan.journey) }
 }
 
