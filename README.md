@@ -27,8 +27,7 @@ Proved, for every input:
 - Evaporation keeps the air's enthalpy, to within 3 J/kg, and goes no further toward the wet bulb than the pad's efficiency. Reheating keeps its moisture. The chiller's and the heater's loads are the air's change in enthalpy.
 - An hour's plan uses a listed treatment, keeps to the plant's limits, and ends inside the outline.
 - An hour is marked unreachable only if no settings of any listed treatment reach the outline.
-- An hour's plan costs no more than the one that the search finds for any other listed treatment. For seven of the nine treatments, it costs no more than any settings at all that reach the outline. For Evaporate + chill and Chill + reheat, that the search finds the thriftiest settings is only tested, against a grid.
-- A tie goes to the earlier treatment: an hour only gets a later one if that costs less than any settings of an earlier one. Against Evaporate + chill, it costs less than the plan that the search finds.
+- No settings of any listed treatment reach the outline for less than the hour's plan, and if some cost the same, the hour has the earlier treatment. This leaves out Evaporate + chill and Chill + reheat where the first stage runs by less than a tenth of a degree (see Token amounts, below).
 - A treatment that's counted as outside air doing the job never runs the chiller or the heater. An hour that needs nothing, or only mixing, is always counted, whatever the prices.
 - Each count is the number of hours that got that treatment, and the counts, with the unreachable, total the hours. The headline's number is the sum of the first four counts.
 - The sort that the page calls gives each hour its own plan's treatment, electricity, water, drained water and cost. Each treatment's figures are its hours' added up, and the year's are all the hours'.
@@ -42,6 +41,7 @@ Only tested: that the saturation, humidity and enthalpy formulas match the handb
 ## Where the brief was silent
 
 - **Cheapest** means the least cost of electricity and water, at the page's prices. Fans, pumps, the pad's bleed and the chiller's own water are left out.
+- **Token amounts.** The search doesn't try the first of two paid stages at less than a tenth of a degree, unless that's all that the air needs or can take. Rounding makes such a touch look like a saving, and would file plain Chill or Reheat hours under two stages. That it would never save as much as 30 J/kg of electricity is only tested.
 - **The listed treatments** are the nine in the page's table, less those that need a stage that's switched off. Reheat and Chill + reheat may also mix.
 - **Outside air does the job** in the hours whose cheapest treatment needs no chiller or heater. So dear water can lower that number.
 - **Return air** is the outline's warmest air plus the servers' heat, and is as moist as the outside air, held within the outline. A plan may not evaporate into recirculated air past that moisture, since the room would get damper with each pass. Return air of a fixed moisture would dry the room for free, and overstate the answer. Where the intake ends cooler than the warmest edge, as after reheating, real return air would be cooler than this.

@@ -1,5 +1,6 @@
 // The least work by which each treatment could take mixed air into the outline. These are only
 // proposals, which the search then runs through the plant.
+import ../proofs/air_facts { enthalpy_solved }
 import ./drying { Drying }
 import ./moist_air { Air, enthalpy, joule, moisture_at, temperature_at }
 import ./journey { Settings }
@@ -38,37 +39,65 @@ fn as_drop(difference: Int) -> Drop {
 fn excess_heat(outline: Outline, air: Air) -> Drop { as_drop(air.temperature - outline.warmest) }
 
 // The wetting that just lifts air over the driest edge.
-fn least_wetting(outline: Outline, air: Air) -> Drop {
+pub fn least_wetting(outline: Outline, air: Air) -> Drop {
   as_drop(air.temperature - temperature_at(air.enthalpy(), outline.least_moisture()))
 }
 
-// The wetting that takes air to the warmest edge, or to the top of the outline if that comes first.
-fn most_wetting(outline: Outline, air: Air) -> Drop {
-  too_damp_at = temperature_at(air.enthalpy(), outline.top() + 1)
-  min(excess_heat(outline, air), as_drop(air.temperature - too_damp_at - 1))
+// The wetting that takes air to the warmest edge, the top of the outline or the pad's limit,
+// whichever comes first.
+pub fn most_wetting(plant: Plant, air: Air) -> Drop {
+  too_damp_at = temperature_at(air.enthalpy(), plant.outline.top() + 1)
+  coolest = max(max(plant.outline.warmest, too_damp_at + 1), legs.pad_limit(air, plant.pad))
+  as_drop(air.temperature - coolest)
 }
 
 // Each degree that the pad takes off the chiller saves about the same. But when water and
 // electricity cost about the same too, rounding can favor any split, so this prices them all.
-fn wet_then_chill(plant: Plant, air: Air) -> Settings? {
-  outline = plant.outline
-  least = least_wetting(outline, air)
-  most = min(most_wetting(outline, air), air.temperature - legs.pad_limit(air, plant.pad))
+pub fn wet_then_chill(plant: Plant, air: Air) -> Settings? {
+  claim never panics
+
+  spec fewest = least_wetting(plant.outline, air)
+  spec utmost = most_wetting(plant, air)
+  claim (result is none) == (fewest > utmost)
+  claim if result is some(best) {
+    fewest <= best.wetting <= utmost
+      and best == Settings {
+        wetting: best.wetting,
+        chill: max(air.temperature - best.wetting - plant.outline.warmest, 0),
+      }
+      and every other in fewest..utmost + 1 {
+        0 < other < min(token_amount, utmost)
+          or split_cost(plant, air, best.wetting) <= split_cost(plant, air, other)
+      }
+  }
+
+  (least, most) = (least_wetting(plant.outline, air), most_wetting(plant, air))
   if least > most { return none }
 
   var best = least, lowest = split_cost(plant, air, least)
-  for wetting in max(least, min(token_amount, most))..=most {
+  start = max(least, min(token_amount, most))
+  for wetting in start..=most {
+    invariant least <= best <= most and lowest == split_cost(plant, air, best)
+    invariant lowest <= split_cost(plant, air, least)
+    invariant every other in start..wetting { lowest <= split_cost(plant, air, other) }
+
     cost = split_cost(plant, air, wetting)
     if cost < lowest { (best, lowest) = (wetting, cost) }
   }
 
-  Settings { wetting: best, chill: as_drop(air.temperature - best - outline.warmest) }
+  Settings { wetting: best, chill: as_drop(air.temperature - best - plant.outline.warmest) }
 }
 
 // What it costs to wet air this much and chill it to the warmest edge, without running the plant.
-fn split_cost(plant: Plant, air: Air, wetting: Drop) -> Int {
+pub fn split_cost(plant: Plant, air: Air, wetting: Drop) -> Int {
+  proved require wetting <= most_wetting(plant, air)
+  claim never panics
+
   temperature = air.temperature - wetting
   moisture = moisture_at(air.enthalpy(), temperature)
+  proof enthalpy_solved(air.enthalpy(), temperature, plant.outline.top() + 1)
+  prove air.moisture <= moisture <= 200_000
   heat = (enthalpy(temperature, moisture) - enthalpy(plant.outline.warmest, moisture)) / joule
+  prove heat.abs() <= 1_000_000
   plant.price(plant.chiller_electricity(heat), moisture - air.moisture)
 }

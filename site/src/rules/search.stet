@@ -27,6 +27,11 @@ pub spec fn is_no_dearer(first: Plan?, second: Plan?) -> Bool {
 
 // It's none if the air is unreachable.
 pub fn cheapest(plant: Plant, outside: Air) -> Plan? {
+  claim never panics
+  claim if result is some(plan) {
+    is_sound(plan, plant, outside) and plan.treatment.is_listed(plant)
+  }
+
   cheapest_given(plant, Drying(plant), outside)
 }
 

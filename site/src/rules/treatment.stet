@@ -3,9 +3,9 @@ import ./journey { Settings, Stage }
 import ./plant { Plant }
 import ./saturation { degree }
 
-// Rounding can make a hundredth of a degree from the pad or the coil look like a saving, which would
-// file a plain Chill or Reheat under a treatment of two stages. So the search skips less than this,
-// unless it's all that the air needs or can take.
+// Rounding can make a hundredth of a degree from the pad or the coil look like a saving, which
+// would file a plain Chill or Reheat under a treatment of two stages. So the search skips less than
+// this, unless it's all that the air needs or can take.
 pub const token_amount = degree / 10
 
 // A treatment can't do without the stages that it `needs`. Mixing costs nothing, so the two that
