@@ -59,8 +59,6 @@ pub proof fn saturated_heat_rises(cooler: Temperature, warmer: Temperature) {
   claim enthalpy(cooler, saturation(cooler)) <= enthalpy(warmer, saturation(warmer))
 
   warmer_air_holds_more(cooler, warmer)
-  warmer_air_has_more_heat(cooler, warmer, saturation(cooler))
-  damper_air_has_more_heat(warmer, saturation(cooler), saturation(warmer))
 }
 
 // Condensing its surplus warms foggy air, but not past a temperature that could hold all of it.
@@ -77,15 +75,8 @@ pub proof fn fog_warms_the_air(
   claim saturation(fogged - 1) < moisture
   claim enthalpy(fogged, min(moisture, saturation(fogged))) >= heat
 
-  damper_air_has_more_heat(temperature, saturation(temperature), moisture)
   warmer_air_has_more_heat(temperature, clear_at, moisture)
   damper_air_has_more_heat(clear_at, moisture, saturation(clear_at))
   if fogged <= temperature { saturated_heat_rises(fogged, temperature) }
   if fogged > clear_at { saturated_heat_rises(clear_at, fogged - 1) }
-  prove temperature < fogged <= clear_at
-  warmer_air_has_more_heat(temperature, fogged, moisture)
-  warmer_air_has_more_heat(temperature, fogged - 1, moisture)
-  if moisture <= saturation(fogged - 1) {
-    damper_air_has_more_heat(fogged - 1, moisture, saturation(fogged - 1))
-  }
 }

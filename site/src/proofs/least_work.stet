@@ -32,8 +32,6 @@ pub proof fn least_evaporation(treatment: Treatment, plant: Plant, mixed: Air, d
     ours = evaporate(mixed, proposed.wetting, plant.pad).air
     prove ours.temperature == mixed.temperature - proposed.wetting
     enthalpy_solved(mixed.enthalpy(), ours.temperature, outline.least_moisture())
-    enthalpy_solved(mixed.enthalpy(), ours.temperature, ours.moisture)
-    enthalpy_solved(mixed.enthalpy(), theirs.temperature, ours.moisture)
     prove outline.least_moisture() <= ours.moisture <= theirs.moisture
     humidity_edge_rises(theirs.temperature, ours.temperature, outline.humidity)
   }

@@ -39,14 +39,12 @@ pub proof fn wet_and_chilled(plant: Plant, outside: Air, settings: Settings) {
     reaches(:evaporate_chill, plant, outside, settings)
   claim is_matched(:evaporate_chill, plant, outside, settings)
 
-  idle_stages_do_nothing(plant, outside, settings)
   if evaporate(outside, settings.wetting, plant.pad).air.temperature <= plant.outline.warmest {
     wetting_alone_will_do(plant, outside, settings)
   } else {
     split_is_priced(plant, outside, settings)
     best = wet_then_chill(plant, outside) else Settings {}
     split_works(plant, outside, best.wetting)
-    prove proposal(:evaporate_chill, plant, Drying(plant), outside) == best
     prove rival(:evaporate_chill, plant, outside, settings) == best
     rival_is_matched(:evaporate_chill, plant, outside, settings)
   }
@@ -104,21 +102,12 @@ proof fn split_is_priced(plant: Plant, air: Air, settings: Settings) {
   prove split_cost(plant, air, done)
     == plant.price(plant.chiller_electricity(heat), theirs.evaporated())
   prove heat <= theirs.chilled.heat_removed
-  more_heat_takes_more(plant, heat, theirs.chilled.heat_removed)
-  prove plant.electricity(theirs.reheated) == 0
-  prove plant.cost(theirs)
-    == plant.price(plant.chiller_electricity(theirs.chilled.heat_removed), theirs.evaporated())
   more_costs_more(
     plant,
     plant.chiller_electricity(heat),
     plant.chiller_electricity(theirs.chilled.heat_removed),
     theirs.evaporated(),
   )
-}
-
-proof fn more_heat_takes_more(plant: Plant, less: legs.Joules, more: legs.Joules) {
-  require less <= more
-  claim 0 <= plant.chiller_electricity(less) <= plant.chiller_electricity(more) <= more
 }
 
 proof fn more_costs_more(plant: Plant, joules: Int, more_joules: Int, water: Moisture) {
@@ -149,7 +138,6 @@ proof fn split_works(plant: Plant, air: Air, wetting: Drop) {
   wetting_follows_enthalpy(air, wetting, plant.pad)
   enthalpy_solved(air.enthalpy(), wetted.temperature, outline.least_moisture())
   enthalpy_solved(air.enthalpy(), wetted.temperature, outline.top() + 1)
-  prove outline.least_moisture() <= wetted.moisture <= outline.top()
   outline_is_below_saturation(outline.warmest, outline.humidity)
   prove plant.run(air, ours).intake() == Air.capped(outline.warmest, wetted.moisture)
   prove plant.run(air, ours).intake().moisture == wetted.moisture
@@ -161,12 +149,6 @@ pub proof fn chilled_and_reheated(plant: Plant, outside: Air, settings: Settings
 
   outline = plant.outline
   mixed = mixed_air(plant, outside, settings)
-  idle_stages_do_nothing(plant, outside, settings)
-  humidity_edge_rises(
-    plant.run(outside, settings).intake().temperature,
-    outline.warmest,
-    outline.humidity,
-  )
   is_dried = chill(mixed, settings.chill, plant.coil).drained > 0
   if mixed.moisture > outline.top() {
     drying_is_matched(plant, outside, settings)
@@ -316,8 +298,6 @@ proof fn drying_will_do(plant: Plant, drying: Drying, air: Air, drop: Drop, rise
   best_depth_is_found(plant, depths, air, limit, theirs.temperature)
   warmer_air_holds_more(best.temperature, limit)
   depth_works(plant, air, best.temperature)
-  prove drying.proposal(plant, air)
-    == Settings { chill: air.temperature - best.temperature, reheat: best.reheat }
   prove proposal(:chill_reheat, plant, drying, air) == drying.proposal(plant, air)
 }
 
@@ -338,10 +318,8 @@ proof fn depth_is_weighed(plant: Plant, drying: Drying, air: Air, drop: Drop, ri
 
   outline = plant.outline
   curves_rise(outline.humidity)
-  intake = reheat(theirs, rise).air
   prove theirs.moisture == saturation(theirs.temperature) and theirs.moisture <= outline.top()
   prove theirs.moisture < air.moisture and theirs.temperature >= plant.coil
-  prove outline.coolest_for(theirs.moisture) <= intake.temperature
   rewarming_is_least(plant, theirs, rise)
   prove plant.electricity(reheat(theirs, rise)) == reheat(theirs, rise).heat_added
 }
@@ -352,7 +330,6 @@ proof fn rewarming_is_least(plant: Plant, dried: Air, rise: Drop) {
   claim Depth(plant.outline, dried.temperature).heat_added <= reheat(dried, rise).heat_added
 
   depth = Depth(plant.outline, dried.temperature)
-  prove depth.heat_added == reheat(dried, depth.reheat).heat_added
   warmer_air_has_more_heat(
     reheat(dried, depth.reheat).air.temperature,
     reheat(dried, rise).air.temperature,

@@ -58,12 +58,8 @@ fn blended_temperature(outside: Air, returned: Air, share: Percent) -> Temperatu
   // The parts' enthalpy is the mixture's, but for what the two divisions drop.
   spec water = outside.moisture * (100 - share) + returned.moisture * share
   spec dropped = gap * return_weight % weight
-  prove weight == 100 * air_heat + vapor_heat * water
-  prove heat_of_parts(outside, returned, share)
-    == weight * outside.temperature + gap * return_weight + latent_heat * water
   prove heat_of_parts(outside, returned, share)
     == weight * temperature + dropped + latent_heat * water
-  prove dropped.abs() < weight <= 1400 * joule
   prove heat_of_parts(outside, returned, share)
     == 100 * enthalpy(temperature, blended_moisture(outside, returned, share))
       + dropped
@@ -98,7 +94,6 @@ pub fn mix(outside: Air, returned: Air, share: Percent) -> Leg {
     min(outside.temperature, returned.temperature),
     max(outside.temperature, returned.temperature),
   )
-  prove moisture <= max(outside.moisture, returned.moisture)
   proof fog_warms_the_air(temperature, moisture, max(outside.temperature, returned.temperature))
   fogged = Air.capped(wet_bulb(enthalpy(temperature, moisture)), moisture)
   Leg { air: fogged, drained: moisture - fogged.moisture }

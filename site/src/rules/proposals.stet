@@ -98,6 +98,5 @@ pub fn split_cost(plant: Plant, air: Air, wetting: Drop) -> Int {
   proof enthalpy_solved(air.enthalpy(), temperature, plant.outline.top() + 1)
   prove air.moisture <= moisture <= 200_000
   heat = (enthalpy(temperature, moisture) - enthalpy(plant.outline.warmest, moisture)) / joule
-  prove heat.abs() <= 1_000_000
   plant.price(plant.chiller_electricity(heat), moisture - air.moisture)
 }
