@@ -22,10 +22,10 @@ The settings and the pasted weather are kept in the browser. Undo covers the jou
 Proved, for every input:
 
 - No point holds more moisture than saturated air.
-- All the water that enters a journey reaches the servers or is drained, to the milligram for each kilogram of air. Water only drains from saturated air.
+- All the water that enters a journey reaches the servers or is drained, to the milligram for each kilogram of air. Water only drains from saturated air, and a leg that drains any lists it among its demands.
 - The mixed point's temperature lies between the outside air's and the return air's, where the mixture has the enthalpy of its parts, to within 17 J/kg. If it fogs, it's at the first hundredth of a degree at which saturated air has that enthalpy.
 - Evaporation keeps the air's enthalpy, to within 3 J/kg, and goes no further toward the wet bulb than the pad's efficiency. Reheating keeps its moisture. The chiller's and the heater's loads are the air's change in enthalpy.
-- An hour's plan uses a listed treatment, keeps to the plant's limits, and ends inside the outline.
+- An hour's plan uses a listed treatment, keeps to the plant's limits, and ends inside the outline. With Cheapest chosen, the journey for the chart is that plan's.
 - An hour is marked unreachable only if no settings of any listed treatment reach the outline.
 - No settings of any listed treatment reach the outline for less than the hour's plan, and if some cost the same, the hour has the earlier treatment. This leaves out Evaporate + chill and Chill + reheat where the first stage runs by less than a tenth of a degree (see Token amounts, below).
 - A treatment that's counted as outside air doing the job never runs the chiller or the heater. An hour that needs nothing, or only mixing, is always counted, whatever the prices.

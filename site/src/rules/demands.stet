@@ -38,6 +38,12 @@ fn water(quantity: Quantity, milligrams: Int, airflow: Airflow) -> Demand {
 
 // What one leg of a journey demands.
 pub fn demands(study: Study, journey: Journey, stage: Stage) -> List<Demand> {
+  // Water that a leg drains is always listed with it.
+  spec drained = journey.leg(stage).drained
+  claim if journey.keeps_to_its_jobs() and drained > 0 {
+    any demand in result { identical(demand, water(:drained, drained, study.airflow)) }
+  }
+
   (leg, airflow) = (journey.leg(stage), study.airflow)
   electricity = power(:electricity, study.plant.electricity(leg), airflow)
   match stage {

@@ -39,6 +39,10 @@ pub Plant is Json
 pub fn Plant.has(self, stage: Stage) -> Bool { not @switched_off.has(stage) }
 
 pub fn Plant.switch(edit self, stage: Stage, is_on: Bool) {
+  claim every other: Stage {
+    @has(other) == if other == stage { is_on } else { (old self).has(other) }
+  }
+
   @switched_off =
     Stage.all.filter(other => if other == stage { not is_on } else { not @has(other) })
 }

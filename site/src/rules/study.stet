@@ -32,6 +32,13 @@ pub fn Study.cheapest(self) -> Plan? { search.cheapest(@plant, @outside) }
 
 // Unreachable air is left untreated.
 pub fn Study.journey(self) -> Journey {
+  // The chart shows the very journey that the year's figures count for this air.
+  claim if @by_hand is none and search.cheapest(@plant, @outside) is some(plan) {
+    result == plan.journey
+  }
+
+  claim result.outside == @outside and @plant.allows(result.settings)
+
   @plant.run(@outside, @by_hand else (@cheapest()?.journey.settings else Settings {}))
 }
 

@@ -30,10 +30,22 @@ pub table Treatment.may_use(self, stage: Stage) -> Bool {
   _                        | _                                       => false
 }
 
+// The two tables agree. The search and its proofs both read this one, so they'd share a slip in it.
+claim every treatment: Treatment, stage: Stage {
+  treatment.may_use(stage)
+    == (treatment.needs.has(stage) or (stage == :mix and treatment.needs.has(:reheat)))
+}
+
 // A treatment is struck off the list when a stage that it needs is switched off.
-pub fn Treatment.is_listed(self, plant: Plant) -> Bool { @needs.all(stage => plant.has(stage)) }
+pub fn Treatment.is_listed(self, plant: Plant) -> Bool {
+  claim result == not plant.switched_off.any(stage => @needs.has(stage))
+
+  @needs.all(stage => plant.has(stage))
+}
 
 pub fn Treatment.permits(self, settings: Settings) -> Bool {
+  claim result == every stage: Stage { settings.amount(stage) == 0 or @may_use(stage) }
+
   (settings.return_share == 0 or @may_use(:mix))
     and (settings.wetting == 0 or @may_use(:evaporate))
     and (settings.chill == 0 or @may_use(:chill))
