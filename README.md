@@ -44,7 +44,7 @@ Only tested: that the saturation, humidity and enthalpy formulas match the handb
 - **Token amounts.** The search doesn't try the first of two paid stages at less than a tenth of a degree, unless that's all that the air needs or can take. Rounding makes such a touch look like a saving, and would file plain Chill or Reheat hours under two stages. That it would never save as much as 30 J/kg of electricity is only tested.
 - **The listed treatments** are the nine in the page's table, less those that need a stage that's switched off. Reheat and Chill + reheat may also mix.
 - **Outside air does the job** in the hours whose cheapest treatment needs no chiller or heater. So dear water can lower that number.
-- **Return air** is the outline's warmest air plus the servers' heat, and is as moist as the outside air, held within the outline. A plan may not evaporate into recirculated air past that moisture, since the room would get damper with each pass. Return air of a fixed moisture would dry the room for free, and overstate the answer. Where the intake ends cooler than the warmest edge, as after reheating, real return air would be cooler than this.
+- **Return air** is the outline's warmest air plus the servers' heat, and is as moist as the outside air, held within the outline. A plan may not evaporate into recirculated air past that moisture, by more than 0.05 g/kg, since the room would get damper with each pass. Return air of a fixed moisture would dry the room for free, and overstate the answer. Where the intake ends cooler than the warmest edge, as after reheating, real return air would be cooler than this.
 - **The air** is at sea level, from −60 to 60 °C, and saturates over liquid water. Evaporation follows constant enthalpy, which is close to constant wet bulb.
 - **The presets** follow ASHRAE's classes, without their floor of 8% humidity.
 - **Each pasted line is taken as one hour,** starting at midnight, whatever its time says. A line that can't be read is reported and counted apart, and so is any line above the headings, since a station's latitude and longitude can't be told from an hour. A reading just past saturation, up to 105% or a degree of dew point, is taken as saturated.

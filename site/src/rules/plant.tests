@@ -33,3 +33,10 @@ test "return air is the intake's moisture, warmed by the servers" {
   expect plant.returned(air_at(30.0, 20.0)) == Air(3700, plant.outline.top())
   expect plant.returned(air_at(-20.0, 0.3)) == Air(3700, plant.outline.least_moisture())
 }
+
+// At 37 °C, each hundredth of a degree evaporates 3.94 mg.
+test "recirculated air may only get damper by the 50 mg that's allowed for rounding" {
+  (plant, cold) = (Plant {}, air_at(5.0, 4.0))
+  expect plant.can_sustain(plant.run(cold, Settings { return_share: 100, wetting: 12 }))
+  expect not plant.can_sustain(plant.run(cold, Settings { return_share: 100, wetting: 13 }))
+}

@@ -32,6 +32,16 @@ test "each leg shows its energy, water and outside air" {
   expect verdict(tab)[0] == "Fit for the servers, at $244 an hour"
 }
 
+// These are a fifth of the figures above, which are for 100 kg/s.
+test "each leg's demands follow the airflow" {
+  tab = open_tab("/")
+  tab.type("Airflow", "20")
+  tab.press("enter")
+  expect tab.texts(css(".journey li dd")) == [
+    "13.0 kg/s", "66.9 kW", "206 kW", "290 L/h", "784 kW", "196 kW", "599 L/h", "205 kW", "205 kW",
+  ]
+}
+
 test "a slider sets its leg, and the verdict says what's wrong" {
   tab = open_tab("/")
   tab.type("How much to reheat", "100")

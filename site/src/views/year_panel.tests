@@ -35,6 +35,28 @@ test "an hour that's dried pays for its reheating, and shows its drained water" 
   expect tab.texts(css(".stats dd")) == ["1.7 MWh", "0 m³", "2.9 m³", "$209"]
 }
 
+// These are a fifth of the figures above, which are for 100 kg/s.
+test "the totals, both tables and the download follow the airflow" {
+  tab = open_tab("/")
+  tab.click("Return dampers")
+  paste_weather(tab, "30,70\n34,12")
+  tab.type("Airflow", "20")
+  tab.press("enter")
+  expect tab.texts(css(".stats dd")) == ["0.3 MWh", "0.2 m³", "0.6 m³", "$42.39"]
+  expect rows(tab).filter(row => not row.contains("| 0 | 0% |")) == [
+    "Evaporate | 1 | 50.0% | 0 | 200 | 0 | $0.50",
+    "Chill + reheat | 1 | 50.0% | 349 | 0 | 586 | $41.89",
+  ]
+
+  tab.click("Hour by hour")
+  expect rows(tab)[0] == "Day 1, 00:00 | 30.0 °C | 70% | Chill + reheat | 349 | 0 | 586 | $41.89"
+  tab.click("Download all")
+  expect tab.downloads()[0].text().lines()[..2] == [
+    "Time,Temperature (C),Humidity (%),Treatment,Electricity (kWh),Water (L),Drained (L),Cost ($)",
+    `"Day 1, 00:00","30.00","70.0","Chill + reheat","349.08","0.00","586.44","41.89"`,
+  ]
+}
+
 test "unreachable hours are counted, and the totals say that they leave them out" {
   tab = open_tab("/")
   paste_weather(tab, six_hours)

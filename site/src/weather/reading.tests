@@ -30,6 +30,7 @@ test "the same hour can be written in many ways" {
 test "a dew point can stand for the humidity" {
   expect airs("Dew point temperature,Wet bulb temp,Temp\n10,16,25") == [dewy]
   expect airs("temp_f,dew\n77,50") == [dewy]
+  expect airs("temp (C),dew (F)\n25,50") == [dewy]
   expect airs("77,50", defaults: Defaults { unit: :fahrenheit, measure: :dew_point }) == [dewy]
   expect airs("temp (C),dew\n25,10", defaults: Defaults { unit: :fahrenheit }) == [dewy]
 }
@@ -61,6 +62,12 @@ const epw_hour = "1995,7,1,15,0,?9?9,35.0,8.7,20,83400\n"
 test "an EPW file that lacks some of its headings loses no hours" {
   text = epw_headings.lines()[..each(1..=8)].join("\n") + "\n" + epw_hour.repeat(9)
   expect airs(text) == List.filled(9, Air(3500, saturation(870))) and faults(text) == []
+}
+
+test "an EPW heading is known in quotes, or in small letters" {
+  text = `"LOCATION",Denver` + "\nData Periods ,1\n" + epw_hour
+  expect read_weather(text, Defaults {}).hours.map(hour => hour.position) == [0]
+    and faults(text) == []
 }
 
 test "a damaged line at the top of an EPW file isn't taken for a heading" {
@@ -102,6 +109,20 @@ test "a reading just past saturation is fog, and one far past it is a mistake" {
   expect airs("10,103") == [Air(1000, saturation(1000))]
   expect airs("temp,dew\n10,10.5") == [Air(1000, saturation(1000))]
   expect faults("temp,dew\n10,50") == [(2, Fault.dew_point_range)]
+}
+
+test "a reading at its limit is an hour, and one just past it is reported" {
+  expect faults("10,0\n10,105\n−60,50\n60,50") == [] and faults("temp,dew\n10,11\n10,-90") == []
+  expect faults("10,-0.1\n10,105.1") == [(1, Fault.humidity_range), (2, Fault.humidity_range)]
+  expect faults("-60.01,50\n60.01,50")
+    == [(1, Fault.temperature_range), (2, Fault.temperature_range)]
+  expect faults("temp,dew\n10,11.01\n10,-90.01")
+    == [(2, Fault.dew_point_range), (3, Fault.dew_point_range)]
+}
+
+test "headings are looked for in the first thirty lines" {
+  expect airs("Note\n".repeat(29) + "temp,rh\n25,50") == [room]
+  expect read_weather("Note\n".repeat(30) + "temp,rh\n25,50", Defaults {}) fails UnknownHeadings {}
 }
 
 test "columns with unknown headings aren't guessed at" {
