@@ -36,7 +36,11 @@ Proved, for every input:
 
 In those, "settings" are whole percentages of return air and hundredths of a degree, and to "reach" the outline they have to be able to last (see Return air, below).
 
-Only tested: that the saturation, humidity and enthalpy formulas match the handbook; turning figures for a kilogram of air into kilowatts, liters and dollars; handing the hours to the worker, and keeping its answer with the weather and settings that it's for; and everything that's drawn, dragged, saved or shown.
+The search is also proved never to panic. The other proofs are about calls that return.
+
+Checked as the page runs: that saved settings and weather are in range, and not above saturation, when they're read back.
+
+Only tested: that the saturation, humidity and enthalpy formulas match the handbook; where the return air lies, and which journeys can last, both of which the proofs take as given; turning figures for a kilogram of air into kilowatts, liters and dollars; handing the hours to the worker, and keeping its answer with the weather and settings that it's for; and everything that's drawn, dragged, saved or shown.
 
 ## Where the brief was silent
 
@@ -51,6 +55,6 @@ Only tested: that the saturation, humidity and enthalpy formulas match the handb
 
 ## The code
 
-It's all in site/src. rules/ has the physics, the search and the tallies, in whole numbers, and proofs/ has the longer proofs about the search. weather/ reads and makes up weather, and chart/ has the geometry. None of those has vars or views, which are in state/ and views/.
+It's all in site/src. rules/ has the physics, the search and the tallies, in whole numbers, and proofs/ has the longer proofs: start with cheapest_plan and sorted_year. weather/ reads and makes up weather, and chart/ has the geometry. None of those has vars or views, which are in state/ and views/.
 
 The page uses Stet's look, icons, data table, tabs, dialog, tooltips, shortcuts, uploads and undo. It leaves extra/zoomable, since a drag on the chart moves a point and the scales fit the weather by themselves. It leaves extra/sortable's dragging, since that has a finger rest before it lifts anything.

@@ -105,6 +105,7 @@ pub proof fn idle_stages_do_nothing(plant: Plant, outside: Air, settings: Settin
 
   spec way = plant.run(outside, settings)
   claim way.outside == outside and way.settings == settings
+  claim way.mixed == legs.mix(outside, plant.returned(outside), settings.return_share)
   claim way.wetted == evaporate(mixed_air(plant, outside, settings), settings.wetting, plant.pad)
   claim way.chilled == legs.chill(way.wetted.air, settings.chill, plant.coil)
   claim way.reheated == legs.reheat(way.chilled.air, settings.reheat)
