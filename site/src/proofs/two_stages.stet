@@ -99,8 +99,8 @@ proof fn split_is_priced(plant: Plant, air: Air, settings: Settings) {
   warmer_air_has_more_heat(theirs.intake().temperature, outline.warmest, wetted.moisture)
   heat = (wetted.enthalpy() - enthalpy(outline.warmest, wetted.moisture)) / joule
   warmer_air_has_more_heat(outline.warmest, wetted.temperature, wetted.moisture)
-  prove split_cost(plant, air, done)
-    == plant.price(plant.chiller_electricity(heat), theirs.evaporated())
+  prove theirs.evaporated() == wetted.moisture - air.moisture
+  split_cost_is_of(plant, air, wetted)
   prove heat <= theirs.chilled.heat_removed
   more_costs_more(
     plant,
@@ -108,6 +108,15 @@ proof fn split_is_priced(plant: Plant, air: Air, settings: Settings) {
     plant.chiller_electricity(theirs.chilled.heat_removed),
     theirs.evaporated(),
   )
+}
+
+proof fn split_cost_is_of(plant: Plant, air: Air, wetted: Air) {
+  require 0 <= air.temperature - wetted.temperature <= most_wetting(plant, air)
+  require wetted.moisture == moisture_at(air.enthalpy(), wetted.temperature)
+
+  spec heat = (wetted.enthalpy() - enthalpy(plant.outline.warmest, wetted.moisture)) / joule
+  claim split_cost(plant, air, air.temperature - wetted.temperature)
+    == plant.price(plant.chiller_electricity(heat), wetted.moisture - air.moisture)
 }
 
 proof fn more_costs_more(plant: Plant, joules: Int, more_joules: Int, water: Moisture) {
