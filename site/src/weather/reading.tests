@@ -35,6 +35,16 @@ test "a dew point can stand for the humidity" {
   expect airs("temp (C),dew\n25,10", defaults: Defaults { unit: :fahrenheit }) == [dewy]
 }
 
+test "the weather isn't read from the indoor columns beside it" {
+  for text in [
+    "Time,Supply air temp,Supply RH,Outside air temp,Outside RH\nx,22,45,25,50",
+    "Indoor Temperature,Indoor Humidity,Outdoor Temperature,Outdoor Humidity\n22,45,25,50",
+    "Temp,Humidex,Humidity\n25,28,50",
+  ] {
+    expect airs(text) == [room]
+  }
+}
+
 test "lines above the headings are reported, and don't move the hours" {
   station =
     "latitude,longitude\n52.5,13.4\n\ntime,temperature_2m (°C),relative_humidity_2m (%)\nx,25,50"
