@@ -63,6 +63,16 @@ test "lines above the headings are named and owned up to as well" {
   expect tab.is_visible("3 lines couldn't be read")
 }
 
+// No list of headings knows every rival, so the person has to be able to see the choice.
+test "the columns that were read are named before sorting" {
+  tab = open_tab("/")
+  tab.click("Paste weather")
+  tab.type("Hourly weather", "Wind,Roof RH,Roof temp,Yard temp\n3,40,20,21")
+  expect findings(tab) == [
+    "1 hour, from 20.0 °C to 20.0 °C and 40% to 40% humidity. Read from “Roof temp” and “Roof RH”.",
+  ]
+}
+
 test "text with no hours in it can't be sorted, and Cancel changes nothing" {
   tab = open_tab("/")
   tab.click("Paste weather")

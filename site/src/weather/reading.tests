@@ -1,3 +1,4 @@
+import random
 import ../rules/moist_air { Percent, moisture_at_humidity }
 
 fn airs(text: Str, defaults: Defaults = Defaults {}) -> List<Air> {
@@ -43,6 +44,34 @@ test "the weather isn't read from the indoor columns beside it" {
   ] {
     expect airs(text) == [room]
   }
+}
+
+// Headings that logs and weather services put beside the hour's outside air.
+const bystanders: List<Text> = [
+  "Inside Temp", "Indoor humidity", "Room RH", "Supply air temp", "Return dew point",
+  "Server inlet temp", "Chilled water temp", "Sea temperature", "tempmax", "Outside temp min",
+  "High Temp", "DailyAverageDryBulbTemperature", "Wind chill temp", "Wet bulb temp", "Humidex",
+  "Humidity ratio", "Wind",
+]
+
+test "no other columns, in any order, change the hour that's read" (seed: u32) {
+  var dice = random.new(seed)
+  (temperature, moisture, reading, air) = each(
+    ("Temp", "RH", "50", room),
+    ("HourlyDryBulbTemperature", "Dew point", "10", dewy),
+    ("Outdoor temperature", "Outdoor humidity", "50", room),
+    ("OA temp", "Outside dew point", "10", dewy),
+  )
+
+  var table: List<(Text, Text)> = [(temperature, "25"), (moisture, reading)]
+  for heading in bystanders {
+    if dice.below(3) == 0 { table.push((heading, "19")) }
+  }
+
+  // A column that says it's outside also beats one whose place isn't known.
+  if temperature.starts_with("O") { table += [("Probe 2 temp", "19"), ("Probe 2 RH", "19")] }
+  dice.shuffle(edit table)
+  expect airs("{table.map(it => it.0).join(",")}\n{table.map(it => it.1).join(",")}") == [air]
 }
 
 test "lines above the headings are reported, and don't move the hours" {
