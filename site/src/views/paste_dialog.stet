@@ -109,7 +109,7 @@ pub view PasteDialog(on.close) {
   </dialog.AlertDialog>
 }
 
-// The ranges give away a wrong unit or column.
+// The ranges and the headings give away a wrong unit or column.
 view Findings(found: Reading) {
   live temperatures = found.hours.map(hour => hour.air.temperature)
   live humidities = found.hours.map(hour => hour.air.humidity().round().to_int_clamped())
@@ -119,6 +119,9 @@ view Findings(found: Reading) {
     <p>
       <b>{found.hours.size.with_noun("hour", "hours")}</b>
       ", from {celsius(coldest)} to {celsius(hottest)} and {driest}% to {dampest}% humidity."
+      if found.headings is some((temperature, moisture)) {
+        " Read from “{temperature}” and “{moisture}”."
+      }
     </p>
   }
   if not found.problems.is_empty() {

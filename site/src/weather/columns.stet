@@ -15,6 +15,7 @@ pub table Measure | label: Str {
 // What to take the numbers for, where no heading says.
 pub data Defaults { unit: Unit = :celsius, measure: Measure = :humidity }
 
+// `headings` are the temperature's and the moisture's, as they were written.
 pub data Columns {
   temperature: Int,
   moisture: Int,
@@ -22,6 +23,7 @@ pub data Columns {
   unit: Unit,
   dew_unit: Unit,
   time: List<Int> = [],
+  headings: (Text, Text)? = none,
 }
 
 pub type Separator = tab | semicolon | comma | spaces
@@ -54,13 +56,12 @@ pub fn number(cell: Str) -> F64? {
 // It's none unless the headings name a temperature, and a humidity or a dew point.
 pub fn Columns.from_headings(headings: [Text], defaults: Defaults) -> Columns? {
   names = headings.map(heading => heading.lower_ascii())
-  temperature = try names.find_where(name => is_temperature(name))
+  positions = List.filled_by(names.size, at => at)
+  temperature = try positions.filter(at => is_temperature(names[at])).min_by(at => doubt(names[at]))
   unit = unit_of(names[temperature]) else defaults.unit
-  (moisture, measure) = match names.find_where(name => is_humidity(name)) {
-    some(at) => (at, Measure.humidity)
-    none => (try names.find_where(name => is_dew_point(name)), Measure.dew_point)
-  }
-
+  moisture = try positions
+    .filter(at => is_humidity(names[at]) or is_dew_point(names[at]))
+    .min_by(at => (doubt(names[at]), not is_humidity(names[at])))
   if moisture == temperature { return none }
 
   var time = List<Int>()
@@ -71,10 +72,11 @@ pub fn Columns.from_headings(headings: [Text], defaults: Defaults) -> Columns? {
   Columns {
     temperature,
     moisture,
-    measure,
+    measure: if is_humidity(names[moisture]) { :humidity } else { :dew_point },
     unit,
     dew_unit: unit_of(names[moisture]) else unit,
     time,
+    headings: (headings[temperature], headings[moisture]),
   }
 }
 
@@ -92,6 +94,17 @@ pub fn Columns.from_cells(cells: [Text], defaults: Defaults) -> Columns? {
   }
 }
 
+// A log may have several temperatures or humidities. The one with the least doubt is taken for the
+// hour's outside air.
+fn doubt(name: Str) -> Int {
+  is_elsewhere = mentions(name, ["indoor", "inside", "room", "supply", "return", "inlet", "water"])
+    or has_word(name, ["sea"])
+  is_derived = mentions(name, ["max", "min", "daily", "monthly", "chill"])
+    or has_word(name, ["high", "low"])
+  if is_elsewhere or is_derived { return 2 }
+  if mentions(name, ["outside", "outdoor"]) or has_word(name, ["oa"]) { 0 } else { 1 }
+}
+
 fn is_temperature(name: Str) -> Bool {
   (mentions(name, ["temp", "dry"]) or has_word(name, ["t", "db", "tdb", "t2m", "tmpc", "tmpf"]))
     and not mentions(name, ["dew", "wet", "apparent", "feel", "soil"])
@@ -99,7 +112,7 @@ fn is_temperature(name: Str) -> Bool {
 
 fn is_humidity(name: Str) -> Bool {
   (mentions(name, ["humid"]) or has_word(name, ["rh", "rh2m", "relh", "rhum"]))
-    and not mentions(name, ["ratio", "specific", "absolute", "g/kg"])
+    and not mentions(name, ["ratio", "specific", "absolute", "g/kg", "humidex"])
 }
 
 fn is_dew_point(name: Str) -> Bool {

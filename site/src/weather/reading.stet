@@ -17,8 +17,13 @@ pub table Fault     | text: Str {
 
 pub data Problem { line_number: Int, fault: Fault }
 
-// `place` is only known for an EPW file.
-pub data Reading { hours: List<Hour>, problems: List<Problem>, place: Text? = none }
+// `place` is only known for an EPW file. `headings` are those of the columns that were read.
+pub data Reading {
+  hours: List<Hour>,
+  problems: List<Problem>,
+  place: Text? = none,
+  headings: (Text, Text)? = none,
+}
 
 // The text starts with headings, but none of the lines names the columns that are needed.
 pub data UnknownHeadings {}
@@ -79,7 +84,12 @@ pub fn read_weather(text: Str, defaults: Defaults) -> Reading {
   })
 
   below = read_lines(lines[table.body..], table.layout)
-  Reading { hours: below.hours, problems: above + below.problems, place: table.place }
+  Reading {
+    hours: below.hours,
+    problems: above + below.problems,
+    place: table.place,
+    headings: if table.layout is :headed(_, found, _) { found.headings } else { none },
+  }
 }
 
 spec fn is_heading(line: Str, layout: Layout, defaults: Defaults) -> Bool {
