@@ -85,6 +85,12 @@ test "lines above the headings are reported, and don't move the hours" {
   expect faults(late) == [1, 2, 3].map(line_number => (line_number, Fault.above_headings))
 }
 
+test "a title doesn't hide the headings, or pass for them" {
+  expect airs("Denver 2025\nrh,temp\n50,25") == [room]
+  expect airs("Hourly temperature and humidity\nrh,temp\n50,25") == [room]
+  expect read_weather("Denver 2025\ntemp,wet bulb\n25,18", Defaults {}) fails UnknownHeadings {}
+}
+
 const epw_headings = """
   LOCATION,Phoenix,AZ,USA
   DESIGN CONDITIONS,0
