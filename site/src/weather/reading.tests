@@ -91,6 +91,38 @@ test "a title doesn't hide the headings, or pass for them" {
   expect read_weather("Denver 2025\ntemp,wet bulb\n25,18", Defaults {}) fails UnknownHeadings {}
 }
 
+// What people and weather services write above a table.
+table Note    | text: Str {
+  title       | "Roof station"
+  dated_title | "Denver 2025"
+  subject     | "Hourly temperature and humidity"
+  station     | `723170,"GREENSBORO",NC,-5.0,36.1,-79.95,273`
+  position    | "52.5,13.4"
+  legend      | "dewpt: - Dew Point Air Temperature (C)"
+  units       | "Source,Temperature Units,Relative Humidity Units"
+}
+
+// Each of these tables has the same hour.
+table Sheet  | headings: Str      | row: Str {
+  usual      | "temp,rh"          | "25,50"
+  swapped    | "rh,temp"          | "50,25"
+  fahrenheit | "temp (F);rh"      | "77;50"
+  wide       | "id\twind\trh\tdb" | "7\t3\t50\t25"
+}
+
+test "whatever is written above a table, its hours are the same" (drawn: List<Note>, sheet: Sheet) {
+  // Headings are only looked for in the first thirty lines.
+  notes = drawn[..min(drawn.size, 29)].map(note => "{note.text}\n")
+  text = "{notes.join("")}{sheet.headings}\n{sheet.row}\n{sheet.row}"
+  expect airs(text) == [room, room]
+  expect faults(text) == List.filled_by(notes.size, at => (at + 1, Fault.above_headings))
+}
+
+test "a note among the hours is reported, even if it names the columns" {
+  text = each("temp,rh\n", "temp,rh\n25,50\n", "25,50\n") + "{Note.subject.text}\n25,50"
+  expect airs(text).last() == room and faults(text).size == 1
+}
+
 const epw_headings = """
   LOCATION,Phoenix,AZ,USA
   DESIGN CONDITIONS,0
