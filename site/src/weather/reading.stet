@@ -153,20 +153,58 @@ fn find_table(lines: [Line], defaults: Defaults) -> Table {
     return Table { layout: :epw, body, place }
   }
 
-  if opening.any(cell => number(cell) is not none) { return Table { layout: :bare(defaults) } }
+  top = min(most_heading_lines, lines.size)
+  for at in 0..top {
+    layout = layout_over_hours(lines[at..], defaults) else continue
+    return Table { layout, headings: at, body: at + 1 }
+  }
 
-  for at, line in lines[..min(most_heading_lines, lines.size)] {
-    separator = Separator.of(line.text)
-    headings = separator.cells(line.text)
-    found = Columns.from_headings(headings, defaults) else continue
-    return Table {
-      layout: :headed(separator, found, filled_width(headings)),
-      headings: at,
-      body: at + 1,
-    }
+  if is_bare(lines, defaults) { return Table { layout: :bare(defaults) } }
+
+  // These headings have no hours under them, but they can still say what's wrong with each line.
+  for at in 0..top {
+    layout = layout_named_by(lines[at].text, defaults) else continue
+    return Table { layout, headings: at, body: at + 1 }
   }
 
   fail UnknownHeadings {}
+}
+
+fn layout_named_by(line: Str, defaults: Defaults) -> Layout? {
+  separator = Separator.of(line)
+  headings = separator.cells(line)
+  Layout.headed(separator, try Columns.from_headings(headings, defaults), filled_width(headings))
+}
+
+// The first line's layout, if it's the headings. A title may name the columns too, so this looks
+// for an hour under it, before the next line that names them.
+fn layout_over_hours(lines: [Line], defaults: Defaults) -> Layout? {
+  layout = try layout_named_by((try lines.first()).text, defaults)
+  for line in lines[1..] {
+    if is_hour(line.text, layout) { return layout }
+    if layout_named_by(line.text, defaults) is not none { break }
+  }
+
+  none
+}
+
+// Words alone, above the first hour, may be headings that weren't understood.
+fn is_bare(lines: [Line], defaults: Defaults) -> Bool {
+  for line in lines {
+    if not has_number(line.text) { return false }
+    if is_hour(line.text, :bare(defaults)) { break }
+  }
+
+  true
+}
+
+fn has_number(line: Str) -> Bool {
+  Separator.of(line).cells(line).any(cell => number(cell) is not none)
+}
+
+fn is_hour(line: Str, layout: Layout) -> Bool {
+  _ = read_hour(line, 0, layout) catch _ { return false }
+  true
 }
 
 // Only the first cell is looked at, since a comment's quotes needn't pair up.
