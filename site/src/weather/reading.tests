@@ -123,6 +123,10 @@ test "a note among the hours is reported, even if it names the columns" {
   expect airs(text).last() == room and faults(text).size == 1
 }
 
+test "a second table is read by its own headings" {
+  expect airs("temp (C),rh\n10,40\ntemp (F),rh\n50,40") == airs("10,40\n10,40")
+}
+
 const epw_headings = """
   LOCATION,Phoenix,AZ,USA
   DESIGN CONDITIONS,0
