@@ -127,6 +127,14 @@ test "a second table is read by its own headings" {
   expect airs("temp (C),rh\n10,40\ntemp (F),rh\n50,40") == airs("10,40\n10,40")
 }
 
+test "tables that are pasted one after another give all their hours" (sheets: List<(Sheet, Bool)>) {
+  text = sheets.map(((sheet, has_gap)) => {
+    "{sheet.headings}\n{if has_gap { "n/a\n" } else { "" }}{sheet.row}\n"
+  })
+
+  expect airs(text.join("")) == List.filled(sheets.size, room)
+}
+
 const epw_headings = """
   LOCATION,Phoenix,AZ,USA
   DESIGN CONDITIONS,0
