@@ -51,7 +51,7 @@ Only tested: that the saturation, humidity and enthalpy formulas match the handb
 - **Return air** is the outline's warmest air plus the servers' heat, and is as moist as the outside air, held within the outline. A plan may not evaporate into recirculated air past that moisture, by more than 0.05 g/kg, since the room would get damper with each pass. Return air of a fixed moisture would dry the room for free, and overstate the answer. Where the intake ends cooler than the warmest edge, as after reheating, real return air would be cooler than this.
 - **The air** is at sea level, from −60 to 60 °C, and saturates over liquid water. Evaporation follows constant enthalpy, which is close to constant wet bulb.
 - **The presets** follow ASHRAE's classes, without their floor of 8% humidity.
-- **The headings** are the first line, of the top thirty, that names the columns and has hours under it. A table with none has to be two numbers to a line, perhaps after a date and a time.
+- **The headings** are the first line, of the top thirty, that names the columns and has hours under it. A later table is read by its own headings, though that line is reported as unread. A table with none has to be two numbers to a line, perhaps after a date and a time.
 - **Of several temperature or humidity columns,** one that says outside, outdoor or OA is read first, and one that says indoor, supply, max or the like is read last. Otherwise it's the leftmost, and a humidity before a dew point. The dialog names the two that it read.
 - **Each pasted line is taken as one hour,** starting at midnight, whatever its time says. A line that can't be read is reported and counted apart, and so is any line above the headings, since a station's latitude and longitude can't be told from an hour. A reading just past saturation, up to 105% or a degree of dew point, is taken as saturated.
 

@@ -119,7 +119,7 @@ view Findings(found: Reading) {
     <p>
       <b>{found.hours.size.with_noun("hour", "hours")}</b>
       ", from {celsius(coldest)} to {celsius(hottest)} and {driest}% to {dampest}% humidity."
-      if found.headings is some((temperature, moisture)) {
+      for at, (temperature, moisture) in found.headings key at {
         " Read from “{temperature}” and “{moisture}”."
       }
     </p>

@@ -22,7 +22,7 @@ pub data Reading {
   hours: List<Hour>,
   problems: List<Problem>,
   place: Text? = none,
-  headings: (Text, Text)? = none,
+  headings: List<(Text, Text)> = [],
 }
 
 // The text starts with headings, but none of the lines names the columns that are needed.
@@ -71,7 +71,8 @@ pub fn read_weather(text: Str, defaults: Defaults) -> Reading {
         } else if at < found.body {
           is_heading(line.text, found.layout, defaults)
         } else {
-          is_read_or_reported(result, line, at - found.body, found.layout)
+          layouts = layouts_of(filled[found.body..], found.layout, defaults)
+          is_read_or_reported(result, line, at - found.body, layouts[at - found.body])
         }
       }
   }
@@ -83,13 +84,25 @@ pub fn read_weather(text: Str, defaults: Defaults) -> Reading {
     fault: :above_headings,
   })
 
-  below = read_lines(lines[table.body..], table.layout)
+  layouts = layouts_of(lines[table.body..], table.layout, defaults)
+  below = read_lines(lines[table.body..], layouts)
   Reading {
     hours: below.hours,
     problems: above + below.problems,
     place: table.place,
-    headings: if table.layout is :headed(_, found, _) { found.headings } else { none },
+    headings: headings_of(layouts),
   }
+}
+
+fn headings_of(layouts: [Layout]) -> List<(Text, Text)> {
+  var distinct = List<(Text, Text)>()
+  for layout in layouts {
+    if layout is :headed(_, found, _) and found.headings is some(pair) and not distinct.has(pair) {
+      distinct.push(pair)
+    }
+  }
+
+  distinct
 }
 
 spec fn is_heading(line: Str, layout: Layout, defaults: Defaults) -> Bool {
@@ -212,13 +225,28 @@ fn is_epw_heading(line: Str) -> Bool {
   epw_keywords.has(line.cut(',').0.replace("\"", "").trim().upper_ascii())
 }
 
-fn read_lines(lines: [Line], layout: Layout) -> Reading {
+// Each line's layout. Tables may be pasted one after another, and each has its own headings.
+fn layouts_of(lines: [Line], first: Layout, defaults: Defaults) -> List<Layout> {
+  claim result.size == lines.size
+
+  var layouts = List<Layout>(), layout = first
+  for at, line in lines {
+    layouts.push(layout)
+    if has_number(line.text) { continue }
+    if layout_over_hours(lines[at..], defaults) is some(next) { layout = next }
+  }
+
+  layouts
+}
+
+fn read_lines(lines: [Line], layouts: [Layout]) -> Reading {
+  require layouts.size == lines.size
   claim result.hours.size + result.problems.size == lines.size
-  claim every position, line in lines { is_read_or_reported(result, line, position, layout) }
+  claim every position, line in lines { is_read_or_reported(result, line, position, layouts[position]) }
 
   var hours = List<Hour>(), problems = List<Problem>()
   for position, line in lines {
-    hour = read_hour(line.text, position, layout) catch fault {
+    hour = read_hour(line.text, position, layouts[position]) catch fault {
       problems.push(Problem { line_number: line.number, fault })
       continue
     }
