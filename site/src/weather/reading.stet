@@ -242,7 +242,9 @@ fn layouts_of(lines: [Line], first: Layout, defaults: Defaults) -> List<Layout> 
 fn read_lines(lines: [Line], layouts: [Layout]) -> Reading {
   require layouts.size == lines.size
   claim result.hours.size + result.problems.size == lines.size
-  claim every position, line in lines { is_read_or_reported(result, line, position, layouts[position]) }
+  claim every position, line in lines {
+    is_read_or_reported(result, line, position, layouts[position])
+  }
 
   var hours = List<Hour>(), problems = List<Problem>()
   for position, line in lines {

@@ -36,6 +36,11 @@ test "a dew point can stand for the humidity" {
   expect airs("temp (C),dew\n25,10", defaults: Defaults { unit: :fahrenheit }) == [dewy]
 }
 
+test "a unit is known as a sign, or run into its heading" {
+  expect airs("TimeEST,TemperatureF,Humidity\nx,41,65") == airs("5,65")
+  expect airs("Temp(℉),RH\n41,65") == airs("5,65")
+}
+
 test "the weather isn't read from the indoor columns beside it" {
   for text in [
     "Time,Supply air temp,Supply RH,Outside air temp,Outside RH\nx,22,45,25,50",
