@@ -41,6 +41,28 @@ test "a unit is known as a sign, or run into its heading" {
   expect airs("Temp(℉),RH\n41,65") == airs("5,65")
 }
 
+test "a heading's unit beats the dialog's, however it's written" {
+  (dry, dew) = each(("Temperature", "Dew Point"), ("temp", "dewpoint"), ("DryBulb", "Dew"))
+  (fahrenheit, celsius) = each(
+    ("F", "C"),
+    ("_f", "_c"),
+    (" (°F)", " (°C)"),
+    ("℉", "℃"),
+    (" [deg F]", " [deg C]"),
+    ("DegF", "DegC"),
+    ("Fahrenheit", "Celsius"),
+  )
+
+  defaults = Defaults { unit: each(Unit.celsius, Unit.fahrenheit) }
+  expect airs("{dry}{fahrenheit},{dew}{celsius}\n77,10", defaults: defaults) == [dewy]
+  expect airs("{dry}{celsius},{dew}{fahrenheit}\n25,50", defaults: defaults) == [dewy]
+}
+
+test "a word that only ends in a unit's letter isn't a unit" {
+  expect airs("Temp roof,RH\n25,50") == [room]
+  expect airs("Temp UTC,RH\n77,50", defaults: Defaults { unit: :fahrenheit }) == [room]
+}
+
 test "the weather isn't read from the indoor columns beside it" {
   for text in [
     "Time,Supply air temp,Supply RH,Outside air temp,Outside RH\nx,22,45,25,50",
