@@ -120,13 +120,24 @@ fn is_dew_point(name: Str) -> Bool {
 }
 
 fn unit_of(name: Str) -> Unit? {
-  if has_word(name, ["f", "degf", "fahrenheit", "tmpf", "dwpf", "tempf"]) { return :fahrenheit }
-  if has_word(name, ["c", "degc", "celsius", "tmpc", "dwpc", "tempc"]) { :celsius } else { none }
+  if mentions(name, ["fahrenheit", "℉"]) or has_unit_letter(name, "f") { return :fahrenheit }
+  if mentions(name, ["celsius", "℃"]) or has_unit_letter(name, "c") { :celsius } else { none }
+}
+
+// The letter may stand alone, or be run into one of these, as in "TemperatureF".
+const unit_stems: List<Text> = ["temperature", "temp", "tmp", "bulb", "dew", "point", "dwp", "deg"]
+
+fn has_unit_letter(name: Str, letter: Str) -> Bool {
+  words_of(name).any(
+    word => word == letter or unit_stems.any(stem => word.ends_with("{stem}{letter}"))
+  )
 }
 
 fn mentions(name: Str, parts: [Str]) -> Bool { parts.any(part => name.contains(part)) }
 
-fn has_word(name: Str, wanted: [Str]) -> Bool {
+fn has_word(name: Str, wanted: [Str]) -> Bool { words_of(name).any(word => wanted.has(word)) }
+
+fn words_of(name: Str) -> List<Text> {
   spaced = name.bytes.map(byte => if byte is 'a'..='z' | '0'..='9' { byte } else { ' ' })
-  spaced.words().any(word => wanted.any(other => other.bytes == word))
+  spaced.words().list().map(word => word.utf8_lossy())
 }
