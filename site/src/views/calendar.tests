@@ -64,3 +64,15 @@ test "playing runs through the hours until it's paused, or a leg is taken over" 
   expect title(tab) == "1 Jan, 06:00" and tab.is_visible("Play the hours")
   expect tab.value("How much to reheat") == "100"
 }
+
+test "playing the hours doesn't wipe out another tab's change" {
+  (first, second) = (open_tab("/"), open_tab("/"))
+  wait(1s)
+  first.click("Play the hours")
+  wait(500ms)
+  second.type("Water price", "9")
+  second.press("enter")
+  wait(500ms)
+  first.press_in("Drag: Warmest", "right")
+  expect (first.value("Water price"), second.value("Water price")) == ("9", "9")
+}
