@@ -1,4 +1,4 @@
-import test_tabs { css, open_tab, wait }
+import test_tabs { BrowserTab, css, open_tab, wait }
 import ./pointing { open_page, paste_weather, pull, reading, six_hours }
 
 with test_tabs
@@ -103,6 +103,45 @@ test "another tab's change shows here, and can't be undone from here" {
   second.press_in("Drag: Coolest", "left")
   expect (reading(first, "Coolest"), reading(second, "Warmest")) == ("17.5 °C", "27.5 °C")
   expect first.is_disabled("Undo") and second.is_enabled("Undo")
+}
+
+// Each of these shows a change for a while before it's saved.
+type Gesture = drag | scrub | play
+
+fn begin(tab: BrowserTab, how: Gesture) {
+  match how {
+    :drag => pull(tab, "Outside", -0.2, -0.2)
+    :scrub => {
+      tab.point_at("Hour of the year", 5.0, 5.0)
+      tab.pointer_down()
+    }
+    :play => tab.click("Play the hours")
+  }
+
+  wait(300ms)
+  expect tab.value("Outside temperature") != "42"
+}
+
+fn finish(tab: BrowserTab, how: Gesture) {
+  wait(300ms)
+  if how == :play {
+    if tab.is_visible("Pause") { tab.click("Pause") }
+    return
+  }
+
+  tab.point_at(css(".plot"), 300.0, 400.0)
+  tab.pointer_up()
+}
+
+test "no gesture that's under way loses another tab's change" {
+  set_time_limit(120s)
+  how = each(Gesture.drag, Gesture.scrub, Gesture.play)
+  (first, second) = (open_page(), open_page())
+  begin(first, how)
+  second.type("Water price", "9")
+  second.press("enter")
+  finish(first, how)
+  expect (first.value("Water price"), second.value("Water price")) == ("9", "9")
 }
 
 test "the page fits a phone" {
