@@ -3,18 +3,25 @@ import storage
 import extra/undo
 import ../rules/plant { Plant }
 import ../rules/study { Study, example }
+import ./gesture
 
 var history = undo.History<Study>.new()
 
 // What a gesture has done so far. Nothing is saved until it ends.
 var draft: Study? = none
 
-live saved = storage.slot("study", example, on.outside_change: @history.clear())
+live saved = storage.slot("study", example, on.outside_change: give_way())
 
 pub live current = @draft else @saved.value
 pub live journey = @current.journey()
 pub live can_undo = @history.can_undo()
 pub live can_redo = @history.can_redo()
+
+// The history and any gesture hold whole studies, which would wipe out another tab's change.
+fn give_way() {
+  @history.clear()
+  gesture.cancel()
+}
 
 pub fn preview(next: Study) { @draft = next }
 
