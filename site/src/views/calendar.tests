@@ -76,3 +76,15 @@ test "playing the hours doesn't wipe out another tab's change" {
   first.press_in("Drag: Warmest", "right")
   expect (first.value("Water price"), second.value("Water price")) == ("9", "9")
 }
+
+test "Undo takes back the playing, and not the change before it too" {
+  tab = open_tab("/")
+  tab.type("Water price", "9")
+  tab.press("enter")
+  wait(1s)
+  tab.click("Play the hours")
+  wait(500ms)
+  tab.click("Undo")
+  wait(1s)
+  expect (tab.value("Water price"), tab.value("Outside temperature")) == ("9", "42")
+}
