@@ -144,6 +144,17 @@ test "no gesture that's under way loses another tab's change" {
   expect (first.value("Water price"), second.value("Water price")) == ("9", "9")
 }
 
+test "undoing in the middle of any gesture takes back just that gesture" {
+  set_time_limit(120s)
+  tab = open_page()
+  tab.type("Water price", "9")
+  tab.press("enter")
+  begin(tab, each(Gesture.drag, Gesture.scrub, Gesture.play))
+  tab.press("ctrl+z")
+  wait(300ms)
+  expect (tab.value("Water price"), tab.value("Outside temperature")) == ("9", "42")
+}
+
 test "the page fits a phone" {
   tab = open_page()
   tab.resize(360, 740)
