@@ -27,7 +27,7 @@ var listener = shortcuts.Listener()
 fn hear_key(event: KeyEvent) {
   if event.key == "Escape" { return gesture.cancel() }
   shortcut = @listener.press(event, commands) else return
-  gesture.cancel()
+  gesture.let_go()
   match shortcut {
     :undo => desk.go_back()
     :redo => desk.go_forward()

@@ -46,8 +46,9 @@ pub fn change_plant(alter: fn(edit Plant)) {
   change(next)
 }
 
+// A gesture that's under way is the latest step.
 pub fn go_back() {
-  discard()
+  keep()
   var restored = copy @saved.value
   if @history.undo(edit restored) { @saved.set(restored) }
 }

@@ -60,11 +60,14 @@ pub fn follow(event: PointerEvent) {
 
 pub fn release(event: PointerEvent) {
   if @drag?.pointer != event.id { return }
-  @drag = none
+  let_go()
   desk.keep()
 }
 
 pub fn cancel() {
-  @drag = none
+  let_go()
   desk.discard()
 }
+
+// Stops following the pointer, and leaves the desk to keep or discard what was done.
+pub fn let_go() { @drag = none }
