@@ -86,3 +86,12 @@ test "each hour is listed, can be traced, and can be downloaded" {
     "noon,34.00,12.0,Evaporate,0.00,1000.80,0.00,2.50",
   ]
 }
+
+test "an unreachable hour isn't downloaded as a free one" {
+  tab = open_tab("/")
+  tab.click("Chiller")
+  paste_weather(tab, "date,temp,rh\nnoon,30,70")
+  tab.click("Hour by hour")
+  tab.click("Download all")
+  expect tab.downloads()[0].text().lines()[1..] == ["noon,30.00,70.0,Unreachable,,,,"]
+}
