@@ -47,6 +47,7 @@ pub fn hour_rows(hours: [Hour], outcomes: [Outcome], airflow: Airflow) -> List<H
   })
 }
 
+// An unreachable hour's bill is left blank, since zeros would pass for a free hour.
 pub fn hours_csv(rows: [HourRow]) -> Text {
   var sheet = csv.Writer.for_people(',')
   sheet.write_row([
@@ -58,7 +59,7 @@ pub fn hours_csv(rows: [HourRow]) -> Text {
     sheet.write_row(
       [row.when, (F64(row.temperature) / 100.0).to_fixed(2), row.humidity.to_fixed(1), row.label]
         + [bill.kilowatt_hours, bill.liters, bill.drained_liters, bill.dollars].map(
-          amount => amount.to_fixed(2)
+          amount => if row.treatment is none { "" } else { amount.to_fixed(2) }
         )
     )
   }
