@@ -9,7 +9,8 @@ pub view Assumptions() {
     <p>
       <b>"Return air. "</b>
       "Servers add heat and no water, so return air is the outline's warmest air plus their heat. "
-      "It's as moist as outside air, held within the outline. Sending it round again can't dry or dampen the room."
+      "It's as moist as outside air, held within the outline. Sending it round again can't dry or dampen the room. "
+      "A cooler intake would give cooler return air than this, so with Least outside air at 20% or more, some cold hours are counted that would need heat."
     </p>
     <p>
       <b>"What's left out. "</b>
