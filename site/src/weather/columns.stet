@@ -99,8 +99,8 @@ pub fn Columns.from_cells(cells: [Text], defaults: Defaults) -> Columns? {
 fn doubt(name: Str) -> Int {
   is_elsewhere = mentions(name, ["indoor", "inside", "room", "supply", "return", "inlet", "water"])
     or has_word(name, ["sea"])
-  is_derived = mentions(name, ["max", "min", "daily", "monthly", "chill"])
-    or has_word(name, ["high", "low"])
+  is_derived =
+    mentions(name, ["max", "min", "daily", "monthly", "chill"]) or has_word(name, ["high", "low"])
   if is_elsewhere or is_derived { return 2 }
   if mentions(name, ["outside", "outdoor"]) or has_word(name, ["oa"]) { 0 } else { 1 }
 }
@@ -128,9 +128,8 @@ fn unit_of(name: Str) -> Unit? {
 const unit_stems: List<Text> = ["temperature", "temp", "tmp", "bulb", "dew", "point", "dwp", "deg"]
 
 fn has_unit_letter(name: Str, letter: Str) -> Bool {
-  words_of(name).any(
-    word => word == letter or unit_stems.any(stem => word.ends_with("{stem}{letter}"))
-  )
+  words_of(name)
+    .any(word => word == letter or unit_stems.any(stem => word.ends_with("{stem}{letter}")))
 }
 
 fn mentions(name: Str, parts: [Str]) -> Bool { parts.any(part => name.contains(part)) }
