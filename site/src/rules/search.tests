@@ -39,6 +39,12 @@ test "return air neither dries nor dampens the room for free" {
   expect cheapest(Plant {}, air_at(45.0, 2.5))?.journey.settings == Settings { wetting: 1800 }
 }
 
+test "a cold hour that the servers can't keep warm needs the heater" {
+  cold = Air.at_humidity(0, 80.0)
+  expect cheapest(Plant { most_return: 50 }, cold)?.treatment == :reheat
+  expect cheapest(Plant { most_return: 50, switched_off: [:reheat] }, cold) is none
+}
+
 test "dear water makes the chiller cheaper than evaporation" {
   expect treatment_for(Plant { water_price: 10_000 }, 34.0, 4.0) == :chill
 }
