@@ -5,6 +5,7 @@ import ./journey { Journey, Settings }
 import ./legs
 import ./plant { Plant }
 import ./proposals { proposal }
+import ./saturation { highest_temperature }
 import ./treatment { Treatment }
 
 pub data Plan { treatment: Treatment, journey: Journey, cost: Int }
@@ -30,6 +31,12 @@ pub fn cheapest(plant: Plant, outside: Air) -> Plan? {
   claim never panics
   claim if result is some(plan) {
     is_sound(plan, plant, outside) and plan.treatment.is_listed(plant)
+  }
+
+  // No plan counts on heat that the servers didn't give.
+  claim if result is some(plan) {
+    plant.returned(outside).temperature
+      == min(plan.journey.intake().temperature + plant.server_rise, highest_temperature)
   }
 
   cheapest_given(plant, Drying(plant), outside)

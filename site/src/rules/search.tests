@@ -243,3 +243,22 @@ test "in any plant, no settings beat the search" (seed: u32) {
     expect found is some(plan) and plan.cost <= plant.cost(journey) + skipped_saving
   }
 }
+
+// This doesn't ask the plan where its return air is. It warms the intake as the servers would, and
+// sends that through the plan's legs again.
+test "in any plant, a plan's intake is the same when its air comes round again" (seed: u32) {
+  var dice = random.new(seed)
+  plant = any_plant(edit dice)
+  drying = Drying(plant)
+  for temperature in -3000..=5000 by 250 {
+    outside = Air.at_humidity(temperature, F64(draw(edit dice, 0, 100)))
+    way = cheapest_given(plant, drying, outside)?.journey else continue
+    warmed = Air.capped(
+      min(way.intake().temperature + plant.server_rise, 6000),
+      outside.moisture.clamp(plant.outline.least_moisture(), plant.outline.top()),
+    )
+
+    expect journey.follow(outside, warmed, way.settings, plant.pad, plant.coil).intake()
+      == way.intake()
+  }
+}
