@@ -20,7 +20,7 @@ pub fn all_grips(study: Study) -> List<Grip> {
 pub fn Grip.air(self, study: Study, journey: Journey) -> Air {
   match self {
     :outside => study.outside
-    :returned => study.returned()
+    :returned => journey.returned
     :stage(stage) => journey.leg(stage).air
     :edge(edge) => middle_of(edge, study.plant.outline)
   }
@@ -81,11 +81,12 @@ fn to_half_degree(temperature: Int) -> Int { (temperature + 25).floor_div(50) * 
 pub fn Grip.nudged(self, study: Study, right: Int, up: Int) -> Study {
   match self {
     :outside => Study { ..study, outside: shifted(study.outside, right, up) }
-    :returned => study.with_return_at(study.returned().temperature + (right + up) * degree / 2)
+    :returned =>
+      study.with_return_at(study.journey().returned.temperature + (right + up) * degree / 2)
     :stage(stage) => {
       // Up is always more. Left and right move the point that way.
       journey = study.journey()
-      more = up + right * heading(stage, study)
+      more = up + right * heading(stage, journey)
       study.with_amount(stage, journey.done(stage) + more * 5 * stride(stage))
     }
     :edge(edge) => {
@@ -96,9 +97,9 @@ pub fn Grip.nudged(self, study: Study, right: Int, up: Int) -> Study {
 }
 
 // 1 if more of this stage moves its point to the right, and -1 if to the left.
-fn heading(stage: Stage, study: Study) -> Int {
+fn heading(stage: Stage, journey: Journey) -> Int {
   is_warming = stage == :reheat
-    or (stage == :mix and study.returned().temperature >= study.outside.temperature)
+    or (stage == :mix and journey.returned.temperature >= journey.outside.temperature)
   if is_warming { 1 } else { -1 }
 }
 

@@ -14,8 +14,8 @@ test "air that's dragged above saturation stays on the curve" {
 }
 
 test "the return air moves only in temperature, and stays warmer than the outline" {
-  expect drag(:returned, 80.0, 90.0).returned() == air_at(40.0, 10.0)
-  expect drag(:returned, 0.0, 50.0).returned() == air_at(29.0, 10.0)
+  expect drag(:returned, 80.0, 90.0).journey().returned == air_at(40.0, 10.0)
+  expect drag(:returned, 0.0, 50.0).journey().returned == air_at(29.0, 10.0)
 }
 
 test "a stage's point goes to the nearest place on its path" {

@@ -20,7 +20,24 @@ pub proof fn humidity_edge_rises(cooler: Temperature, warmer: Temperature, humid
   )
 }
 
-proof fn fractions_keep_order(top: Int, bottom: Int, other_top: Int, other_bottom: Int) {
+pub proof fn curves_rise(humidity: Percent) {
+  claim every cooler: Temperature, warmer: Temperature {
+    if cooler <= warmer {
+      saturation(cooler) <= saturation(warmer)
+        and moisture_at_humidity(cooler, humidity) <= moisture_at_humidity(warmer, humidity)
+    }
+  } by {
+    warmer_air_holds_more(cooler, warmer)
+    humidity_edge_rises(cooler, warmer, humidity)
+  }
+}
+
+pub proof fn products_keep_order(a: Int, b: Int, more_a: Int, more_b: Int) {
+  require 0 <= a <= more_a, 0 <= b <= more_b
+  claim a * b <= more_a * more_b
+}
+
+pub proof fn fractions_keep_order(top: Int, bottom: Int, other_top: Int, other_bottom: Int) {
   require top >= 0, other_top >= 0, bottom > 0, other_bottom > 0
   require top * other_bottom <= other_top * bottom
   claim top / bottom <= other_top / other_bottom

@@ -1,21 +1,21 @@
 // What's proved of the plan that the search gives, against any settings at all. The reasons are in
 // rivals and two_stages.
 import ../rules/journey { Settings }
-import ../rules/legs
 import ../rules/moist_air { Air, Percent }
 import ../rules/plant { Plant }
+import ../rules/saturation { Temperature }
 import ../rules/search { Plan, cheapest }
 import ../rules/treatment { Treatment }
-import ./air_facts { humidity_edge_rises }
-import ./rivals { idle_stages_do_nothing, mixed_air, mixture_is_sustained, one_stage_is_matched }
+import ./rivals { idle_stages_do_nothing, mixture_is_sustained, one_stage_is_matched }
 import ./two_stages { chilled_and_reheated, wet_and_chilled }
 
-// These settings are a way of giving this treatment, and they bring the air into the outline.
+// These settings are a way of giving this treatment, and they keep the intake inside the outline.
 pub spec fn reaches(treatment: Treatment, plant: Plant, outside: Air, settings: Settings) -> Bool {
   plant.allows(settings)
     and treatment.permits(settings)
     and plant.outline.holds(plant.run(outside, settings).intake())
     and plant.can_sustain(plant.run(outside, settings))
+    and plant.is_settled(plant.run(outside, settings))
 }
 
 pub spec fn costs_at_most(found: Plan?, most: Int) -> Bool {
@@ -71,20 +71,16 @@ pub proof fn unreachable_means_unreachable(
 }
 
 // The headline never misses an hour that outside air can do for nothing, whatever the prices.
-pub proof fn free_hours_are_counted(plant: Plant, outside: Air, share: Percent) {
+pub proof fn free_hours_are_counted(plant: Plant, outside: Air, share: Percent, room: Temperature) {
   require plant.allows(Settings { return_share: share })
-  require plant.outline.holds(legs.mix(outside, plant.returned(outside), share).air)
+  require plant.outline.holds(plant.mixed(outside, share, room))
+  require plant.mixed(outside, share, room).temperature == room
   claim cheapest(plant, outside) is some(plan)
     and (plan.treatment == :untreated or (plan.treatment == :mix and share > 0))
 
-  mixing = Settings { return_share: share }
+  mixing = Settings { return_share: share, room }
   idle_stages_do_nothing(plant, outside, mixing)
-  mixture_is_sustained(plant, outside, mixing)
-  humidity_edge_rises(
-    mixed_air(plant, outside, mixing).temperature,
-    plant.outline.warmest,
-    plant.outline.humidity,
-  )
+  mixture_is_sustained(plant, outside, share, room)
   nothing_is_cheaper(if share == 0 { :untreated } else { :mix }, plant, outside, mixing)
 }
 

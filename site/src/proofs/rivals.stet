@@ -1,17 +1,22 @@
 // Compares any settings that work with their rival, which is what the search proposes in their
 // place.
+import ../rules/blend { Blend }
 import ../rules/drying { Drying }
 import ../rules/journey { Journey, Settings }
 import ../rules/legs { Leg, evaporate }
-import ../rules/moist_air { Air }
+import ../rules/moist_air { Air, Percent }
 import ../rules/plant { Plant }
-import ../rules/proposals { proposal }
-import ../rules/saturation { warmer_air_holds_more }
+import ../rules/proposals { one_stage, proposal }
+import ../rules/saturation { Temperature, saturation, warmer_air_holds_more }
 import ../rules/search { cheapest, cheapest_by, cheapest_with_share, is_no_dearer }
 import ../rules/treatment { Treatment }
-import ./air_facts { outline_is_below_saturation }
+import ./air_facts { fog_warms_the_air, humidity_edge_rises, outline_is_below_saturation }
 import ./cheapest_plan { costs_at_most, is_as_good, reaches }
-import ./least_work { least_chilling, least_evaporation, least_reheating }
+import ./least_work {
+  air_of, is_clear, least_chilling, least_evaporation, least_mixing, least_reheating,
+  smaller_step_is_less_heat,
+}
+import ./rooms { mixture_is_as_damp, mixture_is_the_blend }
 
 pub spec fn pays_for_one_stage(treatment: Treatment) -> Bool {
   treatment != :evaporate_chill and treatment != :chill_reheat
@@ -38,7 +43,7 @@ pub proof fn rival_is_matched(
   settings: Settings,
 ) {
   require treatment.is_listed(plant)
-  require proposal(treatment, plant, Drying(plant), mixed_air(plant, outside, settings)) is not none
+  require proposal(treatment, plant, Drying(plant), outside, settings.return_share) is not none
   require reaches(treatment, plant, outside, rival(treatment, plant, outside, settings))
   claim is_as_good(
     cheapest(plant, outside),
@@ -55,7 +60,7 @@ pub proof fn rival_is_matched(
 }
 
 pub spec fn mixed_air(plant: Plant, outside: Air, settings: Settings) -> Air {
-  legs.mix(outside, plant.returned(outside), settings.return_share).air
+  plant.mixed(outside, settings.return_share, plant.room(settings))
 }
 
 // What the search proposes, at the same share of return air as these settings.
@@ -65,13 +70,13 @@ pub spec fn rival(
   outside: Air,
   settings: Settings,
 ) -> Settings {
-  proposed = proposal(treatment, plant, Drying(plant), mixed_air(plant, outside, settings))
+  proposed = proposal(treatment, plant, Drying(plant), outside, settings.return_share)
     else Settings {}
   Settings { ..proposed, return_share: settings.return_share }
 }
 
 proof fn rival_is_tried(treatment: Treatment, plant: Plant, outside: Air, settings: Settings) {
-  require proposal(treatment, plant, Drying(plant), mixed_air(plant, outside, settings)) is not none
+  require proposal(treatment, plant, Drying(plant), outside, settings.return_share) is not none
   require reaches(treatment, plant, outside, rival(treatment, plant, outside, settings))
   claim costs_at_most(
     cheapest_with_share(treatment, plant, Drying(plant), outside, settings.return_share),
@@ -83,21 +88,116 @@ proof fn rival_is_as_good(treatment: Treatment, plant: Plant, outside: Air, sett
   require pays_for_one_stage(treatment), reaches(treatment, plant, outside, settings)
 
   spec ours = rival(treatment, plant, outside, settings)
-  claim proposal(treatment, plant, Drying(plant), mixed_air(plant, outside, settings)) is not none
+  claim proposal(treatment, plant, Drying(plant), outside, settings.return_share) is not none
   claim reaches(treatment, plant, outside, ours)
   claim plant.cost(plant.run(outside, ours)) <= plant.cost(plant.run(outside, settings))
 
-  mixed = mixed_air(plant, outside, settings)
+  share = settings.return_share
+  mixture = Blend(plant, outside, share)
+  room = plant.run(outside, settings).intake().temperature
   idle_stages_do_nothing(plant, outside, settings)
+  nothing_condenses(treatment, plant, outside, settings)
+  prove proposal(treatment, plant, Drying(plant), outside, share)
+    == one_stage(treatment, plant.outline, mixture)
   match treatment {
-    :evaporate | :mix_evaporate => least_evaporation(treatment, plant, mixed, settings.wetting)
-    :chill | :mix_chill => least_chilling(treatment, plant, mixed, settings.chill)
-    :reheat => least_reheating(plant, mixed, settings.reheat)
-    else => {}
+    :evaporate | :mix_evaporate =>
+      least_evaporation(treatment, plant, mixture, room, settings.wetting)
+    :chill | :mix_chill => least_chilling(treatment, plant, mixture, room, settings.chill)
+    :reheat => least_reheating(plant.outline, mixture, room)
+    else => least_mixing(treatment, plant.outline, mixture, room)
   }
 
+  prove plant.allows(ours) and treatment.permits(ours)
+  blend_is_clear(plant, outside, share, plant.room(ours))
   idle_stages_do_nothing(plant, outside, ours)
+  prove mixed_air(plant, outside, ours) == air_of(mixture, plant.room(ours))
+  prove plant.run(outside, ours).intake().temperature == plant.room(ours)
+  prove plant.outline.holds(plant.run(outside, ours).intake())
+  mixture_is_sustained(plant, outside, share, plant.room(ours))
+  if treatment == :reheat {
+    smaller_step_is_less_heat(
+      mixture.moisture,
+      mixture.temperature(plant.room(ours)),
+      plant.room(ours),
+      mixture.temperature(room),
+      room,
+    )
+  }
+
   dearer_with_more(plant, plant.run(outside, ours), plant.run(outside, settings))
+}
+
+// Air that reaches the outline by one stage was never saturated, as return air or as a mixture.
+proof fn nothing_condenses(treatment: Treatment, plant: Plant, outside: Air, settings: Settings) {
+  require pays_for_one_stage(treatment), reaches(treatment, plant, outside, settings)
+
+  spec theirs = plant.run(outside, settings)
+  spec room = theirs.intake().temperature
+  spec mixture = Blend(plant, outside, settings.return_share)
+  claim is_clear(mixture, room) and mixed_air(plant, outside, settings) == air_of(mixture, room)
+  claim theirs.returned.moisture == plant.return_moisture(outside)
+  claim mixture.moisture <= theirs.intake().moisture
+
+  mixed = mixed_air(plant, outside, settings)
+  idle_stages_do_nothing(plant, outside, settings)
+  prove theirs.returned == plant.returned(outside, room)
+  outline_is_below_saturation(room, plant.outline.humidity)
+  warmer_air_holds_more(room, theirs.returned.temperature)
+  prove mixed.moisture <= theirs.intake().moisture < saturation(room)
+  mixture_is_as_damp(outside, theirs.returned, settings.return_share)
+  prove theirs.returned.moisture == plant.return_moisture(outside)
+  mixture_is_the_blend(plant, outside, settings.return_share, room)
+  if not is_clear(mixture, room) {
+    fog_is_too_dry(plant, outside, settings.return_share, room)
+    prove settings.wetting > 0 and settings.reheat == 0
+  }
+}
+
+// Fog that's dry enough for a room is below the outline, and too cold for the pad to help.
+proof fn fog_is_too_dry(plant: Plant, outside: Air, share: Percent, room: Temperature) {
+  spec mixture = Blend(plant, outside, share)
+  spec mixed = plant.mixed(outside, share, room)
+
+  require room <= plant.outline.warmest,
+    plant.return_moisture(outside) <= saturation(plant.return_temperature(room))
+  require not is_clear(mixture, room), mixed.moisture < saturation(room)
+  require plant.outline.least_moisture() <= saturation(room)
+
+  claim mixed.moisture < plant.outline.least_moisture() and mixed.temperature <= room
+
+  (returned, unfogged) = (plant.returned(outside, room), mixture.temperature(room))
+  (cooler, warmer) =
+    (min(outside.temperature, returned.temperature), max(outside.temperature, returned.temperature))
+  mixture_is_the_blend(plant, outside, share, room)
+  warmer_air_holds_more(cooler, warmer)
+  fog_warms_the_air(unfogged, mixture.moisture, warmer)
+  warmer_air_holds_more(unfogged, mixed.temperature)
+  warmer_air_holds_more(min(room, unfogged), unfogged)
+  prove outside.temperature <= unfogged < room
+  warmer_air_holds_more(outside.temperature, unfogged)
+  prove outside.moisture < mixture.moisture < plant.outline.least_moisture()
+  if mixed.temperature > room { warmer_air_holds_more(room, mixed.temperature - 1) }
+}
+
+// A blend that the outline could hold, once it's at the room's temperature, is the real mixture.
+proof fn blend_is_clear(plant: Plant, outside: Air, share: Percent, room: Temperature) {
+  spec mixture = Blend(plant, outside, share)
+  spec outline = plant.outline
+
+  require outline.coolest <= room <= outline.warmest
+  require max(mixture.moisture, outline.least_moisture()) <= outline.most_moisture(room)
+  require is_clear(mixture, room) or mixture.moisture >= outline.least_moisture()
+
+  claim is_clear(mixture, room) and plant.mixed(outside, share, room) == air_of(mixture, room)
+  claim plant.returned(outside, room).moisture == plant.return_moisture(outside)
+
+  returned = plant.returned(outside, room)
+  humidity_edge_rises(room, outline.warmest, outline.humidity)
+  outline_is_below_saturation(room, outline.humidity)
+  warmer_air_holds_more(room, returned.temperature)
+  prove plant.return_moisture(outside) <= max(mixture.moisture, outline.least_moisture())
+  mixture_is_the_blend(plant, outside, share, room)
+  warmer_air_holds_more(min(outside.temperature, returned.temperature), mixture.temperature(room))
 }
 
 pub proof fn idle_stages_do_nothing(plant: Plant, outside: Air, settings: Settings) {
@@ -105,7 +205,8 @@ pub proof fn idle_stages_do_nothing(plant: Plant, outside: Air, settings: Settin
 
   spec way = plant.run(outside, settings)
   claim way.outside == outside and way.settings == settings
-  claim way.mixed == legs.mix(outside, plant.returned(outside), settings.return_share)
+  claim way.returned == plant.returned(outside, plant.room(settings))
+  claim way.mixed == legs.mix(outside, way.returned, settings.return_share)
   claim way.wetted == evaporate(mixed_air(plant, outside, settings), settings.wetting, plant.pad)
   claim way.chilled == legs.chill(way.wetted.air, settings.chill, plant.coil)
   claim way.reheated == legs.reheat(way.chilled.air, settings.reheat)
@@ -125,12 +226,13 @@ pub proof fn dearer_with_more(plant: Plant, less: Journey, more: Journey) {
 }
 
 // Return air is as damp as the mixture, up to the top of the outline.
-pub proof fn mixture_is_sustained(plant: Plant, outside: Air, settings: Settings) {
-  claim min(mixed_air(plant, outside, settings).moisture, plant.outline.top())
-    <= plant.returned(outside).moisture
+pub proof fn mixture_is_sustained(plant: Plant, outside: Air, share: Percent, room: Temperature) {
+  require plant.outline.coolest <= room <= plant.outline.warmest
+  claim min(plant.mixed(outside, share, room).moisture, plant.outline.most_moisture(room))
+    <= plant.returned(outside, room).moisture
 
   outline = plant.outline
-  returned = plant.returned(outside)
-  outline_is_below_saturation(outline.warmest, outline.humidity)
-  warmer_air_holds_more(outline.warmest, returned.temperature)
+  humidity_edge_rises(room, outline.warmest, outline.humidity)
+  outline_is_below_saturation(room, outline.humidity)
+  warmer_air_holds_more(room, plant.return_temperature(room))
 }

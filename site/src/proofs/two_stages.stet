@@ -1,8 +1,6 @@
 // Proves that the search matches any settings of the two treatments that pay for two stages. Either
 // one stage would have done alone, or the settings are among those that the search prices.
-import ../rules/drying {
-  Depth, Drying, beats, coldest_drying, has_or_beats, has_the_best, warmest_drying,
-}
+import ../rules/drying { Depth, Drying, coldest_drying, warmest_drying }
 import ../rules/journey { Settings }
 import ../rules/legs { Drop, chill, evaporate, reheat }
 import ../rules/moist_air {
@@ -10,14 +8,18 @@ import ../rules/moist_air {
 }
 import ../rules/plant { Plant }
 import ../rules/proposals { least_wetting, most_wetting, proposal, split_cost, wet_then_chill }
-import ../rules/saturation { Moisture, Temperature, saturation, warmer_air_holds_more }
+import ../rules/saturation {
+  Moisture, Temperature, saturation, saturation_is_gradual, warmer_air_holds_more,
+}
 import ../rules/search { cheapest }
 import ../rules/treatment { Treatment }
 import ./air_facts {
-  damper_air_has_more_heat, enthalpy_solved, humidity_edge_rises, outline_is_below_saturation,
-  warmer_air_has_more_heat,
+  curves_rise, damper_air_has_more_heat, enthalpy_solved, humidity_edge_rises,
+  outline_is_below_saturation, products_keep_order, warmer_air_has_more_heat,
 }
 import ./cheapest_plan { is_as_good, is_token, reaches }
+import ./least_work { wetting_follows_enthalpy }
+import ./rooms { mixture_is_as_damp, warmer_room_has_more_heat }
 import ./rivals {
   dearer_with_more, idle_stages_do_nothing, mixed_air, mixture_is_sustained, one_stage_is_matched,
   rival, rival_is_matched,
@@ -56,7 +58,11 @@ proof fn wetting_alone_will_do(plant: Plant, outside: Air, settings: Settings) {
   require evaporate(outside, settings.wetting, plant.pad).air.temperature <= plant.outline.warmest
   claim is_as_good(cheapest(plant, outside), :evaporate, plant.cost(plant.run(outside, settings)))
 
-  alone = Settings { wetting: settings.wetting }
+  alone = Settings {
+    wetting: settings.wetting,
+    room: evaporate(outside, settings.wetting, plant.pad).air.temperature,
+  }
+
   idle_stages_do_nothing(plant, outside, settings)
   idle_stages_do_nothing(plant, outside, alone)
   theirs = plant.run(outside, settings)
@@ -124,11 +130,6 @@ proof fn more_costs_more(plant: Plant, joules: Int, more_joules: Int, water: Moi
   claim plant.price(joules, water) <= plant.price(more_joules, water)
 }
 
-proof fn wetting_follows_enthalpy(air: Air, wetting: Drop, pad: Percent) {
-  spec wetted = evaporate(air, wetting, pad).air
-  claim wetted.moisture == moisture_at(air.enthalpy(), wetted.temperature)
-}
-
 // Each split that the search prices reaches the outline, at just that price.
 proof fn split_works(plant: Plant, air: Air, wetting: Drop) {
   require Treatment.evaporate_chill.is_listed(plant),
@@ -157,120 +158,176 @@ pub proof fn chilled_and_reheated(plant: Plant, outside: Air, settings: Settings
   claim is_matched(:chill_reheat, plant, outside, settings)
 
   outline = plant.outline
-  mixed = mixed_air(plant, outside, settings)
-  is_dried = chill(mixed, settings.chill, plant.coil).drained > 0
-  if mixed.moisture > outline.top() {
-    drying_is_matched(plant, outside, settings)
-  } else if mixed.temperature > outline.warmest {
-    chilling_alone_will_do(plant, outside, settings)
-  } else if is_dried and not is_token(:chill_reheat, settings) and not outline.holds(mixed) {
+  room = plant.run(outside, settings).intake().temperature
+  idle_stages_do_nothing(plant, outside, settings)
+  if mixed_air(plant, outside, settings).moisture <= outline.most_moisture(room) {
+    drying_is_needless(plant, outside, settings)
+  } else if outside.moisture > outline.top() or not is_token(:chill_reheat, settings) {
     drying_is_matched(plant, outside, settings)
   } else {
-    reheating_alone_will_do(plant, outside, settings)
+    a_warmer_room_will_do(plant, outside, settings)
   }
 }
 
-proof fn chilling_alone_will_do(plant: Plant, outside: Air, settings: Settings) {
-  require Treatment.chill_reheat.is_listed(plant), reaches(:chill_reheat, plant, outside, settings)
+// Takes the mixture straight to the room's temperature.
+spec fn straight_to(plant: Plant, outside: Air, share: Percent, room: Temperature) -> Settings {
+  excess = plant.mixed(outside, share, room).temperature - room
+  Settings { return_share: share, chill: max(excess, 0), reheat: max(-excess, 0), room }
+}
 
-  spec mixed = mixed_air(plant, outside, settings)
+proof fn one_stage_will_do(plant: Plant, outside: Air, share: Percent, room: Temperature) {
+  spec mixed = plant.mixed(outside, share, room)
+  spec outline = plant.outline
+  spec alone = straight_to(plant, outside, share, room)
 
-  require mixed.moisture <= plant.outline.top(), mixed.temperature > plant.outline.warmest
+  require Treatment.chill_reheat.is_listed(plant), plant.allows(Settings { return_share: share })
+  require outline.coolest <= room <= outline.warmest, min(plant.coil, mixed.temperature) <= room
+  require outline.least_moisture() <= mixed.moisture <= outline.most_moisture(room)
 
-  claim is_as_good(cheapest(plant, outside), :mix_chill, plant.cost(plant.run(outside, settings)))
+  claim plant.allows(alone)
+  claim plant.run(outside, alone).intake().temperature == room
+  claim plant.run(outside, alone).intake().moisture == mixed.moisture
+  claim is_as_good(cheapest(plant, outside), :reheat, plant.cost(plant.run(outside, alone)))
 
-  outline = plant.outline
-  alone = Settings {
-    return_share: settings.return_share,
-    chill: mixed.temperature - outline.warmest,
-  }
-
-  idle_stages_do_nothing(plant, outside, settings)
   idle_stages_do_nothing(plant, outside, alone)
-  mixture_is_sustained(plant, outside, settings)
-  outline_is_below_saturation(outline.warmest, outline.humidity)
-  one_stage_is_matched(
-    if settings.return_share == 0 { :chill } else { :mix_chill },
-    plant,
-    outside,
-    alone,
-  )
-  theirs = plant.run(outside, settings).chilled.air
-  warmer_air_has_more_heat(theirs.temperature, outline.warmest, theirs.moisture)
-  damper_air_has_more_heat(outline.warmest, theirs.moisture, mixed.moisture)
-  dearer_with_more(plant, plant.run(outside, alone), plant.run(outside, settings))
+  mixture_is_sustained(plant, outside, share, room)
+  outline_is_below_saturation(room, outline.humidity)
+  treatment: Treatment = if alone.chill == 0 {
+    :reheat
+  } else if share == 0 {
+    :chill
+  } else {
+    :mix_chill
+  }
+
+  one_stage_is_matched(treatment, plant, outside, alone)
 }
 
-proof fn reheating_alone_will_do(plant: Plant, outside: Air, settings: Settings) {
+// The mixture was dry enough for this room already.
+proof fn drying_is_needless(plant: Plant, outside: Air, settings: Settings) {
   require Treatment.chill_reheat.is_listed(plant), reaches(:chill_reheat, plant, outside, settings)
 
-  spec mixed = mixed_air(plant, outside, settings)
   spec theirs = plant.run(outside, settings)
+  spec room = theirs.intake().temperature
+  spec mixed = mixed_air(plant, outside, settings)
 
-  require mixed.moisture <= plant.outline.top(), mixed.temperature <= plant.outline.warmest
+  require mixed.moisture <= plant.outline.most_moisture(room)
 
-  claim cheapest(plant, outside) is not none
-  claim if theirs.chilled.drained == 0 or plant.outline.holds(mixed) {
-    is_as_good(cheapest(plant, outside), :reheat, plant.cost(theirs))
-  }
+  claim is_as_good(cheapest(plant, outside), :reheat, plant.cost(theirs))
 
-  outline = plant.outline
+  alone = straight_to(plant, outside, settings.return_share, room)
   idle_stages_do_nothing(plant, outside, settings)
-  mixture_is_sustained(plant, outside, settings)
-  ending = if outline.holds(mixed) {
-    mixed.temperature
-  } else if theirs.chilled.drained == 0 {
-    max(theirs.intake().temperature, mixed.temperature)
-  } else {
-    outline.warmest
-  }
-
-  alone = Settings { return_share: settings.return_share, reheat: ending - mixed.temperature }
+  prove mixed == plant.mixed(outside, settings.return_share, room)
+  one_stage_will_do(plant, outside, settings.return_share, room)
   idle_stages_do_nothing(plant, outside, alone)
-  if theirs.intake().temperature <= ending {
-    humidity_edge_rises(theirs.intake().temperature, ending, outline.humidity)
+  chilled = theirs.chilled.air
+  if mixed.temperature > room {
+    warmer_air_has_more_heat(chilled.temperature, room, chilled.moisture)
+    damper_air_has_more_heat(room, chilled.moisture, mixed.moisture)
+  } else {
+    chilled_air_takes_more_warming(mixed, settings.chill, plant.coil, room)
   }
 
-  one_stage_is_matched(:reheat, plant, outside, alone)
-  if theirs.chilled.drained == 0 or outline.holds(mixed) {
-    warmer_air_has_more_heat(theirs.chilled.air.temperature, mixed.temperature, mixed.moisture)
-    dearer_with_more(plant, plant.run(outside, alone), theirs)
+  dearer_with_more(plant, plant.run(outside, alone), theirs)
+}
+
+// Drier air is a little easier to warm, but not by enough to make up for being colder.
+proof fn chilled_air_takes_more_warming(
+  air: Air,
+  drop: Drop,
+  coil: Temperature,
+  room: Temperature,
+) {
+  require 0 <= coil, air.temperature <= room <= 5000
+
+  spec chilled = chill(air, drop, coil).air
+  claim enthalpy(room, air.moisture) - air.enthalpy()
+    <= enthalpy(room, chilled.moisture) - chilled.enthalpy()
+
+  (fall, shed) = (air.temperature - chilled.temperature, air.moisture - chilled.moisture)
+  saturation_is_gradual(chilled.temperature, air.temperature)
+  if shed > 0 {
+    products_keep_order(shed, room - air.temperature, 92 * fall, 5000)
+    products_keep_order(0, fall, chilled.moisture, fall)
+  } else {
+    warmer_air_has_more_heat(chilled.temperature, air.temperature, air.moisture)
   }
 }
 
-// The search proposes to dry this air, and these settings are among those that it weighs.
-spec fn needs_drying(plant: Plant, air: Air, drop: Drop) -> Bool {
-  air.moisture > plant.outline.top()
-    or (air.temperature <= plant.outline.warmest
-      and not plant.outline.holds(air)
-      and drop >= 10
-      and chill(air, drop, plant.coil).drained > 0)
+// Air that's under the top of the outline can reach its warmest edge with no drying.
+proof fn a_warmer_room_will_do(plant: Plant, outside: Air, settings: Settings) {
+  require Treatment.chill_reheat.is_listed(plant), reaches(:chill_reheat, plant, outside, settings)
+  require needs_drying(plant, outside, settings), outside.moisture <= plant.outline.top()
+  claim cheapest(plant, outside) is not none
+
+  outline = plant.outline
+  air_is_dried(plant, outside, settings)
+  outline_is_below_saturation(outline.warmest, outline.humidity)
+  warmer_air_holds_more(outline.warmest, plant.return_temperature(outline.warmest))
+  mixture_is_as_damp(outside, plant.returned(outside, outline.warmest), settings.return_share)
+  one_stage_will_do(plant, outside, settings.return_share, outline.warmest)
+}
+
+// The mixture is too damp for the room that these settings keep.
+spec fn needs_drying(plant: Plant, outside: Air, settings: Settings) -> Bool {
+  mixed_air(plant, outside, settings).moisture
+    > plant.outline.most_moisture(plant.run(outside, settings).intake().temperature)
+}
+
+proof fn air_is_dried(plant: Plant, outside: Air, settings: Settings) {
+  require reaches(:chill_reheat, plant, outside, settings), needs_drying(plant, outside, settings)
+
+  spec intake = plant.run(outside, settings).intake()
+  spec mixed = mixed_air(plant, outside, settings)
+  spec dried = chill(mixed, settings.chill, plant.coil).air
+  claim mixed == plant.mixed(outside, settings.return_share, intake.temperature)
+  claim intake == reheat(dried, settings.reheat).air and settings.wetting == 0
+  claim dried.is_saturated() and intake.moisture == dried.moisture
+  claim dried.moisture < mixed.moisture <= outside.moisture
+  claim settings.chill > 0
+    and dried.temperature == max(mixed.temperature - settings.chill, plant.coil)
+
+  idle_stages_do_nothing(plant, outside, settings)
 }
 
 proof fn drying_is_matched(plant: Plant, outside: Air, settings: Settings) {
   require Treatment.chill_reheat.is_listed(plant), reaches(:chill_reheat, plant, outside, settings)
-  require needs_drying(plant, mixed_air(plant, outside, settings), settings.chill)
+  require needs_drying(plant, outside, settings)
+  require outside.moisture > plant.outline.top() or not is_token(:chill_reheat, settings)
   claim is_as_good(
     cheapest(plant, outside),
     :chill_reheat,
     plant.cost(plant.run(outside, settings)),
   )
 
+  (share, drying) = (settings.return_share, Drying(plant))
   mixed = mixed_air(plant, outside, settings)
-  ours = rival(:chill_reheat, plant, outside, settings)
-  idle_stages_do_nothing(plant, outside, settings)
-  mixture_is_sustained(plant, outside, settings)
-  drying_will_do(plant, Drying(plant), mixed, settings.chill, settings.reheat)
-  idle_stages_do_nothing(plant, outside, ours)
+  theirs = chill(mixed, settings.chill, plant.coil).air.temperature
+  depth_is_tried(plant, drying, outside, settings)
+  depth_is_no_dearer(plant, outside, settings)
+  best = drying.depths[
+    drying.cheapest_of(drying.worth_trying(plant, outside, share), plant, outside, share)
+  ]
+  best_depth_is_proposed(plant, drying, outside, share, theirs)
+  depth_works(plant, outside, share, best.temperature)
+  prove rival(:chill_reheat, plant, outside, settings) == drying_to(plant, outside, share, best)
   rival_is_matched(:chill_reheat, plant, outside, settings)
-  only_electricity_is_paid(plant, outside, ours)
   only_electricity_is_paid(plant, outside, settings)
   more_costs_more(
     plant,
-    electricity(plant, mixed, ours.chill, ours.reheat),
+    best.electricity_with(plant, outside, share),
     electricity(plant, mixed, settings.chill, settings.reheat),
     0,
   )
+}
+
+spec fn drying_to(plant: Plant, outside: Air, share: Percent, depth: Depth) -> Settings {
+  Settings {
+    return_share: share,
+    chill: max(plant.mixed(outside, share, depth.room).temperature - depth.temperature, 0),
+    reheat: depth.room - depth.temperature,
+    room: depth.room,
+  }
 }
 
 spec fn electricity(plant: Plant, air: Air, drop: Drop, rise: Drop) -> Int {
@@ -289,115 +346,129 @@ proof fn only_electricity_is_paid(plant: Plant, outside: Air, settings: Settings
   idle_stages_do_nothing(plant, outside, settings)
 }
 
-proof fn drying_will_do(plant: Plant, drying: Drying, air: Air, drop: Drop, rise: Drop) {
-  require drying.suits(plant), needs_drying(plant, air, drop)
-  require plant.outline.holds(reheat(chill(air, drop, plant.coil).air, rise).air)
-  claim proposal(:chill_reheat, plant, drying, air) is some(proposed)
-    and proposed.wetting == 0
-    and plant.outline.holds(reheat(chill(air, proposed.chill, plant.coil).air, proposed.reheat).air)
-    and chill(air, proposed.chill, plant.coil).air.moisture <= plant.outline.top()
-    and electricity(plant, air, proposed.chill, proposed.reheat)
-      <= electricity(plant, air, drop, rise)
+// Settings that dry air chill it to a depth that the search knows.
+proof fn depth_is_tried(plant: Plant, drying: Drying, outside: Air, settings: Settings) {
+  require drying.suits(plant)
+  require reaches(:chill_reheat, plant, outside, settings), needs_drying(plant, outside, settings)
+  require outside.moisture > plant.outline.top() or not is_token(:chill_reheat, settings)
 
-  theirs = chill(air, drop, plant.coil).air
-  limit = drying.limit(plant, air)
-  depth_is_weighed(plant, drying, air, drop, rise)
-  depths = drying.contenders[limit - drying.coldest]
-  best = depths.min_by(depth => depth.electricity(plant, air)) else Depth(plant.outline, limit)
-  best_depth_is_found(plant, depths, air, limit, theirs.temperature)
-  warmer_air_holds_more(best.temperature, limit)
-  depth_works(plant, air, best.temperature)
-  prove proposal(:chill_reheat, plant, drying, air) == drying.proposal(plant, air)
-}
-
-// Settings that dry air chill it to a depth that the search knows, and cost no less than it
-// reckons.
-proof fn depth_is_weighed(plant: Plant, drying: Drying, air: Air, drop: Drop, rise: Drop) {
-  require drying.coldest == coldest_drying(plant), needs_drying(plant, air, drop)
-  require plant.outline.holds(reheat(chill(air, drop, plant.coil).air, rise).air)
-
-  spec theirs = chill(air, drop, plant.coil).air
-  spec limit = drying.limit(plant, air)
-  claim not plant.outline.holds(air) and air.moisture >= plant.outline.least_moisture()
-  claim coldest_drying(plant) <= theirs.temperature <= limit <= air.temperature
-  claim limit <= warmest_drying(plant.outline.top())
-  claim saturation(limit) <= min(air.moisture, plant.outline.top())
-  claim Depth(plant.outline, theirs.temperature).electricity(plant, air)
-    <= electricity(plant, air, drop, rise)
+  spec theirs = chill(mixed_air(plant, outside, settings), settings.chill, plant.coil).air
+  claim settings.wetting == 0
+  claim 0
+    <= theirs.temperature - drying.coldest
+    < drying.worth_trying(plant, outside, settings.return_share)
+    <= drying.depths.size
 
   outline = plant.outline
+  room = plant.run(outside, settings).intake().temperature
+  air_is_dried(plant, outside, settings)
   curves_rise(outline.humidity)
-  prove theirs.moisture == saturation(theirs.temperature) and theirs.moisture <= outline.top()
-  prove theirs.moisture < air.moisture and theirs.temperature >= plant.coil
-  rewarming_is_least(plant, theirs, rise)
-  prove plant.electricity(reheat(theirs, rise)) == reheat(theirs, rise).heat_added
-}
-
-proof fn rewarming_is_least(plant: Plant, dried: Air, rise: Drop) {
-  require dried.is_saturated()
-  require plant.outline.coolest_for(dried.moisture) <= reheat(dried, rise).air.temperature
-  claim Depth(plant.outline, dried.temperature).heat_added <= reheat(dried, rise).heat_added
-
-  depth = Depth(plant.outline, dried.temperature)
-  warmer_air_has_more_heat(
-    reheat(dried, depth.reheat).air.temperature,
-    reheat(dried, rise).air.temperature,
-    dried.moisture,
-  )
-}
-
-proof fn best_depth_is_found(
-  plant: Plant,
-  depths: [Depth],
-  air: Air,
-  limit: Temperature,
-  other: Temperature,
-) {
-  require has_the_best(plant, depths, limit), coldest_drying(plant) <= other <= limit
-  require limit <= air.temperature, saturation(limit) <= air.moisture
-  claim depths.min_by(depth => depth.electricity(plant, air)) is some(best)
-    and coldest_drying(plant) <= best.temperature <= limit
-    and best == Depth(plant.outline, best.temperature)
-    and best.electricity(plant, air) <= Depth(plant.outline, other).electricity(plant, air)
-
-  theirs = Depth(plant.outline, other)
-  prove has_or_beats(plant, depths, theirs)
-  prove every depth in depths {
-    if beats(plant, depth, theirs) {
-      depth.electricity(plant, air) <= theirs.electricity(plant, air)
-    }
-  } by {
-    warmer_air_holds_more(depth.temperature, limit)
-    warmer_air_holds_more(other, limit)
-    beaten_for_any_air(plant, depth, theirs, air)
+  prove outline.least_moisture() <= theirs.moisture <= outline.top()
+  prove coldest_drying(plant) <= theirs.temperature <= warmest_drying(outline.top())
+  if outside.moisture <= outline.top() {
+    prove outside.moisture > outline.most_moisture(outline.coolest)
+    prove room <= outline.coolest_for(outside.moisture)
+    warmer_room_has_more_heat(
+      plant,
+      outside,
+      settings.return_share,
+      room,
+      outline.coolest_for(outside.moisture),
+    )
+    prove theirs.temperature <= min(warmest_drying(outside.moisture), outside.temperature)
   }
 }
 
-proof fn beaten_for_any_air(plant: Plant, one: Depth, other: Depth, air: Air) {
-  require beats(plant, one, other)
-  require one.temperature <= air.temperature, saturation(one.temperature) <= air.moisture
-  require other.temperature <= air.temperature, saturation(other.temperature) <= air.moisture
-  claim one.electricity(plant, air) <= other.electricity(plant, air)
+// They cost no less than the search reckons for that depth, whose room is the coolest that will do.
+proof fn depth_is_no_dearer(plant: Plant, outside: Air, settings: Settings) {
+  require reaches(:chill_reheat, plant, outside, settings), needs_drying(plant, outside, settings)
 
-  warmer_air_has_more_heat(one.temperature, air.temperature, air.moisture)
-  damper_air_has_more_heat(one.temperature, saturation(one.temperature), air.moisture)
-  warmer_air_has_more_heat(other.temperature, air.temperature, air.moisture)
-  damper_air_has_more_heat(other.temperature, saturation(other.temperature), air.moisture)
-  load = (air.enthalpy() - one.enthalpy()) / joule
-  other_load = (air.enthalpy() - other.enthalpy()) / joule
-  prove 10 * load + one.heat_added * plant.performance
-    <= 10 * other_load + other.heat_added * plant.performance
+  spec mixed = mixed_air(plant, outside, settings)
+  spec dried = chill(mixed, settings.chill, plant.coil).air
+  spec depth = Depth(plant.outline, dried.temperature)
+  claim depth.electricity_with(plant, outside, settings.return_share)
+    <= electricity(plant, mixed, settings.chill, settings.reheat)
+
+  room = plant.run(outside, settings).intake().temperature
+  air_is_dried(plant, outside, settings)
+  rewarming_is_least(plant, dried, settings.reheat)
+  warmer_room_has_more_heat(plant, outside, settings.return_share, depth.room, room)
+  prove depth.electricity_with(plant, outside, settings.return_share)
+    <= depth.electricity(plant, mixed)
+  prove plant.electricity(reheat(dried, settings.reheat))
+    == reheat(dried, settings.reheat).heat_added
+}
+
+proof fn rewarming_is_least(plant: Plant, dried: Air, rise: Drop) {
+  require dried.is_saturated(), plant.outline.holds(reheat(dried, rise).air)
+
+  spec depth = Depth(plant.outline, dried.temperature)
+  claim 0 <= depth.room <= reheat(dried, rise).air.temperature
+  claim depth.heat_added <= reheat(dried, rise).heat_added
+
+  curves_rise(plant.outline.humidity)
+  warmer_air_has_more_heat(depth.room, reheat(dried, rise).air.temperature, dried.moisture)
+}
+
+proof fn best_depth_is_proposed(
+  plant: Plant,
+  drying: Drying,
+  outside: Air,
+  share: Percent,
+  other: Temperature,
+) {
+  spec count = drying.worth_trying(plant, outside, share)
+
+  require drying.suits(plant), 0 <= other - drying.coldest < count <= drying.depths.size
+
+  spec best = drying.depths[drying.cheapest_of(count, plant, outside, share)]
+  claim best == Depth(plant.outline, best.temperature)
+  claim coldest_drying(plant) <= best.temperature <= outside.temperature
+  claim saturation(best.temperature) <= min(outside.moisture, plant.outline.top())
+  claim best.electricity_with(plant, outside, share)
+    <= Depth(plant.outline, other).electricity_with(plant, outside, share)
+  claim drying.proposal(plant, outside, share)
+    == Settings { ..drying_to(plant, outside, share, best), return_share: 0 }
+
+  curves_rise(plant.outline.humidity)
+  prove drying.depths[other - drying.coldest] == Depth(plant.outline, other)
+  prove best.temperature == drying.coldest + drying.cheapest_of(count, plant, outside, share)
+  prove saturation(best.temperature) <= plant.outline.top()
 }
 
 // Each depth that the search weighs reaches the outline, for just the electricity that it reckons.
-proof fn depth_works(plant: Plant, air: Air, temperature: Temperature) {
+proof fn depth_works(plant: Plant, outside: Air, share: Percent, temperature: Temperature) {
+  require Treatment.chill_reheat.is_listed(plant), plant.allows(Settings { return_share: share })
+  require coldest_drying(plant) <= temperature <= outside.temperature
+  require saturation(temperature) <= min(outside.moisture, plant.outline.top())
+
+  spec depth = Depth(plant.outline, temperature)
+  spec ours = drying_to(plant, outside, share, depth)
+  claim reaches(:chill_reheat, plant, outside, ours)
+  claim depth.electricity_with(plant, outside, share) >= 0
+  claim plant.cost(plant.run(outside, ours))
+    == plant.price(depth.electricity_with(plant, outside, share), 0)
+
+  returned = plant.returned(outside, depth.room)
+  mixed = plant.mixed(outside, share, depth.room)
+  warmer_air_holds_more(temperature, returned.temperature)
+  prove returned.moisture >= saturation(temperature)
+  mixture_is_as_damp(outside, returned, share)
+  air_is_dried_and_warmed(plant, mixed, temperature)
+  idle_stages_do_nothing(plant, outside, ours)
+  only_electricity_is_paid(plant, outside, ours)
+}
+
+proof fn air_is_dried_and_warmed(plant: Plant, air: Air, temperature: Temperature) {
   require coldest_drying(plant) <= temperature <= air.temperature
   require saturation(temperature) <= min(air.moisture, plant.outline.top())
 
   spec depth = Depth(plant.outline, temperature)
   spec ours = chill(air, air.temperature - temperature, plant.coil).air
-  claim ours.moisture <= plant.outline.top() and plant.outline.holds(reheat(ours, depth.reheat).air)
-  claim electricity(plant, air, air.temperature - temperature, depth.reheat)
+  spec intake = reheat(ours, depth.room - temperature).air
+  claim intake.temperature == depth.room and intake.moisture == saturation(temperature)
+  claim plant.outline.holds(intake)
+  claim electricity(plant, air, air.temperature - temperature, depth.room - temperature)
     == depth.electricity(plant, air)
 
   outline = plant.outline
@@ -406,17 +477,4 @@ proof fn depth_works(plant: Plant, air: Air, temperature: Temperature) {
   prove ours.moisture >= outline.least_moisture()
   outline_is_below_saturation(temperature, outline.humidity)
   prove temperature < outline.coolest_for(ours.moisture) <= outline.warmest
-  prove reheat(ours, depth.reheat).air.temperature == outline.coolest_for(ours.moisture)
-}
-
-proof fn curves_rise(humidity: Percent) {
-  claim every cooler: Temperature, warmer: Temperature {
-    if cooler <= warmer {
-      saturation(cooler) <= saturation(warmer)
-        and moisture_at_humidity(cooler, humidity) <= moisture_at_humidity(warmer, humidity)
-    }
-  } by {
-    warmer_air_holds_more(cooler, warmer)
-    humidity_edge_rises(cooler, warmer, humidity)
-  }
 }

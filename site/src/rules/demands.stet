@@ -64,7 +64,7 @@ pub fn demands(study: Study, journey: Journey, stage: Stage) -> List<Demand> {
 // Outside air's cooling is measured against sending all the return air round again.
 fn mixing_demands(study: Study, journey: Journey) -> List<Demand> {
   outside_air = F64(study.airflow * (100 - journey.settings.return_share)) / 100.0
-  cooling = sensible_cooling(study.returned(), journey.mixed.air)
+  cooling = sensible_cooling(journey.returned, journey.mixed.air)
   var found: List<Demand> = [
     Demand { quantity: :outside_air, amount: outside_air },
     power(if cooling < 0 { :heat_let_in } else { :cooling }, cooling.abs(), study.airflow),

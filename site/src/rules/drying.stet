@@ -1,20 +1,24 @@
 // How far to chill air before reheating it. Colder air sheds more water, and then needs a little
-// less warming to clear the humidity edge. With a good chiller and a dry outline, that pays.
+// less warming to clear the humidity edge. It also comes back cooler from the servers. With a good
+// chiller and a dry outline, that pays.
+import ../proofs/depths { none_is_cheaper }
 import ./journey { Settings }
 import ./legs { Drop }
-import ./moist_air { Air, coolest_where, dew_point, enthalpy, joule }
+import ./moist_air { Air, Percent, coolest_where, dew_point, enthalpy, joule }
 import ./outline { Outline }
 import ./plant { Plant }
 import ./saturation { Temperature, lowest_temperature, saturation }
 import ./treatment { token_amount }
 
-// Chilling air until it's saturated at `temperature`, and then warming it just into the outline.
-pub data Depth { temperature: Temperature, reheat: Drop, heat_added: legs.Joules }
+// Chilling air until it's saturated at `temperature`, and then warming it to `room`, which is just
+// inside the outline.
+pub data Depth { temperature: Temperature, room: Temperature, heat_added: legs.Joules }
+  where temperature <= room
 
 pub fn Depth.new(outline: Outline, temperature: Temperature) -> Depth {
   dried = Air(temperature, saturation(temperature))
-  reheat = max(outline.coolest_for(dried.moisture) - temperature, 0)
-  Depth { temperature, reheat, heat_added: legs.reheat(dried, reheat).heat_added }
+  room = max(outline.coolest_for(dried.moisture), temperature)
+  Depth { temperature, room, heat_added: legs.reheat(dried, room - temperature).heat_added }
 }
 
 pub fn Depth.enthalpy(self) -> Int { enthalpy(@temperature, saturation(@temperature)) }
@@ -23,75 +27,66 @@ pub fn Depth.electricity(self, plant: Plant, entering: Air) -> Int {
   plant.chiller_electricity((entering.enthalpy() - @enthalpy()) / joule) + @heat_added
 }
 
+// Each depth has its own room, and so its own return air to chill.
+pub fn Depth.electricity_with(self, plant: Plant, outside: Air, share: Percent) -> Int {
+  @electricity(plant, plant.mixed(outside, share, @room))
+}
+
+pub type Effort = Int where it.abs() <= 1_000_000_000 * joule
+
 // The electricity before rounding, times the chiller's performance, and without the entering air's
-// enthalpy. So it ranks the depths for any air.
-pub fn Depth.effort(self, plant: Plant) -> Int {
+// enthalpy. So it ranks the depths for any one air.
+pub fn Depth.effort(self, plant: Plant) -> Effort {
   @heat_added * joule * plant.performance - 10 * @enthalpy()
 }
 
-// Rounding the chiller's load to a joule can make up for less effort than this.
-pub const close_call = 10 * joule
+// No depth that takes this much effort or more dries this air for less electricity.
+pub fn least_electricity(plant: Plant, entering: Air, effort: Effort) -> Int {
+  (effort + 10 * (entering.enthalpy() - joule)).floor_div(joule * plant.performance) + 1
+}
 
-// The best depths don't depend on the weather, so they're found once for a plant. `contenders[n]`
-// has those for air that must be chilled to `coldest + n` or below. There's seldom more than one.
-pub data Drying { coldest: Temperature, contenders: List<List<Depth>> }
+// The depths don't depend on the weather, so they're found once for a plant. `depths[n]` is at
+// `coldest + n`, and neither it nor any colder one takes less than `least_efforts[n]`. Air that's
+// dried to `corner` or below only has to be warmed to the coolest edge.
+pub data Drying {
+  coldest: Temperature,
+  corner: Temperature,
+  depths: List<Depth>,
+  least_efforts: List<Effort>,
+} where depths.size == least_efforts.size
 
 pub fn Drying.new(plant: Plant) -> Drying {
   claim never panics
   claim result.suits(plant)
 
   coldest = coldest_drying(plant)
-  var contenders = List<List<Depth>>(), best = List<Depth>()
+  var depths = List<Depth>(), least_efforts = List<Effort>()
   for temperature in coldest..=warmest_drying(plant.outline.top()) {
-    invariant contenders.size == temperature - coldest
-    invariant has_the_best(plant, best, temperature - 1)
-    invariant every at, depths in contenders { has_the_best(plant, depths, coldest + at) }
+    invariant depths.size == temperature - coldest and least_efforts.size == depths.size
+    invariant every at, known in depths { known == Depth(plant.outline, coldest + at) }
+    invariant every at, least in least_efforts {
+      every colder in 0..at + 1 { least <= depths[colder].effort(plant) }
+    }
 
-    best = with_contender(plant, best, Depth(plant.outline, temperature))
-    contenders.push(best)
+    depth = Depth(plant.outline, temperature)
+    effort = depth.effort(plant)
+    least_efforts.push(min(effort, least_efforts.last() else effort))
+    depths.push(depth)
   }
 
-  Drying { coldest, contenders }
+  corner = warmest_drying(plant.outline.most_moisture(plant.outline.coolest))
+  Drying { coldest, corner, depths, least_efforts }
 }
 
 pub spec fn Drying.suits(self, plant: Plant) -> Bool {
-  @coldest == coldest_drying(plant)
-    and @contenders.size == max(warmest_drying(plant.outline.top()) + 1 - @coldest, 0)
-    and every at, depths in @contenders { has_the_best(plant, depths, @coldest + at) }
-}
-
-// These are all depths up to `limit`, and any other such depth is beaten by one of them.
-pub spec fn has_the_best(plant: Plant, depths: [Depth], limit: Int) -> Bool {
   opaque
 
-  depths.all(
-    depth => coldest_drying(plant) <= depth.temperature <= limit
-      and depth == Depth(plant.outline, depth.temperature)
-  )
-    and every other: Temperature {
-      if coldest_drying(plant) <= other <= limit {
-        has_or_beats(plant, depths, Depth(plant.outline, other))
-      }
+  @coldest == coldest_drying(plant)
+    and @depths.size == max(warmest_drying(plant.outline.top()) + 1 - @coldest, 0)
+    and (every at, depth in @depths { depth == Depth(plant.outline, @coldest + at) })
+    and every at, least in @least_efforts {
+      every colder in 0..at + 1 { least <= @depths[colder].effort(plant) }
     }
-}
-
-pub spec fn has_or_beats(plant: Plant, depths: [Depth], other: Depth) -> Bool {
-  any depth in depths { depth == other or beats(plant, depth, other) }
-}
-
-fn with_contender(plant: Plant, known: [Depth], next: Depth) -> List<Depth> {
-  claim every depth in result { depth == next or known.has(depth) }
-  claim has_or_beats(plant, result, next)
-  claim every other: Depth {
-    if has_or_beats(plant, known, other) { has_or_beats(plant, result, other) }
-  }
-
-  if known.any(depth => beats(plant, depth, next)) { return known }
-  [next] + known.filter(depth => not beats(plant, next, depth))
-}
-
-pub fn beats(plant: Plant, one: Depth, other: Depth) -> Bool {
-  one.effort(plant) + close_call <= other.effort(plant)
 }
 
 // Any colder is past the coil, or leaves the air too dry.
@@ -104,18 +99,103 @@ pub fn warmest_drying(moisture: Int) -> Temperature {
   max(coolest_where(temperature => saturation(temperature) > moisture) - 1, lowest_temperature)
 }
 
-// The warmest depth that's worth trying for this air.
-pub fn Drying.limit(self, plant: Plant, air: Air) -> Temperature {
-  top = plant.outline.top()
-  if air.moisture > top { return warmest_drying(top) }
-  past_a_token = max(air.temperature - token_amount, @coldest)
-  min(warmest_drying(air.moisture), min(past_a_token, air.temperature))
+// How many of the depths, from the coldest, are worth trying for this air.
+pub fn Drying.worth_trying(self, plant: Plant, outside: Air, share: Percent) -> Int {
+  outline = plant.outline
+  if outside.moisture > outline.top() { return @depths.size }
+  if outside.moisture <= outline.most_moisture(outline.coolest) { return 0 }
+
+  undried = plant.mixed(outside, share, outline.coolest_for(outside.moisture))
+  past_a_token = max(undried.temperature - token_amount, @coldest)
+  warmest = min(warmest_drying(outside.moisture), min(past_a_token, outside.temperature))
+  min(warmest + 1 - @coldest, @depths.size)
 }
 
 // Condenses at least enough water to get under the top of the outline, and warms the air back into
 // it. It's none if the coil can't get that cold.
-pub fn Drying.proposal(self, plant: Plant, air: Air) -> Settings? {
-  depths = try @contenders.get(@limit(plant, air) - @coldest)
-  best = try depths.min_by(depth => depth.electricity(plant, air))
-  Settings { chill: max(air.temperature - best.temperature, 0), reheat: best.reheat }
+pub fn Drying.proposal(self, plant: Plant, outside: Air, share: Percent) -> Settings? {
+  count = @worth_trying(plant, outside, share)
+  if count <= 0 { return none }
+  best = @depths[@cheapest_of(count, plant, outside, share)]
+  Settings {
+    chill: max(plant.mixed(outside, share, best.room).temperature - best.temperature, 0),
+    reheat: best.room - best.temperature,
+    room: best.room,
+  }
+}
+
+// The position of the cheapest of the first `count` depths. That's usually the last or the corner,
+// so this starts from those, and rules out the rest in runs that grow for as long as they can.
+pub fn Drying.cheapest_of(self, count: Int, plant: Plant, outside: Air, share: Percent) -> Int {
+  proved require 0 < count <= @depths.size
+  claim never panics
+  claim 0 <= result < count
+  claim if @suits(plant) {
+    @none_beats(
+      @depths[result].electricity_with(plant, outside, share),
+      0,
+      count,
+      plant,
+      outside,
+      share,
+    )
+  }
+
+  var best: Int = (@corner - @coldest).clamp(0, count - 1)
+  var least = @depths[best].electricity_with(plant, outside, share)
+  var left = count, run = 1
+  while left > 0 {
+    decreases (left, run)
+    invariant 0 <= best < count and 0 <= left <= count and 1 <= run <= 2 * count
+    invariant least == @depths[best].electricity_with(plant, outside, share)
+    invariant if @suits(plant) { @none_beats(least, left, count, plant, outside, share) }
+
+    start = max(left - run, 0)
+    if start == left - 1 {
+      joules = @depths[start].electricity_with(plant, outside, share)
+      if joules < least { (best, least) = (start, joules) }
+    } else if @least_for(start, left, plant, outside, share) < least {
+      run = (left - start) / 2
+      continue
+    } else {
+      proof none_is_cheaper(self, start, left, plant, outside, share)
+    }
+
+    (left, run) = (start, 2 * (left - start))
+  }
+
+  best
+}
+
+// No depth in `start..end` takes less electricity than this, since none has a cooler room than the
+// first.
+pub fn Drying.least_for(
+  self,
+  start: Int,
+  end: Int,
+  plant: Plant,
+  outside: Air,
+  share: Percent,
+) -> Int {
+  proved require 0 <= start < end <= @depths.size
+
+  least_electricity(
+    plant,
+    plant.mixed(outside, share, @depths[start].room),
+    @least_efforts[end - 1],
+  )
+}
+
+pub spec fn Drying.none_beats(
+  self,
+  joules: Int,
+  start: Int,
+  end: Int,
+  plant: Plant,
+  outside: Air,
+  share: Percent,
+) -> Bool {
+  every at, depth in @depths {
+    if start <= at < end { joules <= depth.electricity_with(plant, outside, share) }
+  }
 }

@@ -8,12 +8,14 @@ import ./saturation { Temperature }
 pub type Stage = mix | evaporate | chill | reheat
 
 // How hard each stage works: the share of return air in the mixture, and how far each of the others
-// moves the temperature. Zero leaves a stage idle.
+// moves the temperature. Zero leaves a stage idle. `room` is the intake temperature that the return
+// air is reckoned from, which is the outline's warmest edge if it's none.
 pub data Settings {
   return_share: Percent = 0,
   wetting: Drop = 0,
   chill: Drop = 0,
   reheat: Drop = 0,
+  room: Temperature? = none,
 }
 
 pub Settings is Json
@@ -38,6 +40,7 @@ pub fn Settings.with_amount(self, stage: Stage, amount: Int) -> Settings {
 
 pub data Journey {
   outside: Air,
+  returned: Air,
   settings: Settings,
   mixed: Leg,
   wetted: Leg,
@@ -56,14 +59,14 @@ pub fn follow(
   claim blended_moisture(outside, returned, settings.return_share) + result.evaporated()
     == result.intake().moisture + result.drained()
   claim result.keeps_to_its_jobs()
-  claim result.outside == outside and result.settings == settings
+  claim result.outside == outside and result.returned == returned and result.settings == settings
   claim if settings == Settings {} { result.intake() == outside }
 
   mixed = legs.mix(outside, returned, settings.return_share)
   wetted = legs.evaporate(mixed.air, settings.wetting, pad)
   chilled = legs.chill(wetted.air, settings.chill, coil)
   reheated = legs.reheat(chilled.air, settings.reheat)
-  Journey { outside, settings, mixed, wetted, chilled, reheated }
+  Journey { outside, returned, settings, mixed, wetted, chilled, reheated }
 }
 
 // Only the pad evaporates, only the coil and the heater move heat, and only fog and the coil drain.

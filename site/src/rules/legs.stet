@@ -41,7 +41,7 @@ pub spec fn is_between(temperature: Temperature, one: Air, other: Air) -> Bool {
 }
 
 // Each stream counts by its heat capacity, so that the mixture has the enthalpy of its parts.
-fn blended_temperature(outside: Air, returned: Air, share: Percent) -> Temperature {
+pub fn blended_temperature(outside: Air, returned: Air, share: Percent) -> Temperature {
   claim is_between(result, outside, returned)
   claim if share == 100 { result == returned.temperature }
   claim (

@@ -4,7 +4,7 @@ import ./moist_air { Air, Percent }
 import ./journey { Journey, Settings, Stage, follow }
 import ./legs { Leg }
 import ./outline { Outline, Preset }
-import ./saturation { Temperature, degree, highest_temperature }
+import ./saturation { Moisture, Temperature, degree, highest_temperature }
 
 pub type CoilTemperature = Temperature where 0 <= it <= 30 * degree
 
@@ -57,6 +57,7 @@ pub fn Plant.limit(self, wanted: Settings) -> Settings {
     wetting: if @has(:evaporate) { wanted.wetting } else { 0 },
     chill: if @has(:chill) { wanted.chill } else { 0 },
     reheat: if @has(:reheat) { wanted.reheat } else { 0 },
+    room: wanted.room,
   }
 }
 
@@ -65,15 +66,28 @@ pub spec fn Plant.allows(self, settings: Settings) -> Bool {
     and every stage: Stage { @has(stage) or settings.amount(stage) == 0 }
 }
 
-// The air that comes back from the servers, once the room has settled. They add heat and no water,
-// and a thrifty plant feeds them air at the warmest edge, with its moisture changed no more than
-// the outline requires. Return air of a fixed moisture would pass for a dehumidifier that costs
-// nothing.
-pub fn Plant.returned(self, outside: Air) -> Air {
-  Air.capped(
-    min(@outline.warmest + @server_rise, highest_temperature),
-    max(min(outside.moisture, @outline.top()), @outline.least_moisture()),
-  )
+// The air that comes back from the servers when their intake is at `room`.
+pub fn Plant.returned(self, outside: Air, room: Temperature) -> Air {
+  Air.capped(@return_temperature(room), @return_moisture(outside))
+}
+
+pub fn Plant.return_temperature(self, room: Temperature) -> Temperature {
+  min(room + @server_rise, highest_temperature)
+}
+
+// The servers add no water, and a thrifty plant changes the air's moisture no more than the outline
+// requires. Return air of a fixed moisture would pass for a dehumidifier that costs nothing.
+pub fn Plant.return_moisture(self, outside: Air) -> Moisture {
+  max(min(outside.moisture, @outline.top()), @outline.least_moisture())
+}
+
+pub fn Plant.mixed(self, outside: Air, share: Percent, room: Temperature) -> Air {
+  legs.mix(outside, @returned(outside, room), share).air
+}
+
+// The journey's return air is just what the servers would make of its intake.
+pub fn Plant.is_settled(self, journey: Journey) -> Bool {
+  journey.returned.temperature == @return_temperature(journey.intake().temperature)
 }
 
 // Milligrams by which the intake may be damper than the return air, which allows for rounding.
@@ -82,12 +96,14 @@ const settling_margin = 50
 // Evaporating into air that goes round again would make the room damper with each pass.
 pub fn Plant.can_sustain(self, journey: Journey) -> Bool {
   journey.settings.return_share == 0
-    or journey.intake().moisture <= @returned(journey.outside).moisture + settling_margin
+    or journey.intake().moisture <= journey.returned.moisture + settling_margin
 }
 
 pub fn Plant.run(self, outside: Air, wanted: Settings) -> Journey {
-  follow(outside, @returned(outside), @limit(wanted), @pad, @coil)
+  follow(outside, @returned(outside, @room(wanted)), @limit(wanted), @pad, @coil)
 }
+
+pub fn Plant.room(self, settings: Settings) -> Temperature { settings.room else @outline.warmest }
 
 // Joules of electricity for each kilogram of air. The heater is electric. The fans are left out,
 // since they move the same air whatever is done to it.

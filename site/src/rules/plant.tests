@@ -29,9 +29,11 @@ test "evaporation is paid for in water, and mixing is free" {
 
 test "return air is the intake's moisture, warmed by the servers" {
   plant = Plant {}
-  expect plant.returned(air_at(5.0, 4.0)) == air_at(37.0, 4.0)
-  expect plant.returned(air_at(30.0, 20.0)) == Air(3700, plant.outline.top())
-  expect plant.returned(air_at(-20.0, 0.3)) == Air(3700, plant.outline.least_moisture())
+  expect plant.returned(air_at(5.0, 4.0), 2700) == air_at(37.0, 4.0)
+  expect plant.returned(air_at(5.0, 4.0), 1850) == air_at(28.5, 4.0)
+  expect plant.returned(air_at(5.0, 4.0), 5500) == air_at(60.0, 4.0)
+  expect plant.returned(air_at(30.0, 20.0), 2700) == Air(3700, plant.outline.top())
+  expect plant.returned(air_at(-20.0, 0.3), 2700) == Air(3700, plant.outline.least_moisture())
 }
 
 // At 37 °C, each hundredth of a degree evaporates 3.94 mg.

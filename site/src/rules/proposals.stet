@@ -1,8 +1,9 @@
-// The least work by which each treatment could take mixed air into the outline. These are only
+// The least work by which each treatment could keep the intake inside the outline. These are only
 // proposals, which the search then runs through the plant.
 import ../proofs/air_facts { enthalpy_solved }
+import ./blend { Blend }
 import ./drying { Drying }
-import ./moist_air { Air, enthalpy, joule, moisture_at, temperature_at }
+import ./moist_air { Air, Percent, enthalpy, joule, moisture_at, temperature_at }
 import ./journey { Settings }
 import ./legs { Drop }
 import ./outline { Outline }
@@ -11,32 +12,48 @@ import ./saturation { highest_temperature, lowest_temperature }
 import ./treatment { Treatment, token_amount }
 
 // It's none where it's plain that the treatment can't help, which saves running the plant.
-pub fn proposal(treatment: Treatment, plant: Plant, drying: Drying, mixed: Air) -> Settings? {
-  outline = plant.outline
-  if outline.holds(mixed) { return Settings {} }
-  if mixed.moisture > outline.top() {
-    return if treatment == :chill_reheat { drying.proposal(plant, mixed) } else { none }
+pub fn proposal(
+  treatment: Treatment,
+  plant: Plant,
+  drying: Drying,
+  outside: Air,
+  share: Percent,
+) -> Settings? {
+  match treatment {
+    :evaporate_chill if outside.moisture > plant.outline.top() => none
+    :evaporate_chill => wet_then_chill(plant, outside)
+    :chill_reheat => drying.proposal(plant, outside, share)
+    else => one_stage(treatment, plant.outline, Blend(plant, outside, share))
+  }
+}
+
+// With one paid stage at most, choosing the room's temperature settles how much that has to do.
+pub fn one_stage(treatment: Treatment, outline: Outline, mixture: Blend) -> Settings? {
+  if mixture.moisture > outline.top() { return none }
+  if mixture.moisture < outline.least_moisture() and not treatment.may_use(:evaporate) {
+    return none
   }
 
-  if mixed.moisture < outline.least_moisture() and not treatment.may_use(:evaporate) { return none }
-  match treatment {
-    :untreated | :mix => none
-    :evaporate | :mix_evaporate => Settings {
-      wetting: max(least_wetting(outline, mixed), excess_heat(outline, mixed)),
+  unheated = mixture.warmest_room(outline)
+  if treatment == :reheat {
+    room = max(unheated else outline.coolest, outline.coolest_for(mixture.moisture))
+    return if mixture.excess(room) > 0 {
+      none
+    } else {
+      Settings { reheat: -mixture.excess(room), room }
     }
-    :chill | :mix_chill => Settings { chill: excess_heat(outline, mixed) }
-    :evaporate_chill => wet_then_chill(plant, mixed)
-    :reheat => Settings { reheat: as_drop(outline.coolest_for(mixed.moisture) - mixed.temperature) }
-    :chill_reheat if mixed.temperature > outline.warmest => none
-    :chill_reheat => drying.proposal(plant, mixed)
   }
+
+  room = try unheated
+  excess = as_drop(mixture.excess(room))
+  if treatment.may_use(:evaporate) { return Settings { wetting: excess, room } }
+  if treatment.may_use(:chill) { return Settings { chill: excess, room } }
+  if excess == 0 { Settings { room } } else { none }
 }
 
 fn as_drop(difference: Int) -> Drop {
   difference.clamp(0, highest_temperature - lowest_temperature)
 }
-
-fn excess_heat(outline: Outline, air: Air) -> Drop { as_drop(air.temperature - outline.warmest) }
 
 // The wetting that just lifts air over the driest edge.
 pub fn least_wetting(outline: Outline, air: Air) -> Drop {

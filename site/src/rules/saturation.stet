@@ -41,3 +41,15 @@ pub proof fn warmer_air_holds_more(cooler: Temperature, warmer: Temperature) {
   require cooler <= warmer
   claim saturation(cooler) <= saturation(warmer)
 }
+
+// A hundredth of a degree never makes room for more than 92 mg.
+pub proof fn saturation_is_gradual(cooler: Temperature, warmer: Temperature) {
+  require cooler <= warmer
+  claim saturation(warmer) - saturation(cooler) <= 92 * (warmer - cooler)
+  decreases warmer - cooler
+
+  if cooler < warmer {
+    prove every at in 0..121 { curve[at + 1] - curve[at] <= 9100 }
+    saturation_is_gradual(cooler + 1, warmer)
+  }
+}

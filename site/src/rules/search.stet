@@ -2,7 +2,6 @@
 import ./drying { Drying }
 import ./moist_air { Air, Percent }
 import ./journey { Journey, Settings }
-import ./legs
 import ./plant { Plant }
 import ./proposals { proposal }
 import ./saturation { highest_temperature }
@@ -17,6 +16,7 @@ pub spec fn is_sound(plan: Plan, plant: Plant, outside: Air) -> Bool {
     and plan.treatment.permits(plan.journey.settings)
     and plant.outline.holds(plan.journey.intake())
     and plant.can_sustain(plan.journey)
+    and plant.is_settled(plan.journey)
     and plan.cost == plant.cost(plan.journey)
     and plan.cost >= 0
 }
@@ -35,7 +35,7 @@ pub fn cheapest(plant: Plant, outside: Air) -> Plan? {
 
   // No plan counts on heat that the servers didn't give.
   claim if result is some(plan) {
-    plant.returned(outside).temperature
+    plan.journey.returned.temperature
       == min(plan.journey.intake().temperature + plant.server_rise, highest_temperature)
   }
 
@@ -119,8 +119,7 @@ pub fn cheapest_with_share(
     is_sound(plan, plant, outside) and plan.treatment == treatment
   }
 
-  mixed = legs.mix(outside, plant.returned(outside), share).air
-  settings = try proposal(treatment, plant, drying, mixed)
+  settings = try proposal(treatment, plant, drying, outside, share)
   checked(treatment, plant, outside, Settings { ..settings, return_share: share })
 }
 
@@ -130,6 +129,6 @@ fn checked(treatment: Treatment, plant: Plant, outside: Air, settings: Settings)
 
   journey = plant.run(outside, settings)
   if not treatment.permits(journey.settings) or not plant.can_sustain(journey) { return none }
-  if not plant.outline.holds(journey.intake()) { return none }
+  if not plant.outline.holds(journey.intake()) or not plant.is_settled(journey) { return none }
   Plan { treatment, journey, cost: plant.cost(journey) }
 }

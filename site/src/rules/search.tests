@@ -22,10 +22,12 @@ test "each kind of weather gets the treatment that an engineer would pick" {
 
 test "a plan does no more than it has to" {
   // A quarter of air at −3 °C is the least that brings return air from 37 °C down to 27 °C.
-  expect cheapest(Plant {}, air_at(-3.0, 3.0))?.journey.settings == Settings { return_share: 75 }
-  expect cheapest(Plant {}, air_at(34.0, 4.0))?.journey.settings == Settings { wetting: 700 }
+  expect cheapest(Plant {}, air_at(-3.0, 3.0))?.journey.settings
+    == Settings { return_share: 75, room: 2700 }
+  expect cheapest(Plant {}, air_at(34.0, 4.0))?.journey.settings
+    == Settings { wetting: 700, room: 2700 }
   at_the_top = Air.capped(2900, Plant {}.outline.top())
-  expect cheapest(Plant {}, at_the_top)?.journey.settings == Settings { chill: 200 }
+  expect cheapest(Plant {}, at_the_top)?.journey.settings == Settings { chill: 200, room: 2700 }
 }
 
 test "the pad relieves the chiller right up to the top of the outline" {
@@ -36,7 +38,38 @@ test "the pad relieves the chiller right up to the top of the outline" {
 test "return air neither dries nor dampens the room for free" {
   expect treatment_for(Plant { switched_off: [:chill] }, 19.0, 12.0) is none
   expect treatment_for(Plant { switched_off: [:evaporate, :chill] }, -10.0, 1.0) is none
-  expect cheapest(Plant {}, air_at(45.0, 2.5))?.journey.settings == Settings { wetting: 1800 }
+  expect cheapest(Plant {}, air_at(45.0, 2.5))?.journey.settings
+    == Settings { wetting: 1800, room: 2700 }
+}
+
+test "return air is each plan's intake plus the servers' rise" {
+  half = Plant { most_return: 50 }
+  for (plant, celsius, percent, treatment, mixed, intake) in [
+    (half, 0, 80.0, Treatment.reheat, 1400, 1800),
+    (half, 9, 60.0, Treatment.mix, 1900, 1900),
+    (Plant {}, 20, 40.0, Treatment.untreated, 2000, 2000),
+    (Plant {}, 32, 70.0, Treatment.mix_chill, 3700, 2700),
+    (Plant { most_return: 80 }, 32, 70.0, Treatment.chill_reheat, 3294, 2319),
+  ] {
+    plan =
+      cheapest(plant, Air.at_humidity(celsius * 100, percent)) else panic("this air can be reached")
+    way = plan.journey
+    expect (
+      plan.treatment,
+      way.mixed.air.temperature,
+      way.intake().temperature,
+      way.returned.temperature,
+    ) == (treatment, mixed, intake, intake + 1000)
+  }
+}
+
+test "return air stops at 60 °C" {
+  plant = Plant { outline: Preset.a3.outline, server_rise: 2500 }
+  expect cheapest(plant, air_at(38.0, 5.0))?.journey.returned == air_at(60.0, 5.0)
+}
+
+test "an hour that needs both heat and moisture is unreachable" {
+  expect cheapest(Plant { most_return: 70 }, Air.at_humidity(-2000, 70.0)) is none
 }
 
 test "a cold hour that the servers can't keep warm needs the heater" {
@@ -65,7 +98,7 @@ test "a good chiller dries air further than it has to, where that saves reheatin
 
   poor = Plant { ..dry_room, performance: 40 }
   expect cheapest(poor, air_at(30.0, 18.0))?.journey.settings
-    == Settings { chill: 2130, reheat: 2630 }
+    == Settings { chill: 2130, reheat: 2630, room: 3500 }
 }
 
 // The grid found this. Water costs within 2% of what chilling does, and neither end is the
@@ -97,7 +130,7 @@ test "a stage runs for a token amount if that's all that the air needs or can ta
   nearly_full = Air.capped(3400, plant.outline.top() - 10)
   expect cheapest(plant, nearly_full)?.journey.settings == Settings { wetting: 2, chill: 698 }
   expect cheapest(plant, Air.capped(1503, 99_000))?.journey.settings
-    == Settings { chill: 3, reheat: 819 }
+    == Settings { chill: 3, reheat: 819, room: 2319 }
 }
 
 test "a tie goes to the earlier treatment" {
@@ -124,21 +157,43 @@ data Trial {
   water_price: Fifths,
 }
 
-// This knows nothing of how the search works. It tries settings on a grid, and keeps the least cost
-// of those that some listed treatment permits.
+// The plant can keep this up: it neither warms, cools nor dampens the room with each pass.
+fn lasts(plant: Plant, way: journey.Journey) -> Bool {
+  plant.outline.holds(way.intake())
+    and plant.can_sustain(way)
+    and way.returned.temperature == min(way.intake().temperature + plant.server_rise, 6000)
+}
+
+// The first stage runs by `first`, and the last takes the air from there to the room's temperature.
+fn settings_ending_at(
+  plant: Plant,
+  outside: Air,
+  return_share: Percent,
+  room: Int,
+  first: Int,
+) -> List<Settings> {
+  idle = Settings { return_share, room }
+  wetted = plant.run(outside, Settings { ..idle, wetting: first }).intake().temperature
+  chilled = plant.run(outside, Settings { ..idle, chill: first }).intake().temperature
+  [
+    Settings { ..idle, wetting: first, chill: max(wetted - room, 0) },
+    Settings { ..idle, chill: first, reheat: max(room - chilled, 0) },
+  ]
+}
+
+// This knows nothing of how the search works. It tries rooms and settings on a grid, and keeps the
+// least cost of those that some listed treatment permits.
 fn least_cost_on_a_grid(plant: Plant, outside: Air) -> Int? {
   listed = Treatment.all.filter(treatment => treatment.is_listed(plant))
   var costs = List<Int>()
-  for return_share in 0..=plant.most_return by 10 {
-    for wetting in 0..=3000 by 100 {
-      for chill in 0..=4000 by 100 {
-        for reheat in 0..=4000 by 100 {
-          settings = Settings { return_share, wetting, chill, reheat }
-          if not listed.any(treatment => treatment.permits(settings)) { break }
-          journey = plant.run(outside, settings)
-          if plant.outline.holds(journey.intake()) and plant.can_sustain(journey) {
-            costs.push(plant.cost(journey))
-          }
+  for return_share in 0..=plant.most_return by 5 {
+    for room in plant.outline.coolest..=plant.outline.warmest by 100 {
+      mixed = plant.run(outside, Settings { return_share, room }).intake()
+      for first in List.filled_by(41, at => at * 100) + [max(mixed.temperature - room, 0)] {
+        for settings in settings_ending_at(plant, outside, return_share, room, first) {
+          if not listed.any(treatment => treatment.permits(settings)) { continue }
+          way = plant.run(outside, settings)
+          if lasts(plant, way) { costs.push(plant.cost(way)) }
         }
       }
     }
@@ -199,8 +254,8 @@ fn draw(edit dice: random.Rng, low: Int, high: Int) -> Int {
   (low - spare + dice.below(high - low + 2 * spare + 1)).clamp(low, high)
 }
 
-// Every hundredth of a degree of the first paid stage, each with the least of the second that
-// clears the outline's edges.
+// Every hundredth of a degree that the first paid stage could reach, each with the least of the
+// second that clears the outline's edges.
 fn two_stage_settings(plant: Plant, outside: Air, shares: [Percent]) -> List<Settings> {
   var found = List<Settings>()
   for first in 0..=6000 {
@@ -211,9 +266,11 @@ fn two_stage_settings(plant: Plant, outside: Air, shares: [Percent]) -> List<Set
     })
 
     for return_share in shares {
-      chilled = plant.run(outside, Settings { return_share, chill: first }).intake()
-      reheat = max(plant.outline.coolest_for(chilled.moisture) - chilled.temperature, 0)
-      found.push(Settings { return_share, chill: first, reheat })
+      depth = Air.capped(first, 200_000)
+      room = max(plant.outline.coolest_for(min(depth.moisture, outside.moisture)), first)
+      mixed = plant.run(outside, Settings { return_share, room }).intake()
+      chill = max(mixed.temperature - first, 0)
+      found += settings_ending_at(plant, outside, return_share, room, chill)[1..]
     }
   }
 
@@ -235,7 +292,7 @@ test "in any plant, no settings beat the search" (seed: u32) {
 
   for settings in two_stage_settings(plant, outside, shares) {
     journey = plant.run(outside, settings)
-    if not plant.outline.holds(journey.intake()) or not plant.can_sustain(journey) { continue }
+    if not lasts(plant, journey) { continue }
 
     // What the search skips never saves as much as 30 J, which warms air by 0.03 degrees.
     first_stage = if settings.wetting > 0 { settings.wetting } else { settings.chill }

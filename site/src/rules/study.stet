@@ -37,9 +37,21 @@ pub fn Study.journey(self) -> Journey {
     result == plan.journey
   }
 
+  claim if @by_hand is none { @plant.is_settled(result) }
   claim result.outside == @outside and @plant.allows(result.settings)
 
-  @plant.run(@outside, @by_hand else (@cheapest()?.journey.settings else Settings {}))
+  if @by_hand is some(settings) { return @run_by_hand(settings) }
+  @cheapest()?.journey else @plant.run(@outside, Settings { room: @outside.temperature })
+}
+
+// Return air stays where it was when the person took over, so that a leg doesn't move the points
+// before it. But it comes from a room that's within the outline, or mixing might never get there.
+fn Study.run_by_hand(self, settings: Settings) -> Journey {
+  (coolest, warmest) = (@plant.outline.coolest, @plant.outline.warmest)
+  @plant.run(@outside, Settings {
+    ..settings,
+    room: settings.room.map(room => room.clamp(coolest, warmest)),
+  })
 }
 
 // How far a stage can take the air that now enters it.
@@ -61,10 +73,8 @@ pub fn Study.with_amount(self, stage: Stage, amount: Int) -> Study {
   Study { ..self, by_hand: settings }
 }
 
-pub fn Study.returned(self) -> Air { @plant.returned(@outside) }
-
 pub fn Study.with_return_at(self, temperature: Int) -> Study {
-  server_rise = (temperature - @plant.outline.warmest).clamp(least_rise, most_rise)
+  server_rise = (temperature - @plant.room(@journey().settings)).clamp(least_rise, most_rise)
   Study { ..self, plant: Plant { ..@plant, server_rise } }
 }
 
@@ -74,5 +84,5 @@ pub fn Study.with_edge(self, edge: Edge, goal: Int) -> Study {
 
 // Where a stage would leave the air if it were set to `amount`.
 pub fn Study.air_after(self, journey: Journey, stage: Stage, amount: Int) -> Air {
-  @plant.run(@outside, journey.settings.with_amount(stage, amount)).leg(stage).air
+  @run_by_hand(journey.settings.with_amount(stage, amount)).leg(stage).air
 }

@@ -1,3 +1,4 @@
+import ../weather/climates { Climate }
 import ./samples { air_at }
 
 test "hours are counted and added up under their treatments" {
@@ -27,4 +28,17 @@ test "the year's electricity, drained water and cost are its hours' added up" {
 
 test "no hours make empty tallies" {
   expect tally([]).size == 10 and tally([]).all(row => row.hours == 0 and row.usage == Usage {})
+}
+
+test "the headline only counts the cold hours that the servers keep warm" {
+  set_time_limit(120s)
+  (climate, most_return, free) = each(
+    (Climate.maritime, 50, 5857),
+    (Climate.subarctic, 70, 5546),
+    (Climate.subarctic, 100, 8628),
+    (Climate.continental, 100, 7722),
+  )
+
+  outcomes = sort_hours(Plant { most_return }, climate.year().hours.map(hour => hour.air))
+  expect free_cooling_hours(outcomes) == free and tally(outcomes).sum(row => row.hours) == 8760
 }

@@ -67,12 +67,12 @@ test "the cheapest journey follows the outside air, until a leg is set by hand" 
   expect verdict(tab)[0] == "Fit for the servers, at no cost"
   expect verdict(tab)[2] == "The cheapest listed treatment is Mix."
   expect figures(tab, ".card-mix")
-    == ["68% return air", "Outside air", "32.0 kg/s", "Cooling", "1,038 kW"]
+    == ["68% return air", "Outside air", "32.0 kg/s", "Cooling", "1,014 kW"]
 
   tab.type("How much to reheat", "20")
   expect tab.attribute("By hand", "aria-pressed") == "true"
   expect verdict(tab)
-    == ["Fit for the servers, at $2.42 an hour", "27.0 °C · 4.3 g/kg · 20%", "Use Mix, at no cost."]
+    == ["Fit for the servers, at $2.42 an hour", "26.5 °C · 4.3 g/kg · 20%", "Use Mix, at no cost."]
 }
 
 test "a journey that evaporates into recirculated air is said not to last" {

@@ -7,7 +7,7 @@ import ../rules/study { Study }
 
 pub view Route(frame: Frame, study: Study, journey: Journey, held: Grip?) {
   live foot = frame.spot(Grip.edge(:driest).air(study, journey))
-  live returned = frame.spot(study.returned())
+  live returned = frame.spot(journey.returned)
 
   <svg viewBox="0 0 100 100" preserveAspectRatio="none" aria-hidden="true">
     <path class="outline" d={shapes.outline_shape(frame, study.plant.outline)}/>
