@@ -4,7 +4,7 @@ import ../rules/journey { Settings }
 import ../rules/moist_air { Air, Percent }
 import ../rules/plant { Plant }
 import ../rules/saturation { Temperature }
-import ../rules/search { Plan, cheapest }
+import ../rules/search { Plan, cheapest, is_as_good }
 import ../rules/treatment { Treatment }
 import ./rivals { idle_stages_do_nothing, mixture_is_sustained, one_stage_is_matched }
 import ./two_stages { chilled_and_reheated, wet_and_chilled }
@@ -20,12 +20,6 @@ pub spec fn reaches(treatment: Treatment, plant: Plant, outside: Air, settings: 
 
 pub spec fn costs_at_most(found: Plan?, most: Int) -> Bool {
   found is some(plan) and plan.cost <= most
-}
-
-// The plan costs less, or else costs the same and has a treatment that's no later in the list.
-pub spec fn is_as_good(found: Plan?, treatment: Treatment, cost: Int) -> Bool {
-  found is some(plan)
-    and (plan.cost < cost or (plan.cost == cost and Int(plan.treatment) <= Int(treatment)))
 }
 
 // The first of two paid stages runs, but by less than a tenth of a degree. The search may skip

@@ -8,10 +8,12 @@ import ../rules/moist_air { Air, Percent }
 import ../rules/plant { Plant }
 import ../rules/proposals { one_stage, proposal }
 import ../rules/saturation { Temperature, saturation, warmer_air_holds_more }
-import ../rules/search { cheapest, cheapest_by, cheapest_with_share, is_no_dearer }
+import ../rules/search {
+  beats_every_share, cheapest, cheapest_with_share, is_as_good, is_priced_out,
+}
 import ../rules/treatment { Treatment }
 import ./air_facts { fog_warms_the_air, humidity_edge_rises, outline_is_below_saturation }
-import ./cheapest_plan { costs_at_most, is_as_good, reaches }
+import ./cheapest_plan { costs_at_most, reaches }
 import ./least_work {
   air_of, is_clear, least_chilling, least_evaporation, least_mixing, least_reheating,
   smaller_step_is_less_heat,
@@ -45,18 +47,22 @@ pub proof fn rival_is_matched(
   require treatment.is_listed(plant)
   require proposal(treatment, plant, Drying(plant), outside, settings.return_share) is not none
   require reaches(treatment, plant, outside, rival(treatment, plant, outside, settings))
-  claim is_as_good(
+  claim is_priced_out(
     cheapest(plant, outside),
     treatment,
-    plant.cost(plant.run(outside, rival(treatment, plant, outside, settings))),
+    plant,
+    Drying(plant),
+    outside,
+    settings.return_share,
   )
+    or is_as_good(
+      cheapest(plant, outside),
+      treatment,
+      plant.cost(plant.run(outside, rival(treatment, plant, outside, settings))),
+    )
 
   rival_is_tried(treatment, plant, outside, settings)
-  prove is_no_dearer(
-    cheapest_by(treatment, plant, Drying(plant), outside),
-    cheapest_with_share(treatment, plant, Drying(plant), outside, settings.return_share),
-  )
-  prove Treatment.all[Int(treatment)] == treatment
+  prove beats_every_share(cheapest(plant, outside), treatment, plant, Drying(plant), outside)
 }
 
 pub spec fn mixed_air(plant: Plant, outside: Air, settings: Settings) -> Air {

@@ -11,13 +11,14 @@ import ../rules/proposals { least_wetting, most_wetting, proposal, split_cost, w
 import ../rules/saturation {
   Moisture, Temperature, saturation, saturation_is_gradual, warmer_air_holds_more,
 }
-import ../rules/search { cheapest }
+import ../rules/search { cheapest, is_as_good }
 import ../rules/treatment { Treatment }
 import ./air_facts {
   curves_rise, damper_air_has_more_heat, enthalpy_solved, humidity_edge_rises,
   outline_is_below_saturation, products_keep_order, warmer_air_has_more_heat,
 }
-import ./cheapest_plan { is_as_good, is_token, reaches }
+import ./cheapest_plan { is_token, reaches }
+import ./depths { none_is_cheaper }
 import ./least_work { wetting_follows_enthalpy }
 import ./rooms { mixture_is_as_damp, warmer_room_has_more_heat }
 import ./rivals {
@@ -313,6 +314,13 @@ proof fn drying_is_matched(plant: Plant, outside: Air, settings: Settings) {
   prove rival(:chill_reheat, plant, outside, settings) == drying_to(plant, outside, share, best)
   rival_is_matched(:chill_reheat, plant, outside, settings)
   only_electricity_is_paid(plant, outside, settings)
+  none_is_cheaper(drying, 0, drying.depths.size, plant, outside, share)
+  more_costs_more(
+    plant,
+    max(drying.least_for(0, drying.depths.size, plant, outside, share), 0),
+    best.electricity_with(plant, outside, share),
+    0,
+  )
   more_costs_more(
     plant,
     best.electricity_with(plant, outside, share),

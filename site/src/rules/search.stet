@@ -21,9 +21,10 @@ pub spec fn is_sound(plan: Plan, plant: Plant, outside: Air) -> Bool {
     and plan.cost >= 0
 }
 
-// Having no plan is dearer than any plan.
-pub spec fn is_no_dearer(first: Plan?, second: Plan?) -> Bool {
-  if second is some(other) { first is some(plan) and plan.cost <= other.cost } else { true }
+// The plan costs less, or else costs the same and has a treatment that's no later in the list.
+pub spec fn is_as_good(found: Plan?, treatment: Treatment, cost: Int) -> Bool {
+  found is some(plan)
+    and (plan.cost < cost or (plan.cost == cost and Int(plan.treatment) <= Int(treatment)))
 }
 
 // It's none if the air is unreachable.
@@ -49,29 +50,58 @@ pub fn cheapest_given(plant: Plant, drying: Drying, outside: Air) -> Plan? {
   }
 
   claim never panics
-  claim every treatment in Treatment.all {
-    if treatment.is_listed(plant) {
-      is_no_dearer(result, cheapest_by(treatment, plant, drying, outside))
-    }
-  }
-
-  // A tie goes to the earlier treatment.
-  claim every treatment in Treatment.all {
-    if treatment.is_listed(plant)
-        and result is some(plan)
-        and Int(treatment) < Int(plan.treatment) {
-      not is_no_dearer(cheapest_by(treatment, plant, drying, outside), plan)
-    }
+  claim every treatment: Treatment {
+    if treatment.is_listed(plant) { beats_every_share(result, treatment, plant, drying, outside) }
   }
 
   var best: Plan? = none
-  for treatment in Treatment.all {
+  for done, treatment in Treatment.all {
+    invariant if best is some(plan) { Int(plan.treatment) < done }
+    invariant every earlier: Treatment {
+      if Int(earlier) < done and earlier.is_listed(plant) {
+        beats_every_share(best, earlier, plant, drying, outside)
+      }
+    }
+
+    prove Int(treatment) == done
     if not treatment.is_listed(plant) { continue }
-    best = cheaper(best, cheapest_by(treatment, plant, drying, outside))
+    best = improved_by(best, treatment, plant, drying, outside)
     if is_free(best) { break }
   }
 
   best
+}
+
+// At each share of return air, the treatment is priced out, or gives nothing better than `found`.
+pub spec fn beats_every_share(
+  found: Plan?,
+  treatment: Treatment,
+  plant: Plant,
+  drying: Drying,
+  outside: Air,
+) -> Bool {
+  every share in 0..most_return(treatment, plant) + 1 {
+    is_priced_out(found, treatment, plant, drying, outside, share)
+      or if cheapest_with_share(treatment, plant, drying, outside, share) is some(other) {
+        is_as_good(found, treatment, other.cost)
+      }
+  }
+}
+
+// Weighing the depths of drying is most of the search's work, and this usually saves it.
+pub fn is_priced_out(
+  found: Plan?,
+  treatment: Treatment,
+  plant: Plant,
+  drying: Drying,
+  outside: Air,
+  share: Percent,
+) -> Bool {
+  treatment == :chill_reheat
+    and found is some(plan)
+    and not drying.depths.is_empty()
+    and plan.cost
+      <= plant.price(max(drying.least_for(0, drying.depths.size, plant, outside, share), 0), 0)
 }
 
 fn is_free(plan: Plan?) -> Bool { plan is some(found) and found.cost == 0 }
@@ -88,18 +118,25 @@ pub fn most_return(treatment: Treatment, plant: Plant) -> Percent {
 
 // Tries every whole percentage of return air. It starts from the most, so that of two plans that
 // cost the same, it gives the one that demands less outside air.
-pub fn cheapest_by(treatment: Treatment, plant: Plant, drying: Drying, outside: Air) -> Plan? {
-  claim if result is some(plan) {
-    is_sound(plan, plant, outside) and plan.treatment == treatment
-  }
-
+fn improved_by(
+  earlier: Plan?,
+  treatment: Treatment,
+  plant: Plant,
+  drying: Drying,
+  outside: Air,
+) -> Plan? {
+  proved require if earlier is some(plan) { Int(plan.treatment) <= Int(treatment) }
+  claim result == earlier
+    or (result is some(plan)
+      and is_sound(plan, plant, outside)
+      and plan.treatment == treatment
+      and if earlier is some(other) { plan.cost < other.cost })
   claim never panics
-  claim every share in 0..most_return(treatment, plant) + 1 {
-    is_no_dearer(result, cheapest_with_share(treatment, plant, drying, outside, share))
-  }
+  claim beats_every_share(result, treatment, plant, drying, outside)
 
-  var best: Plan? = none
+  var best = earlier
   for share in reverse 0..most_return(treatment, plant) + 1 {
+    if is_priced_out(best, treatment, plant, drying, outside, share) { continue }
     best = cheaper(best, cheapest_with_share(treatment, plant, drying, outside, share))
     if is_free(best) { break }
   }
