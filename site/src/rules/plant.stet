@@ -90,6 +90,15 @@ pub fn Plant.is_settled(self, journey: Journey) -> Bool {
   journey.returned.temperature == @return_temperature(journey.intake().temperature)
 }
 
+// The servers would send this journey's intake back more than a tenth of a degree from where its
+// return air is, and some of that would be mixed in.
+pub fn Plant.would_drift(self, journey: Journey) -> Bool {
+  claim not (result and @is_settled(journey))
+
+  gap = journey.returned.temperature - @return_temperature(journey.intake().temperature)
+  journey.settings.return_share > 0 and gap.abs() > degree / 10
+}
+
 // Milligrams by which the intake may be damper than the return air, which allows for rounding.
 const settling_margin = 50
 

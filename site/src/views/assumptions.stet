@@ -8,9 +8,9 @@ pub view Assumptions() {
     </p>
     <p>
       <b>"Return air. "</b>
-      "Servers add heat and no water, so return air is the outline's warmest air plus their heat. "
+      "Servers add heat and no water, so return air is the intake plus their heat, up to 60 °C. "
       "It's as moist as outside air, held within the outline. Sending it round again can't dry or dampen the room. "
-      "A cooler intake would give cooler return air than this, so with Least outside air at 20% or more, some cold hours are counted that would need heat."
+      "When you set the legs by hand, return air stays where it was, and the page says if the room wouldn't stay at that temperature."
     </p>
     <p>
       <b>"What's left out. "</b>

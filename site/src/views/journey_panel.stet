@@ -8,7 +8,7 @@ import ../state/desk
 import ../state/tracing
 import ./fields { AirFields }
 import ./leg_card { LegCard }
-import ./words { describe, money }
+import ./words { celsius, describe, money }
 
 pub view JourneyPanel() {
   live is_by_hand = desk.current.by_hand is not none
@@ -68,7 +68,9 @@ fn hourly(cost: Int) -> Text {
 view Verdict() {
   live intake = desk.journey.intake()
   live crossed = Edge.all.filter(edge => desk.current.plant.outline.is_past(edge, @intake))
-  live is_fit = @crossed.is_empty() and desk.current.plant.can_sustain(desk.journey)
+  live is_dampening = not desk.current.plant.can_sustain(desk.journey)
+  live is_drifting = desk.current.plant.would_drift(desk.journey)
+  live is_fit = @crossed.is_empty() and not @is_dampening and not @is_drifting
   live cost = desk.current.plant.cost(desk.journey)
   live best = desk.current.cheapest()
 
@@ -86,8 +88,14 @@ view Verdict() {
       }
     </h3>
     <p class="intake">{describe(@intake)}</p>
-    if @crossed.is_empty() and not @is_fit {
+    if @crossed.is_empty() and @is_dampening {
       <p>"It can't last, since the room would get damper with each pass."</p>
+    }
+    if @is_drifting {
+      warmed = desk.current.plant.return_temperature(@intake.temperature)
+      <p>
+        "The room wouldn't stay at this temperature: its return air would be {celsius(warmed)}, not {celsius(desk.journey.returned.temperature)}."
+      </p>
     }
     <p class="advice">
       match @best {

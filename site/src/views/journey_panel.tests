@@ -71,8 +71,83 @@ test "the cheapest journey follows the outside air, until a leg is set by hand" 
 
   tab.type("How much to reheat", "20")
   expect tab.attribute("By hand", "aria-pressed") == "true"
-  expect verdict(tab)
-    == ["Fit for the servers, at $2.42 an hour", "26.5 °C · 4.3 g/kg · 20%", "Use Mix, at no cost."]
+  expect verdict(tab) == [
+    "Fit for the servers, at $2.42 an hour",
+    "26.5 °C · 4.3 g/kg · 20%",
+    "The room wouldn't stay at this temperature: its return air would be 36.5 °C, not 36.3 °C.",
+    "Use Mix, at no cost.",
+  ]
+}
+
+fn open_cheapest(least_outside_air: Str, temperature: Str, humidity: Str) -> BrowserTab {
+  tab = open_tab("/")
+  tab.click("Cheapest")
+  tab.type("Least outside air", least_outside_air)
+  set_outside(tab, temperature, humidity)
+  tab
+}
+
+fn temperatures(tab: BrowserTab, grips: [Str]) -> List<Text> {
+  grips.map(grip => Text(reading(tab, grip).cut(' ').0))
+}
+
+// By hand: four degrees at 1,011.6 J each is 405 kW, at 12 cents.
+test "a cold hour's chart and figures have the heater making up what the servers don't give" {
+  tab = open_cheapest("50", "0", "80")
+  expect temperatures(tab, ["Return", "Mix", "Reheat"]) == ["28.0", "14.0", "18.0"]
+  expect figures(tab, ".card-reheat") == ["by 4.0 °C", "Heating", "405 kW", "Electricity", "405 kW"]
+  expect verdict(tab) == [
+    "Fit for the servers, at $48.55 an hour",
+    "18.0 °C · 3.0 g/kg · 24%",
+    "The cheapest listed treatment is Reheat.",
+  ]
+
+  tab.click("Heater")
+  expect verdict(tab)[2] == "Unreachable: no listed treatment brings this air in."
+  set_outside(tab, "9", "60")
+  expect verdict(tab)[0] == "Fit for the servers, at no cost"
+  expect temperatures(tab, ["Return", "Mix"]) == ["29.0", "19.0"]
+}
+
+test "each leg's figures follow from return air that follows the intake" {
+  tab = open_cheapest("0", "20", "40")
+  expect temperatures(tab, ["Return"]) == ["30.0"] and figures(tab, ".card-mix")[4] == "1,017 kW"
+  set_outside(tab, "-20", "70")
+  expect verdict(tab)[2].ends_with("Mix + evaporate.")
+    and figures(tab, ".card-evaporate")[4] == "83.9 L/h"
+  set_outside(tab, "35", "20")
+  expect verdict(tab)[2].ends_with("is Evaporate.")
+    and figures(tab, ".card-evaporate")[4] == "1,150 L/h"
+  set_outside(tab, "32", "70")
+  expect verdict(tab)[2].ends_with("Mix + chill.") and figures(tab, ".card-chill")[4] == "257 kW"
+
+  tab.type("Least outside air", "20")
+  tab.press("enter")
+  expect temperatures(tab, ["Reheat", "Return"]) == ["23.2", "33.2"]
+  expect figures(tab, ".card-chill")[4..] == ["595 kW", "Drained", "755 L/h"]
+  expect figures(tab, ".card-reheat")[4] == "840 kW"
+}
+
+test "moving the return point sets the servers' rise from the intake" {
+  tab = open_cheapest("0", "20", "40")
+  tab.press_in("Drag: Return", "right")
+  expect tab.value("Servers warm it by") == "10.5" and temperatures(tab, ["Return"]) == ["30.5"]
+}
+
+test "a journey that's set by hand says when the room wouldn't stay at its temperature" {
+  tab = open_cheapest("50", "0", "80")
+  settled = verdict(tab)
+  tab.click("By hand")
+  expect verdict(tab) == settled
+  tab.type("How much to reheat", "410")
+  expect verdict(tab)[2] == "Use Reheat, at $48.55 an hour."
+  tab.type("How much to reheat", "0")
+  expect verdict(tab)[2]
+    == "The room wouldn't stay at this temperature: its return air would be 24.0 °C, not 28.0 °C."
+
+  // With no return air, the intake doesn't depend on it.
+  tab.type("How much to mix", "0")
+  expect verdict(tab)[2] == "Use Reheat, at $48.55 an hour."
 }
 
 test "a journey that evaporates into recirculated air is said not to last" {
@@ -82,7 +157,8 @@ test "a journey that evaporates into recirculated air is said not to last" {
   tab.type("How much to mix", "100")
   tab.type("How much to evaporate", "1100")
   expect verdict(tab)[2] == "It can't last, since the room would get damper with each pass."
-  expect verdict(tab)[3].starts_with("Use Evaporate")
+  expect verdict(tab)[3].ends_with("would be 36.0 °C, not 37.0 °C.")
+  expect verdict(tab)[4].starts_with("Use Evaporate")
 }
 
 test "fog in the mixing box shows as drained water" {
@@ -97,7 +173,7 @@ test "switching a stage off takes away its leg, and can leave air unreachable" {
   tab = open_tab("/")
   tab.click("Chiller")
   expect figures(tab, ".card-chill") == ["switched off"] and tab.count(css(".leg")) == 3
-  expect verdict(tab)[2] == "Unreachable: no listed treatment brings this air in."
+  expect verdict(tab)[3] == "Unreachable: no listed treatment brings this air in."
   tab.click("Chiller")
   expect figures(tab, ".card-chill")[0] == "by 17.5 °C"
 }
