@@ -73,6 +73,13 @@ test "the weather isn't read from the indoor columns beside it" {
   }
 }
 
+test "a wet bulb or a dew point isn't read as the temperature" {
+  log = read_weather("Time,WB Temp,DP Temp,DB Temp,RH\n01:00,19,8.7,35,20", Defaults {})
+  expect log.hours.map(hour => hour.air) == airs("35,20") and log.headings == [("DB Temp", "RH")]
+  expect airs("Time,DP Temp,DB Temp\n01:00,8.7,35") == [Air(3500, saturation(870))]
+  expect read_weather("Time,WB Temp,RH\n01:00,19,20", Defaults {}) fails UnknownHeadings {}
+}
+
 // Headings that logs and weather services put beside the hour's outside air.
 const bystanders: List<Text> = [
   "Inside Temp", "Indoor humidity", "Room RH", "Supply air temp", "Return dew point",
