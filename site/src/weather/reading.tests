@@ -80,6 +80,26 @@ test "a wet bulb or a dew point isn't read as the temperature" {
   expect read_weather("Time,WB Temp,RH\n01:00,19,20", Defaults {}) fails UnknownHeadings {}
 }
 
+table Spelling | before: Str    | after: Str {
+  first        | ""             | " Temp"
+  last         | "Temperature " | ""
+  outside      | "Outside "     | " temp (°C)"
+  joined       | "temp_"        | ""
+  run_in       | ""             | "Temp"
+  run_on       | "Temp"         | ""
+}
+
+fn Spelling.of(self, name: Str) -> Text { "{@before}{name}{@after}" }
+
+test "only the dry bulb is the temperature, however the three are written" (spelling: Spelling) {
+  wet = spelling.of(each("WB", "wb", "Wet bulb"))
+  dew = spelling.of(each("DP", "dp", "Td", "dwpt", "Dew point"))
+  dry = spelling.of(each("DB", "Dry bulb"))
+  expect airs("{wet},{dew},{dry},Outside RH\n18,10,25,50") == [room]
+  expect airs("{dew},{wet},{dry}\n10,18,25") == [dewy]
+  expect read_weather("{wet},{dew},RH\n18,10,50", Defaults {}) fails UnknownHeadings {}
+}
+
 // Headings that logs and weather services put beside the hour's outside air.
 const bystanders: List<Text> = [
   "Inside Temp", "Indoor humidity", "Room RH", "Supply air temp", "Return dew point",
