@@ -108,6 +108,8 @@ fn doubt(name: Str) -> Int {
 fn is_temperature(name: Str) -> Bool {
   (mentions(name, ["temp", "dry"]) or has_word(name, ["t", "db", "tdb", "t2m", "tmpc", "tmpf"]))
     and not mentions(name, ["dew", "wet", "apparent", "feel", "soil"])
+    and not has_short_name(name, ["wb"])
+    and not is_dew_point(name)
 }
 
 fn is_humidity(name: Str) -> Bool {
@@ -116,7 +118,12 @@ fn is_humidity(name: Str) -> Bool {
 }
 
 fn is_dew_point(name: Str) -> Bool {
-  mentions(name, ["dew"]) or has_word(name, ["dp", "td", "dwpt", "dwpc", "dwpf"])
+  mentions(name, ["dew"]) or has_short_name(name, ["dp", "td", "dwpt", "dwpc", "dwpf"])
+}
+
+// It may be a word, or be run into "temp", as in "WBTemp".
+fn has_short_name(name: Str, wanted: [Str]) -> Bool {
+  has_word(name.replace("temperature", " ").replace("temp", " "), wanted)
 }
 
 fn unit_of(name: Str) -> Unit? {
