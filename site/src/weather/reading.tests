@@ -189,6 +189,26 @@ test "tables that are pasted one after another give all their hours" (sheets: Li
   expect airs(text.join("")) == List.filled(sheets.size, room)
 }
 
+// Each hour's place in the calendar, and its whole degrees.
+fn calendar(text: Str) -> List<(Int, Int)> {
+  read_weather(text, Defaults {}).hours
+    .map(hour => (Int(hour.position), hour.air.temperature / 100))
+}
+
+const quarter_hours = """
+  time,temp,rh
+  2026-07-01 00:00,20,40
+  2026-07-01 00:15,21,40
+  2026-07-01 00:30,22,40
+  2026-07-01 00:45,23,40
+  2026-07-01 01:00,24,40
+  2026-07-01 01:15,25,40
+  """
+
+test "readings every fifteen minutes aren't four hours" {
+  expect calendar(quarter_hours) == [(0, 20), (1, 24)] and faults(quarter_hours) == []
+}
+
 const epw_headings = """
   LOCATION,Phoenix,AZ,USA
   DESIGN CONDITIONS,0
