@@ -124,6 +124,11 @@ view Findings(found: Reading) {
       }
     </p>
   }
+  if not found.further_readings.is_empty() {
+    <p>
+      "{found.further_readings.size.with_noun("further reading", "further readings")} will be left out, since each hour counts once."
+    </p>
+  }
   if not found.problems.is_empty() {
     <p class="warning">
       "{found.problems.size.with_noun("line", "lines")} can't be read, and will be left out:"

@@ -63,6 +63,24 @@ test "lines above the headings are named and owned up to as well" {
   expect tab.is_visible("3 lines couldn't be read")
 }
 
+test "further readings in an hour are counted apart from the lines that can't be read" {
+  tab = open_tab("/")
+  tab.click("Paste weather")
+  tab.type(
+    "Hourly weather",
+    "time,temp,rh\n2026-07-01 00:00,M,M\n2026-07-01 00:20,21,40\n2026-07-01 00:40,22,40",
+  )
+  expect findings(tab) == [
+    "1 hour, from 21.0 °C to 21.0 °C and 40% to 40% humidity. Read from “temp” and “rh”.",
+    "1 further reading will be left out, since each hour counts once.",
+    "1 line can't be read, and will be left out:",
+    "Line 2 has no temperature that can be read.",
+  ]
+  tab.click("Sort 1 hour")
+  wait(1s)
+  expect tab.is_visible("1 line couldn't be read")
+}
+
 // No list of headings knows every rival, so the person has to be able to see the choice.
 test "the columns that were read are named before sorting" {
   tab = open_tab("/")

@@ -2,6 +2,7 @@
 import ../rules/moist_air { Air }
 import ../rules/saturation { Temperature, degree, lowest_temperature, saturation }
 import ./columns { Columns, Defaults, Measure, Separator, Unit, number }
+import ./times { differ_only_in_minutes, has_minutes }
 import ./weather { Hour, calendar_time, counted_time }
 
 pub table Fault     | text: Str {
@@ -17,10 +18,12 @@ pub table Fault     | text: Str {
 
 pub data Problem { line_number: Int, fault: Fault }
 
+// `further_readings` are the lines that were left out for being in an hour that's already counted.
 // `place` is only known for an EPW file. `headings` are those of the columns that were read.
 pub data Reading {
   hours: List<Hour>,
   problems: List<Problem>,
+  further_readings: List<Int> = [],
   place: Text? = none,
   headings: List<(Text, Text)> = [],
 }
@@ -29,6 +32,9 @@ pub data Reading {
 pub data UnknownHeadings {}
 
 data Line { number: Int, text: Text }
+
+// What one line says. `time` is as it was written.
+data Row { time: Text?, air: Air }
 
 type Layout = epw | headed(Separator, Columns, width: Size) | bare(Defaults)
 
@@ -60,11 +66,12 @@ const epw_columns = Columns {
 const most_heading_lines = 30
 
 pub fn read_weather(text: Str, defaults: Defaults) -> Reading {
-  // No line goes missing: unless it's blank or a heading, each becomes an hour or is reported.
+  // No line goes missing: unless it's blank or a heading, each becomes an hour, is a further
+  // reading in an hour, or is reported.
   spec filled = filled_lines(text)
   claim succeeds == (find_table(filled, defaults) succeeds)
   claim if succeeds and find_table(filled, defaults) returns found {
-    result.hours.size + result.problems.size + (found.body - found.headings) == filled.size
+    result.lines_accounted_for() + (found.body - found.headings) == filled.size
       and every at, line in filled {
         if at < found.headings {
           is_reported(result, line)
@@ -72,7 +79,7 @@ pub fn read_weather(text: Str, defaults: Defaults) -> Reading {
           is_heading(line.text, found.layout, defaults)
         } else {
           layouts = layouts_of(filled[found.body..], found.layout, defaults)
-          is_read_or_reported(result, line, at - found.body, layouts[at - found.body])
+          is_accounted_for(result, line, layouts[at - found.body])
         }
       }
   }
@@ -87,7 +94,7 @@ pub fn read_weather(text: Str, defaults: Defaults) -> Reading {
   layouts = layouts_of(lines[table.body..], table.layout, defaults)
   below = read_lines(lines[table.body..], layouts)
   Reading {
-    hours: below.hours,
+    ..below,
     problems: above + below.problems,
     place: table.place,
     headings: headings_of(layouts),
@@ -117,12 +124,18 @@ spec fn is_reported(reading: Reading, line: Line) -> Bool {
   any problem in reading.problems { problem.line_number == line.number }
 }
 
-spec fn is_read_or_reported(reading: Reading, line: Line, position: Size, layout: Layout) -> Bool {
-  if read_hour(line.text, position, layout) returns hour {
-    reading.hours.has(hour)
+spec fn is_accounted_for(reading: Reading, line: Line, layout: Layout) -> Bool {
+  if read_row(line.text, layout) returns row {
+    (any hour in reading.hours { hour == row.at(hour.position) })
+      or (reading.further_readings.has(line.number)
+        and any hour in reading.hours { row.is_within(hour) })
   } else {
     is_reported(reading, line)
   }
+}
+
+spec fn Reading.lines_accounted_for(self) -> Int {
+  @hours.size + @further_readings.size + @problems.size
 }
 
 // Old spreadsheets on a Mac end a line with a carriage return alone.
@@ -216,7 +229,7 @@ fn has_number(line: Str) -> Bool {
 }
 
 fn is_hour(line: Str, layout: Layout) -> Bool {
-  _ = read_hour(line, 0, layout) catch _ { return false }
+  _ = read_row(line, layout) catch _ { return false }
   true
 }
 
@@ -241,31 +254,65 @@ fn layouts_of(lines: [Line], first: Layout, defaults: Defaults) -> List<Layout> 
 
 fn read_lines(lines: [Line], layouts: [Layout]) -> Reading {
   require layouts.size == lines.size
-  claim result.hours.size + result.problems.size == lines.size
-  claim every position, line in lines {
-    is_read_or_reported(result, line, position, layouts[position])
-  }
+  claim result.lines_accounted_for() == lines.size
+  claim every at, line in lines { is_accounted_for(result, line, layouts[at]) }
 
-  var hours = List<Hour>(), problems = List<Problem>()
-  for position, line in lines {
-    hour = read_hour(line.text, position, layouts[position]) catch fault {
+  var hours = List<Hour>(), further_readings = List<Int>(), problems = List<Problem>()
+  var places = Places {}
+  for at, line in lines {
+    row = read_row(line.text, layouts[at]) catch fault {
       problems.push(Problem { line_number: line.number, fault })
+      time = time_of(cells_of(line.text, layouts[at]), layouts[at])
+      if not is_same_hour(time, hours.last()?.when) { places.leave_gap(time) }
       continue
     }
 
-    hours.push(hour)
+    if hours.last() is some(last) and row.is_within(last) {
+      further_readings.push(line.number)
+    } else {
+      hours.push(row.at(places.fill(row.time)))
+    }
   }
 
-  Reading { hours, problems }
+  Reading { hours, problems, further_readings }
 }
 
-fn read_hour(line: Str, position: Size, layout: Layout) -> Hour {
-  cells = match layout {
+// The places in the calendar so far. `gap` is the time of the last, if no line could be read for
+// it.
+type Places { taken: Size = 0, gap: Text? = none }
+
+fn Places.leave_gap(edit self, time: Text?) {
+  if not is_same_hour(time, @gap) { @taken += 1 }
+  @gap = time
+}
+
+// A later reading in the same hour fills the gap that a failed one left.
+fn Places.fill(edit self, time: Text?) -> Size {
+  if not is_same_hour(time, @gap) { @taken += 1 }
+  @gap = none
+  @taken - 1
+}
+
+fn is_same_hour(time: Text?, earlier: Text?) -> Bool {
+  time is some(one) and earlier is some(other) and differ_only_in_minutes(one, other)
+}
+
+fn Row.is_within(self, hour: Hour) -> Bool { is_same_hour(@time, hour.when) }
+
+fn Row.at(self, position: Size) -> Hour {
+  Hour { position, when: @time else counted_time(position), air: @air }
+}
+
+fn cells_of(line: Str, layout: Layout) -> List<Text> {
+  match layout {
     :epw => Separator.comma.cells(line)
     :headed(separator, _, _) => separator.cells(line)
     :bare(_) => Separator.of(line).cells(line)
   }
+}
 
+fn read_row(line: Str, layout: Layout) -> Row {
+  cells = cells_of(line, layout)
   found = match layout {
     :epw => epw_columns
     :headed(_, headed, width) if filled_width(cells) <= width <= cells.size => headed
@@ -273,8 +320,15 @@ fn read_hour(line: Str, position: Size, layout: Layout) -> Hour {
     :bare(defaults) => Columns.from_cells(cells, defaults) else fail Fault.not_two_numbers
   }
 
-  when = if layout is :epw { epw_time(cells) } else { written_time(cells, found) }
-  Hour { position, when: when else counted_time(position), air: read_air(cells, found) }
+  Row { time: time_of(cells, layout), air: read_air(cells, found) }
+}
+
+fn time_of(cells: [Text], layout: Layout) -> Text? {
+  match layout {
+    :epw => epw_time(cells)
+    :headed(_, found, _) => written_time(cells, found)
+    :bare(defaults) => written_time(cells, try Columns.from_cells(cells, defaults))
+  }
 }
 
 // Spreadsheets often leave blank cells at the end of a line.
@@ -292,8 +346,16 @@ fn epw_time(cells: [Text]) -> Text? {
   )
 }
 
+// If no heading marks the time of day, it's still known by its colon, ahead of the temperature.
 fn written_time(cells: [Text], found: Columns) -> Text? {
-  written = found.time.filter_map(at => cells.get(at)).join(" ")
+  var parts = found.time.filter_map(at => cells.get(at))
+  if not parts.any(part => has_minutes(part))
+      and cells[..min(found.temperature, cells.size)].first_where(cell => has_minutes(cell))
+        is some(clock) {
+    parts.push(clock)
+  }
+
+  written = parts.join(" ")
   if written.is_blank() { none } else { written }
 }
 

@@ -207,6 +207,13 @@ const quarter_hours = """
 
 test "readings every fifteen minutes aren't four hours" {
   expect calendar(quarter_hours) == [(0, 20), (1, 24)] and faults(quarter_hours) == []
+  expect read_weather(quarter_hours, Defaults {}).further_readings == [3, 4, 5, 7]
+}
+
+test "a time that repeats exactly is still an hour" {
+  expect calendar(
+    "time,temp,rh\n2026-11-01 01:00,20,40\n2026-11-01 01:00,21,40\n2026-11-01 02:00,22,40"
+  ) == [(0, 20), (1, 21), (2, 22)]
 }
 
 // How loggers write a time. H is the hour, T is the same on a twelve-hour clock, and A is AM or PM.
