@@ -271,6 +271,13 @@ test "hours aren't left out for a colon that isn't before their minutes" {
   ) == [(0, 20), (1, 21)]
 }
 
+test "a humidity of 0.89 is 89% if all of its table's are fractions" {
+  expect airs("temp,humidity\n25,0.5\n28,0.89") == airs("25,50\n28,89")
+  expect airs("temp,humidity\n25,0.5\n28,40")
+    == [Air.at_humidity(2500, 0.5), Air.at_humidity(2800, 40.0)]
+  expect airs("temp,humidity\n25,0.5%") == [Air.at_humidity(2500, 0.5)]
+}
+
 const epw_headings = """
   LOCATION,Phoenix,AZ,USA
   DESIGN CONDITIONS,0
