@@ -278,6 +278,35 @@ test "a humidity of 0.89 is 89% if all of its table's are fractions" {
   expect airs("temp,humidity\n25,0.5%") == [Air.at_humidity(2500, 0.5)]
 }
 
+type Damp = Int where 2 <= it <= 105
+type Humidities = List<Damp> where 1 <= it.size <= 5
+
+table Notation | divisor: F64 | sign: Str {
+  percent      | 1.0          | ""
+  signed       | 1.0          | "%"
+  fraction     | 100.0        | ""
+}
+
+test "each table's humidities are the same, as percentages or as fractions" (
+  tables: List<(Notation, Humidities)>,
+) {
+  var text = "", expected = List<Int>()
+  for at, (notation, humidities) in tables {
+    text.add("time,temp,rh\n")
+    for hour, humidity in humidities {
+      text.add(
+        "{at} {hour}:00,25,{(F64(humidity) / notation.divisor).to_fixed(2)}{notation.sign}\n"
+      )
+      expected.push(min(humidity, 100))
+    }
+
+    // Lines that aren't hours have no say.
+    text.add("{at} {humidities.size - 1}:30,25,40\nx,25,999\nx,M,40\n")
+  }
+
+  expect airs(text).map(air => air.humidity().round().to_int_clamped()) == expected
+}
+
 const epw_headings = """
   LOCATION,Phoenix,AZ,USA
   DESIGN CONDITIONS,0
