@@ -124,6 +124,11 @@ view Findings(found: Reading) {
       }
     </p>
   }
+  if found.fraction_hours > 0 {
+    <p>
+      "The humidities were taken as fractions in {found.fraction_hours.with_noun("hour", "hours")}, so 0.5 is 50%."
+    </p>
+  }
   if not found.further_readings.is_empty() {
     <p>
       "{found.further_readings.size.with_noun("further reading", "further readings")} will be left out, since each hour counts once."

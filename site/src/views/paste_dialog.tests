@@ -81,6 +81,21 @@ test "further readings in an hour are counted apart from the lines that can't be
   expect tab.is_visible("1 line couldn't be read")
 }
 
+test "humidities that were taken as fractions are owned up to" {
+  tab = open_tab("/")
+  tab.click("Paste weather")
+  tab.type("Hourly weather", "temp,humidity\n25,0.5\n28,40")
+  expect findings(tab).size == 1
+  tab.type("Hourly weather", "temp,humidity\n25,0.5\n28,0.89")
+  expect findings(tab) == [
+    "2 hours, from 25.0 °C to 28.0 °C and 50% to 89% humidity. Read from “temp” and “humidity”.",
+    "The humidities were taken as fractions in 2 hours, so 0.5 is 50%.",
+  ]
+  tab.click("Sort 2 hours")
+  wait(1s)
+  expect legend(tab) == ["Outside air alone 1", "Mix + chill 1"]
+}
+
 // No list of headings knows every rival, so the person has to be able to see the choice.
 test "the columns that were read are named before sorting" {
   tab = open_tab("/")

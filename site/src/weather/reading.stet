@@ -19,11 +19,13 @@ pub table Fault     | text: Str {
 pub data Problem { line_number: Int, fault: Fault }
 
 // `further_readings` are the lines that were left out for being in an hour that's already counted.
-// `place` is only known for an EPW file. `headings` are those of the columns that were read.
+// `fraction_hours` counts the hours whose humidity was taken as a fraction. `place` is only known
+// for an EPW file. `headings` are those of the columns that were read.
 pub data Reading {
   hours: List<Hour>,
   problems: List<Problem>,
   further_readings: List<Int> = [],
+  fraction_hours: Size = 0,
   place: Text? = none,
   headings: List<(Text, Text)> = [],
 }
@@ -33,10 +35,13 @@ pub data UnknownHeadings {}
 
 data Line { number: Int, text: Text }
 
-// What one line says. `time` is as it was written.
-data Row { time: Text?, air: Air }
+// What one line says. `time` is as it was written. `as_fraction` is the air if the humidity is a
+// fraction of one, where it could be.
+data Row { time: Text?, air: Air, as_fraction: Air? }
 
-type Layout = epw | headed(Separator, Columns, width: Size) | bare(Defaults)
+type Layout = epw | headed(Headings) | bare(Defaults)
+
+data Headings { line_number: Int, separator: Separator, columns: Columns, width: Size }
 
 // The lines from `headings` up to `body` are the headings, and the hours start at `body`.
 data Table { layout: Layout, headings: Size = 0, body: Size = 0, place: Text? = none }
@@ -104,7 +109,9 @@ pub fn read_weather(text: Str, defaults: Defaults) -> Reading {
 fn headings_of(layouts: [Layout]) -> List<(Text, Text)> {
   var distinct = List<(Text, Text)>()
   for layout in layouts {
-    if layout is :headed(_, found, _) and found.headings is some(pair) and not distinct.has(pair) {
+    if layout is :headed(found)
+        and found.columns.headings is some(pair)
+        and not distinct.has(pair) {
       distinct.push(pair)
     }
   }
@@ -115,7 +122,7 @@ fn headings_of(layouts: [Layout]) -> List<(Text, Text)> {
 spec fn is_heading(line: Str, layout: Layout, defaults: Defaults) -> Bool {
   match layout {
     :epw => is_epw_heading(line)
-    :headed(separator, found, _) => Columns.from_headings(separator.cells(line), defaults) == found
+    :headed(found) => Columns.from_headings(found.separator.cells(line), defaults) == found.columns
     :bare(_) => false
   }
 }
@@ -126,12 +133,17 @@ spec fn is_reported(reading: Reading, line: Line) -> Bool {
 
 spec fn is_accounted_for(reading: Reading, line: Line, layout: Layout) -> Bool {
   if read_row(line.text, layout) returns row {
-    (any hour in reading.hours { hour == row.at(hour.position) })
+    (any hour in reading.hours { row.gives(hour) })
       or (reading.further_readings.has(line.number)
-        and any hour in reading.hours { row.is_within(hour) })
+        and any hour in reading.hours { is_same_hour(row.time, hour.when) })
   } else {
     is_reported(reading, line)
   }
+}
+
+spec fn Row.gives(self, hour: Hour) -> Bool {
+  hour.when == (@time else counted_time(hour.position))
+    and (hour.air == @air or hour.air == @as_fraction)
 }
 
 spec fn Reading.lines_accounted_for(self) -> Int {
@@ -189,26 +201,31 @@ fn find_table(lines: [Line], defaults: Defaults) -> Table {
 
   // These headings have no hours under them, but they can still say what's wrong with each line.
   for at in 0..top {
-    layout = layout_named_by(lines[at].text, defaults) else continue
+    layout = layout_named_by(lines[at], defaults) else continue
     return Table { layout, headings: at, body: at + 1 }
   }
 
   fail UnknownHeadings {}
 }
 
-fn layout_named_by(line: Str, defaults: Defaults) -> Layout? {
-  separator = Separator.of(line)
-  headings = separator.cells(line)
-  Layout.headed(separator, try Columns.from_headings(headings, defaults), filled_width(headings))
+fn layout_named_by(line: Line, defaults: Defaults) -> Layout? {
+  separator = Separator.of(line.text)
+  cells = separator.cells(line.text)
+  Layout.headed(Headings {
+    line_number: line.number,
+    separator,
+    columns: try Columns.from_headings(cells, defaults),
+    width: filled_width(cells),
+  })
 }
 
 // The first line's layout, if it's the headings. A title may name the columns too, so this looks
 // for an hour under it, before the next line that names them.
 fn layout_over_hours(lines: [Line], defaults: Defaults) -> Layout? {
-  layout = try layout_named_by((try lines.first()).text, defaults)
+  layout = try layout_named_by(try lines.first(), defaults)
   for line in lines[1..] {
     if is_hour(line.text, layout) { return layout }
-    if layout_named_by(line.text, defaults) is not none { break }
+    if layout_named_by(line, defaults) is not none { break }
   }
 
   none
@@ -257,24 +274,81 @@ fn read_lines(lines: [Line], layouts: [Layout]) -> Reading {
   claim result.lines_accounted_for() == lines.size
   claim every at, line in lines { is_accounted_for(result, line, layouts[at]) }
 
-  var hours = List<Hour>(), further_readings = List<Int>(), problems = List<Problem>()
-  var places = Places {}
+  sifted = sift(lines, layouts)
+
+  // One hour that can't be a fraction shows that its whole table is in percentages.
+  in_percentages =
+    Set.of(sifted.counted.filter(one => one.row.as_fraction is none).map(one => one.table))
+  hours = sifted.counted.map(one => one.hour(not in_percentages.has(one.table)))
+  prove every at, one in sifted.counted {
+    one.row.gives(hours[at]) and hours[at].when == one.when()
+  }
+
+  Reading {
+    hours,
+    problems: sifted.problems,
+    further_readings: sifted.further_readings,
+    fraction_hours: sifted.counted.count(one => not in_percentages.has(one.table)),
+  }
+}
+
+// A row that will be an hour, once it's known whether its table's humidities are fractions.
+data Counted { row: Row, table: Int, position: Size }
+
+fn Counted.when(self) -> Text { @row.time else counted_time(@position) }
+
+fn Counted.hour(self, is_fraction: Bool) -> Hour {
+  air = if is_fraction and @row.as_fraction is some(scaled) { scaled } else { @row.air }
+  Hour { position: @position, when: @when(), air }
+}
+
+data Sifted {
+  counted: List<Counted> = [],
+  further_readings: List<Int> = [],
+  problems: List<Problem> = [],
+}
+
+spec fn Sifted.has(self, line: Line, layout: Layout) -> Bool {
+  if read_row(line.text, layout) returns row {
+    (any one in @counted { one.row == row })
+      or (@further_readings.has(line.number)
+        and any one in @counted { is_same_hour(row.time, one.when()) })
+  } else {
+    any problem in @problems { problem.line_number == line.number }
+  }
+}
+
+fn sift(lines: [Line], layouts: [Layout]) -> Sifted {
+  require layouts.size == lines.size
+  claim result.counted.size + result.further_readings.size + result.problems.size == lines.size
+  claim every at, line in lines { result.has(line, layouts[at]) }
+
+  var sifted = Sifted {}, places = Places {}
   for at, line in lines {
+    invariant every done in 0..at { sifted.has(lines[done], layouts[done]) }
+
+    last_counted = sifted.counted.last()?.when()
     row = read_row(line.text, layouts[at]) catch fault {
-      problems.push(Problem { line_number: line.number, fault })
+      sifted.problems.push(Problem { line_number: line.number, fault })
       time = time_of(cells_of(line.text, layouts[at]), layouts[at])
-      if not is_same_hour(time, hours.last()?.when) { places.leave_gap(time) }
+      if not is_same_hour(time, last_counted) { places.leave_gap(time) }
       continue
     }
 
-    if hours.last() is some(last) and row.is_within(last) {
-      further_readings.push(line.number)
+    if is_same_hour(row.time, last_counted) {
+      sifted.further_readings.push(line.number)
     } else {
-      hours.push(row.at(places.fill(row.time)))
+      position = places.fill(row.time)
+      sifted.counted.push(Counted { row, table: table_of(layouts[at]), position })
     }
   }
 
-  Reading { hours, problems, further_readings }
+  sifted
+}
+
+// Tables are told apart by where their headings are.
+fn table_of(layout: Layout) -> Int {
+  if layout is :headed(headings) { headings.line_number } else { 0 }
 }
 
 // The places in the calendar so far. `gap` is the time of the last, if no line could be read for
@@ -297,16 +371,10 @@ fn is_same_hour(time: Text?, earlier: Text?) -> Bool {
   time is some(one) and earlier is some(other) and differ_only_in_minutes(one, other)
 }
 
-fn Row.is_within(self, hour: Hour) -> Bool { is_same_hour(@time, hour.when) }
-
-fn Row.at(self, position: Size) -> Hour {
-  Hour { position, when: @time else counted_time(position), air: @air }
-}
-
 fn cells_of(line: Str, layout: Layout) -> List<Text> {
   match layout {
     :epw => Separator.comma.cells(line)
-    :headed(separator, _, _) => separator.cells(line)
+    :headed(headings) => headings.separator.cells(line)
     :bare(_) => Separator.of(line).cells(line)
   }
 }
@@ -315,18 +383,19 @@ fn read_row(line: Str, layout: Layout) -> Row {
   cells = cells_of(line, layout)
   found = match layout {
     :epw => epw_columns
-    :headed(_, headed, width) if filled_width(cells) <= width <= cells.size => headed
-    :headed(_, _, _) => fail Fault.misaligned
+    :headed(headings) if filled_width(cells) <= headings.width <= cells.size => headings.columns
+    :headed(_) => fail Fault.misaligned
     :bare(defaults) => Columns.from_cells(cells, defaults) else fail Fault.not_two_numbers
   }
 
-  Row { time: time_of(cells, layout), air: read_air(cells, found) }
+  (air, as_fraction) = read_air(cells, found)
+  Row { time: time_of(cells, layout), air, as_fraction }
 }
 
 fn time_of(cells: [Text], layout: Layout) -> Text? {
   match layout {
     :epw => epw_time(cells)
-    :headed(_, found, _) => written_time(cells, found)
+    :headed(headings) => written_time(cells, headings.columns)
     :bare(defaults) => written_time(cells, try Columns.from_cells(cells, defaults))
   }
 }
@@ -359,15 +428,22 @@ fn written_time(cells: [Text], found: Columns) -> Text? {
   if written.is_blank() { none } else { written }
 }
 
-fn read_air(cells: [Text], found: Columns) -> Air {
+// A little past 1, as a percentage may be a little past 100.
+const largest_fraction = 1.05
+
+// Gives the air as it's written, and as it would be if its humidity could be a fraction.
+fn read_air(cells: [Text], found: Columns) -> (Air, Air?) {
   dry = number(cells.get(found.temperature) else "") else fail Fault.no_temperature
-  damp =
-    number((cells.get(found.moisture) else "").replace("%", "").trim()) else fail Fault.no_moisture
+  written = cells.get(found.moisture) else ""
+  damp = number(written.replace("%", "").trim()) else fail Fault.no_moisture
   temperature = Temperature.of(in_hundredths(dry, found.unit)) else fail Fault.temperature_range
-  match found.measure {
-    :humidity => at_humidity(temperature, damp)
-    :dew_point => at_dew_point(temperature, in_hundredths(damp, found.dew_unit))
+  if found.measure == :dew_point {
+    return (at_dew_point(temperature, in_hundredths(damp, found.dew_unit)), none)
   }
+
+  air = at_humidity(temperature, damp)
+  if damp > largest_fraction or written.has('%') { return (air, none) }
+  (air, Air.at_humidity(temperature, 100.0 * damp))
 }
 
 fn in_hundredths(reading: F64, unit: Unit) -> Int {

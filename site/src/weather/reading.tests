@@ -278,6 +278,12 @@ test "a humidity of 0.89 is 89% if all of its table's are fractions" {
   expect airs("temp,humidity\n25,0.5%") == [Air.at_humidity(2500, 0.5)]
 }
 
+test "a fraction may be up to 1.05, with or without headings, and a dew point is never one" {
+  expect airs("10,1.05\n10,0") == airs("10,100\n10,0")
+  expect airs("10,1.06\n10,1") == [Air.at_humidity(1000, 1.06), Air.at_humidity(1000, 1.0)]
+  expect airs("temp,dew\n10,0.5") == [Air(1000, saturation(50))]
+}
+
 type Damp = Int where 2 <= it <= 105
 type Humidities = List<Damp> where 1 <= it.size <= 5
 
@@ -397,7 +403,9 @@ test "every hour that's written is read back" (written: List<(Temperature, Perce
   hours =
     airs(written.map(((at, humidity)) => "{(F64(at) / 100.0).to_fixed(2)},{humidity}").join("\n"))
   expect hours.size == written.size
-  for at, (temperature, humidity) in written {
+  are_fractions = written.all(((_, humidity)) => humidity <= 1)
+  for at, (temperature, figure) in written {
+    humidity = if are_fractions { 100 * figure } else { figure }
     expect hours[at].temperature == temperature
     expect (hours[at].moisture - moisture_at_humidity(temperature, humidity)).abs() <= 1
   }
