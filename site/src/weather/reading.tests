@@ -58,6 +58,11 @@ test "a heading's unit beats the dialog's, however it's written" {
   expect airs("{dry}{celsius},{dew}{fahrenheit}\n25,50", defaults: defaults) == [dewy]
 }
 
+test "a line under the headings can give the units" {
+  expect airs("Time,Temp,RH\n,°F,%\n1:00,50,50") == airs("10,50")
+  expect airs("Time,Temp,Dew point\nTS,Deg F,Deg F\n1:00,95,47.7") == [Air(3500, saturation(872))]
+}
+
 test "a word that only ends in a unit's letter isn't a unit" {
   expect airs("Temp roof,RH\n25,50") == [room]
   expect airs("Temp UTC,RH\n77,50", defaults: Defaults { unit: :fahrenheit }) == [room]
