@@ -63,6 +63,62 @@ test "a line under the headings can give the units" {
   expect airs("Time,Temp,Dew point\nTS,Deg F,Deg F\n1:00,95,47.7") == [Air(3500, saturation(872))]
 }
 
+// The unit that a column is in, and where that's said. A line under a heading that says it is
+// wrong.
+type Said = in_heading | underneath | in_both
+data Labeled { unit: Unit, said: Said }
+
+fn Labeled.heading(self, name: Str) -> Text {
+  if @said == :underneath { name } else { "{name} ({@unit.label})" }
+}
+
+fn Labeled.under(self) -> Text {
+  match @said {
+    :in_heading => ""
+    :underneath => @unit.label
+    :in_both => if @unit == :celsius { "deg F" } else { "degC" }
+  }
+}
+
+test "each column is read in its own unit, wherever its table says it" (
+  unit: Unit,
+  tables: List<(Labeled, Labeled)>,
+) {
+  mark = each(",", "\t", ";")
+  var lines = List<Text>()
+  for (dry, dew) in tables {
+    lines.push(["Time", dry.heading("Temp"), dew.heading("Dew point"), "Sun"].join(mark))
+    if dry.said != :in_heading or dew.said != :in_heading {
+      lines.push(["", dry.under(), dew.under(), "W/m2"].join(mark))
+    }
+
+    lines.push(
+      [
+        "1:00",
+        if dry.unit == :celsius { "25" } else { "77" },
+        if dew.unit == :celsius { "10" } else { "50" },
+        "0",
+      ].join(mark)
+    )
+  }
+
+  // Only a later table's headings are reported, and each leaves a gap.
+  found = read_weather(lines.join("\n"), Defaults { unit })
+  expect found.hours.map(hour => (Int(hour.position), hour.air))
+    == List.filled_by(tables.size, at => (2 * at, dewy))
+  expect found.problems.size == max(tables.size - 1, 0)
+}
+
+test "no other line is taken for units" {
+  expect faults("time,temp,rh\n0:00,F,F\n1:00,25,50") == [(2, Fault.no_temperature)]
+  expect faults("temp,rh\nF,40\n25,50") == [(2, Fault.no_temperature)]
+  expect faults("temp,rh\nM,M\n25,50") == [(2, Fault.no_temperature)]
+  expect airs("temp,rh\n25,50\n°F,%\n25,50") == [room, room]
+
+  // Spaces don't show which column has no unit.
+  expect faults("time temp dew\n°F °C\n1:00 25 10") == [(2, Fault.misaligned)]
+}
+
 test "a word that only ends in a unit's letter isn't a unit" {
   expect airs("Temp roof,RH\n25,50") == [room]
   expect airs("Temp UTC,RH\n77,50", defaults: Defaults { unit: :fahrenheit }) == [room]
