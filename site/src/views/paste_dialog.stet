@@ -124,6 +124,11 @@ view Findings(found: Reading) {
       }
     </p>
   }
+  if found.unit_lines is [only] {
+    <p>"Line {only} was read as units."</p>
+  } else if not found.unit_lines.is_empty() {
+    <p>"{found.unit_lines.size.with_commas()} lines were read as units."</p>
+  }
   if found.fraction_hours > 0 {
     <p>
       "The humidities were taken as fractions in {found.fraction_hours.with_noun("hour", "hours")}, so 0.5 is 50%."

@@ -96,6 +96,19 @@ test "humidities that were taken as fractions are owned up to" {
   expect legend(tab) == ["Outside air alone 1", "Mix + chill 1"]
 }
 
+test "a line of units is used and named, and isn't a line that can't be read" {
+  tab = open_tab("/")
+  tab.click("Paste weather")
+  logged = "Time,Temp,RH\n,°F,%\n1:00,50,50\n"
+  tab.type("Hourly weather", logged)
+  expect findings(tab) == [
+    "1 hour, from 10.0 °C to 10.0 °C and 50% to 50% humidity. Read from “Temp” and “RH”.",
+    "Line 2 was read as units.",
+  ]
+  tab.type("Hourly weather", logged.repeat(2))
+  expect findings(tab)[1] == "2 lines were read as units."
+}
+
 // No list of headings knows every rival, so the person has to be able to see the choice.
 test "the columns that were read are named before sorting" {
   tab = open_tab("/")

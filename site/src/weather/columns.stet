@@ -80,6 +80,18 @@ pub fn Columns.from_headings(headings: [Text], defaults: Defaults) -> Columns? {
   }
 }
 
+// Takes units from the cells under the headings, for each column whose heading has none. It's none
+// if those cells name no unit for these columns.
+pub fn Columns.with_units(self, cells: [Text]) -> Columns? {
+  (dry_heading, damp_heading) = try @headings
+  dry = unit_of((cells.get(@temperature) else "").lower_ascii())
+  dew = unit_of((cells.get(@moisture) else "").lower_ascii())
+  if dry is none and (dew is none or @measure == :humidity) { return none }
+
+  unit = unit_of(dry_heading.lower_ascii()) else (dry else @unit)
+  Columns { ..self, unit, dew_unit: unit_of(damp_heading.lower_ascii()) else (dew else unit) }
+}
+
 // With no headings, a line is two numbers, perhaps after a date and a time. It's none if there are
 // more numbers than that, since there's no telling which are meant.
 pub fn Columns.from_cells(cells: [Text], defaults: Defaults) -> Columns? {

@@ -25,6 +25,7 @@ pub data Reading {
   hours: List<Hour>,
   problems: List<Problem>,
   further_readings: List<Int> = [],
+  unit_lines: List<Int> = [],
   fraction_hours: Size = 0,
   place: Text? = none,
   headings: List<(Text, Text)> = [],
@@ -41,7 +42,14 @@ data Row { time: Text?, air: Air, as_fraction: Air? }
 
 type Layout = epw | headed(Headings) | bare(Defaults)
 
-data Headings { line_number: Int, separator: Separator, columns: Columns, width: Size }
+// `unit_line` is the number of the line under the headings, if that gives units.
+data Headings {
+  line_number: Int,
+  separator: Separator,
+  columns: Columns,
+  width: Size,
+  unit_line: Int? = none,
+}
 
 // The lines from `headings` up to `body` are the headings, and the hours start at `body`.
 data Table { layout: Layout, headings: Size = 0, body: Size = 0, place: Text? = none }
@@ -119,10 +127,20 @@ fn headings_of(layouts: [Layout]) -> List<(Text, Text)> {
   distinct
 }
 
+spec fn names_columns(line: Str, defaults: Defaults) -> Bool {
+  Columns.from_headings(Separator.of(line).cells(line), defaults) is not none
+}
+
 spec fn is_heading(line: Str, layout: Layout, defaults: Defaults) -> Bool {
   match layout {
     :epw => is_epw_heading(line)
-    :headed(found) => Columns.from_headings(found.separator.cells(line), defaults) == found.columns
+    :headed(found) => Columns.from_headings(found.separator.cells(line), defaults) is some(named)
+      and found.columns
+        == if found.unit_line is none {
+          named
+        } else {
+          Columns { ..named, unit: found.columns.unit, dew_unit: found.columns.dew_unit }
+        }
     :bare(_) => false
   }
 }
@@ -132,6 +150,7 @@ spec fn is_reported(reading: Reading, line: Line) -> Bool {
 }
 
 spec fn is_accounted_for(reading: Reading, line: Line, layout: Layout) -> Bool {
+  if gives_units(line, layout) { return reading.unit_lines.has(line.number) }
   if read_row(line.text, layout) returns row {
     (any hour in reading.hours { row.gives(hour) })
       or (reading.further_readings.has(line.number)
@@ -147,7 +166,7 @@ spec fn Row.gives(self, hour: Hour) -> Bool {
 }
 
 spec fn Reading.lines_accounted_for(self) -> Int {
-  @hours.size + @further_readings.size + @problems.size
+  @hours.size + @further_readings.size + @unit_lines.size + @problems.size
 }
 
 // Old spreadsheets on a Mac end a line with a carriage return alone.
@@ -170,10 +189,7 @@ fn filled_lines(text: Str) -> List<Line> {
 
 fn find_table(lines: [Line], defaults: Defaults) -> Table {
   claim every at, line in lines {
-    if at < most_heading_lines
-        and Columns.from_headings(Separator.of(line.text).cells(line.text), defaults) is not none {
-      succeeds
-    }
+    if at < most_heading_lines and names_columns(line.text, defaults) { succeeds }
   }
 
   claim if succeeds {
@@ -201,31 +217,67 @@ fn find_table(lines: [Line], defaults: Defaults) -> Table {
 
   // These headings have no hours under them, but they can still say what's wrong with each line.
   for at in 0..top {
-    layout = layout_named_by(lines[at], defaults) else continue
+    layout = layout_named_by(lines[at..], defaults) else continue
     return Table { layout, headings: at, body: at + 1 }
   }
 
   fail UnknownHeadings {}
 }
 
-fn layout_named_by(line: Line, defaults: Defaults) -> Layout? {
+// The layout that the first of these lines names, with any units that the second gives.
+fn layout_named_by(lines: [Line], defaults: Defaults) -> Layout? {
+  claim (result is not none)
+    == (lines.first() is some(first) and names_columns(first.text, defaults))
+  claim if result is some(layout) {
+    layout is :headed(_) and is_heading(lines[0].text, layout, defaults)
+  }
+
+  // Only the line that's directly under the headings can be passed over as units, and never one
+  // with a number.
+  claim if result is some(:headed(found)) and found.unit_line is some(skipped) {
+    lines.get(1) is some(next)
+      and next.number == skipped
+      and found.separator.cells(next.text).all(cell => number(cell) is none)
+  }
+
+  line = try lines.first()
   separator = Separator.of(line.text)
   cells = separator.cells(line.text)
-  Layout.headed(Headings {
+  headings = Headings {
     line_number: line.number,
     separator,
     columns: try Columns.from_headings(cells, defaults),
     width: filled_width(cells),
-  })
+  }
+
+  if lines.get(1) is some(under) and columns_with_units(headings, under.text) is some(found) {
+    return Layout.headed(Headings { ..headings, columns: found, unit_line: under.number })
+  }
+
+  Layout.headed(headings)
 }
+
+fn columns_with_units(headings: Headings, line: Str) -> Columns? {
+  cells = headings.separator.cells(line)
+
+  // Spaces don't show which column was left without a unit.
+  if headings.separator == :spaces and cells.size != headings.width { return none }
+  if cells.any(cell => number(cell) is not none or is_time_of_day(cell)) { return none }
+  headings.columns.with_units(cells)
+}
+
+// A line of units may name a time zone, as in "GMT-05:00", but a failed reading has its own time.
+fn is_time_of_day(cell: Str) -> Bool { cell.bytes is ['0'..='9', ..] and has_minutes(cell) }
 
 // The first line's layout, if it's the headings. A title may name the columns too, so this looks
 // for an hour under it, before the next line that names them.
 fn layout_over_hours(lines: [Line], defaults: Defaults) -> Layout? {
-  layout = try layout_named_by(try lines.first(), defaults)
-  for line in lines[1..] {
-    if is_hour(line.text, layout) { return layout }
-    if layout_named_by(line, defaults) is not none { break }
+  claim result is none or result == layout_named_by(lines, defaults)
+
+  layout = try layout_named_by(lines, defaults)
+  for at in 1..lines.size {
+    if is_hour(lines[at].text, layout) { return layout }
+    if layout_named_by(lines[at..], defaults) is not none { break }
   }
 
   none
@@ -288,6 +340,7 @@ fn read_lines(lines: [Line], layouts: [Layout]) -> Reading {
     hours,
     problems: sifted.problems,
     further_readings: sifted.further_readings,
+    unit_lines: sifted.unit_lines,
     fraction_hours: sifted.counted.count(one => not in_percentages.has(one.table)),
   }
 }
@@ -305,10 +358,12 @@ fn Counted.hour(self, is_fraction: Bool) -> Hour {
 data Sifted {
   counted: List<Counted> = [],
   further_readings: List<Int> = [],
+  unit_lines: List<Int> = [],
   problems: List<Problem> = [],
 }
 
 spec fn Sifted.has(self, line: Line, layout: Layout) -> Bool {
+  if gives_units(line, layout) { return @unit_lines.has(line.number) }
   if read_row(line.text, layout) returns row {
     (any one in @counted { one.row == row })
       or (@further_readings.has(line.number)
@@ -320,12 +375,21 @@ spec fn Sifted.has(self, line: Line, layout: Layout) -> Bool {
 
 fn sift(lines: [Line], layouts: [Layout]) -> Sifted {
   require layouts.size == lines.size
-  claim result.counted.size + result.further_readings.size + result.problems.size == lines.size
+  claim result.counted.size
+      + result.further_readings.size
+      + result.unit_lines.size
+      + result.problems.size
+    == lines.size
   claim every at, line in lines { result.has(line, layouts[at]) }
 
   var sifted = Sifted {}, places = Places {}
   for at, line in lines {
     invariant every done in 0..at { sifted.has(lines[done], layouts[done]) }
+
+    if gives_units(line, layouts[at]) {
+      sifted.unit_lines.push(line.number)
+      continue
+    }
 
     last_counted = sifted.counted.last()?.when()
     row = read_row(line.text, layouts[at]) catch fault {
@@ -344,6 +408,10 @@ fn sift(lines: [Line], layouts: [Layout]) -> Sifted {
   }
 
   sifted
+}
+
+fn gives_units(line: Line, layout: Layout) -> Bool {
+  layout is :headed(headings) and headings.unit_line == line.number
 }
 
 // Tables are told apart by where their headings are.

@@ -60,6 +60,8 @@ test "a heading's unit beats the dialog's, however it's written" {
 
 test "a line under the headings can give the units" {
   expect airs("Time,Temp,RH\n,°F,%\n1:00,50,50") == airs("10,50")
+  expect airs("Time,Temp,RH\nGMT-05:00,°F,%\n1:00,50,50") == airs("10,50")
+  expect airs("temp dew\n°F -\n77 50") == [dewy]
   expect airs("Time,Temp,Dew point\nTS,Deg F,Deg F\n1:00,95,47.7") == [Air(3500, saturation(872))]
 }
 

@@ -14,6 +14,8 @@ pub fn has_minutes(time: Str) -> Bool { to_the_hour(time).size < time.size }
 fn to_the_hour(time: Str) -> List<u8> {
   var kept = List<u8>(), rest: [u8] = time.bytes
   while rest.find_in(digits) is some(start) {
+    decreases rest.size
+
     end = rest.skip(start, digits_and_colons)
     stands_apart = start == 0 or rest[start - 1] is ' ' | 'T' | '_'
     hour_end = end_of_hour(rest[start..end], stands_apart)
