@@ -7,18 +7,16 @@ How many hours a year can outside air cool a data center? This page draws air's 
     stet prove          # the proofs
     stet release        # writes the site to site/dist
 
-## Questions for the owner
+## What the figures rest on
 
-The brief doesn't settle these, and each can change the answer. The figures are for the sample years, at the default settings unless they say otherwise.
+The owner has settled these. The figures are for the sample years, at the default settings unless they say otherwise.
 
-1. **Should return air follow the intake?** It's always the outline's warmest air plus the servers' heat, even when the intake is cooler. With Least outside air at 50%, air at 0 °C mixes to 18.5 °C and is counted, though the room would settle at 10 °C. So the headline is too high by about 3,100 of 8,624 hours in the Far north at 30%, and 2,700 of 8,561 on the Cool coast at 50%. At 10% or less, the three cool samples lose none. The alternative is to work out where the room settles, which gives each hour's plan its own return point. Return air also stops at 60 °C, so under A3 a rise of 25 °C is billed as 20.
-2. **Should a line's time be read?** Each line counts as an hour, so readings every 15 minutes give four times the hours, energy and cost, with no warning. The alternative is to read the times, and then warn or average.
-3. **Should the coil be able to dry just part of the air?** It chills all of it to the dew point, and a heater warms it back. So raising Least outside air from 0 to 1% takes the Humid tropics from $269,000 to $1,434,000. The alternative is a bypass round the coil.
-4. **Should the headline count the hours that outside air could do?** It counts those where that's cheapest. Water at $25/m³, or electricity at a cent, takes the Hot desert from 7,174 hours to about 5,325.
-5. **Should a treatment both heat and wet the air?** None does, so with the dampers off, 3,041 hours in the Far north are unreachable for being too dry.
-6. **Should the presets have ASHRAE's floor of 8% humidity?** Under A2, 4,131 of the Far north's plans end below it.
-7. **Should humidities that are all 1 or less be taken as fractions?** 0.89 is read as 0.89%, and only the range in the dialog gives it away.
-8. **Should a paste keep the one before?** It replaces it for good, and Undo doesn't bring it back.
+- **Return air follows the intake.** In each hour's plan, and on the chart with Cheapest chosen, it's the intake plus "Servers warm it by". An hour that can't stay warm enough gets the heater, or is unreachable. Return air stops at 60 °C, so an intake of 40 °C with a rise of 25 °C is billed as 20.
+- **The coil dries all of the air.** It chills it to the dew point, with no bypass, and a heater warms it back. So raising Least outside air from 0 to 1% takes the Humid tropics from $269,000 to $1,359,000.
+- **The headline counts the hours when outside air is cheapest,** and not all those that it could do. Water at $25/m³, or electricity at a cent, takes the Hot desert from 7,174 hours to about 5,325.
+- **There are nine treatments, and none both heats and wets.** With the dampers off, 3,041 hours in the Far north are unreachable for being too dry.
+- **The presets have no floor of 8% humidity,** though ASHRAE's classes do.
+- **A paste replaces the last one,** and Undo doesn't bring it back.
 
 ## Using it
 
@@ -39,35 +37,41 @@ Proved, for every input:
 - The mixed point's temperature lies between the outside air's and the return air's, where the mixture has the enthalpy of its parts, to within 17 J/kg. If it fogs, it's at the first hundredth of a degree at which saturated air has that enthalpy.
 - Evaporation keeps the air's enthalpy, to within 3 J/kg, and goes no further toward the wet bulb than the pad's efficiency. Reheating keeps its moisture. The chiller's and the heater's loads are the air's change in enthalpy.
 - An hour's plan uses a listed treatment, keeps to the plant's limits, and ends inside the outline. With Cheapest chosen, the journey for the chart is that plan's.
+- No plan counts on heat that the servers didn't give: its return air's temperature is exactly its intake's plus their rise, up to 60 °C.
 - An hour is marked unreachable only if no settings of any listed treatment reach the outline.
 - No settings of any listed treatment reach the outline for less than the hour's plan, and if some cost the same, the hour has the earlier treatment. This leaves out Evaporate + chill and Chill + reheat where the first stage runs by less than a tenth of a degree (see Token amounts, below).
-- A treatment that's counted as outside air doing the job never runs the chiller or the heater. An hour that needs nothing, or only mixing, is always counted, whatever the prices.
+- A treatment that's counted as outside air doing the job never runs the chiller or the heater. An hour that needs nothing, or where mixing alone keeps the room in the outline, is always counted, whatever the prices.
 - Each count is the number of hours that got that treatment, and the counts, with the unreachable, total the hours. The headline's number is the sum of the first four counts.
 - The sort that the page calls gives each hour its own plan's treatment, electricity, water, drained water and cost. Each treatment's figures are its hours' added up, and the year's are all the hours'.
 - The chiller's electricity is its load over its performance, rounded up to a joule, and an hour's cost is its electricity and water at the page's prices.
-- Each line of a pasted text becomes an hour or is reported by its number, unless it's blank or a heading, or the whole text is refused. A heading is the one line that names the columns, or one at the top of an EPW file that starts with one of that format's keywords. Splitting the text into lines, choosing the headings, columns and units, and reading a line rightly are only tested.
+- Each line of a pasted text becomes an hour, or is listed by its number as a further reading, a line of units or a line that can't be read, unless it's blank or a heading, or the whole text is refused. A heading is the one line that names the columns, or one at the top of an EPW file that starts with one of that format's keywords. A further reading always has a counted hour whose time differs from its own only in minutes or seconds. Splitting the text into lines, choosing the headings, columns and units, telling which times are in the same hour, leaving out every further reading, placing hours in the calendar, knowing a table of fractions, and reading a line rightly are only tested.
 
-In those, "settings" are whole percentages of return air and hundredths of a degree, and to "reach" the outline they mustn't make the room damper with each pass (see Return air, below). Nothing proves that the room would stay warm enough, and it may not (question 1).
+In those, "settings" are whole percentages of return air and hundredths of a degree, with the room at any temperature. To "reach" the outline they have to keep the room at that temperature, and mustn't make it damper with each pass (see Return air, below).
 
 The search is also proved never to panic. The other proofs are about calls that return.
 
 Checked as the page runs: that saved settings and weather are in range, and not above saturation, when they're read back.
 
-Only tested: that the saturation, humidity and enthalpy formulas match the handbook; where the return air lies, and which journeys can last, both of which the proofs take as given; turning figures for a kilogram of air into kilowatts, liters and dollars; handing the hours to the worker, and keeping its answer with the weather and settings that it's for; and everything that's drawn, dragged, saved or shown.
+Only tested: that the saturation, humidity and enthalpy formulas match the handbook; how moist the return air is, and which journeys would make the room damper, both of which the proofs take as given; that a journey set by hand is warned of whenever the room wouldn't stay as it is; turning figures for a kilogram of air into kilowatts, liters and dollars; handing the hours to the worker, and keeping its answer with the weather and settings that it's for; and everything that's drawn, dragged, saved or shown.
 
 ## Where the brief was silent
 
 - **Cheapest** means the least cost of electricity and water, at the page's prices. Fans, pumps, the pad's bleed and the chiller's own water are left out.
 - **Token amounts.** The search doesn't try the first of two paid stages at less than a tenth of a degree, unless that's all that the air needs or can take. Rounding makes such a touch look like a saving, and would file plain Chill or Reheat hours under two stages. That it would never save as much as 30 J/kg of electricity is only tested.
-- **Return air is mixed in whole percentages,** which can step over a narrow corner of the outline. With the humidity edge at 40%, that sends 16 of the Cool coast's hours to the chiller or the heater.
+- **Return air is mixed in whole percentages,** which can step over a narrow corner of the outline. With the humidity edge at 40%, that sends about 22 of the Cool coast's hours to the chiller or the heater.
 - **The listed treatments** are the nine in the page's table, less those that need a stage that's switched off. Reheat and Chill + reheat may also mix.
 - **Outside air does the job** in the hours whose cheapest treatment needs no chiller or heater.
-- **Return air** is the outline's warmest air plus the servers' heat, and is as moist as the outside air, held within the outline. A plan may not evaporate into recirculated air past that moisture, by more than 0.05 g/kg, since the room would get damper with each pass. Return air of a fixed moisture would dry the room for free, and overstate the answer.
+- **Return air** is as moist as the outside air, held within the outline, and never past saturation. A plan may not evaporate into recirculated air past that moisture, by more than 0.05 g/kg, since the room would get damper with each pass. Return air of a fixed moisture would dry the room for free, and overstate the answer.
+- **Of two plans for one treatment that cost the same,** an hour gets the one with more return air. With Cheapest chosen, unreachable air is drawn untreated.
+- **By hand,** return air stays where the cheapest plan had it, or else comes from the outline's warmest edge, so that one leg doesn't move the points before it. It's never reckoned from an intake beyond the coolest or the warmest edge. If some is mixed in, and it's more than 0.1 °C from the intake plus the rise, the page says that the room wouldn't stay at that temperature.
 - **The air** is at sea level, from −60 to 60 °C, and saturates over liquid water. Evaporation follows constant enthalpy, which is close to constant wet bulb.
-- **The presets** follow ASHRAE's classes, without their floor of 8% humidity.
 - **The headings** are the first line, of the top thirty, that names the columns and has hours under it. A later table is read by its own headings, though that line is reported as unread. A table with no headings has to be two numbers to a line, perhaps after a date and a time.
+- **Units** come from a column's heading, or else from a line with no numbers directly under the headings, or else from the dialog. A dew point with none of its own has the temperature's. A line that names no unit for those columns is reported as unread, and so is one that's split by spaces and hasn't a word for each heading.
+- **A wet bulb or a dew point is never the temperature,** whether it's spelled out or written as WB or DP.
+- **Humidities are taken as fractions** when every hour of a table has 1.05 or less, and none of those cells has a % sign. The dialog says so. Lines that are left out have no say.
 - **Of several temperature or humidity columns,** one that says outside, outdoor or OA is read first, and one that says indoor, supply, max or the like is read last. Otherwise it's the leftmost, and a humidity before a dew point. The dialog names the two that it read.
-- **Each pasted line is taken as one hour,** starting at midnight, whatever its time says. A line that can't be read is reported and counted apart, and so is any line above the headings, since a station's latitude and longitude can't be told from an hour. A reading just past saturation, up to 105% or a degree of dew point, is taken as saturated.
+- **An hour is counted once.** A reading is left out when its time differs from the last counted hour's only in its minutes or seconds, and the dialog says how many were. A time that repeats exactly is another hour. This only works for a time that's written with a colon, so 0015, a column of minutes, and an EPW file's minutes aren't noticed. The time is what's under the headings that say time or date, and if that has no minutes, the first clock time ahead of the temperature too.
+- **The other lines are taken as one hour each,** starting at midnight, whatever their times say. A line that can't be read leaves a gap in the calendar, unless another line has its hour. It's reported and counted apart, and so is any line above the headings, since a station's latitude and longitude can't be told from an hour. A reading just past saturation, up to 105% or a degree of dew point, is taken as saturated.
 
 ## The code
 
