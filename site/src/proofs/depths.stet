@@ -1,6 +1,6 @@
 // Proves that the search can rule out a run of depths by looking at its ends.
 import ../rules/drying { Depth, Drying, Effort, least_electricity }
-import ../rules/moist_air { Air, Percent, joule }
+import ../rules/moist_air { Air, Percent }
 import ../rules/outline { Outline }
 import ../rules/plant { Plant }
 import ../rules/saturation { Temperature }
@@ -55,9 +55,4 @@ proof fn damper_air_needs_a_warmer_room(
 proof fn more_heat_takes_more(plant: Plant, depth: Depth, effort: Effort, less: Air, more: Air) {
   require effort <= depth.effort(plant), less.enthalpy() <= more.enthalpy()
   claim least_electricity(plant, less, effort) <= depth.electricity(plant, more)
-
-  load = (more.enthalpy() - depth.enthalpy()) / joule
-  prove plant.chiller_electricity(load) * plant.performance >= 10 * load
-  prove depth.electricity(plant, more) * (joule * plant.performance)
-    > effort + 10 * (less.enthalpy() - joule)
 }

@@ -10,7 +10,7 @@ import ../rules/saturation { Temperature, saturation, warmer_air_holds_more }
 import ../rules/treatment { Treatment }
 import ./air_facts {
   damper_air_has_more_heat, enthalpy_solved, humidity_edge_rises, outline_is_below_saturation,
-  products_keep_order, saturated_heat_rises, warmer_air_has_more_heat,
+  products_keep_order, saturated_heat_rises,
 }
 import ./rooms { mixture_follows_the_room, warmest_room_is_found }
 import ../rules/journey { Settings }
@@ -104,7 +104,6 @@ proof fn warmer_air_wets_less(cooler: Air, warmer: Air, drop: Drop, less: Drop, 
   pad_reaches_further(cooler, warmer, pad)
   wetting_follows_enthalpy(cooler, drop, pad)
   wetting_follows_enthalpy(warmer, less, pad)
-  enthalpy_solved(warmer.enthalpy(), ours.temperature, ours.moisture)
   enthalpy_solved(cooler.enthalpy(), theirs.temperature, ours.moisture)
   fall = cooler.temperature - theirs.temperature
   products_keep_order(less, cooler.moisture, fall, cooler.moisture)
@@ -133,20 +132,13 @@ proof fn pad_reaches_further(cooler: Air, warmer: Air, pad: Percent) {
   bulb = wet_bulb(cooler.enthalpy())
   if bulb < cooler.temperature {
     raised = bulb + warmer.temperature - cooler.temperature
-    warmer_air_has_more_heat(bulb, cooler.temperature, cooler.moisture)
-    if saturation(bulb) < cooler.moisture {
-      damper_air_has_more_heat(bulb, saturation(bulb), cooler.moisture)
-    }
 
-    prove saturation(bulb) >= cooler.moisture
     prove enthalpy(raised, saturation(bulb)) >= warmer.enthalpy()
     warmer_air_holds_more(bulb, raised)
     damper_air_has_more_heat(raised, saturation(bulb), saturation(raised))
     if wet_bulb(warmer.enthalpy()) > raised {
       saturated_heat_rises(raised, wet_bulb(warmer.enthalpy()) - 1)
     }
-
-    prove wet_bulb(warmer.enthalpy()) <= raised
   }
 }
 
@@ -232,11 +224,6 @@ pub proof fn least_reheating(outline: Outline, mixture: Blend, room: Temperature
   prove coolest <= room
   prove every other: Temperature {
     mixture.keeps_warm(outline, other) == (mixture.excess(other) >= 0)
-  } by {
-    damper_air_has_more_heat(other, outline.least_moisture(), mixture.moisture)
-    if mixture.excess(other) >= 0 {
-      warmer_air_has_more_heat(other, mixture.temperature(other), mixture.moisture)
-    }
   }
 
   ours = max(mixture.warmest_room(outline) else outline.coolest, coolest)

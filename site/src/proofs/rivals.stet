@@ -119,7 +119,6 @@ proof fn rival_is_as_good(treatment: Treatment, plant: Plant, outside: Air, sett
   prove mixed_air(plant, outside, ours) == air_of(mixture, plant.room(ours))
   prove plant.run(outside, ours).intake().temperature == plant.room(ours)
   prove plant.outline.holds(plant.run(outside, ours).intake())
-  mixture_is_sustained(plant, outside, share, plant.room(ours))
   if treatment == :reheat {
     smaller_step_is_less_heat(
       mixture.moisture,

@@ -2,7 +2,7 @@
 // rounding.
 import ../rules/blend { Blend }
 import ../rules/legs { blended_moisture, blended_temperature, mix }
-import ../rules/moist_air { Air, Percent, enthalpy, wet_bulb }
+import ../rules/moist_air { Air, Percent, enthalpy }
 import ../rules/outline { Outline }
 import ../rules/plant { Plant }
 import ../rules/saturation { Temperature, saturation, saturation_is_gradual, warmer_air_holds_more }
@@ -27,9 +27,6 @@ pub proof fn mixture_follows_the_room(mixture: Blend, cooler: Temperature, warme
 proof fn share_of_a_gap(gap: Int, wider: Int, part: Int, whole: Int) {
   require gap <= wider, 0 <= part <= whole, whole > 0
   claim 0 <= wider * part / whole - gap * part / whole <= wider - gap
-
-  prove gap * part <= wider * part
-  prove wider * part <= gap * part + (wider - gap) * whole
 }
 
 pub proof fn warmest_room_is_found(outline: Outline, mixture: Blend, room: Temperature) {
@@ -37,6 +34,8 @@ pub proof fn warmest_room_is_found(outline: Outline, mixture: Blend, room: Tempe
   claim mixture.warmest_room(outline) is some(found) and room <= found
 
   cooler_rooms_keep_warm(outline, mixture, outline.coolest, room)
+
+  // The halving stops just below a room that doesn't keep warm, so it can't stop short of this one.
   if mixture.warmest_room(outline) is some(found) and found < room {
     cooler_rooms_keep_warm(outline, mixture, found + 1, room)
   }
@@ -101,14 +100,9 @@ pub proof fn warmer_room_has_more_heat(
   (first, second) = (plant.returned(outside, cooler), plant.returned(outside, warmer))
   warmer_air_holds_more(first.temperature, second.temperature)
   saturation_is_gradual(first.temperature, second.temperature)
-  if first.moisture < second.moisture and outside.temperature <= first.temperature {
-    warmer_air_holds_more(outside.temperature, first.temperature)
-  }
 
   blend_is_warmer(outside, first, second, share)
   fog_keeps_the_order(outside, first, second, share)
-  warmer_air_has_more_heat(less.temperature, more.temperature, less.moisture)
-  damper_air_has_more_heat(more.temperature, less.moisture, more.moisture)
 }
 
 // Damper return air counts for a little more in the mixture, but not enough to outweigh its warmth.
@@ -122,17 +116,12 @@ proof fn blend_is_warmer(outside: Air, first: Air, second: Air, share: Percent) 
   (gap, wider) = (first.temperature - outside.temperature, second.temperature - outside.temperature)
   prove weight <= more_weight
   if gap >= 0 {
-    prove weight * (rest + more_weight) <= more_weight * (rest + weight)
     products_keep_order(gap, weight * (rest + more_weight), wider, more_weight * (rest + weight))
     fractions_keep_order(gap * weight, rest + weight, wider * more_weight, rest + more_weight)
   } else if wider < 0 {
-    step = wider - gap
-    products_keep_order(-wider, second.moisture - first.moisture, 5800, 92 * step)
-    products_keep_order(step, moist_air.air_heat, step, first.heat_capacity())
+    // The return air is the cooler, and its shortfall shrinks faster than its weight grows.
     prove -wider * second.heat_capacity() <= -gap * first.heat_capacity()
     products_keep_order(-wider * second.heat_capacity(), share, -gap * first.heat_capacity(), share)
-    products_keep_order(-wider * more_weight, rest + weight, -gap * weight, rest + more_weight)
-    fractions_keep_order(-wider * more_weight, rest + more_weight, -gap * weight, rest + weight)
   }
 }
 
@@ -168,6 +157,5 @@ proof fn fog_keeps_the_order(outside: Air, first: Air, second: Air, share: Perce
     }
   }
 
-  prove less.temperature <= more.temperature
   warmer_air_holds_more(less.temperature, more.temperature)
 }

@@ -3,9 +3,7 @@
 import ../rules/drying { Depth, Drying, coldest_drying, warmest_drying }
 import ../rules/journey { Settings }
 import ../rules/legs { Drop, chill, evaporate, reheat }
-import ../rules/moist_air {
-  Air, Percent, dew_point, enthalpy, joule, moisture_at, moisture_at_humidity,
-}
+import ../rules/moist_air { Air, Percent, enthalpy, joule, moisture_at }
 import ../rules/plant { Plant }
 import ../rules/proposals { least_wetting, most_wetting, proposal, split_cost, wet_then_chill }
 import ../rules/saturation {
@@ -15,7 +13,7 @@ import ../rules/search { cheapest, is_as_good }
 import ../rules/treatment { Treatment }
 import ./air_facts {
   curves_rise, damper_air_has_more_heat, enthalpy_solved, humidity_edge_rises,
-  outline_is_below_saturation, products_keep_order, warmer_air_has_more_heat,
+  outline_is_below_saturation, warmer_air_has_more_heat,
 }
 import ./cheapest_plan { is_token, reaches }
 import ./depths { none_is_cheaper }
@@ -160,7 +158,6 @@ pub proof fn chilled_and_reheated(plant: Plant, outside: Air, settings: Settings
 
   outline = plant.outline
   room = plant.run(outside, settings).intake().temperature
-  idle_stages_do_nothing(plant, outside, settings)
   if mixed_air(plant, outside, settings).moisture <= outline.most_moisture(room) {
     drying_is_needless(plant, outside, settings)
   } else if outside.moisture > outline.top() or not is_token(:chill_reheat, settings) {
@@ -245,14 +242,7 @@ proof fn chilled_air_takes_more_warming(
   claim enthalpy(room, air.moisture) - air.enthalpy()
     <= enthalpy(room, chilled.moisture) - chilled.enthalpy()
 
-  (fall, shed) = (air.temperature - chilled.temperature, air.moisture - chilled.moisture)
   saturation_is_gradual(chilled.temperature, air.temperature)
-  if shed > 0 {
-    products_keep_order(shed, room - air.temperature, 92 * fall, 5000)
-    products_keep_order(0, fall, chilled.moisture, fall)
-  } else {
-    warmer_air_has_more_heat(chilled.temperature, air.temperature, air.moisture)
-  }
 }
 
 // Air that's under the top of the outline can reach its warmest edge with no drying.
@@ -375,7 +365,6 @@ proof fn depth_is_tried(plant: Plant, drying: Drying, outside: Air, settings: Se
   prove coldest_drying(plant) <= theirs.temperature <= warmest_drying(outline.top())
   if outside.moisture <= outline.top() {
     prove outside.moisture > outline.most_moisture(outline.coolest)
-    prove room <= outline.coolest_for(outside.moisture)
     warmer_room_has_more_heat(
       plant,
       outside,

@@ -3,7 +3,7 @@
 // chiller and a dry outline, that pays.
 import ../proofs/depths { none_is_cheaper }
 import ./journey { Settings }
-import ./legs { Drop }
+import ./legs
 import ./moist_air { Air, Percent, coolest_where, dew_point, enthalpy, joule }
 import ./outline { Outline }
 import ./plant { Plant }
@@ -148,6 +148,8 @@ pub fn Drying.cheapest_of(self, count: Int, plant: Plant, outside: Air, share: P
     decreases (left, run)
     invariant 0 <= best < count and 0 <= left <= count and 1 <= run <= 2 * count
     invariant least == @depths[best].electricity_with(plant, outside, share)
+
+    // The depths from `left` on have been priced or ruled out.
     invariant if @suits(plant) { @none_beats(least, left, count, plant, outside, share) }
 
     start = max(left - run, 0)

@@ -56,7 +56,6 @@ pub fn cheapest_given(plant: Plant, drying: Drying, outside: Air) -> Plan? {
 
   var best: Plan? = none
   for done, treatment in Treatment.all {
-    invariant if best is some(plan) { Int(plan.treatment) < done }
     invariant every earlier: Treatment {
       if Int(earlier) < done and earlier.is_listed(plant) {
         beats_every_share(best, earlier, plant, drying, outside)
