@@ -12,9 +12,14 @@ How many hours a year can outside air cool a data center? This page draws air's 
 The owner has settled these. The figures are for the sample years, at the default settings unless they say otherwise.
 
 - **Return air follows the intake.** In each hour's plan, and on the chart with Cheapest chosen, it's the intake plus "Servers warm it by". An hour that can't stay warm enough gets the heater, or is unreachable. Return air stops at 60 °C, so an intake of 40 °C with a rise of 25 °C is billed as 20.
-- **The coil dries all of the air.** It chills it to the dew point, with no bypass, and a heater warms it back. So raising Least outside air from 0 to 1% takes the Humid tropics from $269,000 to $1,359,000.
+- **A make-up unit treats the outside air before it's mixed.** Its leg, Pretreat, either chills, as far as the coil goes and while the chiller is on, or heats, up to 60 °C and while the heater is on. It's billed for just the outside air, and is idle with 100% return air.
+- **The main coil dries all of the air.** It chills it to the dew point, with no bypass, and a heater warms it back. So with Least outside air at 1%, the Humid tropics cost $252,000 with the make-up unit, and $1,359,000 without it.
 - **The headline counts the hours when outside air is cheapest,** and not all those that it could do. Water at $25/m³, or electricity at a cent, takes the Hot desert from 7,174 hours to about 5,325.
-- **There are nine treatments, and none both heats and wets.** With the dampers off, 3,041 hours in the Far north are unreachable for being too dry.
+- **There are twelve treatments.** Only the last three use the make-up unit, and they don't count in the headline.
+  - **Predry + mix** is for outside air that's damper than any in the outline. Pretreat chills it just far enough to be no damper. It's mixed with 1 to 99% return air, and may be chilled.
+  - **Predry + reheat** is the same, but reheats the mixture in place of chilling it.
+  - **Preheat + evaporate** is for outside air that's drier than the lowest dew point. Pretreat heats it, it may be mixed, and the pad wets it.
+- **The make-up unit starts switched on,** and Reset switches it on. Settings that were saved before there was one open with it off, so their figures stay.
 - **The presets have no floor of 8% humidity,** though ASHRAE's classes do.
 - **A paste replaces the last one,** and Undo doesn't bring it back.
 
@@ -59,9 +64,9 @@ Only tested: that the saturation, humidity and enthalpy formulas match the handb
 - **Cheapest** means the least cost of electricity and water, at the page's prices. Fans, pumps, the pad's bleed and the chiller's own water are left out.
 - **Token amounts.** The search doesn't try the first of two paid stages at less than a tenth of a degree, unless that's all that the air needs or can take. Rounding makes such a touch look like a saving, and would file plain Chill or Reheat hours under two stages. That it would never save as much as 30 J/kg of electricity is only tested.
 - **Return air is mixed in whole percentages,** which can step over a narrow corner of the outline. With the humidity edge at 40%, that sends about 22 of the Cool coast's hours to the chiller or the heater.
-- **The listed treatments** are the nine in the page's table, less those that need a stage that's switched off. Reheat and Chill + reheat may also mix.
+- **The listed treatments** are the twelve in the page's table, less those that need a stage that's switched off. Reheat and Chill + reheat may also mix.
 - **Outside air does the job** in the hours whose cheapest treatment needs no chiller or heater.
-- **Return air** is as moist as the outside air, held within the outline, and never past saturation. A plan may not evaporate into recirculated air past that moisture, by more than 0.05 g/kg, since the room would get damper with each pass. Return air of a fixed moisture would dry the room for free, and overstate the answer.
+- **Return air** is as moist as the air that leaves Pretreat, held within the outline, and never past saturation. A plan may not evaporate into recirculated air past that moisture, by more than 0.05 g/kg, since the room would get damper with each pass. Return air of a fixed moisture would dry the room for free, and overstate the answer.
 - **Of two plans for one treatment that cost the same,** an hour gets the one with more return air. With Cheapest chosen, unreachable air is drawn untreated.
 - **By hand,** return air stays where the cheapest plan had it, or else comes from the outline's warmest edge, so that one leg doesn't move the points before it. It's never reckoned from an intake beyond the coolest or the warmest edge. If some is mixed in, and it's more than 0.1 °C from the intake plus the rise, the page says that the room wouldn't stay at that temperature.
 - **The air** is at sea level, from −60 to 60 °C, and saturates over liquid water. Evaporation follows constant enthalpy, which is close to constant wet bulb.
