@@ -19,7 +19,7 @@ pub fn dollars_an_hour(cost: Int, airflow: Airflow) -> F64 {
 pub table Quantity | label: Str    | unit: Str {
   outside_air      | "Outside air" | "kg/s"
   cooling          | "Cooling"     | "kW"
-  heat_let_in      | "Heat let in" | "kW"
+  heat_from_outside      | "Heat from outside" | "kW"
   heating          | "Heating"     | "kW"
   electricity      | "Electricity" | "kW"
   water            | "Water used"  | "L/h"
@@ -67,7 +67,7 @@ fn mixing_demands(study: Study, journey: Journey) -> List<Demand> {
   cooling = sensible_cooling(journey.returned, journey.mixed.air)
   var found: List<Demand> = [
     Demand { quantity: :outside_air, amount: outside_air },
-    power(if cooling < 0 { :heat_let_in } else { :cooling }, cooling.abs(), study.airflow),
+    power(if cooling < 0 { :heat_from_outside } else { :cooling }, cooling.abs(), study.airflow),
   ]
 
   if journey.mixed.drained > 0 {

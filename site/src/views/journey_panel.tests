@@ -20,7 +20,7 @@ fn set_outside(tab: BrowserTab, temperature: Str, humidity: Str) {
 test "each leg shows its energy, water and outside air" {
   tab = open_tab("/")
   expect figures(tab, ".card-mix")
-    == ["35% return air", "Outside air", "65.0 kg/s", "Heat let in", "334 kW"]
+    == ["35% return air", "Outside air", "65.0 kg/s", "Heat from outside", "334 kW"]
   expect figures(tab, ".card-evaporate")
     == ["by 10.0 °C", "Cooling", "1,031 kW", "Water used", "1,451 L/h"]
   expect figures(tab, ".card-chill")
