@@ -10,6 +10,7 @@
 }
 
 /* An element with one of these classes has that stage's color as its --tone. */
+.stage-pretreat { --tone: light-dark(#c2256e, #ff85b8) }
 .stage-mix { --tone: light-dark(#0b8577, #2dd4bf) }
 .stage-evaporate { --tone: light-dark(#1673d2, #5ab0ff) }
 .stage-chill { --tone: light-dark(#7a3fd8, #b391ff) }

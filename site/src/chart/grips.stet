@@ -5,7 +5,7 @@ import ../rules/outline { Edge, Outline }
 import ../rules/saturation { degree, highest_temperature, lowest_temperature, saturation }
 import ../rules/study { Study }
 import ./frame { Frame, Spot }
-import ./shapes { steps }
+import ./shapes { steps_around_zero }
 
 pub type Grip = outside | returned | stage(Stage) | edge(Edge)
 
@@ -57,7 +57,7 @@ pub fn Grip.dragged(self, study: Study, frame: Frame, to: Spot, aspect: F64) -> 
 // A stage's point can't leave its physical path, so it goes to the nearest place on that.
 fn nearest_amount(study: Study, stage: Stage, frame: Frame, to: Spot, aspect: F64) -> Int {
   journey = study.journey()
-  steps(0, study.reach(journey, stage), stride(stage))
+  steps_around_zero(study.reach_below(journey, stage), study.reach(journey, stage), stride(stage))
       .min_by(amount => frame.spot(study.air_after(journey, stage, amount)).distance(to, aspect))
     else panic("a stage can always be idle")
 }
@@ -84,10 +84,13 @@ pub fn Grip.nudged(self, study: Study, right: Int, up: Int) -> Study {
     :returned =>
       study.with_return_at(study.journey().returned.temperature + (right + up) * degree / 2)
     :stage(stage) => {
-      // Up is always more. Left and right move the point that way.
+      // Up is always more, which for Pretreat is warmer. Left and right move the point that way.
       journey = study.journey()
       more = up + right * heading(stage, journey)
-      study.with_amount(stage, journey.done(stage) + more * 5 * stride(stage))
+      goal = journey.done(stage) + more * 5 * stride(stage)
+
+      // Pretreat stops at idle, on its way between chilling and heating.
+      study.with_amount(stage, if goal * journey.done(stage) < 0 { 0 } else { goal })
     }
     :edge(edge) => {
       change = if edge == :humidity { up - right } else { (up + right) * degree / 2 }
@@ -98,8 +101,8 @@ pub fn Grip.nudged(self, study: Study, right: Int, up: Int) -> Study {
 
 // 1 if more of this stage moves its point to the right, and -1 if to the left.
 fn heading(stage: Stage, journey: Journey) -> Int {
-  is_warming = stage == :reheat
-    or (stage == :mix and journey.returned.temperature >= journey.outside.temperature)
+  is_warming = stage is :pretreat | :reheat
+    or (stage == :mix and journey.returned.temperature >= journey.entering(:mix).temperature)
   if is_warming { 1 } else { -1 }
 }
 

@@ -50,3 +50,13 @@ test "no dragging breaks the chart" (start: Air, moves: List<(Grip, Place, Place
     study = grip.nudged(grip.dragged(study, frame, Spot { x: F64(x), y: F64(y) }, 1.6), 1, 0)
   }
 }
+
+test "Pretreat goes either way, and the keys stop at idle" {
+  pretreat = Grip.stage(:pretreat)
+  expect drag(pretreat, 60.0, 5.0).by_hand == Settings { pretreat: 500 }
+  expect drag(pretreat, 20.0, 61.85).by_hand == Settings { pretreat: -1500 }
+  expect drag(pretreat, -50.0, 90.0).by_hand == Settings { pretreat: -1800 }
+  expect drag(pretreat, 900.0, 50.0).by_hand == Settings { pretreat: 3500 }
+  expect pretreat.nudged(mild, -1, 0).by_hand == Settings { pretreat: -50 }
+  expect pretreat.nudged(mild.with_amount(:pretreat, -20), 1, 0).by_hand == Settings {}
+}

@@ -15,6 +15,11 @@ pub fn steps(low: Int, high: Int, stride: Int) -> List<Int> {
   List.filled_by((high - low).ceil_div(stride) + 1, at => min(low + at * stride, high))
 }
 
+// The same, for a range that has zero in it, with zero as one of the steps.
+pub fn steps_around_zero(low: Int, high: Int, stride: Int) -> List<Int> {
+  steps(0, -low, stride)[1..].map(step => -step).reversed() + steps(0, high, stride)
+}
+
 // At 100% this is the saturation curve.
 pub fn humidity_curve(frame: Frame, humidity: Percent) -> Text {
   line(steps(frame.coldest, frame.hottest, degree).map(temperature => {
@@ -46,13 +51,22 @@ pub fn outline_shape(frame: Frame, outline: Outline) -> Text {
   ) + "Z"
 }
 
-// The way that a stage takes the air, from idle up to `amount`.
+// The way that a stage takes the air, from idle as far as `amount`.
 pub fn track(frame: Frame, study: Study, journey: Journey, stage: Stage, amount: Int) -> Text {
-  var amounts = steps(0, amount, if stage == :mix { 5 } else { degree })
+  var amounts = steps(0, amount.abs(), if stage == :mix { 5 } else { degree })
 
-  // The chiller's path turns a sharp corner at the dew point.
+  // A coil's path turns a sharp corner at the dew point.
   entering = journey.entering(stage)
   corner = entering.temperature - dew_point(entering.moisture)
-  if stage == :chill and 0 < corner < amount { amounts.push(corner) }
-  line(amounts.sorted().map(step => frame.spot(study.air_after(journey, stage, step))))
+  if (stage == :chill or amount < 0) and 0 < corner < amount.abs() { amounts.push(corner) }
+
+  // 100% return air idles Pretreat, and then Mix's path starts from the outside air.
+  as_run = Journey {
+    ..journey,
+    settings: journey.settings.with_amount(:pretreat, journey.done(:pretreat)),
+  }
+
+  line(amounts.sorted().map(step => {
+    frame.spot(study.air_after(as_run, stage, if amount < 0 { -step } else { step }))
+  }))
 }

@@ -23,3 +23,13 @@ test "the chiller's path runs level to the dew point, and then down the saturati
   expect track(even, humid, humid.journey(), :chill, 400)
     == "M45.00 26.55L43.00 26.55L41.00 26.55L40.00 26.55L39.00 28.81L37.00 33.20"
 }
+
+test "Pretreat chills along the chiller's path, and Mix starts from its end unless it's idle" {
+  humid = Study { outside: air_at(22.5, 14.69), by_hand: Settings { pretreat: -400 } }
+  expect track(even, humid, humid.journey(), :pretreat, -400)
+    == "M45.00 26.55L43.00 26.55L41.00 26.55L40.00 26.55L39.00 28.81L37.00 33.20"
+  for (share, start) in [(99, "M37.00 33.20L"), (100, "M45.00 26.55L")] {
+    mixing = humid.with_amount(:mix, share)
+    expect track(even, mixing, mixing.journey(), :mix, share).starts_with(start)
+  }
+}

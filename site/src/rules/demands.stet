@@ -16,14 +16,14 @@ pub fn dollars_an_hour(cost: Int, airflow: Airflow) -> F64 {
   F64(cost) * F64(airflow) * seconds_in_an_hour / 1e11
 }
 
-pub table Quantity | label: Str    | unit: Str {
-  outside_air      | "Outside air" | "kg/s"
-  cooling          | "Cooling"     | "kW"
-  heat_from_outside      | "Heat from outside" | "kW"
-  heating          | "Heating"     | "kW"
-  electricity      | "Electricity" | "kW"
-  water            | "Water used"  | "L/h"
-  drained          | "Drained"     | "L/h"
+pub table Quantity  | label: Str          | unit: Str {
+  outside_air       | "Outside air"       | "kg/s"
+  cooling           | "Cooling"           | "kW"
+  heat_from_outside | "Heat from outside" | "kW"
+  heating           | "Heating"           | "kW"
+  electricity       | "Electricity"       | "kW"
+  water             | "Water used"        | "L/h"
+  drained           | "Drained"           | "L/h"
 }
 
 pub data Demand { key quantity: Quantity, amount: F64 }
@@ -52,12 +52,15 @@ pub fn demands(study: Study, journey: Journey, stage: Stage) -> List<Demand> {
       power(:cooling, sensible_cooling(journey.entering(stage), leg.air), airflow),
       water(:water, leg.evaporated, airflow),
     ]
-    :chill => [
+    _ if stage == :reheat or leg.heat_added > 0 => [
+      power(:heating, leg.heat_added, airflow),
+      electricity,
+    ]
+    else => [
       power(:cooling, leg.heat_removed, airflow),
       electricity,
       water(:drained, leg.drained, airflow),
     ]
-    :reheat => [power(:heating, leg.heat_added, airflow), electricity]
   }
 }
 

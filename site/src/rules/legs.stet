@@ -1,4 +1,4 @@
-// The four things that an air handler can do to air, each along its own physical path.
+// The things that an air handler can do to air, each along its own physical path.
 import ../proofs/air_facts { fog_warms_the_air }
 import ./moist_air {
   Air, Percent, air_heat, enthalpy, joule, latent_heat, moisture_at, vapor_heat, wet_bulb,
@@ -9,6 +9,10 @@ import ./saturation {
 
 // How far to cool or warm, in hundredths of a degree.
 pub type Drop = Int where 0 <= it <= highest_temperature - lowest_temperature
+
+// How far to warm, or if it's negative, to cool.
+pub type Shift = Int
+  where lowest_temperature - highest_temperature <= it <= highest_temperature - lowest_temperature
 
 // No two airs on the chart are further apart than this.
 pub type Joules = Int where 0 <= it <= 1_000_000
@@ -159,4 +163,22 @@ pub fn reheat(entering: Air, rise: Drop) -> Leg {
   proof warmer_air_holds_more(entering.temperature, temperature)
   leaving = Air(temperature, entering.moisture)
   Leg { air: leaving, heat_added: (leaving.enthalpy() - entering.enthalpy()) / joule }
+}
+
+// A make-up unit has a coil and a heater, and runs one or the other.
+pub fn pretreat(entering: Air, shift: Shift, coil: Temperature) -> Leg {
+  claim if shift <= 0 { result == chill(entering, -shift, coil) }
+  claim if shift >= 0 { result == reheat(entering, shift) }
+  claim if shift == 0 { result == Leg { air: entering } }
+
+  if shift == 0 { return Leg { air: entering } }
+  if shift < 0 { chill(entering, -shift, coil) } else { reheat(entering, shift) }
+}
+
+// The outside air's part of a load, when `share` percent of the airflow is return air. It's rounded
+// up, so that no heat is free.
+pub fn outside_part(joules: Joules, share: Percent) -> Joules {
+  claim 0 <= result * 100 - joules * (100 - share) < 100
+
+  (joules * (100 - share) + 99) / 100
 }

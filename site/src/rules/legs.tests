@@ -53,3 +53,11 @@ test "a coil neither cools below its own temperature nor warms colder air" {
 test "reheating keeps the moisture" {
   expect reheat(air_at(12.0, 8.0), 800) == Leg { air: air_at(20.0, 8.0), heat_added: 8167 }
 }
+
+test "a make-up unit chills as the coil does, or heats up to 60 °C" {
+  muggy = air_at(30.0, 18.0)
+  expect pretreat(muggy, -2000, 500)
+    == Leg { air: air_at(10.0, 7.629), heat_removed: 46_920, drained: 10_371 }
+  expect pretreat(muggy, -9000, 1000).air == air_at(10.0, 7.629)
+  expect pretreat(muggy, 9000, 500) == Leg { air: air_at(60.0, 18.0), heat_added: 31_184 }
+}

@@ -53,6 +53,11 @@ pub fn Plant.limit(self, wanted: Settings) -> Settings {
   claim if @allows(wanted) { result == wanted }
 
   Settings {
+    pretreat: if wanted.pretreat != 0 and @can_pretreat(wanted.pretreat) {
+      wanted.pretreat
+    } else {
+      0
+    },
     return_share: if @has(:mix) { min(wanted.return_share, @most_return) } else { 0 },
     wetting: if @has(:evaporate) { wanted.wetting } else { 0 },
     chill: if @has(:chill) { wanted.chill } else { 0 },
@@ -61,12 +66,20 @@ pub fn Plant.limit(self, wanted: Settings) -> Settings {
   }
 }
 
+// The make-up unit needs the chiller to chill, and the heater to heat.
+pub fn Plant.can_pretreat(self, shift: Int) -> Bool {
+  @has(:pretreat) and @has(if shift < 0 { :chill } else { :reheat })
+}
+
 pub spec fn Plant.allows(self, settings: Settings) -> Bool {
   settings.return_share <= @most_return
+    and (settings.pretreat >= 0 or @has(:chill))
+    and (settings.pretreat <= 0 or @has(:reheat))
     and every stage: Stage { @has(stage) or settings.amount(stage) == 0 }
 }
 
-// The air that comes back from the servers when their intake is at `room`.
+// The air that comes back from the servers when their intake is at `room`. Here and in the next few
+// functions, `outside` is the outside air as it leaves the make-up unit.
 pub fn Plant.returned(self, outside: Air, room: Temperature) -> Air {
   Air.capped(@return_temperature(room), @return_moisture(outside))
 }
@@ -109,7 +122,9 @@ pub fn Plant.can_sustain(self, journey: Journey) -> Bool {
 }
 
 pub fn Plant.run(self, outside: Air, wanted: Settings) -> Journey {
-  follow(outside, @returned(outside, @room(wanted)), @limit(wanted), @pad, @coil)
+  settings = @limit(wanted)
+  returned = @returned(settings.make_up(outside, @coil).air, @room(wanted))
+  follow(outside, returned, settings, @pad, @coil)
 }
 
 pub fn Plant.room(self, settings: Settings) -> Temperature { settings.room else @outline.warmest }
@@ -135,9 +150,13 @@ pub spec fn Plant.is_price_of(self, cost: Int, joules: Int, milligrams: Int) -> 
       + milligrams * @water_price
 }
 
+pub fn Plant.total_electricity(self, journey: Journey) -> Int {
+  @electricity(journey.pretreated) + @electricity(journey.chilled) + @electricity(journey.reheated)
+}
+
 // Billionths of a cent for each kilogram of air.
 pub fn Plant.cost(self, journey: Journey) -> Int {
-  @price(@electricity(journey.chilled) + @electricity(journey.reheated), journey.evaporated())
+  @price(@total_electricity(journey), journey.evaporated())
 }
 
 // A kilowatt-hour is 3.6 million joules, and a cubic meter of water is a billion milligrams.

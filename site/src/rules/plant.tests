@@ -42,3 +42,28 @@ test "recirculated air may only get damper by the 50 mg that's allowed for round
   expect plant.can_sustain(plant.run(cold, Settings { return_share: 100, wetting: 12 }))
   expect not plant.can_sustain(plant.run(cold, Settings { return_share: 100, wetting: 13 }))
 }
+
+test "the make-up unit needs its own switch, and the chiller to chill or the heater to heat" {
+  for (off, chills, heats) in [
+    (Stage.mix, -500, 500),
+    (Stage.pretreat, 0, 0),
+    (Stage.chill, 0, 500),
+    (Stage.reheat, -500, 0),
+  ] {
+    plant = Plant { switched_off: [off] }
+    expect [-500, 500].map(pretreat => plant.limit(Settings { pretreat }).pretreat)
+      == [chills, heats]
+  }
+}
+
+// Chilling a kilogram of this air to 10 °C takes 46,920 J, and drains 10,371 mg.
+test "the make-up unit is billed for the outside air alone, and return air follows it" {
+  (plant, muggy) = (Plant {}, air_at(30.0, 18.0))
+  way = plant.run(muggy, Settings { pretreat: -2000, return_share: 75 })
+  expect way.pretreated == Leg { air: air_at(10.0, 7.629), heat_removed: 11_730, drained: 2592 }
+  expect way.returned == air_at(37.0, 7.629) and way.mixed.air == air_at(30.25, 7.629)
+  expect way.drained() == 2592 and plant.cost(way) == plant.price(2933, 0)
+
+  closed = plant.run(muggy, Settings { pretreat: -2000, return_share: 100 })
+  expect closed.pretreated == Leg { air: muggy } and closed.returned.moisture == plant.outline.top()
+}

@@ -5,7 +5,7 @@ import ./legs
 import ./moist_air { Air }
 import ./outline { Edge }
 import ./plant { Plant, least_rise, most_rise }
-import ./saturation { degree }
+import ./saturation { degree, highest_temperature }
 import ./search { Plan }
 
 // Kilograms of dry air each second.
@@ -19,7 +19,26 @@ pub data Study {
   by_hand: Settings? = none,
 }
 
-pub Study is Json
+pub Study is Json {
+  is_saved = true
+  version = 2
+
+  // A study that was saved before there was a make-up unit has it off, and so keeps its figures.
+  fn upgrade(take old: StudyV1) -> Study {
+    var plant = old.plant
+    plant.switch(:pretreat, false)
+    Study { plant, airflow: old.airflow, outside: old.outside, by_hand: old.by_hand }
+  }
+}
+
+data StudyV1 {
+  plant: Plant = Plant {},
+  airflow: Airflow = 100,
+  outside: Air = Air.capped(42 * degree, 15_000),
+  by_hand: Settings? = none,
+}
+
+pub StudyV1 is Json
 
 // The first journey that people see is a wasteful one, so that it shows all four legs.
 pub const example = Study {
@@ -59,6 +78,8 @@ pub fn Study.reach(self, journey: Journey, stage: Stage) -> Int {
   if not @plant.has(stage) { return 0 }
   entering = journey.entering(stage)
   match stage {
+    :pretreat if @can_pretreat(journey, 1) => highest_temperature - entering.temperature
+    :pretreat => 0
     :mix => @plant.most_return
     :evaporate => entering.temperature - legs.pad_limit(entering, @plant.pad)
     :chill => max(entering.temperature - @plant.coil, 0)
@@ -66,11 +87,21 @@ pub fn Study.reach(self, journey: Journey, stage: Stage) -> Int {
   }
 }
 
+// Only Pretreat can be set below zero, which chills.
+pub fn Study.reach_below(self, journey: Journey, stage: Stage) -> Int {
+  if stage != :pretreat or not @can_pretreat(journey, -1) { return 0 }
+  min(@plant.coil - journey.outside.temperature, 0)
+}
+
+fn Study.can_pretreat(self, journey: Journey, shift: Int) -> Bool {
+  @plant.can_pretreat(shift) and journey.settings.return_share < 100
+}
+
 // Takes over one stage by hand, and leaves the others as they were.
 pub fn Study.with_amount(self, stage: Stage, amount: Int) -> Study {
   journey = @journey()
-  settings = journey.settings.with_amount(stage, amount.clamp(0, @reach(journey, stage)))
-  Study { ..self, by_hand: settings }
+  within_reach = amount.clamp(@reach_below(journey, stage), @reach(journey, stage))
+  Study { ..self, by_hand: journey.settings.with_amount(stage, within_reach) }
 }
 
 pub fn Study.with_return_at(self, temperature: Int) -> Study {

@@ -30,5 +30,18 @@ test "unreachable air comes back warmed, but doesn't leave a person with nothing
 
 test "a study that was saved with no room has its return air where it was" {
   saved = `{"by_hand":{"return_share":35,"wetting":1000,"chill":1750,"reheat":1000}}`
-  expect json.decode<Study>(saved) == example and example.journey().returned.temperature == 3700
+  opened = json.decode<Study>(saved)
+  expect opened == Study {
+    plant: Plant { switched_off: [:pretreat] },
+    by_hand: Settings { return_share: 35, wetting: 1000, chill: 1750, reheat: 1000 },
+  }
+
+  expect opened.journey().returned.temperature == 3700
+}
+
+test "Pretreat keeps its setting while 100% return air idles it" {
+  muggy = Study { outside: air_at(30.0, 18.0), by_hand: Settings { pretreat: -2000 } }
+  closed = muggy.with_amount(:mix, 100)
+  expect closed.journey().done(:pretreat) == 0
+  expect closed.with_amount(:mix, 50).journey().done(:pretreat) == -2000
 }

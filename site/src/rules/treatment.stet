@@ -46,7 +46,8 @@ pub fn Treatment.is_listed(self, plant: Plant) -> Bool {
 pub fn Treatment.permits(self, settings: Settings) -> Bool {
   claim result == every stage: Stage { settings.amount(stage) == 0 or @may_use(stage) }
 
-  (settings.return_share == 0 or @may_use(:mix))
+  (settings.pretreat == 0 or @may_use(:pretreat))
+    and (settings.return_share == 0 or @may_use(:mix))
     and (settings.wetting == 0 or @may_use(:evaporate))
     and (settings.chill == 0 or @may_use(:chill))
     and (settings.reheat == 0 or @may_use(:reheat))

@@ -21,13 +21,18 @@ pub spec fn is_outcome_of(hour: Outcome, plant: Plant, outside: Air) -> Bool {
     and hour.usage.cost == plan.cost
 }
 
-// All four legs are counted, so this doesn't rest on which of them can use what.
+// All five legs are counted, so this doesn't rest on which of them can use what.
 pub spec fn is_usage_of(usage: Usage, plant: Plant, journey: Journey) -> Bool {
-  (a, b, c, d) = (journey.mixed, journey.wetted, journey.chilled, journey.reheated)
+  (a, b, c, d, e) =
+    (journey.pretreated, journey.mixed, journey.wetted, journey.chilled, journey.reheated)
   usage.electricity
-      == plant.electricity(a) + plant.electricity(b) + plant.electricity(c) + plant.electricity(d)
-    and usage.evaporated == a.evaporated + b.evaporated + c.evaporated + d.evaporated
-    and usage.drained == a.drained + b.drained + c.drained + d.drained
+      == plant.electricity(a)
+        + plant.electricity(b)
+        + plant.electricity(c)
+        + plant.electricity(d)
+        + plant.electricity(e)
+    and usage.evaporated == a.evaporated + b.evaporated + c.evaporated + d.evaporated + e.evaporated
+    and usage.drained == a.drained + b.drained + c.drained + d.drained + e.drained
     and plant.is_price_of(usage.cost, usage.electricity, usage.evaporated)
 }
 
@@ -52,7 +57,7 @@ fn usage_of(plant: Plant, journey: Journey) -> Usage {
   claim is_usage_of(result, plant, journey) and result.cost == plant.cost(journey)
 
   Usage {
-    electricity: plant.electricity(journey.chilled) + plant.electricity(journey.reheated),
+    electricity: plant.total_electricity(journey),
     evaporated: journey.evaporated(),
     drained: journey.drained(),
     cost: plant.cost(journey),

@@ -29,6 +29,7 @@ button:hover, .held button { box-shadow: 0 0 0 2px var(--card), 0 0 0 6px color-
 
 /* An idle stage's point is the one before it, so each stands off in a direction of its own. */
 .pin { --size: 26px }
+.stage-pretreat { --dx: 0px; --dy: -44px; --turn: -90deg; --stalk: 34px }
 .stage-mix { --dx: -24px; --dy: 24px; --turn: 135deg }
 .stage-evaporate { --dx: 24px; --dy: -24px; --turn: -45deg }
 .stage-chill { --dx: -24px; --dy: -24px; --turn: -135deg }
@@ -58,7 +59,7 @@ button:hover, .held button { box-shadow: 0 0 0 2px var(--card), 0 0 0 6px color-
 }
 
 .outside:not(.at-right) .name { top: auto; left: calc(100% + 5px) }
-:is(.stage-evaporate, .stage-chill, .returned.near-bottom) .name { top: auto; bottom: calc(100% + 3px) }
+:is(.stage-pretreat, .stage-evaporate, .stage-chill, .returned.near-bottom) .name { top: auto; bottom: calc(100% + 3px) }
 .idle .name { display: none }
 
 .reading {

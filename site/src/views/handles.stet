@@ -55,6 +55,7 @@ view Handle(grip: Grip, frame: Frame) {
 
 pub view StageIcon(stage: Stage) {
   match stage {
+    :pretreat => <Icon name={icons.air_vent}/>
     :mix => <Icon name={icons.merge}/>
     :evaporate => <Icon name={icons.droplets}/>
     :chill => <Icon name={icons.snowflake}/>
@@ -65,6 +66,7 @@ pub view StageIcon(stage: Stage) {
 table look(grip: Grip) -> Literal {
   :outside                           => "handle outside"
   :returned                          => "handle pin returned"
+  :stage(:pretreat)                  => "handle pin stage-pretreat"
   :stage(:mix)                       => "handle pin stage-mix"
   :stage(:evaporate)                 => "handle pin stage-evaporate"
   :stage(:chill)                     => "handle pin stage-chill"

@@ -1,5 +1,5 @@
 import test_tabs { BrowserTab, css, open_tab }
-import ../pointing { reading }
+import ../pointing { open_page, pull, reading }
 
 with test_tabs
 
@@ -38,7 +38,8 @@ test "each leg's demands follow the airflow" {
   tab.type("Airflow", "20")
   tab.press("enter")
   expect tab.texts(css(".journey li dd")) == [
-    "13.0 kg/s", "66.9 kW", "206 kW", "290 L/h", "784 kW", "196 kW", "599 L/h", "205 kW", "205 kW",
+    "0 kW", "0 kW", "0 L/h", "13.0 kg/s", "66.9 kW", "206 kW", "290 L/h", "784 kW", "196 kW",
+    "599 L/h", "205 kW", "205 kW",
   ]
 }
 
@@ -184,4 +185,41 @@ test "an entry that's out of range is brought into it, and a blank one changes n
   expect (tab.value("Outside temperature"), tab.value("Outside humidity")) == ("60", "0")
   set_outside(tab, "", "")
   expect reading(tab, "Outside") == "60.0 °C · 0.0 g/kg · 0%"
+}
+
+// Half of 14,925 mg is 2,686.5 L an hour, and the page counts whole milligrams.
+test "Pretreat stops at the coil's coldest air, and is billed for the outside air alone" {
+  tab = open_page()
+  set_outside(tab, "32", "70")
+  tab.type("How much to mix", "50")
+  pull(tab, "Pretreat", -0.6, -0.5)
+  tab.pointer_up()
+  expect reading(tab, "Pretreat") == "7.0 °C · 6.2 g/kg · 100%"
+  expect reading(tab, "Return").contains("6.2 g/kg")
+  expect figures(tab, ".card-pretreat")
+    == ["chills by 25.0 °C", "Cooling", "3,183 kW", "Electricity", "796 kW", "Drained", "2,686 L/h"]
+
+  tab.type("How much to mix", "75")
+  expect tab.texts(css(".card-pretreat dd")) == ["1,591 kW", "398 kW", "1,343 L/h"]
+  tab.type("How much to mix", "100")
+  expect tab.texts(css(".card-pretreat dd")) == ["0 kW", "0 kW", "0 L/h"]
+  expect reading(tab, "Return").contains("10.6 g/kg")
+}
+
+// By hand: 28 degrees at 1,045.3 J each, for half of the air, is 1,463 kW.
+test "with the chiller off, Pretreat can only heat, and that's undone and saved like any leg" {
+  tab = open_tab("/")
+  set_outside(tab, "32", "70")
+  tab.type("How much to mix", "50")
+  tab.click("Chiller")
+  tab.press_in("Drag: Pretreat", "left")
+  expect figures(tab, ".card-pretreat")[0] == "idle"
+  expect tab.attribute("How much to pretreat", "min") == "0"
+  tab.type("How much to pretreat", "2800")
+  tab.press_in("Drag: Pretreat", "left")
+  expect temperatures(tab, ["Pretreat"]) == ["59.5"]
+  tab.click("Undo")
+  tab.reload()
+  expect figures(tab, ".card-pretreat")
+    == ["heats by 28.0 °C", "Heating", "1,463 kW", "Electricity", "1,463 kW"]
 }

@@ -7,6 +7,7 @@ import ./handles { StageIcon }
 import ./words { celsius, figure, stage_label }
 
 table equipment(stage: Stage) -> Str {
+  :pretreat  => "Make-up unit"
   :mix       => "Return dampers"
   :evaporate => "Evaporative pad"
   :chill     => "Chiller"
@@ -15,12 +16,18 @@ table equipment(stage: Stage) -> Str {
 
 fn effort(stage: Stage, done: Int) -> Text {
   if stage == :mix { return "{done}% return air" }
-  if done == 0 { "idle" } else { "by {celsius(done)}" }
+  if done == 0 { return "idle" }
+  if stage != :pretreat { return "by {celsius(done)}" }
+  "{if done < 0 { "chills" } else { "heats" }} by {celsius(done.abs())}"
 }
 
 pub view LegCard(stage: Stage) {
   live is_on = desk.current.plant.has(stage)
   live done = desk.journey.done(stage)
+
+  // A slider counts its steps from its low end, and one of them has to be idle.
+  live low_end =
+    desk.current.reach_below(desk.journey, stage).floor_div(stride(stage)) * stride(stage)
 
   <li class="card-{stage.name} stage-{stage.name}" class.idle={@done == 0} class.off={not @is_on}>
     <header>
@@ -43,7 +50,7 @@ pub view LegCard(stage: Stage) {
         type="range"
         aria-label="How much to {stage.name}"
         aria-valuetext={effort(stage, @done)}
-        min="0"
+        min={@low_end}
         max={desk.current.reach(desk.journey, stage)}
         step={stride(stage)}
         value={@done}

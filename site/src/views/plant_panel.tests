@@ -59,3 +59,18 @@ test "a reset can be undone" {
   tab.click("Undo")
   expect tab.value("Airflow") == "1"
 }
+
+// This is what the page saved before it had a make-up unit.
+const saved_before = `{"plant":{"server_rise":1000,"outline":{"coolest":1800,"warmest":2700,"driest":-900,"dampest":1500,"humidity":60},"switched_off":[],"most_return":99,"pad":90,"coil":700,"performance":40,"electricity_price":120,"water_price":250},"airflow":100,"outside":{"temperature":4200,"moisture":15000}}`
+
+test "the make-up unit starts on, but is off in older settings until they're reset" {
+  tab = open_tab("/")
+  expect tab.is_checked("Make-up unit")
+  tab.store(:local, "study", saved_before.replace("[]", `["evaporate"]`))
+  tab.reload()
+  expect ["Make-up unit", "Evaporative pad", "Chiller"].map(unit => tab.is_checked(unit))
+    == [false, false, true]
+  tab.click("Reset the journey and settings")
+  tab.reload()
+  expect tab.is_checked("Make-up unit")
+}

@@ -15,7 +15,8 @@ pub view Route(frame: Frame, study: Study, journey: Journey, held: Grip?) {
       <path class="rail stage-mix" d={shapes.line([frame.spot(journey.mixed.air), @returned])}/>
     }
     if held is some(:stage(stage)) {
-      whole_way = shapes.track(frame, study, journey, stage, study.reach(journey, stage))
+      ends = [study.reach_below(journey, stage), study.reach(journey, stage)]
+      whole_way = ends.map(end => shapes.track(frame, study, journey, stage, end)).join("")
       <path class="rail stage-{stage.name}" d={whole_way}/>
     }
     for stage in Stage.all {

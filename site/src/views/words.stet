@@ -5,6 +5,7 @@ import ../rules/outline { Edge, Outline }
 import ../rules/treatment { Treatment }
 
 pub table stage_label(stage: Stage) -> Str {
+  :pretreat  => "Pretreat"
   :mix       => "Mix"
   :evaporate => "Evaporate"
   :chill     => "Chill"
