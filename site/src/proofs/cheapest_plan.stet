@@ -13,6 +13,7 @@ import ./two_stages { chilled_and_reheated, wet_and_chilled }
 pub spec fn reaches(treatment: Treatment, plant: Plant, outside: Air, settings: Settings) -> Bool {
   plant.allows(settings)
     and treatment.permits(settings)
+    and treatment.pretreats_like(plant.outline, plant.run(outside, settings))
     and plant.outline.holds(plant.run(outside, settings).intake())
     and plant.can_sustain(plant.run(outside, settings))
     and plant.is_settled(plant.run(outside, settings))

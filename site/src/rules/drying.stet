@@ -7,6 +7,7 @@ import ./legs
 import ./moist_air { Air, Percent, coolest_where, dew_point, enthalpy, joule }
 import ./outline { Outline }
 import ./plant { Plant }
+import ./predrying { Predrying }
 import ./saturation { Temperature, lowest_temperature, saturation }
 import ./treatment { token_amount }
 
@@ -47,17 +48,19 @@ pub fn least_electricity(plant: Plant, entering: Air, effort: Effort) -> Int {
 
 // The depths don't depend on the weather, so they're found once for a plant. `depths[n]` is at
 // `coldest + n`, and neither it nor any colder one takes less than `least_efforts[n]`. Air that's
-// dried to `corner` or below only has to be warmed to the coolest edge.
+// dried to `corner` or below only has to be warmed to the coolest edge. What follows drying in the
+// make-up unit doesn't depend on the weather either.
 pub data Drying {
   coldest: Temperature,
   corner: Temperature,
   depths: List<Depth>,
   least_efforts: List<Effort>,
+  predrying: Predrying,
 } where depths.size == least_efforts.size
 
 pub fn Drying.new(plant: Plant) -> Drying {
   claim never panics
-  claim result.suits(plant)
+  claim result.suits(plant) and result.predrying.suits(plant)
 
   coldest = coldest_drying(plant)
   var depths = List<Depth>(), least_efforts = List<Effort>()
@@ -75,7 +78,7 @@ pub fn Drying.new(plant: Plant) -> Drying {
   }
 
   corner = warmest_drying(plant.outline.most_moisture(plant.outline.coolest))
-  Drying { coldest, corner, depths, least_efforts }
+  Drying { coldest, corner, depths, least_efforts, predrying: Predrying(plant) }
 }
 
 pub spec fn Drying.suits(self, plant: Plant) -> Bool {

@@ -23,6 +23,7 @@ pub fn proposal(
     :evaporate_chill if outside.moisture > plant.outline.top() => none
     :evaporate_chill => wet_then_chill(plant, outside)
     :chill_reheat => drying.proposal(plant, outside, share)
+    :predry_mix | :predry_reheat => drying.predrying.proposal(treatment, outside, share)
     else => one_stage(treatment, plant.outline, Blend(plant, outside, share))
   }
 }

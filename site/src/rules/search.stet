@@ -14,6 +14,7 @@ pub spec fn is_sound(plan: Plan, plant: Plant, outside: Air) -> Bool {
   plan.journey == plant.run(outside, plan.journey.settings)
     and plant.allows(plan.journey.settings)
     and plan.treatment.permits(plan.journey.settings)
+    and plan.treatment.pretreats_like(plant.outline, plan.journey)
     and plant.outline.holds(plan.journey.intake())
     and plant.can_sustain(plan.journey)
     and plant.is_settled(plan.journey)
@@ -51,19 +52,23 @@ pub fn cheapest_given(plant: Plant, drying: Drying, outside: Air) -> Plan? {
 
   claim never panics
   claim every treatment: Treatment {
-    if treatment.is_listed(plant) { beats_every_share(result, treatment, plant, drying, outside) }
+    if treatment.is_listed(plant) and treatment.is_for(plant.outline, outside) {
+      beats_every_share(result, treatment, plant, drying, outside)
+    }
   }
 
   var best: Plan? = none
   for done, treatment in Treatment.all {
     invariant every earlier: Treatment {
-      if Int(earlier) < done and earlier.is_listed(plant) {
+      if Int(earlier) < done
+          and earlier.is_listed(plant)
+          and earlier.is_for(plant.outline, outside) {
         beats_every_share(best, earlier, plant, drying, outside)
       }
     }
 
     prove Int(treatment) == done
-    if not treatment.is_listed(plant) { continue }
+    if not treatment.is_listed(plant) or not treatment.is_for(plant.outline, outside) { continue }
     best = improved_by(best, treatment, plant, drying, outside)
     if is_free(best) { break }
   }
@@ -87,7 +92,8 @@ pub spec fn beats_every_share(
   }
 }
 
-// Weighing the depths of drying is most of the search's work, and this usually saves it.
+// The treatment can't cost less than `found` at this share. That's quick to see, and usually saves
+// most of the search's work.
 pub fn is_priced_out(
   found: Plan?,
   treatment: Treatment,
@@ -96,11 +102,15 @@ pub fn is_priced_out(
   outside: Air,
   share: Percent,
 ) -> Bool {
-  treatment == :chill_reheat
-    and found is some(plan)
-    and not drying.depths.is_empty()
-    and plan.cost
-      <= plant.price(max(drying.least_for(0, drying.depths.size, plant, outside, share), 0), 0)
+  plan = found else return false
+  match treatment {
+    :chill_reheat => not drying.depths.is_empty()
+      and plan.cost
+        <= plant.price(max(drying.least_for(0, drying.depths.size, plant, outside, share), 0), 0)
+    :predry_mix | :predry_reheat =>
+      drying.predrying.cost(treatment, plant, outside, share) is some(cost) and plan.cost <= cost
+    else => false
+  }
 }
 
 fn is_free(plan: Plan?) -> Bool { plan is some(found) and found.cost == 0 }
@@ -166,5 +176,6 @@ fn checked(treatment: Treatment, plant: Plant, outside: Air, settings: Settings)
   journey = plant.run(outside, settings)
   if not treatment.permits(journey.settings) or not plant.can_sustain(journey) { return none }
   if not plant.outline.holds(journey.intake()) or not plant.is_settled(journey) { return none }
+  if not treatment.pretreats_like(plant.outline, journey) { return none }
   Plan { treatment, journey, cost: plant.cost(journey) }
 }

@@ -17,7 +17,11 @@ test "each kind of weather gets the treatment that an engineer would pick" {
   expect treatment_for(plant, 30.0, 18.0) == :mix_chill
   expect treatment_for(plant, -10.0, 1.0) == :mix_evaporate
   expect treatment_for(Plant { most_return: 30 }, 0.0, 3.0) == :reheat
-  expect treatment_for(Plant { most_return: 30 }, 30.0, 18.0) == :chill_reheat
+  expect treatment_for(Plant { most_return: 0 }, 30.0, 18.0) == :chill_reheat
+  expect treatment_for(Plant { most_return: 30, switched_off: [:pretreat] }, 30.0, 18.0)
+    == :chill_reheat
+  expect treatment_for(Plant { most_return: 80 }, 30.0, 18.0) == :predry_mix
+  expect treatment_for(Plant { most_return: 30 }, 30.0, 18.0) == :predry_reheat
 }
 
 test "a plan does no more than it has to" {
@@ -49,7 +53,16 @@ test "return air is each plan's intake plus the servers' rise" {
     (half, 9, 60.0, Treatment.mix, 1900, 1900),
     (Plant {}, 20, 40.0, Treatment.untreated, 2000, 2000),
     (Plant {}, 32, 70.0, Treatment.mix_chill, 3700, 2700),
-    (Plant { most_return: 80 }, 32, 70.0, Treatment.chill_reheat, 3294, 2319),
+    (
+      Plant { most_return: 80, switched_off: [:pretreat] },
+      32,
+      70.0,
+      Treatment.chill_reheat,
+      3294,
+      2319,
+    ),
+    (Plant { most_return: 80 }, 32, 70.0, Treatment.predry_mix, 3260, 2700),
+    (Plant { most_return: 30 }, 32, 70.0, Treatment.predry_reheat, 2045, 2319),
   ] {
     plan =
       cheapest(plant, Air.at_humidity(celsius * 100, percent)) else panic("this air can be reached")
@@ -131,6 +144,29 @@ test "a stage runs for a token amount if that's all that the air needs or can ta
   expect cheapest(plant, nearly_full)?.journey.settings == Settings { wetting: 2, chill: 698 }
   expect cheapest(plant, Air.capped(1503, 99_000))?.journey.settings
     == Settings { chill: 3, reheat: 819, room: 2319 }
+}
+
+test "predrying needs the make-up unit, the dampers and a cold enough chiller, but no heater" {
+  plant = Plant { most_return: 80 }
+  for (off, treatment) in [
+    (Stage.pretreat, Treatment.chill_reheat),
+    (Stage.mix, Treatment.chill_reheat),
+    (Stage.reheat, Treatment.predry_mix),
+  ] {
+    expect treatment_for(Plant { ..plant, switched_off: [off] }, 32.0, 21.0) == treatment
+  }
+
+  expect treatment_for(Plant { ..plant, switched_off: [:chill] }, 32.0, 21.0) is none
+  expect treatment_for(Plant { ..plant, coil: 1500 }, 32.0, 21.0) == :predry_mix
+  expect treatment_for(Plant { ..plant, coil: 1501 }, 32.0, 21.0) is none
+  expect treatment_for(Plant { most_return: 30, switched_off: [:reheat] }, 32.0, 21.0) is none
+}
+
+test "only air that's damper than the whole outline is predried" {
+  plant = Plant { most_return: 80 }
+  expect cheapest(plant, Air.capped(1600, plant.outline.top()))?.treatment == :mix
+  expect cheapest(plant, Air.capped(1600, plant.outline.top() + 9))?.journey.settings.pretreat
+    == -100
 }
 
 test "a tie goes to the earlier treatment" {
@@ -235,7 +271,7 @@ fn any_plant(edit dice: random.Rng) -> Plant {
 
   // At this price, water cools about as cheaply as the chiller does, which is the hardest case.
   break_even = min(electricity_price * 712 / performance, 10_000)
-  idle = Stage.all.get(dice.below(8))
+  idle = Stage.all.get(dice.below(10))
   Plant {
     server_rise: draw(edit dice, 200, 2500),
     outline,
@@ -301,6 +337,72 @@ test "in any plant, no settings beat the search" (seed: u32) {
   }
 }
 
+fn any_air(edit dice: random.Rng, coldest: Int, hottest: Int) -> Air {
+  Air.at_humidity(coldest + dice.below(hottest - coldest + 1), F64(draw(edit dice, 0, 100)))
+}
+
+// This chills the outside air a step at a time until it's dry enough, and then tries every share
+// of return air, with rooms on a grid.
+fn least_cost_by_predrying(plant: Plant, outside: Air) -> Int? {
+  top = plant.outline.top()
+  if outside.moisture <= top or [Stage.pretreat, :mix, :chill].any(stage => not plant.has(stage)) {
+    return none
+  }
+
+  var pretreat = 0
+  while plant.run(outside, Settings { pretreat }).intake().moisture > top {
+    pretreat -= 1
+    if outside.temperature + pretreat < plant.coil { return none }
+  }
+
+  var costs = List<Int>()
+  for return_share in 1..=min(plant.most_return, 99) {
+    for room in plant.outline.coolest..=plant.outline.warmest by 10 {
+      mixing = Settings { pretreat, return_share, room }
+      excess = plant.run(outside, mixing).intake().temperature - room
+      way = plant.run(outside, Settings {
+        ..mixing,
+        chill: max(excess, 0),
+        reheat: max(-excess, 0),
+      })
+
+      if lasts(plant, way) { costs.push(plant.cost(way)) }
+    }
+  }
+
+  costs.min()
+}
+
+test "in any plant, no way of predrying beats the search" (seed: u32) {
+  set_time_limit(120s)
+  var dice = random.new(seed)
+  plant = any_plant(edit dice)
+  outside = any_air(edit dice, 1000, 5500)
+  least = least_cost_by_predrying(plant, outside) else return
+  expect cheapest(plant, outside) is some(plan) and plan.cost <= least
+}
+
+test "in any plant, switching the make-up unit on only changes a plan for a cheaper one" (
+  seed: u32,
+) {
+  var dice = random.new(seed)
+  with_unit = any_plant(edit dice)
+  var without = copy with_unit
+  without.switch(:pretreat, false)
+  (drying, drying_without) = (Drying(with_unit), Drying(without))
+  for _ in 0..30 {
+    outside = any_air(edit dice, -4000, 5500)
+    before = cheapest_given(without, drying_without, outside)
+    after = cheapest_given(with_unit, drying, outside)
+    if after is some(plan) and plan.journey.done(:pretreat) != 0 {
+      expect Int(plan.treatment) > Int(Treatment.chill_reheat)
+      expect before is none or (before is some(dearer) and plan.cost < dearer.cost)
+    } else {
+      expect after == before
+    }
+  }
+}
+
 // This doesn't ask the plan where its return air is. It warms the intake as the servers would, and
 // sends that through the plan's legs again.
 test "in any plant, a plan's intake is the same when its air comes round again" (seed: u32) {
@@ -312,7 +414,7 @@ test "in any plant, a plan's intake is the same when its air comes round again" 
     way = cheapest_given(plant, drying, outside)?.journey else continue
     warmed = Air.capped(
       min(way.intake().temperature + plant.server_rise, 6000),
-      outside.moisture.clamp(plant.outline.least_moisture(), plant.outline.top()),
+      way.pretreated.air.moisture.clamp(plant.outline.least_moisture(), plant.outline.top()),
     )
 
     expect journey.follow(outside, warmed, way.settings, plant.pad, plant.coil).intake()

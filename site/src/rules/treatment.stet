@@ -1,7 +1,9 @@
 // The list of treatments that an hour can get.
-import ./journey { Settings, Stage }
+import ./journey { Journey, Settings, Stage }
+import ./moist_air { Air }
+import ./outline { Outline }
 import ./plant { Plant }
-import ./saturation { degree }
+import ./saturation { degree, highest_temperature, saturation }
 
 // Rounding can make a hundredth of a degree from the pad or the coil look like a saving, which
 // would file a plain Chill or Reheat under a treatment of two stages. So the search skips less than
@@ -20,6 +22,8 @@ pub table Treatment | label: Str          | needs: List<Stage> {
   evaporate_chill   | "Evaporate + chill" | [:evaporate, :chill]
   reheat            | "Reheat"            | [:reheat]
   chill_reheat      | "Chill + reheat"    | [:chill, :reheat]
+  predry_mix        | "Predry + mix"      | [:pretreat, :mix, :chill]
+  predry_reheat     | "Predry + reheat"   | [:pretreat, :mix, :chill, :reheat]
 }
 
 pub table Treatment.may_use(self, stage: Stage) -> Bool {
@@ -27,13 +31,20 @@ pub table Treatment.may_use(self, stage: Stage) -> Bool {
   :evaporate or :mix_evaporate or :evaporate_chill | :evaporate      => true
   :chill or :mix_chill or :evaporate_chill or :chill_reheat | :chill => true
   :reheat or :chill_reheat | :reheat                                 => true
+  :predry_mix              | :pretreat or :mix or :chill             => true
+  :predry_reheat           | :pretreat or :mix or :reheat            => true
   _                        | _                                       => false
 }
 
 // The two tables agree. The search and its proofs both read this one, so they'd share a slip in it.
+// Predry + reheat only needs the chiller for the make-up unit.
 claim every treatment: Treatment, stage: Stage {
-  treatment.may_use(stage)
-    == (treatment.needs.has(stage) or (stage == :mix and treatment.needs.has(:reheat)))
+  if treatment == :predry_reheat and stage == :chill {
+    not treatment.may_use(stage)
+  } else {
+    treatment.may_use(stage)
+      == (treatment.needs.has(stage) or (stage == :mix and treatment.needs.has(:reheat)))
+  }
 }
 
 // A treatment is struck off the list when a stage that it needs is switched off.
@@ -53,5 +64,27 @@ pub fn Treatment.permits(self, settings: Settings) -> Bool {
     and (settings.reheat == 0 or @may_use(:reheat))
 }
 
+// The make-up unit's treatments are only for air that no temperature would bring into the outline.
+pub fn Treatment.is_for(self, outline: Outline, outside: Air) -> Bool {
+  match self {
+    :predry_mix | :predry_reheat => outside.moisture > outline.top()
+    else => true
+  }
+}
+
+// Predrying chills just far enough to be no damper than the outline, and has both airs to mix.
+pub fn Treatment.pretreats_like(self, outline: Outline, journey: Journey) -> Bool {
+  treated = journey.pretreated.air
+  @is_for(outline, journey.outside) and match self {
+    :predry_mix | :predry_reheat => treated.moisture
+        <= outline.top()
+        < saturation(min(treated.temperature + 1, highest_temperature))
+      and 1 <= journey.settings.return_share <= 99
+    else => true
+  }
+}
+
 // Outside air does the job when neither the chiller nor the heater has to run.
-pub fn Treatment.is_free_cooling(self) -> Bool { not @may_use(:chill) and not @may_use(:reheat) }
+pub fn Treatment.is_free_cooling(self) -> Bool {
+  not @needs.has(:chill) and not @needs.has(:reheat)
+}

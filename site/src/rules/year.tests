@@ -1,4 +1,5 @@
 import ../weather/climates { Climate }
+import ./demands { dollars_an_hour }
 import ./samples { air_at }
 
 test "hours are counted and added up under their treatments" {
@@ -6,7 +7,7 @@ test "hours are counted and added up under their treatments" {
   desert = air_at(37.0, 5.0)
   hours = [air_at(22.0, 7.0), desert, air_at(30.0, 25.0), air_at(5.0, 4.0), desert]
   outcomes = sort_hours(plant, hours)
-  expect tally(outcomes).map(row => row.hours) == [1, 1, 2, 0, 0, 0, 0, 0, 0, 1]
+  expect tally(outcomes).map(row => row.hours) == [1, 1, 2, 0, 0, 0, 0, 0, 0, 0, 0, 1]
   expect free_cooling_hours(outcomes) == 4
 
   // Ten degrees of 1,015.3 J each evaporate 3,979 mg at 2,551.2 J a gram.
@@ -27,7 +28,7 @@ test "the year's electricity, drained water and cost are its hours' added up" {
 }
 
 test "no hours make empty tallies" {
-  expect tally([]).size == 10 and tally([]).all(row => row.hours == 0 and row.usage == Usage {})
+  expect tally([]).size == 12 and tally([]).all(row => row.hours == 0 and row.usage == Usage {})
 }
 
 test "the headline only counts the cold hours that the servers keep warm" {
@@ -37,8 +38,56 @@ test "the headline only counts the cold hours that the servers keep warm" {
     (Climate.subarctic, 70, 5546),
     (Climate.subarctic, 100, 8628),
     (Climate.continental, 100, 7722),
+    (Climate.tropical, 99, 8),
   )
 
   outcomes = sort_hours(Plant { most_return }, climate.year().hours.map(hour => hour.air))
   expect free_cooling_hours(outcomes) == free and tally(outcomes).sum(row => row.hours) == 8760
+}
+
+fn sorted_year(climate: Climate, plant: Plant) -> List<Tally> {
+  tally(sort_hours(plant, climate.year().hours.map(hour => hour.air)))
+}
+
+fn dollars(rows: [Tally]) -> F64 { dollars_an_hour(total_usage(rows).cost, 100) }
+
+// These are from the page as it was before it had a make-up unit.
+test "with the make-up unit off, a year's figures are just what they were" {
+  set_time_limit(120s)
+  (climate, most_return, counts, unreachable, usage) = each(
+    (
+      Climate.tropical,
+      99,
+      [3, 2, 3, 0, 0, 3, 2, 0, 8747],
+      0,
+      [113_221_275, 481, 4_772_421, 377_404_367_346],
+    ),
+    (
+      Climate.subarctic,
+      70,
+      [411, 4863, 4, 268, 0, 0, 3, 309, 129],
+      2773,
+      [1_533_373, 20_245, 92_724, 5_116_304_456],
+    ),
+    (
+      Climate.continental,
+      100,
+      [1483, 5771, 235, 233, 0, 957, 81, 0, 0],
+      0,
+      [2_481_492, 187_403, 0, 8_318_490_712],
+    ),
+  )
+
+  rows = sorted_year(climate, Plant { most_return, switched_off: [:pretreat] })
+  expect rows[..9].map(row => row.hours) == counts and rows.last()?.hours == unreachable
+  total = total_usage(rows)
+  expect [total.electricity, total.evaporated, total.drained, total.cost] == usage
+}
+
+test "predrying makes the damp hours cheaper" {
+  set_time_limit(120s)
+  tropics = sorted_year(:tropical, Plant { most_return: 99 })
+  expect tropics[Int(Treatment.predry_mix)].hours == 8750
+    and dollars(tropics).is_near(252_000.0, 500.0)
+  expect dollars(sorted_year(:continental, Plant {})).is_near(20_600.0, 50.0)
 }

@@ -124,6 +124,8 @@ test "each leg's figures follow from return air that follows the intake" {
 
   tab.type("Least outside air", "20")
   tab.press("enter")
+  tab.click("Make-up unit")
+  expect verdict(tab)[0].ends_with("$172 an hour") and verdict(tab)[2].ends_with("Chill + reheat.")
   expect temperatures(tab, ["Reheat", "Return"]) == ["23.2", "33.2"]
   expect figures(tab, ".card-chill")[4..] == ["595 kW", "Drained", "755 L/h"]
   expect figures(tab, ".card-reheat")[4] == "840 kW"
@@ -222,4 +224,47 @@ test "with the chiller off, Pretreat can only heat, and that's undone and saved 
   tab.reload()
   expect figures(tab, ".card-pretreat")
     == ["heats by 28.0 °C", "Heating", "1,463 kW", "Electricity", "1,463 kW"]
+}
+
+fn plan_of(tab: BrowserTab) -> Text {
+  words = verdict(tab)
+  "{words[2].replace("The cheapest listed treatment is ", "")} {words[0].cut(',').1 else ""}".replace(
+    ". ",
+    ",",
+  )
+}
+
+test "muggy outside air is dried before it's mixed" {
+  tab = open_cheapest("20", "32", "70")
+  expect plan_of(tab) == "Predry + mix, at $43.81 an hour"
+  expect temperatures(tab, ["Pretreat", "Return", "Mix", "Chill"])
+    == ["15.0", "37.0", "32.6", "27.0"]
+  expect tab.texts(css(".card-pretreat dd")) == ["886 kW", "222 kW", "755 L/h"]
+  expect figures(tab, ".card-mix")[0] == "80% return air"
+  expect tab.texts(css(".card-chill dd")) == ["574 kW", "144 kW", "0 L/h"]
+  tab.click("Heater")
+  expect plan_of(tab) == "Predry + mix, at $43.81 an hour"
+}
+
+test "the least outside air decides how muggy air is dried" {
+  tab = open_cheapest("0", "32", "70")
+  for (least, plan, drained, intake) in [
+    ("0", "Mix + chill, at $30.78 an hour", "0 L/h", "27.0 °C"),
+    ("1", "Predry + mix, at $31.43 an hour", "37.4 L/h", "27.0 °C"),
+    ("70", "Predry + reheat, at $127 an hour", "2,643 L/h", "23.2 °C"),
+    ("100", "Chill + reheat, at $234 an hour", "0 L/h", "23.2 °C"),
+  ] {
+    tab.type("Least outside air", least)
+    tab.press("enter")
+    expect (plan_of(tab), figures(tab, ".card-pretreat")[6]) == (plan, drained)
+    expect verdict(tab)[1].starts_with(intake)
+  }
+}
+
+test "cool, damp air is predried to do the chiller's work" {
+  tab = open_cheapest("0", "20", "85")
+  expect plan_of(tab) == "Predry + mix, at $13.38 an hour"
+  expect figures(tab, ".card-mix")[0] == "54% return air"
+  tab.click("Make-up unit")
+  expect plan_of(tab) == "Mix + chill, at $30.78 an hour"
 }

@@ -10,7 +10,13 @@ fn findings(tab: BrowserTab) -> List<Text> { tab.texts(css(".findings :is(p, li)
 test "pasted hours are sorted, counted, and still there after a reload" {
   tab = open_tab("/")
   paste_weather(tab, six_hours)
-  expected: List<Text> = ["Outside air alone 1", "Mix 2", "Evaporate 1", "Mix + chill 2"]
+  expected: List<Text> = [
+    "Outside air alone 1",
+    "Mix 2",
+    "Evaporate 1",
+    "Mix + chill 1",
+    "Predry + mix 1",
+  ]
   expect legend(tab) == expected
   expect tab.texts(css(".answer"))
     == ["Outside air does the job for 4 of 6 hours 66.7% with no chiller or heater"]
@@ -147,5 +153,5 @@ test "weather that's too large to save can still be used" {
   tab = open_tab("/")
   tab.set_storage_full(true)
   paste_weather(tab, six_hours)
-  expect legend(tab).size == 4
+  expect legend(tab).size == 5
 }

@@ -44,7 +44,7 @@ test "the plant's limits decide what can be reached" {
   paste_weather(tab, "34,12\n30,70")
   enter(tab, "Pad efficiency", "20")
   enter(tab, "Least outside air", "20")
-  expect legend(tab) == ["Evaporate + chill 1", "Chill + reheat 1"]
+  expect legend(tab) == ["Evaporate + chill 1", "Predry + mix 1"]
   enter(tab, "Coil's coldest air", "16")
   expect legend(tab) == ["Evaporate + chill 1", "Unreachable 1"]
   enter(tab, "Servers warm it by", "15")
@@ -73,4 +73,27 @@ test "the make-up unit starts on, but is off in older settings until they're res
   tab.click("Reset the journey and settings")
   tab.reload()
   expect tab.is_checked("Make-up unit")
+}
+
+test "older settings keep their cost until the make-up unit is switched on" {
+  set_time_limit(120s)
+  tab = open_tab("/")
+  tab.store(:local, "study", saved_before)
+  tab.store(:local, "source", `{"climate":"tropical"}`)
+  tab.reload()
+  wait(1s)
+  expect cost(tab) == "$1,358,656"
+  for (button, dollars) in [
+    ("Make-up unit", "$252,220"), ("Undo", "$1,358,656"), ("Redo", "$252,220"),
+  ] {
+    tab.click(button)
+    wait(1s)
+    expect cost(tab) == dollars
+  }
+
+  tab.reload()
+  expect tab.is_checked("Make-up unit")
+  tab.click("Make-up unit")
+  tab.reload()
+  expect not tab.is_checked("Make-up unit")
 }

@@ -11,17 +11,19 @@ fn rows(tab: BrowserTab) -> List<Text> {
 }
 
 // By hand: cooling 34 °C and 12% air by seven degrees evaporates 2.78 g/kg, which is 1,001 L an
-// hour. A muggy hour chills the return air by ten degrees, which is 1,026 kW, or 256.5 kW of
-// electricity.
+// hour. The hot, muggy hour chills the return air by ten degrees, which is 1,026 kW, or 256.5 kW of
+// electricity. The cool one chills 45% outside air to 15 °C, which takes 116 kW and drains 395 L,
+// and then the mixture by a tenth of a degree.
 test "the totals and the table add up what each hour uses" {
   tab = open_tab("/")
   paste_weather(tab, six_hours)
-  expect tab.texts(css(".stats dd")) == ["0.5 MWh", "1.0 m³", "0 m³", "$64.06"]
+  expect tab.texts(css(".stats dd")) == ["0.4 MWh", "1.0 m³", "0.4 m³", "$47.48"]
   expect rows(tab).filter(row => not row.contains("| 0 | 0% |")) == [
     "Outside air alone | 1 | 16.7% | 0 | 0 | 0 | $0",
     "Mix | 2 | 33.3% | 0 | 0 | 0 | $0",
     "Evaporate | 1 | 16.7% | 0 | 1,001 | 0 | $2.50",
-    "Mix + chill | 2 | 33.3% | 513 | 0 | 0 | $61.56",
+    "Mix + chill | 1 | 16.7% | 257 | 0 | 0 | $30.78",
+    "Predry + mix | 1 | 16.7% | 118 | 0 | 395 | $14.20",
   ]
 }
 
@@ -63,7 +65,7 @@ test "unreachable hours are counted, and the totals say that they leave them out
   tab.click("Chiller")
   wait(1s)
   expect rows(tab).last() == "Unreachable | 2 | 33.3% | – | – | – | –"
-  expect tab.count(css("tbody .badge")) == 4
+  expect tab.count(css("tbody .badge")) == 6
   expect tab.is_visible(
     "No listed treatment reaches the outline in 2 hours, which these totals leave out."
   )
