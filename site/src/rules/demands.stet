@@ -28,12 +28,17 @@ pub table Quantity  | label: Str          | unit: Str {
 
 pub data Demand { key quantity: Quantity, amount: F64 }
 
-fn power(quantity: Quantity, joules: Int, airflow: Airflow) -> Demand {
-  Demand { quantity, amount: kilowatts(joules, airflow) }
+fn power(quantity: Quantity, joules: Int, airflow: F64) -> Demand {
+  Demand { quantity, amount: kilowatts(joules, 1) * airflow }
 }
 
-fn water(quantity: Quantity, milligrams: Int, airflow: Airflow) -> Demand {
-  Demand { quantity, amount: liters_an_hour(milligrams, airflow) }
+fn water(quantity: Quantity, milligrams: Int, airflow: F64) -> Demand {
+  Demand { quantity, amount: liters_an_hour(milligrams, 1) * airflow }
+}
+
+// The kilograms a second that pass through a stage.
+fn flow_through(study: Study, journey: Journey, stage: Stage) -> F64 {
+  F64(study.airflow * journey.percent_through(stage)) / 100.0
 }
 
 // What one leg of a journey demands.
@@ -41,10 +46,12 @@ pub fn demands(study: Study, journey: Journey, stage: Stage) -> List<Demand> {
   // Water that a leg drains is always listed with it.
   spec drained = journey.leg(stage).drained
   claim if journey.keeps_to_its_jobs() and drained > 0 {
-    any demand in result { identical(demand, water(:drained, drained, study.airflow)) }
+    any demand in result {
+      identical(demand, water(:drained, drained, flow_through(study, journey, stage)))
+    }
   }
 
-  (leg, airflow) = (journey.leg(stage), study.airflow)
+  (leg, airflow) = (journey.leg(stage), flow_through(study, journey, stage))
   electricity = power(:electricity, study.plant.electricity(leg), airflow)
   match stage {
     :mix => mixing_demands(study, journey)
@@ -66,16 +73,14 @@ pub fn demands(study: Study, journey: Journey, stage: Stage) -> List<Demand> {
 
 // Outside air's cooling is measured against sending all the return air round again.
 fn mixing_demands(study: Study, journey: Journey) -> List<Demand> {
-  outside_air = F64(study.airflow * (100 - journey.settings.return_share)) / 100.0
+  airflow = flow_through(study, journey, :mix)
   cooling = sensible_cooling(journey.returned, journey.mixed.air)
   var found: List<Demand> = [
-    Demand { quantity: :outside_air, amount: outside_air },
-    power(if cooling < 0 { :heat_from_outside } else { :cooling }, cooling.abs(), study.airflow),
+    Demand { quantity: :outside_air, amount: flow_through(study, journey, :pretreat) },
+    power(if cooling < 0 { :heat_from_outside } else { :cooling }, cooling.abs(), airflow),
   ]
 
-  if journey.mixed.drained > 0 {
-    found.push(water(:drained, journey.mixed.drained, study.airflow))
-  }
+  if journey.mixed.drained > 0 { found.push(water(:drained, journey.mixed.drained, airflow)) }
 
   found
 }

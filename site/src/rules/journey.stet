@@ -1,7 +1,7 @@
 // The air's whole way from outside to the servers' intake.
 import json { Json }
 import ./moist_air { Air, Percent }
-import ./legs { Drop, Leg, Shift, blended_moisture, outside_part }
+import ./legs { Drop, Leg, Shift }
 import ./saturation { Temperature }
 
 // The stages, in the order that the air meets them.
@@ -48,7 +48,7 @@ pub fn Settings.make_up(self, outside: Air, coil: Temperature) -> Leg {
   legs.pretreat(outside, if @return_share == 100 { 0 } else { @pretreat }, coil)
 }
 
-// Each leg's heat and water are for a kilogram of the whole airflow.
+// Each leg's heat and water are for a kilogram of the air that passes through it.
 pub data Journey {
   outside: Air,
   returned: Air,
@@ -67,46 +67,23 @@ pub fn follow(
   pad: Percent,
   coil: Temperature,
 ) -> Journey {
-  // Every milligram of water that comes in either reaches the servers or is drained.
-  claim blended_moisture(outside, returned, settings.return_share) + result.evaporated()
-    == result.intake().moisture + result.drained()
+  // All the water that comes in either reaches the servers or is drained, but for the part of a
+  // milligram that mixing rounds off.
+  spec share = settings.return_share
+  spec water =
+    outside.moisture * (100 - share) + returned.moisture * share + 100 * result.evaporated()
+  claim 0 <= water - 100 * result.intake().moisture - result.drained() < 100
   claim result.keeps_to_its_jobs()
   claim result.outside == outside and result.returned == returned and result.settings == settings
   claim if settings == Settings {} { result.intake() == outside }
-  claim result.bills_just_the_outside_air(settings.make_up(outside, coil))
-  claim if settings.pretreat == 0 or settings.return_share == 100 {
-    result.pretreated == Leg { air: outside }
-  }
+  claim if settings.pretreat == 0 or share == 100 { result.pretreated == Leg { air: outside } }
 
-  pretreated = shared_out(settings.make_up(outside, coil), outside, returned, settings.return_share)
+  pretreated = settings.make_up(outside, coil)
   mixed = legs.mix(pretreated.air, returned, settings.return_share)
   wetted = legs.evaporate(mixed.air, settings.wetting, pad)
   chilled = legs.chill(wetted.air, settings.chill, coil)
   reheated = legs.reheat(chilled.air, settings.reheat)
   Journey { outside, returned, settings, pretreated, mixed, wetted, chilled, reheated }
-}
-
-// Spreads the make-up unit's work over the whole airflow. Its drained water is just what the
-// mixture goes without, so that rounding loses none.
-fn shared_out(unit: Leg, outside: Air, returned: Air, share: Percent) -> Leg {
-  proved require unit.air.moisture <= outside.moisture
-
-  Leg {
-    air: unit.air,
-    heat_removed: outside_part(unit.heat_removed, share),
-    heat_added: outside_part(unit.heat_added, share),
-    drained: blended_moisture(outside, returned, share)
-      - blended_moisture(unit.air, returned, share),
-  }
-}
-
-// Pretreat's figures are the outside air's share of the unit's, to the joule and the milligram.
-pub spec fn Journey.bills_just_the_outside_air(self, unit: Leg) -> Bool {
-  percent = 100 - @settings.return_share
-  @pretreated.air == unit.air
-    and 0 <= @pretreated.heat_removed * 100 - unit.heat_removed * percent < 100
-    and 0 <= @pretreated.heat_added * 100 - unit.heat_added * percent < 100
-    and (@pretreated.drained * 100 - unit.drained * percent).abs() < 100
 }
 
 // Only the pad evaporates, only coils and heaters move heat, and only fog and coils drain. The
@@ -126,7 +103,16 @@ pub fn Journey.intake(self) -> Air { @reheated.air }
 
 pub fn Journey.evaporated(self) -> Int { @wetted.evaporated }
 
-pub fn Journey.drained(self) -> Int { @pretreated.drained + @mixed.drained + @chilled.drained }
+// This is in hundredths of a milligram for each kilogram of the whole airflow, so that none is lost
+// when little air passes through the make-up unit.
+pub fn Journey.drained(self) -> Int {
+  @pretreated.drained * @percent_through(:pretreat) + 100 * (@mixed.drained + @chilled.drained)
+}
+
+// Only the outside air passes through the make-up unit.
+pub fn Journey.percent_through(self, stage: Stage) -> Percent {
+  if stage == :pretreat { 100 - @settings.return_share } else { 100 }
+}
 
 pub fn Journey.leg(self, stage: Stage) -> Leg {
   match stage {

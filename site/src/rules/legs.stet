@@ -174,11 +174,3 @@ pub fn pretreat(entering: Air, shift: Shift, coil: Temperature) -> Leg {
   if shift == 0 { return Leg { air: entering } }
   if shift < 0 { chill(entering, -shift, coil) } else { reheat(entering, shift) }
 }
-
-// The outside air's part of a load, when `share` percent of the airflow is return air. It's rounded
-// up, so that no heat is free.
-pub fn outside_part(joules: Joules, share: Percent) -> Joules {
-  claim 0 <= result * 100 - joules * (100 - share) < 100
-
-  (joules * (100 - share) + 99) / 100
-}

@@ -150,8 +150,18 @@ pub spec fn Plant.is_price_of(self, cost: Int, joules: Int, milligrams: Int) -> 
       + milligrams * @water_price
 }
 
+// The make-up unit's joules for a kilogram of the whole airflow, of which `share` percent is return
+// air and passes it by. It's rounded up, so that no heat is free.
+pub fn Plant.make_up_electricity(self, unit: Leg, share: Percent) -> Int {
+  claim 0 <= result * 100 - @electricity(unit) * (100 - share) < 100
+
+  (@electricity(unit) * (100 - share) + 99) / 100
+}
+
 pub fn Plant.total_electricity(self, journey: Journey) -> Int {
-  @electricity(journey.pretreated) + @electricity(journey.chilled) + @electricity(journey.reheated)
+  @make_up_electricity(journey.pretreated, journey.settings.return_share)
+    + @electricity(journey.chilled)
+    + @electricity(journey.reheated)
 }
 
 // Billionths of a cent for each kilogram of air.

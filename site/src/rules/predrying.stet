@@ -3,7 +3,7 @@
 import ./blend { Blend }
 import ./drying { warmest_drying }
 import ./journey { Settings }
-import ./legs { outside_part }
+import ./legs
 import ./moist_air { Air, Percent }
 import ./outline { Outline }
 import ./plant { Plant }
@@ -78,8 +78,5 @@ pub fn Predrying.cost(
 
   finish = try @finish(treatment, share)
   unit = legs.pretreat(outside, @air.temperature - outside.temperature, plant.coil)
-  plant.price(
-    plant.chiller_electricity(outside_part(unit.heat_removed, share)) + finish.electricity,
-    0,
-  )
+  plant.price(plant.make_up_electricity(unit, share) + finish.electricity, 0)
 }

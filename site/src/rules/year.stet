@@ -6,7 +6,8 @@ import ./plant { Plant }
 import ./search { cheapest, cheapest_given }
 import ./treatment { Treatment }
 
-// For each kilogram of air: joules, milligrams, and billionths of a cent.
+// For each kilogram of air: joules, milligrams, hundredths of a milligram, and billionths of a
+// cent.
 pub data Usage { electricity: Int = 0, evaporated: Int = 0, drained: Int = 0, cost: Int = 0 }
 
 // An unreachable hour has no treatment, and uses nothing.
@@ -21,18 +22,18 @@ pub spec fn is_outcome_of(hour: Outcome, plant: Plant, outside: Air) -> Bool {
     and hour.usage.cost == plan.cost
 }
 
-// All five legs are counted, so this doesn't rest on which of them can use what.
+// All five legs are counted, so this doesn't rest on which of them can use what. The make-up unit
+// counts for just the outside air's share of the airflow, with its electricity rounded up to a
+// joule.
 pub spec fn is_usage_of(usage: Usage, plant: Plant, journey: Journey) -> Bool {
-  (a, b, c, d, e) =
-    (journey.pretreated, journey.mixed, journey.wetted, journey.chilled, journey.reheated)
-  usage.electricity
-      == plant.electricity(a)
-        + plant.electricity(b)
-        + plant.electricity(c)
-        + plant.electricity(d)
-        + plant.electricity(e)
-    and usage.evaporated == a.evaporated + b.evaporated + c.evaporated + d.evaporated + e.evaporated
-    and usage.drained == a.drained + b.drained + c.drained + d.drained + e.drained
+  (unit, percent) = (journey.pretreated, 100 - journey.settings.return_share)
+  (a, b, c, d) = (journey.mixed, journey.wetted, journey.chilled, journey.reheated)
+  joules = plant.electricity(a) + plant.electricity(b) + plant.electricity(c) + plant.electricity(d)
+  evaporated = a.evaporated + b.evaporated + c.evaporated + d.evaporated
+  drained = a.drained + b.drained + c.drained + d.drained
+  0 <= 100 * (usage.electricity - joules) - percent * plant.electricity(unit) < 100
+    and 100 * usage.evaporated == 100 * evaporated + percent * unit.evaporated
+    and usage.drained == 100 * drained + percent * unit.drained
     and plant.is_price_of(usage.cost, usage.electricity, usage.evaporated)
 }
 

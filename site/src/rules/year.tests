@@ -22,7 +22,7 @@ test "the year's electricity, drained water and cost are its hours' added up" {
   expect total_usage(tally(sort_hours(Plant { switched_off: [:mix] }, hours))) == Usage {
     electricity: 2 * 16_949,
     evaporated: 3979,
-    drained: 2 * 7354,
+    drained: 2 * 735_400,
     cost: 2 * 56_496_666 + 3979 * 250,
   }
 }
@@ -60,14 +60,14 @@ test "with the make-up unit off, a year's figures are just what they were" {
       99,
       [3, 2, 3, 0, 0, 3, 2, 0, 8747],
       0,
-      [113_221_275, 481, 4_772_421, 377_404_367_346],
+      [113_221_275, 481, 477_242_100, 377_404_367_346],
     ),
     (
       Climate.subarctic,
       70,
       [411, 4863, 4, 268, 0, 0, 3, 309, 129],
       2773,
-      [1_533_373, 20_245, 92_724, 5_116_304_456],
+      [1_533_373, 20_245, 9_272_400, 5_116_304_456],
     ),
     (
       Climate.continental,

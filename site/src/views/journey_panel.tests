@@ -189,7 +189,6 @@ test "an entry that's out of range is brought into it, and a blank one changes n
   expect reading(tab, "Outside") == "60.0 °C · 0.0 g/kg · 0%"
 }
 
-// Half of 14,925 mg is 2,686.5 L an hour, and the page counts whole milligrams.
 test "Pretreat stops at the coil's coldest air, and is billed for the outside air alone" {
   tab = open_page()
   set_outside(tab, "32", "70")
@@ -199,7 +198,7 @@ test "Pretreat stops at the coil's coldest air, and is billed for the outside ai
   expect reading(tab, "Pretreat") == "7.0 °C · 6.2 g/kg · 100%"
   expect reading(tab, "Return").contains("6.2 g/kg")
   expect figures(tab, ".card-pretreat")
-    == ["chills by 25.0 °C", "Cooling", "3,183 kW", "Electricity", "796 kW", "Drained", "2,686 L/h"]
+    == ["chills by 25.0 °C", "Cooling", "3,183 kW", "Electricity", "796 kW", "Drained", "2,687 L/h"]
 
   tab.type("How much to mix", "75")
   expect tab.texts(css(".card-pretreat dd")) == ["1,591 kW", "398 kW", "1,343 L/h"]
@@ -250,7 +249,7 @@ test "the least outside air decides how muggy air is dried" {
   tab = open_cheapest("0", "32", "70")
   for (least, plan, drained, intake) in [
     ("0", "Mix + chill, at $30.78 an hour", "0 L/h", "27.0 °C"),
-    ("1", "Predry + mix, at $31.43 an hour", "37.4 L/h", "27.0 °C"),
+    ("1", "Predry + mix, at $31.43 an hour", "37.8 L/h", "27.0 °C"),
     ("70", "Predry + reheat, at $127 an hour", "2,643 L/h", "23.2 °C"),
     ("100", "Chill + reheat, at $234 an hour", "0 L/h", "23.2 °C"),
   ] {

@@ -14,7 +14,7 @@ pub fn Bill.of(usage: Usage, airflow: Airflow) -> Bill {
   Bill {
     kilowatt_hours: kilowatts(usage.electricity, airflow),
     liters: liters_an_hour(usage.evaporated, airflow),
-    drained_liters: liters_an_hour(usage.drained, airflow),
+    drained_liters: liters_an_hour(usage.drained, airflow) / 100.0,
     dollars: dollars_an_hour(usage.cost, airflow),
   }
 }

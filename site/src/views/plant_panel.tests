@@ -84,7 +84,7 @@ test "older settings keep their cost until the make-up unit is switched on" {
   wait(1s)
   expect cost(tab) == "$1,358,656"
   for (button, dollars) in [
-    ("Make-up unit", "$252,220"), ("Undo", "$1,358,656"), ("Redo", "$252,220"),
+    ("Make-up unit", "$252,225"), ("Undo", "$1,358,656"), ("Redo", "$252,225"),
   ] {
     tab.click(button)
     wait(1s)

@@ -97,3 +97,15 @@ test "an unreachable hour isn't downloaded as a free one" {
   tab.click("Download all")
   expect tab.downloads()[0].text().lines()[1..] == ["noon,30.00,70.0,Unreachable,,,,"]
 }
+
+// By hand: this air holds 78 mg more than the outline, and 100 kg/s of it is dried.
+test "the little water that 1% of outside air gives up is counted" {
+  tab = open_tab("/")
+  tab.type("Least outside air", "1")
+  tab.press("enter")
+  tab.type("Airflow", "10000")
+  tab.press("enter")
+  paste_weather(tab, "temp,dew point\n45,15.11")
+  expect rows(tab)
+    .any(row => row.starts_with("Predry + mix | 1 |") and row.contains("| 0 | 28.1 |"))
+}
