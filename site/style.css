@@ -34,6 +34,7 @@ main { max-width: 1500px; margin-inline: auto; padding: 12px 20px 40px; overflow
 .gets-chill_reheat { --tone: light-dark(#e8601c, #ff8445) }
 .gets-predry_mix { --tone: light-dark(#a3123f, #d92f55) }
 .gets-predry_reheat { --tone: light-dark(#f6a99c, #ffd0c4) }
+.gets-preheat_evaporate { --tone: light-dark(#85601a, #a87c32) }
 .gets-unreachable { --tone: light-dark(#30343b, #9299a3) }
 
 .swatch { display: inline-block; flex: none; width: 10px; height: 10px; margin-inline-end: 6px; border-radius: 50%; background: var(--tone) }

@@ -29,6 +29,9 @@ pub fn Blend.new(plant: Plant, outside: Air, share: Percent) -> Blend {
   }
 }
 
+// Heating the outside air leaves the mixture's moisture and weights as they are.
+pub fn Blend.heated_to(self, outside: Temperature) -> Blend { Blend { ..self, outside } }
+
 // The mixture's temperature when the intake is at `room`.
 pub fn Blend.temperature(self, room: Temperature) -> Temperature {
   gap = min(room + @server_rise, highest_temperature) - @outside

@@ -113,7 +113,7 @@ pub fn Plant.would_drift(self, journey: Journey) -> Bool {
 }
 
 // Milligrams by which the intake may be damper than the return air, which allows for rounding.
-const settling_margin = 50
+pub const settling_margin = 50
 
 // Evaporating into air that goes round again would make the room damper with each pass.
 pub fn Plant.can_sustain(self, journey: Journey) -> Bool {

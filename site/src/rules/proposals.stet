@@ -8,6 +8,7 @@ import ./journey { Settings }
 import ./legs { Drop }
 import ./outline { Outline }
 import ./plant { Plant }
+import ./preheating { preheat_then_wet }
 import ./saturation { highest_temperature, lowest_temperature }
 import ./treatment { Treatment, token_amount }
 
@@ -24,6 +25,7 @@ pub fn proposal(
     :evaporate_chill => wet_then_chill(plant, outside)
     :chill_reheat => drying.proposal(plant, outside, share)
     :predry_mix | :predry_reheat => drying.predrying.proposal(treatment, outside, share)
+    :preheat_evaporate => preheat_then_wet(plant, outside, share)
     else => one_stage(treatment, plant.outline, Blend(plant, outside, share))
   }
 }

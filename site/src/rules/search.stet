@@ -3,6 +3,7 @@ import ./drying { Drying }
 import ./moist_air { Air, Percent }
 import ./journey { Journey, Settings }
 import ./plant { Plant }
+import ./preheating { least_preheating_cost }
 import ./proposals { proposal }
 import ./saturation { highest_temperature }
 import ./treatment { Treatment }
@@ -109,6 +110,7 @@ pub fn is_priced_out(
         <= plant.price(max(drying.least_for(0, drying.depths.size, plant, outside, share), 0), 0)
     :predry_mix | :predry_reheat =>
       drying.predrying.cost(treatment, plant, outside, share) is some(cost) and plan.cost <= cost
+    :preheat_evaporate => plan.cost <= least_preheating_cost(plant, outside, share)
     else => false
   }
 }

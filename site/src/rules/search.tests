@@ -81,8 +81,46 @@ test "return air stops at 60 °C" {
   expect cheapest(plant, air_at(38.0, 5.0))?.journey.returned == air_at(60.0, 5.0)
 }
 
-test "an hour that needs both heat and moisture is unreachable" {
-  expect cheapest(Plant { most_return: 70 }, Air.at_humidity(-2000, 70.0)) is none
+test "an hour that needs both heat and moisture is unreachable, unless it can be preheated" {
+  frozen = Air.at_humidity(-2000, 70.0)
+  expect cheapest(Plant { most_return: 70 }, frozen)?.treatment == :preheat_evaporate
+  expect cheapest(Plant {}, frozen)?.treatment == :mix_evaporate
+  for off in [Stage.pretreat, :evaporate, :reheat] {
+    expect cheapest(Plant { most_return: 70, switched_off: [off] }, frozen) is none
+  }
+}
+
+test "only air that's drier than the lowest dew point is preheated" {
+  plant = Plant { most_return: 70 }
+  least = plant.outline.least_moisture()
+  expect cheapest(plant, Air.capped(-900, least))?.treatment == :reheat
+  expect cheapest(plant, Air.capped(-900, least - 1))?.treatment == :preheat_evaporate
+}
+
+// This air has to be cooled by 3.4 degrees to take up enough water. At 21.4 °C it's 14.4 degrees
+// above its wet bulb, and at 30.4 °C it's 19.4.
+test "a weak pad needs warmer air, and the heater stops at 60 °C" {
+  frozen = Air.at_humidity(-2000, 70.0)
+  rooms =
+    [90, 20, 17].map(pad => cheapest(Plant { most_return: 0, pad }, frozen)?.journey.settings.room)
+  expect rooms[0] == 1800 and rooms[1] is some(2200..=2400) and rooms[2] is none
+
+  damp_room = Outline { coolest: 2500, warmest: 3500, driest: 1900, dampest: 2400, humidity: 80 }
+  plant = Plant { most_return: 0, outline: damp_room }
+  expect cheapest(plant, frozen)?.journey.pretreated.air.temperature is some(5700..=6000)
+  expect cheapest(Plant { ..plant, outline: damp_room.moved(:driest, 2000) }, frozen) is none
+}
+
+test "rounding alone doesn't start the make-up unit, but air that needs a token amount gets it" {
+  plant = Plant { most_return: 0, electricity_price: 10, water_price: 2500 }
+  drying = Drying(plant)
+  for temperature in 2200..=3000 {
+    expect cheapest_given(plant, drying, Air.capped(temperature, 550))?.treatment == :evaporate
+  }
+
+  needed = cheapest(plant, Air.capped(0, 550))?.journey.pretreated.air.temperature
+    else panic("this air can be reached")
+  expect cheapest(plant, Air.capped(needed - 3, 550))?.journey.settings.pretreat == 3
 }
 
 test "a cold hour that the servers can't keep warm needs the heater" {
@@ -175,7 +213,7 @@ test "a tie goes to the earlier treatment" {
 
 test "air that no listed treatment can bring in is unreachable" {
   expect treatment_for(Plant { switched_off: [:chill] }, 30.0, 18.0) is none
-  expect treatment_for(Plant { switched_off: [:mix] }, -20.0, 0.3) is none
+  expect treatment_for(Plant { switched_off: [:pretreat, :mix] }, -20.0, 0.3) is none
   expect treatment_for(Plant { most_return: 0, coil: 1600 }, 30.0, 18.0) is none
   expect treatment_for(Plant { switched_off: Stage.all }, 22.0, 7.0) == :untreated
 }
@@ -380,6 +418,74 @@ test "in any plant, no way of predrying beats the search" (seed: u32) {
   outside = any_air(edit dice, 1000, 5500)
   least = least_cost_by_predrying(plant, outside) else return
   expect cheapest(plant, outside) is some(plan) and plan.cost <= least
+}
+
+// This heats the outside air by each of `amounts`, and has the pad take the mixture to each room.
+fn least_cost_by_preheating(
+  plant: Plant,
+  outside: Air,
+  return_share: Percent,
+  amounts: [Int],
+  rooms: [Int],
+) -> Int? {
+  var costs = List<Int>()
+  for pretreat in amounts {
+    for room in rooms {
+      mixing = Settings { pretreat, return_share, room }
+      excess = plant.run(outside, mixing).intake().temperature - room
+      way = plant.run(outside, Settings { ..mixing, wetting: max(excess, 0) })
+      if lasts(plant, way) { costs.push(plant.cost(way)) }
+    }
+  }
+
+  costs.min()
+}
+
+fn every_step(low: Int, high: Int, stride: Int) -> List<Int> {
+  List.filled_by((high - low) / stride + 1, at => low + at * stride)
+}
+
+test "in any plant, no way of preheating beats the search" (seed: u32) {
+  set_time_limit(120s)
+  var dice = random.new(seed)
+  plant = any_plant(edit dice)
+  outline = plant.outline
+  outside = Air.capped(dice.below(7000) - 4000, dice.below(outline.least_moisture()))
+  found = cheapest(plant, outside)
+
+  // A coarse grid covers the whole range, and a fine one looks around the search's own plan.
+  near = found?.journey.settings else Settings {}
+  (heat, room) = (max(near.pretreat, 0), plant.room(near))
+  for (share, amounts, rooms) in [
+    (
+      plant.most_return,
+      every_step(10, 10_000, 50),
+      every_step(outline.coolest, outline.warmest, 100),
+    ),
+    (
+      dice.below(101),
+      every_step(10, 10_000, 50),
+      every_step(outline.coolest, outline.warmest, 100),
+    ),
+    (
+      Int(near.return_share),
+      every_step(max(heat - 40, 10), heat + 40, 1),
+      every_step(room - 40, room + 40, 1),
+    ),
+  ] {
+    least = least_cost_by_preheating(plant, outside, share, amounts, rooms) else continue
+    expect found is some(plan) and plan.cost <= least
+  }
+
+  // The token amounts that it skips never save more than 30 J and 5 mg.
+  least = least_cost_by_preheating(
+    plant,
+    outside,
+    near.return_share,
+    every_step(1, 9, 1),
+    every_step(room - 40, room + 40, 1),
+  ) else return
+  expect found is some(plan) and plan.cost <= least + plant.price(30, 5)
 }
 
 test "in any plant, switching the make-up unit on only changes a plan for a cheaper one" (

@@ -23,7 +23,11 @@ test "the return air stays put when a person takes over, and dragging it sets th
 }
 
 test "unreachable air comes back warmed, but doesn't leave a person with nothing to mix" {
-  frozen = Study { plant: Plant { most_return: 70 }, outside: air_at(-20.0, 0.5) }
+  frozen = Study {
+    plant: Plant { most_return: 70, switched_off: [:pretreat] },
+    outside: air_at(-20.0, 0.5),
+  }
+
   expect frozen.journey().returned.temperature == -1000
   expect frozen.with_amount(:mix, 50).journey().returned.temperature == 2800
 }

@@ -5,25 +5,26 @@ import ./outline { Outline }
 import ./plant { Plant }
 import ./saturation { degree, highest_temperature, saturation }
 
-// Rounding can make a hundredth of a degree from the pad or the coil look like a saving, which
-// would file a plain Chill or Reheat under a treatment of two stages. So the search skips less than
-// this, unless it's all that the air needs or can take.
+// Rounding can make a hundredth of a degree from the pad, the coil or the make-up unit look like a
+// saving, which would file a plain Chill, Reheat or Evaporate under a treatment of two stages. So
+// the search skips less than this, unless it's all that the air needs or can take.
 pub const token_amount = degree / 10
 
-// A treatment can't do without the stages that it `needs`. Mixing costs nothing, so the two that
-// reheat may mix as well. Of two treatments that cost the same, an hour gets the earlier.
-pub table Treatment | label: Str          | needs: List<Stage> {
-  untreated         | "Outside air alone" | []
-  mix               | "Mix"               | [:mix]
-  evaporate         | "Evaporate"         | [:evaporate]
-  mix_evaporate     | "Mix + evaporate"   | [:mix, :evaporate]
-  chill             | "Chill"             | [:chill]
-  mix_chill         | "Mix + chill"       | [:mix, :chill]
-  evaporate_chill   | "Evaporate + chill" | [:evaporate, :chill]
-  reheat            | "Reheat"            | [:reheat]
-  chill_reheat      | "Chill + reheat"    | [:chill, :reheat]
-  predry_mix        | "Predry + mix"      | [:pretreat, :mix, :chill]
-  predry_reheat     | "Predry + reheat"   | [:pretreat, :mix, :chill, :reheat]
+// A treatment can't do without the stages that it `needs`. Mixing costs nothing, so those that
+// heat may mix as well. Of two treatments that cost the same, an hour gets the earlier.
+pub table Treatment | label: Str            | needs: List<Stage> {
+  untreated         | "Outside air alone"   | []
+  mix               | "Mix"                 | [:mix]
+  evaporate         | "Evaporate"           | [:evaporate]
+  mix_evaporate     | "Mix + evaporate"     | [:mix, :evaporate]
+  chill             | "Chill"               | [:chill]
+  mix_chill         | "Mix + chill"         | [:mix, :chill]
+  evaporate_chill   | "Evaporate + chill"   | [:evaporate, :chill]
+  reheat            | "Reheat"              | [:reheat]
+  chill_reheat      | "Chill + reheat"      | [:chill, :reheat]
+  predry_mix        | "Predry + mix"        | [:pretreat, :mix, :chill]
+  predry_reheat     | "Predry + reheat"     | [:pretreat, :mix, :chill, :reheat]
+  preheat_evaporate | "Preheat + evaporate" | [:pretreat, :evaporate, :reheat]
 }
 
 pub table Treatment.may_use(self, stage: Stage) -> Bool {
@@ -33,13 +34,14 @@ pub table Treatment.may_use(self, stage: Stage) -> Bool {
   :reheat or :chill_reheat | :reheat                                 => true
   :predry_mix              | :pretreat or :mix or :chill             => true
   :predry_reheat           | :pretreat or :mix or :reheat            => true
+  :preheat_evaporate       | :pretreat or :mix or :evaporate         => true
   _                        | _                                       => false
 }
 
 // The two tables agree. The search and its proofs both read this one, so they'd share a slip in it.
-// Predry + reheat only needs the chiller for the make-up unit.
+// Predry + reheat only needs the chiller, and Preheat + evaporate the heater, for the make-up unit.
 claim every treatment: Treatment, stage: Stage {
-  if treatment == :predry_reheat and stage == :chill {
+  if (treatment, stage) is (:predry_reheat, :chill) | (:preheat_evaporate, :reheat) {
     not treatment.may_use(stage)
   } else {
     treatment.may_use(stage)
@@ -68,6 +70,7 @@ pub fn Treatment.permits(self, settings: Settings) -> Bool {
 pub fn Treatment.is_for(self, outline: Outline, outside: Air) -> Bool {
   match self {
     :predry_mix | :predry_reheat => outside.moisture > outline.top()
+    :preheat_evaporate => outside.moisture < outline.least_moisture()
     else => true
   }
 }
@@ -80,6 +83,7 @@ pub fn Treatment.pretreats_like(self, outline: Outline, journey: Journey) -> Boo
         <= outline.top()
         < saturation(min(treated.temperature + 1, highest_temperature))
       and 1 <= journey.settings.return_share <= 99
+    :preheat_evaporate => treated.temperature > journey.outside.temperature
     else => true
   }
 }

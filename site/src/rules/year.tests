@@ -7,7 +7,7 @@ test "hours are counted and added up under their treatments" {
   desert = air_at(37.0, 5.0)
   hours = [air_at(22.0, 7.0), desert, air_at(30.0, 25.0), air_at(5.0, 4.0), desert]
   outcomes = sort_hours(plant, hours)
-  expect tally(outcomes).map(row => row.hours) == [1, 1, 2, 0, 0, 0, 0, 0, 0, 0, 0, 1]
+  expect tally(outcomes).map(row => row.hours) == [1, 1, 2, 0, 0, 0, 0, 0, 0, 0, 0, 0, 1]
   expect free_cooling_hours(outcomes) == 4
 
   // Ten degrees of 1,015.3 J each evaporate 3,979 mg at 2,551.2 J a gram.
@@ -19,7 +19,7 @@ test "hours are counted and added up under their treatments" {
 test "the year's electricity, drained water and cost are its hours' added up" {
   muggy = air_at(30.0, 18.0)
   hours = [muggy, air_at(37.0, 5.0), air_at(-20.0, 0.3), muggy]
-  expect total_usage(tally(sort_hours(Plant { switched_off: [:mix] }, hours))) == Usage {
+  expect total_usage(tally(sort_hours(Plant { switched_off: [:pretreat, :mix] }, hours))) == Usage {
     electricity: 2 * 16_949,
     evaporated: 3979,
     drained: 2 * 735_400,
@@ -28,7 +28,7 @@ test "the year's electricity, drained water and cost are its hours' added up" {
 }
 
 test "no hours make empty tallies" {
-  expect tally([]).size == 12 and tally([]).all(row => row.hours == 0 and row.usage == Usage {})
+  expect tally([]).size == 13 and tally([]).all(row => row.hours == 0 and row.usage == Usage {})
 }
 
 test "the headline only counts the cold hours that the servers keep warm" {
@@ -90,4 +90,11 @@ test "predrying makes the damp hours cheaper" {
   expect tropics[Int(Treatment.predry_mix)].hours == 8750
     and dollars(tropics).is_near(252_000.0, 500.0)
   expect dollars(sorted_year(:continental, Plant {})).is_near(20_600.0, 50.0)
+}
+
+test "preheating reaches the cold, dry hours" {
+  set_time_limit(120s)
+  north = sorted_year(:subarctic, Plant { most_return: 70 })
+  expect north[Int(Treatment.preheat_evaporate)].hours == 2773 and north.last()?.hours == 0
+  expect dollars(north).is_near(86_000.0, 500.0)
 }

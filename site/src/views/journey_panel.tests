@@ -267,3 +267,26 @@ test "cool, damp air is predried to do the chiller's work" {
   tab.click("Make-up unit")
   expect plan_of(tab) == "Mix + chill, at $30.78 an hour"
 }
+
+// The pad's drop is rounded up to a hundredth of a degree, which adds a kilowatt to the exact 545.
+test "cold, dry outside air is heated so that the pad can wet it" {
+  tab = open_cheapest("30", "-20", "70")
+  expect plan_of(tab) == "Preheat + evaporate, at $65.95 an hour"
+  expect temperatures(tab, ["Pretreat", "Return", "Mix", "Evaporate"])
+    == ["−1.9", "28.0", "19.0", "18.0"]
+  expect tab.texts(css(":is(.card-pretreat, .card-evaporate) dd"))
+    == ["546 kW", "546 kW", "105 kW", "149 L/h"]
+
+  tab.click("Return dampers")
+  expect plan_of(tab).starts_with("Preheat + evaporate")
+    and temperatures(tab, ["Pretreat"]) == ["21.5"]
+  expect tab.texts(css(":is(.card-pretreat, .card-evaporate) dd"))
+    == ["4,174 kW", "4,174 kW", "347 kW", "493 L/h"]
+}
+
+test "Pretreat is idle where the older treatments are cheapest" {
+  tab = open_cheapest("50", "0", "80")
+  expect (plan_of(tab), figures(tab, ".card-pretreat")[0]) == ("Reheat, at $48.55 an hour", "idle")
+  set_outside(tab, "35", "20")
+  expect plan_of(tab).starts_with("Evaporate,") and figures(tab, ".card-pretreat")[0] == "idle"
+}

@@ -109,3 +109,28 @@ test "the little water that 1% of outside air gives up is counted" {
   expect rows(tab)
     .any(row => row.starts_with("Predry + mix | 1 |") and row.contains("| 0 | 28.1 |"))
 }
+
+// By hand: the night is heated by 37.1 degrees, which for 70 kg/s is 2,620 kW.
+test "the make-up unit's treatments are listed last, are downloaded, and aren't in the headline" {
+  tab = open_tab("/")
+  tab.type("Least outside air", "70")
+  tab.press("enter")
+  paste_weather(tab, "date,temp,rh\nnoon,32,70\nnight,-20,70")
+  expect rows(tab)[8..].map(row => row.split_text(" | ").list()[..2].join(": ")) == [
+    "Chill + reheat: 0",
+    "Predry + mix: 0",
+    "Predry + reheat: 1",
+    "Preheat + evaporate: 1",
+    "Unreachable: 0",
+  ]
+  expect tab.texts(css(".answer b")) == ["0"]
+  tab.click("Hour by hour")
+  tab.click("Download all")
+  expect tab.downloads()[0].text().lines()[1..] == [
+    `"noon","32.00","70.0","Predry + reheat","1056.30","0.00","2643.48","126.76"`,
+    `"night","-20.00","70.0","Preheat + evaporate","2620.10","346.32","0.00","315.28"`,
+  ]
+  tab.click("By treatment")
+  tab.click("Make-up unit")
+  expect tab.count(css("tbody .badge")) == 3
+}
