@@ -1,11 +1,14 @@
 // What's proved of the plan that the search gives, against any settings at all. The reasons are in
-// rivals and two_stages.
+// rivals, two_stages, make_up and preheated_plans.
 import ../rules/journey { Settings }
+import ../rules/legs { Leg }
 import ../rules/moist_air { Air, Percent }
 import ../rules/plant { Plant }
 import ../rules/saturation { Temperature }
 import ../rules/search { Plan, cheapest, is_as_good }
 import ../rules/treatment { Treatment }
+import ./make_up { predried_and_mixed }
+import ./preheated_plans { preheated_and_wetted }
 import ./rivals { idle_stages_do_nothing, mixture_is_sustained, one_stage_is_matched }
 import ./two_stages { chilled_and_reheated, wet_and_chilled }
 
@@ -28,6 +31,7 @@ pub spec fn costs_at_most(found: Plan?, most: Int) -> Bool {
 pub spec fn is_token(treatment: Treatment, settings: Settings) -> Bool {
   (treatment == :evaporate_chill and 0 < settings.wetting < 10)
     or (treatment == :chill_reheat and 0 < settings.chill < 10)
+    or (treatment == :preheat_evaporate and 0 < settings.pretreat < 10)
 }
 
 // An hour is never charged more than a listed treatment could have done it for, and a tie goes to
@@ -45,6 +49,8 @@ pub proof fn nothing_is_cheaper(
   match treatment {
     :evaporate_chill => wet_and_chilled(plant, outside, settings)
     :chill_reheat => chilled_and_reheated(plant, outside, settings)
+    :predry_mix | :predry_reheat => predried_and_mixed(treatment, plant, outside, settings)
+    :preheat_evaporate => preheated_and_wetted(plant, outside, settings)
     else => one_stage_is_matched(treatment, plant, outside, settings)
   }
 }
@@ -61,6 +67,8 @@ pub proof fn unreachable_means_unreachable(
   match treatment {
     :evaporate_chill => wet_and_chilled(plant, outside, settings)
     :chill_reheat => chilled_and_reheated(plant, outside, settings)
+    :predry_mix | :predry_reheat => predried_and_mixed(treatment, plant, outside, settings)
+    :preheat_evaporate => preheated_and_wetted(plant, outside, settings)
     else => one_stage_is_matched(treatment, plant, outside, settings)
   }
 }
@@ -79,13 +87,15 @@ pub proof fn free_hours_are_counted(plant: Plant, outside: Air, share: Percent, 
   nothing_is_cheaper(if share == 0 { :untreated } else { :mix }, plant, outside, mixing)
 }
 
-// The headline never counts an hour in which the chiller or the heater runs.
+// The headline never counts an hour in which the chiller, the heater or the make-up unit runs.
 pub proof fn free_cooling_uses_no_electricity(plant: Plant, outside: Air) {
   claim if cheapest(plant, outside) is some(plan) and plan.treatment.is_free_cooling() {
-    plan.journey.chilled.heat_removed == 0 and plan.journey.reheated.heat_added == 0
+    plan.journey.chilled.heat_removed == 0
+      and plan.journey.reheated.heat_added == 0
+      and plan.journey.pretreated == Leg { air: outside }
   }
 
-  if cheapest(plant, outside) is some(plan) {
+  if cheapest(plant, outside) is some(plan) and plan.treatment.is_free_cooling() {
     idle_stages_do_nothing(plant, outside, plan.journey.settings)
   }
 }

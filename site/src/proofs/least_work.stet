@@ -125,7 +125,7 @@ pub proof fn wetting_follows_enthalpy(air: Air, wetting: Drop, pad: Percent) {
 }
 
 // Warming air raises its wet bulb by no more than its temperature.
-proof fn pad_reaches_further(cooler: Air, warmer: Air, pad: Percent) {
+pub proof fn pad_reaches_further(cooler: Air, warmer: Air, pad: Percent) {
   require cooler.moisture == warmer.moisture, cooler.temperature <= warmer.temperature
   claim cooler.temperature - pad_limit(cooler, pad) <= warmer.temperature - pad_limit(warmer, pad)
 

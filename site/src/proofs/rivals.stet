@@ -21,7 +21,7 @@ import ./least_work {
 import ./rooms { mixture_is_as_damp, mixture_is_the_blend }
 
 pub spec fn pays_for_one_stage(treatment: Treatment) -> Bool {
-  treatment != :evaporate_chill and treatment != :chill_reheat
+  treatment != :evaporate_chill and treatment != :chill_reheat and not treatment.may_use(:pretreat)
 }
 
 pub proof fn one_stage_is_matched(
@@ -90,13 +90,20 @@ proof fn rival_is_tried(treatment: Treatment, plant: Plant, outside: Air, settin
   )
 }
 
-proof fn rival_is_as_good(treatment: Treatment, plant: Plant, outside: Air, settings: Settings) {
+pub proof fn rival_is_as_good(
+  treatment: Treatment,
+  plant: Plant,
+  outside: Air,
+  settings: Settings,
+) {
   require pays_for_one_stage(treatment), reaches(treatment, plant, outside, settings)
 
   spec ours = rival(treatment, plant, outside, settings)
   claim proposal(treatment, plant, Drying(plant), outside, settings.return_share) is not none
   claim reaches(treatment, plant, outside, ours)
   claim plant.cost(plant.run(outside, ours)) <= plant.cost(plant.run(outside, settings))
+  claim plant.total_electricity(plant.run(outside, ours))
+    <= plant.total_electricity(plant.run(outside, settings))
 
   share = settings.return_share
   mixture = Blend(plant, outside, share)
@@ -133,7 +140,12 @@ proof fn rival_is_as_good(treatment: Treatment, plant: Plant, outside: Air, sett
 }
 
 // Air that reaches the outline by one stage was never saturated, as return air or as a mixture.
-proof fn nothing_condenses(treatment: Treatment, plant: Plant, outside: Air, settings: Settings) {
+pub proof fn nothing_condenses(
+  treatment: Treatment,
+  plant: Plant,
+  outside: Air,
+  settings: Settings,
+) {
   require pays_for_one_stage(treatment), reaches(treatment, plant, outside, settings)
 
   spec theirs = plant.run(outside, settings)
@@ -185,7 +197,7 @@ proof fn fog_is_too_dry(plant: Plant, outside: Air, share: Percent, room: Temper
 }
 
 // A blend that the outline could hold, once it's at the room's temperature, is the real mixture.
-proof fn blend_is_clear(plant: Plant, outside: Air, share: Percent, room: Temperature) {
+pub proof fn blend_is_clear(plant: Plant, outside: Air, share: Percent, room: Temperature) {
   spec mixture = Blend(plant, outside, share)
   spec outline = plant.outline
 
@@ -206,10 +218,12 @@ proof fn blend_is_clear(plant: Plant, outside: Air, share: Percent, room: Temper
 }
 
 pub proof fn idle_stages_do_nothing(plant: Plant, outside: Air, settings: Settings) {
-  require plant.allows(settings)
+  require plant.allows(settings), settings.pretreat == 0
 
   spec way = plant.run(outside, settings)
-  claim way.outside == outside and way.settings == settings
+  claim way.outside == outside
+    and way.settings == settings
+    and way.pretreated == Leg { air: outside }
   claim way.returned == plant.returned(outside, plant.room(settings))
   claim way.mixed == legs.mix(outside, way.returned, settings.return_share)
   claim way.wetted == evaporate(mixed_air(plant, outside, settings), settings.wetting, plant.pad)
@@ -224,9 +238,10 @@ pub proof fn idle_stages_do_nothing(plant: Plant, outside: Air, settings: Settin
 }
 
 pub proof fn dearer_with_more(plant: Plant, less: Journey, more: Journey) {
-  require less.evaporated() <= more.evaporated()
+  require less.pretreated == Leg { air: less.outside }, less.evaporated() <= more.evaporated()
   require less.chilled.heat_removed <= more.chilled.heat_removed, less.chilled.heat_added == 0
   require less.reheated.heat_added <= more.reheated.heat_added, less.reheated.heat_removed == 0
+  claim plant.total_electricity(less) <= plant.total_electricity(more)
   claim plant.cost(less) <= plant.cost(more)
 }
 

@@ -24,7 +24,7 @@ pub proof fn mixture_follows_the_room(mixture: Blend, cooler: Temperature, warme
   )
 }
 
-proof fn share_of_a_gap(gap: Int, wider: Int, part: Int, whole: Int) {
+pub proof fn share_of_a_gap(gap: Int, wider: Int, part: Int, whole: Int) {
   require gap <= wider, 0 <= part <= whole, whole > 0
   claim 0 <= wider * part / whole - gap * part / whole <= wider - gap
 }
@@ -41,7 +41,7 @@ pub proof fn warmest_room_is_found(outline: Outline, mixture: Blend, room: Tempe
   }
 }
 
-proof fn cooler_rooms_keep_warm(
+pub proof fn cooler_rooms_keep_warm(
   outline: Outline,
   mixture: Blend,
   cooler: Temperature,

@@ -124,8 +124,8 @@ proof fn split_cost_is_of(plant: Plant, air: Air, wetted: Air) {
     == plant.price(plant.chiller_electricity(heat), wetted.moisture - air.moisture)
 }
 
-proof fn more_costs_more(plant: Plant, joules: Int, more_joules: Int, water: Moisture) {
-  require 0 <= joules <= more_joules <= 4_000_000
+pub proof fn more_costs_more(plant: Plant, joules: Int, more_joules: Int, water: Moisture) {
+  require 0 <= joules <= more_joules <= 6_000_000
   claim plant.price(joules, water) <= plant.price(more_joules, water)
 }
 
@@ -150,6 +150,12 @@ proof fn split_works(plant: Plant, air: Air, wetting: Drop) {
   outline_is_below_saturation(outline.warmest, outline.humidity)
   prove plant.run(air, ours).intake() == Air.capped(outline.warmest, wetted.moisture)
   prove plant.run(air, ours).intake().moisture == wetted.moisture
+  split_cost_is_of(plant, air, wetted)
+  prove plant.run(air, ours).evaporated() == wetted.moisture - air.moisture
+  prove plant.run(air, ours).chilled.heat_removed
+    == (wetted.enthalpy() - enthalpy(outline.warmest, wetted.moisture)) / joule
+  prove plant.total_electricity(plant.run(air, ours))
+    == plant.chiller_electricity(plant.run(air, ours).chilled.heat_removed)
 }
 
 pub proof fn chilled_and_reheated(plant: Plant, outside: Air, settings: Settings) {
@@ -334,7 +340,7 @@ spec fn electricity(plant: Plant, air: Air, drop: Drop, rise: Drop) -> Int {
 }
 
 proof fn only_electricity_is_paid(plant: Plant, outside: Air, settings: Settings) {
-  require plant.allows(settings), settings.wetting == 0
+  require plant.allows(settings), settings.pretreat == 0, settings.wetting == 0
 
   spec joules =
     electricity(plant, mixed_air(plant, outside, settings), settings.chill, settings.reheat)
@@ -351,7 +357,7 @@ proof fn depth_is_tried(plant: Plant, drying: Drying, outside: Air, settings: Se
   require outside.moisture > plant.outline.top() or not is_token(:chill_reheat, settings)
 
   spec theirs = chill(mixed_air(plant, outside, settings), settings.chill, plant.coil).air
-  claim settings.wetting == 0
+  claim settings.pretreat == 0 and settings.wetting == 0
   claim 0
     <= theirs.temperature - drying.coldest
     < drying.worth_trying(plant, outside, settings.return_share)

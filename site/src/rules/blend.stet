@@ -30,7 +30,11 @@ pub fn Blend.new(plant: Plant, outside: Air, share: Percent) -> Blend {
 }
 
 // Heating the outside air leaves the mixture's moisture and weights as they are.
-pub fn Blend.heated_to(self, outside: Temperature) -> Blend { Blend { ..self, outside } }
+pub fn Blend.heated_to(self, heated: Temperature) -> Blend {
+  var blend = self
+  blend.outside = heated
+  blend
+}
 
 // The mixture's temperature when the intake is at `room`.
 pub fn Blend.temperature(self, room: Temperature) -> Temperature {

@@ -104,14 +104,24 @@ pub fn is_priced_out(
   share: Percent,
 ) -> Bool {
   plan = found else return false
+  least = least_cost(treatment, plant, drying, outside, share) else return false
+  plan.cost < least or (plan.cost == least and Int(plan.treatment) <= Int(treatment))
+}
+
+// It's none where that takes as long to tell as the plan does.
+fn least_cost(
+  treatment: Treatment,
+  plant: Plant,
+  drying: Drying,
+  outside: Air,
+  share: Percent,
+) -> Int? {
   match treatment {
-    :chill_reheat => not drying.depths.is_empty()
-      and plan.cost
-        <= plant.price(max(drying.least_for(0, drying.depths.size, plant, outside, share), 0), 0)
-    :predry_mix | :predry_reheat =>
-      drying.predrying.cost(treatment, plant, outside, share) is some(cost) and plan.cost <= cost
-    :preheat_evaporate => plan.cost <= least_preheating_cost(plant, outside, share)
-    else => false
+    :chill_reheat if not drying.depths.is_empty() =>
+      plant.price(max(drying.least_for(0, drying.depths.size, plant, outside, share), 0), 0)
+    :predry_mix | :predry_reheat => drying.predrying.cost(treatment, plant, outside, share)
+    :preheat_evaporate => least_preheating_cost(plant, outside, share)
+    else => none
   }
 }
 

@@ -1,0 +1,121 @@
+// Air that has left the make-up unit is treated as if it were the weather, so what's proved of one
+// stage holds for it too. This uses that to show that the search matches any way of predrying.
+import ../rules/drying { Drying }
+import ../rules/journey { Journey, Settings }
+import ../rules/legs { Leg }
+import ../rules/moist_air { Air }
+import ../rules/plant { Plant }
+import ../rules/predrying { finish_for, predried, rest_of }
+import ../rules/saturation { warmer_air_holds_more }
+import ../rules/search { cheapest, is_as_good }
+import ../rules/treatment { Treatment }
+import ./air_facts { curves_rise }
+import ./cheapest_plan { reaches }
+import ./rivals { idle_stages_do_nothing, rival, rival_is_as_good, rival_is_matched }
+import ./two_stages { more_costs_more }
+
+pub spec fn later_stages(settings: Settings) -> Settings { Settings { ..settings, pretreat: 0 } }
+
+pub proof fn treated_air_is_the_weather(plant: Plant, outside: Air, settings: Settings) {
+  require plant.allows(settings)
+
+  spec way = plant.run(outside, settings)
+  spec rest = plant.run(way.pretreated.air, later_stages(settings))
+  claim plant.allows(later_stages(settings))
+  claim way.outside == outside and way.settings == settings
+  claim way.pretreated == settings.make_up(outside, plant.coil)
+  claim rest.settings == later_stages(settings) and rest.returned == way.returned
+  claim rest.intake() == way.intake() and rest.evaporated() == way.evaporated()
+  claim plant.total_electricity(way)
+    == plant.make_up_electricity(way.pretreated, settings.return_share)
+      + plant.total_electricity(rest)
+}
+
+pub spec fn predries(treatment: Treatment) -> Bool { treatment is :predry_mix | :predry_reheat }
+
+pub proof fn predried_and_mixed(
+  treatment: Treatment,
+  plant: Plant,
+  outside: Air,
+  settings: Settings,
+) {
+  require predries(treatment),
+    treatment.is_listed(plant),
+    reaches(treatment, plant, outside, settings)
+  claim is_as_good(cheapest(plant, outside), treatment, plant.cost(plant.run(outside, settings)))
+
+  (air, share) = (predried(plant.outline), settings.return_share)
+  predrying_has_one_end(treatment, plant, outside, settings)
+  treated_air_is_the_weather(plant, outside, settings)
+  finish_is_no_dearer(treatment, plant, later_stages(settings))
+  finish_works(treatment, plant, outside, settings)
+  rival_is_matched(treatment, plant, outside, settings)
+  more_costs_more(
+    plant,
+    plant.total_electricity(plant.run(outside, rival(treatment, plant, outside, settings))),
+    plant.total_electricity(plant.run(outside, settings)),
+    0,
+  )
+}
+
+// Just far enough is the same place for any weather.
+proof fn predrying_has_one_end(
+  treatment: Treatment,
+  plant: Plant,
+  outside: Air,
+  settings: Settings,
+) {
+  require predries(treatment), reaches(treatment, plant, outside, settings)
+
+  spec air = predried(plant.outline)
+  spec unit = legs.pretreat(outside, air.temperature - outside.temperature, plant.coil)
+  claim plant.coil <= air.temperature < outside.temperature
+  claim plant.run(outside, settings).pretreated == unit and unit.air == air
+  claim reaches(rest_of(treatment), plant, air, later_stages(settings))
+  claim plant.run(outside, settings).evaporated() == 0
+
+  treated_air_is_the_weather(plant, outside, settings)
+  curves_rise(plant.outline.humidity)
+  prove plant.run(outside, settings).pretreated.air == air
+}
+
+proof fn finish_is_no_dearer(treatment: Treatment, plant: Plant, settings: Settings) {
+  spec air = predried(plant.outline)
+
+  require predries(treatment), plant.coil <= air.temperature
+  require reaches(rest_of(treatment), plant, air, settings)
+
+  claim finish_for(treatment, plant, settings.return_share) is some(finish)
+    and finish.settings.return_share == settings.return_share
+    and reaches(rest_of(treatment), plant, air, finish.settings)
+    and finish.electricity == plant.total_electricity(plant.run(air, finish.settings))
+    and finish.electricity <= plant.total_electricity(plant.run(air, settings))
+
+  rival_is_as_good(rest_of(treatment), plant, air, settings)
+}
+
+// The search's own settings reach the outline, at just the cost that it reckons.
+proof fn finish_works(treatment: Treatment, plant: Plant, outside: Air, settings: Settings) {
+  require predries(treatment),
+    treatment.is_listed(plant),
+    reaches(treatment, plant, outside, settings)
+
+  spec share = settings.return_share
+  spec ours = rival(treatment, plant, outside, settings)
+  claim Drying(plant).predrying.proposal(treatment, outside, share) is not none
+  claim reaches(treatment, plant, outside, ours) and plant.run(outside, ours).evaporated() == 0
+  claim Drying(plant).predrying.cost(treatment, plant, outside, share)
+    == plant.cost(plant.run(outside, ours))
+  claim plant.total_electricity(plant.run(outside, ours))
+    <= plant.total_electricity(plant.run(outside, settings))
+
+  predrying_has_one_end(treatment, plant, outside, settings)
+  treated_air_is_the_weather(plant, outside, settings)
+  finish_is_no_dearer(treatment, plant, later_stages(settings))
+  prove Drying(plant).predrying.finish(treatment, share) == finish_for(treatment, plant, share)
+  prove finish_for(treatment, plant, share)?.settings == later_stages(ours)
+  prove plant.allows(ours)
+  treated_air_is_the_weather(plant, outside, ours)
+  prove plant.run(outside, ours).pretreated == plant.run(outside, settings).pretreated
+  idle_stages_do_nothing(plant, predried(plant.outline), later_stages(ours))
+}
