@@ -31,6 +31,22 @@ pub proof fn treated_air_is_the_weather(plant: Plant, outside: Air, settings: Se
       + plant.total_electricity(rest)
 }
 
+// However it's set, the unit does nothing that the plant can't.
+pub proof fn the_unit_keeps_to_its_limits(plant: Plant, outside: Air, wanted: Settings) {
+  spec way = plant.run(outside, wanted)
+  spec treated = way.pretreated.air
+  claim if treated.temperature < outside.temperature {
+    plant.has(:pretreat) and plant.has(:chill) and treated.temperature >= plant.coil
+  }
+
+  claim if treated.temperature > outside.temperature {
+    plant.has(:pretreat) and plant.has(:reheat) and treated.moisture == outside.moisture
+  }
+
+  claim outside.moisture == treated.moisture + way.pretreated.drained
+  claim if way.settings.return_share == 100 { way.pretreated == Leg { air: outside } }
+}
+
 pub spec fn predries(treatment: Treatment) -> Bool { treatment is :predry_mix | :predry_reheat }
 
 pub proof fn predried_and_mixed(

@@ -15,7 +15,7 @@ import ./air_facts {
   curves_rise, damper_air_has_more_heat, enthalpy_solved, humidity_edge_rises,
   outline_is_below_saturation, warmer_air_has_more_heat,
 }
-import ./cheapest_plan { is_token, reaches }
+import ./cheapest_plan { costs_at_most, is_token, reaches }
 import ./depths { none_is_cheaper }
 import ./least_work { wetting_follows_enthalpy }
 import ./rooms { mixture_is_as_damp, warmer_room_has_more_heat }
@@ -39,6 +39,12 @@ pub proof fn wet_and_chilled(plant: Plant, outside: Air, settings: Settings) {
   require Treatment.evaporate_chill.is_listed(plant),
     reaches(:evaporate_chill, plant, outside, settings)
   claim is_matched(:evaporate_chill, plant, outside, settings)
+
+  // The least and the most are tried, even where they're token amounts.
+  claim if settings.wetting == least_wetting(plant.outline, outside)
+      or settings.wetting == most_wetting(plant, outside) {
+    costs_at_most(cheapest(plant, outside), plant.cost(plant.run(outside, settings)))
+  }
 
   if evaporate(outside, settings.wetting, plant.pad).air.temperature <= plant.outline.warmest {
     wetting_alone_will_do(plant, outside, settings)
@@ -161,16 +167,32 @@ proof fn split_works(plant: Plant, air: Air, wetting: Drop) {
 pub proof fn chilled_and_reheated(plant: Plant, outside: Air, settings: Settings) {
   require Treatment.chill_reheat.is_listed(plant), reaches(:chill_reheat, plant, outside, settings)
   claim is_matched(:chill_reheat, plant, outside, settings)
+  claim if is_weighed(plant, outside, settings) {
+    costs_at_most(cheapest(plant, outside), plant.cost(plant.run(outside, settings)))
+  }
 
   outline = plant.outline
   room = plant.run(outside, settings).intake().temperature
   if mixed_air(plant, outside, settings).moisture <= outline.most_moisture(room) {
     drying_is_needless(plant, outside, settings)
+  } else if is_weighed(plant, outside, settings) {
+    drying_is_matched(plant, outside, settings)
   } else if outside.moisture > outline.top() or not is_token(:chill_reheat, settings) {
+    depth_is_tried(plant, Drying(plant), outside, settings)
     drying_is_matched(plant, outside, settings)
   } else {
     a_warmer_room_will_do(plant, outside, settings)
   }
+}
+
+// These settings chill the mixture to one of the depths that the search weighs for this air.
+pub spec fn is_weighed(plant: Plant, outside: Air, settings: Settings) -> Bool {
+  drying = Drying(plant)
+  dried = chill(mixed_air(plant, outside, settings), settings.chill, plant.coil).air
+  0
+    <= dried.temperature - drying.coldest
+    < drying.worth_trying(plant, outside, settings.return_share)
+    <= drying.depths.size
 }
 
 // Takes the mixture straight to the room's temperature.
@@ -289,8 +311,7 @@ proof fn air_is_dried(plant: Plant, outside: Air, settings: Settings) {
 
 proof fn drying_is_matched(plant: Plant, outside: Air, settings: Settings) {
   require Treatment.chill_reheat.is_listed(plant), reaches(:chill_reheat, plant, outside, settings)
-  require needs_drying(plant, outside, settings)
-  require outside.moisture > plant.outline.top() or not is_token(:chill_reheat, settings)
+  require needs_drying(plant, outside, settings), is_weighed(plant, outside, settings)
   claim is_as_good(
     cheapest(plant, outside),
     :chill_reheat,
@@ -300,7 +321,6 @@ proof fn drying_is_matched(plant: Plant, outside: Air, settings: Settings) {
   (share, drying) = (settings.return_share, Drying(plant))
   mixed = mixed_air(plant, outside, settings)
   theirs = chill(mixed, settings.chill, plant.coil).air.temperature
-  depth_is_tried(plant, drying, outside, settings)
   depth_is_no_dearer(plant, outside, settings)
   best = drying.depths[
     drying.cheapest_of(drying.worth_trying(plant, outside, share), plant, outside, share)

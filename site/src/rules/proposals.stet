@@ -81,12 +81,13 @@ pub fn wet_then_chill(plant: Plant, air: Air) -> Settings? {
   claim (result is none) == (fewest > utmost)
   claim if result is some(best) {
     fewest <= best.wetting <= utmost
+      and (best.wetting == fewest or best.wetting >= min(token_amount, utmost))
       and best == Settings {
         wetting: best.wetting,
         chill: max(air.temperature - best.wetting - plant.outline.warmest, 0),
       }
       and every other in fewest..utmost + 1 {
-        0 < other < min(token_amount, utmost)
+        fewest < other < min(token_amount, utmost)
           or split_cost(plant, air, best.wetting) <= split_cost(plant, air, other)
       }
   }
@@ -98,7 +99,7 @@ pub fn wet_then_chill(plant: Plant, air: Air) -> Settings? {
   start = max(least, min(token_amount, most))
   for wetting in start..=most {
     invariant least <= best <= most and lowest == split_cost(plant, air, best)
-    invariant lowest <= split_cost(plant, air, least)
+    invariant lowest <= split_cost(plant, air, least) and (best == least or best >= start)
     invariant every other in start..wetting { lowest <= split_cost(plant, air, other) }
 
     cost = split_cost(plant, air, wetting)

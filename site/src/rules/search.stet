@@ -51,6 +51,7 @@ pub fn cheapest_given(plant: Plant, drying: Drying, outside: Air) -> Plan? {
     is_sound(plan, plant, outside) and plan.treatment.is_listed(plant)
   }
 
+  claim if result is some(plan) { is_proposed(plan, plant, drying, outside) }
   claim never panics
   claim every treatment: Treatment {
     if treatment.is_listed(plant) and treatment.is_for(plant.outline, outside) {
@@ -75,6 +76,11 @@ pub fn cheapest_given(plant: Plant, drying: Drying, outside: Air) -> Plan? {
   }
 
   best
+}
+
+pub spec fn is_proposed(plan: Plan, plant: Plant, drying: Drying, outside: Air) -> Bool {
+  cheapest_with_share(plan.treatment, plant, drying, outside, plan.journey.settings.return_share)
+    == plan
 }
 
 // At each share of return air, the treatment is priced out, or gives nothing better than `found`.
@@ -151,6 +157,7 @@ fn improved_by(
     or (result is some(plan)
       and is_sound(plan, plant, outside)
       and plan.treatment == treatment
+      and is_proposed(plan, plant, drying, outside)
       and if earlier is some(other) { plan.cost < other.cost })
   claim never panics
   claim beats_every_share(result, treatment, plant, drying, outside)
@@ -175,6 +182,10 @@ pub fn cheapest_with_share(
   claim never panics
   claim if result is some(plan) {
     is_sound(plan, plant, outside) and plan.treatment == treatment
+  }
+
+  claim if result is some(plan) and share <= most_return(treatment, plant) {
+    plan.journey.settings.return_share == share
   }
 
   settings = try proposal(treatment, plant, drying, outside, share)
