@@ -3,16 +3,22 @@ import ./pointing { open_page, paste_weather, pull, reading, six_hours }
 
 with test_tabs
 
-test "the first screen shows a journey with all four legs" {
+test "the first screen shows a journey with all five legs, and no warning" {
   tab = open_tab("/")
-  expect tab.count(css(".leg")) == 4
-  expect ["Outside", "Mix", "Evaporate", "Chill", "Reheat"].map(grip => reading(tab, grip)) == [
-    "42.0 °C · 15.0 g/kg · 29%",
-    "40.3 °C · 13.5 g/kg · 29%",
-    "30.3 °C · 17.5 g/kg · 64%",
-    "12.8 °C · 9.2 g/kg · 100%",
-    "22.8 °C · 9.2 g/kg · 53%",
-  ]
+  expect tab.count(css(".leg")) == 5
+  expect ["Outside", "Pretreat", "Mix", "Evaporate", "Chill", "Reheat"].map(
+    grip => reading(tab, grip)
+  )
+    == [
+      "42.0 °C · 15.0 g/kg · 29%",
+      "37.0 °C · 15.0 g/kg · 38%",
+      "34.9 °C · 12.8 g/kg · 37%",
+      "26.9 °C · 16.1 g/kg · 72%",
+      "12.8 °C · 9.2 g/kg · 100%",
+      "22.8 °C · 9.2 g/kg · 53%",
+    ]
+  expect tab.texts(css(".verdict p"))
+    == ["22.8 °C · 9.2 g/kg · 53%", "Use Mix + chill, at $30.78 an hour."]
 }
 
 // The desert's chart runs from 0 to 50 °C and up to 20 g/kg, so a degree is 2 across and a gram 5
@@ -20,16 +26,17 @@ test "the first screen shows a journey with all four legs" {
 test "each leg is drawn from the point before it to its own" {
   tab = open_tab("/")
   wait(1s)
-  ends = ["mix", "evaporate", "chill", "reheat"].map(stage => {
+  ends = ["pretreat", "mix", "evaporate", "chill", "reheat"].map(stage => {
     way = tab.attribute(css(".stage-{stage} .duct"), "d") else ""
     "{way.cut('L').0} to {way.cut_last('L').1 else ""}"
   })
 
   expect ends == [
-    "M84.00 25.00 to 80.52 32.62",
-    "M80.52 32.62 to 60.52 12.47",
-    "M60.52 12.47 to 25.52 54.08",
-    "M25.52 54.08 to 45.52 54.08",
+    "M84.00 25.00 to 74.00 25.00",
+    "M74.00 25.00 to 69.82 35.89",
+    "M69.82 35.89 to 53.82 19.74",
+    "M53.82 19.74 to 25.62 53.92",
+    "M25.62 53.92 to 45.62 53.92",
   ]
   expect (tab.attribute(css(".outline"), "d") else "").ends_with("L54.00 46.77L54.00 90.45Z")
   placing = tab.attribute(css(".handle.outside"), "style") else ""

@@ -40,9 +40,17 @@ data StudyV1 {
 
 pub StudyV1 is Json
 
-// The first journey that people see is a wasteful one, so that it shows all four legs.
+// The first journey that people see is a wasteful one, so that it shows all five legs. It ends at
+// its room's temperature, so there's nothing to warn them of.
 pub const example = Study {
-  by_hand: Settings { return_share: 35, wetting: 1000, chill: 1750, reheat: 1000 },
+  by_hand: Settings {
+    pretreat: -500,
+    return_share: 50,
+    wetting: 800,
+    chill: 1410,
+    reheat: 1000,
+    room: 2280,
+  },
 }
 
 const hottest_reheat = 50 * degree

@@ -1,4 +1,4 @@
-import test_tabs { BrowserTab, css, open_tab }
+import test_tabs { BrowserTab, css, open_tab, wait }
 import ../pointing { open_page, pull, reading }
 
 with test_tabs
@@ -19,17 +19,19 @@ fn set_outside(tab: BrowserTab, temperature: Str, humidity: Str) {
 // to a part in a thousand, which is what rounding air to a hundredth of a degree costs.
 test "each leg shows its energy, water and outside air" {
   tab = open_tab("/")
+  expect figures(tab, ".card-pretreat")
+    == ["chills by 5.0 °C", "Cooling", "258 kW", "Electricity", "64.6 kW", "Drained", "0 L/h"]
   expect figures(tab, ".card-mix")
-    == ["35% return air", "Outside air", "65.0 kg/s", "Heat from outside", "334 kW"]
+    == ["50% return air", "Outside air", "50.0 kg/s", "Heat from outside", "216 kW"]
   expect figures(tab, ".card-evaporate")
-    == ["by 10.0 °C", "Cooling", "1,031 kW", "Water used", "1,451 L/h"]
+    == ["by 8.0 °C", "Cooling", "824 kW", "Water used", "1,162 L/h"]
   expect figures(tab, ".card-chill")
-    == ["by 17.5 °C", "Cooling", "3,919 kW", "Electricity", "980 kW", "Drained", "2,996 L/h"]
+    == ["by 14.1 °C", "Cooling", "3,187 kW", "Electricity", "797 kW", "Drained", "2,461 L/h"]
   expect figures(tab, ".card-reheat")
     == ["by 10.0 °C", "Heating", "1,023 kW", "Electricity", "1,023 kW"]
 
-  // 2,003 kW at 12 cents, and 1.451 cubic meters at $2.50.
-  expect verdict(tab)[0] == "Fit for the servers, at $244 an hour"
+  // 1,885 kW at 12 cents, and 1.162 cubic meters at $2.50.
+  expect verdict(tab)[0] == "Fit for the servers, at $229 an hour"
 }
 
 // These are a fifth of the figures above, which are for 100 kg/s.
@@ -38,8 +40,8 @@ test "each leg's demands follow the airflow" {
   tab.type("Airflow", "20")
   tab.press("enter")
   expect tab.texts(css(".journey li dd")) == [
-    "0 kW", "0 kW", "0 L/h", "13.0 kg/s", "66.9 kW", "206 kW", "290 L/h", "784 kW", "196 kW",
-    "599 L/h", "205 kW", "205 kW",
+    "51.7 kW", "12.9 kW", "0 L/h", "10.0 kg/s", "43.3 kW", "165 kW", "232 L/h", "637 kW", "159 kW",
+    "492 L/h", "205 kW", "205 kW",
   ]
 }
 
@@ -172,13 +174,14 @@ test "fog in the mixing box shows as drained water" {
   expect reading(tab, "Mix").ends_with("100%") and figures(tab, ".card-mix").has("Drained")
 }
 
+// The make-up unit was chilling, so its leg goes too.
 test "switching a stage off takes away its leg, and can leave air unreachable" {
   tab = open_tab("/")
   tab.click("Chiller")
   expect figures(tab, ".card-chill") == ["switched off"] and tab.count(css(".leg")) == 3
   expect verdict(tab)[3] == "Unreachable: no listed treatment brings this air in."
   tab.click("Chiller")
-  expect figures(tab, ".card-chill")[0] == "by 17.5 °C"
+  expect figures(tab, ".card-chill")[0] == "by 14.1 °C"
 }
 
 test "an entry that's out of range is brought into it, and a blank one changes nothing" {
@@ -193,7 +196,7 @@ test "Pretreat stops at the coil's coldest air, and is billed for the outside ai
   tab = open_page()
   set_outside(tab, "32", "70")
   tab.type("How much to mix", "50")
-  pull(tab, "Pretreat", -0.6, -0.5)
+  pull(tab, "Pretreat", -0.48, -0.6)
   tab.pointer_up()
   expect reading(tab, "Pretreat") == "7.0 °C · 6.2 g/kg · 100%"
   expect reading(tab, "Return").contains("6.2 g/kg")
@@ -289,4 +292,25 @@ test "Pretreat is idle where the older treatments are cheapest" {
   expect (plan_of(tab), figures(tab, ".card-pretreat")[0]) == ("Reheat, at $48.55 an hour", "idle")
   set_outside(tab, "35", "20")
   expect plan_of(tab).starts_with("Evaporate,") and figures(tab, ".card-pretreat")[0] == "idle"
+}
+
+fn bottom_of(tab: BrowserTab, selector: Str) -> F64 {
+  box = tab.bounding_box(css(selector))
+  box.y + box.height
+}
+
+test "at 1280 by 800, even the longest verdict shows below the legs without scrolling" {
+  tab = open_tab("/")
+  tab.resize(1280, 800)
+  wait(1s)
+  expect bottom_of(tab, ".verdict") <= 800.0
+
+  set_outside(tab, "45", "5")
+  tab.click("Cheapest")
+  tab.type("How much to mix", "100")
+  tab.type("How much to evaporate", "1100")
+  tab.scroll_by(css("html"), 0.0, -2000.0)
+  expect verdict(tab).size == 5 and tab.bounding_box(css("h1")).y > 0.0
+  expect bottom_of(tab, ".verdict") <= 800.0
+  expect bottom_of(tab, ".card-reheat") <= tab.bounding_box(css(".verdict")).y
 }
