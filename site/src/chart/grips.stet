@@ -26,6 +26,10 @@ pub fn Grip.air(self, study: Study, journey: Journey) -> Air {
   }
 }
 
+pub fn Grip.is_idle(self, journey: Journey) -> Bool {
+  self is :stage(stage) and journey.done(stage) == 0
+}
+
 // An edge that the others have cut off keeps a grip, on its own line, just outside the outline.
 fn middle_of(edge: Edge, outline: Outline) -> Air {
   bottom = outline.least_moisture()

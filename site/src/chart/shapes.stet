@@ -20,6 +20,9 @@ pub fn steps_around_zero(low: Int, high: Int, stride: Int) -> List<Int> {
   steps(0, -low, stride)[1..].map(step => -step).reversed() + steps(0, high, stride)
 }
 
+// The humidities whose curves are printed on the chart.
+pub const humidities: List<Percent> = [20, 40, 60, 80]
+
 // At 100% this is the saturation curve.
 pub fn humidity_curve(frame: Frame, humidity: Percent) -> Text {
   line(steps(frame.coldest, frame.hottest, degree).map(temperature => {

@@ -1,6 +1,7 @@
 // A drag across the chart, from the press to the release.
 import ../chart/frame { Frame, Spot }
 import ../chart/grips { Grip, all_grips }
+import ../chart/placing { Place, Plot, place_all }
 import ../rules/study { Study }
 import ./almanac
 import ./desk
@@ -12,6 +13,7 @@ const slack = 3.0
 // could shrink under the pointer.
 data Drag {
   grip: Grip,
+  place: Place?,
   pointer: Int,
   pressed_at: (F64, F64),
   anchor: Spot,
@@ -25,6 +27,13 @@ var drag: Drag? = none
 pub live held: Grip? = @drag?.grip
 pub live shown_frame = @drag?.frame else fitted_frame()
 
+// This is its size in a window of 1280 by 800, until it has been measured.
+var plot = Plot { width: 762.0, height: 432.0 }
+
+pub live layout = place_all(desk.current, desk.journey, @shown_frame, @plot, @drag?.place)
+
+pub fn fit_to(measured: Plot) { @plot = measured }
+
 fn fitted_frame() -> Frame {
   almanac.weather_frame.including_all(
     all_grips(desk.current).map(grip => grip.air(desk.current, desk.journey))
@@ -35,6 +44,7 @@ pub fn press(grip: Grip, event: PointerEvent) {
   if event.button != 0 or @drag is not none { return }
   @drag = Drag {
     grip,
+    place: @layout.of(grip),
     pointer: event.id,
     pressed_at: (event.client_x, event.client_y),
     anchor: @shown_frame.spot(grip.air(desk.current, desk.journey)),

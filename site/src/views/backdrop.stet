@@ -1,10 +1,7 @@
 // What's printed on the chart's paper: its grid, its humidity curves and its scales.
 import ../chart/frame { Frame }
-import ../chart/shapes
-import ../rules/moist_air { Percent }
+import ../chart/shapes { humidities }
 import ../rules/saturation { degree }
-
-const humidities: List<Percent> = [20, 40, 60, 80]
 
 pub view Backdrop(frame: Frame) {
   <svg viewBox="0 0 100 100" preserveAspectRatio="none" aria-hidden="true">

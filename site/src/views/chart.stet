@@ -1,6 +1,8 @@
 // The chart of temperature against moisture.
+import browser
 import ../chart/frame { Spot }
 import ../chart/marks
+import ../chart/placing { Plot }
 import ../state/almanac
 import ../state/desk
 import ../state/gesture
@@ -16,6 +18,7 @@ pub view Chart() {
     <div
       class="plot"
       role="presentation"
+      on.mount={watch_size(element)}
       on.click={if event.target_is_self { trace_dot(event) }}
       on.pointermove={gesture.follow(event)}
       on.pointerup={gesture.release(event)}
@@ -28,6 +31,7 @@ pub view Chart() {
         study={desk.current}
         journey={desk.journey}
         held={gesture.held}
+        caption={gesture.layout.caption}
       />
       <Handles frame={gesture.shown_frame}/>
     </div>
@@ -42,6 +46,14 @@ view Guide() {
     </p>
     <p>"The outline's edges move too. Each dot is an hour of weather: click one to trace it."</p>
   </div>
+}
+
+fn watch_size(plot: HTMLElement) {
+  if not window.supports("ResizeObserver") { return }
+  ResizeObserver(_ => gesture.fit_to(Plot {
+    width: F64(plot.client_width),
+    height: F64(plot.client_height),
+  })).observe(plot)
 }
 
 fn trace_dot(event: PointerEvent) {

@@ -1,8 +1,10 @@
-/* A handle has no size, and sits just on its point. Its button is --dx and --dy away from that. */
-.handle { position: absolute; --dx: 0px; --dy: 0px; --size: 30px }
+/* A handle has no size, and sits just on its point. Its button is --dx and --dy away from that.
+   chart/placing.stet chooses those, and knows the sizes here. */
+.handle { position: absolute; --size: 30px }
 
 button {
   position: absolute;
+  z-index: 1;
   display: grid;
   place-items: center;
   width: var(--size);
@@ -23,19 +25,13 @@ button:hover, .held button { box-shadow: 0 0 0 2px var(--card), 0 0 0 6px color-
 .held button { cursor: grabbing }
 
 .outside { --tone: var(--foreground) }
-.returned { --tone: var(--muted-foreground); --dy: 70px; --turn: 90deg; --stalk: 60px }
-.returned.near-bottom { --dy: -70px; --turn: -90deg }
+.returned { --tone: var(--muted-foreground) }
 .returned button { cursor: ew-resize }
 
-/* An idle stage's point is the one before it, so each stands off in a direction of its own. */
+/* A pin's stalk runs from its point to its button. */
 .pin { --size: 26px }
-.stage-pretreat { --dx: 0px; --dy: -44px; --turn: -90deg; --stalk: 34px }
-.stage-mix { --dx: -24px; --dy: 24px; --turn: 135deg }
-.stage-evaporate { --dx: 24px; --dy: -24px; --turn: -45deg }
-.stage-chill { --dx: -24px; --dy: -24px; --turn: -135deg }
-.stage-reheat { --dx: 24px; --dy: 24px; --turn: 45deg }
 .pin::before, .pin::after { content: ""; position: absolute; pointer-events: none }
-.pin:not(.idle)::before { top: -1px; width: var(--stalk, 24px); height: 2px; background: var(--tone); rotate: var(--turn); transform-origin: 0 50% }
+.pin:not(.idle)::before { top: -1px; width: hypot(var(--dx), var(--dy)); height: 2px; background: var(--tone); rotate: atan2(var(--dy), var(--dx)); transform-origin: 0 50% }
 .pin:not(.idle)::after { inset: -6px; border: 3px solid var(--tone); border-radius: 50%; background: var(--card) }
 .idle button { --size: 22px; color: var(--tone); background: var(--card); border: 1.5px dashed var(--tone); font-size: .75rem; box-shadow: none }
 
@@ -47,26 +43,22 @@ button:hover, .held button { box-shadow: 0 0 0 2px var(--card), 0 0 0 6px color-
 
 .name {
   position: absolute;
-  top: calc(100% + 3px);
-  padding: 0 5px;
+  display: grid;
+  justify-content: center;
   border-radius: 5px;
   background: color-mix(in srgb, var(--card) 88%, transparent);
   color: var(--tone);
-  font-size: .75rem;
+  font-size: 12px;
   font-weight: 650;
-  line-height: 1.35;
+  line-height: 16px;
   pointer-events: none;
 }
-
-.outside:not(.at-right) .name { top: auto; left: calc(100% + 5px) }
-:is(.stage-pretreat, .stage-evaporate, .stage-chill, .returned.near-bottom) .name { top: auto; bottom: calc(100% + 3px) }
-.idle .name { display: none }
 
 .reading {
   display: none;
   position: absolute;
   z-index: 2;
-  bottom: 62px;
+  bottom: calc(38px - min(var(--dy), 0px));
   left: -14px;
   padding: 4px 9px;
   border-radius: 7px;
@@ -78,9 +70,7 @@ button:hover, .held button { box-shadow: 0 0 0 2px var(--card), 0 0 0 6px color-
 }
 
 .reading b { display: block }
-.edge .reading { bottom: 18px }
-.returned:not(.near-bottom) .reading { bottom: 16px }
-.returned.near-bottom .reading { bottom: 110px }
+.edge .reading { bottom: calc(18px - min(var(--dy), 0px)) }
 .near-right .reading { left: auto; right: -14px }
-.near-top .reading { bottom: auto; top: 62px }
+.near-top .reading { bottom: auto; top: calc(38px + max(var(--dy), 0px)) }
 .held .reading, button:is(:hover, :focus-visible) + .reading { display: block }

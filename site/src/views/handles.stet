@@ -2,6 +2,7 @@
 import icons { Icon }
 import ../chart/frame { Frame }
 import ../chart/grips { Grip, all_grips }
+import ../chart/placing { Place, label_width }
 import ../rules/journey { Stage }
 import ../state/desk
 import ../state/gesture
@@ -9,11 +10,12 @@ import ./words { describe, edge_label, edge_value, stage_label }
 
 pub view Handles(frame: Frame) {
   for grip in all_grips(desk.current) key grip {
-    <Handle grip={grip} frame={frame}/>
+    place = gesture.layout.of(grip) else panic("every grip has a place")
+    <Handle grip={grip} place={place} frame={frame}/>
   }
 }
 
-view Handle(grip: Grip, frame: Frame) {
+view Handle(grip: Grip, place: Place, frame: Frame) {
   live air = grip.air(desk.current, desk.journey)
   live spot = frame.spot(@air)
   live reading = if grip is :edge(edge) {
@@ -24,14 +26,14 @@ view Handle(grip: Grip, frame: Frame) {
 
   <div
     class={look(grip)}
-    class.idle={grip is :stage(stage) and desk.journey.done(stage) == 0}
+    class.idle={grip.is_idle(desk.journey)}
     class.held={gesture.held == grip}
     class.near-right={@spot.x > 70.0}
-    class.at-right={@spot.x > 86.0}
-    class.near-bottom={@spot.y > 74.0}
     class.near-top={@spot.y < 20.0}
     style.left="{@spot.x}%"
     style.top="{@spot.y}%"
+    style.--dx="{place.offset.x}px"
+    style.--dy="{place.offset.y}px"
   >
     <button
       class="plain"
@@ -47,7 +49,15 @@ view Handle(grip: Grip, frame: Frame) {
         :stage(stage) => <StageIcon stage={stage}/>
         :edge(_) => {}
       }
-      if grip is not :edge(_) { <span class="name">{name(grip)}</span> }
+      if place.label is some(label) {
+        <span
+          class="name"
+          style.width="{label_width(grip)}px"
+          style.translate="{label.x}px {label.y}px"
+        >
+          {name(grip)}
+        </span>
+      }
     </button>
     <span class="reading" aria-hidden="true"><b>{name(grip)}</b>{@reading}</span>
   </div>

@@ -13,4 +13,4 @@ path { fill: none; stroke-linecap: round; stroke-linejoin: round }
 
 @keyframes flow { to { stroke-dashoffset: -14 } }
 
-.caption { position: absolute; translate: -50% calc(-100% - 10px); padding: 0 5px; border-radius: 5px; background: color-mix(in srgb, var(--card) 88%, transparent); font-size: .75rem; font-weight: 650; white-space: nowrap; pointer-events: none }
+.caption { position: absolute; z-index: 1; translate: -50% -50%; display: grid; justify-content: center; line-height: 16px; border-radius: 5px; background: color-mix(in srgb, var(--card) 88%, transparent); font-size: 12px; font-weight: 650; white-space: nowrap; pointer-events: none }

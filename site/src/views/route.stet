@@ -1,11 +1,12 @@
 // The outline and the air's journey, drawn over the chart.
 import ../chart/frame { Frame }
 import ../chart/grips { Grip }
+import ../chart/placing { Offset, caption_width }
 import ../chart/shapes
 import ../rules/journey { Journey, Stage }
 import ../rules/study { Study }
 
-pub view Route(frame: Frame, study: Study, journey: Journey, held: Grip?) {
+pub view Route(frame: Frame, study: Study, journey: Journey, held: Grip?, caption: Offset) {
   live foot = frame.spot(Grip.edge(:driest).air(study, journey))
   live returned = frame.spot(journey.returned)
 
@@ -29,5 +30,14 @@ pub view Route(frame: Frame, study: Study, journey: Journey, held: Grip?) {
       </g>
     }
   </svg>
-  <span class="caption" style.left="{@foot.x}%" style.top="{@foot.y}%">"Server intake"</span>
+  <span
+    class="caption"
+    style.left="{@foot.x}%"
+    style.top="{@foot.y}%"
+    style.width="{caption_width}px"
+    style.margin-left="{caption.x}px"
+    style.margin-top="{caption.y}px"
+  >
+    "Server intake"
+  </span>
 }
