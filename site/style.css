@@ -32,8 +32,8 @@ main { max-width: 1500px; margin-inline: auto; padding: 12px 20px 40px; overflow
 .gets-evaporate_chill { --tone: light-dark(#e256ae, #f27cc6) }
 .gets-reheat { --tone: light-dark(#edb018, #f7cb4d) }
 .gets-chill_reheat { --tone: light-dark(#e8601c, #ff8445) }
-.gets-predry_mix { --tone: light-dark(#a3123f, #d92f55) }
-.gets-predry_reheat { --tone: light-dark(#f6a99c, #ffd0c4) }
+.gets-predry_mix { --tone: light-dark(#96102f, #e02d4b) }
+.gets-predry_reheat { --tone: light-dark(#f59482, #ffc4b3) }
 .gets-preheat_evaporate { --tone: light-dark(#85601a, #a87c32) }
 .gets-unreachable { --tone: light-dark(#30343b, #9299a3) }
 

@@ -314,3 +314,13 @@ test "at 1280 by 800, even the longest verdict shows below the legs without scro
   expect bottom_of(tab, ".verdict") <= 800.0
   expect bottom_of(tab, ".card-reheat") <= tab.bounding_box(css(".verdict")).y
 }
+
+// At 42 °C the slider runs from 35 degrees of chilling to 18 of heating, and its thumb is 16 wide.
+test "Pretreat's slider catches at idle" {
+  tab = open_page()
+  width = tab.bounding_box("How much to pretreat").width
+  tab.point_at("How much to pretreat", 8.0 + (width - 16.0) * 35.0 / 53.0 + 3.0, 9.0)
+  tab.pointer_down()
+  tab.pointer_up()
+  expect figures(tab, ".card-pretreat")[0] == "idle"
+}

@@ -51,6 +51,7 @@ pub view LegCard(stage: Stage) {
         aria-label="How much to {stage.name}"
         aria-valuetext={effort(stage, @done)}
         min={@low_end}
+        list={if stage == :pretreat { "idle" } else { none }}
         max={desk.current.reach(desk.journey, stage)}
         step={stride(stage)}
         value={@done}
@@ -58,6 +59,8 @@ pub view LegCard(stage: Stage) {
         on.change={desk.keep()}
         on.pointerup={desk.keep()}
       />
+      // Idle is partway along Pretreat's slider, so the browser is asked to catch the thumb there.
+      if stage == :pretreat { <datalist id="idle"><option value="0"></option></datalist> }
     }
     // Outside air still comes in when the dampers are off.
     if @is_on or stage == :mix {
