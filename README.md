@@ -3,7 +3,7 @@
 How many hours a year can outside air cool a data center? This page draws air's journey across a chart of temperature against moisture, shows the cooling, water and outside air that each leg demands, and sorts a year of weather by the treatment that each hour needs. It runs in the browser, with no server. It's written in Stet, whose pages are experimental, and has only been tried in Chromium.
 
     stet run --watch    # serves it at http://127.0.0.1:8080
-    stet test           # the tests, some of which need Chromium
+    stet test           # the tests, of which the page's need Chromium
     stet prove          # the proofs
     stet release        # writes the site to site/dist
 
@@ -25,7 +25,7 @@ The owner has settled these. The figures are for the sample years, at the defaul
 
 ## Using it
 
-- **Drag the points** for outside air, return air, mixing, evaporating, chilling and reheating, or the five edges of the intake outline. The arrow keys, the sliders and the fields do the same. Escape calls off a drag, and Ctrl+Z undoes one.
+- **Drag the points** for outside air, return air, pretreating, mixing, evaporating, chilling and reheating, or the five edges of the intake outline. The arrow keys, the sliders and the fields do the same. Pretreat chills to the left and heats to the right. Escape calls off a drag, and Ctrl+Z undoes one.
 - **Choose Cheapest,** and the legs set themselves as you move the outside air.
 - **Paste weather:** a line for each hour, with a temperature and a humidity or dew point, in °C or °F. Spreadsheet columns, CSV and EPW files work. Until then, there are five made-up years.
 - **Click a dot or the calendar** to trace that hour, or play the hours in turn.
@@ -39,13 +39,15 @@ Proved, for every input:
 
 - No point holds more moisture than saturated air.
 - All the water that enters a journey reaches the servers or is drained, to the milligram for each kilogram of air. Water only drains from saturated air, and a leg that drains any lists it among its demands.
+- The make-up unit only chills with the chiller on, and no colder than the coil, and only heats with the heater on, at constant moisture. With 100% return air it's idle. An hour is charged for the outside air's share of its electricity, rounded up to a joule, and of its drained water, exactly.
+- Switching the make-up unit on never makes an hour dearer or unreachable. The first nine treatments never use it, and the last three are never given while it's off.
 - The mixed point's temperature lies between the outside air's and the return air's, where the mixture has the enthalpy of its parts, to within 17 J/kg. If it fogs, it's at the first hundredth of a degree at which saturated air has that enthalpy.
 - Evaporation keeps the air's enthalpy, to within 3 J/kg, and goes no further toward the wet bulb than the pad's efficiency. Reheating keeps its moisture. The chiller's and the heater's loads are the air's change in enthalpy.
 - An hour's plan uses a listed treatment, keeps to the plant's limits, and ends inside the outline. With Cheapest chosen, the journey for the chart is that plan's.
 - No plan counts on heat that the servers didn't give: its return air's temperature is exactly its intake's plus their rise, up to 60 °C.
 - An hour is marked unreachable only if no settings of any listed treatment reach the outline.
-- No settings of any listed treatment reach the outline for less than the hour's plan, and if some cost the same, the hour has the earlier treatment. This leaves out Evaporate + chill and Chill + reheat where the first stage runs by less than a tenth of a degree (see Token amounts, below).
-- A treatment that's counted as outside air doing the job never runs the chiller or the heater. An hour that needs nothing, or where mixing alone keeps the room in the outline, is always counted, whatever the prices.
+- No settings of any listed treatment reach the outline for less than the hour's plan, and if some cost the same, the hour has the earlier treatment. This leaves out Evaporate + chill, Chill + reheat and Preheat + evaporate where the first stage runs by less than a tenth of a degree (see Token amounts, below).
+- A treatment that's counted as outside air doing the job never runs the chiller, the heater or the make-up unit. An hour that needs nothing, or where mixing alone keeps the room in the outline, is always counted, whatever the prices.
 - Each count is the number of hours that got that treatment, and the counts, with the unreachable, total the hours. The headline's number is the sum of the first four counts.
 - The sort that the page calls gives each hour its own plan's treatment, electricity, water, drained water and cost. Each treatment's figures are its hours' added up, and the year's are all the hours'.
 - The chiller's electricity is its load over its performance, rounded up to a joule, and an hour's cost is its electricity and water at the page's prices.
@@ -57,18 +59,20 @@ The search is also proved never to panic. The other proofs are about calls that 
 
 Checked as the page runs: that saved settings and weather are in range, and not above saturation, when they're read back.
 
-Only tested: that the saturation, humidity and enthalpy formulas match the handbook; how moist the return air is, and which journeys would make the room damper, both of which the proofs take as given; that a journey set by hand is warned of whenever the room wouldn't stay as it is; turning figures for a kilogram of air into kilowatts, liters and dollars; handing the hours to the worker, and keeping its answer with the weather and settings that it's for; and everything that's drawn, dragged, saved or shown.
+Only tested: that the saturation, humidity and enthalpy formulas match the handbook; how moist the return air is, which journeys would make the room damper, and which air the last three treatments are for and how far predrying goes, all of which the proofs take as given; that with the make-up unit off the figures are what they were before there was one; that a journey set by hand is warned of whenever the room wouldn't stay as it is; turning figures for a kilogram of air into kilowatts, liters and dollars; handing the hours to the worker, and keeping its answer with the weather and settings that it's for; and everything that's drawn, dragged, saved or shown.
 
 ## Where the brief was silent
 
 - **Cheapest** means the least cost of electricity and water, at the page's prices. Fans, pumps, the pad's bleed and the chiller's own water are left out.
-- **Token amounts.** The search doesn't try the first of two paid stages at less than a tenth of a degree, unless that's all that the air needs or can take. Rounding makes such a touch look like a saving, and would file plain Chill or Reheat hours under two stages. That it would never save as much as 30 J/kg of electricity is only tested.
+- **Token amounts.** The search doesn't try the first of two paid stages at less than a tenth of a degree, unless that's all that the air needs or can take. Rounding makes such a touch look like a saving, and would file plain Chill, Reheat or Evaporate hours under two stages. That it would never save as much as 30 J/kg of electricity, and for preheating 5 mg/kg of water besides, is only tested. Larger amounts are priced as they round. So where electricity is free, or nearly, an hour that the pad could do alone may be preheated to save a few milligrams, and leave the headline.
 - **Return air is mixed in whole percentages,** which can step over a narrow corner of the outline. With the humidity edge at 40%, that sends about 22 of the Cool coast's hours to the chiller or the heater.
-- **The listed treatments** are the twelve in the page's table, less those that need a stage that's switched off. Reheat and Chill + reheat may also mix.
+- **The listed treatments** are the twelve in the page's table, less those that need a stage that's switched off. Reheat, Chill + reheat and Preheat + evaporate may also mix.
 - **Outside air does the job** in the hours whose cheapest treatment needs no chiller or heater.
 - **Return air** is as moist as the air that leaves Pretreat, held within the outline, and never past saturation. A plan may not evaporate into recirculated air past that moisture, by more than 0.05 g/kg, since the room would get damper with each pass. Return air of a fixed moisture would dry the room for free, and overstate the answer.
 - **Of two plans for one treatment that cost the same,** an hour gets the one with more return air. With Cheapest chosen, unreachable air is drawn untreated.
 - **By hand,** return air stays where the cheapest plan had it, or else comes from the outline's warmest edge, so that one leg doesn't move the points before it. It's never reckoned from an intake beyond the coolest or the warmest edge. If some is mixed in, and it's more than 0.1 °C from the intake plus the rise, the page says that the room wouldn't stay at that temperature.
+- **Pretreat keeps its setting** while 100% return air idles it, and takes it up again when outside air comes in.
+- **Grips and labels make way for each other.** A leg's grip swings round its point, an edge's slides along its line, and the one that's being dragged stays under the pointer. Outside air's stays on its point, where it can cover the printing on the chart.
 - **The air** is at sea level, from −60 to 60 °C, and saturates over liquid water. Evaporation follows constant enthalpy, which is close to constant wet bulb.
 - **The headings** are the first line, of the top thirty, that names the columns and has hours under it. A later table is read by its own headings, though that line is reported as unread. A table with no headings has to be two numbers to a line, perhaps after a date and a time.
 - **Units** come from a column's heading, or else from a line with no numbers directly under the headings, or else from the dialog. A dew point with none of its own has the temperature's. A line that names no unit for those columns is reported as unread, and so is one that's split by spaces and hasn't a word for each heading.
@@ -80,6 +84,6 @@ Only tested: that the saturation, humidity and enthalpy formulas match the handb
 
 ## The code
 
-It's all in site/src. rules/ has the physics, the search and the tallies, in whole numbers, and proofs/ has the longer proofs: start with cheapest_plan and sorted_year. weather/ reads and makes up weather, and chart/ has the geometry. None of those has vars or views, which are in state/ and views/.
+It's all in site/src. rules/ has the physics, the search and the tallies, in whole numbers, and proofs/ has the longer proofs: start with cheapest_plan, switching and sorted_year. weather/ reads and makes up weather, and chart/ has the geometry. None of those has vars or views, which are in state/ and views/.
 
 The page uses Stet's look, icons, data table, tabs, dialog, tooltips, shortcuts, uploads and undo. It leaves extra/zoomable, since a drag on the chart moves a point and the scales fit the weather by themselves. It leaves extra/sortable's dragging, since that has a finger rest before it lifts anything.

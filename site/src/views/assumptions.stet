@@ -7,9 +7,15 @@ pub view Assumptions() {
       "A tie goes to the one that's higher in the table. Switching a stage off strikes out the treatments that need it."
     </p>
     <p>
+      <b>"The make-up unit. "</b>
+      "Pretreat chills or heats just the outside air, and is billed for that share of the airflow. It needs the chiller or the heater to be on. "
+      "Air that's damper than the whole outline can be predried, just far enough, and air that's below the lowest dew point can be preheated for the pad. "
+      "Those hours don't count as outside air doing the job."
+    </p>
+    <p>
       <b>"Return air. "</b>
       "Servers add heat and no water, so return air is the intake plus their heat, up to 60 °C. "
-      "It's as moist as outside air, held within the outline. Sending it round again can't dry or dampen the room. "
+      "It's as moist as the air that leaves Pretreat, held within the outline. Sending it round again can't dry or dampen the room. "
       "When you set the legs by hand, return air stays where it was, and the page says if the room wouldn't stay at that temperature."
     </p>
     <p>
