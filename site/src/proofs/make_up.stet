@@ -130,8 +130,6 @@ proof fn finish_works(treatment: Treatment, plant: Plant, outside: Air, settings
   finish_is_no_dearer(treatment, plant, later_stages(settings))
   prove Drying(plant).predrying.finish(treatment, share) == finish_for(treatment, plant, share)
   prove finish_for(treatment, plant, share)?.settings == later_stages(ours)
-  prove plant.allows(ours)
   treated_air_is_the_weather(plant, outside, ours)
   prove plant.run(outside, ours).pretreated == plant.run(outside, settings).pretreated
-  idle_stages_do_nothing(plant, predried(plant.outline), later_stages(ours))
 }

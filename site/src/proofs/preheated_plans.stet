@@ -146,11 +146,9 @@ proof fn some_room_is_no_dearer(
   tried = max(room, mixture.warmest_room(outline) else room)
   ours = heated_for(outline, mixture, tried)
   if tried == room {
-    least_heat_is_found(outline, mixture, heated, room, room)
     less_heat_will_do(plant, ours, heated, share, room)
   } else {
     least_heat_is_found(outline, mixture, mixture.outside, tried, tried)
-    least_heat_is_found(outline, mixture, mixture.outside, tried, room)
     less_heat_will_do(plant, mixture, heated, share, room)
     warmest_room_will_do(plant, mixture, share, room)
   }

@@ -77,7 +77,6 @@ pub proof fn more_heat_takes_more_joules(
     <= 2_000_000
 
   (less, more) = (max(cooler, outside.temperature), max(warmer, outside.temperature))
-  warmer_air_has_more_heat(less, more, outside.moisture)
   (ours, theirs) = (
     legs.reheat(outside, less - outside.temperature),
     legs.reheat(outside, more - outside.temperature),
@@ -95,6 +94,7 @@ pub proof fn more_water_costs_more(
   require 0 <= joules <= more_joules <= 2_000_000, 0 <= water <= more_water
   claim plant.price(joules, water) <= plant.price(more_joules, more_water)
 
+  // More joules cost more for the same water, and more water only adds to that.
   more_costs_more(plant, joules, more_joules, water)
 }
 
@@ -143,10 +143,6 @@ proof fn drop_takes_water(
 
   claim 0 <= least_drop(outline, moisture, room) <= drop
   claim lacking <= least_water(outline, moisture, room) <= water
-
-  (capacity, latent) = (air_heat + vapor_heat * moisture, latent_heat + vapor_heat * room)
-  prove lacking * latent <= drop * capacity
-  prove drop * capacity < (water + 1) * latent
 }
 
 pub proof fn warmer_rooms_take_more(
@@ -203,15 +199,7 @@ proof fn pad_limit_rises(cooler: Air, warmer: Air, pad: Percent) {
   claim pad_limit(cooler, pad) <= pad_limit(warmer, pad)
 
   (low, high) = (wet_bulb(cooler.enthalpy()), wet_bulb(warmer.enthalpy()))
-  warmer_air_has_more_heat(cooler.temperature, warmer.temperature, cooler.moisture)
   if high < low { saturated_heat_rises(high, low - 1) }
-  prove low <= high
-  (less, more) = (max(cooler.temperature - low, 0), max(warmer.temperature - high, 0))
-  if less <= more {
-    share_of_a_gap(less, more, pad, 100)
-  } else {
-    share_of_a_gap(more, less, pad, 100)
-  }
 }
 
 // Heat that a room doesn't need only takes more water.

@@ -113,6 +113,7 @@ proof fn split_is_priced(plant: Plant, air: Air, settings: Settings) {
   prove theirs.evaporated() == wetted.moisture - air.moisture
   split_cost_is_of(plant, air, wetted)
   prove heat <= theirs.chilled.heat_removed
+  prove plant.total_electricity(theirs) == plant.chiller_electricity(theirs.chilled.heat_removed)
   more_costs_more(
     plant,
     plant.chiller_electricity(heat),
@@ -175,10 +176,10 @@ pub proof fn chilled_and_reheated(plant: Plant, outside: Air, settings: Settings
   room = plant.run(outside, settings).intake().temperature
   if mixed_air(plant, outside, settings).moisture <= outline.most_moisture(room) {
     drying_is_needless(plant, outside, settings)
-  } else if is_weighed(plant, outside, settings) {
-    drying_is_matched(plant, outside, settings)
   } else if outside.moisture > outline.top() or not is_token(:chill_reheat, settings) {
     depth_is_tried(plant, Drying(plant), outside, settings)
+    drying_is_matched(plant, outside, settings)
+  } else if is_weighed(plant, outside, settings) {
     drying_is_matched(plant, outside, settings)
   } else {
     a_warmer_room_will_do(plant, outside, settings)
