@@ -1,17 +1,16 @@
 // Air that has left the make-up unit is treated as if it were the weather, so what's proved of one
 // stage holds for it too. This uses that to show that the search matches any way of predrying.
 import ../rules/drying { Drying }
-import ../rules/journey { Journey, Settings }
+import ../rules/journey { Settings }
 import ../rules/legs { Leg }
 import ../rules/moist_air { Air }
 import ../rules/plant { Plant }
 import ../rules/predrying { finish_for, predried, rest_of }
-import ../rules/saturation { warmer_air_holds_more }
 import ../rules/search { cheapest, is_as_good }
 import ../rules/treatment { Treatment }
 import ./air_facts { curves_rise }
 import ./cheapest_plan { reaches }
-import ./rivals { idle_stages_do_nothing, rival, rival_is_as_good, rival_is_matched }
+import ./rivals { rival, rival_is_as_good, rival_is_matched }
 import ./two_stages { more_costs_more }
 
 pub spec fn later_stages(settings: Settings) -> Settings { Settings { ..settings, pretreat: 0 } }

@@ -11,7 +11,7 @@ import ../rules/preheating {
 }
 import ../rules/saturation { Temperature }
 import ../rules/treatment { Treatment, token_amount }
-import ./cheapest_plan { is_token, reaches }
+import ./cheapest_plan { reaches }
 import ./least_work { air_of }
 import ./make_up { later_stages, treated_air_is_the_weather }
 import ./preheated_rooms {

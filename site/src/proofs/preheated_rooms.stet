@@ -2,7 +2,7 @@
 // why the search can skip the rooms that it does.
 import ../rules/blend { Blend }
 import ../rules/legs { evaporate, pad_limit }
-import ../rules/moist_air { Air, Percent, air_heat, enthalpy, latent_heat, vapor_heat, wet_bulb }
+import ../rules/moist_air { Air, Percent, enthalpy, wet_bulb }
 import ../rules/outline { Outline }
 import ../rules/plant { Plant }
 import ../rules/preheating {
@@ -13,8 +13,8 @@ import ../rules/saturation {
   Moisture, Temperature, highest_temperature, saturation, warmer_air_holds_more,
 }
 import ./air_facts {
-  curves_rise, damper_air_has_more_heat, enthalpy_solved, fractions_keep_order,
-  outline_is_below_saturation, saturated_heat_rises, warmer_air_has_more_heat,
+  curves_rise, damper_air_has_more_heat, enthalpy_solved, outline_is_below_saturation,
+  saturated_heat_rises, warmer_air_has_more_heat,
 }
 import ./least_work {
   air_of, is_clear, least_evaporation, pad_reaches_further, wetting_follows_enthalpy,
