@@ -21,6 +21,11 @@ The owner has settled these. The figures are for the sample years, at the defaul
   - **Preheat + evaporate** is for outside air that's drier than the lowest dew point. Pretreat heats it, it may be mixed, and the pad wets it.
 - **The make-up unit starts switched on,** and Reset switches it on. Settings that were saved before there was one open with it off, so their figures stay.
 - **The presets have no floor of 8% humidity,** though ASHRAE's classes do.
+- **Shift the weather by** makes every hour of the chosen weather warmer or cooler, from −10 to 10 °C in tenths, with the same moisture in g/kg, so its humidity in percent changes. (For air that can't exist, see A shifted hour, below.)
+  - The headline, dots, calendar, totals, both tables and the download give the shifted hours, and so does tracing or playing one. While the shift isn't 0, the headline's panel says so.
+  - It does nothing to outside air that's typed or dragged, or to the paste dialog's preview, and changing it doesn't move the journey.
+  - The weather that was supplied is never altered, so going back to 0 gives exactly the first figures.
+  - It's saved, undone and reset with the other settings, and stays when other weather is chosen or pasted. It starts at 0, as do settings that were saved before there was one.
 - **A paste replaces the last one,** and Undo doesn't bring it back.
 
 ## Using it
@@ -74,6 +79,8 @@ Only tested: that the saturation, humidity and enthalpy formulas match the handb
 - **Pretreat keeps its setting** while 100% return air idles it, and takes it up again when outside air comes in.
 - **Grips and labels make way for each other.** A leg's grip swings round its point, an edge's slides along its line, and the one that's being dragged stays under the pointer. Outside air's stays on its point, where it can cover the printing on the chart.
 - **The air** is at sea level, from −60 to 60 °C, and saturates over liquid water. Evaporation follows constant enthalpy, which is close to constant wet bulb.
+- **A shifted hour** is still air that can exist. One that's cooled below its dew point is saturated at its new temperature, since no point may hold more. What it loses is dew outdoors, which never enters the plant, so it isn't counted as drained. One that would pass −60 or 60 °C stops there.
+- **Changing the shift lets go of a traced hour,** as choosing other weather does. The air stays on the chart but is no longer that hour's, so the journey loses the hour's name, and any playing stops.
 - **The headings** are the first line, of the top thirty, that names the columns and has hours under it. A later table is read by its own headings, though that line is reported as unread. A table with no headings has to be two numbers to a line, perhaps after a date and a time.
 - **Units** come from a column's heading, or else from a line with no numbers directly under the headings, or else from the dialog. A dew point with none of its own has the temperature's. A line that names no unit for those columns is reported as unread, and so is one that's split by spaces and hasn't a word for each heading.
 - **A wet bulb or a dew point is never the temperature,** whether it's spelled out or written as WB or DP.
