@@ -1,6 +1,7 @@
 // A run of hourly weather.
 import json { Json }
 import ../rules/moist_air { Air }
+import ../rules/weather_shift { WeatherShift, shifted_air }
 
 pub const hours_in_a_day = 24
 
@@ -26,6 +27,18 @@ pub fn Weather.last_until(self, position: Int) -> Hour? {
 pub fn Weather.at(self, position: Int) -> Hour? {
   found = try @first_from(position)
   if found.position == position { found } else { none }
+}
+
+pub fn Weather.shifted(self, shift: WeatherShift) -> Weather {
+  claim result.name == @name and result.left_out == @left_out and result.hours.size == @hours.size
+  claim every at, hour in @hours {
+    result.hours[at] == Hour { ..hour, air: shifted_air(hour.air, shift) }
+  }
+
+  // The real year's figures don't change for there being a shift to try.
+  claim if shift == 0 { result == self }
+
+  Weather { ..self, hours: @hours.map(hour => Hour { ..hour, air: shifted_air(hour.air, shift) }) }
 }
 
 const month_names: List<Text> = [

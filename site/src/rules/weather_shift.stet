@@ -1,0 +1,23 @@
+// Trying the same weather warmer or cooler.
+import ./moist_air { Air }
+import ./saturation { degree, highest_temperature, lowest_temperature, saturation }
+
+// In tenths of a degree. Below zero is cooler.
+pub type WeatherShift = Int where -widest_shift <= it <= widest_shift
+
+pub const widest_shift = 100
+
+pub fn in_hundredths(shift: WeatherShift) -> Int { shift * degree / 10 }
+
+// The moisture stays, unless the air is cooled past its dew point and can't hold it all.
+pub fn shifted_air(air: Air, shift: WeatherShift) -> Air {
+  claim result.temperature == max(-6000, min(air.temperature + 10 * shift, 6000))
+  claim result.moisture == min(air.moisture, saturation(result.temperature))
+
+  // A shift never adds water, and only takes any from air that it has cooled to saturation.
+  claim result.moisture <= air.moisture
+  claim result.moisture == air.moisture or (shift < 0 and result.is_saturated())
+
+  wanted = air.temperature + in_hundredths(shift)
+  Air.capped(wanted.clamp(lowest_temperature, highest_temperature), air.moisture)
+}
