@@ -26,9 +26,18 @@ pub fn pull(tab: BrowserTab, grip: Str, right: F64, up: F64) {
 // One hour is fine as it is, two are cold, one is hot and dry, and two are muggy.
 pub const six_hours = "temp,rh\n22,40\n5,80\n13,50\n34,12\n30,70\n19,95"
 
+// These are mild, cool, hot and dry, and muggy.
+pub const four_hours = "25,40\n16,50\n35,20\n26,70"
+
 pub fn paste_weather(tab: BrowserTab, text: Str) {
   tab.click("Paste weather")
   tab.type("Hourly weather", text)
   tab.click(css("dialog button.primary"))
+  wait(1s)
+}
+
+pub fn shift_weather(tab: BrowserTab, degrees: Str) {
+  tab.type("Shift the weather by", degrees)
+  tab.press("enter")
   wait(1s)
 }

@@ -7,6 +7,7 @@ import ./outline { Edge }
 import ./plant { Plant, least_rise, most_rise }
 import ./saturation { degree, highest_temperature }
 import ./search { Plan }
+import ./weather_shift { WeatherShift }
 
 // Kilograms of dry air each second.
 pub type Airflow = Int where 1 <= it <= 100_000, "Give from 1 to 100,000 kg/s."
@@ -17,6 +18,7 @@ pub data Study {
   airflow: Airflow = 100,
   outside: Air = Air.capped(42 * degree, 15_000),
   by_hand: Settings? = none,
+  weather_shift: WeatherShift = 0,
 }
 
 pub Study is Json {

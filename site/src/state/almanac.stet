@@ -1,9 +1,10 @@
-// The weather that's chosen, and its hours sorted by treatment.
+// The weather that's chosen, and its hours, shifted and sorted by treatment.
 import json { Json }
 import storage
 import worker
 import ../chart/frame { Frame }
 import ../rules/plant { Plant }
+import ../rules/weather_shift { WeatherShift }
 import ../rules/year { Outcome, tally }
 import ../rules/year_wasm { as_pairs, sort_pairs }
 import ../weather/climates { Climate }
@@ -35,9 +36,12 @@ live chosen: Weather = if @climate is some(sample) {
 }
 
 live wanted_plant = desk.current.plant
+live wanted_shift = desk.current.weather_shift
+live wanted_weather = @chosen.shifted(@wanted_shift)
 
 // The outcomes are kept with what they were worked out from, so the two are never shown apart.
-data Sorted { plant: Plant, weather: Weather, outcomes: List<Outcome> }
+// `weather` has already been shifted.
+data Sorted { plant: Plant, shift: WeatherShift, weather: Weather, outcomes: List<Outcome> }
 
 var sorted: Sorted? = none
 
@@ -45,8 +49,10 @@ pub live shown: Weather = @sorted?.weather else Weather { name: "", hours: [] }
 pub live outcomes: List<Outcome> = @sorted?.outcomes else []
 pub live tallies = tally(@outcomes)
 
-pub live is_sorting =
-  not (@sorted is some(last) and last.plant == @wanted_plant and last.weather == @chosen)
+pub live is_sorting = not (@sorted is some(last)
+  and last.plant == @wanted_plant
+  and last.shift == @wanted_shift
+  and last.weather == @wanted_weather)
 
 pub live weather_frame = Frame {}.including_all(@shown.hours.map(hour => hour.air))
 
@@ -61,9 +67,9 @@ pub fn adopt(next: Weather) {
 task keep_sorted {
   loop {
     await until @is_sorting
-    (setup, hours) = (copy @wanted_plant, copy @chosen)
+    (setup, shift, hours) = (copy @wanted_plant, @wanted_shift, copy @wanted_weather)
     pairs = as_pairs(hours.hours.map(hour => hour.air))
     found = await worker.run(() => sort_pairs(setup, pairs)) else sort_pairs(setup, pairs)
-    @sorted = Sorted { plant: setup, weather: hours, outcomes: found }
+    @sorted = Sorted { plant: setup, shift, weather: hours, outcomes: found }
   }
 }

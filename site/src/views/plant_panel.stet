@@ -1,14 +1,16 @@
-// The outline, the plant and the prices, as numbers to type.
+// The weather's shift, the outline, the plant and the prices, as numbers to type.
 import ../rules/outline { Edge, Preset }
 import ../rules/plant { highest_price, least_rise, most_rise }
 import ../rules/saturation { degree, highest_temperature, lowest_temperature }
 import ../rules/study { Study, example }
+import ../rules/weather_shift { widest_shift }
 import ../state/desk
 import ./fields { NumberField }
 import ./words { edge_label }
 
 pub view PlantPanel() {
   <section class="panel plant" aria-label="Settings">
+    <WeatherFields/>
     <OutlineFields/>
     <PlantFields/>
     <PriceFields/>
@@ -16,6 +18,21 @@ pub view PlantPanel() {
       "Reset the journey and settings"
     </button>
   </section>
+}
+
+view WeatherFields() {
+  <h2>"The weather"</h2>
+  <div class="pairs">
+    <NumberField
+      label="Shift the weather by"
+      unit="°C"
+      amount={desk.current.weather_shift}
+      low={-widest_shift}
+      high={widest_shift}
+      scale={10}
+      on.set={desk.change(Study { ..desk.current, weather_shift: value })}
+    />
+  </div>
 }
 
 view OutlineFields() {
