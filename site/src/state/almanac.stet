@@ -46,6 +46,7 @@ data Sorted { plant: Plant, shift: WeatherShift, weather: Weather, outcomes: Lis
 var sorted: Sorted? = none
 
 pub live shown: Weather = @sorted?.weather else Weather { name: "", hours: [] }
+pub live shown_shift: WeatherShift = @sorted?.shift else 0
 pub live outcomes: List<Outcome> = @sorted?.outcomes else []
 pub live tallies = tally(@outcomes)
 

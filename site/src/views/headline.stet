@@ -1,7 +1,7 @@
 // The answer that the team came for, and how the hours divide among the treatments.
 import ../rules/year { free_cooling_hours }
 import ../state/almanac
-import ./words { percentage, result_label, result_name }
+import ./words { describe_shift, percentage, result_label, result_name }
 
 pub view Headline() {
   live total = almanac.outcomes.size
@@ -15,6 +15,9 @@ pub view Headline() {
       } else {
         "Outside air does the job for " <b>{@free.with_commas()}</b>
         " of {@total.with_noun("hour", "hours")} "
+        if almanac.shown_shift != 0 {
+          <span class="badge warning">{describe_shift(almanac.shown_shift)}</span> " "
+        }
         <small>"{percentage(@free, @total)} with no chiller or heater"</small>
         if almanac.shown.left_out > 0 {
           <span class="badge warning">

@@ -1,5 +1,5 @@
 import test_tabs { BrowserTab, css, open_tab, wait }
-import ../pointing { paste_weather, six_hours }
+import ../pointing { four_hours, paste_weather, shift_weather, six_hours }
 import ../rules/plant { Plant }
 import ../rules/year { sort_hours, tally }
 import ../weather/climates { Climate }
@@ -43,4 +43,34 @@ test "changes from two tabs, with no pause for sorting, end in the counts that t
     .map(row => row.hours)
     .filter(hours => hours > 0)
   expect counts(first) == expected and counts(second) == expected
+}
+
+fn answer(tab: BrowserTab) -> Text { tab.texts(css(".answer"))[0] }
+
+test "the headline names the shift, and never shows one shift's hours under another's name" {
+  tab = open_tab("/")
+  paste_weather(tab, four_hours)
+  real = "Outside air does the job for 3 of 4 hours 75.0% with no chiller or heater"
+  warmer = "Outside air does the job for 2 of 4 hours 3.0 °C warmer 50.0% with no chiller or heater"
+  cooler = "Outside air does the job for 3 of 4 hours 3.0 °C cooler 75.0% with no chiller or heater"
+  expect answer(tab) == real
+  for (degrees, expected) in [("3", warmer), ("-3", cooler), ("3", warmer), ("0", real)] {
+    always(() => [real, warmer, cooler].has(answer(tab)), () => shift_weather(tab, degrees))
+    expect answer(tab) == expected
+  }
+}
+
+test "shifts from two tabs, with no pause for sorting, end in the last one's counts" {
+  set_time_limit(120s)
+  (first, second) = (open_tab("/"), open_tab("/"))
+  first.type("Shift the weather by", "7")
+  first.press("enter")
+  second.type("Shift the weather by", "-0.1")
+  second.press("enter")
+  wait(1s)
+
+  airs = Climate.desert.year().shifted(-1).hours.map(hour => hour.air)
+  expected = tally(sort_hours(Plant {}, airs)).map(row => row.hours).filter(hours => hours > 0)
+  expect counts(first) == expected and counts(second) == expected
+  expect first.is_visible("0.1 °C cooler") and second.is_visible("0.1 °C cooler")
 }

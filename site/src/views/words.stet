@@ -3,6 +3,7 @@ import ../rules/journey { Stage }
 import ../rules/moist_air { Air }
 import ../rules/outline { Edge, Outline }
 import ../rules/treatment { Treatment }
+import ../rules/weather_shift { WeatherShift, in_hundredths }
 
 pub table stage_label(stage: Stage) -> Str {
   :pretreat  => "Pretreat"
@@ -27,6 +28,10 @@ pub fn celsius(temperature: Int) -> Text {
 
 pub fn describe(air: Air) -> Text {
   "{celsius(air.temperature)} · {(F64(air.moisture) / 1000.0).to_fixed(1)} g/kg · {air.humidity().to_fixed(0)}%"
+}
+
+pub fn describe_shift(shift: WeatherShift) -> Text {
+  "{celsius(in_hundredths(shift).abs())} {if shift < 0 { "cooler" } else { "warmer" }}"
 }
 
 pub fn edge_value(outline: Outline, edge: Edge) -> Text {
