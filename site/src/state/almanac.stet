@@ -37,7 +37,7 @@ live chosen: Weather = if @climate is some(sample) {
 
 live wanted_plant = desk.current.plant
 live wanted_shift = desk.current.weather_shift
-live wanted_weather = @chosen.shifted(@wanted_shift)
+pub live wanted_weather = @chosen.shifted(@wanted_shift)
 
 // The outcomes are kept with what they were worked out from, so the two are never shown apart.
 // `weather` has already been shifted.

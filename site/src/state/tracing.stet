@@ -13,11 +13,13 @@ pub var is_playing = false
 pub live hour: Hour? = if @picked is some(last) and is_on_show(last) { last } else { none }
 
 fn is_on_show(candidate: Hour) -> Bool {
-  candidate.air == desk.current.outside and almanac.shown.at(candidate.position) == candidate
+  candidate.air == desk.current.outside and almanac.wanted_weather.at(candidate.position) == candidate
 }
 
-// This is part of a gesture, which `desk.keep` ends.
-pub fn preview(next: Hour) {
+// This is part of a gesture, which `desk.keep` ends. The hour is looked up afresh, since the ones
+// that are drawn have the last shift until the year has been sorted again.
+pub fn preview(drawn: Hour) {
+  next = almanac.wanted_weather.at(drawn.position) else return
   @picked = next
   desk.preview(Study { ..desk.current, outside: next.air, by_hand: none })
 }

@@ -1,4 +1,5 @@
 // The year as a strip, with a column for each day and a row for each hour.
+import browser
 import icons { Icon }
 import ../chart/marks
 import ../state/almanac
@@ -45,6 +46,9 @@ pub view Calendar() {
       aria-valuetext={tracing.hour?.when else "No hour chosen"}
       on.pointerdown={
         if event.button != 0 or @pointer is not none { return }
+
+        // A shift that has just been typed isn't set until its field loses the focus.
+        if document.active_element is some(field) { field.blur() }
         tracing.stop()
         @pointer = event.id
         scrub(event)

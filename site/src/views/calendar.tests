@@ -1,5 +1,5 @@
 import test_tabs { BrowserTab, css, open_tab, wait }
-import ../pointing { open_page, paste_weather, reading, six_hours }
+import ../pointing { four_hours, open_page, paste_weather, reading, shift_weather, six_hours }
 import ../weather/climates { Climate }
 import ./words { describe }
 
@@ -87,4 +87,53 @@ test "Undo takes back the playing, and not the change before it too" {
   tab.click("Undo")
   wait(1s)
   expect (tab.value("Water price"), tab.value("Outside temperature")) == ("9", "42")
+}
+
+test "a traced hour has its shifted air, but the shift moves no air that's on the chart" {
+  tab = open_tab("/")
+  paste_weather(tab, four_hours)
+  shift_weather(tab, "3")
+  for _ in 0..3 { tab.press_in("Hour of the year", "down") }
+  expect title(tab) == "Day 1, 02:00" and reading(tab, "Outside") == "38.0 °C · 7.0 g/kg · 17%"
+  expect tab.is_visible("Fit for the servers, at $8.90 an hour")
+
+  shift_weather(tab, "0")
+  expect title(tab) == "The journey" and reading(tab, "Outside") == "38.0 °C · 7.0 g/kg · 17%"
+  expect tab.is_visible("Fit for the servers, at $8.90 an hour")
+
+  shift_weather(tab, "3")
+  tab.type("Outside temperature", "35")
+  tab.type("Outside humidity", "20")
+  tab.press("enter")
+  expect tab.texts(css(".verdict :is(h3, b)"))
+    == ["Fit for the servers, at $2.88 an hour", "Evaporate"]
+}
+
+// The click that leaves the field also sets the shift, so the year hasn't been sorted again yet.
+test "playing straight after a shift is typed gives shifted hours, until the shift changes" {
+  tab = open_tab("/")
+  paste_weather(tab, four_hours)
+  tab.type("Shift the weather by", "3")
+  tab.click("Play the hours")
+  expect tab.value("Outside temperature") == "28"
+  wait(130ms)
+  expect tab.value("Outside temperature") == "19"
+  shift_weather(tab, "5")
+  expect tab.value("Outside temperature") == "19" and tab.is_visible("Play the hours")
+  tab.click("Undo")
+  expect tab.value("Shift the weather by") == "3"
+}
+
+test "pressing the calendar straight after a shift is typed traces the shifted hour" {
+  tab = open_page()
+  paste_weather(tab, four_hours)
+  tab.type("Shift the weather by", "3")
+  tab.point_at("Hour of the year", 50.0, tab.bounding_box("Hour of the year").height * 2.5 / 24.0)
+  tab.pointer_down()
+  tab.pointer_up()
+  wait(1s)
+  expect (tab.value("Shift the weather by"), title(tab), tab.value("Outside temperature"))
+    == ("3", "Day 1, 02:00", "38")
+  tab.press("down")
+  expect tab.value("Outside temperature") == "29"
 }
