@@ -56,6 +56,17 @@ test "a dragged point keeps to its path, and is one step to undo" {
   expect reading(tab, "Reheat") == dragged
 }
 
+test "a drag straight after a shift is typed keeps the shift, and isn't shifted" {
+  tab = open_page()
+  tab.type("Shift the weather by", "2")
+  pull(tab, "Outside", -0.1, 0.0)
+  tab.pointer_up()
+  expect (tab.value("Shift the weather by"), tab.value("Outside temperature")) == ("2", "37")
+  expect tab.is_focused("Drag: Outside")
+  tab.click("Undo")
+  expect (tab.value("Shift the weather by"), tab.value("Outside temperature")) == ("2", "42")
+}
+
 test "outside air can't be dragged past saturation" {
   tab = open_page()
   pull(tab, "Outside", -0.55, 0.2)

@@ -64,8 +64,10 @@ pub fn follow(event: PointerEvent) {
     y: now.anchor.y + 100.0 * down / event.height,
   }
 
-  desk.preview(now.grip.dragged(now.before, now.frame, to, event.width / event.height))
-  @drag = Drag { ..now, has_moved: true }
+  // A field that was being typed in is only set just after the press, when it loses the focus.
+  before = if now.has_moved { copy now.before } else { copy desk.current }
+  desk.preview(now.grip.dragged(before, now.frame, to, event.width / event.height))
+  @drag = Drag { ..now, before, has_moved: true }
 }
 
 pub fn release(event: PointerEvent) {
