@@ -13,7 +13,8 @@ pub var is_playing = false
 pub live hour: Hour? = if @picked is some(last) and is_on_show(last) { last } else { none }
 
 fn is_on_show(candidate: Hour) -> Bool {
-  candidate.air == desk.current.outside and almanac.wanted_weather.at(candidate.position) == candidate
+  candidate.air == desk.current.outside
+    and almanac.wanted_weather.at(candidate.position) == candidate
 }
 
 // This is part of a gesture, which `desk.keep` ends. The hour is looked up afresh, since the ones

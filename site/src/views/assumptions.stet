@@ -7,6 +7,12 @@ pub view Assumptions() {
       "A tie goes to the one that's higher in the table. Switching a stage off strikes out the treatments that need it."
     </p>
     <p>
+      <b>"Shifting the weather. "</b>
+      "Every hour is made that much warmer or cooler, within −60 to 60 °C. It keeps its moisture in g/kg, so its humidity changes. "
+      "An hour that's cooled past its dew point is saturated, and the dew isn't counted as drained. "
+      "Air that you type or drag isn't shifted, and 0 brings back the weather as it was supplied."
+    </p>
+    <p>
       <b>"The make-up unit. "</b>
       "Pretreat chills or heats just the outside air, and is billed for that share of the airflow. It needs the chiller or the heater to be on. "
       "Air that's damper than the whole outline can be predried, just far enough, and air that's below the lowest dew point can be preheated for the pad. "
