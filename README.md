@@ -55,6 +55,7 @@ Proved, for every input:
 - A treatment that's counted as outside air doing the job never runs the chiller, the heater or the make-up unit. An hour that needs nothing, or where mixing alone keeps the room in the outline, is always counted, whatever the prices.
 - Each count is the number of hours that got that treatment, and the counts, with the unreachable, total the hours. The headline's number is the sum of the first four counts.
 - The sort that the page calls gives each hour its own plan's treatment, electricity, water, drained water and cost. Each treatment's figures are its hours' added up, and the year's are all the hours'.
+- A shift moves every hour's temperature by just that much, stopping at −60 and 60 °C, and keeps the hours' number, order and times. It never adds moisture, and only takes any from an hour that it has cooled to saturation. A shift of 0 gives exactly the weather that was supplied. That the page always shifts from that weather, and sorts and shows the result, is only tested.
 - The chiller's electricity is its load over its performance, rounded up to a joule, and an hour's cost is its electricity and water at the page's prices.
 - Each line of a pasted text becomes an hour, or is listed by its number as a further reading, a line of units or a line that can't be read, unless it's blank or a heading, or the whole text is refused. A heading is the one line that names the columns, or one at the top of an EPW file that starts with one of that format's keywords. A further reading always has a counted hour whose time differs from its own only in minutes or seconds. Splitting the text into lines, choosing the headings, columns and units, telling which times are in the same hour, leaving out every further reading, placing hours in the calendar, knowing a table of fractions, and reading a line rightly are only tested.
 

@@ -1,6 +1,8 @@
 // Trying the same weather warmer or cooler.
 import ./moist_air { Air }
-import ./saturation { degree, highest_temperature, lowest_temperature, saturation }
+import ./saturation {
+  degree, highest_temperature, lowest_temperature, saturation, warmer_air_holds_more,
+}
 
 // In tenths of a degree. Below zero is cooler.
 pub type WeatherShift = Int where -widest_shift <= it <= widest_shift
@@ -19,5 +21,7 @@ pub fn shifted_air(air: Air, shift: WeatherShift) -> Air {
   claim result.moisture == air.moisture or (shift < 0 and result.is_saturated())
 
   wanted = air.temperature + in_hundredths(shift)
-  Air.capped(wanted.clamp(lowest_temperature, highest_temperature), air.moisture)
+  temperature = wanted.clamp(lowest_temperature, highest_temperature)
+  proof warmer_air_holds_more(air.temperature, max(air.temperature, temperature))
+  Air.capped(temperature, air.moisture)
 }
