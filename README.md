@@ -40,32 +40,56 @@ The settings and the pasted weather are kept in the browser. Ten years of weathe
 
 ## The rules, and how they're checked
 
-Proved, for every input:
+The rules in these five lists are proved for every input, apart from what a line says is only tested.
+
+**The air and its legs**
 
 - No point holds more moisture than saturated air.
 - All the water that enters a journey reaches the servers or is drained, to the milligram for each kilogram of air. Water only drains from saturated air, and a leg that drains any lists it among its demands.
-- The make-up unit only chills with the chiller on, and no colder than the coil, and only heats with the heater on, at constant moisture. With 100% return air it's idle. An hour is charged for the outside air's share of its electricity, rounded up to a joule, and of its drained water, exactly.
-- Switching the make-up unit on never makes an hour dearer or unreachable. The first nine treatments never use it, and the last three are never given while it's off.
-- The mixed point's temperature lies between the outside air's and the return air's, where the mixture has the enthalpy of its parts, to within 17 J/kg. If it fogs, it's at the first hundredth of a degree at which saturated air has that enthalpy.
+- The mixed point's temperature lies between the return air's and that of the outside air as it leaves Pretreat. The mixture has the enthalpy of its parts, to within 17 J/kg. If it fogs, it's at the first hundredth of a degree at which saturated air has that enthalpy.
 - Evaporation keeps the air's enthalpy, to within 3 J/kg, and goes no further toward the wet bulb than the pad's efficiency. Reheating keeps its moisture. The chiller's and the heater's loads are the air's change in enthalpy.
-- An hour's plan uses a listed treatment, keeps to the plant's limits, and ends inside the outline. With Cheapest chosen, the journey for the chart is that plan's.
-- No plan counts on heat that the servers didn't give: its return air's temperature is exactly its intake's plus their rise, up to 60 °C.
-- An hour is marked unreachable only if no settings of any listed treatment reach the outline.
-- No settings of any listed treatment reach the outline for less than the hour's plan, and if some cost the same, the hour has the earlier treatment. This leaves out Evaporate + chill, Chill + reheat and Preheat + evaporate where the first stage runs by less than a tenth of a degree (see Token amounts, below).
-- A treatment that's counted as outside air doing the job never runs the chiller, the heater or the make-up unit. An hour that needs nothing, or where mixing alone keeps the room in the outline, is always counted, whatever the prices.
-- Each count is the number of hours that got that treatment, and the counts, with the unreachable, total the hours. The headline's number is the sum of the first four counts.
-- The sort that the page calls gives each hour its own plan's treatment, electricity, water, drained water and cost. Each treatment's figures are its hours' added up, and the year's are all the hours'.
-- A shift moves every hour's temperature by just that much, stopping at −60 and 60 °C, and keeps the hours' number, order and times. It never adds moisture, and only takes any from an hour that it has cooled to saturation. A shift of 0 gives exactly the weather that was supplied. That the page always shifts from that weather, and sorts and shows the result, is only tested.
-- The chiller's electricity is its load over its performance, rounded up to a joule, and an hour's cost is its electricity and water at the page's prices.
-- Each line of a pasted text becomes an hour, or is listed by its number as a further reading, a line of units or a line that can't be read, unless it's blank or a heading, or the whole text is refused. A heading is the one line that names the columns, or one at the top of an EPW file that starts with one of that format's keywords. A further reading always has a counted hour whose time differs from its own only in minutes or seconds. Splitting the text into lines, choosing the headings, columns and units, telling which times are in the same hour, leaving out every further reading, placing hours in the calendar, knowing a table of fractions, and reading a line rightly are only tested.
+- The make-up unit only chills with the chiller on, and no colder than the coil. It only heats with the heater on, and that keeps the moisture. With 100% return air it's idle.
 
-In those, "settings" are whole percentages of return air and hundredths of a degree, with the room at any temperature. To "reach" the outline they have to keep the room at that temperature, and mustn't make it damper with each pass (see Return air, below).
+**Each hour's plan**
 
-The search is also proved never to panic. The other proofs are about calls that return.
+- It uses a listed treatment, keeps to the plant's limits, and ends inside the outline. With Cheapest chosen, the journey for the chart is that plan's.
+- It never counts on heat that the servers didn't give. Its return air is as warm as its intake plus their rise, up to 60 °C.
+- An hour is marked unreachable only if no listed treatment can reach the outline.
+- No listed treatment can reach the outline for less, and a tie goes to the earlier one. This leaves out running the first of two paid stages by less than a tenth of a degree (see Token amounts, below).
+- An hour that needs nothing, or that mixing alone can do, is always in the headline, whatever the prices. No hour in the headline runs the chiller, the heater or the make-up unit.
+- Switching the make-up unit on never makes an hour dearer or unreachable. Only the last three treatments use it, and they're never given while it's off.
 
-Checked as the page runs: that saved settings and weather are in range, and not above saturation, when they're read back.
+Those rules compare the plan with every way of running a listed treatment in whole percentages of return air and hundredths of a degree. To count, a way has to hold the room at a steady temperature, and not make it damper with each pass. **So they say nothing of a damper that's set between two percentages,** which matters when the outline is narrow. With an outline from 22 to 23 °C, 674 of the Far north's hours go to the heater for want of one.
 
-Only tested: that the saturation, humidity and enthalpy formulas match the handbook; how moist the return air is, which journeys would make the room damper, and which air the last three treatments are for and how far predrying goes, all of which the proofs take as given; that with the make-up unit off the figures are what they were before there was one; that a journey set by hand is warned of whenever the room wouldn't stay as it is; turning figures for a kilogram of air into kilowatts, liters and dollars; handing the hours to the worker, and keeping its answer with the weather and settings that it's for; and everything that's drawn, dragged, saved or shown.
+**The bill and the counts**
+
+- The chiller's electricity is its load over its performance, rounded up to a joule. An hour's cost is its electricity and water at the page's prices.
+- An hour is charged for just the outside air's share of the make-up unit's electricity, rounded up to a joule, and of its drained water.
+- Sorting gives each hour its own plan's treatment, electricity, water, drained water and cost. Each treatment's figures are its hours' added up, and the year's are all the hours'.
+- Each count is the number of hours that got that treatment. With the unreachable, the counts total the hours that were read. The headline's number is the sum of the first four.
+
+**The shift**
+
+- It moves every hour's temperature by just that much, stopping at −60 and 60 °C, and keeps the hours' number, order and times.
+- It never adds moisture, and only takes any from an hour that it has cooled to saturation.
+- A shift of 0 gives exactly the weather that was supplied. That the page always shifts from that weather is only tested.
+
+**Pasted weather**
+
+- No line goes missing, unless the whole text is refused. Each one that isn't blank or a heading becomes an hour, or is set aside as a line of units, a line that can't be read, or a further reading in an hour that's already counted. A heading is the one line that names the columns, or one of an EPW file's opening lines.
+- That the hours are the right ones is only tested. That covers splitting the text into lines, choosing the headings, columns and units, reading the numbers, knowing a table of fractions, telling which times are in the same hour and counting it once, and placing hours in the calendar. So check the columns and the ranges that the dialog shows.
+
+The search for a plan is also proved never to panic. The other proofs are about calls that return.
+
+**Checked as the page runs:** that saved settings and weather are in range, and not above saturation, when they're read back.
+
+**Only tested:**
+
+- What the proofs take as given: that the saturation, humidity and enthalpy formulas match the handbook, how moist the return air is, which journeys would make the room damper, which air the last three treatments are for, and how far predrying goes.
+- That with the make-up unit off, the figures are what they were before there was one.
+- That a journey set by hand is warned of whenever the room wouldn't stay as it is.
+- Turning figures for a kilogram of air into kilowatts, liters and dollars.
+- That the year on show is the one for the weather and settings that are chosen, and everything else that's drawn, dragged, saved or downloaded.
 
 ## Where the brief was silent
 
