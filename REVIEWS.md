@@ -52,3 +52,44 @@ Settings are the defaults. In an input, ⏎ is a line break.
 - **One stray humidity turns a table of fractions into percentages.** `Temp,RH⏎26,0.7⏎30,0.7⏎28,99` has its two muggy hours at 0.7%, and counts them in the headline.
 - **A paste that's too large to keep gives way to the paste before it, under the same name.** Paste four hours, and then seven years. The page says that changes couldn't be saved. After a reload, "Pasted weather" is the four hours again, with no notice. Six years were kept.
 - **The download doesn't say that it's shifted,** so a shifted file can be passed on as the real year's.
+
+## 2027-01-09, at dc35542
+
+The code is as it was for the review above, whose bugs aren't repeated here.
+
+**Tried,** on the built page in Chromium: whether a plan's water adds up once its air goes round again; 450 random drags, slides, switches and undos, with reloads; about 900 years under odd plants, of which the slowest took about two seconds; ten years at the limits of every price and flow; sorting and paging the hourly table; a phone's width and touch; typing while the hours play; no storage, worker or Wasm; and about seventy more pastes and files, among them ones laid out like NOAA's, NASA's, Environment Canada's and TMY3. A UTF-16 file, and an EPW file that's copied out of a spreadsheet with tabs, are refused, and the dialog says so.
+
+### Bugs, worst first
+
+Settings are the defaults unless they're given. In an input, ⏎ is a line break.
+
+1. **Air that goes round again drains water that never came in.** Switch the make-up unit off, and set Least outside air to 1, Highest humidity to 40 and Chiller performance to 9. Paste `28,80`, and trace that hour.
+   - Right: 69 L drained at the very most. The plan takes in 1 kg/s of air at 19.1 g/kg, and its pad is idle. The footer says that servers add no water, and that sending air round again can't dry or dampen the room.
+   - Seen: Chill + reheat drains 989 L, on the chart and in the download, and the chiller is billed for condensing it. The air goes to the servers at 6.2 g/kg, and comes back at 8.9. The Humid tropics drain 9,335 m³ with these settings, and 2,683 m³ with a performance of 8.
+   - It happens by hand at the defaults too. Choose Cheapest, which takes 100% return air, and slide Chill to its end and Reheat to 20 °C. With no outside air and no pad, it drains 1,597 L/h and is "Fit for the servers", with no warning. README.md says that a journey set by hand is warned of whenever the room wouldn't stay as it is.
+
+2. **In °F, the usual mark for a missing dew point is counted as dry air.** Paste `Temp (F),Dew point (F)⏎86,75⏎86,-99⏎86,-99.9`.
+   - Right: one hour, which needs the chiller, and two lines reported. That's what `Temp (C),Dew point (C)⏎30,24⏎30,-99⏎30,-99.9` gives. No air at 86 °F has such a dew point.
+   - Seen: three hours, and no line reported. Each missing reading is 0% humidity, and joins the headline as Mix + evaporate, with 581 L of water.
+
+3. **A date that's joined to its hour by a colon loses 23 hours of each day.** Paste `datetime,temp,rh⏎2026-07-01:00,16,50⏎2026-07-01:01,16,50⏎2026-07-01:15,35,50`.
+   - Right: three hours. README.md only leaves out a reading whose time differs in its minutes or seconds, and SPEC.md has the counts total the hours supplied.
+   - Seen: one hour. The Hot desert, written that way, is just its midnights: 330 of 365 hours and $747, in place of 7,170 of 8,760 and $36,488. The dialog says that the rest are left out "since each hour counts once", and the page then says nothing of them.
+
+4. **A failed reading can become the headings, and turn the rest of a table from °F to °C.** Paste `Time,Temp (F),RH (%)⏎13:00,50,70⏎14:00,Temp error,RH error⏎15:00,50,70⏎16:00,77,40`.
+   - Right: three hours, at 10, 10 and 25 °C, with line 3 reported. It has its own time, so it's no table's headings. With `error,error` on that line, 15:00 stays at 10 °C.
+   - Seen: 15:00 is 50 °C, and Mix + chill at $30.78 in place of Mix at $0. 16:00 is refused as out of range. The dialog adds that it read from "Temp error" and "RH error".
+
+5. **A column that's no temperature is read as one, ahead of the one that is.** Paste `Time,Dry cooler fan (%),Temp (C),RH (%)⏎13:00,15,26,70`.
+   - Right: 26 °C, which is Predry + mix at $29.81. Only one heading names a temperature, and the fan's says that it's a percentage.
+   - Seen: 15 °C, which counts in the headline. The dialog names the column, but doesn't warn. Columns headed `Attempts`, `Laundry kWh` and `Temp quality` are read as the temperature too.
+
+6. **In a table that's split by spaces, a unit in a heading can move the columns.** Paste `Date Hour Temp (C) RH⏎4 Jul 13 26 70`.
+   - Right: 26 °C, or else the line reported, as it is without the `(C)`.
+   - Seen: the hour of the day is the temperature, so it's 13 °C and Mix at $0. The dialog says that it read from "Temp" and "RH".
+
+### Known gaps that could hurt, for the owner to decide
+
+- **Twelve monthly tables, pasted one after another, slide down the calendar.** Each repeated line of headings takes up an hour, so by December the row marked "12 h" holds 01:00, and the afternoon's chilling is drawn at night. The counts are right, but the headline says "11 lines couldn't be read" of a whole year.
+- **A building's own log can be read from the wrong sensor.** `Time,OAT (F),SA Temp (F),OA RH (%)⏎13:00,86,55,50` pairs the supply air's 55 °F with the outside humidity. `Temp setpoint` and `RH setpoint` win over a `Temp` and an `RH` on their right. With Indoor and Outdoor on a line above `Temp,RH,Temp,RH`, the indoor pair is read. Each puts an hour that needs the chiller in the headline.
+- **"It can't last" is said of journeys that would.** With 35 °C and 20% outside, choose Cheapest, and slide Mix to 1% and Evaporate to 9 °C. The page says that the room would get damper with each pass. With 99% outside air, it would settle about 0.04 g/kg damper.
