@@ -527,3 +527,18 @@ test "in any plant, a plan's intake is the same when its air comes round again" 
       == way.intake()
   }
 }
+
+// One kilogram in a hundred is outside air, which holds 19.1 g where the intake holds 8.9.
+test "a good chiller doesn't dry the air that goes round again" {
+  plant = Plant {
+    outline: Preset.recommended.outline.moved(:humidity, 40),
+    switched_off: [:pretreat],
+    most_return: 99,
+    performance: 90,
+  }
+
+  plan = cheapest(plant, Air.at_humidity(2800, 80.0)) else panic("this air can be reached")
+  expect plan.treatment == :chill_reheat and plan.journey.settings.return_share == 99
+  expect plan.journey.intake().moisture is 8850..=8949
+  expect plan.journey.drained() / 100 is 100..=152
+}

@@ -166,6 +166,21 @@ test "a journey that evaporates into recirculated air is said not to last" {
   expect verdict(tab)[4].starts_with("Use Evaporate")
 }
 
+const drier = "It can't last, since the room would get drier with each pass."
+
+test "a journey that dries recirculated air is said not to last" {
+  tab = open_cheapest("0", "28", "80")
+  expect figures(tab, ".card-mix")[0] == "100% return air"
+  tab.type("How much to chill", "3000")
+  expect verdict(tab)[0] == "The intake is too cold" and verdict(tab)[2] == drier
+  tab.type("How much to reheat", "2000")
+  expect verdict(tab)[1..3] == ["27.0 °C · 6.2 g/kg · 28%", drier]
+
+  // With no return air, nothing goes round again.
+  tab.type("How much to mix", "0")
+  expect verdict(tab)[1..] == ["27.0 °C · 6.2 g/kg · 28%", "Use Mix + chill, at $30.78 an hour."]
+}
+
 test "fog in the mixing box shows as drained water" {
   tab = open_tab("/")
   for _ in 0..40 { tab.press_in("Drag: Lowest dew point", "up") }
