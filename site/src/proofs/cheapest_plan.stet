@@ -1,6 +1,6 @@
 // What's proved of the plan that the search gives, against any settings at all. The reasons are in
 // rivals, two_stages, make_up and preheated_plans.
-import ../rules/journey { Settings }
+import ../rules/journey { Journey, Settings }
 import ../rules/legs { Leg }
 import ../rules/moist_air { Air, Percent }
 import ../rules/plant { Plant }
@@ -97,5 +97,20 @@ pub proof fn free_cooling_uses_no_electricity(plant: Plant, outside: Air) {
 
   if cheapest(plant, outside) is some(plan) and plan.treatment.is_free_cooling() {
     idle_stages_do_nothing(plant, outside, plan.journey.settings)
+  }
+}
+
+// The room lets out as much air as it takes in, and that's as moist as the intake. So this is what
+// the outside air and the pad leave behind, in hundredths of a milligram, whatever the return air
+// is taken to hold.
+spec fn water_left_behind(way: Journey) -> Int {
+  (way.outside.moisture - way.intake().moisture) * (100 - way.settings.return_share)
+    + 100 * way.evaporated()
+}
+
+// No plan drains water that never came in, but for 0.05 g/kg.
+pub proof fn plans_only_drain_what_came_in(plant: Plant, outside: Air) {
+  claim if cheapest(plant, outside) is some(plan) {
+    plan.journey.drained() <= water_left_behind(plan.journey) + 100 * 50
   }
 }

@@ -525,6 +525,9 @@ test "in any plant, a plan's intake is the same when its air comes round again" 
 
     expect journey.follow(outside, warmed, way.settings, plant.pad, plant.coil).intake()
       == way.intake()
+
+    // The servers neither add water nor take any.
+    expect way.settings.return_share == 0 or (warmed.moisture - way.intake().moisture).abs() <= 50
   }
 }
 
