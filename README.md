@@ -54,12 +54,13 @@ The rules in these five lists are proved for every input, apart from what a line
 
 - It uses a listed treatment, keeps to the plant's limits, and ends inside the outline. With Cheapest chosen, the journey for the chart is that plan's.
 - It never counts on heat that the servers didn't give. Its return air is as warm as its intake plus their rise, up to 60 °C.
+- It never drains more water than its outside air and its pad leave behind, but for 0.05 g/kg.
 - An hour is marked unreachable only if no listed treatment can reach the outline.
 - No listed treatment can reach the outline for less, and a tie goes to the earlier one. This leaves out running the first of two paid stages by less than a tenth of a degree (see Token amounts, below).
 - An hour that needs nothing, or that mixing alone can do, is always in the headline, whatever the prices. No hour in the headline runs the chiller, the heater or the make-up unit.
 - Switching the make-up unit on never makes an hour dearer or unreachable. Only the last three treatments use it, and they're never given while it's off.
 
-Those rules compare the plan with every way of running a listed treatment in whole percentages of return air and hundredths of a degree. To count, a way has to hold the room at a steady temperature, and not make it damper with each pass. **So they say nothing of a damper that's set between two percentages,** which matters when the outline is narrow. With an outline from 22 to 23 °C, 674 of the Far north's hours go to the heater for want of one.
+Those rules compare the plan with every way of running a listed treatment in whole percentages of return air and hundredths of a degree. To count, a way has to hold the room at a steady temperature, and not make it damper or drier with each pass. **So they say nothing of a damper that's set between two percentages,** which matters when the outline is narrow. With an outline from 22 to 23 °C, 674 of the Far north's hours go to the heater for want of one.
 
 **The bill and the counts**
 
@@ -85,7 +86,7 @@ The search for a plan is also proved never to panic. The other proofs are about 
 
 **Only tested:**
 
-- What the proofs take as given: that the saturation, humidity and enthalpy formulas match the handbook, how moist the return air is, which journeys would make the room damper, which air the last three treatments are for, and how far predrying goes.
+- What the proofs take as given: that the saturation, humidity and enthalpy formulas match the handbook, how moist the return air is, which journeys would make the room damper or drier, which air the last three treatments are for, and how far predrying goes.
 - That with the make-up unit off, the figures are what they were before there was one.
 - That a journey set by hand is warned of whenever the room wouldn't stay as it is.
 - Turning figures for a kilogram of air into kilowatts, liters and dollars.
@@ -98,9 +99,9 @@ The search for a plan is also proved never to panic. The other proofs are about 
 - **Return air is mixed in whole percentages,** which can step over a narrow corner of the outline. With the humidity edge at 40%, that sends about 22 of the Cool coast's hours to the chiller or the heater.
 - **The listed treatments** are the twelve in the page's table, less those that need a stage that's switched off. Reheat, Chill + reheat and Preheat + evaporate may also mix.
 - **Outside air does the job** in the hours whose cheapest treatment needs no chiller or heater.
-- **Return air** is as moist as the air that leaves Pretreat, held within the outline, and never past saturation. A plan may not evaporate into recirculated air past that moisture, by more than 0.05 g/kg, since the room would get damper with each pass. Return air of a fixed moisture would dry the room for free, and overstate the answer.
+- **Return air** is as moist as the air that leaves Pretreat, held within the outline, and never past saturation. A plan that mixes has to leave the intake within 0.05 g/kg of that moisture, or the room would get damper or drier with each pass. Return air of a fixed moisture would dry the room for free, and overstate the answer.
 - **Of two plans for one treatment that cost the same,** an hour gets the one with more return air. With Cheapest chosen, unreachable air is drawn untreated.
-- **By hand,** return air stays where the cheapest plan had it, or else comes from the outline's warmest edge, so that one leg doesn't move the points before it. It's never reckoned from an intake beyond the coolest or the warmest edge. If some is mixed in, and it's more than 0.1 °C from the intake plus the rise, the page says that the room wouldn't stay at that temperature.
+- **By hand,** return air stays where the cheapest plan had it, or else comes from the outline's warmest edge, so that one leg doesn't move the points before it. It's never reckoned from an intake beyond the coolest or the warmest edge. If some is mixed in, and it's more than 0.1 °C from the intake plus the rise, the page says that the room wouldn't stay at that temperature. If it's more than 0.05 g/kg damper than the intake, the page says that the room would get drier, even when the intake is outside the outline. It says that the room would get damper only of an intake that's inside.
 - **Pretreat keeps its setting** while 100% return air idles it, and takes it up again when outside air comes in.
 - **Grips and labels make way for each other.** A leg's grip swings round its point, an edge's slides along its line, and the one that's being dragged stays under the pointer. Outside air's stays on its point, where it can cover the printing on the chart.
 - **The air** is at sea level, from −60 to 60 °C, and saturates over liquid water. Evaporation follows constant enthalpy, which is close to constant wet bulb.

@@ -12,13 +12,13 @@ test "the first screen shows a journey with all five legs, and no warning" {
     == [
       "42.0 °C · 15.0 g/kg · 29%",
       "37.0 °C · 15.0 g/kg · 38%",
-      "34.9 °C · 12.8 g/kg · 37%",
-      "26.9 °C · 16.1 g/kg · 72%",
-      "12.8 °C · 9.2 g/kg · 100%",
-      "22.8 °C · 9.2 g/kg · 53%",
+      "36.0 °C · 12.8 g/kg · 34%",
+      "28.0 °C · 16.0 g/kg · 67%",
+      "15.0 °C · 10.6 g/kg · 100%",
+      "25.0 °C · 10.6 g/kg · 54%",
     ]
   expect tab.texts(css(".verdict p"))
-    == ["22.8 °C · 9.2 g/kg · 53%", "Use Mix + chill, at $30.78 an hour."]
+    == ["25.0 °C · 10.6 g/kg · 54%", "Use Mix + chill, at $30.78 an hour."]
 }
 
 // The desert's chart runs from 0 to 50 °C and up to 20 g/kg, so a degree is 2 across and a gram 5
@@ -33,10 +33,10 @@ test "each leg is drawn from the point before it to its own" {
 
   expect ends == [
     "M84.00 25.00 to 74.00 25.00",
-    "M74.00 25.00 to 69.82 35.89",
-    "M69.82 35.89 to 53.82 19.74",
-    "M53.82 19.74 to 25.62 53.92",
-    "M25.62 53.92 to 45.62 53.92",
+    "M74.00 25.00 to 72.02 35.89",
+    "M72.02 35.89 to 56.02 19.75",
+    "M56.02 19.75 to 30.00 46.77",
+    "M30.00 46.77 to 50.00 46.77",
   ]
   expect (tab.attribute(css(".outline"), "d") else "").ends_with("L54.00 46.77L54.00 90.45Z")
   placing = tab.attribute(css(".handle.outside"), "style") else ""
@@ -48,9 +48,9 @@ test "a dragged point keeps to its path, and is one step to undo" {
   pull(tab, "Reheat", 0.09, 0.3)
   tab.pointer_up()
   dragged = reading(tab, "Reheat")
-  expect dragged == "27.3 °C · 9.2 g/kg · 41%"
+  expect dragged == "29.5 °C · 10.6 g/kg · 41%"
   tab.click("Undo")
-  expect reading(tab, "Reheat").starts_with("22.8 °C") and tab.is_disabled("Undo")
+  expect reading(tab, "Reheat").starts_with("25.0 °C") and tab.is_disabled("Undo")
   tab.press("ctrl+shift+z")
   tab.reload()
   expect reading(tab, "Reheat") == dragged

@@ -245,13 +245,16 @@ pub proof fn dearer_with_more(plant: Plant, less: Journey, more: Journey) {
   claim plant.cost(less) <= plant.cost(more)
 }
 
-// Return air is as damp as the mixture, up to the top of the outline.
+// Return air is as damp as the mixture, up to the top of the outline, and no damper above its foot.
 pub proof fn mixture_is_sustained(plant: Plant, outside: Air, share: Percent, room: Temperature) {
   require plant.outline.coolest <= room <= plant.outline.warmest
   claim min(plant.mixed(outside, share, room).moisture, plant.outline.most_moisture(room))
     <= plant.returned(outside, room).moisture
+  claim plant.returned(outside, room).moisture
+    <= max(plant.mixed(outside, share, room).moisture, plant.outline.least_moisture())
 
   outline = plant.outline
+  mixture_is_as_damp(outside, plant.returned(outside, room), share)
   humidity_edge_rises(room, outline.warmest, outline.humidity)
   outline_is_below_saturation(room, outline.humidity)
   warmer_air_holds_more(room, plant.return_temperature(room))

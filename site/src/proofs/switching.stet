@@ -93,7 +93,9 @@ proof fn depth_is_still_tried(off: Plant, on: Plant, outside: Air, plan: Plan) {
   (drying, count) = (Drying(off), Drying(off).worth_trying(off, outside, share))
   prove drying.coldest == Drying(on).coldest and drying.depths.size == Drying(on).depths.size
   prove count == Drying(on).worth_trying(on, outside, share) and 0 < count <= drying.depths.size
-  at = drying.cheapest_of(count, off, outside, share)
+  first = drying.too_dry(off, outside, share)
+  prove first == Drying(on).too_dry(on, outside, share)
+  at = drying.cheapest_of(first, count, off, outside, share)
   best = drying.depths[at]
   prove best == Depth(off.outline, drying.coldest + at)
   prove settings.room == best.room

@@ -4,10 +4,11 @@ import ../rules/drying { Depth, Drying, coldest_drying, warmest_drying }
 import ../rules/journey { Settings }
 import ../rules/legs { Drop, chill, evaporate, reheat }
 import ../rules/moist_air { Air, Percent, enthalpy, joule, moisture_at }
-import ../rules/plant { Plant }
+import ../rules/plant { Plant, settling_margin }
 import ../rules/proposals { least_wetting, most_wetting, proposal, split_cost, wet_then_chill }
 import ../rules/saturation {
-  Moisture, Temperature, saturation, saturation_is_gradual, warmer_air_holds_more,
+  Moisture, Temperature, saturation, saturation_is_gradual, two_degrees_hold_more,
+  warmer_air_holds_more,
 }
 import ../rules/search { cheapest, is_as_good }
 import ../rules/treatment { Treatment }
@@ -190,7 +191,7 @@ pub proof fn chilled_and_reheated(plant: Plant, outside: Air, settings: Settings
 pub spec fn is_weighed(plant: Plant, outside: Air, settings: Settings) -> Bool {
   drying = Drying(plant)
   dried = chill(mixed_air(plant, outside, settings), settings.chill, plant.coil).air
-  0
+  drying.too_dry(plant, outside, settings.return_share)
     <= dried.temperature - drying.coldest
     < drying.worth_trying(plant, outside, settings.return_share)
     <= drying.depths.size
@@ -324,7 +325,13 @@ proof fn drying_is_matched(plant: Plant, outside: Air, settings: Settings) {
   theirs = chill(mixed, settings.chill, plant.coil).air.temperature
   depth_is_no_dearer(plant, outside, settings)
   best = drying.depths[
-    drying.cheapest_of(drying.worth_trying(plant, outside, share), plant, outside, share)
+    drying.cheapest_of(
+      drying.too_dry(plant, outside, share),
+      drying.worth_trying(plant, outside, share),
+      plant,
+      outside,
+      share,
+    )
   ]
   best_depth_is_proposed(plant, drying, outside, share, theirs)
   depth_works(plant, outside, share, best.temperature)
@@ -379,7 +386,7 @@ proof fn depth_is_tried(plant: Plant, drying: Drying, outside: Air, settings: Se
 
   spec theirs = chill(mixed_air(plant, outside, settings), settings.chill, plant.coil).air
   claim settings.pretreat == 0 and settings.wetting == 0
-  claim 0
+  claim drying.too_dry(plant, outside, settings.return_share)
     <= theirs.temperature - drying.coldest
     < drying.worth_trying(plant, outside, settings.return_share)
     <= drying.depths.size
@@ -388,6 +395,7 @@ proof fn depth_is_tried(plant: Plant, drying: Drying, outside: Air, settings: Se
   room = plant.run(outside, settings).intake().temperature
   air_is_dried(plant, outside, settings)
   curves_rise(outline.humidity)
+  return_air_has_room(plant, outside, room, theirs.moisture)
   prove outline.least_moisture() <= theirs.moisture <= outline.top()
   prove coldest_drying(plant) <= theirs.temperature <= warmest_drying(outline.top())
   if outside.moisture <= outline.top() {
@@ -401,6 +409,18 @@ proof fn depth_is_tried(plant: Plant, drying: Drying, outside: Air, settings: Se
     )
     prove theirs.temperature <= min(warmest_drying(outside.moisture), outside.temperature)
   }
+}
+
+// Return air is at least two degrees warmer than its room, which makes room for far more than the
+// margin. So if it's about as dry as the intake, that isn't for being saturated.
+proof fn return_air_has_room(plant: Plant, outside: Air, room: Temperature, intake: Moisture) {
+  require 0 <= room <= 5000, intake <= saturation(room)
+  claim if plant.returned(outside, room).moisture <= intake + settling_margin {
+    plant.return_moisture(outside) <= intake + settling_margin
+  }
+
+  two_degrees_hold_more(room)
+  warmer_air_holds_more(room + 200, plant.return_temperature(room))
 }
 
 // They cost no less than the search reckons for that depth, whose room is the coolest that will do.
@@ -441,14 +461,17 @@ proof fn best_depth_is_proposed(
   share: Percent,
   other: Temperature,
 ) {
+  spec first = drying.too_dry(plant, outside, share)
   spec count = drying.worth_trying(plant, outside, share)
 
-  require drying.suits(plant), 0 <= other - drying.coldest < count <= drying.depths.size
+  require drying.suits(plant), first <= other - drying.coldest < count <= drying.depths.size
 
-  spec best = drying.depths[drying.cheapest_of(count, plant, outside, share)]
+  spec best = drying.depths[drying.cheapest_of(first, count, plant, outside, share)]
   claim best == Depth(plant.outline, best.temperature)
   claim coldest_drying(plant) <= best.temperature <= outside.temperature
   claim saturation(best.temperature) <= min(outside.moisture, plant.outline.top())
+  claim share == 0
+    or plant.return_moisture(outside) <= saturation(best.temperature) + settling_margin
   claim best.electricity_with(plant, outside, share)
     <= Depth(plant.outline, other).electricity_with(plant, outside, share)
   claim drying.proposal(plant, outside, share)
@@ -456,7 +479,7 @@ proof fn best_depth_is_proposed(
 
   curves_rise(plant.outline.humidity)
   prove drying.depths[other - drying.coldest] == Depth(plant.outline, other)
-  prove best.temperature == drying.coldest + drying.cheapest_of(count, plant, outside, share)
+  prove best.temperature == drying.coldest + drying.cheapest_of(first, count, plant, outside, share)
   prove saturation(best.temperature) <= plant.outline.top()
 }
 
@@ -465,6 +488,7 @@ proof fn depth_works(plant: Plant, outside: Air, share: Percent, temperature: Te
   require Treatment.chill_reheat.is_listed(plant), plant.allows(Settings { return_share: share })
   require coldest_drying(plant) <= temperature <= outside.temperature
   require saturation(temperature) <= min(outside.moisture, plant.outline.top())
+  require share == 0 or plant.return_moisture(outside) <= saturation(temperature) + settling_margin
 
   spec depth = Depth(plant.outline, temperature)
   spec ours = drying_to(plant, outside, share, depth)

@@ -1,12 +1,12 @@
 // How far to chill air before reheating it. Colder air sheds more water, and then needs a little
 // less warming to clear the humidity edge. It also comes back cooler from the servers. With a good
-// chiller and a dry outline, that pays.
+// chiller and a dry outline, that pays. But air that goes round again has to keep its moisture.
 import ../proofs/depths { none_is_cheaper }
 import ./journey { Settings }
 import ./legs
 import ./moist_air { Air, Percent, coolest_where, dew_point, enthalpy, joule }
 import ./outline { Outline }
-import ./plant { Plant }
+import ./plant { Plant, settling_margin }
 import ./predrying { Predrying }
 import ./saturation { Temperature, lowest_temperature, saturation }
 import ./treatment { token_amount }
@@ -102,7 +102,14 @@ pub fn warmest_drying(moisture: Int) -> Temperature {
   max(coolest_where(temperature => saturation(temperature) > moisture) - 1, lowest_temperature)
 }
 
-// How many of the depths, from the coldest, are worth trying for this air.
+// How many of the depths, from the coldest, would make the room drier with each pass.
+pub fn Drying.too_dry(self, plant: Plant, outside: Air, share: Percent) -> Int {
+  if share == 0 { return 0 }
+  driest = max(plant.return_moisture(outside) - settling_margin, 0)
+  max(dew_point(driest) - @coldest, 0)
+}
+
+// How many of the depths, from the coldest, dry this air enough to be worth trying.
 pub fn Drying.worth_trying(self, plant: Plant, outside: Air, share: Percent) -> Int {
   outline = plant.outline
   if outside.moisture > outline.top() { return @depths.size }
@@ -117,9 +124,9 @@ pub fn Drying.worth_trying(self, plant: Plant, outside: Air, share: Percent) -> 
 // Condenses at least enough water to get under the top of the outline, and warms the air back into
 // it. It's none if the coil can't get that cold.
 pub fn Drying.proposal(self, plant: Plant, outside: Air, share: Percent) -> Settings? {
-  count = @worth_trying(plant, outside, share)
-  if count <= 0 { return none }
-  best = @depths[@cheapest_of(count, plant, outside, share)]
+  (first, end) = (@too_dry(plant, outside, share), @worth_trying(plant, outside, share))
+  if end <= first { return none }
+  best = @depths[@cheapest_of(first, end, plant, outside, share)]
   Settings {
     chill: max(plant.mixed(outside, share, best.room).temperature - best.temperature, 0),
     reheat: best.room - best.temperature,
@@ -127,35 +134,42 @@ pub fn Drying.proposal(self, plant: Plant, outside: Air, share: Percent) -> Sett
   }
 }
 
-// The position of the cheapest of the first `count` depths. That's usually the last or the corner,
+// The position of the cheapest depth in `first..end`. That's usually the last or the corner,
 // so this starts from those, and rules out the rest in runs that grow for as long as they can.
-pub fn Drying.cheapest_of(self, count: Int, plant: Plant, outside: Air, share: Percent) -> Int {
-  proved require 0 < count <= @depths.size
+pub fn Drying.cheapest_of(
+  self,
+  first: Int,
+  end: Int,
+  plant: Plant,
+  outside: Air,
+  share: Percent,
+) -> Int {
+  proved require 0 <= first < end <= @depths.size
   claim never panics
-  claim 0 <= result < count
+  claim first <= result < end
   claim if @suits(plant) {
     @none_beats(
       @depths[result].electricity_with(plant, outside, share),
-      0,
-      count,
+      first,
+      end,
       plant,
       outside,
       share,
     )
   }
 
-  var best: Int = (@corner - @coldest).clamp(0, count - 1)
+  var best: Int = (@corner - @coldest).clamp(first, end - 1)
   var least = @depths[best].electricity_with(plant, outside, share)
-  var left = count, run = 1
-  while left > 0 {
+  var left = end, run = 1
+  while left > first {
     decreases (left, run)
-    invariant 0 <= best < count and 0 <= left <= count and 1 <= run <= 2 * count
+    invariant first <= best < end and first <= left <= end and 1 <= run <= 2 * end
     invariant least == @depths[best].electricity_with(plant, outside, share)
 
     // The depths from `left` on have been priced or ruled out.
-    invariant if @suits(plant) { @none_beats(least, left, count, plant, outside, share) }
+    invariant if @suits(plant) { @none_beats(least, left, end, plant, outside, share) }
 
-    start = max(left - run, 0)
+    start = max(left - run, first)
     if start == left - 1 {
       joules = @depths[start].electricity_with(plant, outside, share)
       if joules < least { (best, least) = (start, joules) }

@@ -112,13 +112,24 @@ pub fn Plant.would_drift(self, journey: Journey) -> Bool {
   journey.settings.return_share > 0 and gap.abs() > degree / 10
 }
 
-// Milligrams by which the intake may be damper than the return air, which allows for rounding.
+// Milligrams by which the intake's moisture may differ from the return air's, which allows for
+// rounding.
 pub const settling_margin = 50
 
 // Evaporating into air that goes round again would make the room damper with each pass.
+pub fn Plant.would_dampen(self, journey: Journey) -> Bool {
+  journey.settings.return_share > 0
+    and journey.intake().moisture > journey.returned.moisture + settling_margin
+}
+
+// Drying it would make the room drier, and drain water that never came in.
+pub fn Plant.would_dry(self, journey: Journey) -> Bool {
+  journey.settings.return_share > 0
+    and journey.intake().moisture < journey.returned.moisture - settling_margin
+}
+
 pub fn Plant.can_sustain(self, journey: Journey) -> Bool {
-  journey.settings.return_share == 0
-    or journey.intake().moisture <= journey.returned.moisture + settling_margin
+  not @would_dampen(journey) and not @would_dry(journey)
 }
 
 pub fn Plant.run(self, outside: Air, wanted: Settings) -> Journey {

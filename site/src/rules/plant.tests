@@ -43,6 +43,14 @@ test "recirculated air may only get damper by the 50 mg that's allowed for round
   expect not plant.can_sustain(plant.run(cold, Settings { return_share: 100, wetting: 13 }))
 }
 
+// Saturated air holds 10,646 mg at 15 °C, and 6.8 less for each hundredth of a degree below that.
+test "recirculated air may only get drier by those 50 mg too" {
+  (plant, muggy) = (Plant {}, air_at(28.0, 19.0))
+  expect plant.can_sustain(plant.run(muggy, Settings { return_share: 100, chill: 2207 }))
+  expect not plant.can_sustain(plant.run(muggy, Settings { return_share: 100, chill: 2208 }))
+  expect plant.can_sustain(plant.run(muggy, Settings { chill: 2100 }))
+}
+
 test "the make-up unit needs its own switch, and the chiller to chill or the heater to heat" {
   for (off, chills, heats) in [
     (Stage.mix, -500, 500),

@@ -53,3 +53,11 @@ pub proof fn saturation_is_gradual(cooler: Temperature, warmer: Temperature) {
     saturation_is_gradual(cooler + 1, warmer)
   }
 }
+
+// Above freezing, two degrees always make room for more than 100 mg.
+pub proof fn two_degrees_hold_more(temperature: Temperature) {
+  require 0 <= temperature <= highest_temperature - 2 * degree
+  claim saturation(temperature + 2 * degree) - saturation(temperature) > 100
+
+  prove every at in 60..121 { curve[at + 1] - curve[at] > 100 }
+}

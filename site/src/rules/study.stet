@@ -43,15 +43,15 @@ data StudyV1 {
 pub StudyV1 is Json
 
 // The first journey that people see is a wasteful one, so that it shows all five legs. It ends at
-// its room's temperature, so there's nothing to warn them of.
+// its room's temperature and its return air's moisture, so there's nothing to warn them of.
 pub const example = Study {
   by_hand: Settings {
     pretreat: -500,
     return_share: 50,
     wetting: 800,
-    chill: 1410,
+    chill: 1301,
     reheat: 1000,
-    room: 2280,
+    room: 2500,
   },
 }
 

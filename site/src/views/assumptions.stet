@@ -22,7 +22,7 @@ pub view Assumptions() {
       <b>"Return air. "</b>
       "Servers add heat and no water, so return air is the intake plus their heat, up to 60 °C. "
       "It's as moist as the air that leaves Pretreat, held within the outline. Sending it round again can't dry or dampen the room. "
-      "When you set the legs by hand, return air stays where it was, and the page says if the room wouldn't stay at that temperature."
+      "When you set the legs by hand, return air stays where it was, and the page says if the room wouldn't stay at that temperature, or would get drier or damper."
     </p>
     <p>
       <b>"What's left out. "</b>

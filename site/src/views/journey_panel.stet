@@ -68,9 +68,10 @@ fn hourly(cost: Int) -> Text {
 view Verdict() {
   live intake = desk.journey.intake()
   live crossed = Edge.all.filter(edge => desk.current.plant.outline.is_past(edge, @intake))
-  live is_dampening = not desk.current.plant.can_sustain(desk.journey)
+  live is_dampening = desk.current.plant.would_dampen(desk.journey)
+  live is_drying = desk.current.plant.would_dry(desk.journey)
   live is_drifting = desk.current.plant.would_drift(desk.journey)
-  live is_fit = @crossed.is_empty() and not @is_dampening and not @is_drifting
+  live is_fit = @crossed.is_empty() and not @is_dampening and not @is_drying and not @is_drifting
   live cost = desk.current.plant.cost(desk.journey)
   live best = desk.current.cheapest()
 
@@ -90,6 +91,9 @@ view Verdict() {
     <p class="intake">{describe(@intake)}</p>
     if @crossed.is_empty() and @is_dampening {
       <p>"It can't last, since the room would get damper with each pass."</p>
+    }
+    if @is_drying {
+      <p>"It can't last, since the room would get drier with each pass."</p>
     }
     if @is_drifting {
       warmed = desk.current.plant.return_temperature(@intake.temperature)

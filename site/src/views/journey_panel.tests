@@ -22,16 +22,16 @@ test "each leg shows its energy, water and outside air" {
   expect figures(tab, ".card-pretreat")
     == ["chills by 5.0 °C", "Cooling", "258 kW", "Electricity", "64.6 kW", "Drained", "0 L/h"]
   expect figures(tab, ".card-mix")
-    == ["50% return air", "Outside air", "50.0 kg/s", "Heat from outside", "216 kW"]
+    == ["50% return air", "Outside air", "50.0 kg/s", "Heat from outside", "104 kW"]
   expect figures(tab, ".card-evaporate")
-    == ["by 8.0 °C", "Cooling", "824 kW", "Water used", "1,162 L/h"]
+    == ["by 8.0 °C", "Cooling", "824 kW", "Water used", "1,161 L/h"]
   expect figures(tab, ".card-chill")
-    == ["by 14.1 °C", "Cooling", "3,187 kW", "Electricity", "797 kW", "Drained", "2,461 L/h"]
+    == ["by 13.0 °C", "Cooling", "2,714 kW", "Electricity", "679 kW", "Drained", "1,945 L/h"]
   expect figures(tab, ".card-reheat")
-    == ["by 10.0 °C", "Heating", "1,023 kW", "Electricity", "1,023 kW"]
+    == ["by 10.0 °C", "Heating", "1,026 kW", "Electricity", "1,026 kW"]
 
-  // 1,885 kW at 12 cents, and 1.162 cubic meters at $2.50.
-  expect verdict(tab)[0] == "Fit for the servers, at $229 an hour"
+  // 1,769 kW at 12 cents, and 1.161 cubic meters at $2.50.
+  expect verdict(tab)[0] == "Fit for the servers, at $215 an hour"
 }
 
 // These are a fifth of the figures above, which are for 100 kg/s.
@@ -40,15 +40,15 @@ test "each leg's demands follow the airflow" {
   tab.type("Airflow", "20")
   tab.press("enter")
   expect tab.texts(css(".journey li dd")) == [
-    "51.7 kW", "12.9 kW", "0 L/h", "10.0 kg/s", "43.3 kW", "165 kW", "232 L/h", "637 kW", "159 kW",
-    "492 L/h", "205 kW", "205 kW",
+    "51.7 kW", "12.9 kW", "0 L/h", "10.0 kg/s", "20.7 kW", "165 kW", "232 L/h", "543 kW", "136 kW",
+    "389 L/h", "205 kW", "205 kW",
   ]
 }
 
 test "a slider sets its leg, and the verdict says what's wrong" {
   tab = open_tab("/")
   tab.type("How much to reheat", "100")
-  expect verdict(tab)[..2] == ["The intake is too cold", "13.8 °C · 9.2 g/kg · 94%"]
+  expect verdict(tab)[..2] == ["The intake is too cold", "16.0 °C · 10.6 g/kg · 94%"]
   tab.click("Undo")
   expect tab.value("How much to reheat") == "1000"
 }
@@ -196,7 +196,7 @@ test "switching a stage off takes away its leg, and can leave air unreachable" {
   expect figures(tab, ".card-chill") == ["switched off"] and tab.count(css(".leg")) == 3
   expect verdict(tab)[3] == "Unreachable: no listed treatment brings this air in."
   tab.click("Chiller")
-  expect figures(tab, ".card-chill")[0] == "by 14.1 °C"
+  expect figures(tab, ".card-chill")[0] == "by 13.0 °C"
 }
 
 test "an entry that's out of range is brought into it, and a blank one changes nothing" {

@@ -48,7 +48,7 @@ test "the plant's limits decide what can be reached" {
   enter(tab, "Coil's coldest air", "16")
   expect legend(tab) == ["Evaporate + chill 1", "Unreachable 1"]
   enter(tab, "Servers warm it by", "15")
-  expect reading(tab, "Return").starts_with("37.8 °C")
+  expect reading(tab, "Return").starts_with("40.0 °C")
 }
 
 test "a reset can be undone" {

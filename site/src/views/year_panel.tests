@@ -134,3 +134,30 @@ test "the make-up unit's treatments are listed last, are downloaded, and aren't 
   tab.click("Make-up unit")
   expect tab.count(css("tbody .badge")) == 3
 }
+
+// By hand: 1 kg/s of air at 19.1 g/kg leaves 37 L an hour behind, and the margin allows 18 L more.
+test "an hour with little outside air drains little, in the download and when it's traced" {
+  tab = open_tab("/")
+  tab.click("Make-up unit")
+  for (field, amount) in [
+    ("Least outside air", "1"),
+    ("Highest humidity", "40"),
+    ("Chiller performance", "9"),
+  ] {
+    tab.type(field, amount)
+    tab.press("enter")
+  }
+
+  paste_weather(tab, "28,80")
+  tab.click("Hour by hour")
+  tab.click("Download all")
+  expect tab.downloads()[0].text().lines()[1..]
+    == [`"Day 1, 00:00","28.00","80.0","Chill + reheat","1790.60","0.00","43.92","214.87"`]
+  tab.click("Day 1, 00:00")
+  expect tab.texts(css(".card-chill dd")).last() == "43.9 L/h"
+  expect tab.texts(css(".verdict > *")) == [
+    "Fit for the servers, at $215 an hour",
+    "27.0 °C · 8.9 g/kg · 40%",
+    "The cheapest listed treatment is Chill + reheat.",
+  ]
+}
