@@ -9,11 +9,15 @@ fn shift(tab: BrowserTab) -> Text { tab.value("Shift the weather by") }
 fn figures(tab: BrowserTab) -> List<Text> { tab.texts(css(".answer b, .stats dd")) }
 
 // Each hour's temperature, humidity, treatment, electricity, water, drained water and cost.
+fn hours_in(tab: BrowserTab, nth: Int) -> List<Text> {
+  file = tab.downloads().get(nth) else panic("that wasn't downloaded")
+  file.text().lines()[1..].map(line => line.replace(`"`, "").split(',').list()[2..].join(" | "))
+}
+
 fn download(tab: BrowserTab) -> List<Text> {
   tab.click("Hour by hour")
   tab.click("Download all")
-  file = tab.downloads().last() else panic("nothing was downloaded")
-  file.text().lines()[1..].map(line => line.replace(`"`, "").split(',').list()[2..].join(" | "))
+  hours_in(tab, tab.downloads().size - 1)
 }
 
 test "pasted hours are sorted again when they're shifted" {
@@ -136,4 +140,32 @@ test "older settings open with no shift, the make-up unit as it was left, and th
   wait(1s)
   expect shift(tab) == "0" and figures(tab).last() == cost
   expect tab.is_checked("Make-up unit") == (switched_off == "[]")
+}
+
+// The number of hours that outside air does in a downloaded year, and their dollars.
+fn added_up(hours: [Text]) -> (Size, F64) {
+  rows = hours.map(hour => hour.split_text(" | ").list().map(cell => Text(cell)))
+  (
+    rows.count(row => row[2] is "Outside air alone" | "Mix" | "Evaporate" | "Mix + evaporate"),
+    rows.sum(row => row[6].to_float() else panic("an hour has no cost")),
+  )
+}
+
+test "a setting that's typed just before Download all is in the file" {
+  set_time_limit(120s)
+  (field, amount, first, free, dollars) = each(
+    ("Shift the weather by", "3", "10.59", 6797, 48_090.0),
+    ("Electricity price", "0.24", "7.59", 7174, 68_521.0),
+  )
+
+  tab = open_tab("/")
+  wait(1s)
+  tab.click("Hour by hour")
+  tab.type(field, amount)
+  tab.click("Download all")
+  wait(1s)
+  expect tab.downloads().size == 1
+  hours = hours_in(tab, 0)
+  expect hours[0].starts_with(first)
+  expect added_up(hours).0 == free and added_up(hours).1.is_near(dollars, 5.0)
 }
