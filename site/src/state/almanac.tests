@@ -169,3 +169,53 @@ test "a setting that's typed just before Download all is in the file" {
   expect hours[0].starts_with(first)
   expect added_up(hours).0 == free and added_up(hours).1.is_near(dollars, 5.0)
 }
+
+type Change = shift | price | airflow | chiller | weather | undo | pause
+type Changes = List<Change> where it.size <= 3
+
+// Nothing is typed twice, so each step makes a difference. Only a pause lets the sorting finish.
+fn make(tab: BrowserTab, changes: [Change], from: Int) {
+  for at, change in changes {
+    nth = from + at
+    match change {
+      :shift => tab.type("Shift the weather by", "{nth}")
+      :price => tab.type("Electricity price", "{nth}")
+      :airflow => tab.type("Airflow", "{nth}")
+      :chiller => tab.click("Chiller")
+      :weather => {
+        tab.click("Paste weather")
+        tab.type("Hourly weather", "{four_hours}\n{nth},50")
+        tab.click("Sort 5 hours")
+      }
+      :undo => if tab.is_enabled("Undo") { tab.click("Undo") }
+      :pause => wait(1s)
+    }
+  }
+}
+
+// Each browser has its own storage.
+fn open_hours(browser: Str) -> BrowserTab {
+  tab = open_tab("/", browser: browser)
+  paste_weather(tab, four_hours)
+  tab.click("Hour by hour")
+  tab
+}
+
+test "one click gives one file, for what was chosen at the click" (
+  before: Changes,
+  after: Changes,
+) {
+  set_time_limit(120s)
+  patient = open_hours("patient")
+  make(patient, before, 1)
+  patient.click("Hour by hour")
+  wait(1s)
+
+  hurried = open_hours("hurried")
+  make(hurried, before, 1)
+  hurried.click("Download all")
+  make(hurried, after, 5)
+  hurried.click("By treatment")
+  wait(1s)
+  expect hurried.downloads().size == 1 and hours_in(hurried, 0) == download(patient)
+}
