@@ -34,6 +34,7 @@ The owner has settled these. The figures are for the sample years, at the defaul
 - **Choose Cheapest,** and the legs set themselves as you move the outside air.
 - **Paste weather:** a line for each hour, with a temperature and a humidity or dew point, in °C or °F. Spreadsheet columns, CSV and EPW files work. Until then, there are five made-up years.
 - **Click a dot or the calendar** to trace that hour, or play the hours in turn.
+- **Download all,** under Hour by hour, gives one file for the weather and settings that are chosen at the click. That includes a field that's just been typed in, and the file then comes once that year has been sorted.
 - **Switch a stage off,** or change a limit or a price, and the year is sorted again.
 
 The settings and the pasted weather are kept in the browser. Ten years of weather can be sorted, but are too much to keep, and the page says so. Undo covers the journey and the settings, but not the choice of weather. A change in another tab calls off a drag, stops the playing and clears Undo.
@@ -90,7 +91,7 @@ The search for a plan is also proved never to panic. The other proofs are about 
 - That with the make-up unit off, the figures are what they were before there was one.
 - That a journey set by hand is warned of whenever the room wouldn't stay as it is.
 - Turning figures for a kilogram of air into kilowatts, liters and dollars.
-- That the year on show is the one for the weather and settings that are chosen, and everything else that's drawn, dragged, saved or downloaded.
+- That the year on show, and the one that's downloaded, is the one for the weather and settings that are chosen, and everything else that's drawn, dragged or saved.
 
 ## Where the brief was silent
 

@@ -41,7 +41,7 @@ pub live wanted_weather = @chosen.shifted(@wanted_shift)
 
 // The outcomes are kept with what they were worked out from, so the two are never shown apart.
 // `weather` has already been shifted.
-data Sorted { plant: Plant, shift: WeatherShift, weather: Weather, outcomes: List<Outcome> }
+pub data Sorted { plant: Plant, shift: WeatherShift, weather: Weather, outcomes: List<Outcome> }
 
 var sorted: Sorted? = none
 
@@ -64,13 +64,19 @@ pub fn adopt(next: Weather) {
   choose(none)
 }
 
+// The year for the weather and settings that are chosen at the call, which may not be on show yet.
+pub fn sorted_as_chosen() -> Sorted {
+  if not @is_sorting and @sorted is some(last) { return last }
+  (setup, shift, hours) = (copy @wanted_plant, @wanted_shift, copy @wanted_weather)
+  pairs = as_pairs(hours.hours.map(hour => hour.air))
+  found = await worker.run(() => sort_pairs(setup, pairs)) else sort_pairs(setup, pairs)
+  Sorted { plant: setup, shift, weather: hours, outcomes: found }
+}
+
 // A sort that's under way is left to finish, so that the year keeps moving during a long drag.
 task keep_sorted {
   loop {
     await until @is_sorting
-    (setup, shift, hours) = (copy @wanted_plant, @wanted_shift, copy @wanted_weather)
-    pairs = as_pairs(hours.hours.map(hour => hour.air))
-    found = await worker.run(() => sort_pairs(setup, pairs)) else sort_pairs(setup, pairs)
-    @sorted = Sorted { plant: setup, shift, weather: hours, outcomes: found }
+    @sorted = await sorted_as_chosen()
   }
 }

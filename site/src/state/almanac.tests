@@ -170,26 +170,21 @@ test "a setting that's typed just before Download all is in the file" {
   expect added_up(hours).0 == free and added_up(hours).1.is_near(dollars, 5.0)
 }
 
-type Change = shift | price | airflow | chiller | weather | undo | pause
-type Changes = List<Change> where it.size <= 3
+type Change = shift | price | airflow | chiller | weather | undo
 
-// Nothing is typed twice, so each step makes a difference. Only a pause lets the sorting finish.
-fn make(tab: BrowserTab, changes: [Change], from: Int) {
-  for at, change in changes {
-    nth = from + at
-    match change {
-      :shift => tab.type("Shift the weather by", "{nth}")
-      :price => tab.type("Electricity price", "{nth}")
-      :airflow => tab.type("Airflow", "{nth}")
-      :chiller => tab.click("Chiller")
-      :weather => {
-        tab.click("Paste weather")
-        tab.type("Hourly weather", "{four_hours}\n{nth},50")
-        tab.click("Sort 5 hours")
-      }
-      :undo => if tab.is_enabled("Undo") { tab.click("Undo") }
-      :pause => wait(1s)
+// It doesn't press Enter, or wait for the sorting.
+fn make(tab: BrowserTab, change: Change, amount: Int) {
+  match change {
+    :shift => tab.type("Shift the weather by", "{amount}")
+    :price => tab.type("Electricity price", "{amount}")
+    :airflow => tab.type("Airflow", "{amount}")
+    :chiller => tab.click("Chiller")
+    :weather => {
+      tab.click("Paste weather")
+      tab.type("Hourly weather", "{four_hours}\n{amount},50")
+      tab.click("Sort 5 hours")
     }
+    :undo => if tab.is_enabled("Undo") { tab.click("Undo") }
   }
 }
 
@@ -197,25 +192,28 @@ fn make(tab: BrowserTab, changes: [Change], from: Int) {
 fn open_hours(browser: Str) -> BrowserTab {
   tab = open_tab("/", browser: browser)
   paste_weather(tab, four_hours)
-  tab.click("Hour by hour")
   tab
 }
 
-test "one click gives one file, for what was chosen at the click" (
-  before: Changes,
-  after: Changes,
-) {
+test "one click gives one file, for what was chosen at the click" {
   set_time_limit(120s)
-  patient = open_hours("patient")
-  make(patient, before, 1)
-  patient.click("Hour by hour")
-  wait(1s)
+  before = each(Change.all)
+  (patient, hurried) = (open_hours("patient"), open_hours("hurried"))
+  for round, after in Change.all {
+    make(patient, before, round + 1)
+    patient.click("Hour by hour")
+    wait(100ms)
+    expect patient.attribute(css(".headline"), "aria-busy") == "false"
+    expected = download(patient)
+    make(patient, after, round + 4)
+    patient.click("By treatment")
 
-  hurried = open_hours("hurried")
-  make(hurried, before, 1)
-  hurried.click("Download all")
-  make(hurried, after, 5)
-  hurried.click("By treatment")
-  wait(1s)
-  expect hurried.downloads().size == 1 and hours_in(hurried, 0) == download(patient)
+    hurried.click("Hour by hour")
+    make(hurried, before, round + 1)
+    hurried.click("Download all")
+    make(hurried, after, round + 4)
+    hurried.click("By treatment")
+    wait(100ms)
+    expect hurried.downloads().size == round + 1 and hours_in(hurried, round) == expected
+  }
 }

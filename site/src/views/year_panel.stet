@@ -136,11 +136,22 @@ view Hours() {
       }
     }
     view buttons() {
-      <button class="small" on.click={Files.download(File([hours_csv(@rows)], "sorted-hours.csv"))}>
+      <button class="small" on.click={download_all()}>
         <Icon name={icons.download}/>"Download all"
       </button>
     }
   </DataTable>
+}
+
+// The rows on show may be from before the last change, since the click itself can set a field. Each
+// click takes what's chosen at once, so it doesn't wait for an earlier one.
+action download_all() {
+  overlap if running
+
+  flow = @airflow
+  year = await almanac.sorted_as_chosen()
+  rows = hour_rows(year.weather.hours, year.outcomes, flow)
+  Files.download(File([hours_csv(rows)], "sorted-hours.csv"))
 }
 
 fn trace(row: HourRow) {
