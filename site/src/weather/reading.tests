@@ -126,6 +126,17 @@ test "a word that only ends in a unit's letter isn't a unit" {
   expect airs("Temp UTC,RH\n77,50", defaults: Defaults { unit: :fahrenheit }) == [room]
 }
 
+test "a stated unit outranks the rest of a column's name" {
+  expect airs("Temp (C),Abs. humidity (g/m3),Rel. humidity (%)\n26,17.0,70") == airs("26,70")
+  expect airs("Hall F temp (°C),RH (%)\n26,70") == airs("26,70")
+  expect airs("AHU-C temp,RH\n°F,%\n41,50") == airs("5,50")
+}
+
+test "a humidity in another kind of unit isn't read as a percentage" {
+  expect airs("Temp,Humidity\n°C,g/kg\n26,14.8") == []
+  expect airs("Temp (F),Humidity (gr/lb)\n78.8,103") == []
+}
+
 test "the weather isn't read from the indoor columns beside it" {
   for text in [
     "Time,Supply air temp,Supply RH,Outside air temp,Outside RH\nx,22,45,25,50",
