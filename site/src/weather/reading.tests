@@ -137,6 +137,92 @@ test "a humidity in another kind of unit isn't read as a percentage" {
   expect airs("Temp (F),Humidity (gr/lb)\n78.8,103") == []
 }
 
+// Where a table states a column's unit.
+type Place = round | square | after_name | line_of_units
+data Column { name: Text, unit: Text, place: Place, reading: Text }
+
+fn Column.heading(self) -> Text {
+  match @place {
+    :round => "{@name} ({@unit})"
+    :square => "{@name} [{@unit}]"
+    :after_name => "{@name} {@unit}"
+    :line_of_units => @name
+  }
+}
+
+fn table_text(table: [Column]) -> Text {
+  units = table.map(one => if one.place == :line_of_units { Text(one.unit) } else { Text("") })
+  [table.map(one => one.heading()), units, table.map(one => one.reading)]
+    .filter(cells => cells.any(cell => not cell.is_empty()))
+    .map(cells => "{cells.join(",")}\n")
+    .join("")
+}
+
+fn one_of(edit dice: random.Rng, choices: [Str]) -> Text { choices[dice.below(choices.size)] }
+
+// Its name has a hall's or a machine's letter, which may look like a unit.
+fn any_column(edit dice: random.Rng, names: [Str], units: [Str], reading: Str) -> Column {
+  pattern = one_of(edit dice, ["#", "Hall F #", "AHU-C #", "# hall F", "# C wing", "Hall (F) #"])
+  Column {
+    name: pattern.replace("#", one_of(edit dice, names)),
+    unit: one_of(edit dice, units),
+    place: Place.all[dice.below(Place.all.size)],
+    reading,
+  }
+}
+
+const dry_names: List<Text> = ["Temp", "Dry bulb", "Air temperature"]
+const damp_names: List<Text> = ["Humidity", "RH", "Dew point"]
+const in_celsius: List<Text> = ["°C", "℃", "deg C", "Celsius"]
+const in_fahrenheit: List<Text> = ["°F", "º F", "degF", "degrees F"]
+
+const in_neither: List<Text> = [
+  "g/kg", "g/m3", "g/m³", "g m-3", "gr/lb", "grains", "kg/kg", "lb/lb", "kJ/kg", "ppm", "hPa", "kW",
+  "Kelvin",
+]
+
+fn any_temperature(edit dice: random.Rng) -> Column {
+  if dice.below(2) == 0 { return any_column(edit dice, dry_names, in_celsius, "25") }
+  any_column(edit dice, dry_names, in_fahrenheit, "77")
+}
+
+fn any_moisture(edit dice: random.Rng) -> (Column, Air) {
+  match dice.below(3) {
+    0 => (any_column(edit dice, ["Dew point"], in_celsius, "10"), dewy)
+    1 => (any_column(edit dice, ["Dew point"], in_fahrenheit, "50"), dewy)
+    else => (any_column(edit dice, ["Humidity", "RH"], ["%", "% RH", "percent"], "50"), room)
+  }
+}
+
+// It's named like the weather, but its unit says that it's something else.
+fn any_impostor(edit dice: random.Rng) -> Column {
+  match dice.below(4) {
+    0 => any_column(edit dice, dry_names + ["Dew point"], ["%"], "19")
+    1 => any_column(edit dice, ["Humidity", "RH"], in_celsius + in_fahrenheit, "19")
+    else => any_column(edit dice, dry_names + damp_names, in_neither, "19")
+  }
+}
+
+test "a column is read in the unit that's stated, or not at all, whatever it's called" (
+  seed: u32,
+  unit: Unit,
+) {
+  var dice = random.new(seed)
+  dry = any_temperature(edit dice)
+  (damp, air) = any_moisture(edit dice)
+  var table: List<Column> = [dry, damp]
+  for _ in 0..dice.below(4) { table.push(any_impostor(edit dice)) }
+  dice.shuffle(edit table)
+  expect airs(table_text(table), defaults: Defaults { unit }) == [air]
+
+  // With an impostor in place of either, the table has no hours, even after one that has some.
+  (missing, names) = each((dry, dry_names), (damp, damp_names))
+  impostor = any_column(edit dice, names, in_neither, "19")
+  unusable = table_text(table.map(one => if one == missing { impostor } else { one }))
+  expect airs(unusable) == []
+  expect airs(table_text(table) + unusable) == [air] and airs(unusable + table_text(table)) == [air]
+}
+
 test "the weather isn't read from the indoor columns beside it" {
   for text in [
     "Time,Supply air temp,Supply RH,Outside air temp,Outside RH\nx,22,45,25,50",
