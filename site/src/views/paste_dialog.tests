@@ -115,6 +115,29 @@ test "a line of units is used and named, and isn't a line that can't be read" {
   expect findings(tab)[1] == "2 lines were read as units."
 }
 
+test "a table with no column in a usable unit can't be sorted, and the dialog says why" {
+  (text, line) =
+    each(("Temp,Humidity\n°C,g/kg\n26,14.8", 3), ("Temp (F),Humidity (gr/lb)\n78.8,103", 2))
+  tab = open_tab("/")
+  tab.click("Paste weather")
+  tab.type("Hourly weather", text)
+  expect findings(tab).last()
+    == "Line {line} has a humidity that isn't relative, or is in a unit other than %."
+  expect tab.is_disabled("Sort the hours")
+}
+
+test "an hour is sorted in the units that its table states" {
+  (text, treatment, cost) = each(
+    ("Temp (C),Abs. humidity (g/m3),Rel. humidity (%)\n26,17.0,70", "Predry + mix 1", "$29.81"),
+    ("Hall F temp (°C),RH (%)\n26,70", "Predry + mix 1", "$29.81"),
+    ("AHU-C temp,RH\n°F,%\n41,50", "Mix 1", "$0"),
+  )
+
+  tab = open_tab("/")
+  paste_weather(tab, text)
+  expect legend(tab) == [treatment] and tab.texts(css(".stats dd")).last() == cost
+}
+
 // No list of headings knows every rival, so the person has to be able to see the choice.
 test "the columns that were read are named before sorting" {
   tab = open_tab("/")

@@ -1,6 +1,7 @@
 // Works out which columns of a pasted table hold the weather.
 import csv
 import unicode
+import ./units { Stated, as_letter, in_cell, stated_unit }
 
 pub table Unit | label: Str {
   celsius      | "°C"
@@ -15,6 +16,9 @@ pub table Measure | label: Str {
 // What to take the numbers for, where no heading says.
 pub data Defaults { unit: Unit = :celsius, measure: Measure = :humidity }
 
+// A column that can't be read, since it's in another kind of unit.
+pub type Misfit = temperature | moisture
+
 // `headings` are the temperature's and the moisture's, as they were written.
 pub data Columns {
   temperature: Int,
@@ -24,6 +28,7 @@ pub data Columns {
   dew_unit: Unit,
   time: List<Int> = [],
   headings: (Text, Text)? = none,
+  misfit: Misfit? = none,
 }
 
 pub type Separator = tab | semicolon | comma | spaces
@@ -53,43 +58,87 @@ pub fn number(cell: Str) -> F64? {
   if value.is_finite() { value } else { none }
 }
 
-// It's none unless the headings name a temperature, and a humidity or a dew point.
-pub fn Columns.from_headings(headings: [Text], defaults: Defaults) -> Columns? {
-  names = headings.map(heading => heading.lower_ascii())
-  positions = List.filled_by(names.size, at => at)
-  temperature = try positions.filter(at => is_temperature(names[at])).min_by(at => doubt(names[at]))
-  unit = unit_of(names[temperature]) else defaults.unit
-  moisture = try positions
-    .filter(at => is_humidity(names[at]) or is_dew_point(names[at]))
-    .min_by(at => (doubt(names[at]), not is_humidity(names[at])))
-  if moisture == temperature { return none }
+// A column as its table describes it, in small letters.
+data Label { name: Text, unit: Stated? }
 
-  var time = List<Int>()
-  for at, name in names {
-    if mentions(name, ["time", "date"]) { time.push(at) }
-  }
+fn labels_of(headings: [Text], units: [Text]) -> List<Label> {
+  List.filled_by(headings.size, at => {
+    name = headings[at].lower_ascii()
+    Label { name, unit: stated_unit(name, (units.get(at) else "").lower_ascii()) }
+  })
+}
 
-  Columns {
-    temperature,
-    moisture,
-    measure: if is_humidity(names[moisture]) { :humidity } else { :dew_point },
-    unit,
-    dew_unit: unit_of(names[moisture]) else unit,
-    time,
-    headings: (headings[temperature], headings[moisture]),
+fn Label.could_be_degrees(self) -> Bool { @unit is none | some(:degrees(_)) }
+
+fn Label.could_be(self, measure: Measure) -> Bool {
+  match measure {
+    :humidity => @unit is none | some(:percent) and not is_absolute(@name)
+    :dew_point => @could_be_degrees()
   }
 }
 
-// Takes units from the cells under the headings, for each column whose heading has none. It's none
-// if those cells name no unit for these columns.
-pub fn Columns.with_units(self, cells: [Text]) -> Columns? {
-  (dry_heading, damp_heading) = try @headings
-  dry = unit_of((cells.get(@temperature) else "").lower_ascii())
-  dew = unit_of((cells.get(@moisture) else "").lower_ascii())
-  if dry is none and (dew is none or @measure == :humidity) { return none }
+fn Label.measure(self) -> Measure {
+  if not is_dew_point(@name) { return :humidity }
+  if is_humidity(@name) and @could_be(:humidity) { :humidity } else { :dew_point }
+}
 
-  unit = unit_of(dry_heading.lower_ascii()) else (dry else @unit)
-  Columns { ..self, unit, dew_unit: unit_of(damp_heading.lower_ascii()) else (dew else unit) }
+// With no unit stated, a lone letter may be one, as in "temp_f". But not in "Hall F temp".
+fn Label.degrees(self) -> Unit? {
+  if @unit is some(:degrees(unit)) { return unit }
+  words = words_of(@name)
+  named_at = try words.find_where(word => names_weather(word))
+  words[named_at..].filter_map(word => as_letter(word)).first()
+}
+
+fn misfit_of(dry: Label, damp: Label, measure: Measure) -> Misfit? {
+  if not dry.could_be_degrees() { return :temperature }
+  if damp.could_be(measure) { none } else { :moisture }
+}
+
+// It's none unless the headings name a temperature, and a humidity or a dew point. `units` are the
+// cells of any line of units. A column in another kind of unit is only chosen for want of any other.
+pub fn Columns.from_headings(headings: [Text], units: [Text], defaults: Defaults) -> Columns? {
+  labels = labels_of(headings, units)
+  positions = List.filled_by(labels.size, at => at)
+  temperature = try positions
+    .filter(at => is_temperature(labels[at].name))
+    .min_by(at => (not labels[at].could_be_degrees(), doubt(labels[at].name)))
+  moisture = try positions
+    .filter(at => is_humidity(labels[at].name) or is_dew_point(labels[at].name))
+    .min_by(at => {
+      measure = labels[at].measure()
+      (not labels[at].could_be(measure), doubt(labels[at].name), measure != :humidity)
+    })
+  (dry, damp) = (labels[temperature], labels[moisture])
+  misfit = misfit_of(dry, damp, damp.measure())
+  if moisture == temperature and misfit is none { return none }
+
+  unit = dry.degrees() else defaults.unit
+  Columns {
+    temperature,
+    moisture,
+    measure: damp.measure(),
+    unit,
+    dew_unit: damp.degrees() else unit,
+    time: positions.filter(at => mentions(labels[at].name, ["time", "date"])),
+    headings: (headings[temperature], headings[moisture]),
+    misfit,
+  }
+}
+
+// These cells give degrees for the temperature or the dew point.
+pub fn Columns.has_degrees_in(self, cells: [Text]) -> Bool {
+  gives_degrees(cells, @temperature) or (@measure == :dew_point and gives_degrees(cells, @moisture))
+}
+
+fn gives_degrees(cells: [Text], at: Int) -> Bool {
+  in_cell((cells.get(at) else "").lower_ascii()) is some(:degrees(_))
+}
+
+// Which of these columns is in another kind of unit, if these cells are put over them.
+pub fn Columns.misfit_under(self, cells: [Text]) -> Misfit? {
+  labels = labels_of(cells, [])
+  misfit_of(try labels.get(@temperature), try labels.get(@moisture), @measure)
 }
 
 // With no headings, a line is two numbers, perhaps after a date and a time. It's none if there are
@@ -117,6 +166,8 @@ fn doubt(name: Str) -> Int {
   if mentions(name, ["outside", "outdoor"]) or has_word(name, ["oa"]) { 0 } else { 1 }
 }
 
+pub fn names_weather(name: Str) -> Bool { is_temperature(name) or is_humidity(name) or is_dew_point(name) }
+
 fn is_temperature(name: Str) -> Bool {
   (mentions(name, ["temp", "dry"]) or has_word(name, ["t", "db", "tdb", "t2m", "tmpc", "tmpf"]))
     and not mentions(name, ["dew", "wet", "apparent", "feel", "soil"])
@@ -126,7 +177,12 @@ fn is_temperature(name: Str) -> Bool {
 
 fn is_humidity(name: Str) -> Bool {
   (mentions(name, ["humid"]) or has_word(name, ["rh", "rh2m", "relh", "rhum"]))
-    and not mentions(name, ["ratio", "specific", "absolute", "g/kg", "humidex"])
+    and not name.contains("humidex")
+}
+
+// Such a humidity isn't in percent, whether or not its unit is stated.
+fn is_absolute(name: Str) -> Bool {
+  mentions(name, ["ratio", "specific", "absolute"]) or has_word(name, ["abs"])
 }
 
 fn is_dew_point(name: Str) -> Bool {
@@ -138,24 +194,11 @@ fn has_short_name(name: Str, wanted: [Str]) -> Bool {
   has_word(name.replace("temperature", " ").replace("temp", " "), wanted)
 }
 
-fn unit_of(name: Str) -> Unit? {
-  if mentions(name, ["fahrenheit", "℉"]) or has_unit_letter(name, "f") { return :fahrenheit }
-  if mentions(name, ["celsius", "℃"]) or has_unit_letter(name, "c") { :celsius } else { none }
-}
+pub fn mentions(name: Str, parts: [Str]) -> Bool { parts.any(part => name.contains(part)) }
 
-// The letter may stand alone, or be run into one of these, as in "TemperatureF".
-const unit_stems: List<Text> = ["temperature", "temp", "tmp", "bulb", "dew", "point", "dwp", "deg"]
+pub fn has_word(name: Str, wanted: [Str]) -> Bool { words_of(name).any(word => wanted.has(word)) }
 
-fn has_unit_letter(name: Str, letter: Str) -> Bool {
-  words_of(name)
-    .any(word => word == letter or unit_stems.any(stem => word.ends_with("{stem}{letter}")))
-}
-
-fn mentions(name: Str, parts: [Str]) -> Bool { parts.any(part => name.contains(part)) }
-
-fn has_word(name: Str, wanted: [Str]) -> Bool { words_of(name).any(word => wanted.has(word)) }
-
-fn words_of(name: Str) -> List<Text> {
+pub fn words_of(name: Str) -> List<Text> {
   spaced = name.bytes.map(byte => if byte is 'a'..='z' | '0'..='9' { byte } else { ' ' })
   spaced.words().list().map(word => word.utf8_lossy())
 }

@@ -11,6 +11,9 @@ pub table Fault     | text: Str {
   misaligned        | "doesn't have a cell for each heading"
   no_temperature    | "has no temperature that can be read"
   no_moisture       | "has no humidity or dew point that can be read"
+  temperature_unit  | "has its temperature in a unit that isn't °C or °F"
+  humidity_unit     | "has a humidity that isn't relative, or is in a unit other than %"
+  dew_point_unit    | "has its dew point in a unit that isn't °C or °F"
   temperature_range | "has a temperature outside −60 to 60 °C"
   humidity_range    | "has a humidity outside 0 to 100%"
   dew_point_range   | "has a dew point above its temperature, or far too low"
@@ -42,13 +45,15 @@ data Row { time: Text?, air: Air, as_fraction: Air? }
 
 type Layout = epw | headed(Headings) | bare(Defaults)
 
-// `unit_line` is the number of the line under the headings, if that gives units.
+// `unit_line` is the number of the line under the headings, if that gives units, and `units` are
+// its cells.
 data Headings {
   line_number: Int,
   separator: Separator,
   columns: Columns,
   width: Size,
   unit_line: Int? = none,
+  units: List<Text> = [],
 }
 
 // The lines from `headings` up to `body` are the headings, and the hours start at `body`.
@@ -118,6 +123,7 @@ fn headings_of(layouts: [Layout]) -> List<(Text, Text)> {
   var distinct = List<(Text, Text)>()
   for layout in layouts {
     if layout is :headed(found)
+        and found.columns.misfit is none
         and found.columns.headings is some(pair)
         and not distinct.has(pair) {
       distinct.push(pair)
@@ -128,19 +134,15 @@ fn headings_of(layouts: [Layout]) -> List<(Text, Text)> {
 }
 
 spec fn names_columns(line: Str, defaults: Defaults) -> Bool {
-  Columns.from_headings(Separator.of(line).cells(line), defaults) is not none
+  Columns.from_headings(Separator.of(line).cells(line), [], defaults) is not none
 }
 
 spec fn is_heading(line: Str, layout: Layout, defaults: Defaults) -> Bool {
   match layout {
     :epw => is_epw_heading(line)
-    :headed(found) => Columns.from_headings(found.separator.cells(line), defaults) is some(named)
-      and found.columns
-        == if found.unit_line is none {
-          named
-        } else {
-          Columns { ..named, unit: found.columns.unit, dew_unit: found.columns.dew_unit }
-        }
+    :headed(found) => names_columns(line, defaults)
+      and Columns.from_headings(found.separator.cells(line), found.units, defaults) == found.columns
+      and (found.unit_line is not none or found.units.is_empty())
     :bare(_) => false
   }
 }
@@ -202,7 +204,7 @@ fn find_table(lines: [Line], defaults: Defaults) -> Table {
 
   first = lines.first() else return Table { layout: :bare(defaults) }
   opening = Separator.of(first.text).cells(first.text)
-  if opening is ["LOCATION", place, ..] and Columns.from_headings(opening, defaults) is none {
+  if opening is ["LOCATION", place, ..] and Columns.from_headings(opening, [], defaults) is none {
     body = lines.find_where(line => not is_epw_heading(line.text)) else lines.size
     return Table { layout: :epw, body, place }
   }
@@ -246,24 +248,25 @@ fn layout_named_by(lines: [Line], defaults: Defaults) -> Layout? {
   headings = Headings {
     line_number: line.number,
     separator,
-    columns: try Columns.from_headings(cells, defaults),
+    columns: try Columns.from_headings(cells, [], defaults),
     width: filled_width(cells),
   }
 
-  if lines.get(1) is some(under) and columns_with_units(headings, under.text) is some(found) {
-    return Layout.headed(Headings { ..headings, columns: found, unit_line: under.number })
+  under = lines.get(1) else return Layout.headed(headings)
+  units = separator.cells(under.text)
+  if could_be_units(units, headings)
+      and Columns.from_headings(cells, units, defaults) is some(found)
+      and (found != headings.columns or found.has_degrees_in(units)) {
+    return Layout.headed(Headings { ..headings, columns: found, unit_line: under.number, units })
   }
 
   Layout.headed(headings)
 }
 
-fn columns_with_units(headings: Headings, line: Str) -> Columns? {
-  cells = headings.separator.cells(line)
-
+fn could_be_units(cells: [Text], headings: Headings) -> Bool {
   // Spaces don't show which column was left without a unit.
-  if headings.separator == :spaces and cells.size != headings.width { return none }
-  if cells.any(cell => number(cell) is not none or is_time_of_day(cell)) { return none }
-  headings.columns.with_units(cells)
+  if headings.separator == :spaces and cells.size != headings.width { return false }
+  not cells.any(cell => number(cell) is not none or is_time_of_day(cell))
 }
 
 // A line of units may name a time zone, as in "GMT-05:00", but a failed reading has its own time.
@@ -297,8 +300,12 @@ fn has_number(line: Str) -> Bool {
   Separator.of(line).cells(line).any(cell => number(cell) is not none)
 }
 
+// An hour in the wrong unit is one too, or its table would be read by another's headings.
 fn is_hour(line: Str, layout: Layout) -> Bool {
-  _ = read_row(line, layout) catch _ { return false }
+  _ = read_row(line, layout) catch fault {
+    return fault is :temperature_unit | :humidity_unit | :dew_point_unit
+  }
+
   true
 }
 
@@ -315,10 +322,25 @@ fn layouts_of(lines: [Line], first: Layout, defaults: Defaults) -> List<Layout> 
   for at, line in lines {
     layouts.push(layout)
     if has_number(line.text) { continue }
-    if layout_over_hours(lines[at..], defaults) is some(next) { layout = next }
+    if (layout_over_hours(lines[at..], defaults) else misfit_layout(line, layout)) is some(next) {
+      layout = next
+    }
   }
 
   layouts
+}
+
+// A line needn't name the weather to put another kind of unit over a column that's being read.
+fn misfit_layout(line: Line, layout: Layout) -> Layout? {
+  if layout is :epw { return none }
+  cells = cells_of(line.text, layout)
+  found = columns_of(cells, layout) catch _ { return none }
+  Layout.headed(Headings {
+    line_number: line.number,
+    separator: Separator.of(line.text),
+    columns: Columns { ..found, misfit: try found.misfit_under(cells) },
+    width: filled_width(cells),
+  })
 }
 
 fn read_lines(lines: [Line], layouts: [Layout]) -> Reading {
@@ -447,16 +469,18 @@ fn cells_of(line: Str, layout: Layout) -> List<Text> {
   }
 }
 
-fn read_row(line: Str, layout: Layout) -> Row {
-  cells = cells_of(line, layout)
-  found = match layout {
+fn columns_of(cells: [Text], layout: Layout) -> Columns {
+  match layout {
     :epw => epw_columns
     :headed(headings) if filled_width(cells) <= headings.width <= cells.size => headings.columns
     :headed(_) => fail Fault.misaligned
     :bare(defaults) => Columns.from_cells(cells, defaults) else fail Fault.not_two_numbers
   }
+}
 
-  (air, as_fraction) = read_air(cells, found)
+fn read_row(line: Str, layout: Layout) -> Row {
+  cells = cells_of(line, layout)
+  (air, as_fraction) = read_air(cells, columns_of(cells, layout))
   Row { time: time_of(cells, layout), air, as_fraction }
 }
 
@@ -504,6 +528,11 @@ fn read_air(cells: [Text], found: Columns) -> (Air, Air?) {
   dry = number(cells.get(found.temperature) else "") else fail Fault.no_temperature
   written = cells.get(found.moisture) else ""
   damp = number(written.replace("%", "").trim()) else fail Fault.no_moisture
+  if found.misfit == :temperature { fail Fault.temperature_unit }
+  if found.misfit == :moisture {
+    fail if found.measure == :humidity { Fault.humidity_unit } else { Fault.dew_point_unit }
+  }
+
   temperature = Temperature.of(in_hundredths(dry, found.unit)) else fail Fault.temperature_range
   if found.measure == :dew_point {
     return (at_dew_point(temperature, in_hundredths(damp, found.dew_unit)), none)

@@ -115,6 +115,7 @@ test "no other line is taken for units" {
   expect faults("time,temp,rh\n0:00,F,F\n1:00,25,50") == [(2, Fault.no_temperature)]
   expect faults("temp,rh\nF,40\n25,50") == [(2, Fault.no_temperature)]
   expect faults("temp,rh\nM,M\n25,50") == [(2, Fault.no_temperature)]
+  expect faults("temp,rh\nMM,MM\n25,50") == [(2, Fault.no_temperature)]
   expect airs("temp,rh\n25,50\n°F,%\n25,50") == [room, room]
 
   // Spaces don't show which column has no unit.
@@ -135,6 +136,36 @@ test "a stated unit outranks the rest of a column's name" {
 test "a humidity in another kind of unit isn't read as a percentage" {
   expect airs("Temp,Humidity\n°C,g/kg\n26,14.8") == []
   expect airs("Temp (F),Humidity (gr/lb)\n78.8,103") == []
+}
+
+test "a column in another kind of unit is reported as that" {
+  expect faults("Temp (K),RH\n299,70") == [(2, Fault.temperature_unit)]
+  expect faults("Temp,Humidity\n,g/kg\n26,14.8") == [(3, Fault.humidity_unit)]
+  expect faults("Temp,Dew point [hPa]\n26,23.5") == [(2, Fault.dew_point_unit)]
+}
+
+test "a later table in another kind of unit isn't read by the first one's headings" {
+  first = each("Time,Temp,RH\n13:00,25,50", "13:00,25,50")
+  later = each("Time,Temp (C),Moisture (g/kg)", "Time,Power (kW),Load", "Time,Dry,Wet\n,°F,°F")
+  expect airs("{first}\n{later}\n14:00,50,45") == [room]
+}
+
+test "what only looks like a unit leaves a column as it is" {
+  for headings in [
+    "Temp (outside),RH (0-1 or 0-100)",
+    "Temp at 50% load,RH (%) at 20°C",
+    "Temp (O/A),RH (C wing)",
+    "50 kW hall temp (C),RH w/ shield",
+    `"Temp, °C (LGR S/N: 10)","RH, % (LGR S/N: 10)"`,
+    "Hall F temp,Hall F RH",
+    "Hall F temp_c,RH",
+    "Temp/humidity probe (°C),Temp/humidity probe (%)",
+  ] {
+    expect airs("{headings}\n25,50") == [room]
+  }
+
+  expect airs("Hall F temp (°C),Hall F dew point\n25,10") == [dewy]
+  expect airs("AHU-C temp,RH\n77,50", defaults: Defaults { unit: :fahrenheit }) == [room]
 }
 
 // Where a table states a column's unit.
@@ -554,7 +585,7 @@ test "headings are looked for in the first thirty lines" {
 
 test "columns with unknown headings aren't guessed at" {
   expect read_weather("temp,wet bulb\n25,18", Defaults {}) fails UnknownHeadings {}
-  expect read_weather("temp,humidity ratio\n25,8", Defaults {}) fails UnknownHeadings {}
+  expect faults("temp,humidity ratio\n25,8") == [(2, Fault.humidity_unit)]
   expect read_weather("temperature and humidity\t\n25\t8", Defaults {}) fails UnknownHeadings {}
   expect airs(" \n") == []
 }
