@@ -138,6 +138,17 @@ test "an hour is sorted in the units that its table states" {
   expect legend(tab) == [treatment] and tab.texts(css(".stats dd")).last() == cost
 }
 
+test "a spreadsheet's closing line is reported, and isn't billed" {
+  label = each("Average", "Minimum", "Maximum", "Total")
+  tab = open_tab("/")
+  tab.click("Paste weather")
+  tab.type("Hourly weather", "Time,Temp,RH\n13:00,26,70\n14:00,30,70\n{label},28,70")
+  expect findings(tab).last() == "Line 4 looks like an average or a total, and not an hour."
+  tab.click("Sort 2 hours")
+  wait(1s)
+  expect tab.texts(css(".stats dd")).last() == "$60.59"
+}
+
 // No list of headings knows every rival, so the person has to be able to see the choice.
 test "the columns that were read are named before sorting" {
   tab = open_tab("/")

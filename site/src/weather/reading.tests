@@ -543,6 +543,18 @@ test "an EPW file gives its place and its dates" {
   }
 }
 
+const chicago = """
+  LOCATION,Chicago Ohare Intl Ap,IL,USA,TMY3,725300,41.98,-87.92,-6.0,201.0
+  GROUND TEMPERATURES,3,.5,,,,-1.89,-3.06,-0.99,2.23
+  DATA PERIODS,1,1,Data,Sunday, 1/ 1,12/31
+  1995,7,1,15,0,?9?9,20.0,8.7,48,99000,0,0
+  1995,7,1,16,0,?9?9,21.0,8.7,45,99000,0,0
+  """
+
+test "a second EPW file's opening lines aren't hours" {
+  expect calendar(chicago + each("\n", "") + chicago) == [(0, 20), (1, 21), (2, 20), (3, 21)]
+}
+
 test "a bad line is reported by its number, and leaves a gap" {
   text = "25,50\n\nabc,50\n25,\n25,140\n75,50\n1,25,50\nNaN,50\n1e300,50\n25,50"
   expect faults(text) == [
