@@ -78,8 +78,8 @@ Those rules compare the plan with every way of running a listed treatment in who
 
 **Pasted weather**
 
-- No line goes missing, unless the whole text is refused. Each one that isn't blank or a heading becomes an hour, or is set aside as a line of units, a line that can't be read, or a further reading in an hour that's already counted. A heading is the one line that names the columns, or one of an EPW file's opening lines.
-- That the hours are the right ones is only tested. That covers splitting the text into lines, choosing the headings, columns and units, reading the numbers, knowing a table of fractions, telling which times are in the same hour and counting it once, and placing hours in the calendar. So check the columns and the ranges that the dialog shows.
+- No line goes missing, unless the whole text is refused. Each one that isn't blank or a heading becomes an hour, or is set aside as a line of units, a line that can't be read, or a further reading in an hour that's already counted. A heading is the one line that names the columns, or one of an EPW file's opening lines at the top of the text.
+- That the hours are the right ones is only tested. That covers splitting the text into lines, choosing the headings, columns and units, knowing the lines that aren't weather, reading the numbers, knowing a table of fractions, telling which times are in the same hour and counting it once, and placing hours in the calendar. So check the columns and the ranges that the dialog shows.
 
 The search for a plan is also proved never to panic. The other proofs are about calls that return.
 
@@ -115,6 +115,8 @@ The search for a plan is also proved never to panic. The other proofs are about 
 - **Humidities are taken as fractions** when every hour of a table has 1.05 or less, and none of those cells has a % sign. The dialog says so. Lines that are left out have no say.
 - **Of several temperature or humidity columns,** one that says outside, outdoor or OA is read first, and one that says indoor, supply, max or the like is read last. Otherwise it's the leftmost, and a humidity before a dew point. The dialog names the two that it read.
 - **An hour is counted once.** A reading is left out when its time differs from the last counted hour's only in its minutes or seconds, and the dialog says how many were. A time that repeats exactly is another hour. This only works for a time that's written with a colon, so 0015, a column of minutes, and an EPW file's minutes aren't noticed. The time is what's under the headings that say time or date, and if that has no minutes, the first clock time ahead of the temperature too.
+- **An EPW file's opening lines are never hours.** They're known by their first cell, such as LOCATION or DATA PERIODS. Those that don't open the text are reported, and leave no gap in the calendar.
+- **A summary is reported and left out,** and leaves no gap either. That's a line with no time like 13:00, which has one of these words before its first digit: average, averages, avg, mean, median, minimum, min, maximum, max, total, totals or sum. So one that's unlabeled, is in another language, starts with a year or has a time is still counted as an hour. And the hours of a station called Max Planck are left out, unless they have such times.
 - **The other lines are taken as one hour each,** starting at midnight, whatever their times say. A line that can't be read leaves a gap in the calendar, unless another line has its hour. It's reported and counted apart, and so is any line above the headings, since a station's latitude and longitude can't be told from an hour. A reading just past saturation, up to 105% or a degree of dew point, is taken as saturated.
 
 ## The code

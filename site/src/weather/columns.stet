@@ -96,7 +96,8 @@ fn misfit_of(dry: Label, damp: Label, measure: Measure) -> Misfit? {
 }
 
 // It's none unless the headings name a temperature, and a humidity or a dew point. `units` are the
-// cells of any line of units. A column in another kind of unit is only chosen for want of any other.
+// cells of any line of units. A column in another kind of unit is only chosen for want of any
+// other.
 pub fn Columns.from_headings(headings: [Text], units: [Text], defaults: Defaults) -> Columns? {
   labels = labels_of(headings, units)
   positions = List.filled_by(labels.size, at => at)
@@ -109,6 +110,7 @@ pub fn Columns.from_headings(headings: [Text], units: [Text], defaults: Defaults
       measure = labels[at].measure()
       (not labels[at].could_be(measure), doubt(labels[at].name), measure != :humidity)
     })
+
   (dry, damp) = (labels[temperature], labels[moisture])
   misfit = misfit_of(dry, damp, damp.measure())
   if moisture == temperature and misfit is none { return none }
@@ -166,7 +168,9 @@ fn doubt(name: Str) -> Int {
   if mentions(name, ["outside", "outdoor"]) or has_word(name, ["oa"]) { 0 } else { 1 }
 }
 
-pub fn names_weather(name: Str) -> Bool { is_temperature(name) or is_humidity(name) or is_dew_point(name) }
+pub fn names_weather(name: Str) -> Bool {
+  is_temperature(name) or is_humidity(name) or is_dew_point(name)
+}
 
 fn is_temperature(name: Str) -> Bool {
   (mentions(name, ["temp", "dry"]) or has_word(name, ["t", "db", "tdb", "t2m", "tmpc", "tmpf"]))

@@ -1,12 +1,14 @@
 // Reads pasted weather: a table with or without headings, or an EnergyPlus (EPW) file.
 import ../rules/moist_air { Air }
 import ../rules/saturation { Temperature, degree, lowest_temperature, saturation }
-import ./columns { Columns, Defaults, Measure, Separator, Unit, number }
+import ./columns { Columns, Defaults, Measure, Separator, Unit, has_word, number }
 import ./times { differ_only_in_minutes, has_minutes }
 import ./weather { Hour, calendar_time, counted_time }
 
 pub table Fault     | text: Str {
   above_headings    | "is above the headings"
+  heading           | "is a heading, and not an hour"
+  summary           | "looks like an average or a total, and not an hour"
   not_two_numbers   | "should be two numbers, or else the columns need headings"
   misaligned        | "doesn't have a cell for each heading"
   no_temperature    | "has no temperature that can be read"
@@ -309,9 +311,24 @@ fn is_hour(line: Str, layout: Layout) -> Bool {
   true
 }
 
-// Only the first cell is looked at, since a comment's quotes needn't pair up.
+// Only the first cell is looked at, since a comment's quotes needn't pair up. A file may start with
+// a byte order mark, or have been through a spreadsheet.
 fn is_epw_heading(line: Str) -> Bool {
-  epw_keywords.has(line.cut(',').0.replace("\"", "").trim().upper_ascii())
+  first = line.cut(',').0.cut(';').0.cut('\t').0
+  epw_keywords.has(first.replace("\"", "").replace("\u{feff}", "").trim().upper_ascii())
+}
+
+const digits = ascii_set("0123456789")
+
+// One of these words comes before the line's first digit, and it has no time of day.
+fn is_summary(line: Str) -> Bool {
+  label = line.bytes[..line.bytes.find_in(digits) else 0].lower_ascii().utf8_lossy()
+  has_word(label, [
+    "average", "averages", "avg", "mean", "median", "minimum", "min", "maximum", "max", "total",
+    "totals", "sum",
+  ])
+    and has_number(line)
+    and not has_minutes(line)
 }
 
 // Each line's layout. Tables may be pasted one after another, and each has its own headings.
@@ -416,6 +433,7 @@ fn sift(lines: [Line], layouts: [Layout]) -> Sifted {
     last_counted = sifted.counted.last()?.when()
     row = read_row(line.text, layouts[at]) catch fault {
       sifted.problems.push(Problem { line_number: line.number, fault })
+      if fault is :heading | :summary { continue }
       time = time_of(cells_of(line.text, layouts[at]), layouts[at])
       if not is_same_hour(time, last_counted) { places.leave_gap(time) }
       continue
@@ -479,6 +497,8 @@ fn columns_of(cells: [Text], layout: Layout) -> Columns {
 }
 
 fn read_row(line: Str, layout: Layout) -> Row {
+  if is_epw_heading(line) { fail Fault.heading }
+  if is_summary(line) { fail Fault.summary }
   cells = cells_of(line, layout)
   (air, as_fraction) = read_air(cells, columns_of(cells, layout))
   Row { time: time_of(cells, layout), air, as_fraction }

@@ -4,9 +4,7 @@ import ./columns { Unit, has_word, mentions, names_weather, words_of }
 pub type Stated = degrees(Unit) | percent | other
 
 // It's the heading's, or else that of the cell under it.
-pub fn stated_unit(heading: Str, under: Str) -> Stated? {
-  in_heading(heading) else in_cell(under)
-}
+pub fn stated_unit(heading: Str, under: Str) -> Stated? { in_heading(heading) else in_cell(under) }
 
 // A name may have anything in it, such as a hall's letter, so the surest signs come first.
 fn in_heading(heading: Str) -> Stated? {
@@ -30,7 +28,10 @@ data Note { text: Text, before: Text }
 
 fn notes_in(heading: Str) -> List<Note> {
   parts = heading.replace("[", "(").replace("]", ")").split('(').list().map(part => Text(part))
-  List.filled_by(parts.size - 1, at => Note { text: parts[at + 1].cut(')').0, before: parts[..at + 1].join("(") })
+  List.filled_by(parts.size - 1, at => Note {
+    text: parts[at + 1].cut(')').0,
+    before: parts[..at + 1].join("("),
+  })
 }
 
 // Brackets hold other things than units, so only these are known. A slash is read as "per".
@@ -67,9 +68,7 @@ fn signed(text: Str) -> Stated? {
     return Stated.degrees(:fahrenheit)
   }
 
-  if mentions(text, ["celsius", "℃"]) or has_degrees(text, "c") {
-    return Stated.degrees(:celsius)
-  }
+  if mentions(text, ["celsius", "℃"]) or has_degrees(text, "c") { return Stated.degrees(:celsius) }
 
   none
 }
