@@ -123,6 +123,14 @@ test "rounding alone doesn't start the make-up unit, but air that needs a token 
   expect cheapest(plant, Air.capped(needed - 3, 550))?.journey.settings.pretreat == 3
 }
 
+// 33 L an hour is 91 mg for each kilogram.
+test "free electricity doesn't start the heater to save a milligram" {
+  plant = Plant { most_return: 70, electricity_price: 0 }
+  plan = cheapest(plant, Air.at_humidity(-437, 59.4)) else panic("this air can be reached")
+  expect plan.treatment == :mix_evaporate
+  expect plant.total_electricity(plan.journey) == 0 and plan.journey.evaporated() <= 91
+}
+
 test "a cold hour that the servers can't keep warm needs the heater" {
   cold = Air.at_humidity(0, 80.0)
   expect cheapest(Plant { most_return: 50 }, cold)?.treatment == :reheat

@@ -98,3 +98,10 @@ test "preheating reaches the cold, dry hours" {
   expect north[Int(Treatment.preheat_evaporate)].hours == 2773 and north.last()?.hours == 0
   expect dollars(north).is_near(86_000.0, 500.0)
 }
+
+test "free electricity doesn't take the Far north's hours out of the headline to save a rounding" {
+  set_time_limit(120s)
+  hours = Climate.subarctic.year().hours.map(hour => hour.air)
+  expect free_cooling_hours(sort_hours(Plant { most_return: 70, electricity_price: 0 }, hours))
+    == 5542
+}
