@@ -39,6 +39,17 @@ pub proof fn the_unit_never_costs_more(off: Plant, on: Plant, outside: Air) {
   }
 }
 
+// It only takes an hour out of the headline by preheating if that saves more than 5 mg of water.
+pub proof fn preheating_earns_its_hours(off: Plant, on: Plant, outside: Air) {
+  require differ_in_the_unit(off, on)
+  claim if cheapest(off, outside) is some(before)
+      and before.treatment.is_free_cooling()
+      and cheapest(on, outside) is some(after)
+      and after.treatment == :preheat_evaporate {
+    before.journey.evaporated() - after.journey.evaporated() > 5
+  }
+}
+
 // With the unit off, an hour gets one of the first nine treatments, and those never use it.
 pub proof fn only_the_last_three_pretreat(plant: Plant, outside: Air) {
   claim if cheapest(plant, outside) is some(plan) {

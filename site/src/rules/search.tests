@@ -517,6 +517,37 @@ test "in any plant, switching the make-up unit on only changes a plan for a chea
   }
 }
 
+// Only with free electricity can a little water pay for the heater.
+test "in any plant, an hour leaves the headline for preheating just when that saves over 5 mg" (
+  seed: u32,
+) {
+  set_time_limit(120s)
+  var dice = random.new(seed)
+  with_unit = Plant {
+    ..any_plant(edit dice),
+    switched_off: [],
+    most_return: 1 + dice.below(99),
+    electricity_price: 0,
+    water_price: 250,
+  }
+
+  without = Plant { ..with_unit, switched_off: [:pretreat] }
+  (drying, drying_without) = (Drying(with_unit), Drying(without))
+  for _ in 0..10 {
+    outside = Air.capped(dice.below(6000) - 3000, dice.below(with_unit.outline.least_moisture()))
+    before = cheapest_given(without, drying_without, outside) else continue
+    if not before.treatment.is_free_cooling() { continue }
+    preheated = every_step(0, with_unit.most_return, 1).filter_map(
+      share => cheapest_with_share(:preheat_evaporate, with_unit, drying, outside, share)?.journey
+        .evaporated()
+    )
+
+    saves_more = preheated.any(water => before.journey.evaporated() - water > 5)
+    expect cheapest_given(with_unit, drying, outside)?.treatment
+      == if saves_more { :preheat_evaporate } else { before.treatment }
+  }
+}
+
 // This doesn't ask the plan where its return air is. It warms the intake as the servers would, and
 // sends that through the plan's legs again.
 test "in any plant, a plan's intake is the same when its air comes round again" (seed: u32) {
