@@ -57,7 +57,8 @@ The rules in these five lists are proved for every input, apart from what a line
 - It never counts on heat that the servers didn't give. Its return air is as warm as its intake plus their rise, up to 60 °C.
 - It never drains more water than its outside air and its pad leave behind, but for 0.05 g/kg.
 - An hour is marked unreachable only if no listed treatment can reach the outline.
-- No listed treatment can reach the outline for less, and a tie goes to the earlier one. This leaves out running the first of two paid stages by less than a tenth of a degree (see Token amounts, below).
+- No listed treatment can reach the outline for less, and a tie goes to the earlier one. This leaves out running the first of two paid stages by less than a tenth of a degree (see Token amounts, below). And an hour may stay in the headline though preheating would cost less, by no more than the price of 5 mg/kg of water.
+- An hour that's in the headline with the make-up unit off is only preheated if that saves more than 5 mg/kg of water.
 - An hour that needs nothing, or that mixing alone can do, is always in the headline, whatever the prices. No hour in the headline runs the chiller, the heater or the make-up unit.
 - Switching the make-up unit on never makes an hour dearer or unreachable. Only the last three treatments use it, and they're never given while it's off.
 
@@ -95,8 +96,8 @@ The search for a plan is also proved never to panic. The other proofs are about 
 
 ## Where the brief was silent
 
-- **Cheapest** means the least cost of electricity and water, at the page's prices. Fans, pumps, the pad's bleed and the chiller's own water are left out.
-- **Token amounts.** The search doesn't try the first of two paid stages at less than a tenth of a degree, unless that's all that the air needs or can take. Rounding makes such a touch look like a saving, and would file plain Chill, Reheat or Evaporate hours under two stages. That it would never save as much as 30 J/kg of electricity, and for preheating 5 mg/kg of water besides, is only tested. Larger amounts are priced as they round. So where electricity is free, or nearly, an hour that the pad could do alone may be preheated to save a few milligrams, and leave the headline.
+- **Cheapest** means the least cost of electricity and water, at the page's prices, with one exception. If Preheat + evaporate would be cheapest, the next cheapest treatment is in the headline, and preheating saves 5 mg/kg of water or less, the hour gets that treatment. That only comes up when electricity is free, or nearly, and costs at most 1.8 L an hour at 100 kg/s. Fans, pumps, the pad's bleed and the chiller's own water are left out.
+- **Token amounts.** The search doesn't try the first of two paid stages at less than a tenth of a degree, unless that's all that the air needs or can take. Rounding makes such a touch look like a saving, and would file plain Chill, Reheat or Evaporate hours under two stages. That it would never save as much as 30 J/kg of electricity, and for preheating 5 mg/kg of water besides, is only tested. Larger amounts are priced as they round.
 - **Return air is mixed in whole percentages,** which can step over a narrow corner of the outline. With the humidity edge at 40%, that sends about 22 of the Cool coast's hours to the chiller or the heater.
 - **The listed treatments** are the twelve in the page's table, less those that need a stage that's switched off. Reheat, Chill + reheat and Preheat + evaporate may also mix.
 - **Outside air does the job** in the hours whose cheapest treatment needs no chiller or heater.

@@ -5,7 +5,7 @@ import ../rules/legs { Leg }
 import ../rules/moist_air { Air, Percent }
 import ../rules/plant { Plant }
 import ../rules/saturation { Temperature }
-import ../rules/search { Plan, cheapest, is_as_good }
+import ../rules/search { Plan, cheapest, is_as_good, is_sound }
 import ../rules/treatment { Treatment }
 import ./make_up { predried_and_mixed }
 import ./preheated_plans { preheated_and_wetted }
@@ -34,8 +34,15 @@ pub spec fn is_token(treatment: Treatment, settings: Settings) -> Bool {
     or (treatment == :preheat_evaporate and 0 < settings.pretreat < 10)
 }
 
+// The hour is in the headline, for no more than this cost and 5 mg of water besides.
+pub spec fn is_kept_in_the_headline(found: Plan?, plant: Plant, cost: Int) -> Bool {
+  found is some(plan)
+    and plan.treatment.is_free_cooling()
+    and plan.cost <= cost + 5 * plant.water_price
+}
+
 // An hour is never charged more than a listed treatment could have done it for, and a tie goes to
-// the earlier treatment.
+// the earlier treatment. But preheating may be passed over where it saves next to nothing.
 pub proof fn nothing_is_cheaper(
   treatment: Treatment,
   plant: Plant,
@@ -44,7 +51,11 @@ pub proof fn nothing_is_cheaper(
 ) {
   require treatment.is_listed(plant), reaches(treatment, plant, outside, settings)
   require not is_token(treatment, settings)
-  claim is_as_good(cheapest(plant, outside), treatment, plant.cost(plant.run(outside, settings)))
+
+  spec cost = plant.cost(plant.run(outside, settings))
+  claim is_as_good(cheapest(plant, outside), treatment, cost)
+    or (treatment == :preheat_evaporate
+      and is_kept_in_the_headline(cheapest(plant, outside), plant, cost))
 
   match treatment {
     :evaporate_chill => wet_and_chilled(plant, outside, settings)
@@ -85,6 +96,14 @@ pub proof fn free_hours_are_counted(plant: Plant, outside: Air, share: Percent, 
   idle_stages_do_nothing(plant, outside, mixing)
   mixture_is_sustained(plant, outside, share, room)
   nothing_is_cheaper(if share == 0 { :untreated } else { :mix }, plant, outside, mixing)
+}
+
+// An hour in the headline pays for its water and nothing else.
+pub proof fn free_cooling_pays_for_water(plant: Plant, outside: Air, plan: Plan) {
+  require is_sound(plan, plant, outside), plan.treatment.is_free_cooling()
+  claim plan.cost == plan.journey.evaporated() * plant.water_price
+
+  idle_stages_do_nothing(plant, outside, plan.journey.settings)
 }
 
 // The headline never counts an hour in which the chiller, the heater or the make-up unit runs.

@@ -1,6 +1,7 @@
 // Proves that the search matches any settings of Preheat + evaporate. It does as well at their room
 // with the least heat, or else at the warmest room that needs no more.
 import ../rules/blend { Blend }
+import ../rules/drying { Drying }
 import ../rules/journey { Settings }
 import ../rules/legs { Drop, evaporate }
 import ../rules/moist_air { Air, Percent }
@@ -10,23 +11,47 @@ import ../rules/preheating {
   preheated_by, preheating_joules, room_cost, settings_for, water_for,
 }
 import ../rules/saturation { Temperature }
+import ../rules/search {
+  Plan, beats_every_share, cheapest, is_as_good, saves_a_rounding, with_preheating,
+  without_preheating,
+}
 import ../rules/treatment { Treatment, token_amount }
-import ./cheapest_plan { reaches }
+import ./cheapest_plan { free_cooling_pays_for_water, is_kept_in_the_headline, is_token, reaches }
 import ./least_work { air_of }
 import ./make_up { later_stages, treated_air_is_the_weather }
 import ./preheated_rooms {
   least_heat_is_found, less_heat_will_do, more_heat_takes_more_joules, more_water_costs_more,
   room_is_within_reach, warmest_room_will_do, wetting_takes_heat,
 }
-import ./rivals {
-  blend_is_clear, idle_stages_do_nothing, nothing_condenses, rival, rival_is_matched,
-}
+import ./rivals { blend_is_clear, idle_stages_do_nothing, nothing_condenses, rival, rival_is_tried }
 import ./two_stages { is_matched }
 
 pub proof fn preheated_and_wetted(plant: Plant, outside: Air, settings: Settings) {
   require Treatment.preheat_evaporate.is_listed(plant),
     reaches(:preheat_evaporate, plant, outside, settings)
+
+  spec cost = plant.cost(plant.run(outside, settings))
   claim is_matched(:preheat_evaporate, plant, outside, settings)
+    or is_kept_in_the_headline(cheapest(plant, outside), plant, cost)
+
+  plain = without_preheating(plant, Drying(plant), outside)
+  least = with_preheating(plain, plant, Drying(plant), outside)
+  preheating_is_weighed(plant, outside, settings, least)
+  if plain is some(kept) and least is some(heated) and saves_a_rounding(plain, least) {
+    free_cooling_pays_for_water(plant, outside, kept)
+    prove heated.cost >= heated.journey.evaporated() * plant.water_price
+    prove kept.cost <= heated.cost + 5 * plant.water_price
+  }
+}
+
+// What beats the search's own ways of preheating beats any.
+proof fn preheating_is_weighed(plant: Plant, outside: Air, settings: Settings, found: Plan?) {
+  require Treatment.preheat_evaporate.is_listed(plant),
+    reaches(:preheat_evaporate, plant, outside, settings)
+  require beats_every_share(found, :preheat_evaporate, plant, Drying(plant), outside)
+  claim found is not none
+  claim is_token(:preheat_evaporate, settings)
+    or is_as_good(found, :preheat_evaporate, plant.cost(plant.run(outside, settings)))
 
   share = settings.return_share
   settings_are_a_blend(plant, outside, settings)
@@ -41,7 +66,7 @@ pub proof fn preheated_and_wetted(plant: Plant, outside: Air, settings: Settings
   prove preheat_then_wet(plant, outside, share) is some(proposed)
     and rival(:preheat_evaporate, plant, outside, settings)
       == Settings { ..proposed, return_share: share }
-  rival_is_matched(:preheat_evaporate, plant, outside, settings)
+  rival_is_tried(:preheat_evaporate, plant, outside, settings)
 }
 
 // The settings that heat by `least` or more are matched by the search that starts from there.

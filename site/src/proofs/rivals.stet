@@ -44,7 +44,7 @@ pub proof fn rival_is_matched(
   outside: Air,
   settings: Settings,
 ) {
-  require treatment.is_listed(plant)
+  require treatment.is_listed(plant), treatment != :preheat_evaporate
   require proposal(treatment, plant, Drying(plant), outside, settings.return_share) is not none
   require reaches(treatment, plant, outside, rival(treatment, plant, outside, settings))
   claim is_priced_out(
@@ -81,7 +81,7 @@ pub spec fn rival(
   Settings { ..proposed, return_share: settings.return_share }
 }
 
-proof fn rival_is_tried(treatment: Treatment, plant: Plant, outside: Air, settings: Settings) {
+pub proof fn rival_is_tried(treatment: Treatment, plant: Plant, outside: Air, settings: Settings) {
   require proposal(treatment, plant, Drying(plant), outside, settings.return_share) is not none
   require reaches(treatment, plant, outside, rival(treatment, plant, outside, settings))
   claim costs_at_most(

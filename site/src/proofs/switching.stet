@@ -5,38 +5,35 @@ import ../rules/legs { Leg }
 import ../rules/moist_air { Air }
 import ../rules/plant { Plant }
 import ../rules/proposals { least_wetting, most_wetting, wet_then_chill }
-import ../rules/search { Plan, cheapest, cheapest_with_share }
+import ../rules/search {
+  Plan, beats_every_share, cheapest, cheapest_with_share, is_as_good, is_proposed, is_sound,
+  without_preheating,
+}
 import ../rules/treatment { Treatment }
-import ./cheapest_plan { costs_at_most, is_token, nothing_is_cheaper, reaches }
+import ./air_facts { curves_rise }
+import ./cheapest_plan {
+  costs_at_most, free_cooling_pays_for_water, is_token, nothing_is_cheaper, reaches,
+}
+import ./rivals { rival_is_as_good, rival_is_tried }
 import ./two_stages { chilled_and_reheated, is_weighed, wet_and_chilled }
 
-pub spec fn differ_in_the_unit(off: Plant, on: Plant) -> Bool {
-  off == Plant { ..on, switched_off: off.switched_off }
-    and not off.has(:pretreat)
-    and every stage: Stage { stage == :pretreat or off.has(stage) == on.has(stage) }
+spec fn are_alike_but_for_the_unit(one: Plant, other: Plant) -> Bool {
+  one == Plant { ..other, switched_off: one.switched_off }
+    and every stage: Stage { stage == :pretreat or one.has(stage) == other.has(stage) }
 }
 
-// Switching it on never makes an hour dearer or unreachable. Token amounts are no exception, since
-// any that the search tries without the unit, it also tries with it.
+pub spec fn differ_in_the_unit(off: Plant, on: Plant) -> Bool {
+  are_alike_but_for_the_unit(off, on) and not off.has(:pretreat)
+}
+
+// Switching it on never makes an hour dearer or unreachable.
 pub proof fn the_unit_never_costs_more(off: Plant, on: Plant, outside: Air) {
   require differ_in_the_unit(off, on)
   claim if cheapest(off, outside) is some(before) {
     costs_at_most(cheapest(on, outside), before.cost)
   }
 
-  if cheapest(off, outside) is some(before) {
-    settings = before.journey.settings
-    plan_still_works(before.treatment, off, on, outside, settings)
-    if not is_token(before.treatment, settings) {
-      nothing_is_cheaper(before.treatment, on, outside, settings)
-    } else if before.treatment == :evaporate_chill {
-      split_is_still_tried(off, on, outside, before)
-      wet_and_chilled(on, outside, settings)
-    } else {
-      depth_is_still_tried(off, on, outside, before)
-      chilled_and_reheated(on, outside, settings)
-    }
-  }
+  if cheapest(off, outside) is some(before) { plan_is_matched(off, on, outside, before) }
 }
 
 // It only takes an hour out of the headline by preheating if that saves more than 5 mg of water.
@@ -47,6 +44,23 @@ pub proof fn preheating_earns_its_hours(off: Plant, on: Plant, outside: Air) {
       and cheapest(on, outside) is some(after)
       and after.treatment == :preheat_evaporate {
     before.journey.evaporated() - after.journey.evaporated() > 5
+  }
+
+  // What preheating had to beat is in the headline too, and takes as much water.
+  if cheapest(off, outside) is some(before)
+      and before.treatment.is_free_cooling()
+      and cheapest(on, outside) is some(after)
+      and after.treatment == :preheat_evaporate {
+    free_cooling_is_still_tried(off, on, outside, before)
+    plain = without_preheating(on, Drying(on), outside) else before
+    curves_rise(on.outline.humidity)
+    prove on.outline.least_moisture() <= on.outline.top()
+    prove after.cost < plain.cost and not plain.treatment.may_use(:pretreat)
+    plan_is_matched(on, off, outside, plain)
+    prove plain.cost == before.cost and plain.treatment.is_free_cooling()
+    free_cooling_pays_for_water(off, outside, before)
+    free_cooling_pays_for_water(on, outside, plain)
+    prove plain.journey.evaporated() == before.journey.evaporated()
   }
 }
 
@@ -61,54 +75,96 @@ pub proof fn only_the_last_three_pretreat(plant: Plant, outside: Air) {
   }
 }
 
+// A plan that doesn't use the unit is matched whichever way that's switched. Token amounts are no
+// exception, since the search tries the same ones.
+proof fn plan_is_matched(one: Plant, other: Plant, outside: Air, plan: Plan) {
+  require are_alike_but_for_the_unit(one, other), not plan.treatment.may_use(:pretreat)
+  require is_sound(plan, one, outside),
+    plan.treatment.is_listed(one),
+    is_proposed(plan, one, Drying(one), outside)
+  claim costs_at_most(cheapest(other, outside), plan.cost)
+
+  settings = plan.journey.settings
+  plan_still_works(plan.treatment, one, other, outside, settings)
+  if not is_token(plan.treatment, settings) {
+    nothing_is_cheaper(plan.treatment, other, outside, settings)
+  } else if plan.treatment == :evaporate_chill {
+    split_is_still_tried(one, other, outside, plan)
+    wet_and_chilled(other, outside, settings)
+  } else {
+    depth_is_still_tried(one, other, outside, plan)
+    chilled_and_reheated(other, outside, settings)
+  }
+}
+
+proof fn free_cooling_is_still_tried(off: Plant, on: Plant, outside: Air, plan: Plan) {
+  require differ_in_the_unit(off, on), plan.treatment.is_free_cooling()
+  require is_sound(plan, off, outside), plan.treatment.is_listed(off)
+  claim is_as_good(without_preheating(on, Drying(on), outside), plan.treatment, plan.cost)
+
+  (treatment, settings) = (plan.treatment, plan.journey.settings)
+  plan_still_works(treatment, off, on, outside, settings)
+  rival_is_as_good(treatment, on, outside, settings)
+  rival_is_tried(treatment, on, outside, settings)
+  prove beats_every_share(
+    without_preheating(on, Drying(on), outside),
+    treatment,
+    on,
+    Drying(on),
+    outside,
+  )
+}
+
 proof fn plan_still_works(
   treatment: Treatment,
-  off: Plant,
-  on: Plant,
+  one: Plant,
+  other: Plant,
   outside: Air,
   settings: Settings,
 ) {
-  require differ_in_the_unit(off, on),
-    treatment.is_listed(off),
-    reaches(treatment, off, outside, settings)
-  claim treatment.is_listed(on) and not treatment.may_use(:pretreat)
-  claim reaches(treatment, on, outside, settings)
-  claim on.cost(on.run(outside, settings)) == off.cost(off.run(outside, settings))
+  require are_alike_but_for_the_unit(one, other),
+    treatment.is_listed(one),
+    not treatment.may_use(:pretreat),
+    reaches(treatment, one, outside, settings)
+  claim treatment.is_listed(other)
+  claim reaches(treatment, other, outside, settings)
+  claim other.cost(other.run(outside, settings)) == one.cost(one.run(outside, settings))
 
-  prove on.allows(settings)
-  prove on.run(outside, settings) == off.run(outside, settings)
+  prove other.allows(settings)
+  prove other.run(outside, settings) == one.run(outside, settings)
 }
 
-proof fn split_is_still_tried(off: Plant, on: Plant, outside: Air, plan: Plan) {
+proof fn split_is_still_tried(one: Plant, other: Plant, outside: Air, plan: Plan) {
   spec settings = plan.journey.settings
 
-  require differ_in_the_unit(off, on), 0 < settings.wetting < 10
-  require cheapest_with_share(:evaporate_chill, off, Drying(off), outside, settings.return_share)
+  require are_alike_but_for_the_unit(one, other), 0 < settings.wetting < 10
+  require cheapest_with_share(:evaporate_chill, one, Drying(one), outside, settings.return_share)
     == plan
 
-  claim settings.wetting == least_wetting(on.outline, outside)
-    or settings.wetting == most_wetting(on, outside)
+  claim settings.wetting == least_wetting(other.outline, outside)
+    or settings.wetting == most_wetting(other, outside)
 
-  prove wet_then_chill(off, outside)?.wetting == settings.wetting
+  prove wet_then_chill(one, outside)?.wetting == settings.wetting
 }
 
-proof fn depth_is_still_tried(off: Plant, on: Plant, outside: Air, plan: Plan) {
+proof fn depth_is_still_tried(one: Plant, other: Plant, outside: Air, plan: Plan) {
   spec settings = plan.journey.settings
   spec share = settings.return_share
 
-  require differ_in_the_unit(off, on), settings.chill > 0
-  require cheapest_with_share(:chill_reheat, off, Drying(off), outside, share) == plan
+  require are_alike_but_for_the_unit(one, other), settings.chill > 0
+  require cheapest_with_share(:chill_reheat, one, Drying(one), outside, share) == plan
 
-  claim is_weighed(on, outside, settings)
+  claim is_weighed(other, outside, settings)
 
-  (drying, count) = (Drying(off), Drying(off).worth_trying(off, outside, share))
-  prove drying.coldest == Drying(on).coldest and drying.depths.size == Drying(on).depths.size
-  prove count == Drying(on).worth_trying(on, outside, share) and 0 < count <= drying.depths.size
-  first = drying.too_dry(off, outside, share)
-  prove first == Drying(on).too_dry(on, outside, share)
-  at = drying.cheapest_of(first, count, off, outside, share)
+  (drying, count) = (Drying(one), Drying(one).worth_trying(one, outside, share))
+  prove drying.coldest == Drying(other).coldest and drying.depths.size == Drying(other).depths.size
+  prove count == Drying(other).worth_trying(other, outside, share)
+    and 0 < count <= drying.depths.size
+  first = drying.too_dry(one, outside, share)
+  prove first == Drying(other).too_dry(other, outside, share)
+  at = drying.cheapest_of(first, count, one, outside, share)
   best = drying.depths[at]
-  prove best == Depth(off.outline, drying.coldest + at)
+  prove best == Depth(one.outline, drying.coldest + at)
   prove settings.room == best.room
-    and settings.chill == on.mixed(outside, share, best.room).temperature - best.temperature
+    and settings.chill == other.mixed(outside, share, best.room).temperature - best.temperature
 }

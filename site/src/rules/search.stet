@@ -53,24 +53,80 @@ pub fn cheapest_given(plant: Plant, drying: Drying, outside: Air) -> Plan? {
 
   claim if result is some(plan) { is_proposed(plan, plant, drying, outside) }
   claim never panics
-  claim every treatment: Treatment {
-    if treatment.is_listed(plant) and treatment.is_for(plant.outline, outside) {
-      beats_every_share(result, treatment, plant, drying, outside)
+  claim beats_all_but_preheating(result, plant, drying, outside)
+
+  plain = without_preheating(plant, drying, outside)
+  least = with_preheating(plain, plant, drying, outside)
+  if saves_a_rounding(plain, least) { plain } else { least }
+}
+
+// Milligrams of water that rounding the pad's drop to a hundredth of a degree can waste.
+pub const rounding_water = 5
+
+// With electricity that's free, or nearly, running the heater to trim that waste costs less. But it
+// isn't a reason to say that outside air can't do the job.
+pub fn saves_a_rounding(plain: Plan?, least: Plan?) -> Bool {
+  plain is some(kept)
+    and kept.treatment.is_free_cooling()
+    and least is some(heated)
+    and kept.journey.evaporated() - heated.journey.evaporated() <= rounding_water
+}
+
+pub spec fn beats_all_but_preheating(
+  found: Plan?,
+  plant: Plant,
+  drying: Drying,
+  outside: Air,
+) -> Bool {
+  every treatment: Treatment {
+    if treatment != :preheat_evaporate and is_tried(treatment, plant, outside) {
+      beats_every_share(found, treatment, plant, drying, outside)
     }
   }
+}
+
+pub fn is_tried(treatment: Treatment, plant: Plant, outside: Air) -> Bool {
+  treatment.is_listed(plant) and treatment.is_for(plant.outline, outside)
+}
+
+// It's `plain`, unless preheating costs less.
+pub fn with_preheating(take plain: Plan?, plant: Plant, drying: Drying, outside: Air) -> Plan? {
+  claim never panics
+  claim result == plain
+    or (result is some(plan)
+      and is_sound(plan, plant, outside)
+      and plan.treatment == :preheat_evaporate)
+  claim if is_tried(:preheat_evaporate, plant, outside) {
+    beats_every_share(result, :preheat_evaporate, plant, drying, outside)
+  }
+
+  if is_free(plain) or not is_tried(:preheat_evaporate, plant, outside) { return plain }
+  improved_by(plain, :preheat_evaporate, plant, drying, outside)
+}
+
+pub fn without_preheating(plant: Plant, drying: Drying, outside: Air) -> Plan? {
+  claim if result is some(plan) {
+    is_sound(plan, plant, outside)
+      and plan.treatment.is_listed(plant)
+      and plan.treatment != :preheat_evaporate
+      and is_proposed(plan, plant, drying, outside)
+  }
+
+  claim never panics
+  claim beats_all_but_preheating(result, plant, drying, outside)
 
   var best: Plan? = none
   for done, treatment in Treatment.all {
     invariant every earlier: Treatment {
       if Int(earlier) < done
-          and earlier.is_listed(plant)
-          and earlier.is_for(plant.outline, outside) {
+          and earlier != :preheat_evaporate
+          and is_tried(earlier, plant, outside) {
         beats_every_share(best, earlier, plant, drying, outside)
       }
     }
 
     prove Int(treatment) == done
-    if not treatment.is_listed(plant) or not treatment.is_for(plant.outline, outside) { continue }
+    if treatment == :preheat_evaporate or not is_tried(treatment, plant, outside) { continue }
     best = improved_by(best, treatment, plant, drying, outside)
     if is_free(best) { break }
   }

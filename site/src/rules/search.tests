@@ -461,6 +461,13 @@ test "in any plant, no way of preheating beats the search" (seed: u32) {
   outside = Air.capped(dice.below(7000) - 4000, dice.below(outline.least_moisture()))
   found = cheapest(plant, outside)
 
+  // An hour stays in the headline for up to 5 mg.
+  forgone = if found is some(kept) and kept.treatment.is_free_cooling() {
+    plant.price(0, 5)
+  } else {
+    0
+  }
+
   // A coarse grid covers the whole range, and a fine one looks around the search's own plan.
   near = found?.journey.settings else Settings {}
   (heat, room) = (max(near.pretreat, 0), plant.room(near))
@@ -482,7 +489,7 @@ test "in any plant, no way of preheating beats the search" (seed: u32) {
     ),
   ] {
     least = least_cost_by_preheating(plant, outside, share, amounts, rooms) else continue
-    expect found is some(plan) and plan.cost <= least
+    expect found is some(plan) and plan.cost <= least + forgone
   }
 
   // The token amounts that it skips never save more than 30 J and 5 mg.

@@ -4,6 +4,7 @@ pub view Assumptions() {
     <p>
       <b>"How an hour is sorted. "</b>
       "Each listed treatment is tried at its thriftiest, and the hour gets the one that costs least in electricity and water. "
+      "But air isn't preheated just to save 5 mg/kg of water or less, in an hour that outside air could do. "
       "A tie goes to the one that's higher in the table. Switching a stage off strikes out the treatments that need it."
     </p>
     <p>
