@@ -93,7 +93,6 @@ pub proof fn fog_warms_the_air(
   claim enthalpy(fogged, min(moisture, saturation(fogged))) >= heat
 
   warmer_air_has_more_heat(temperature, clear_at, moisture)
-  damper_air_has_more_heat(clear_at, moisture, saturation(clear_at))
   if fogged <= temperature { saturated_heat_rises(fogged, temperature) }
   if fogged > clear_at { saturated_heat_rises(clear_at, fogged - 1) }
 }

@@ -132,4 +132,10 @@ pub proof fn plans_only_drain_what_came_in(plant: Plant, outside: Air) {
   claim if cheapest(plant, outside) is some(plan) {
     plan.journey.drained() <= water_left_behind(plan.journey) + 100 * 50
   }
+
+  // The return air brings back no more than the intake took in, but for that much.
+  if cheapest(plant, outside) is some(plan) {
+    (way, share) = (plan.journey, plan.journey.settings.return_share)
+    prove way.returned.moisture * share <= (way.intake().moisture + 50) * share
+  }
 }

@@ -103,7 +103,6 @@ proof fn warmer_air_wets_less(cooler: Air, warmer: Air, drop: Drop, less: Drop, 
 
   pad_reaches_further(cooler, warmer, pad)
   wetting_follows_enthalpy(cooler, drop, pad)
-  wetting_follows_enthalpy(warmer, less, pad)
   enthalpy_solved(cooler.enthalpy(), theirs.temperature, ours.moisture)
   fall = cooler.temperature - theirs.temperature
   products_keep_order(less, cooler.moisture, fall, cooler.moisture)
@@ -115,8 +114,6 @@ proof fn warmer_air_wets_less(cooler: Air, warmer: Air, drop: Drop, less: Drop, 
       ours.moisture - cooler.moisture,
     )
   }
-
-  prove enthalpy(theirs.temperature, ours.moisture) <= cooler.enthalpy()
 }
 
 pub proof fn wetting_follows_enthalpy(air: Air, wetting: Drop, pad: Percent) {

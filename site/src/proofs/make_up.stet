@@ -62,7 +62,6 @@ pub proof fn predried_and_mixed(
   (air, share) = (predried(plant.outline), settings.return_share)
   predrying_has_one_end(treatment, plant, outside, settings)
   treated_air_is_the_weather(plant, outside, settings)
-  finish_is_no_dearer(treatment, plant, later_stages(settings))
   finish_works(treatment, plant, outside, settings)
   rival_is_matched(treatment, plant, outside, settings)
   more_costs_more(

@@ -162,7 +162,6 @@ pub proof fn nothing_condenses(
   warmer_air_holds_more(room, theirs.returned.temperature)
   prove mixed.moisture <= theirs.intake().moisture < saturation(room)
   mixture_is_as_damp(outside, theirs.returned, settings.return_share)
-  prove theirs.returned.moisture == plant.return_moisture(outside)
   mixture_is_the_blend(plant, outside, settings.return_share, room)
   if not is_clear(mixture, room) {
     fog_is_too_dry(plant, outside, settings.return_share, room)

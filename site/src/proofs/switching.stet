@@ -130,7 +130,6 @@ proof fn plan_still_works(
   claim reaches(treatment, other, outside, settings)
   claim other.cost(other.run(outside, settings)) == one.cost(one.run(outside, settings))
 
-  prove other.allows(settings)
   prove other.run(outside, settings) == one.run(outside, settings)
 }
 

@@ -65,7 +65,6 @@ pub fn Drying.new(plant: Plant) -> Drying {
   coldest = coldest_drying(plant)
   var depths = List<Depth>(), least_efforts = List<Effort>()
   for temperature in coldest..=warmest_drying(plant.outline.top()) {
-    invariant depths.size == temperature - coldest and least_efforts.size == depths.size
     invariant every at, known in depths { known == Depth(plant.outline, coldest + at) }
     invariant every at, least in least_efforts {
       every colder in 0..at + 1 { least <= depths[colder].effort(plant) }

@@ -63,8 +63,6 @@ pub fn blended_temperature(outside: Air, returned: Air, share: Percent) -> Tempe
   spec water = outside.moisture * (100 - share) + returned.moisture * share
   spec dropped = gap * return_weight % weight
   prove heat_of_parts(outside, returned, share)
-    == weight * temperature + dropped + latent_heat * water
-  prove heat_of_parts(outside, returned, share)
     == 100 * enthalpy(temperature, blended_moisture(outside, returned, share))
       + dropped
       + water % 100 * (latent_heat + vapor_heat * temperature)
