@@ -99,6 +99,9 @@ fn misfit_of(dry: Label, damp: Label, measure: Measure) -> Misfit? {
 // cells of any line of units. A column in another kind of unit is only chosen for want of any
 // other.
 pub fn Columns.from_headings(headings: [Text], units: [Text], defaults: Defaults) -> Columns? {
+  // Every failed reading is tried as headings, so it pays to turn those away before finding units.
+  if not headings.any(heading => is_temperature(heading.lower_ascii())) { return none }
+
   labels = labels_of(headings, units)
   positions = List.filled_by(labels.size, at => at)
   temperature = try positions
@@ -139,8 +142,8 @@ fn gives_degrees(cells: [Text], at: Int) -> Bool {
 
 // Which of these columns is in another kind of unit, if these cells are put over them.
 pub fn Columns.misfit_under(self, cells: [Text]) -> Misfit? {
-  labels = labels_of(cells, [])
-  misfit_of(try labels.get(@temperature), try labels.get(@moisture), @measure)
+  labels = labels_of([try cells.get(@temperature), try cells.get(@moisture)], [])
+  misfit_of(labels[0], labels[1], @measure)
 }
 
 // With no headings, a line is two numbers, perhaps after a date and a time. It's none if there are

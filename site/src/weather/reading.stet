@@ -351,6 +351,7 @@ fn layouts_of(lines: [Line], first: Layout, defaults: Defaults) -> List<Layout> 
 fn misfit_layout(line: Line, layout: Layout) -> Layout? {
   if layout is :epw { return none }
   cells = cells_of(line.text, layout)
+  if cells.any(cell => is_time_of_day(cell)) { return none }
   found = columns_of(cells, layout) catch _ { return none }
   Layout.headed(Headings {
     line_number: line.number,

@@ -150,6 +150,10 @@ test "a later table in another kind of unit isn't read by the first one's headin
   expect airs("{first}\n{later}\n14:00,50,45") == [room]
 }
 
+test "a failed reading doesn't end its table, even if it mentions a unit" {
+  expect airs("Time,Temp,RH\n13:00,25,50\n14:00,no power (kW),--\n15:00,25,50") == [room, room]
+}
+
 test "what only looks like a unit leaves a column as it is" {
   for headings in [
     "Temp (outside),RH (0-1 or 0-100)",
