@@ -111,7 +111,7 @@ The search for a plan is also proved never to panic. The other proofs are about 
 - **Changing the shift lets go of a traced hour,** as choosing other weather does. The air stays on the chart but is no longer that hour's, so the journey loses the hour's name, and any playing stops.
 - **The headings** are the first line, of the top thirty, that names the columns and has hours under it. A later table is read by its own headings, though that line is reported as unread. A table with no headings has to be two numbers to a line, perhaps after a date and a time.
 - **Units** come from a column's heading, or else from a line with no numbers directly under the headings, or else from a lone C or F after the column's name, as in `temp_f`, or else from the dialog. So the F in `Hall F temp` is never a unit, and the one in `Temp hall F` only if none is stated. A dew point with none of its own has the temperature's. A line that gives no degrees for those columns, and doesn't rule one out, is reported as unread, and so is one that's split by spaces and hasn't a word for each heading.
-- **A column in another kind of unit is never read.** A temperature or a dew point can only be in °C or °F, and a humidity in %, unless it's called absolute, specific or a ratio. If that leaves a table no column, each of its lines is reported with the reason. So are the lines under any later heading that puts such a unit over a column that's being read. Brackets hold other things than units, so only the common ones are known, such as g/kg, g/m³, gr/lb, ppm, kJ/kg, hPa, kW and K. A unit that isn't known counts as none.
+- **A column in another kind of unit is never read.** A temperature or a dew point can only be in °C or °F, and a humidity in %. One that's called absolute, specific or a ratio is only read if it's stated to be in %, and there's no other. If that leaves a table no column, each of its lines is reported with the reason. So are the lines under any later heading that puts such a unit over a column that's being read. Brackets hold other things than units, so only the common ones are known, such as g/kg, g/m³, gr/lb, ppm, kJ/kg, hPa, kW and K. A unit that isn't known counts as none.
 - **A wet bulb or a dew point is never the temperature,** whether it's spelled out or written as WB or DP.
 - **Humidities are taken as fractions** when every hour of a table has 1.05 or less, and none of those cells has a % sign. The dialog says so. Lines that are left out have no say.
 - **Of several temperature or humidity columns,** one that says outside, outdoor or OA is read first, and one that says indoor, supply, max or the like is read last. Otherwise it's the leftmost, and a humidity before a dew point. The dialog names the two that it read.

@@ -72,7 +72,7 @@ fn Label.could_be_degrees(self) -> Bool { @unit is none | some(:degrees(_)) }
 
 fn Label.could_be(self, measure: Measure) -> Bool {
   match measure {
-    :humidity => @unit is none | some(:percent) and not is_absolute(@name)
+    :humidity => @unit is some(:percent) or (@unit is none and not is_absolute(@name))
     :dew_point => @could_be_degrees()
   }
 }
@@ -111,7 +111,7 @@ pub fn Columns.from_headings(headings: [Text], units: [Text], defaults: Defaults
     .filter(at => is_humidity(labels[at].name) or is_dew_point(labels[at].name))
     .min_by(at => {
       measure = labels[at].measure()
-      (not labels[at].could_be(measure), doubt(labels[at].name), measure != :humidity)
+      (not labels[at].could_be(measure), is_absolute(labels[at].name) and measure == :humidity, doubt(labels[at].name), measure != :humidity)
     })
 
   (dry, damp) = (labels[temperature], labels[moisture])
@@ -187,7 +187,7 @@ fn is_humidity(name: Str) -> Bool {
     and not name.contains("humidex")
 }
 
-// Such a humidity isn't in percent, whether or not its unit is stated.
+// Such a humidity isn't in percent, unless its table says that it is.
 fn is_absolute(name: Str) -> Bool {
   mentions(name, ["ratio", "specific", "absolute"]) or has_word(name, ["abs"])
 }

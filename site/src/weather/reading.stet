@@ -241,7 +241,8 @@ fn layout_named_by(lines: [Line], defaults: Defaults) -> Layout? {
   claim if result is some(:headed(found)) and found.unit_line is some(skipped) {
     lines.get(1) is some(next)
       and next.number == skipped
-      and found.separator.cells(next.text).all(cell => number(cell) is none)
+      and found.units == found.separator.cells(next.text)
+      and found.units.all(cell => number(cell) is none)
   }
 
   line = try lines.first()

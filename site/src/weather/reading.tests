@@ -163,11 +163,15 @@ test "what only looks like a unit leaves a column as it is" {
     `"Temp, °C (LGR S/N: 10)","RH, % (LGR S/N: 10)"`,
     "Hall F temp,Hall F RH",
     "Hall F temp_c,RH",
+    "Operations temp,Operations humidity (%)",
+    "Temp,ABS line RH (%)",
     "Temp/humidity probe (°C),Temp/humidity probe (%)",
   ] {
     expect airs("{headings}\n25,50") == [room]
   }
 
+  expect airs("Temp,Specific humidity (%),RH\n25,1,50") == [room]
+  expect airs("Temp,Abs. humidity,Rel. humidity\n25,11,50") == [room]
   expect airs("Hall F temp (°C),Hall F dew point\n25,10") == [dewy]
   expect airs("AHU-C temp,RH\n77,50", defaults: Defaults { unit: :fahrenheit }) == [room]
 }
