@@ -111,7 +111,12 @@ pub fn Columns.from_headings(headings: [Text], units: [Text], defaults: Defaults
     .filter(at => is_humidity(labels[at].name) or is_dew_point(labels[at].name))
     .min_by(at => {
       measure = labels[at].measure()
-      (not labels[at].could_be(measure), is_absolute(labels[at].name) and measure == :humidity, doubt(labels[at].name), measure != :humidity)
+      (
+        not labels[at].could_be(measure),
+        is_absolute(labels[at].name) and measure == :humidity,
+        doubt(labels[at].name),
+        measure != :humidity,
+      )
     })
 
   (dry, damp) = (labels[temperature], labels[moisture])
