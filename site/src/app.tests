@@ -1,5 +1,5 @@
 import test_tabs { BrowserTab, css, open_tab, wait }
-import ./pointing { open_page, paste_weather, pull, reading, six_hours }
+import ./helpers { enter, open_page, paste_weather, pull, reading, shift_field, six_hours }
 
 with test_tabs
 
@@ -58,13 +58,13 @@ test "a dragged point keeps to its path, and is one step to undo" {
 
 test "a drag straight after a shift is typed keeps the shift, and isn't shifted" {
   tab = open_page()
-  tab.type("Shift the weather by", "2")
+  tab.type(shift_field, "2")
   pull(tab, "Outside", -0.1, 0.0)
   tab.pointer_up()
-  expect (tab.value("Shift the weather by"), tab.value("Outside temperature")) == ("2", "37")
+  expect (tab.value(shift_field), tab.value("Outside temperature")) == ("2", "37")
   expect tab.is_focused("Drag: Outside")
   tab.click("Undo")
-  expect (tab.value("Shift the weather by"), tab.value("Outside temperature")) == ("2", "42")
+  expect (tab.value(shift_field), tab.value("Outside temperature")) == ("2", "42")
 }
 
 test "outside air can't be dragged past saturation" {
@@ -95,8 +95,7 @@ test "a touch that the browser takes over leaves things as they were" {
 
 test "the scales hold still during a drag, and fit again after it" {
   tab = open_page()
-  tab.type("Outside temperature", "58")
-  tab.press("enter")
+  enter(tab, "Outside temperature", "58")
   pull(tab, "Outside", -0.4, -0.3)
   expect tab.texts(css(".across")).last() == "60°"
   tab.pointer_up()
@@ -156,8 +155,7 @@ test "no gesture that's under way loses another tab's change" {
   how = each(Gesture.drag, Gesture.scrub, Gesture.play)
   (first, second) = (open_page(), open_page())
   begin(first, how)
-  second.type("Water price", "9")
-  second.press("enter")
+  enter(second, "Water price", "9")
   finish(first, how)
   expect (first.value("Water price"), second.value("Water price")) == ("9", "9")
 }
@@ -165,8 +163,7 @@ test "no gesture that's under way loses another tab's change" {
 test "undoing in the middle of any gesture takes back just that gesture" {
   set_time_limit(120s)
   tab = open_page()
-  tab.type("Water price", "9")
-  tab.press("enter")
+  enter(tab, "Water price", "9")
   begin(tab, each(Gesture.drag, Gesture.scrub, Gesture.play))
   tab.press("ctrl+z")
   wait(300ms)

@@ -239,7 +239,7 @@ data Trial {
   water_price: Fifths,
 }
 
-// The plant can keep this up: it neither warms, cools nor dampens the room with each pass.
+// The plant can keep this up: the room gets no warmer, cooler, damper or drier with each pass.
 fn lasts(plant: Plant, way: journey.Journey) -> Bool {
   plant.outline.holds(way.intake())
     and plant.can_sustain(way)

@@ -1,5 +1,8 @@
 import test_tabs { BrowserTab, css, open_tab, wait }
-import ../pointing { four_hours, open_page, paste_weather, reading, shift_weather, six_hours }
+import ../helpers {
+  enter, enter_and_wait, four_hours, open_page, paste_weather, reading, set_outside, shift_field,
+  six_hours,
+}
 import ../weather/climates { Climate }
 import ./words { describe }
 
@@ -70,8 +73,7 @@ test "playing the hours doesn't wipe out another tab's change" {
   wait(1s)
   first.click("Play the hours")
   wait(500ms)
-  second.type("Water price", "9")
-  second.press("enter")
+  enter(second, "Water price", "9")
   wait(500ms)
   first.press_in("Drag: Warmest", "right")
   expect (first.value("Water price"), second.value("Water price")) == ("9", "9")
@@ -79,9 +81,7 @@ test "playing the hours doesn't wipe out another tab's change" {
 
 test "Undo takes back the playing, and not the change before it too" {
   tab = open_tab("/")
-  tab.type("Water price", "9")
-  tab.press("enter")
-  wait(1s)
+  enter_and_wait(tab, "Water price", "9")
   tab.click("Play the hours")
   wait(500ms)
   tab.click("Undo")
@@ -92,19 +92,17 @@ test "Undo takes back the playing, and not the change before it too" {
 test "a traced hour has its shifted air, but the shift moves no air that's on the chart" {
   tab = open_tab("/")
   paste_weather(tab, four_hours)
-  shift_weather(tab, "3")
+  enter_and_wait(tab, shift_field, "3")
   for _ in 0..3 { tab.press_in("Hour of the year", "down") }
   expect title(tab) == "Day 1, 02:00" and reading(tab, "Outside") == "38.0 °C · 7.0 g/kg · 17%"
   expect tab.is_visible("Fit for the servers, at $8.90 an hour")
 
-  shift_weather(tab, "0")
+  enter_and_wait(tab, shift_field, "0")
   expect title(tab) == "The journey" and reading(tab, "Outside") == "38.0 °C · 7.0 g/kg · 17%"
   expect tab.is_visible("Fit for the servers, at $8.90 an hour")
 
-  shift_weather(tab, "3")
-  tab.type("Outside temperature", "35")
-  tab.type("Outside humidity", "20")
-  tab.press("enter")
+  enter_and_wait(tab, shift_field, "3")
+  set_outside(tab, "35", "20")
   expect tab.texts(css(".verdict :is(h3, b)"))
     == ["Fit for the servers, at $2.88 an hour", "Evaporate"]
 }
@@ -113,26 +111,26 @@ test "a traced hour has its shifted air, but the shift moves no air that's on th
 test "playing straight after a shift is typed gives shifted hours, until the shift changes" {
   tab = open_tab("/")
   paste_weather(tab, four_hours)
-  tab.type("Shift the weather by", "3")
+  tab.type(shift_field, "3")
   tab.click("Play the hours")
   expect tab.value("Outside temperature") == "28"
   wait(130ms)
   expect tab.value("Outside temperature") == "19"
-  shift_weather(tab, "5")
+  enter_and_wait(tab, shift_field, "5")
   expect tab.value("Outside temperature") == "19" and tab.is_visible("Play the hours")
   tab.click("Undo")
-  expect tab.value("Shift the weather by") == "3"
+  expect tab.value(shift_field) == "3"
 }
 
 test "pressing the calendar straight after a shift is typed traces the shifted hour" {
   tab = open_page()
   paste_weather(tab, four_hours)
-  tab.type("Shift the weather by", "3")
+  tab.type(shift_field, "3")
   tab.point_at("Hour of the year", 50.0, tab.bounding_box("Hour of the year").height * 2.5 / 24.0)
   tab.pointer_down()
   tab.pointer_up()
   wait(1s)
-  expect (tab.value("Shift the weather by"), title(tab), tab.value("Outside temperature"))
+  expect (tab.value(shift_field), title(tab), tab.value("Outside temperature"))
     == ("3", "Day 1, 02:00", "38")
   tab.press("down")
   expect tab.value("Outside temperature") == "29"

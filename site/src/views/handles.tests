@@ -1,5 +1,5 @@
 import test_tabs { BrowserTab, css, open_tab, wait }
-import ../pointing { open_page, pull }
+import ../helpers { open_page, pull, set_outside }
 
 with test_tabs
 
@@ -40,9 +40,7 @@ test "grips and labels keep clear of each other, in a large window or a small on
     ("0", "44", "8"), ("50", "0", "80"), ("0", "27", "28"), ("30", "-20", "70"),
   ] {
     tab.type("Least outside air", least)
-    tab.type("Outside temperature", temperature)
-    tab.type("Outside humidity", humidity)
-    tab.press("enter")
+    set_outside(tab, temperature, humidity)
     wait(1s)
     expect overlapping(tab) == []
   }

@@ -1,5 +1,5 @@
 import test_tabs { BrowserTab, css, open_tab, wait }
-import ../pointing { four_hours, paste_weather, shift_weather, six_hours }
+import ../helpers { enter, enter_and_wait, four_hours, paste_weather, shift_field, six_hours }
 import ../rules/plant { Plant }
 import ../rules/year { sort_hours, tally }
 import ../weather/climates { Climate }
@@ -55,7 +55,10 @@ test "the headline names the shift, and never shows one shift's hours under anot
   cooler = "Outside air does the job for 3 of 4 hours 3.0 °C cooler 75.0% with no chiller or heater"
   expect answer(tab) == real
   for (degrees, expected) in [("3", warmer), ("-3", cooler), ("3", warmer), ("0", real)] {
-    always(() => [real, warmer, cooler].has(answer(tab)), () => shift_weather(tab, degrees))
+    always(
+      () => [real, warmer, cooler].has(answer(tab)),
+      () => enter_and_wait(tab, shift_field, degrees),
+    )
     expect answer(tab) == expected
   }
 }
@@ -63,11 +66,8 @@ test "the headline names the shift, and never shows one shift's hours under anot
 test "shifts from two tabs, with no pause for sorting, end in the last one's counts" {
   set_time_limit(120s)
   (first, second) = (open_tab("/"), open_tab("/"))
-  first.type("Shift the weather by", "7")
-  first.press("enter")
-  second.type("Shift the weather by", "-0.1")
-  second.press("enter")
-  wait(1s)
+  enter(first, shift_field, "7")
+  enter_and_wait(second, shift_field, "-0.1")
 
   airs = Climate.desert.year().shifted(-1).hours.map(hour => hour.air)
   expected = tally(sort_hours(Plant {}, airs)).map(row => row.hours).filter(hours => hours > 0)

@@ -1,33 +1,27 @@
 import test_tabs { BrowserTab, css, open_tab, wait }
-import ../pointing { open_page, pull, reading }
+import ../helpers { enter, open_page, pull, reading, set_outside }
 
 with test_tabs
 
-fn figures(tab: BrowserTab, card: Str) -> List<Text> {
+fn card_figures(tab: BrowserTab, card: Str) -> List<Text> {
   tab.texts(css("{card} :is(.effort, dt, dd)"))
 }
 
 fn verdict(tab: BrowserTab) -> List<Text> { tab.texts(css(".verdict > *")) }
 
-fn set_outside(tab: BrowserTab, temperature: Str, humidity: Str) {
-  tab.type("Outside temperature", temperature)
-  tab.type("Outside humidity", humidity)
-  tab.press("enter")
-}
-
 // These figures were worked out in floating point, apart from the page's code. They agree with it
 // to a part in a thousand, which is what rounding air to a hundredth of a degree costs.
 test "each leg shows its energy, water and outside air" {
   tab = open_tab("/")
-  expect figures(tab, ".card-pretreat")
+  expect card_figures(tab, ".card-pretreat")
     == ["chills by 5.0 °C", "Cooling", "258 kW", "Electricity", "64.6 kW", "Drained", "0 L/h"]
-  expect figures(tab, ".card-mix")
+  expect card_figures(tab, ".card-mix")
     == ["50% return air", "Outside air", "50.0 kg/s", "Heat from outside", "104 kW"]
-  expect figures(tab, ".card-evaporate")
+  expect card_figures(tab, ".card-evaporate")
     == ["by 8.0 °C", "Cooling", "824 kW", "Water used", "1,161 L/h"]
-  expect figures(tab, ".card-chill")
+  expect card_figures(tab, ".card-chill")
     == ["by 13.0 °C", "Cooling", "2,714 kW", "Electricity", "679 kW", "Drained", "1,945 L/h"]
-  expect figures(tab, ".card-reheat")
+  expect card_figures(tab, ".card-reheat")
     == ["by 10.0 °C", "Heating", "1,026 kW", "Electricity", "1,026 kW"]
 
   // 1,769 kW at 12 cents, and 1.161 cubic meters at $2.50.
@@ -37,8 +31,7 @@ test "each leg shows its energy, water and outside air" {
 // These are a fifth of the figures above, which are for 100 kg/s.
 test "each leg's demands follow the airflow" {
   tab = open_tab("/")
-  tab.type("Airflow", "20")
-  tab.press("enter")
+  enter(tab, "Airflow", "20")
   expect tab.texts(css(".journey li dd")) == [
     "51.7 kW", "12.9 kW", "0 L/h", "10.0 kg/s", "20.7 kW", "165 kW", "232 L/h", "543 kW", "136 kW",
     "389 L/h", "205 kW", "205 kW",
@@ -69,7 +62,7 @@ test "the cheapest journey follows the outside air, until a leg is set by hand" 
   set_outside(tab, "5", "80")
   expect verdict(tab)[0] == "Fit for the servers, at no cost"
   expect verdict(tab)[2] == "The cheapest listed treatment is Mix."
-  expect figures(tab, ".card-mix")
+  expect card_figures(tab, ".card-mix")
     == ["68% return air", "Outside air", "32.0 kg/s", "Cooling", "1,014 kW"]
 
   tab.type("How much to reheat", "20")
@@ -98,7 +91,8 @@ fn temperatures(tab: BrowserTab, grips: [Str]) -> List<Text> {
 test "a cold hour's chart and figures have the heater making up what the servers don't give" {
   tab = open_cheapest("50", "0", "80")
   expect temperatures(tab, ["Return", "Mix", "Reheat"]) == ["28.0", "14.0", "18.0"]
-  expect figures(tab, ".card-reheat") == ["by 4.0 °C", "Heating", "405 kW", "Electricity", "405 kW"]
+  expect card_figures(tab, ".card-reheat")
+    == ["by 4.0 °C", "Heating", "405 kW", "Electricity", "405 kW"]
   expect verdict(tab) == [
     "Fit for the servers, at $48.55 an hour",
     "18.0 °C · 3.0 g/kg · 24%",
@@ -114,23 +108,24 @@ test "a cold hour's chart and figures have the heater making up what the servers
 
 test "each leg's figures follow from return air that follows the intake" {
   tab = open_cheapest("0", "20", "40")
-  expect temperatures(tab, ["Return"]) == ["30.0"] and figures(tab, ".card-mix")[4] == "1,017 kW"
+  expect temperatures(tab, ["Return"]) == ["30.0"]
+    and card_figures(tab, ".card-mix")[4] == "1,017 kW"
   set_outside(tab, "-20", "70")
   expect verdict(tab)[2].ends_with("Mix + evaporate.")
-    and figures(tab, ".card-evaporate")[4] == "83.9 L/h"
+    and card_figures(tab, ".card-evaporate")[4] == "83.9 L/h"
   set_outside(tab, "35", "20")
   expect verdict(tab)[2].ends_with("is Evaporate.")
-    and figures(tab, ".card-evaporate")[4] == "1,150 L/h"
+    and card_figures(tab, ".card-evaporate")[4] == "1,150 L/h"
   set_outside(tab, "32", "70")
-  expect verdict(tab)[2].ends_with("Mix + chill.") and figures(tab, ".card-chill")[4] == "257 kW"
+  expect verdict(tab)[2].ends_with("Mix + chill.")
+    and card_figures(tab, ".card-chill")[4] == "257 kW"
 
-  tab.type("Least outside air", "20")
-  tab.press("enter")
+  enter(tab, "Least outside air", "20")
   tab.click("Make-up unit")
   expect verdict(tab)[0].ends_with("$172 an hour") and verdict(tab)[2].ends_with("Chill + reheat.")
   expect temperatures(tab, ["Reheat", "Return"]) == ["23.2", "33.2"]
-  expect figures(tab, ".card-chill")[4..] == ["595 kW", "Drained", "755 L/h"]
-  expect figures(tab, ".card-reheat")[4] == "840 kW"
+  expect card_figures(tab, ".card-chill")[4..] == ["595 kW", "Drained", "755 L/h"]
+  expect card_figures(tab, ".card-reheat")[4] == "840 kW"
 }
 
 test "moving the return point sets the servers' rise from the intake" {
@@ -170,7 +165,7 @@ const drier = "It can't last, since the room would get drier with each pass."
 
 test "a journey that dries recirculated air is said not to last" {
   tab = open_cheapest("0", "28", "80")
-  expect figures(tab, ".card-mix")[0] == "100% return air"
+  expect card_figures(tab, ".card-mix")[0] == "100% return air"
   tab.type("How much to chill", "3000")
   expect verdict(tab)[0] == "The intake is too cold" and verdict(tab)[2] == drier
   tab.type("How much to reheat", "2000")
@@ -186,17 +181,17 @@ test "fog in the mixing box shows as drained water" {
   for _ in 0..40 { tab.press_in("Drag: Lowest dew point", "up") }
   set_outside(tab, "-30", "100")
   tab.type("How much to mix", "20")
-  expect reading(tab, "Mix").ends_with("100%") and figures(tab, ".card-mix").has("Drained")
+  expect reading(tab, "Mix").ends_with("100%") and card_figures(tab, ".card-mix").has("Drained")
 }
 
 // The make-up unit was chilling, so its leg goes too.
 test "switching a stage off takes away its leg, and can leave air unreachable" {
   tab = open_tab("/")
   tab.click("Chiller")
-  expect figures(tab, ".card-chill") == ["switched off"] and tab.count(css(".leg")) == 3
+  expect card_figures(tab, ".card-chill") == ["switched off"] and tab.count(css(".leg")) == 3
   expect verdict(tab)[3] == "Unreachable: no listed treatment brings this air in."
   tab.click("Chiller")
-  expect figures(tab, ".card-chill")[0] == "by 13.0 °C"
+  expect card_figures(tab, ".card-chill")[0] == "by 13.0 °C"
 }
 
 test "an entry that's out of range is brought into it, and a blank one changes nothing" {
@@ -215,7 +210,7 @@ test "Pretreat stops at the coil's coldest air, and is billed for the outside ai
   tab.pointer_up()
   expect reading(tab, "Pretreat") == "7.0 °C · 6.2 g/kg · 100%"
   expect reading(tab, "Return").contains("6.2 g/kg")
-  expect figures(tab, ".card-pretreat")
+  expect card_figures(tab, ".card-pretreat")
     == ["chills by 25.0 °C", "Cooling", "3,183 kW", "Electricity", "796 kW", "Drained", "2,687 L/h"]
 
   tab.type("How much to mix", "75")
@@ -232,14 +227,14 @@ test "with the chiller off, Pretreat can only heat, and that's undone and saved 
   tab.type("How much to mix", "50")
   tab.click("Chiller")
   tab.press_in("Drag: Pretreat", "left")
-  expect figures(tab, ".card-pretreat")[0] == "idle"
+  expect card_figures(tab, ".card-pretreat")[0] == "idle"
   expect tab.attribute("How much to pretreat", "min") == "0"
   tab.type("How much to pretreat", "2800")
   tab.press_in("Drag: Pretreat", "left")
   expect temperatures(tab, ["Pretreat"]) == ["59.5"]
   tab.click("Undo")
   tab.reload()
-  expect figures(tab, ".card-pretreat")
+  expect card_figures(tab, ".card-pretreat")
     == ["heats by 28.0 °C", "Heating", "1,463 kW", "Electricity", "1,463 kW"]
 }
 
@@ -257,7 +252,7 @@ test "muggy outside air is dried before it's mixed" {
   expect temperatures(tab, ["Pretreat", "Return", "Mix", "Chill"])
     == ["15.0", "37.0", "32.6", "27.0"]
   expect tab.texts(css(".card-pretreat dd")) == ["886 kW", "222 kW", "755 L/h"]
-  expect figures(tab, ".card-mix")[0] == "80% return air"
+  expect card_figures(tab, ".card-mix")[0] == "80% return air"
   expect tab.texts(css(".card-chill dd")) == ["574 kW", "144 kW", "0 L/h"]
   tab.click("Heater")
   expect plan_of(tab) == "Predry + mix, at $43.81 an hour"
@@ -271,9 +266,8 @@ test "the least outside air decides how muggy air is dried" {
     ("70", "Predry + reheat, at $127 an hour", "2,643 L/h", "23.2 °C"),
     ("100", "Chill + reheat, at $234 an hour", "0 L/h", "23.2 °C"),
   ] {
-    tab.type("Least outside air", least)
-    tab.press("enter")
-    expect (plan_of(tab), figures(tab, ".card-pretreat")[6]) == (plan, drained)
+    enter(tab, "Least outside air", least)
+    expect (plan_of(tab), card_figures(tab, ".card-pretreat")[6]) == (plan, drained)
     expect verdict(tab)[1].starts_with(intake)
   }
 }
@@ -281,7 +275,7 @@ test "the least outside air decides how muggy air is dried" {
 test "cool, damp air is predried to do the chiller's work" {
   tab = open_cheapest("0", "20", "85")
   expect plan_of(tab) == "Predry + mix, at $13.38 an hour"
-  expect figures(tab, ".card-mix")[0] == "54% return air"
+  expect card_figures(tab, ".card-mix")[0] == "54% return air"
   tab.click("Make-up unit")
   expect plan_of(tab) == "Mix + chill, at $30.78 an hour"
 }
@@ -302,11 +296,12 @@ test "cold, dry outside air is heated so that the pad can wet it" {
     == ["4,174 kW", "4,174 kW", "347 kW", "493 L/h"]
 }
 
-test "Pretreat is idle where the older treatments are cheapest" {
+test "Pretreat is idle when Reheat or Evaporate is cheapest without it" {
   tab = open_cheapest("50", "0", "80")
-  expect (plan_of(tab), figures(tab, ".card-pretreat")[0]) == ("Reheat, at $48.55 an hour", "idle")
+  expect (plan_of(tab), card_figures(tab, ".card-pretreat")[0])
+    == ("Reheat, at $48.55 an hour", "idle")
   set_outside(tab, "35", "20")
-  expect plan_of(tab).starts_with("Evaporate,") and figures(tab, ".card-pretreat")[0] == "idle"
+  expect plan_of(tab).starts_with("Evaporate,") and card_figures(tab, ".card-pretreat")[0] == "idle"
 }
 
 fn bottom_of(tab: BrowserTab, selector: Str) -> F64 {
@@ -337,5 +332,5 @@ test "Pretreat's slider catches at idle" {
   tab.point_at("How much to pretreat", 8.0 + (width - 16.0) * 35.0 / 53.0 + 3.0, 9.0)
   tab.pointer_down()
   tab.pointer_up()
-  expect figures(tab, ".card-pretreat")[0] == "idle"
+  expect card_figures(tab, ".card-pretreat")[0] == "idle"
 }

@@ -1,11 +1,7 @@
 import test_tabs { BrowserTab, css, open_tab, wait }
-import ../pointing { paste_weather, six_hours }
+import ../helpers { findings, legend, paste_weather, preview_weather, six_hours, total_cost }
 
 with test_tabs
-
-fn legend(tab: BrowserTab) -> List<Text> { tab.texts(css(".legend li")) }
-
-fn findings(tab: BrowserTab) -> List<Text> { tab.texts(css(".findings :is(p, li)")) }
 
 test "pasted hours are sorted, counted, and still there after a reload" {
   tab = open_tab("/")
@@ -41,8 +37,7 @@ test "the year is sorted again when the plant or the outline changes" {
 
 test "bad lines are named before sorting, and owned up to afterward" {
   tab = open_tab("/")
-  tab.click("Paste weather")
-  tab.type("Hourly weather", "20,40\n-3.5,90\noops,1\n20,400")
+  preview_weather(tab, "20,40\n-3.5,90\noops,1\n20,400")
   expect findings(tab) == [
     "2 hours, from −3.5 °C to 20.0 °C and 40% to 90% humidity.",
     "2 lines can't be read, and will be left out:",
@@ -56,8 +51,7 @@ test "bad lines are named before sorting, and owned up to afterward" {
 
 test "lines above the headings are named and owned up to as well" {
   tab = open_tab("/")
-  tab.click("Paste weather")
-  tab.type("Hourly weather", "Site A\n20,40\n21,45\ntemp,rh\n22,40")
+  preview_weather(tab, "Site A\n20,40\n21,45\ntemp,rh\n22,40")
   expect findings(tab)[1..] == [
     "3 lines can't be read, and will be left out:",
     "Line 1 is above the headings.",
@@ -71,9 +65,8 @@ test "lines above the headings are named and owned up to as well" {
 
 test "further readings in an hour are counted apart from the lines that can't be read" {
   tab = open_tab("/")
-  tab.click("Paste weather")
-  tab.type(
-    "Hourly weather",
+  preview_weather(
+    tab,
     "time,temp,rh\n2026-07-01 00:00,M,M\n2026-07-01 00:20,21,40\n2026-07-01 00:40,22,40",
   )
   expect findings(tab) == [
@@ -89,8 +82,7 @@ test "further readings in an hour are counted apart from the lines that can't be
 
 test "humidities that were taken as fractions are owned up to" {
   tab = open_tab("/")
-  tab.click("Paste weather")
-  tab.type("Hourly weather", "temp,humidity\n25,0.5\n28,40")
+  preview_weather(tab, "temp,humidity\n25,0.5\n28,40")
   expect findings(tab).size == 1
   tab.type("Hourly weather", "temp,humidity\n25,0.5\n28,0.89")
   expect findings(tab) == [
@@ -104,9 +96,8 @@ test "humidities that were taken as fractions are owned up to" {
 
 test "a line of units is used and named, and isn't a line that can't be read" {
   tab = open_tab("/")
-  tab.click("Paste weather")
   logged = "Time,Temp,RH\n,°F,%\n1:00,50,50\n"
-  tab.type("Hourly weather", logged)
+  preview_weather(tab, logged)
   expect findings(tab) == [
     "1 hour, from 10.0 °C to 10.0 °C and 50% to 50% humidity. Read from “Temp” and “RH”.",
     "Line 2 was read as units.",
@@ -119,8 +110,7 @@ test "a table with no column in a usable unit can't be sorted, and the dialog sa
   (text, line) =
     each(("Temp,Humidity\n°C,g/kg\n26,14.8", 3), ("Temp (F),Humidity (gr/lb)\n78.8,103", 2))
   tab = open_tab("/")
-  tab.click("Paste weather")
-  tab.type("Hourly weather", text)
+  preview_weather(tab, text)
   expect findings(tab).last()
     == "Line {line} has a humidity that isn't relative, or is in a unit other than %."
   expect tab.is_disabled("Sort the hours")
@@ -135,25 +125,23 @@ test "an hour is sorted in the units that its table states" {
 
   tab = open_tab("/")
   paste_weather(tab, text)
-  expect legend(tab) == [treatment] and tab.texts(css(".stats dd")).last() == cost
+  expect legend(tab) == [treatment] and total_cost(tab) == cost
 }
 
 test "a spreadsheet's closing line is reported, and isn't billed" {
   label = each("Average", "Minimum", "Maximum", "Total")
   tab = open_tab("/")
-  tab.click("Paste weather")
-  tab.type("Hourly weather", "Time,Temp,RH\n13:00,26,70\n14:00,30,70\n{label},28,70")
+  preview_weather(tab, "Time,Temp,RH\n13:00,26,70\n14:00,30,70\n{label},28,70")
   expect findings(tab).last() == "Line 4 looks like an average or a total, and not an hour."
   tab.click("Sort 2 hours")
   wait(1s)
-  expect tab.texts(css(".stats dd")).last() == "$60.59"
+  expect total_cost(tab) == "$60.59"
 }
 
 // No list of headings knows every rival, so the person has to be able to see the choice.
 test "the columns that were read are named before sorting" {
   tab = open_tab("/")
-  tab.click("Paste weather")
-  tab.type("Hourly weather", "Wind,Roof RH,Roof temp,Yard temp\n3,40,20,21")
+  preview_weather(tab, "Wind,Roof RH,Roof temp,Yard temp\n3,40,20,21")
   expect findings(tab) == [
     "1 hour, from 20.0 °C to 20.0 °C and 40% to 40% humidity. Read from “Roof temp” and “Roof RH”.",
   ]

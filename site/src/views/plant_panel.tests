@@ -1,23 +1,13 @@
 import test_tabs { BrowserTab, css, open_tab, wait }
-import ../pointing { paste_weather, reading }
+import ../helpers { enter_and_wait, legend, paste_weather, reading, total_cost }
 
 with test_tabs
-
-fn enter(tab: BrowserTab, label: Str, text: Str) {
-  tab.type(label, text)
-  tab.press("enter")
-  wait(1s)
-}
-
-fn legend(tab: BrowserTab) -> List<Text> { tab.texts(css(".legend li")) }
-
-fn cost(tab: BrowserTab) -> Text { tab.texts(css(".stats dd"))[3] }
 
 test "a preset sets the edges, and a typed edge can't cross its opposite" {
   tab = open_tab("/")
   tab.type("ASHRAE class", "A2")
   expect (tab.value("Warmest"), reading(tab, "Highest dew point")) == ("35", "21.0 °C")
-  enter(tab, "Coolest", "50")
+  enter_and_wait(tab, "Coolest", "50")
   expect (tab.value("Coolest"), tab.value("ASHRAE class")) == ("34", "")
 }
 
@@ -27,33 +17,33 @@ test "prices decide which treatment is cheapest" {
   expect legend(tab) == ["Evaporate 1"]
 
   // Chilling by seven degrees takes 709 kW, which is 177.4 kW of electricity.
-  enter(tab, "Water price", "30")
-  expect legend(tab) == ["Chill 1"] and cost(tab) == "$21.29"
-  enter(tab, "Electricity price", "0.24")
-  expect legend(tab) == ["Evaporate 1"] and cost(tab) == "$30.02"
-  enter(tab, "Chiller performance", "8")
-  expect cost(tab) == "$21.29"
-  enter(tab, "Airflow", "50")
-  expect cost(tab) == "$10.64"
-  enter(tab, "Electricity price", "0.065")
-  expect tab.value("Electricity price") == "0.065" and cost(tab) == "$2.88"
+  enter_and_wait(tab, "Water price", "30")
+  expect legend(tab) == ["Chill 1"] and total_cost(tab) == "$21.29"
+  enter_and_wait(tab, "Electricity price", "0.24")
+  expect legend(tab) == ["Evaporate 1"] and total_cost(tab) == "$30.02"
+  enter_and_wait(tab, "Chiller performance", "8")
+  expect total_cost(tab) == "$21.29"
+  enter_and_wait(tab, "Airflow", "50")
+  expect total_cost(tab) == "$10.64"
+  enter_and_wait(tab, "Electricity price", "0.065")
+  expect tab.value("Electricity price") == "0.065" and total_cost(tab) == "$2.88"
 }
 
 test "the plant's limits decide what can be reached" {
   tab = open_tab("/")
   paste_weather(tab, "34,12\n30,70")
-  enter(tab, "Pad efficiency", "20")
-  enter(tab, "Least outside air", "20")
+  enter_and_wait(tab, "Pad efficiency", "20")
+  enter_and_wait(tab, "Least outside air", "20")
   expect legend(tab) == ["Evaporate + chill 1", "Predry + mix 1"]
-  enter(tab, "Coil's coldest air", "16")
+  enter_and_wait(tab, "Coil's coldest air", "16")
   expect legend(tab) == ["Evaporate + chill 1", "Unreachable 1"]
-  enter(tab, "Servers warm it by", "15")
+  enter_and_wait(tab, "Servers warm it by", "15")
   expect reading(tab, "Return").starts_with("40.0 °C")
 }
 
 test "a reset can be undone" {
   tab = open_tab("/")
-  enter(tab, "Airflow", "0")
+  enter_and_wait(tab, "Airflow", "0")
   tab.click("Reset the journey and settings")
   expect tab.value("Airflow") == "100"
   tab.click("Undo")
@@ -61,12 +51,12 @@ test "a reset can be undone" {
 }
 
 // This is what the page saved before it had a make-up unit.
-const saved_before = `{"plant":{"server_rise":1000,"outline":{"coolest":1800,"warmest":2700,"driest":-900,"dampest":1500,"humidity":60},"switched_off":[],"most_return":99,"pad":90,"coil":700,"performance":40,"electricity_price":120,"water_price":250},"airflow":100,"outside":{"temperature":4200,"moisture":15000}}`
+const saved_before_the_unit = `{"plant":{"server_rise":1000,"outline":{"coolest":1800,"warmest":2700,"driest":-900,"dampest":1500,"humidity":60},"switched_off":[],"most_return":99,"pad":90,"coil":700,"performance":40,"electricity_price":120,"water_price":250},"airflow":100,"outside":{"temperature":4200,"moisture":15000}}`
 
 test "the make-up unit starts on, but is off in older settings until they're reset" {
   tab = open_tab("/")
   expect tab.is_checked("Make-up unit")
-  tab.store(:local, "study", saved_before.replace("[]", `["evaporate"]`))
+  tab.store(:local, "study", saved_before_the_unit.replace("[]", `["evaporate"]`))
   tab.reload()
   expect ["Make-up unit", "Evaporative pad", "Chiller"].map(unit => tab.is_checked(unit))
     == [false, false, true]
@@ -78,17 +68,17 @@ test "the make-up unit starts on, but is off in older settings until they're res
 test "older settings keep their cost until the make-up unit is switched on" {
   set_time_limit(120s)
   tab = open_tab("/")
-  tab.store(:local, "study", saved_before)
+  tab.store(:local, "study", saved_before_the_unit)
   tab.store(:local, "source", `{"climate":"tropical"}`)
   tab.reload()
   wait(1s)
-  expect cost(tab) == "$1,358,656"
+  expect total_cost(tab) == "$1,358,656"
   for (button, dollars) in [
     ("Make-up unit", "$252,225"), ("Undo", "$1,358,656"), ("Redo", "$252,225"),
   ] {
     tab.click(button)
     wait(1s)
-    expect cost(tab) == dollars
+    expect total_cost(tab) == dollars
   }
 
   tab.reload()

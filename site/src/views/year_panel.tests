@@ -1,5 +1,5 @@
 import test_tabs { BrowserTab, css, open_tab, wait }
-import ../pointing { paste_weather, reading, six_hours }
+import ../helpers { download, enter, paste_weather, reading, six_hours, totals }
 
 with test_tabs
 
@@ -17,7 +17,7 @@ fn rows(tab: BrowserTab) -> List<Text> {
 test "the totals and the table add up what each hour uses" {
   tab = open_tab("/")
   paste_weather(tab, six_hours)
-  expect tab.texts(css(".stats dd")) == ["0.4 MWh", "1.0 m³", "0.4 m³", "$47.48"]
+  expect totals(tab) == ["0.4 MWh", "1.0 m³", "0.4 m³", "$47.48"]
   expect rows(tab).filter(row => not row.contains("| 0 | 0% |")) == [
     "Outside air alone | 1 | 16.7% | 0 | 0 | 0 | $0",
     "Mix | 2 | 33.3% | 0 | 0 | 0 | $0",
@@ -34,7 +34,7 @@ test "an hour that's dried pays for its reheating, and shows its drained water" 
   tab.click("Return dampers")
   paste_weather(tab, "30,70")
   expect rows(tab).has("Chill + reheat | 1 | 100% | 1,745 | 0 | 2,932 | $209")
-  expect tab.texts(css(".stats dd")) == ["1.7 MWh", "0 m³", "2.9 m³", "$209"]
+  expect totals(tab) == ["1.7 MWh", "0 m³", "2.9 m³", "$209"]
 }
 
 // These are a fifth of the figures above, which are for 100 kg/s.
@@ -42,9 +42,8 @@ test "the totals, both tables and the download follow the airflow" {
   tab = open_tab("/")
   tab.click("Return dampers")
   paste_weather(tab, "30,70\n34,12")
-  tab.type("Airflow", "20")
-  tab.press("enter")
-  expect tab.texts(css(".stats dd")) == ["0.3 MWh", "0.2 m³", "0.6 m³", "$42.39"]
+  enter(tab, "Airflow", "20")
+  expect totals(tab) == ["0.3 MWh", "0.2 m³", "0.6 m³", "$42.39"]
   expect rows(tab).filter(row => not row.contains("| 0 | 0% |")) == [
     "Evaporate | 1 | 50.0% | 0 | 200 | 0 | $0.50",
     "Chill + reheat | 1 | 50.0% | 349 | 0 | 586 | $41.89",
@@ -52,8 +51,7 @@ test "the totals, both tables and the download follow the airflow" {
 
   tab.click("Hour by hour")
   expect rows(tab)[0] == "Day 1, 00:00 | 30.0 °C | 70% | Chill + reheat | 349 | 0 | 586 | $41.89"
-  tab.click("Download all")
-  expect tab.downloads()[0].text().lines()[..2] == [
+  expect download(tab)[..2] == [
     "Time,Temperature (C),Humidity (%),Treatment,Electricity (kWh),Water (L),Drained (L),Cost ($)",
     `"Day 1, 00:00","30.00","70.0","Chill + reheat","349.08","0.00","586.44","41.89"`,
   ]
@@ -82,8 +80,7 @@ test "each hour is listed, can be traced, and can be downloaded" {
   tab.click("noon")
   expect reading(tab, "Evaporate").starts_with("27.0 °C")
 
-  tab.click("Download all")
-  expect tab.downloads()[0].text().lines()[1..] == [
+  expect download(tab)[1..] == [
     `"'=1+1","-2.00","80.0","Mix","0.00","0.00","0.00","0.00"`,
     "noon,34.00,12.0,Evaporate,0.00,1000.80,0.00,2.50",
   ]
@@ -93,18 +90,14 @@ test "an unreachable hour isn't downloaded as a free one" {
   tab = open_tab("/")
   tab.click("Chiller")
   paste_weather(tab, "date,temp,rh\nnoon,30,70")
-  tab.click("Hour by hour")
-  tab.click("Download all")
-  expect tab.downloads()[0].text().lines()[1..] == ["noon,30.00,70.0,Unreachable,,,,"]
+  expect download(tab)[1..] == ["noon,30.00,70.0,Unreachable,,,,"]
 }
 
 // By hand: this air holds 78 mg more than the outline, and 100 kg/s of it is dried.
 test "the little water that 1% of outside air gives up is counted" {
   tab = open_tab("/")
-  tab.type("Least outside air", "1")
-  tab.press("enter")
-  tab.type("Airflow", "10000")
-  tab.press("enter")
+  enter(tab, "Least outside air", "1")
+  enter(tab, "Airflow", "10000")
   paste_weather(tab, "temp,dew point\n45,15.11")
   expect rows(tab)
     .any(row => row.starts_with("Predry + mix | 1 |") and row.contains("| 0 | 28.1 |"))
@@ -113,8 +106,7 @@ test "the little water that 1% of outside air gives up is counted" {
 // By hand: the night is heated by 37.1 degrees, which for 70 kg/s is 2,620 kW.
 test "the make-up unit's treatments are listed last, are downloaded, and aren't in the headline" {
   tab = open_tab("/")
-  tab.type("Least outside air", "70")
-  tab.press("enter")
+  enter(tab, "Least outside air", "70")
   paste_weather(tab, "date,temp,rh\nnoon,32,70\nnight,-20,70")
   expect rows(tab)[8..].map(row => row.split_text(" | ").list()[..2].join(": ")) == [
     "Chill + reheat: 0",
@@ -124,9 +116,7 @@ test "the make-up unit's treatments are listed last, are downloaded, and aren't 
     "Unreachable: 0",
   ]
   expect tab.texts(css(".answer b")) == ["0"]
-  tab.click("Hour by hour")
-  tab.click("Download all")
-  expect tab.downloads()[0].text().lines()[1..] == [
+  expect download(tab)[1..] == [
     `"noon","32.00","70.0","Predry + reheat","1056.30","0.00","2643.48","126.76"`,
     `"night","-20.00","70.0","Preheat + evaporate","2620.10","346.32","0.00","315.28"`,
   ]
@@ -144,14 +134,11 @@ test "an hour with little outside air drains little, in the download and when it
     ("Highest humidity", "40"),
     ("Chiller performance", "9"),
   ] {
-    tab.type(field, amount)
-    tab.press("enter")
+    enter(tab, field, amount)
   }
 
   paste_weather(tab, "28,80")
-  tab.click("Hour by hour")
-  tab.click("Download all")
-  expect tab.downloads()[0].text().lines()[1..]
+  expect download(tab)[1..]
     == [`"Day 1, 00:00","28.00","80.0","Chill + reheat","1790.60","0.00","43.92","214.87"`]
   tab.click("Day 1, 00:00")
   expect tab.texts(css(".card-chill dd")).last() == "43.9 L/h"
