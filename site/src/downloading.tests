@@ -1,18 +1,17 @@
 // Download all gives the year that was chosen at the click, however soon that comes after a change.
 import test_tabs { BrowserTab, css, open_tab, wait }
 import ./helpers {
-  download_hours, downloaded_lines, four_hours, hours_in, paste_weather, preview_weather,
+  download_hours, downloaded_lines, four_hours, hours_in, paste_weather, preview_weather, rows_in,
   shift_field,
 }
 
 with test_tabs
 
 // The number of hours that outside air does in a downloaded year, and their dollars.
-fn added_up(hours: [Text]) -> (Size, F64) {
-  rows = hours.map(hour => hour.split_text(" | ").list().map(cell => Text(cell)))
+fn added_up(rows: [List<Text>]) -> (Size, F64) {
   (
-    rows.count(row => row[2] is "Outside air alone" | "Mix" | "Evaporate" | "Mix + evaporate"),
-    rows.sum(row => row[6].to_float() else panic("an hour has no cost")),
+    rows.count(row => row[3] is "Outside air alone" | "Mix" | "Evaporate" | "Mix + evaporate"),
+    rows.sum(row => row[7].to_float() else panic("an hour has no cost")),
   )
 }
 
@@ -30,9 +29,9 @@ test "a setting that's typed just before Download all is in the file" {
   tab.click("Download all")
   wait(1s)
   expect tab.downloads().size == 1
-  hours = hours_in(downloaded_lines(tab, 0))
-  expect hours[0].starts_with(first)
-  expect added_up(hours).0 == free and added_up(hours).1.is_near(dollars, 5.0)
+  rows = rows_in(downloaded_lines(tab, 0))
+  expect rows[0][1] == first
+  expect added_up(rows).0 == free and added_up(rows).1.is_near(dollars, 5.0)
 }
 
 type Change = shift | price | airflow | chiller | weather | undo

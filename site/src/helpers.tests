@@ -1,4 +1,5 @@
 // What the page's tests share: the steps that a person takes, and what they read back.
+import csv
 import test_tabs { BrowserTab, css, open_tab, wait }
 
 // A tab that's large enough to show the whole chart.
@@ -83,14 +84,10 @@ pub fn downloaded_lines(tab: BrowserTab, nth: Int) -> List<Text> {
   file.text().lines().map(line => Text(line))
 }
 
-// Each hour's temperature, humidity, treatment, electricity, water, drained water and cost.
-pub fn hours_in(lines: [Text]) -> List<Text> {
-  lines[1..].map(line => {
-    cells = line.replace(`"`, "").split(',').list().map(cell => Text(cell))
+// The cells of each hour in a downloaded file.
+pub fn rows_in(lines: [Text]) -> List<List<Text>> { csv.rows(lines[1..].join("\n"), ',') }
 
-    // The time may have a comma of its own, so these are counted from the end.
-    cells[cells.size - 7..].join(" | ")
-  })
-}
+// Each hour's temperature, humidity, treatment, electricity, water, drained water and cost.
+pub fn hours_in(lines: [Text]) -> List<Text> { rows_in(lines).map(cells => cells[1..].join(" | ")) }
 
 pub fn download_hours(tab: BrowserTab) -> List<Text> { hours_in(download(tab)) }

@@ -68,6 +68,22 @@ test "playing runs through the hours until it's paused, or a leg is taken over" 
   expect tab.value("How much to reheat") == "100"
 }
 
+test "the keys and the playing skip a gap, and playing stops at the end and then starts over" {
+  tab = open_tab("/")
+  paste_weather(tab, "25,40\nx,1\n35,20")
+  for (key, hour) in [("down", "Day 1, 00:00"), ("down", "Day 1, 02:00"), ("up", "Day 1, 00:00")] {
+    tab.press_in("Hour of the year", key)
+    expect title(tab) == hour
+  }
+
+  tab.click("Play the hours")
+  expect tab.is_visible("Pause")
+  wait(1s)
+  expect title(tab) == "Day 1, 02:00" and tab.is_visible("Play the hours")
+  tab.click("Play the hours")
+  expect title(tab) == "Day 1, 00:00" and tab.is_visible("Pause")
+}
+
 test "playing the hours doesn't wipe out another tab's change" {
   (first, second) = (open_tab("/"), open_tab("/"))
   wait(1s)

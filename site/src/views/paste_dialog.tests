@@ -1,5 +1,8 @@
 import test_tabs { BrowserTab, css, open_tab, wait }
-import ../helpers { findings, legend, paste_weather, preview_weather, six_hours, total_cost }
+import ../helpers {
+  download, download_hours, findings, legend, paste_weather, preview_weather, rows_in, six_hours,
+  total_cost,
+}
 
 with test_tabs
 
@@ -47,6 +50,19 @@ test "bad lines are named before sorting, and owned up to afterward" {
   tab.click("Sort 2 hours")
   wait(1s)
   expect tab.is_visible("2 lines couldn't be read")
+}
+
+test "only the first four bad lines are named" {
+  tab = open_tab("/")
+  preview_weather(tab, "25,40" + "\nx,1".repeat(6))
+  expect findings(tab)[1..] == [
+    "6 lines can't be read, and will be left out:",
+    "Line 2 has no temperature that can be read.",
+    "Line 3 has no temperature that can be read.",
+    "Line 4 has no temperature that can be read.",
+    "Line 5 has no temperature that can be read.",
+    "And 2 more.",
+  ]
 }
 
 test "lines above the headings are named and owned up to as well" {
@@ -138,6 +154,61 @@ test "a spreadsheet's closing line is reported, and isn't billed" {
   expect total_cost(tab) == "$60.59"
 }
 
+const untidy_log = """
+  Roof station
+  Time,Temp,RH
+  ,°F,%
+  13:00,77,0.4
+  13:30,80,0.5
+  14:00,M,M
+  15:00,95,0.2
+  Average,86,0.3
+  Time,Temp (C),Dew point (C)
+  16:00,26,20
+  """
+
+test "an untidy log has each of its lines accounted for, and just its hours sorted" {
+  tab = open_tab("/")
+  preview_weather(tab, untidy_log)
+  expect findings(tab) == [
+    "3 hours, from 25.0 °C to 35.0 °C and 20% to 70% humidity. Read from “Temp” and “RH”. Read from “Temp (C)” and “Dew point (C)”.",
+    "Line 3 was read as units.",
+    "The humidities were taken as fractions in 2 hours, so 0.5 is 50%.",
+    "1 further reading will be left out, since each hour counts once.",
+    "4 lines can't be read, and will be left out:",
+    "Line 1 is above the headings.",
+    "Line 6 has no temperature that can be read.",
+    "Line 8 looks like an average or a total, and not an hour.",
+    "Line 9 has no temperature that can be read.",
+  ]
+  tab.click("Sort 3 hours")
+  wait(1s)
+  expect rows_in(download(tab)).map(cells => "{cells[0]} {cells[3]} {cells[7]}")
+    == ["13:00 Outside air alone 0.00", "15:00 Evaporate 2.88", "16:00 Predry + mix 29.47"]
+}
+
+test "with no headings, the dialog's unit and last column are the ones that are sorted" {
+  tab = open_tab("/")
+  preview_weather(tab, "95,50")
+  tab.type("Unit, if no heading says", "°F")
+  tab.type("Last column, if no heading says", "Dew point")
+  tab.click("Sort 1 hour")
+  wait(1s)
+  expect download_hours(tab)[0].starts_with("35.00 | 21.8 | Evaporate + chill |")
+  expect total_cost(tab) == "$4.13"
+}
+
+test "an EPW file's place and dates are still there after a reload" {
+  tab = open_tab("/")
+  paste_weather(tab, "LOCATION,Phoenix,AZ,USA\n1995,7,4,16,0,?9?9,35.0,8.7,20,97000")
+  tab.reload()
+  wait(1s)
+  expect tab.texts(css("option[value='']")) == ["Phoenix"] and tab.value("Weather") == ""
+  expect legend(tab) == ["Evaporate 1"] and total_cost(tab) == "$2.88"
+  tab.click("Hour by hour")
+  expect tab.texts(css("tbody .when")) == ["4 Jul, 15:00"]
+}
+
 // No list of headings knows every rival, so the person has to be able to see the choice.
 test "the columns that were read are named before sorting" {
   tab = open_tab("/")
@@ -169,6 +240,16 @@ test "a dropped file is read, and gives the weather its name" {
   tab.drop_files(css(".drop-zone"), ["oslo.csv"])
   tab.click("Sort 6 hours")
   expect tab.texts(css("option[value='']")) == ["oslo.csv"]
+}
+
+test "a dropped file takes the place of what was typed, until it's removed" {
+  tab = open_tab("/")
+  preview_weather(tab, "25,40")
+  tab.add_file("cold.csv", "text/csv", "5,80\n6,80".bytes)
+  tab.drop_files(css(".drop-zone"), ["cold.csv"])
+  expect findings(tab) == ["2 hours, from 5.0 °C to 6.0 °C and 80% to 80% humidity."]
+  tab.click("Remove")
+  expect findings(tab) == ["1 hour, from 25.0 °C to 25.0 °C and 40% to 40% humidity."]
 }
 
 test "weather that's too large to save can still be used" {

@@ -1,5 +1,5 @@
 import test_tabs { BrowserTab, css, open_tab, wait }
-import ../helpers { enter_and_wait, legend, paste_weather, reading, total_cost }
+import ../helpers { download, enter_and_wait, legend, paste_weather, reading, rows_in, total_cost }
 
 with test_tabs
 
@@ -9,6 +9,19 @@ test "a preset sets the edges, and a typed edge can't cross its opposite" {
   expect (tab.value("Warmest"), reading(tab, "Highest dew point")) == ("35", "21.0 °C")
   enter_and_wait(tab, "Coolest", "50")
   expect (tab.value("Coolest"), tab.value("ASHRAE class")) == ("34", "")
+}
+
+test "the ASHRAE class decides what each hour needs" {
+  tab = open_tab("/")
+  paste_weather(tab, "38,20\n30,70\n6,60")
+  for (class, expected) in [
+    ("A1", "Evaporate 2.15, Mix + chill 30.86, Mix 0.00"),
+    ("A3", "Outside air alone 0.00, Outside air alone 0.00, Outside air alone 0.00"),
+  ] {
+    tab.type("ASHRAE class", class)
+    wait(1s)
+    expect rows_in(download(tab)).map(cells => "{cells[3]} {cells[7]}").join(", ") == expected
+  }
 }
 
 test "prices decide which treatment is cheapest" {

@@ -1,5 +1,7 @@
 import test_tabs { BrowserTab, css, open_tab, wait }
-import ../helpers { download, enter, paste_weather, reading, six_hours, totals }
+import ../helpers {
+  download, enter, four_hours, paste_weather, reading, rows_in, six_hours, totals,
+}
 
 with test_tabs
 
@@ -84,6 +86,16 @@ test "each hour is listed, can be traced, and can be downloaded" {
     `"'=1+1","-2.00","80.0","Mix","0.00","0.00","0.00","0.00"`,
     "noon,34.00,12.0,Evaporate,0.00,1000.80,0.00,2.50",
   ]
+}
+
+test "a search narrows the hours that are listed, but not those that are downloaded" {
+  tab = open_tab("/")
+  paste_weather(tab, four_hours)
+  tab.click("Hour by hour")
+  tab.type(css("input[type=search]"), "Predry")
+  wait(1s)
+  expect rows(tab) == ["Day 1, 03:00 | 26.0 °C | 70% | Predry + mix | 248 | 0 | 671 | $29.81"]
+  expect rows_in(download(tab)).map(cells => cells[1]) == ["25.00", "16.00", "35.00", "26.00"]
 }
 
 test "an unreachable hour isn't downloaded as a free one" {
