@@ -3,8 +3,9 @@ import icons { Icon }
 import uploads
 import widgets/dialog
 import ../state/almanac
-import ../weather/columns { Defaults, Measure, Unit }
+import ../weather/columns { Defaults, Measure }
 import ../weather/reading { Reading, read_weather }
+import ../weather/units { Unit }
 import ../weather/weather { Weather }
 import ./words { celsius }
 

@@ -1,12 +1,8 @@
 // Works out which columns of a pasted table hold the weather.
-import csv
-import unicode
-import ./units { Stated, as_letter, in_cell, stated_unit }
-
-pub table Unit | label: Str {
-  celsius      | "°C"
-  fahrenheit   | "°F"
-}
+import ./cells { number }
+import ./names { doubt, is_absolute, is_dew_point, is_humidity, is_temperature }
+import ./units { Stated, Unit, degrees_of, gives_degrees, stated_unit }
+import ./wording { mentions }
 
 pub table Measure | label: Str {
   humidity        | "Relative humidity, %"
@@ -31,33 +27,6 @@ pub data Columns {
   misfit: Misfit? = none,
 }
 
-pub type Separator = tab | semicolon | comma | spaces
-
-pub fn Separator.of(line: Str) -> Separator {
-  if line.has('\t') { return :tab }
-  if line.has(';') { return :semicolon }
-  if line.has(',') { :comma } else { :spaces }
-}
-
-// A line whose quotes don't pair up has no cells.
-pub fn Separator.cells(self, line: Str) -> List<Text> {
-  mark: csv.Separator = match self {
-    :tab => '\t'
-    :semicolon => ';'
-    :comma => ','
-    :spaces => return line.words().list().map(word => Text(word))
-  }
-
-  rows = csv.rows(line, mark) catch _ { return [] }
-  (rows.first() else return []).map(cell => Text(unicode.trim(cell)))
-}
-
-// A comma inside a cell is a decimal mark.
-pub fn number(cell: Str) -> F64? {
-  value = try cell.replace(",", ".").replace("−", "-").to_float()
-  if value.is_finite() { value } else { none }
-}
-
 // A column as its table describes it, in small letters.
 data Label { name: Text, unit: Stated? }
 
@@ -80,14 +49,6 @@ fn Label.could_be(self, measure: Measure) -> Bool {
 fn Label.measure(self) -> Measure {
   if not is_dew_point(@name) { return :humidity }
   if is_humidity(@name) and @could_be(:humidity) { :humidity } else { :dew_point }
-}
-
-// With no unit stated, a lone letter may be one, as in "temp_f". But not in "Hall F temp".
-fn Label.degrees(self) -> Unit? {
-  if @unit is some(:degrees(unit)) { return unit }
-  words = words_of(@name)
-  named_at = try words.find_where(word => names_weather(word))
-  words[named_at..].filter_map(word => as_letter(word)).first()
 }
 
 fn misfit_of(dry: Label, damp: Label, measure: Measure) -> Misfit? {
@@ -123,13 +84,13 @@ pub fn Columns.from_headings(headings: [Text], units: [Text], defaults: Defaults
   misfit = misfit_of(dry, damp, damp.measure())
   if moisture == temperature and misfit is none { return none }
 
-  unit = dry.degrees() else defaults.unit
+  unit = degrees_of(dry.name, dry.unit) else defaults.unit
   Columns {
     temperature,
     moisture,
     measure: damp.measure(),
     unit,
-    dew_unit: damp.degrees() else unit,
+    dew_unit: degrees_of(damp.name, damp.unit) else unit,
     time: positions.filter(at => mentions(labels[at].name, ["time", "date"])),
     headings: (headings[temperature], headings[moisture]),
     misfit,
@@ -138,11 +99,8 @@ pub fn Columns.from_headings(headings: [Text], units: [Text], defaults: Defaults
 
 // These cells give degrees for the temperature or the dew point.
 pub fn Columns.has_degrees_in(self, cells: [Text]) -> Bool {
-  gives_degrees(cells, @temperature) or (@measure == :dew_point and gives_degrees(cells, @moisture))
-}
-
-fn gives_degrees(cells: [Text], at: Int) -> Bool {
-  in_cell((cells.get(at) else "").lower_ascii()) is some(:degrees(_))
+  gives_degrees((cells.get(@temperature) else "").lower_ascii())
+    or (@measure == :dew_point and gives_degrees((cells.get(@moisture) else "").lower_ascii()))
 }
 
 // Which of these columns is in another kind of unit, if these cells are put over them.
@@ -163,54 +121,4 @@ pub fn Columns.from_cells(cells: [Text], defaults: Defaults) -> Columns? {
     dew_unit: defaults.unit,
     time: List.filled_by(cells.size - 2, at => at),
   }
-}
-
-// A log may have several temperatures or humidities. The one with the least doubt is taken for the
-// hour's outside air.
-fn doubt(name: Str) -> Int {
-  is_elsewhere = mentions(name, ["indoor", "inside", "room", "supply", "return", "inlet", "water"])
-    or has_word(name, ["sea"])
-  is_derived =
-    mentions(name, ["max", "min", "daily", "monthly", "chill"]) or has_word(name, ["high", "low"])
-  if is_elsewhere or is_derived { return 2 }
-  if mentions(name, ["outside", "outdoor"]) or has_word(name, ["oa"]) { 0 } else { 1 }
-}
-
-pub fn names_weather(name: Str) -> Bool {
-  is_temperature(name) or is_humidity(name) or is_dew_point(name)
-}
-
-fn is_temperature(name: Str) -> Bool {
-  (mentions(name, ["temp", "dry"]) or has_word(name, ["t", "db", "tdb", "t2m", "tmpc", "tmpf"]))
-    and not mentions(name, ["dew", "wet", "apparent", "feel", "soil"])
-    and not has_short_name(name, ["wb"])
-    and not is_dew_point(name)
-}
-
-fn is_humidity(name: Str) -> Bool {
-  (mentions(name, ["humid"]) or has_word(name, ["rh", "rh2m", "relh", "rhum"]))
-    and not name.contains("humidex")
-}
-
-// Such a humidity isn't in percent, unless its table says that it is.
-fn is_absolute(name: Str) -> Bool {
-  mentions(name, ["ratio", "specific", "absolute"]) or has_word(name, ["abs"])
-}
-
-fn is_dew_point(name: Str) -> Bool {
-  mentions(name, ["dew"]) or has_short_name(name, ["dp", "td", "dwpt", "dwpc", "dwpf"])
-}
-
-// It may be a word, or be run into "temp", as in "WBTemp".
-fn has_short_name(name: Str, wanted: [Str]) -> Bool {
-  has_word(name.replace("temperature", " ").replace("temp", " "), wanted)
-}
-
-pub fn mentions(name: Str, parts: [Str]) -> Bool { parts.any(part => name.contains(part)) }
-
-pub fn has_word(name: Str, wanted: [Str]) -> Bool { words_of(name).any(word => wanted.has(word)) }
-
-pub fn words_of(name: Str) -> List<Text> {
-  spaced = name.bytes.map(byte => if byte is 'a'..='z' | '0'..='9' { byte } else { ' ' })
-  spaced.words().list().map(word => word.utf8_lossy())
 }

@@ -1,9 +1,11 @@
 // Reads pasted weather: a table with or without headings, or an EnergyPlus (EPW) file.
 import ../rules/moist_air { Air }
 import ../rules/saturation { Temperature, degree, lowest_temperature, saturation }
-import ./columns { Columns, Defaults, Measure, Separator, Unit, has_word, number }
+import ./cells { Separator, filled_width, has_number, number }
+import ./columns { Columns, Defaults }
 import ./times { differ_only_in_minutes, has_minutes }
 import ./weather { Hour, calendar_time, counted_time }
+import ./wording { has_word }
 
 pub table Fault     | text: Str {
   above_headings    | "is above the headings"
@@ -299,10 +301,6 @@ fn is_bare(lines: [Line], defaults: Defaults) -> Bool {
   true
 }
 
-fn has_number(line: Str) -> Bool {
-  Separator.of(line).cells(line).any(cell => number(cell) is not none)
-}
-
 // An hour in the wrong unit is one too, or its table would be read by another's headings.
 fn is_hour(line: Str, layout: Layout) -> Bool {
   _ = read_row(line, layout) catch fault {
@@ -514,11 +512,6 @@ fn time_of(cells: [Text], layout: Layout) -> Text? {
   }
 }
 
-// Spreadsheets often leave blank cells at the end of a line.
-fn filled_width(cells: [Text]) -> Size {
-  (cells.find_last_where(cell => not cell.is_empty()) else return 0) + 1
-}
-
 // An EPW file numbers the hours of a day from 1.
 fn epw_time(cells: [Text]) -> Text? {
   [_, month, day, hour, ..] = cells else return none
@@ -555,19 +548,15 @@ fn read_air(cells: [Text], found: Columns) -> (Air, Air?) {
     fail if found.measure == :humidity { Fault.humidity_unit } else { Fault.dew_point_unit }
   }
 
-  temperature = Temperature.of(in_hundredths(dry, found.unit)) else fail Fault.temperature_range
+  temperature =
+    Temperature.of(found.unit.to_celsius_hundredths(dry)) else fail Fault.temperature_range
   if found.measure == :dew_point {
-    return (at_dew_point(temperature, in_hundredths(damp, found.dew_unit)), none)
+    return (at_dew_point(temperature, found.dew_unit.to_celsius_hundredths(damp)), none)
   }
 
   air = at_humidity(temperature, damp)
   if damp > largest_fraction or written.has('%') { return (air, none) }
   (air, Air.at_humidity(temperature, 100.0 * damp))
-}
-
-fn in_hundredths(reading: F64, unit: Unit) -> Int {
-  celsius = if unit == :fahrenheit { (reading - 32.0) / 1.8 } else { reading }
-  (celsius * 100.0).round().to_int_clamped()
 }
 
 // Instruments in fog read a little past saturation, so these two take that as saturated.

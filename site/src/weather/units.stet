@@ -1,10 +1,32 @@
-// Finds the unit that a table states for a column. All the text here is in small letters.
-import ./columns { Unit, has_word, mentions, names_weather, words_of }
+// The units that weather comes in, and how a table states them. All the text here is in small
+// letters.
+import ./names { names_weather }
+import ./wording { has_word, mentions, words_of }
+
+pub table Unit | label: Str {
+  celsius      | "°C"
+  fahrenheit   | "°F"
+}
+
+pub fn Unit.to_celsius_hundredths(self, reading: F64) -> Int {
+  celsius = if self == :fahrenheit { (reading - 32.0) / 1.8 } else { reading }
+  (celsius * 100.0).round().to_int_clamped()
+}
 
 pub type Stated = degrees(Unit) | percent | other
 
 // It's the heading's, or else that of the cell under it.
 pub fn stated_unit(heading: Str, under: Str) -> Stated? { in_heading(heading) else in_cell(under) }
+
+// With no degrees stated, a lone letter may give them, as in "temp_f". But not in "Hall F temp".
+pub fn degrees_of(heading: Str, stated: Stated?) -> Unit? {
+  if stated is some(:degrees(unit)) { return unit }
+  words = words_of(heading)
+  named_at = try words.find_where(word => names_weather(word))
+  words[named_at..].filter_map(word => as_letter(word)).first()
+}
+
+pub fn gives_degrees(cell: Str) -> Bool { in_cell(cell) is some(:degrees(_)) }
 
 // A name may have anything in it, such as a hall's letter, so the surest signs come first.
 fn in_heading(heading: Str) -> Stated? {
@@ -17,7 +39,7 @@ fn in_heading(heading: Str) -> Stated? {
   placed.filter_map(note => as_symbol(note.text)).last() else spelled_out(heading)
 }
 
-pub fn in_cell(cell: Str) -> Stated? {
+fn in_cell(cell: Str) -> Stated? {
   if spelled_out(cell) is some(found) { return found }
   if as_letter(try words_of(cell).first()) is some(unit) { return Stated.degrees(unit) }
   as_symbol(cell)
@@ -56,7 +78,7 @@ fn as_symbol(text: Str) -> Stated? {
   if other_symbols.has(word) { Stated.other } else { none }
 }
 
-pub table as_letter(word: Str) -> Unit? {
+table as_letter(word: Str) -> Unit? {
   "c"  => :celsius
   "f"  => :fahrenheit
   else => none
