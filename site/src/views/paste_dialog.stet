@@ -147,7 +147,7 @@ view Findings(found: Reading) {
     <ul>
       for problem in found.problems[..min(most_problems_shown, found.problems.size)]
           key problem.line_number {
-        <li>"Line {problem.line_number} {problem.fault.text}."</li>
+        <li>"Line {problem.line_number} {problem.fault.text()}."</li>
       }
       if found.problems.size > most_problems_shown {
         <li>"And {(found.problems.size - most_problems_shown).with_commas()} more."</li>

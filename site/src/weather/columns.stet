@@ -12,8 +12,8 @@ pub table Measure | label: Str {
 // What to take the numbers for, where no heading says.
 pub data Defaults { unit: Unit = :celsius, measure: Measure = :humidity }
 
-// A column that can't be read, since it's in another kind of unit.
-pub type Misfit = temperature | moisture
+// The column that can't be read, since it's in another kind of unit.
+pub type WrongUnit = temperature | humidity | dew_point
 
 // `headings` are the temperature's and the moisture's, as they were written.
 pub data Columns {
@@ -24,7 +24,7 @@ pub data Columns {
   dew_unit: Unit,
   time: List<Int> = [],
   headings: (Text, Text)? = none,
-  misfit: Misfit? = none,
+  wrong_unit: WrongUnit? = none,
 }
 
 // A column as its table describes it, in small letters.
@@ -51,9 +51,10 @@ fn Label.measure(self) -> Measure {
   if is_humidity(@name) and @could_be(:humidity) { :humidity } else { :dew_point }
 }
 
-fn misfit_of(dry: Label, damp: Label, measure: Measure) -> Misfit? {
+fn wrong_unit_of(dry: Label, damp: Label, measure: Measure) -> WrongUnit? {
   if not dry.could_be_degrees() { return :temperature }
-  if damp.could_be(measure) { none } else { :moisture }
+  if damp.could_be(measure) { return none }
+  if measure == :humidity { :humidity } else { :dew_point }
 }
 
 // It's none unless the headings name a temperature, and a humidity or a dew point. `units` are the
@@ -81,8 +82,8 @@ pub fn Columns.from_headings(headings: [Text], units: [Text], defaults: Defaults
     })
 
   (dry, damp) = (labels[temperature], labels[moisture])
-  misfit = misfit_of(dry, damp, damp.measure())
-  if moisture == temperature and misfit is none { return none }
+  wrong_unit = wrong_unit_of(dry, damp, damp.measure())
+  if moisture == temperature and wrong_unit is none { return none }
 
   unit = degrees_of(dry.name, dry.unit) else defaults.unit
   Columns {
@@ -93,7 +94,7 @@ pub fn Columns.from_headings(headings: [Text], units: [Text], defaults: Defaults
     dew_unit: degrees_of(damp.name, damp.unit) else unit,
     time: positions.filter(at => mentions(labels[at].name, ["time", "date"])),
     headings: (headings[temperature], headings[moisture]),
-    misfit,
+    wrong_unit,
   }
 }
 
@@ -104,9 +105,9 @@ pub fn Columns.has_degrees_in(self, cells: [Text]) -> Bool {
 }
 
 // Which of these columns is in another kind of unit, if these cells are put over them.
-pub fn Columns.misfit_under(self, cells: [Text]) -> Misfit? {
+pub fn Columns.wrong_unit_under(self, cells: [Text]) -> WrongUnit? {
   labels = labels_of([try cells.get(@temperature), try cells.get(@moisture)], [])
-  misfit_of(labels[0], labels[1], @measure)
+  wrong_unit_of(labels[0], labels[1], @measure)
 }
 
 // With no headings, a line is two numbers, perhaps after a date and a time. It's none if there are

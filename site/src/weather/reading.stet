@@ -2,25 +2,38 @@
 import ../rules/moist_air { Air }
 import ../rules/saturation { Temperature, degree, lowest_temperature, saturation }
 import ./cells { Separator, filled_width, has_number, number }
-import ./columns { Columns, Defaults }
+import ./columns { Columns, Defaults, WrongUnit }
 import ./times { differ_only_in_minutes, has_minutes }
 import ./weather { Hour, calendar_time, counted_time }
 import ./wording { has_word }
 
-pub table Fault     | text: Str {
-  above_headings    | "is above the headings"
-  heading           | "is a heading, and not an hour"
-  summary           | "looks like an average or a total, and not an hour"
-  not_two_numbers   | "should be two numbers, or else the columns need headings"
-  misaligned        | "doesn't have a cell for each heading"
-  no_temperature    | "has no temperature that can be read"
-  no_moisture       | "has no humidity or dew point that can be read"
-  temperature_unit  | "has its temperature in a unit that isn't °C or °F"
-  humidity_unit     | "has a humidity that isn't relative, or is in a unit other than %"
-  dew_point_unit    | "has its dew point in a unit that isn't °C or °F"
-  temperature_range | "has a temperature outside −60 to 60 °C"
-  humidity_range    | "has a humidity outside 0 to 100%"
-  dew_point_range   | "has a dew point above its temperature, or far too low"
+pub type Fault =
+  | above_headings
+  | heading
+  | summary
+  | not_two_numbers
+  | misaligned
+  | no_temperature
+  | no_moisture
+  | wrong_unit(WrongUnit)
+  | temperature_range
+  | humidity_range
+  | dew_point_range
+
+pub table Fault.text(self) -> Str {
+  :above_headings           => "is above the headings"
+  :heading                  => "is a heading, and not an hour"
+  :summary                  => "looks like an average or a total, and not an hour"
+  :not_two_numbers          => "should be two numbers, or else the columns need headings"
+  :misaligned               => "doesn't have a cell for each heading"
+  :no_temperature           => "has no temperature that can be read"
+  :no_moisture              => "has no humidity or dew point that can be read"
+  :wrong_unit(:temperature) => "has its temperature in a unit that isn't °C or °F"
+  :wrong_unit(:humidity)    => "has a humidity that isn't relative, or is in a unit other than %"
+  :wrong_unit(:dew_point)   => "has its dew point in a unit that isn't °C or °F"
+  :temperature_range        => "has a temperature outside −60 to 60 °C"
+  :humidity_range           => "has a humidity outside 0 to 100%"
+  :dew_point_range          => "has a dew point above its temperature, or far too low"
 }
 
 pub data Problem { line_number: Int, fault: Fault }
@@ -47,18 +60,16 @@ data Line { number: Int, text: Text }
 // fraction of one, where it could be.
 data Row { time: Text?, air: Air, as_fraction: Air? }
 
-type Layout = epw | headed(Headings) | bare(Defaults)
+// How a line is to be read. A table is `ruled_out` from the line on which another kind of unit is
+// put over one of its columns.
+type Layout = epw | headed(Headings) | bare(Defaults) | ruled_out(Grid)
+
+// How a table's lines are split, how many cells they have, and which of those hold the weather.
+data Grid { separator: Separator, width: Size, columns: Columns }
 
 // `unit_line` is the number of the line under the headings, if that gives units, and `units` are
 // its cells.
-data Headings {
-  line_number: Int,
-  separator: Separator,
-  columns: Columns,
-  width: Size,
-  unit_line: Int? = none,
-  units: List<Text> = [],
-}
+data Headings { line_number: Int, grid: Grid, unit_line: Int? = none, units: List<Text> = [] }
 
 // The lines from `headings` up to `body` are the headings, and the hours start at `body`.
 data Table { layout: Layout, headings: Size = 0, body: Size = 0, place: Text? = none }
@@ -127,8 +138,8 @@ fn headings_of(layouts: [Layout]) -> List<(Text, Text)> {
   var distinct = List<(Text, Text)>()
   for layout in layouts {
     if layout is :headed(found)
-        and found.columns.misfit is none
-        and found.columns.headings is some(pair)
+        and found.grid.columns.wrong_unit is none
+        and found.grid.columns.headings is some(pair)
         and not distinct.has(pair) {
       distinct.push(pair)
     }
@@ -145,9 +156,10 @@ spec fn is_heading(line: Str, layout: Layout, defaults: Defaults) -> Bool {
   match layout {
     :epw => is_epw_heading(line)
     :headed(found) => names_columns(line, defaults)
-      and Columns.from_headings(found.separator.cells(line), found.units, defaults) == found.columns
+      and Columns.from_headings(found.grid.separator.cells(line), found.units, defaults)
+        == found.grid.columns
       and (found.unit_line is not none or found.units.is_empty())
-    :bare(_) => false
+    :bare(_) | :ruled_out(_) => false
   }
 }
 
@@ -243,34 +255,36 @@ fn layout_named_by(lines: [Line], defaults: Defaults) -> Layout? {
   claim if result is some(:headed(found)) and found.unit_line is some(skipped) {
     lines.get(1) is some(next)
       and next.number == skipped
-      and found.units == found.separator.cells(next.text)
+      and found.units == found.grid.separator.cells(next.text)
       and found.units.all(cell => number(cell) is none)
   }
 
   line = try lines.first()
   separator = Separator.of(line.text)
   cells = separator.cells(line.text)
-  headings = Headings {
-    line_number: line.number,
-    separator,
-    columns: try Columns.from_headings(cells, [], defaults),
-    width: filled_width(cells),
-  }
+  columns = try Columns.from_headings(cells, [], defaults)
+  grid = Grid { separator, width: filled_width(cells), columns }
+  headings = Headings { line_number: line.number, grid }
 
   under = lines.get(1) else return Layout.headed(headings)
   units = separator.cells(under.text)
-  if could_be_units(units, headings)
+  if could_be_units(units, grid)
       and Columns.from_headings(cells, units, defaults) is some(found)
-      and (found != headings.columns or found.has_degrees_in(units)) {
-    return Layout.headed(Headings { ..headings, columns: found, unit_line: under.number, units })
+      and (found != columns or found.has_degrees_in(units)) {
+    return Layout.headed(Headings {
+      ..headings,
+      grid: Grid { ..grid, columns: found },
+      unit_line: under.number,
+      units,
+    })
   }
 
   Layout.headed(headings)
 }
 
-fn could_be_units(cells: [Text], headings: Headings) -> Bool {
+fn could_be_units(cells: [Text], grid: Grid) -> Bool {
   // Spaces don't show which column was left without a unit.
-  if headings.separator == :spaces and cells.size != headings.width { return false }
+  if grid.separator == :spaces and cells.size != grid.width { return false }
   not cells.any(cell => number(cell) is not none or is_time_of_day(cell))
 }
 
@@ -284,7 +298,7 @@ fn layout_over_hours(lines: [Line], defaults: Defaults) -> Layout? {
 
   layout = try layout_named_by(lines, defaults)
   for at in 1..lines.size {
-    if is_hour(lines[at].text, layout) { return layout }
+    if fits(lines[at].text, layout) { return layout }
     if layout_named_by(lines[at..], defaults) is not none { break }
   }
 
@@ -295,18 +309,16 @@ fn layout_over_hours(lines: [Line], defaults: Defaults) -> Layout? {
 fn is_bare(lines: [Line], defaults: Defaults) -> Bool {
   for line in lines {
     if not has_number(line.text) { return false }
-    if is_hour(line.text, :bare(defaults)) { break }
+    if fits(line.text, :bare(defaults)) { break }
   }
 
   true
 }
 
-// An hour in the wrong unit is one too, or its table would be read by another's headings.
-fn is_hour(line: Str, layout: Layout) -> Bool {
-  _ = read_row(line, layout) catch fault {
-    return fault is :temperature_unit | :humidity_unit | :dew_point_unit
-  }
-
+// The line can be read by this layout, or could be but for a unit. A table in the wrong unit is
+// still a table, and mustn't be read by another's headings.
+fn fits(line: Str, layout: Layout) -> Bool {
+  _ = read_row(line, layout) catch fault { return fault is :wrong_unit(_) }
   true
 }
 
@@ -338,7 +350,8 @@ fn layouts_of(lines: [Line], first: Layout, defaults: Defaults) -> List<Layout> 
   for at, line in lines {
     layouts.push(layout)
     if has_number(line.text) { continue }
-    if (layout_over_hours(lines[at..], defaults) else misfit_layout(line, layout)) is some(next) {
+    if (layout_over_hours(lines[at..], defaults) else ruled_out_by(line.text, layout))
+        is some(next) {
       layout = next
     }
   }
@@ -346,17 +359,17 @@ fn layouts_of(lines: [Line], first: Layout, defaults: Defaults) -> List<Layout> 
   layouts
 }
 
-// A line needn't name the weather to put another kind of unit over a column that's being read.
-fn misfit_layout(line: Line, layout: Layout) -> Layout? {
+// A line needn't name the weather to put another kind of unit over a column that's being read. The
+// lines below are then lined up with it, so that each can say what's wrong.
+fn ruled_out_by(line: Str, layout: Layout) -> Layout? {
   if layout is :epw { return none }
-  cells = cells_of(line.text, layout)
+  cells = cells_of(line, layout)
   if cells.any(cell => is_time_of_day(cell)) { return none }
   found = columns_of(cells, layout) catch _ { return none }
-  Layout.headed(Headings {
-    line_number: line.number,
-    separator: Separator.of(line.text),
-    columns: Columns { ..found, misfit: try found.misfit_under(cells) },
+  Layout.ruled_out(Grid {
+    separator: Separator.of(line),
     width: filled_width(cells),
+    columns: Columns { ..found, wrong_unit: try found.wrong_unit_under(cells) },
   })
 }
 
@@ -482,7 +495,7 @@ fn is_same_hour(time: Text?, earlier: Text?) -> Bool {
 fn cells_of(line: Str, layout: Layout) -> List<Text> {
   match layout {
     :epw => Separator.comma.cells(line)
-    :headed(headings) => headings.separator.cells(line)
+    :headed(Headings { grid, .. }) | :ruled_out(grid) => grid.separator.cells(line)
     :bare(_) => Separator.of(line).cells(line)
   }
 }
@@ -490,8 +503,10 @@ fn cells_of(line: Str, layout: Layout) -> List<Text> {
 fn columns_of(cells: [Text], layout: Layout) -> Columns {
   match layout {
     :epw => epw_columns
-    :headed(headings) if filled_width(cells) <= headings.width <= cells.size => headings.columns
-    :headed(_) => fail Fault.misaligned
+    :headed(Headings { grid, .. }) | :ruled_out(grid) => {
+      if not (filled_width(cells) <= grid.width <= cells.size) { fail Fault.misaligned }
+      grid.columns
+    }
     :bare(defaults) => Columns.from_cells(cells, defaults) else fail Fault.not_two_numbers
   }
 }
@@ -507,7 +522,7 @@ fn read_row(line: Str, layout: Layout) -> Row {
 fn time_of(cells: [Text], layout: Layout) -> Text? {
   match layout {
     :epw => epw_time(cells)
-    :headed(headings) => written_time(cells, headings.columns)
+    :headed(Headings { grid, .. }) | :ruled_out(grid) => written_time(cells, grid.columns)
     :bare(defaults) => written_time(cells, try Columns.from_cells(cells, defaults))
   }
 }
@@ -543,10 +558,7 @@ fn read_air(cells: [Text], found: Columns) -> (Air, Air?) {
   dry = number(cells.get(found.temperature) else "") else fail Fault.no_temperature
   written = cells.get(found.moisture) else ""
   damp = number(written.replace("%", "").trim()) else fail Fault.no_moisture
-  if found.misfit == :temperature { fail Fault.temperature_unit }
-  if found.misfit == :moisture {
-    fail if found.measure == :humidity { Fault.humidity_unit } else { Fault.dew_point_unit }
-  }
+  if found.wrong_unit is some(column) { fail Fault.wrong_unit(column) }
 
   temperature =
     Temperature.of(found.unit.to_celsius_hundredths(dry)) else fail Fault.temperature_range

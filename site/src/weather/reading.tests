@@ -140,9 +140,9 @@ test "a humidity in another kind of unit isn't read as a percentage" {
 }
 
 test "a column in another kind of unit is reported as that" {
-  expect faults("Temp (K),RH\n299,70") == [(2, Fault.temperature_unit)]
-  expect faults("Temp,Humidity\n,g/kg\n26,14.8") == [(3, Fault.humidity_unit)]
-  expect faults("Temp,Dew point [hPa]\n26,23.5") == [(2, Fault.dew_point_unit)]
+  expect faults("Temp (K),RH\n299,70") == [(2, Fault.wrong_unit(:temperature))]
+  expect faults("Temp,Humidity\n,g/kg\n26,14.8") == [(3, Fault.wrong_unit(:humidity))]
+  expect faults("Temp,Dew point [hPa]\n26,23.5") == [(2, Fault.wrong_unit(:dew_point))]
 }
 
 test "a later table in another kind of unit isn't read by the first one's headings" {
@@ -667,7 +667,7 @@ test "headings are looked for in the first thirty lines" {
 
 test "columns with unknown headings aren't guessed at" {
   expect read_weather("temp,wet bulb\n25,18", Defaults {}) fails UnknownHeadings {}
-  expect faults("temp,humidity ratio\n25,8") == [(2, Fault.humidity_unit)]
+  expect faults("temp,humidity ratio\n25,8") == [(2, Fault.wrong_unit(:humidity))]
   expect read_weather("temperature and humidity\t\n25\t8", Defaults {}) fails UnknownHeadings {}
   expect airs(" \n") == []
 }
