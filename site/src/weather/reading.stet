@@ -1,40 +1,15 @@
 // Reads pasted weather: a table with or without headings, or an EnergyPlus (EPW) file.
 import ../rules/moist_air { Air }
-import ../rules/saturation { Temperature, degree, lowest_temperature, saturation }
 import ./cells { Separator, filled_width, has_number, number }
-import ./columns { Columns, Defaults, WrongUnit }
-import ./times { differ_only_in_minutes, has_minutes }
-import ./weather { Hour, calendar_time, counted_time }
-import ./wording { has_word }
-
-pub type Fault =
-  | above_headings
-  | heading
-  | summary
-  | not_two_numbers
-  | misaligned
-  | no_temperature
-  | no_moisture
-  | wrong_unit(WrongUnit)
-  | temperature_range
-  | humidity_range
-  | dew_point_range
-
-pub table Fault.text(self) -> Str {
-  :above_headings           => "is above the headings"
-  :heading                  => "is a heading, and not an hour"
-  :summary                  => "looks like an average or a total, and not an hour"
-  :not_two_numbers          => "should be two numbers, or else the columns need headings"
-  :misaligned               => "doesn't have a cell for each heading"
-  :no_temperature           => "has no temperature that can be read"
-  :no_moisture              => "has no humidity or dew point that can be read"
-  :wrong_unit(:temperature) => "has its temperature in a unit that isn't °C or °F"
-  :wrong_unit(:humidity)    => "has a humidity that isn't relative, or is in a unit other than %"
-  :wrong_unit(:dew_point)   => "has its dew point in a unit that isn't °C or °F"
-  :temperature_range        => "has a temperature outside −60 to 60 °C"
-  :humidity_range           => "has a humidity outside 0 to 100%"
-  :dew_point_range          => "has a dew point above its temperature, or far too low"
-}
+import ./columns { Columns, Defaults }
+import ./epw { epw_columns, epw_time, is_epw_heading }
+import ./faults { Fault }
+import ./figures { read_air }
+import ./lines { Line, filled_lines }
+import ./places { Places }
+import ./summaries { is_summary }
+import ./times { has_minutes, is_same_hour, is_time_of_day }
+import ./weather { Hour, counted_time }
 
 pub data Problem { line_number: Int, fault: Fault }
 
@@ -54,8 +29,6 @@ pub data Reading {
 // The text starts with headings, but none of the lines names the columns that are needed.
 pub data UnknownHeadings {}
 
-data Line { number: Int, text: Text }
-
 // What one line says. `time` is as it was written. `as_fraction` is the air if the humidity is a
 // fraction of one, where it could be.
 data Row { time: Text?, air: Air, as_fraction: Air? }
@@ -73,27 +46,6 @@ data Headings { line_number: Int, grid: Grid, unit_line: Int? = none, units: Lis
 
 // The lines from `headings` up to `body` are the headings, and the hours start at `body`.
 data Table { layout: Layout, headings: Size = 0, body: Size = 0, place: Text? = none }
-
-// Each of an EPW file's headings starts with one of these. A file that's been cut may lack some.
-const epw_keywords: List<Text> = [
-  "LOCATION",
-  "DESIGN CONDITIONS",
-  "TYPICAL/EXTREME PERIODS",
-  "GROUND TEMPERATURES",
-  "HOLIDAYS/DAYLIGHT SAVING",
-  "HOLIDAYS/DAYLIGHT SAVINGS",
-  "COMMENTS 1",
-  "COMMENTS 2",
-  "DATA PERIODS",
-]
-
-const epw_columns = Columns {
-  temperature: 6,
-  moisture: 7,
-  measure: :dew_point,
-  unit: :celsius,
-  dew_unit: :celsius,
-}
 
 // Some services write a few lines about the station above the headings.
 const most_heading_lines = 30
@@ -187,24 +139,6 @@ spec fn Reading.lines_accounted_for(self) -> Int {
   @hours.size + @further_readings.size + @unit_lines.size + @problems.size
 }
 
-// Old spreadsheets on a Mac end a line with a carriage return alone.
-fn with_plain_line_ends(text: Str) -> Text { text.replace("\r\n", "\n").replace("\r", "\n") }
-
-fn filled_lines(text: Str) -> List<Line> {
-  spec written = with_plain_line_ends(text).lines()
-  claim result.size == written.count(line => not line.is_blank())
-  claim every at, line in written {
-    line.is_blank() or any kept in result { kept.number == at + 1 and kept.text == line }
-  }
-
-  var lines = List<Line>()
-  for at, line in with_plain_line_ends(text).lines() {
-    if not line.is_blank() { lines.push(Line { number: at + 1, text: line }) }
-  }
-
-  lines
-}
-
 fn find_table(lines: [Line], defaults: Defaults) -> Table {
   claim every at, line in lines {
     if at < most_heading_lines and names_columns(line.text, defaults) { succeeds }
@@ -288,9 +222,6 @@ fn could_be_units(cells: [Text], grid: Grid) -> Bool {
   not cells.any(cell => number(cell) is not none or is_time_of_day(cell))
 }
 
-// A line of units may name a time zone, as in "GMT-05:00", but a failed reading has its own time.
-fn is_time_of_day(cell: Str) -> Bool { cell.bytes is ['0'..='9', ..] and has_minutes(cell) }
-
 // The first line's layout, if it's the headings. A title may name the columns too, so this looks
 // for an hour under it, before the next line that names them.
 fn layout_over_hours(lines: [Line], defaults: Defaults) -> Layout? {
@@ -320,26 +251,6 @@ fn is_bare(lines: [Line], defaults: Defaults) -> Bool {
 fn fits(line: Str, layout: Layout) -> Bool {
   _ = read_row(line, layout) catch fault { return fault is :wrong_unit(_) }
   true
-}
-
-// Only the first cell is looked at, since a comment's quotes needn't pair up. A file may start with
-// a byte order mark, or have been through a spreadsheet.
-fn is_epw_heading(line: Str) -> Bool {
-  first = line.cut(',').0.cut(';').0.cut('\t').0
-  epw_keywords.has(first.replace("\"", "").replace("\u{feff}", "").trim().upper_ascii())
-}
-
-const digits = ascii_set("0123456789")
-
-// One of these words comes before the line's first digit, and it has no time of day.
-fn is_summary(line: Str) -> Bool {
-  label = line.bytes[..line.bytes.find_in(digits) else 0].lower_ascii().utf8_lossy()
-  has_word(label, [
-    "average", "averages", "avg", "mean", "median", "minimum", "min", "maximum", "max", "total",
-    "totals", "sum",
-  ])
-    and has_number(line)
-    and not has_minutes(line)
 }
 
 // Each line's layout. Tables may be pasted one after another, and each has its own headings.
@@ -434,7 +345,7 @@ fn sift(lines: [Line], layouts: [Layout]) -> Sifted {
     == lines.size
   claim every at, line in lines { result.has(line, layouts[at]) }
 
-  var sifted = Sifted {}, places = Places {}
+  var sifted = Sifted {}, places = Places()
   for at, line in lines {
     invariant every done in 0..at { sifted.has(lines[done], layouts[done]) }
 
@@ -472,26 +383,6 @@ fn table_of(layout: Layout) -> Int {
   if layout is :headed(headings) { headings.line_number } else { 0 }
 }
 
-// The places in the calendar so far. `gap` is the time of the last, if no line could be read for
-// it.
-type Places { taken: Size = 0, gap: Text? = none }
-
-fn Places.leave_gap(edit self, time: Text?) {
-  if not is_same_hour(time, @gap) { @taken += 1 }
-  @gap = time
-}
-
-// A later reading in the same hour fills the gap that a failed one left.
-fn Places.fill(edit self, time: Text?) -> Size {
-  if not is_same_hour(time, @gap) { @taken += 1 }
-  @gap = none
-  @taken - 1
-}
-
-fn is_same_hour(time: Text?, earlier: Text?) -> Bool {
-  time is some(one) and earlier is some(other) and differ_only_in_minutes(one, other)
-}
-
 fn cells_of(line: Str, layout: Layout) -> List<Text> {
   match layout {
     :epw => Separator.comma.cells(line)
@@ -527,16 +418,6 @@ fn time_of(cells: [Text], layout: Layout) -> Text? {
   }
 }
 
-// An EPW file numbers the hours of a day from 1.
-fn epw_time(cells: [Text]) -> Text? {
-  [_, month, day, hour, ..] = cells else return none
-  calendar_time(
-    Int(try u8.of(try month.to_int())),
-    try day.to_int(),
-    Int(try u8.of(try hour.to_int())) - 1,
-  )
-}
-
 // If no heading marks the time of day, it's still known by its colon, ahead of the temperature.
 fn written_time(cells: [Text], found: Columns) -> Text? {
   var parts = found.time.filter_map(at => cells.get(at))
@@ -548,37 +429,4 @@ fn written_time(cells: [Text], found: Columns) -> Text? {
 
   written = parts.join(" ")
   if written.is_blank() { none } else { written }
-}
-
-// A little past 1, as a percentage may be a little past 100.
-const largest_fraction = 1.05
-
-// Gives the air as it's written, and as it would be if its humidity could be a fraction.
-fn read_air(cells: [Text], found: Columns) -> (Air, Air?) {
-  dry = number(cells.get(found.temperature) else "") else fail Fault.no_temperature
-  written = cells.get(found.moisture) else ""
-  damp = number(written.replace("%", "").trim()) else fail Fault.no_moisture
-  if found.wrong_unit is some(column) { fail Fault.wrong_unit(column) }
-
-  temperature =
-    Temperature.of(found.unit.to_celsius_hundredths(dry)) else fail Fault.temperature_range
-  if found.measure == :dew_point {
-    return (at_dew_point(temperature, found.dew_unit.to_celsius_hundredths(damp)), none)
-  }
-
-  air = at_humidity(temperature, damp)
-  if damp > largest_fraction or written.has('%') { return (air, none) }
-  (air, Air.at_humidity(temperature, 100.0 * damp))
-}
-
-// Instruments in fog read a little past saturation, so these two take that as saturated.
-fn at_humidity(temperature: Temperature, percent: F64) -> Air {
-  if not (0.0 <= percent <= 105.0) { fail Fault.humidity_range }
-  Air.at_humidity(temperature, percent)
-}
-
-// A dew point may be below the coldest temperature that the rules know, where air is all but dry.
-fn at_dew_point(temperature: Temperature, dew_point: Int) -> Air {
-  if not (-90 * degree <= dew_point <= temperature + degree) { fail Fault.dew_point_range }
-  Air.capped(temperature, saturation(dew_point.clamp(lowest_temperature, temperature)))
 }

@@ -1,5 +1,6 @@
 import random
 import ../rules/moist_air { Percent, moisture_at_humidity }
+import ../rules/saturation { Temperature, saturation }
 import ./units { Unit }
 
 fn airs(text: Str, defaults: Defaults = Defaults {}) -> List<Air> {

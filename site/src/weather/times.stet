@@ -3,12 +3,19 @@
 const digits = ascii_set("0123456789")
 const digits_and_colons = ascii_set("0123456789:")
 
+pub fn is_same_hour(time: Text?, earlier: Text?) -> Bool {
+  time is some(one) and earlier is some(other) and differ_only_in_minutes(one, other)
+}
+
 // A time that repeats exactly is another hour, as when the clocks go back.
-pub fn differ_only_in_minutes(one: Str, other: Str) -> Bool {
+fn differ_only_in_minutes(one: Str, other: Str) -> Bool {
   one != other and to_the_hour(one) == to_the_hour(other)
 }
 
 pub fn has_minutes(time: Str) -> Bool { to_the_hour(time).size < time.size }
+
+// A line of units may name a time zone, as in "GMT-05:00", but a failed reading has its own time.
+pub fn is_time_of_day(cell: Str) -> Bool { cell.bytes is ['0'..='9', ..] and has_minutes(cell) }
 
 // Takes the minutes and seconds out of each clock time, and leaves the rest, such as "PM".
 fn to_the_hour(time: Str) -> List<u8> {
