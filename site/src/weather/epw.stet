@@ -22,6 +22,12 @@ pub fn is_epw_heading(line: Str) -> Bool {
   epw_keywords.has(first.replace("\"", "").replace("\u{feff}", "").trim().upper_ascii())
 }
 
+// The place that a file's first line names, if that's how an EPW file opens.
+pub fn epw_place(cells: [Text]) -> Text? {
+  ["LOCATION", place, ..] = cells else return none
+  place
+}
+
 pub const epw_columns = Columns {
   temperature: 6,
   moisture: 7,

@@ -1,6 +1,7 @@
 import random
-import ../rules/moist_air { Percent, moisture_at_humidity }
+import ../rules/moist_air { Air, Percent, moisture_at_humidity }
 import ../rules/saturation { Temperature, saturation }
+import ./headings { UnknownHeadings }
 import ./units { Unit }
 
 fn airs(text: Str, defaults: Defaults = Defaults {}) -> List<Air> {
