@@ -35,47 +35,57 @@ test "a line under the headings can give the units" {
   expect airs("Time,Temp,Dew point\nTS,Deg F,Deg F\n1:00,95,47.7") == [Air(3500, saturation(872))]
 }
 
-// The unit that a column is in, and where that's said. A line under a heading that says it is
-// wrong.
-type Said = in_heading | underneath | in_both
-data Labeled { unit: Unit, said: Said }
+// Where a table states a column's unit. One that's `contradicted` is in the heading, over a line of
+// units that has the other kind of degrees.
+type Place = round | square | after_name | line_of_units | contradicted
+data Column { name: Text, unit: Text, place: Place, reading: Text }
 
-fn Labeled.heading(self, name: Str) -> Text {
-  if @said == :underneath { name } else { "{name} ({@unit.label})" }
+fn Column.heading(self) -> Text {
+  match @place {
+    :round | :contradicted => "{@name} ({@unit})"
+    :square => "{@name} [{@unit}]"
+    :after_name => "{@name} {@unit}"
+    :line_of_units => @name
+  }
 }
 
-fn Labeled.under(self) -> Text {
-  match @said {
-    :in_heading => ""
-    :underneath => @unit.label
-    :in_both => if @unit == :celsius { "deg F" } else { "degC" }
+fn Column.under(self) -> Text {
+  match @place {
+    :round | :square | :after_name => ""
+    :line_of_units => @unit
+    :contradicted => if @unit == Unit.celsius.label { "deg F" } else { "degC" }
   }
+}
+
+fn table_text(table: [Column], mark: Str = ",") -> Text {
+  [table.map(one => one.heading()), table.map(one => one.under()), table.map(one => one.reading)]
+    .filter(cells => cells.any(cell => not cell.is_empty()))
+    .map(cells => "{cells.join(mark)}\n")
+    .join("")
+}
+
+fn in_degrees(name: Str, celsius: Int, unit: Unit, place: Place) -> Column {
+  reading = if unit == :celsius { celsius } else { celsius * 9 / 5 + 32 }
+  Column { name, unit: unit.label, place, reading: "{reading}" }
 }
 
 test "each column is read in its own unit, wherever its table says it" (
   unit: Unit,
-  tables: List<(Labeled, Labeled)>,
+  tables: List<(Unit, Place, Unit, Place)>,
 ) {
   mark = each(",", "\t", ";")
-  var lines = List<Text>()
-  for (dry, dew) in tables {
-    lines.push(["Time", dry.heading("Temp"), dew.heading("Dew point"), "Sun"].join(mark))
-    if dry.said != :in_heading or dew.said != :in_heading {
-      lines.push(["", dry.under(), dew.under(), "W/m2"].join(mark))
-    }
-
-    lines.push(
-      [
-        "1:00",
-        if dry.unit == :celsius { "25" } else { "77" },
-        if dew.unit == :celsius { "10" } else { "50" },
-        "0",
-      ].join(mark)
-    )
+  var text = ""
+  for (dry_unit, dry_place, dew_unit, dew_place) in tables {
+    dry = in_degrees("Temp", 25, dry_unit, dry_place)
+    dew = in_degrees("Dew point", 10, dew_unit, dew_place)
+    has_units = not dry.under().is_empty() or not dew.under().is_empty()
+    time = Column { name: "Time", unit: "", place: :line_of_units, reading: "1:00" }
+    sun = Column { ..time, name: "Sun", unit: if has_units { "W/m2" } else { "" }, reading: "0" }
+    text.add(table_text([time, dry, dew, sun], mark: mark))
   }
 
   // Only a later table's headings are reported, and each leaves a gap.
-  found = read_weather(lines.join("\n"), Defaults { unit })
+  found = read_weather(text, Defaults { unit })
   expect found.hours.map(hour => (Int(hour.position), hour.air))
     == List.filled_by(tables.size, at => (2 * at, dewy))
   expect found.problems.size == max(tables.size - 1, 0)
@@ -146,34 +156,14 @@ test "what only looks like a unit leaves a column as it is" {
   expect airs("AHU-C temp,RH\n77,50", defaults: Defaults { unit: :fahrenheit }) == [room]
 }
 
-// Where a table states a column's unit.
-type Place = round | square | after_name | line_of_units
-data Column { name: Text, unit: Text, place: Place, reading: Text }
-
-fn Column.heading(self) -> Text {
-  match @place {
-    :round => "{@name} ({@unit})"
-    :square => "{@name} [{@unit}]"
-    :after_name => "{@name} {@unit}"
-    :line_of_units => @name
-  }
-}
-
-fn table_text(table: [Column]) -> Text {
-  units = table.map(one => if one.place == :line_of_units { Text(one.unit) } else { Text("") })
-  [table.map(one => one.heading()), units, table.map(one => one.reading)]
-    .filter(cells => cells.any(cell => not cell.is_empty()))
-    .map(cells => "{cells.join(",")}\n")
-    .join("")
-}
-
 // Its name has a hall's or a machine's letter, which may look like a unit.
 fn any_column(edit dice: random.Rng, names: [Str], units: [Str], reading: Str) -> Column {
   pattern = one_of(edit dice, ["#", "Hall F #", "AHU-C #", "# hall F", "# C wing", "Hall (F) #"])
+  places = Place.all.filter(place => place != :contradicted)
   Column {
     name: pattern.replace("#", one_of(edit dice, names)),
     unit: one_of(edit dice, units),
-    place: Place.all[dice.below(Place.all.size)],
+    place: places[dice.below(places.size)],
     reading,
   }
 }
