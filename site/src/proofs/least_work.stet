@@ -3,9 +3,9 @@
 import ../rules/blend { Blend }
 import ../rules/legs { Drop, evaporate, pad_limit }
 import ../rules/moist_air { Air, Percent, enthalpy, moisture_at, moisture_at_humidity, wet_bulb }
+import ../rules/one_stage { one_stage }
 import ../rules/outline { Outline }
 import ../rules/plant { Plant }
-import ../rules/proposals { one_stage }
 import ../rules/saturation { Temperature, saturation, warmer_air_holds_more }
 import ../rules/treatment { Treatment }
 import ./air_facts {

@@ -1,11 +1,10 @@
 // Air that has left the make-up unit is treated as if it were the weather, so what's proved of one
 // stage holds for it too. This uses that to show that the search matches any way of predrying.
-import ../rules/drying { Drying }
 import ../rules/journey { Settings }
 import ../rules/legs { Leg }
 import ../rules/moist_air { Air }
 import ../rules/plant { Plant }
-import ../rules/predrying { finish_for, predried, rest_of }
+import ../rules/predrying { Predrying, finish_for, predried, rest_of }
 import ../rules/search { cheapest, is_as_good }
 import ../rules/treatment { Treatment }
 import ./air_facts { curves_rise }
@@ -116,9 +115,9 @@ proof fn finish_works(treatment: Treatment, plant: Plant, outside: Air, settings
 
   spec share = settings.return_share
   spec ours = rival(treatment, plant, outside, settings)
-  claim Drying(plant).predrying.proposal(treatment, outside, share) is not none
+  claim Predrying(plant).proposal(treatment, outside, share) is not none
   claim reaches(treatment, plant, outside, ours) and plant.run(outside, ours).evaporated() == 0
-  claim Drying(plant).predrying.cost(treatment, plant, outside, share)
+  claim Predrying(plant).cost(treatment, plant, outside, share)
     == plant.cost(plant.run(outside, ours))
   claim plant.total_electricity(plant.run(outside, ours))
     <= plant.total_electricity(plant.run(outside, settings))
@@ -126,7 +125,7 @@ proof fn finish_works(treatment: Treatment, plant: Plant, outside: Air, settings
   predrying_has_one_end(treatment, plant, outside, settings)
   treated_air_is_the_weather(plant, outside, settings)
   finish_is_no_dearer(treatment, plant, later_stages(settings))
-  prove Drying(plant).predrying.finish(treatment, share) == finish_for(treatment, plant, share)
+  prove Predrying(plant).finish(treatment, share) == finish_for(treatment, plant, share)
   prove finish_for(treatment, plant, share)?.settings == later_stages(ours)
   treated_air_is_the_weather(plant, outside, ours)
   prove plant.run(outside, ours).pretreated == plant.run(outside, settings).pretreated

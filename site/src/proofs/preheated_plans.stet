@@ -1,7 +1,7 @@
 // Proves that the search matches any settings of Preheat + evaporate. It does as well at their room
 // with the least heat, or else at the warmest room that needs no more.
 import ../rules/blend { Blend }
-import ../rules/drying { Drying }
+import ../rules/groundwork { Groundwork }
 import ../rules/journey { Settings }
 import ../rules/legs { Drop, evaporate }
 import ../rules/moist_air { Air, Percent }
@@ -34,8 +34,8 @@ pub proof fn preheated_and_wetted(plant: Plant, outside: Air, settings: Settings
   claim is_matched(:preheat_evaporate, plant, outside, settings)
     or is_kept_in_the_headline(cheapest(plant, outside), plant, cost)
 
-  plain = without_preheating(plant, Drying(plant), outside)
-  least = with_preheating(plain, plant, Drying(plant), outside)
+  plain = without_preheating(plant, Groundwork(plant), outside)
+  least = with_preheating(plain, plant, Groundwork(plant), outside)
   preheating_is_weighed(plant, outside, settings, least)
   if plain is some(kept) and least is some(heated) and saves_a_rounding(plain, least) {
     free_cooling_pays_for_water(plant, outside, kept)
@@ -48,7 +48,7 @@ pub proof fn preheated_and_wetted(plant: Plant, outside: Air, settings: Settings
 proof fn preheating_is_weighed(plant: Plant, outside: Air, settings: Settings, found: Plan?) {
   require Treatment.preheat_evaporate.is_listed(plant),
     reaches(:preheat_evaporate, plant, outside, settings)
-  require beats_every_share(found, :preheat_evaporate, plant, Drying(plant), outside)
+  require beats_every_share(found, :preheat_evaporate, plant, Groundwork(plant), outside)
   claim found is not none
   claim is_token(:preheat_evaporate, settings)
     or is_as_good(found, :preheat_evaporate, plant.cost(plant.run(outside, settings)))

@@ -1,12 +1,13 @@
 // Compares any settings that work with their rival, which is what the search proposes in their
 // place.
 import ../rules/blend { Blend }
-import ../rules/drying { Drying }
+import ../rules/groundwork { Groundwork }
 import ../rules/journey { Journey, Settings }
 import ../rules/legs { Leg, evaporate }
 import ../rules/moist_air { Air, Percent }
+import ../rules/one_stage { one_stage }
 import ../rules/plant { Plant }
-import ../rules/proposals { one_stage, proposal }
+import ../rules/proposals { proposal }
 import ../rules/saturation { Temperature, saturation, warmer_air_holds_more }
 import ../rules/search {
   beats_every_share, cheapest, cheapest_with_share, is_as_good, is_priced_out,
@@ -45,13 +46,13 @@ pub proof fn rival_is_matched(
   settings: Settings,
 ) {
   require treatment.is_listed(plant), treatment != :preheat_evaporate
-  require proposal(treatment, plant, Drying(plant), outside, settings.return_share) is not none
+  require proposal(treatment, plant, Groundwork(plant), outside, settings.return_share) is not none
   require reaches(treatment, plant, outside, rival(treatment, plant, outside, settings))
   claim is_priced_out(
     cheapest(plant, outside),
     treatment,
     plant,
-    Drying(plant),
+    Groundwork(plant),
     outside,
     settings.return_share,
   )
@@ -62,7 +63,7 @@ pub proof fn rival_is_matched(
     )
 
   rival_is_tried(treatment, plant, outside, settings)
-  prove beats_every_share(cheapest(plant, outside), treatment, plant, Drying(plant), outside)
+  prove beats_every_share(cheapest(plant, outside), treatment, plant, Groundwork(plant), outside)
 }
 
 pub spec fn mixed_air(plant: Plant, outside: Air, settings: Settings) -> Air {
@@ -76,16 +77,16 @@ pub spec fn rival(
   outside: Air,
   settings: Settings,
 ) -> Settings {
-  proposed = proposal(treatment, plant, Drying(plant), outside, settings.return_share)
+  proposed = proposal(treatment, plant, Groundwork(plant), outside, settings.return_share)
     else Settings {}
   Settings { ..proposed, return_share: settings.return_share }
 }
 
 pub proof fn rival_is_tried(treatment: Treatment, plant: Plant, outside: Air, settings: Settings) {
-  require proposal(treatment, plant, Drying(plant), outside, settings.return_share) is not none
+  require proposal(treatment, plant, Groundwork(plant), outside, settings.return_share) is not none
   require reaches(treatment, plant, outside, rival(treatment, plant, outside, settings))
   claim costs_at_most(
-    cheapest_with_share(treatment, plant, Drying(plant), outside, settings.return_share),
+    cheapest_with_share(treatment, plant, Groundwork(plant), outside, settings.return_share),
     plant.cost(plant.run(outside, rival(treatment, plant, outside, settings))),
   )
 }
@@ -99,7 +100,7 @@ pub proof fn rival_is_as_good(
   require pays_for_one_stage(treatment), reaches(treatment, plant, outside, settings)
 
   spec ours = rival(treatment, plant, outside, settings)
-  claim proposal(treatment, plant, Drying(plant), outside, settings.return_share) is not none
+  claim proposal(treatment, plant, Groundwork(plant), outside, settings.return_share) is not none
   claim reaches(treatment, plant, outside, ours)
   claim plant.cost(plant.run(outside, ours)) <= plant.cost(plant.run(outside, settings))
   claim plant.total_electricity(plant.run(outside, ours))
@@ -110,7 +111,7 @@ pub proof fn rival_is_as_good(
   room = plant.run(outside, settings).intake().temperature
   idle_stages_do_nothing(plant, outside, settings)
   nothing_condenses(treatment, plant, outside, settings)
-  prove proposal(treatment, plant, Drying(plant), outside, share)
+  prove proposal(treatment, plant, Groundwork(plant), outside, share)
     == one_stage(treatment, plant.outline, mixture)
   match treatment {
     :evaporate | :mix_evaporate =>

@@ -1,5 +1,6 @@
 // Proves that nobody loses by switching the make-up unit on.
 import ../rules/drying { Depth, Drying }
+import ../rules/groundwork { Groundwork }
 import ../rules/journey { Settings, Stage }
 import ../rules/legs { Leg }
 import ../rules/moist_air { Air }
@@ -52,7 +53,7 @@ pub proof fn preheating_earns_its_hours(off: Plant, on: Plant, outside: Air) {
       and cheapest(on, outside) is some(after)
       and after.treatment == :preheat_evaporate {
     free_cooling_is_still_tried(off, on, outside, before)
-    plain = without_preheating(on, Drying(on), outside) else before
+    plain = without_preheating(on, Groundwork(on), outside) else before
     curves_rise(on.outline.humidity)
     prove on.outline.least_moisture() <= on.outline.top()
     prove after.cost < plain.cost and not plain.treatment.may_use(:pretreat)
@@ -81,7 +82,7 @@ proof fn plan_is_matched(one: Plant, other: Plant, outside: Air, plan: Plan) {
   require are_alike_but_for_the_unit(one, other), not plan.treatment.may_use(:pretreat)
   require is_sound(plan, one, outside),
     plan.treatment.is_listed(one),
-    is_proposed(plan, one, Drying(one), outside)
+    is_proposed(plan, one, Groundwork(one), outside)
   claim costs_at_most(cheapest(other, outside), plan.cost)
 
   settings = plan.journey.settings
@@ -100,17 +101,17 @@ proof fn plan_is_matched(one: Plant, other: Plant, outside: Air, plan: Plan) {
 proof fn free_cooling_is_still_tried(off: Plant, on: Plant, outside: Air, plan: Plan) {
   require differ_in_the_unit(off, on), plan.treatment.is_free_cooling()
   require is_sound(plan, off, outside), plan.treatment.is_listed(off)
-  claim is_as_good(without_preheating(on, Drying(on), outside), plan.treatment, plan.cost)
+  claim is_as_good(without_preheating(on, Groundwork(on), outside), plan.treatment, plan.cost)
 
   (treatment, settings) = (plan.treatment, plan.journey.settings)
   plan_still_works(treatment, off, on, outside, settings)
   rival_is_as_good(treatment, on, outside, settings)
   rival_is_tried(treatment, on, outside, settings)
   prove beats_every_share(
-    without_preheating(on, Drying(on), outside),
+    without_preheating(on, Groundwork(on), outside),
     treatment,
     on,
-    Drying(on),
+    Groundwork(on),
     outside,
   )
 }
@@ -137,8 +138,13 @@ proof fn split_is_still_tried(one: Plant, other: Plant, outside: Air, plan: Plan
   spec settings = plan.journey.settings
 
   require are_alike_but_for_the_unit(one, other), 0 < settings.wetting < 10
-  require cheapest_with_share(:evaporate_chill, one, Drying(one), outside, settings.return_share)
-    == plan
+  require cheapest_with_share(
+    :evaporate_chill,
+    one,
+    Groundwork(one),
+    outside,
+    settings.return_share,
+  ) == plan
 
   claim settings.wetting == least_wetting(other.outline, outside)
     or settings.wetting == most_wetting(other, outside)
@@ -151,17 +157,16 @@ proof fn depth_is_still_tried(one: Plant, other: Plant, outside: Air, plan: Plan
   spec share = settings.return_share
 
   require are_alike_but_for_the_unit(one, other), settings.chill > 0
-  require cheapest_with_share(:chill_reheat, one, Drying(one), outside, share) == plan
+  require cheapest_with_share(:chill_reheat, one, Groundwork(one), outside, share) == plan
 
   claim is_weighed(other, outside, settings)
 
-  (drying, count) = (Drying(one), Drying(one).worth_trying(one, outside, share))
+  (drying, end) = (Drying(one), Drying(one).range_end(one, outside, share))
   prove drying.coldest == Drying(other).coldest and drying.depths.size == Drying(other).depths.size
-  prove count == Drying(other).worth_trying(other, outside, share)
-    and 0 < count <= drying.depths.size
-  first = drying.too_dry(one, outside, share)
-  prove first == Drying(other).too_dry(other, outside, share)
-  at = drying.cheapest_of(first, count, one, outside, share)
+  prove end == Drying(other).range_end(other, outside, share) and 0 < end <= drying.depths.size
+  first = drying.range_start(one, outside, share)
+  prove first == Drying(other).range_start(other, outside, share)
+  at = drying.cheapest_of(first, end, one, outside, share)
   best = drying.depths[at]
   prove best == Depth(one.outline, drying.coldest + at)
   prove settings.room == best.room

@@ -191,9 +191,9 @@ pub proof fn chilled_and_reheated(plant: Plant, outside: Air, settings: Settings
 pub spec fn is_weighed(plant: Plant, outside: Air, settings: Settings) -> Bool {
   drying = Drying(plant)
   dried = chill(mixed_air(plant, outside, settings), settings.chill, plant.coil).air
-  drying.too_dry(plant, outside, settings.return_share)
+  drying.range_start(plant, outside, settings.return_share)
     <= dried.temperature - drying.coldest
-    < drying.worth_trying(plant, outside, settings.return_share)
+    < drying.range_end(plant, outside, settings.return_share)
     <= drying.depths.size
 }
 
@@ -326,8 +326,8 @@ proof fn drying_is_matched(plant: Plant, outside: Air, settings: Settings) {
   depth_is_no_dearer(plant, outside, settings)
   best = drying.depths[
     drying.cheapest_of(
-      drying.too_dry(plant, outside, share),
-      drying.worth_trying(plant, outside, share),
+      drying.range_start(plant, outside, share),
+      drying.range_end(plant, outside, share),
       plant,
       outside,
       share,
@@ -386,9 +386,9 @@ proof fn depth_is_tried(plant: Plant, drying: Drying, outside: Air, settings: Se
 
   spec theirs = chill(mixed_air(plant, outside, settings), settings.chill, plant.coil).air
   claim settings.pretreat == 0 and settings.wetting == 0
-  claim drying.too_dry(plant, outside, settings.return_share)
+  claim drying.range_start(plant, outside, settings.return_share)
     <= theirs.temperature - drying.coldest
-    < drying.worth_trying(plant, outside, settings.return_share)
+    < drying.range_end(plant, outside, settings.return_share)
     <= drying.depths.size
 
   outline = plant.outline
@@ -461,12 +461,12 @@ proof fn best_depth_is_proposed(
   share: Percent,
   other: Temperature,
 ) {
-  spec first = drying.too_dry(plant, outside, share)
-  spec count = drying.worth_trying(plant, outside, share)
+  spec first = drying.range_start(plant, outside, share)
+  spec end = drying.range_end(plant, outside, share)
 
-  require drying.suits(plant), first <= other - drying.coldest < count <= drying.depths.size
+  require drying.suits(plant), first <= other - drying.coldest < end <= drying.depths.size
 
-  spec best = drying.depths[drying.cheapest_of(first, count, plant, outside, share)]
+  spec best = drying.depths[drying.cheapest_of(first, end, plant, outside, share)]
   claim best == Depth(plant.outline, best.temperature)
   claim coldest_drying(plant) <= best.temperature <= outside.temperature
   claim saturation(best.temperature) <= min(outside.moisture, plant.outline.top())
@@ -479,7 +479,7 @@ proof fn best_depth_is_proposed(
 
   curves_rise(plant.outline.humidity)
   prove drying.depths[other - drying.coldest] == Depth(plant.outline, other)
-  prove best.temperature == drying.coldest + drying.cheapest_of(first, count, plant, outside, share)
+  prove best.temperature == drying.coldest + drying.cheapest_of(first, end, plant, outside, share)
   prove saturation(best.temperature) <= plant.outline.top()
 }
 

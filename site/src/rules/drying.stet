@@ -7,7 +7,6 @@ import ./legs
 import ./moist_air { Air, Percent, coolest_where, dew_point, enthalpy, joule }
 import ./outline { Outline }
 import ./plant { Plant, settling_margin }
-import ./predrying { Predrying }
 import ./saturation { Temperature, lowest_temperature, saturation }
 import ./treatment { token_amount }
 
@@ -48,19 +47,17 @@ pub fn least_electricity(plant: Plant, entering: Air, effort: Effort) -> Int {
 
 // The depths don't depend on the weather, so they're found once for a plant. `depths[n]` is at
 // `coldest + n`, and neither it nor any colder one takes less than `least_efforts[n]`. Air that's
-// dried to `corner` or below only has to be warmed to the coolest edge. What follows drying in the
-// make-up unit doesn't depend on the weather either.
+// dried to `corner` or below only has to be warmed to the coolest edge.
 pub data Drying {
   coldest: Temperature,
   corner: Temperature,
   depths: List<Depth>,
   least_efforts: List<Effort>,
-  predrying: Predrying,
 } where depths.size == least_efforts.size
 
 pub fn Drying.new(plant: Plant) -> Drying {
   claim never panics
-  claim result.suits(plant) and result.predrying.suits(plant)
+  claim result.suits(plant)
 
   coldest = coldest_drying(plant)
   var depths = List<Depth>(), least_efforts = List<Effort>()
@@ -77,7 +74,7 @@ pub fn Drying.new(plant: Plant) -> Drying {
   }
 
   corner = warmest_drying(plant.outline.most_moisture(plant.outline.coolest))
-  Drying { coldest, corner, depths, least_efforts, predrying: Predrying(plant) }
+  Drying { coldest, corner, depths, least_efforts }
 }
 
 pub spec fn Drying.suits(self, plant: Plant) -> Bool {
@@ -101,15 +98,16 @@ pub fn warmest_drying(moisture: Int) -> Temperature {
   max(coolest_where(temperature => saturation(temperature) > moisture) - 1, lowest_temperature)
 }
 
-// How many of the depths, from the coldest, would make the room drier with each pass.
-pub fn Drying.too_dry(self, plant: Plant, outside: Air, share: Percent) -> Int {
+// The depths that are tried for this air are `range_start..range_end`. Those before the start would
+// make the room drier with each pass.
+pub fn Drying.range_start(self, plant: Plant, outside: Air, share: Percent) -> Int {
   if share == 0 { return 0 }
   driest = max(plant.return_moisture(outside) - settling_margin, 0)
   max(dew_point(driest) - @coldest, 0)
 }
 
-// How many of the depths, from the coldest, dry this air enough to be worth trying.
-pub fn Drying.worth_trying(self, plant: Plant, outside: Air, share: Percent) -> Int {
+// The depths from the end on don't dry this air enough to be worth trying.
+pub fn Drying.range_end(self, plant: Plant, outside: Air, share: Percent) -> Int {
   outline = plant.outline
   if outside.moisture > outline.top() { return @depths.size }
   if outside.moisture <= outline.most_moisture(outline.coolest) { return 0 }
@@ -123,7 +121,7 @@ pub fn Drying.worth_trying(self, plant: Plant, outside: Air, share: Percent) -> 
 // Condenses at least enough water to get under the top of the outline, and warms the air back into
 // it. It's none if the coil can't get that cold.
 pub fn Drying.proposal(self, plant: Plant, outside: Air, share: Percent) -> Settings? {
-  (first, end) = (@too_dry(plant, outside, share), @worth_trying(plant, outside, share))
+  (first, end) = (@range_start(plant, outside, share), @range_end(plant, outside, share))
   if end <= first { return none }
   best = @depths[@cheapest_of(first, end, plant, outside, share)]
   Settings {

@@ -10,6 +10,10 @@ import ./saturation {
 // How far to cool or warm, in hundredths of a degree.
 pub type Drop = Int where 0 <= it <= highest_temperature - lowest_temperature
 
+pub fn as_drop(difference: Int) -> Drop {
+  difference.clamp(0, highest_temperature - lowest_temperature)
+}
+
 // How far to warm, or if it's negative, to cool.
 pub type Shift = Int
   where lowest_temperature - highest_temperature <= it <= highest_temperature - lowest_temperature

@@ -5,9 +5,9 @@ import ./drying { warmest_drying }
 import ./journey { Settings }
 import ./legs
 import ./moist_air { Air, Percent }
+import ./one_stage { one_stage }
 import ./outline { Outline }
 import ./plant { Plant }
-import ./proposals { one_stage }
 import ./saturation { saturation }
 import ./treatment { Treatment }
 

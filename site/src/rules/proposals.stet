@@ -2,60 +2,32 @@
 // proposals, which the search then runs through the plant.
 import ../proofs/air_facts { enthalpy_solved }
 import ./blend { Blend }
-import ./drying { Drying }
+import ./groundwork { Groundwork }
 import ./moist_air { Air, Percent, enthalpy, joule, moisture_at, temperature_at }
 import ./journey { Settings }
-import ./legs { Drop }
+import ./legs { Drop, as_drop }
+import ./one_stage { one_stage }
 import ./outline { Outline }
 import ./plant { Plant }
 import ./preheating { preheat_then_wet }
-import ./saturation { highest_temperature, lowest_temperature }
 import ./treatment { Treatment, token_amount }
 
 // It's none where it's plain that the treatment can't help, which saves running the plant.
 pub fn proposal(
   treatment: Treatment,
   plant: Plant,
-  drying: Drying,
+  groundwork: Groundwork,
   outside: Air,
   share: Percent,
 ) -> Settings? {
   match treatment {
     :evaporate_chill if outside.moisture > plant.outline.top() => none
     :evaporate_chill => wet_then_chill(plant, outside)
-    :chill_reheat => drying.proposal(plant, outside, share)
-    :predry_mix | :predry_reheat => drying.predrying.proposal(treatment, outside, share)
+    :chill_reheat => groundwork.drying.proposal(plant, outside, share)
+    :predry_mix | :predry_reheat => groundwork.predrying.proposal(treatment, outside, share)
     :preheat_evaporate => preheat_then_wet(plant, outside, share)
     else => one_stage(treatment, plant.outline, Blend(plant, outside, share))
   }
-}
-
-// With one paid stage at most, choosing the room's temperature settles how much that has to do.
-pub fn one_stage(treatment: Treatment, outline: Outline, mixture: Blend) -> Settings? {
-  if mixture.moisture > outline.top() { return none }
-  if mixture.moisture < outline.least_moisture() and not treatment.may_use(:evaporate) {
-    return none
-  }
-
-  unheated = mixture.warmest_room(outline)
-  if treatment == :reheat {
-    room = max(unheated else outline.coolest, outline.coolest_for(mixture.moisture))
-    return if mixture.excess(room) > 0 {
-      none
-    } else {
-      Settings { reheat: -mixture.excess(room), room }
-    }
-  }
-
-  room = try unheated
-  excess = as_drop(mixture.excess(room))
-  if treatment.may_use(:evaporate) { return Settings { wetting: excess, room } }
-  if treatment.may_use(:chill) { return Settings { chill: excess, room } }
-  if excess == 0 { Settings { room } } else { none }
-}
-
-fn as_drop(difference: Int) -> Drop {
-  difference.clamp(0, highest_temperature - lowest_temperature)
 }
 
 // The wetting that just lifts air over the driest edge.

@@ -1,5 +1,5 @@
 // Finds the cheapest treatment that brings outside air into the outline.
-import ./drying { Drying }
+import ./groundwork { Groundwork }
 import ./moist_air { Air, Percent }
 import ./journey { Journey, Settings }
 import ./plant { Plant }
@@ -42,21 +42,21 @@ pub fn cheapest(plant: Plant, outside: Air) -> Plan? {
       == min(plan.journey.intake().temperature + plant.server_rise, highest_temperature)
   }
 
-  cheapest_given(plant, Drying(plant), outside)
+  cheapest_given(plant, Groundwork(plant), outside)
 }
 
-// The hours of a year share one `drying`.
-pub fn cheapest_given(plant: Plant, drying: Drying, outside: Air) -> Plan? {
+// The hours of a year share one `groundwork`.
+pub fn cheapest_given(plant: Plant, groundwork: Groundwork, outside: Air) -> Plan? {
   claim if result is some(plan) {
     is_sound(plan, plant, outside) and plan.treatment.is_listed(plant)
   }
 
-  claim if result is some(plan) { is_proposed(plan, plant, drying, outside) }
+  claim if result is some(plan) { is_proposed(plan, plant, groundwork, outside) }
   claim never panics
-  claim beats_all_but_preheating(result, plant, drying, outside)
+  claim beats_all_but_preheating(result, plant, groundwork, outside)
 
-  plain = without_preheating(plant, drying, outside)
-  least = with_preheating(plain, plant, drying, outside)
+  plain = without_preheating(plant, groundwork, outside)
+  least = with_preheating(plain, plant, groundwork, outside)
   if saves_a_rounding(plain, least) { plain } else { least }
 }
 
@@ -75,12 +75,12 @@ pub fn saves_a_rounding(plain: Plan?, least: Plan?) -> Bool {
 pub spec fn beats_all_but_preheating(
   found: Plan?,
   plant: Plant,
-  drying: Drying,
+  groundwork: Groundwork,
   outside: Air,
 ) -> Bool {
   every treatment: Treatment {
     if treatment != :preheat_evaporate and is_tried(treatment, plant, outside) {
-      beats_every_share(found, treatment, plant, drying, outside)
+      beats_every_share(found, treatment, plant, groundwork, outside)
     }
   }
 }
@@ -90,30 +90,35 @@ pub fn is_tried(treatment: Treatment, plant: Plant, outside: Air) -> Bool {
 }
 
 // It's `plain`, unless preheating costs less.
-pub fn with_preheating(take plain: Plan?, plant: Plant, drying: Drying, outside: Air) -> Plan? {
+pub fn with_preheating(
+  take plain: Plan?,
+  plant: Plant,
+  groundwork: Groundwork,
+  outside: Air,
+) -> Plan? {
   claim never panics
   claim result == plain
     or (result is some(plan)
       and is_sound(plan, plant, outside)
       and plan.treatment == :preheat_evaporate)
   claim if is_tried(:preheat_evaporate, plant, outside) {
-    beats_every_share(result, :preheat_evaporate, plant, drying, outside)
+    beats_every_share(result, :preheat_evaporate, plant, groundwork, outside)
   }
 
   if is_free(plain) or not is_tried(:preheat_evaporate, plant, outside) { return plain }
-  improved_by(plain, :preheat_evaporate, plant, drying, outside)
+  improved_by(plain, :preheat_evaporate, plant, groundwork, outside)
 }
 
-pub fn without_preheating(plant: Plant, drying: Drying, outside: Air) -> Plan? {
+pub fn without_preheating(plant: Plant, groundwork: Groundwork, outside: Air) -> Plan? {
   claim if result is some(plan) {
     is_sound(plan, plant, outside)
       and plan.treatment.is_listed(plant)
       and plan.treatment != :preheat_evaporate
-      and is_proposed(plan, plant, drying, outside)
+      and is_proposed(plan, plant, groundwork, outside)
   }
 
   claim never panics
-  claim beats_all_but_preheating(result, plant, drying, outside)
+  claim beats_all_but_preheating(result, plant, groundwork, outside)
 
   var best: Plan? = none
   for done, treatment in Treatment.all {
@@ -121,22 +126,23 @@ pub fn without_preheating(plant: Plant, drying: Drying, outside: Air) -> Plan? {
       if Int(earlier) < done
           and earlier != :preheat_evaporate
           and is_tried(earlier, plant, outside) {
-        beats_every_share(best, earlier, plant, drying, outside)
+        beats_every_share(best, earlier, plant, groundwork, outside)
       }
     }
 
     prove Int(treatment) == done
     if treatment == :preheat_evaporate or not is_tried(treatment, plant, outside) { continue }
-    best = improved_by(best, treatment, plant, drying, outside)
+    best = improved_by(best, treatment, plant, groundwork, outside)
     if is_free(best) { break }
   }
 
   best
 }
 
-pub spec fn is_proposed(plan: Plan, plant: Plant, drying: Drying, outside: Air) -> Bool {
-  cheapest_with_share(plan.treatment, plant, drying, outside, plan.journey.settings.return_share)
-    == plan
+pub spec fn is_proposed(plan: Plan, plant: Plant, groundwork: Groundwork, outside: Air) -> Bool {
+  cheapest_with_share(
+    plan.treatment, plant, groundwork, outside, plan.journey.settings.return_share,
+  ) == plan
 }
 
 // At each share of return air, the treatment is priced out, or gives nothing better than `found`.
@@ -144,12 +150,12 @@ pub spec fn beats_every_share(
   found: Plan?,
   treatment: Treatment,
   plant: Plant,
-  drying: Drying,
+  groundwork: Groundwork,
   outside: Air,
 ) -> Bool {
   every share in 0..most_return(treatment, plant) + 1 {
-    is_priced_out(found, treatment, plant, drying, outside, share)
-      or if cheapest_with_share(treatment, plant, drying, outside, share) is some(other) {
+    is_priced_out(found, treatment, plant, groundwork, outside, share)
+      or if cheapest_with_share(treatment, plant, groundwork, outside, share) is some(other) {
         is_as_good(found, treatment, other.cost)
       }
   }
@@ -161,12 +167,12 @@ pub fn is_priced_out(
   found: Plan?,
   treatment: Treatment,
   plant: Plant,
-  drying: Drying,
+  groundwork: Groundwork,
   outside: Air,
   share: Percent,
 ) -> Bool {
   plan = found else return false
-  least = least_cost(treatment, plant, drying, outside, share) else return false
+  least = least_cost(treatment, plant, groundwork, outside, share) else return false
   plan.cost < least or (plan.cost == least and Int(plan.treatment) <= Int(treatment))
 }
 
@@ -174,14 +180,16 @@ pub fn is_priced_out(
 fn least_cost(
   treatment: Treatment,
   plant: Plant,
-  drying: Drying,
+  groundwork: Groundwork,
   outside: Air,
   share: Percent,
 ) -> Int? {
   match treatment {
-    :chill_reheat if not drying.depths.is_empty() =>
-      plant.price(max(drying.least_for(0, drying.depths.size, plant, outside, share), 0), 0)
-    :predry_mix | :predry_reheat => drying.predrying.cost(treatment, plant, outside, share)
+    :chill_reheat if not groundwork.drying.depths.is_empty() => plant.price(
+      max(groundwork.drying.least_for(0, groundwork.drying.depths.size, plant, outside, share), 0),
+      0,
+    )
+    :predry_mix | :predry_reheat => groundwork.predrying.cost(treatment, plant, outside, share)
     :preheat_evaporate => least_preheating_cost(plant, outside, share)
     else => none
   }
@@ -205,7 +213,7 @@ fn improved_by(
   earlier: Plan?,
   treatment: Treatment,
   plant: Plant,
-  drying: Drying,
+  groundwork: Groundwork,
   outside: Air,
 ) -> Plan? {
   proved require if earlier is some(plan) { Int(plan.treatment) <= Int(treatment) }
@@ -213,15 +221,15 @@ fn improved_by(
     or (result is some(plan)
       and is_sound(plan, plant, outside)
       and plan.treatment == treatment
-      and is_proposed(plan, plant, drying, outside)
+      and is_proposed(plan, plant, groundwork, outside)
       and if earlier is some(other) { plan.cost < other.cost })
   claim never panics
-  claim beats_every_share(result, treatment, plant, drying, outside)
+  claim beats_every_share(result, treatment, plant, groundwork, outside)
 
   var best = earlier
   for share in reverse 0..most_return(treatment, plant) + 1 {
-    if is_priced_out(best, treatment, plant, drying, outside, share) { continue }
-    best = cheaper(best, cheapest_with_share(treatment, plant, drying, outside, share))
+    if is_priced_out(best, treatment, plant, groundwork, outside, share) { continue }
+    best = cheaper(best, cheapest_with_share(treatment, plant, groundwork, outside, share))
     if is_free(best) { break }
   }
 
@@ -231,7 +239,7 @@ fn improved_by(
 pub fn cheapest_with_share(
   treatment: Treatment,
   plant: Plant,
-  drying: Drying,
+  groundwork: Groundwork,
   outside: Air,
   share: Percent,
 ) -> Plan? {
@@ -244,7 +252,7 @@ pub fn cheapest_with_share(
     plan.journey.settings.return_share == share
   }
 
-  settings = try proposal(treatment, plant, drying, outside, share)
+  settings = try proposal(treatment, plant, groundwork, outside, share)
   checked(treatment, plant, outside, Settings { ..settings, return_share: share })
 }
 

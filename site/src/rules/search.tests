@@ -113,9 +113,9 @@ test "a weak pad needs warmer air, and the heater stops at 60 °C" {
 
 test "rounding alone doesn't start the make-up unit, but air that needs a token amount gets it" {
   plant = Plant { most_return: 0, electricity_price: 10, water_price: 2500 }
-  drying = Drying(plant)
+  groundwork = Groundwork(plant)
   for temperature in 2200..=3000 {
-    expect cheapest_given(plant, drying, Air.capped(temperature, 550))?.treatment == :evaporate
+    expect cheapest_given(plant, groundwork, Air.capped(temperature, 550))?.treatment == :evaporate
   }
 
   needed = cheapest(plant, Air.capped(0, 550))?.journey.pretreated.air.temperature
@@ -178,9 +178,9 @@ test "rounding alone doesn't start the pad" {
 
 test "rounding alone doesn't start the chiller in a fog" {
   plant = Plant { switched_off: [:mix] }
-  drying = Drying(plant)
+  groundwork = Groundwork(plant)
   for temperature in 700..=1500 {
-    expect cheapest_given(plant, drying, Air.capped(temperature, 99_000))?.treatment == :reheat
+    expect cheapest_given(plant, groundwork, Air.capped(temperature, 99_000))?.treatment == :reheat
   }
 }
 
@@ -510,11 +510,11 @@ test "in any plant, switching the make-up unit on only changes a plan for a chea
   with_unit = any_plant(edit dice)
   var without = copy with_unit
   without.switch(:pretreat, false)
-  (drying, drying_without) = (Drying(with_unit), Drying(without))
+  (groundwork, groundwork_without) = (Groundwork(with_unit), Groundwork(without))
   for _ in 0..30 {
     outside = any_air(edit dice, -4000, 5500)
-    before = cheapest_given(without, drying_without, outside)
-    after = cheapest_given(with_unit, drying, outside)
+    before = cheapest_given(without, groundwork_without, outside)
+    after = cheapest_given(with_unit, groundwork, outside)
     if after is some(plan) and plan.journey.done(:pretreat) != 0 {
       expect Int(plan.treatment) > Int(Treatment.chill_reheat)
       expect before is none or (before is some(dearer) and plan.cost < dearer.cost)
@@ -539,18 +539,19 @@ test "in any plant, an hour leaves the headline for preheating just when that sa
   }
 
   without = Plant { ..with_unit, switched_off: [:pretreat] }
-  (drying, drying_without) = (Drying(with_unit), Drying(without))
+  (groundwork, groundwork_without) = (Groundwork(with_unit), Groundwork(without))
   for _ in 0..10 {
     outside = Air.capped(dice.below(6000) - 3000, dice.below(with_unit.outline.least_moisture()))
-    before = cheapest_given(without, drying_without, outside) else continue
+    before = cheapest_given(without, groundwork_without, outside) else continue
     if not before.treatment.is_free_cooling() { continue }
     preheated = every_step(0, with_unit.most_return, 1).filter_map(
-      share => cheapest_with_share(:preheat_evaporate, with_unit, drying, outside, share)?.journey
-        .evaporated()
+      share => cheapest_with_share(
+        :preheat_evaporate, with_unit, groundwork, outside, share,
+      )?.journey.evaporated()
     )
 
     saves_more = preheated.any(water => before.journey.evaporated() - water > 5)
-    expect cheapest_given(with_unit, drying, outside)?.treatment
+    expect cheapest_given(with_unit, groundwork, outside)?.treatment
       == if saves_more { :preheat_evaporate } else { before.treatment }
   }
 }
@@ -560,10 +561,10 @@ test "in any plant, an hour leaves the headline for preheating just when that sa
 test "in any plant, a plan's intake is the same when its air comes round again" (seed: u32) {
   var dice = random.new(seed)
   plant = any_plant(edit dice)
-  drying = Drying(plant)
+  groundwork = Groundwork(plant)
   for temperature in -3000..=5000 by 250 {
     outside = Air.at_humidity(temperature, F64(draw(edit dice, 0, 100)))
-    way = cheapest_given(plant, drying, outside)?.journey else continue
+    way = cheapest_given(plant, groundwork, outside)?.journey else continue
     warmed = Air.capped(
       min(way.intake().temperature + plant.server_rise, 6000),
       way.pretreated.air.moisture.clamp(plant.outline.least_moisture(), plant.outline.top()),

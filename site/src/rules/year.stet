@@ -1,5 +1,5 @@
 // Sorts hours of weather by the treatment that each needs, and adds them up.
-import ./drying { Drying }
+import ./groundwork { Groundwork }
 import ./journey { Journey }
 import ./moist_air { Air }
 import ./plant { Plant }
@@ -41,15 +41,15 @@ pub fn sort_hours(plant: Plant, hours: [Air]) -> List<Outcome> {
   claim result.size == hours.size
   claim every at, air in hours { is_outcome_of(result[at], plant, air) }
 
-  drying = Drying(plant)
-  hours.map(air => outcome(plant, drying, air))
+  groundwork = Groundwork(plant)
+  hours.map(air => outcome(plant, groundwork, air))
 }
 
-fn outcome(plant: Plant, drying: Drying, outside: Air) -> Outcome {
-  proved require drying == Drying(plant)
+fn outcome(plant: Plant, groundwork: Groundwork, outside: Air) -> Outcome {
+  proved require groundwork == Groundwork(plant)
   claim is_outcome_of(result, plant, outside)
 
-  plan = cheapest_given(plant, drying, outside) else return Outcome { treatment: none }
+  plan = cheapest_given(plant, groundwork, outside) else return Outcome { treatment: none }
   Outcome { treatment: plan.treatment, usage: usage_of(plant, plan.journey) }
 }
 
