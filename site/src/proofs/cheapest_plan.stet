@@ -3,9 +3,10 @@
 import ../rules/journey { Journey, Settings }
 import ../rules/legs { Leg }
 import ../rules/moist_air { Air, Percent }
+import ../rules/plan { Plan, is_as_good, is_sound }
 import ../rules/plant { Plant }
 import ../rules/saturation { Temperature }
-import ../rules/search { Plan, cheapest, is_as_good, is_sound }
+import ../rules/search { cheapest }
 import ../rules/treatment { Treatment }
 import ./make_up { predried_and_mixed }
 import ./preheated_plans { preheated_and_wetted }

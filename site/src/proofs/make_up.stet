@@ -3,9 +3,10 @@
 import ../rules/journey { Settings }
 import ../rules/legs { Leg }
 import ../rules/moist_air { Air }
+import ../rules/plan { is_as_good }
 import ../rules/plant { Plant }
 import ../rules/predrying { Predrying, finish_for, predried, rest_of }
-import ../rules/search { cheapest, is_as_good }
+import ../rules/search { cheapest }
 import ../rules/treatment { Treatment }
 import ./air_facts { curves_rise }
 import ./cheapest_plan { reaches }

@@ -5,16 +5,15 @@ import ../rules/groundwork { Groundwork }
 import ../rules/journey { Settings }
 import ../rules/legs { Drop, evaporate }
 import ../rules/moist_air { Air, Percent }
+import ../rules/plan { Plan, is_as_good }
 import ../rules/plant { Plant }
 import ../rules/preheating {
   cheapest_preheating, cheapest_room, heated_for, least_preheating_cost, preheat_then_wet,
   preheated_by, preheating_joules, room_cost, settings_for, water_for,
 }
 import ../rules/saturation { Temperature }
-import ../rules/search {
-  Plan, beats_every_share, cheapest, is_as_good, saves_a_rounding, with_preheating,
-  without_preheating,
-}
+import ../rules/search { cheapest, cheapest_before }
+import ../rules/shares { beats_every_share, improved_by }
 import ../rules/treatment { Treatment, token_amount }
 import ./cheapest_plan { free_cooling_pays_for_water, is_kept_in_the_headline, is_token, reaches }
 import ./least_work { air_of }
@@ -34,10 +33,12 @@ pub proof fn preheated_and_wetted(plant: Plant, outside: Air, settings: Settings
   claim is_matched(:preheat_evaporate, plant, outside, settings)
     or is_kept_in_the_headline(cheapest(plant, outside), plant, cost)
 
-  plain = without_preheating(plant, Groundwork(plant), outside)
-  least = with_preheating(plain, plant, Groundwork(plant), outside)
-  preheating_is_weighed(plant, outside, settings, least)
-  if plain is some(kept) and least is some(heated) and saves_a_rounding(plain, least) {
+  unpreheated = cheapest_before(:preheat_evaporate, plant, Groundwork(plant), outside)
+  cheapest_of_all = improved_by(unpreheated, :preheat_evaporate, plant, Groundwork(plant), outside)
+  preheating_is_weighed(plant, outside, settings, cheapest_of_all)
+  if cheapest(plant, outside) != cheapest_of_all
+      and unpreheated is some(kept)
+      and cheapest_of_all is some(heated) {
     free_cooling_pays_for_water(plant, outside, kept)
     prove heated.cost >= heated.journey.evaporated() * plant.water_price
     prove kept.cost <= heated.cost + 5 * plant.water_price

@@ -6,12 +6,12 @@ import ../rules/journey { Journey, Settings }
 import ../rules/legs { Leg, evaporate }
 import ../rules/moist_air { Air, Percent }
 import ../rules/one_stage { one_stage }
+import ../rules/plan { is_as_good }
 import ../rules/plant { Plant }
 import ../rules/proposals { proposal }
 import ../rules/saturation { Temperature, saturation, warmer_air_holds_more }
-import ../rules/search {
-  beats_every_share, cheapest, cheapest_with_share, is_as_good, is_priced_out,
-}
+import ../rules/search { cheapest }
+import ../rules/shares { beats_every_share, cheapest_with_share, is_priced_out }
 import ../rules/treatment { Treatment }
 import ./air_facts { fog_warms_the_air, humidity_edge_rises, outline_is_below_saturation }
 import ./cheapest_plan { costs_at_most, reaches }

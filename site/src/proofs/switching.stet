@@ -4,12 +4,11 @@ import ../rules/groundwork { Groundwork }
 import ../rules/journey { Settings, Stage }
 import ../rules/legs { Leg }
 import ../rules/moist_air { Air }
+import ../rules/plan { Plan, is_as_good, is_sound }
 import ../rules/plant { Plant }
 import ../rules/proposals { least_wetting, most_wetting, wet_then_chill }
-import ../rules/search {
-  Plan, beats_every_share, cheapest, cheapest_with_share, is_as_good, is_proposed, is_sound,
-  without_preheating,
-}
+import ../rules/search { cheapest, cheapest_before }
+import ../rules/shares { beats_every_share, cheapest_with_share, is_proposed }
 import ../rules/treatment { Treatment }
 import ./air_facts { curves_rise }
 import ./cheapest_plan {
@@ -53,15 +52,15 @@ pub proof fn preheating_earns_its_hours(off: Plant, on: Plant, outside: Air) {
       and cheapest(on, outside) is some(after)
       and after.treatment == :preheat_evaporate {
     free_cooling_is_still_tried(off, on, outside, before)
-    plain = without_preheating(on, Groundwork(on), outside) else before
+    unpreheated = cheapest_before(:preheat_evaporate, on, Groundwork(on), outside) else before
     curves_rise(on.outline.humidity)
     prove on.outline.least_moisture() <= on.outline.top()
-    prove after.cost < plain.cost and not plain.treatment.may_use(:pretreat)
-    plan_is_matched(on, off, outside, plain)
-    prove plain.cost == before.cost and plain.treatment.is_free_cooling()
+    prove after.cost < unpreheated.cost and not unpreheated.treatment.may_use(:pretreat)
+    plan_is_matched(on, off, outside, unpreheated)
+    prove unpreheated.cost == before.cost and unpreheated.treatment.is_free_cooling()
     free_cooling_pays_for_water(off, outside, before)
-    free_cooling_pays_for_water(on, outside, plain)
-    prove plain.journey.evaporated() == before.journey.evaporated()
+    free_cooling_pays_for_water(on, outside, unpreheated)
+    prove unpreheated.journey.evaporated() == before.journey.evaporated()
   }
 }
 
@@ -101,14 +100,18 @@ proof fn plan_is_matched(one: Plant, other: Plant, outside: Air, plan: Plan) {
 proof fn free_cooling_is_still_tried(off: Plant, on: Plant, outside: Air, plan: Plan) {
   require differ_in_the_unit(off, on), plan.treatment.is_free_cooling()
   require is_sound(plan, off, outside), plan.treatment.is_listed(off)
-  claim is_as_good(without_preheating(on, Groundwork(on), outside), plan.treatment, plan.cost)
+  claim is_as_good(
+    cheapest_before(:preheat_evaporate, on, Groundwork(on), outside),
+    plan.treatment,
+    plan.cost,
+  )
 
   (treatment, settings) = (plan.treatment, plan.journey.settings)
   plan_still_works(treatment, off, on, outside, settings)
   rival_is_as_good(treatment, on, outside, settings)
   rival_is_tried(treatment, on, outside, settings)
   prove beats_every_share(
-    without_preheating(on, Groundwork(on), outside),
+    cheapest_before(:preheat_evaporate, on, Groundwork(on), outside),
     treatment,
     on,
     Groundwork(on),

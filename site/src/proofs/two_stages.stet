@@ -4,13 +4,14 @@ import ../rules/drying { Depth, Drying, coldest_drying, warmest_drying }
 import ../rules/journey { Settings }
 import ../rules/legs { Drop, chill, evaporate, reheat }
 import ../rules/moist_air { Air, Percent, enthalpy, joule, moisture_at }
+import ../rules/plan { is_as_good }
 import ../rules/plant { Plant, settling_margin }
 import ../rules/proposals { least_wetting, most_wetting, proposal, split_cost, wet_then_chill }
 import ../rules/saturation {
   Moisture, Temperature, saturation, saturation_is_gradual, two_degrees_hold_more,
   warmer_air_holds_more,
 }
-import ../rules/search { cheapest, is_as_good }
+import ../rules/search { cheapest }
 import ../rules/treatment { Treatment }
 import ./air_facts {
   curves_rise, damper_air_has_more_heat, enthalpy_solved, humidity_edge_rises,
@@ -19,11 +20,11 @@ import ./air_facts {
 import ./cheapest_plan { costs_at_most, is_token, reaches }
 import ./depths { none_is_cheaper }
 import ./least_work { wetting_follows_enthalpy }
-import ./rooms { mixture_is_as_damp, warmer_room_has_more_heat }
 import ./rivals {
   dearer_with_more, idle_stages_do_nothing, mixed_air, mixture_is_sustained, one_stage_is_matched,
   rival, rival_is_matched,
 }
+import ./rooms { mixture_is_as_damp, warmer_room_has_more_heat }
 
 pub spec fn is_matched(
   treatment: Treatment,

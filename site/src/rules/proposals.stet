@@ -9,7 +9,7 @@ import ./legs { Drop, as_drop }
 import ./one_stage { one_stage }
 import ./outline { Outline }
 import ./plant { Plant }
-import ./preheating { preheat_then_wet }
+import ./preheating { least_preheating_cost, preheat_then_wet }
 import ./treatment { Treatment, token_amount }
 
 // It's none where it's plain that the treatment can't help, which saves running the plant.
@@ -27,6 +27,24 @@ pub fn proposal(
     :predry_mix | :predry_reheat => groundwork.predrying.proposal(treatment, outside, share)
     :preheat_evaporate => preheat_then_wet(plant, outside, share)
     else => one_stage(treatment, plant.outline, Blend(plant, outside, share))
+  }
+}
+
+// The proposal can't cost less than this. It's none where that takes as long to tell as the plan.
+pub fn least_cost(
+  treatment: Treatment,
+  plant: Plant,
+  groundwork: Groundwork,
+  outside: Air,
+  share: Percent,
+) -> Int? {
+  drying = groundwork.drying
+  match treatment {
+    :chill_reheat if not drying.depths.is_empty() =>
+      plant.price(max(drying.least_for(0, drying.depths.size, plant, outside, share), 0), 0)
+    :predry_mix | :predry_reheat => groundwork.predrying.cost(treatment, plant, outside, share)
+    :preheat_evaporate => least_preheating_cost(plant, outside, share)
+    else => none
   }
 }
 

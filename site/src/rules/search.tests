@@ -1,7 +1,9 @@
 import random
-import ./journey { Stage }
+import ./journey { Settings, Stage }
+import ./moist_air { Percent }
 import ./outline { Edge, Outline, Preset }
 import ./samples { air_at }
+import ./shares { cheapest_with_share }
 
 fn treatment_for(plant: Plant, celsius: F64, grams: F64) -> Treatment? {
   cheapest(plant, air_at(celsius, grams))?.treatment

@@ -4,9 +4,10 @@ import ./journey { Journey, Settings, Stage }
 import ./legs
 import ./moist_air { Air }
 import ./outline { Edge }
+import ./plan { Plan }
 import ./plant { Plant, least_rise, most_rise }
 import ./saturation { degree, highest_temperature }
-import ./search { Plan }
+import ./search
 import ./weather_shift { WeatherShift }
 
 // Kilograms of dry air each second.
