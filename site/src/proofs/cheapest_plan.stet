@@ -1,17 +1,19 @@
 // What's proved of the plan that the search gives, against any settings at all. The reasons are in
-// rivals, two_stages, make_up and preheated_plans.
+// rivals, split_plans, dried_plans, make_up and preheated_plans.
 import ../rules/journey { Journey, Settings }
 import ../rules/legs { Leg }
 import ../rules/moist_air { Air, Percent }
-import ../rules/plan { Plan, is_as_good, is_sound }
+import ../rules/plan { Plan, is_as_good }
 import ../rules/plant { Plant }
 import ../rules/saturation { Temperature }
 import ../rules/search { cheapest }
 import ../rules/treatment { Treatment }
+import ./dried_plans { chilled_and_reheated }
 import ./make_up { predried_and_mixed }
 import ./preheated_plans { preheated_and_wetted }
-import ./rivals { idle_stages_do_nothing, mixture_is_sustained, one_stage_is_matched }
-import ./two_stages { chilled_and_reheated, wet_and_chilled }
+import ./rivals { mixture_is_sustained, one_stage_is_matched }
+import ./split_plans { wet_and_chilled }
+import ./stages { idle_stages_do_nothing }
 
 // These settings are a way of giving this treatment, and they keep the intake inside the outline.
 pub spec fn reaches(treatment: Treatment, plant: Plant, outside: Air, settings: Settings) -> Bool {
@@ -97,14 +99,6 @@ pub proof fn free_hours_are_counted(plant: Plant, outside: Air, share: Percent, 
   idle_stages_do_nothing(plant, outside, mixing)
   mixture_is_sustained(plant, outside, share, room)
   nothing_is_cheaper(if share == 0 { :untreated } else { :mix }, plant, outside, mixing)
-}
-
-// An hour in the headline pays for its water and nothing else.
-pub proof fn free_cooling_pays_for_water(plant: Plant, outside: Air, plan: Plan) {
-  require is_sound(plan, plant, outside), plan.treatment.is_free_cooling()
-  claim plan.cost == plan.journey.evaporated() * plant.water_price
-
-  idle_stages_do_nothing(plant, outside, plan.journey.settings)
 }
 
 // The headline never counts an hour in which the chiller, the heater or the make-up unit runs.

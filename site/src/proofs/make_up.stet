@@ -10,25 +10,9 @@ import ../rules/search { cheapest }
 import ../rules/treatment { Treatment }
 import ./air_facts { curves_rise }
 import ./cheapest_plan { reaches }
+import ./prices { more_costs_more }
 import ./rivals { rival, rival_is_as_good, rival_is_matched }
-import ./two_stages { more_costs_more }
-
-pub spec fn later_stages(settings: Settings) -> Settings { Settings { ..settings, pretreat: 0 } }
-
-pub proof fn treated_air_is_the_weather(plant: Plant, outside: Air, settings: Settings) {
-  require plant.allows(settings)
-
-  spec way = plant.run(outside, settings)
-  spec rest = plant.run(way.pretreated.air, later_stages(settings))
-  claim plant.allows(later_stages(settings))
-  claim way.outside == outside and way.settings == settings
-  claim way.pretreated == settings.make_up(outside, plant.coil)
-  claim rest.settings == later_stages(settings) and rest.returned == way.returned
-  claim rest.intake() == way.intake() and rest.evaporated() == way.evaporated()
-  claim plant.total_electricity(way)
-    == plant.make_up_electricity(way.pretreated, settings.return_share)
-      + plant.total_electricity(rest)
-}
+import ./stages { later_stages, treated_air_is_the_weather }
 
 // However it's set, the unit does nothing that the plant can't.
 pub proof fn the_unit_keeps_to_its_limits(plant: Plant, outside: Air, wanted: Settings) {

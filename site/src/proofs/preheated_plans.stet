@@ -15,15 +15,15 @@ import ../rules/saturation { Temperature }
 import ../rules/search { cheapest, cheapest_before }
 import ../rules/shares { beats_every_share, improved_by }
 import ../rules/treatment { Treatment, token_amount }
-import ./cheapest_plan { free_cooling_pays_for_water, is_kept_in_the_headline, is_token, reaches }
+import ./cheapest_plan { is_kept_in_the_headline, is_token, reaches }
 import ./least_work { air_of }
-import ./make_up { later_stages, treated_air_is_the_weather }
 import ./preheated_rooms {
-  least_heat_is_found, less_heat_will_do, more_heat_takes_more_joules, more_water_costs_more,
-  room_is_within_reach, warmest_room_will_do, wetting_takes_heat,
+  least_heat_is_found, less_heat_will_do, more_heat_takes_more_joules, room_is_within_reach,
+  warmest_room_will_do, wetting_takes_heat,
 }
-import ./rivals { blend_is_clear, idle_stages_do_nothing, nothing_condenses, rival, rival_is_tried }
-import ./two_stages { is_matched }
+import ./prices { free_cooling_pays_for_water, more_water_costs_more }
+import ./rivals { blend_is_clear, is_matched, nothing_condenses, rival, rival_is_tried }
+import ./stages { idle_stages_do_nothing, later_stages, treated_air_is_the_weather }
 
 pub proof fn preheated_and_wetted(plant: Plant, outside: Air, settings: Settings) {
   require Treatment.preheat_evaporate.is_listed(plant),

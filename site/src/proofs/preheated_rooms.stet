@@ -19,8 +19,8 @@ import ./air_facts {
 import ./least_work {
   air_of, is_clear, least_evaporation, pad_reaches_further, wetting_follows_enthalpy,
 }
+import ./prices { more_water_costs_more }
 import ./rooms { cooler_rooms_keep_warm, share_of_a_gap }
-import ./two_stages { more_costs_more }
 
 pub proof fn preheating_warms_the_mixture(
   mixture: Blend,
@@ -82,20 +82,6 @@ pub proof fn more_heat_takes_more_joules(
     legs.reheat(outside, more - outside.temperature),
   )
   prove plant.electricity(ours) <= plant.electricity(theirs)
-}
-
-pub proof fn more_water_costs_more(
-  plant: Plant,
-  joules: Int,
-  more_joules: Int,
-  water: Int,
-  more_water: Moisture,
-) {
-  require 0 <= joules <= more_joules <= 2_000_000, 0 <= water <= more_water
-  claim plant.price(joules, water) <= plant.price(more_joules, more_water)
-
-  // More joules cost more for the same water, and more water only adds to that.
-  more_costs_more(plant, joules, more_joules, water)
 }
 
 // A mixture that the pad can bring into the outline is warm enough, and takes the water it lacks.

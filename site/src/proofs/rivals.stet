@@ -2,8 +2,7 @@
 // place.
 import ../rules/blend { Blend }
 import ../rules/groundwork { Groundwork }
-import ../rules/journey { Journey, Settings }
-import ../rules/legs { Leg, evaporate }
+import ../rules/journey { Settings }
 import ../rules/moist_air { Air, Percent }
 import ../rules/one_stage { one_stage }
 import ../rules/plan { is_as_good }
@@ -14,12 +13,26 @@ import ../rules/search { cheapest }
 import ../rules/shares { beats_every_share, cheapest_with_share, is_priced_out }
 import ../rules/treatment { Treatment }
 import ./air_facts { fog_warms_the_air, humidity_edge_rises, outline_is_below_saturation }
-import ./cheapest_plan { costs_at_most, reaches }
+import ./cheapest_plan { costs_at_most, is_token, reaches }
 import ./least_work {
   air_of, is_clear, least_chilling, least_evaporation, least_mixing, least_reheating,
   smaller_step_is_less_heat,
 }
+import ./prices { dearer_with_more }
 import ./rooms { mixture_is_as_damp, mixture_is_the_blend }
+import ./stages { idle_stages_do_nothing, mixed_air }
+
+// The search reaches this air, and does as well as these settings unless they have a token amount.
+pub spec fn is_matched(
+  treatment: Treatment,
+  plant: Plant,
+  outside: Air,
+  settings: Settings,
+) -> Bool {
+  cheapest(plant, outside) is not none
+    and (is_token(treatment, settings)
+      or is_as_good(cheapest(plant, outside), treatment, plant.cost(plant.run(outside, settings))))
+}
 
 pub spec fn pays_for_one_stage(treatment: Treatment) -> Bool {
   treatment != :evaporate_chill and treatment != :chill_reheat and not treatment.may_use(:pretreat)
@@ -64,10 +77,6 @@ pub proof fn rival_is_matched(
 
   rival_is_tried(treatment, plant, outside, settings)
   prove beats_every_share(cheapest(plant, outside), treatment, plant, Groundwork(plant), outside)
-}
-
-pub spec fn mixed_air(plant: Plant, outside: Air, settings: Settings) -> Air {
-  plant.mixed(outside, settings.return_share, plant.room(settings))
 }
 
 // What the search proposes, at the same share of return air as these settings.
@@ -215,34 +224,6 @@ pub proof fn blend_is_clear(plant: Plant, outside: Air, share: Percent, room: Te
   prove plant.return_moisture(outside) <= max(mixture.moisture, outline.least_moisture())
   mixture_is_the_blend(plant, outside, share, room)
   warmer_air_holds_more(min(outside.temperature, returned.temperature), mixture.temperature(room))
-}
-
-pub proof fn idle_stages_do_nothing(plant: Plant, outside: Air, settings: Settings) {
-  require plant.allows(settings), settings.pretreat == 0
-
-  spec way = plant.run(outside, settings)
-  claim way.outside == outside
-    and way.settings == settings
-    and way.pretreated == Leg { air: outside }
-  claim way.returned == plant.returned(outside, plant.room(settings))
-  claim way.mixed == legs.mix(outside, way.returned, settings.return_share)
-  claim way.wetted == evaporate(mixed_air(plant, outside, settings), settings.wetting, plant.pad)
-  claim way.chilled == legs.chill(way.wetted.air, settings.chill, plant.coil)
-  claim way.reheated == legs.reheat(way.chilled.air, settings.reheat)
-  claim if settings.wetting == 0 {
-    way.wetted == Leg { air: mixed_air(plant, outside, settings) }
-  }
-
-  claim if settings.chill == 0 { way.chilled == Leg { air: way.wetted.air } }
-  claim if settings.reheat == 0 { way.reheated == Leg { air: way.chilled.air } }
-}
-
-pub proof fn dearer_with_more(plant: Plant, less: Journey, more: Journey) {
-  require less.pretreated == Leg { air: less.outside }, less.evaporated() <= more.evaporated()
-  require less.chilled.heat_removed <= more.chilled.heat_removed, less.chilled.heat_added == 0
-  require less.reheated.heat_added <= more.reheated.heat_added, less.reheated.heat_removed == 0
-  claim plant.total_electricity(less) <= plant.total_electricity(more)
-  claim plant.cost(less) <= plant.cost(more)
 }
 
 // Return air is as damp as the mixture, up to the top of the outline, and no damper above its foot.

@@ -11,11 +11,11 @@ import ../rules/search { cheapest, cheapest_before }
 import ../rules/shares { beats_every_share, cheapest_with_share, is_proposed }
 import ../rules/treatment { Treatment }
 import ./air_facts { curves_rise }
-import ./cheapest_plan {
-  costs_at_most, free_cooling_pays_for_water, is_token, nothing_is_cheaper, reaches,
-}
+import ./cheapest_plan { costs_at_most, is_token, nothing_is_cheaper, reaches }
+import ./dried_plans { chilled_and_reheated, is_weighed }
+import ./prices { free_cooling_pays_for_water }
 import ./rivals { rival_is_as_good, rival_is_tried }
-import ./two_stages { chilled_and_reheated, is_weighed, wet_and_chilled }
+import ./split_plans { wet_and_chilled }
 
 spec fn are_alike_but_for_the_unit(one: Plant, other: Plant) -> Bool {
   one == Plant { ..other, switched_off: one.switched_off }
