@@ -1,5 +1,6 @@
 // Proves that the search matches any settings of Chill + reheat. Either one stage would have done
 // alone, or they dry the air to one of the depths that the search weighs.
+import ../promises/terms { costs_at_most, is_token, reaches }
 import ../rules/drying { Depth, Drying, coldest_drying, warmest_drying }
 import ../rules/journey { Settings }
 import ../rules/legs { Drop, chill, reheat }
@@ -15,7 +16,6 @@ import ../rules/treatment { Treatment }
 import ./air_facts {
   curves_rise, damper_air_has_more_heat, outline_is_below_saturation, warmer_air_has_more_heat,
 }
-import ./cheapest_plan { costs_at_most, is_token, reaches }
 import ./depths { none_is_cheaper }
 import ./prices { dearer_with_more, more_costs_more }
 import ./rivals { is_matched, mixture_is_sustained, one_stage_is_matched, rival, rival_is_matched }

@@ -1,5 +1,6 @@
 // Proves that the search matches any settings of Preheat + evaporate. It does as well at their room
 // with the least heat, or else at the warmest room that needs no more.
+import ../promises/terms { is_kept_in_the_headline, is_token, reaches }
 import ../rules/blend { Blend }
 import ../rules/groundwork { Groundwork }
 import ../rules/journey { Settings }
@@ -15,7 +16,6 @@ import ../rules/saturation { Temperature }
 import ../rules/search { cheapest, cheapest_before }
 import ../rules/shares { beats_every_share, improved_by }
 import ../rules/treatment { Treatment, token_amount }
-import ./cheapest_plan { is_kept_in_the_headline, is_token, reaches }
 import ./least_work { air_of }
 import ./preheated_rooms {
   least_heat_is_found, less_heat_will_do, more_heat_takes_more_joules, room_is_within_reach,

@@ -1,5 +1,6 @@
 // Compares any settings that work with their rival, which is what the search proposes in their
 // place.
+import ../promises/terms { costs_at_most, is_token, reaches }
 import ../rules/blend { Blend }
 import ../rules/groundwork { Groundwork }
 import ../rules/journey { Settings }
@@ -13,7 +14,6 @@ import ../rules/search { cheapest }
 import ../rules/shares { beats_every_share, cheapest_with_share, is_priced_out }
 import ../rules/treatment { Treatment }
 import ./air_facts { fog_warms_the_air, humidity_edge_rises, outline_is_below_saturation }
-import ./cheapest_plan { costs_at_most, is_token, reaches }
 import ./least_work {
   air_of, is_clear, least_chilling, least_evaporation, least_mixing, least_reheating,
   smaller_step_is_less_heat,

@@ -1,5 +1,6 @@
 // Proves that the search matches any settings of Evaporate + chill. Either the pad would have done
 // alone, or they split the cooling in one of the ways that the search prices.
+import ../promises/terms { costs_at_most, reaches }
 import ../rules/journey { Settings }
 import ../rules/legs { Drop, evaporate }
 import ../rules/moist_air { Air, enthalpy, joule, moisture_at }
@@ -11,7 +12,6 @@ import ../rules/treatment { Treatment }
 import ./air_facts {
   enthalpy_solved, humidity_edge_rises, outline_is_below_saturation, warmer_air_has_more_heat,
 }
-import ./cheapest_plan { costs_at_most, reaches }
 import ./least_work { wetting_follows_enthalpy }
 import ./prices { dearer_with_more, more_costs_more }
 import ./rivals { is_matched, one_stage_is_matched, rival, rival_is_matched }

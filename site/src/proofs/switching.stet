@@ -1,8 +1,11 @@
-// Proves that nobody loses by switching the make-up unit on.
+// Proves that a plan which doesn't use the make-up unit is still found when that's switched.
+import ../promises/cheapest_plan { nothing_is_cheaper }
+import ../promises/terms {
+  are_alike_but_for_the_unit, costs_at_most, differ_in_the_unit, is_token, reaches,
+}
 import ../rules/drying { Depth, Drying }
 import ../rules/groundwork { Groundwork }
-import ../rules/journey { Settings, Stage }
-import ../rules/legs { Leg }
+import ../rules/journey { Settings }
 import ../rules/moist_air { Air }
 import ../rules/plan { Plan, is_as_good, is_sound }
 import ../rules/plant { Plant }
@@ -10,74 +13,13 @@ import ../rules/proposals { least_wetting, most_wetting, wet_then_chill }
 import ../rules/search { cheapest, cheapest_before }
 import ../rules/shares { beats_every_share, cheapest_with_share, is_proposed }
 import ../rules/treatment { Treatment }
-import ./air_facts { curves_rise }
-import ./cheapest_plan { costs_at_most, is_token, nothing_is_cheaper, reaches }
 import ./dried_plans { chilled_and_reheated, is_weighed }
-import ./prices { free_cooling_pays_for_water }
 import ./rivals { rival_is_as_good, rival_is_tried }
 import ./split_plans { wet_and_chilled }
 
-spec fn are_alike_but_for_the_unit(one: Plant, other: Plant) -> Bool {
-  one == Plant { ..other, switched_off: one.switched_off }
-    and every stage: Stage { stage == :pretreat or one.has(stage) == other.has(stage) }
-}
-
-pub spec fn differ_in_the_unit(off: Plant, on: Plant) -> Bool {
-  are_alike_but_for_the_unit(off, on) and not off.has(:pretreat)
-}
-
-// Switching it on never makes an hour dearer or unreachable.
-pub proof fn the_unit_never_costs_more(off: Plant, on: Plant, outside: Air) {
-  require differ_in_the_unit(off, on)
-  claim if cheapest(off, outside) is some(before) {
-    costs_at_most(cheapest(on, outside), before.cost)
-  }
-
-  if cheapest(off, outside) is some(before) { plan_is_matched(off, on, outside, before) }
-}
-
-// It only takes an hour out of the headline by preheating if that saves more than 5 mg of water.
-pub proof fn preheating_earns_its_hours(off: Plant, on: Plant, outside: Air) {
-  require differ_in_the_unit(off, on)
-  claim if cheapest(off, outside) is some(before)
-      and before.treatment.is_free_cooling()
-      and cheapest(on, outside) is some(after)
-      and after.treatment == :preheat_evaporate {
-    before.journey.evaporated() - after.journey.evaporated() > 5
-  }
-
-  // What preheating had to beat is in the headline too, and takes as much water.
-  if cheapest(off, outside) is some(before)
-      and before.treatment.is_free_cooling()
-      and cheapest(on, outside) is some(after)
-      and after.treatment == :preheat_evaporate {
-    free_cooling_is_still_tried(off, on, outside, before)
-    unpreheated = cheapest_before(:preheat_evaporate, on, Groundwork(on), outside) else before
-    curves_rise(on.outline.humidity)
-    prove on.outline.least_moisture() <= on.outline.top()
-    prove after.cost < unpreheated.cost and not unpreheated.treatment.may_use(:pretreat)
-    plan_is_matched(on, off, outside, unpreheated)
-    prove unpreheated.cost == before.cost and unpreheated.treatment.is_free_cooling()
-    free_cooling_pays_for_water(off, outside, before)
-    free_cooling_pays_for_water(on, outside, unpreheated)
-    prove unpreheated.journey.evaporated() == before.journey.evaporated()
-  }
-}
-
-// With the unit off, an hour gets one of the first nine treatments, and those never use it.
-pub proof fn only_the_last_three_pretreat(plant: Plant, outside: Air) {
-  claim if cheapest(plant, outside) is some(plan) {
-    if Int(plan.treatment) < 9 {
-      plan.journey.pretreated == Leg { air: outside }
-    } else {
-      plant.has(:pretreat)
-    }
-  }
-}
-
 // A plan that doesn't use the unit is matched whichever way that's switched. Token amounts are no
 // exception, since the search tries the same ones.
-proof fn plan_is_matched(one: Plant, other: Plant, outside: Air, plan: Plan) {
+pub proof fn plan_is_matched(one: Plant, other: Plant, outside: Air, plan: Plan) {
   require are_alike_but_for_the_unit(one, other), not plan.treatment.may_use(:pretreat)
   require is_sound(plan, one, outside),
     plan.treatment.is_listed(one),
@@ -97,7 +39,7 @@ proof fn plan_is_matched(one: Plant, other: Plant, outside: Air, plan: Plan) {
   }
 }
 
-proof fn free_cooling_is_still_tried(off: Plant, on: Plant, outside: Air, plan: Plan) {
+pub proof fn free_cooling_is_still_tried(off: Plant, on: Plant, outside: Air, plan: Plan) {
   require differ_in_the_unit(off, on), plan.treatment.is_free_cooling()
   require is_sound(plan, off, outside), plan.treatment.is_listed(off)
   claim is_as_good(

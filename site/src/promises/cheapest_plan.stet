@@ -1,48 +1,16 @@
-// What's proved of the plan that the search gives, against any settings at all. The reasons are in
-// rivals, split_plans, dried_plans, make_up and preheated_plans.
+// What's promised of the plan that the search gives, against any settings at all.
+import ../proofs/any_settings { any_settings_are_matched }
+import ../proofs/rivals { mixture_is_sustained }
+import ../proofs/stages { idle_stages_do_nothing }
 import ../rules/journey { Journey, Settings }
 import ../rules/legs { Leg }
 import ../rules/moist_air { Air, Percent }
-import ../rules/plan { Plan, is_as_good }
+import ../rules/plan { is_as_good }
 import ../rules/plant { Plant }
 import ../rules/saturation { Temperature }
 import ../rules/search { cheapest }
 import ../rules/treatment { Treatment }
-import ./dried_plans { chilled_and_reheated }
-import ./make_up { predried_and_mixed }
-import ./preheated_plans { preheated_and_wetted }
-import ./rivals { mixture_is_sustained, one_stage_is_matched }
-import ./split_plans { wet_and_chilled }
-import ./stages { idle_stages_do_nothing }
-
-// These settings are a way of giving this treatment, and they keep the intake inside the outline.
-pub spec fn reaches(treatment: Treatment, plant: Plant, outside: Air, settings: Settings) -> Bool {
-  plant.allows(settings)
-    and treatment.permits(settings)
-    and treatment.pretreats_like(plant.outline, plant.run(outside, settings))
-    and plant.outline.holds(plant.run(outside, settings).intake())
-    and plant.can_sustain(plant.run(outside, settings))
-    and plant.is_settled(plant.run(outside, settings))
-}
-
-pub spec fn costs_at_most(found: Plan?, most: Int) -> Bool {
-  found is some(plan) and plan.cost <= most
-}
-
-// The first of two paid stages runs, but by less than a tenth of a degree. The search may skip
-// that.
-pub spec fn is_token(treatment: Treatment, settings: Settings) -> Bool {
-  (treatment == :evaporate_chill and 0 < settings.wetting < 10)
-    or (treatment == :chill_reheat and 0 < settings.chill < 10)
-    or (treatment == :preheat_evaporate and 0 < settings.pretreat < 10)
-}
-
-// The hour is in the headline, for no more than this cost and 5 mg of water besides.
-pub spec fn is_kept_in_the_headline(found: Plan?, plant: Plant, cost: Int) -> Bool {
-  found is some(plan)
-    and plan.treatment.is_free_cooling()
-    and plan.cost <= cost + 5 * plant.water_price
-}
+import ./terms { is_kept_in_the_headline, is_token, reaches }
 
 // An hour is never charged more than a listed treatment could have done it for, and a tie goes to
 // the earlier treatment. But preheating may be passed over where it saves next to nothing.
@@ -60,13 +28,7 @@ pub proof fn nothing_is_cheaper(
     or (treatment == :preheat_evaporate
       and is_kept_in_the_headline(cheapest(plant, outside), plant, cost))
 
-  match treatment {
-    :evaporate_chill => wet_and_chilled(plant, outside, settings)
-    :chill_reheat => chilled_and_reheated(plant, outside, settings)
-    :predry_mix | :predry_reheat => predried_and_mixed(treatment, plant, outside, settings)
-    :preheat_evaporate => preheated_and_wetted(plant, outside, settings)
-    else => one_stage_is_matched(treatment, plant, outside, settings)
-  }
+  any_settings_are_matched(treatment, plant, outside, settings)
 }
 
 pub proof fn unreachable_means_unreachable(
@@ -78,13 +40,7 @@ pub proof fn unreachable_means_unreachable(
   require treatment.is_listed(plant), reaches(treatment, plant, outside, settings)
   claim cheapest(plant, outside) is not none
 
-  match treatment {
-    :evaporate_chill => wet_and_chilled(plant, outside, settings)
-    :chill_reheat => chilled_and_reheated(plant, outside, settings)
-    :predry_mix | :predry_reheat => predried_and_mixed(treatment, plant, outside, settings)
-    :preheat_evaporate => preheated_and_wetted(plant, outside, settings)
-    else => one_stage_is_matched(treatment, plant, outside, settings)
-  }
+  any_settings_are_matched(treatment, plant, outside, settings)
 }
 
 // The headline never misses an hour that outside air can do for nothing, whatever the prices.

@@ -1,5 +1,4 @@
-// Proves what the page relies on of a year, from its hours of weather to the figures that are
-// shown.
+// What's promised of a year, from its hours of weather to the figures that are shown.
 import ../rules/moist_air { Air }
 import ../rules/plant { Plant }
 import ../rules/year { Outcome, adds_up, free_cooling_hours, is_outcome_of, tally, total_usage }

@@ -1,7 +1,8 @@
-// Air that has left the make-up unit is treated as if it were the weather, so what's proved of one
-// stage holds for it too. This uses that to show that the search matches any way of predrying.
+// Proves that the search matches any way of predrying. Predried air is treated as if it were the
+// weather, so what's proved of one stage holds for it too.
+import ../promises/terms { reaches }
 import ../rules/journey { Settings }
-import ../rules/legs { Leg }
+import ../rules/legs
 import ../rules/moist_air { Air }
 import ../rules/plan { is_as_good }
 import ../rules/plant { Plant }
@@ -9,26 +10,9 @@ import ../rules/predrying { Predrying, finish_for, predried, rest_of }
 import ../rules/search { cheapest }
 import ../rules/treatment { Treatment }
 import ./air_facts { curves_rise }
-import ./cheapest_plan { reaches }
 import ./prices { more_costs_more }
 import ./rivals { rival, rival_is_as_good, rival_is_matched }
 import ./stages { later_stages, treated_air_is_the_weather }
-
-// However it's set, the unit does nothing that the plant can't.
-pub proof fn the_unit_keeps_to_its_limits(plant: Plant, outside: Air, wanted: Settings) {
-  spec way = plant.run(outside, wanted)
-  spec treated = way.pretreated.air
-  claim if treated.temperature < outside.temperature {
-    plant.has(:pretreat) and plant.has(:chill) and treated.temperature >= plant.coil
-  }
-
-  claim if treated.temperature > outside.temperature {
-    plant.has(:pretreat) and plant.has(:reheat) and treated.moisture == outside.moisture
-  }
-
-  claim outside.moisture == treated.moisture + way.pretreated.drained
-  claim if way.settings.return_share == 100 { way.pretreated == Leg { air: outside } }
-}
 
 pub spec fn predries(treatment: Treatment) -> Bool { treatment is :predry_mix | :predry_reheat }
 
