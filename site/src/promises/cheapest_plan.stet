@@ -78,7 +78,8 @@ spec fn water_left_behind(way: Journey) -> Int {
     + 100 * way.evaporated()
 }
 
-// No plan drains water that never came in, but for 0.05 g/kg.
+// No plan drains water that never came in, but for 0.05 g/kg. Those 50 mg are written out to check
+// `settling_margin`.
 pub proof fn plans_only_drain_what_came_in(plant: Plant, outside: Air) {
   claim if cheapest(plant, outside) is some(plan) {
     plan.journey.drained() <= water_left_behind(plan.journey) + 100 * 50

@@ -37,6 +37,7 @@ pub proof fn the_unit_never_costs_more(off: Plant, on: Plant, outside: Air) {
 }
 
 // It only takes an hour out of the headline by preheating if that saves more than 5 mg of water.
+// The 5 is written out to check the search's `rounding_water`.
 pub proof fn preheating_earns_its_hours(off: Plant, on: Plant, outside: Air) {
   require differ_in_the_unit(off, on)
   claim if cheapest(off, outside) is some(before)
@@ -64,7 +65,8 @@ pub proof fn preheating_earns_its_hours(off: Plant, on: Plant, outside: Air) {
   }
 }
 
-// With the unit off, an hour gets one of the first nine treatments, and those never use it.
+// With the unit off, an hour gets one of the first nine treatments, and those never use it. The 9
+// is written out to check the order of the list.
 pub proof fn only_the_last_three_pretreat(plant: Plant, outside: Air) {
   claim if cheapest(plant, outside) is some(plan) {
     if Int(plan.treatment) < 9 {

@@ -1,4 +1,6 @@
-// The terms in which this folder's promises are made.
+// The terms in which this folder's promises are made. Here and in the promises, a limit that
+// README.md gives is written out as a number on purpose. If it were the code's own constant, a slip
+// in that would change the promise along with the code.
 import ../rules/journey { Settings, Stage }
 import ../rules/moist_air { Air }
 import ../rules/plan { Plan }
@@ -20,14 +22,15 @@ pub spec fn costs_at_most(found: Plan?, most: Int) -> Bool {
 }
 
 // The first of two paid stages runs, but by less than a tenth of a degree. The search may skip
-// that.
+// that. The 10 checks `token_amount`.
 pub spec fn is_token(treatment: Treatment, settings: Settings) -> Bool {
   (treatment == :evaporate_chill and 0 < settings.wetting < 10)
     or (treatment == :chill_reheat and 0 < settings.chill < 10)
     or (treatment == :preheat_evaporate and 0 < settings.pretreat < 10)
 }
 
-// The hour is in the headline, for no more than this cost and 5 mg of water besides.
+// The hour is in the headline, for no more than this cost and 5 mg of water besides. The 5 checks
+// the search's `rounding_water`.
 pub spec fn is_kept_in_the_headline(found: Plan?, plant: Plant, cost: Int) -> Bool {
   found is some(plan)
     and plan.treatment.is_free_cooling()

@@ -60,6 +60,7 @@ pub proof fn warmer_air_has_more_heat(
 }
 
 pub proof fn enthalpy_solved(heat: Int, temperature: Temperature, moisture: Moisture) {
+  // No air on the chart has as much as a million joules.
   require heat.abs() <= 1_000_000 * moist_air.joule
   claim (enthalpy(temperature, moisture) <= heat) == (moisture <= moisture_at(heat, temperature))
   claim (enthalpy(temperature, moisture) <= heat) == (temperature <= temperature_at(heat, moisture))

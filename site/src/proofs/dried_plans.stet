@@ -5,8 +5,9 @@ import ../rules/drying { Depth, Drying, coldest_drying, warmest_drying }
 import ../rules/journey { Settings }
 import ../rules/legs { Drop, chill, reheat }
 import ../rules/moist_air { Air, Percent, enthalpy }
+import ../rules/outline { warmest_intake }
 import ../rules/plan { is_as_good }
-import ../rules/plant { Plant, settling_margin }
+import ../rules/plant { Plant, least_rise, most_leg_electricity, settling_margin }
 import ../rules/saturation {
   Moisture, Temperature, saturation, saturation_is_gradual, two_degrees_hold_more,
   warmer_air_holds_more,
@@ -122,7 +123,7 @@ proof fn chilled_air_takes_more_warming(
   coil: Temperature,
   room: Temperature,
 ) {
-  require 0 <= coil, air.temperature <= room <= 5000
+  require 0 <= coil, air.temperature <= room <= warmest_intake
 
   spec chilled = chill(air, drop, coil).air
   claim enthalpy(room, air.moisture) - air.enthalpy()
@@ -228,7 +229,7 @@ proof fn only_electricity_is_paid(plant: Plant, outside: Air, settings: Settings
 
   spec joules =
     electricity(plant, mixed_air(plant, outside, settings), settings.chill, settings.reheat)
-  claim 0 <= joules <= 4_000_000
+  claim 0 <= joules <= 2 * most_leg_electricity
   claim plant.cost(plant.run(outside, settings)) == plant.price(joules, 0)
 
   idle_stages_do_nothing(plant, outside, settings)
@@ -270,13 +271,13 @@ proof fn depth_is_tried(plant: Plant, drying: Drying, outside: Air, settings: Se
 // Return air is at least two degrees warmer than its room, which makes room for far more than the
 // margin. So if it's about as dry as the intake, that isn't for being saturated.
 proof fn return_air_has_room(plant: Plant, outside: Air, room: Temperature, intake: Moisture) {
-  require 0 <= room <= 5000, intake <= saturation(room)
+  require 0 <= room <= warmest_intake, intake <= saturation(room)
   claim if plant.returned(outside, room).moisture <= intake + settling_margin {
     plant.return_moisture(outside) <= intake + settling_margin
   }
 
   two_degrees_hold_more(room)
-  warmer_air_holds_more(room + 200, plant.return_temperature(room))
+  warmer_air_holds_more(room + least_rise, plant.return_temperature(room))
 }
 
 // They cost no less than the search reckons for that depth, whose room is the coolest that will do.

@@ -12,8 +12,8 @@ import ../rules/preheating {
   cheapest_preheating, cheapest_room, heated_for, least_preheating_cost, preheat_then_wet,
   preheated_by, preheating_joules, room_cost, settings_for, water_for,
 }
-import ../rules/saturation { Temperature }
-import ../rules/search { cheapest, cheapest_before }
+import ../rules/saturation { Temperature, highest_temperature }
+import ../rules/search { cheapest, cheapest_before, rounding_water }
 import ../rules/shares { beats_every_share, improved_by }
 import ../rules/treatment { Treatment, token_amount }
 import ./least_work { air_of }
@@ -40,8 +40,10 @@ pub proof fn preheated_and_wetted(plant: Plant, outside: Air, settings: Settings
       and unpreheated is some(kept)
       and cheapest_of_all is some(heated) {
     free_cooling_pays_for_water(plant, outside, kept)
+    prove kept.journey.evaporated() * plant.water_price
+      <= (heated.journey.evaporated() + rounding_water) * plant.water_price
     prove heated.cost >= heated.journey.evaporated() * plant.water_price
-    prove kept.cost <= heated.cost + 5 * plant.water_price
+    prove is_kept_in_the_headline(kept, plant, heated.cost)
   }
 }
 
@@ -109,7 +111,7 @@ proof fn settings_are_a_blend(plant: Plant, outside: Air, settings: Settings) {
   spec mixture = Blend(plant, outside, share).heated_to(heated)
   claim outside.moisture < plant.outline.least_moisture() and share < 100 and settings.pretreat > 0
   claim outside.temperature < heated
-    and heated == min(outside.temperature + settings.pretreat, 6000)
+    and heated == min(outside.temperature + settings.pretreat, highest_temperature)
   claim mixture.moisture < plant.outline.least_moisture()
   claim water_for(plant, mixture, share, way.intake().temperature) == way.evaporated()
   claim plant.cost(way)
@@ -196,7 +198,7 @@ proof fn proposal_works(plant: Plant, outside: Air, share: Percent, least: Drop)
     plant.allows(Settings { return_share: share })
   require least > 0,
     share < 100,
-    outside.temperature < 6000,
+    outside.temperature < highest_temperature,
     outside.moisture < plant.outline.least_moisture()
   require cheapest_preheating(plant, outside, share, least) is not none
 

@@ -4,7 +4,7 @@ import ../rules/blend { Blend }
 import ../rules/legs { evaporate, pad_limit }
 import ../rules/moist_air { Air, Percent, enthalpy, wet_bulb }
 import ../rules/outline { Outline }
-import ../rules/plant { Plant }
+import ../rules/plant { Plant, most_leg_electricity }
 import ../rules/preheating {
   first_room, heated_for, least_drop, least_water, pad_reaches, preheating_joules, room_cost,
   rooms_take, water_for,
@@ -74,7 +74,7 @@ pub proof fn more_heat_takes_more_joules(
   claim 0
     <= preheating_joules(plant, outside, share, cooler)
     <= preheating_joules(plant, outside, share, warmer)
-    <= 2_000_000
+    <= most_leg_electricity
 
   (less, more) = (max(cooler, outside.temperature), max(warmer, outside.temperature))
   (ours, theirs) = (
@@ -122,6 +122,7 @@ proof fn drop_takes_water(
 ) {
   spec lacking = outline.least_moisture() - moisture
 
+  // The 200,000 is the top of Moisture's range, which has to have room for one more milligram.
   require lacking > 0, room + drop <= highest_temperature, moisture + water < 200_000
   require enthalpy(room, outline.least_moisture())
     <= enthalpy(room + drop, moisture)
@@ -142,7 +143,8 @@ pub proof fn warmer_rooms_take_more(
 
   spec heated = heated_for(plant.outline, mixture, cooler)
   spec joules = preheating_joules(plant, outside, share, heated.outside)
-  claim 0 <= joules <= 2_000_000 and rooms_take(joules, cooler, plant, outside, share, mixture)
+  claim 0 <= joules <= most_leg_electricity
+    and rooms_take(joules, cooler, plant, outside, share, mixture)
   claim heated.keeps_warm(plant.outline, cooler) or every room: Temperature {
     room < cooler or room_cost(plant, outside, share, mixture, room) is none
   }

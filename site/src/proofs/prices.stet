@@ -3,12 +3,13 @@ import ../rules/journey { Journey }
 import ../rules/legs { Leg }
 import ../rules/moist_air { Air }
 import ../rules/plan { Plan, is_sound }
-import ../rules/plant { Plant }
+import ../rules/plant { Plant, most_leg_electricity }
 import ../rules/saturation { Moisture }
 import ./stages { idle_stages_do_nothing }
 
+// Three of a journey's legs can take electricity, so this covers any journey.
 pub proof fn more_costs_more(plant: Plant, joules: Int, more_joules: Int, water: Moisture) {
-  require 0 <= joules <= more_joules <= 6_000_000
+  require 0 <= joules <= more_joules <= 3 * most_leg_electricity
   claim plant.price(joules, water) <= plant.price(more_joules, water)
 }
 
@@ -19,7 +20,7 @@ pub proof fn more_water_costs_more(
   water: Int,
   more_water: Moisture,
 ) {
-  require 0 <= joules <= more_joules <= 2_000_000, 0 <= water <= more_water
+  require 0 <= joules <= more_joules <= most_leg_electricity, 0 <= water <= more_water
   claim plant.price(joules, water) <= plant.price(more_joules, more_water)
 
   // More joules cost more for the same water, and more water only adds to that.

@@ -2,10 +2,13 @@
 // rounding.
 import ../rules/blend { Blend }
 import ../rules/legs { blended_moisture, blended_temperature, mix }
-import ../rules/moist_air { Air, Percent, enthalpy }
+import ../rules/moist_air { Air, Percent }
 import ../rules/outline { Outline }
-import ../rules/plant { Plant }
-import ../rules/saturation { Temperature, saturation, saturation_is_gradual, warmer_air_holds_more }
+import ../rules/plant { Plant, least_rise }
+import ../rules/saturation {
+  Temperature, highest_temperature, saturation, saturation_is_gradual, steepest_saturation,
+  warmer_air_holds_more,
+}
 import ./air_facts {
   damper_air_has_more_heat, fog_warms_the_air, fractions_keep_order, products_keep_order,
   saturated_heat_rises, warmer_air_has_more_heat,
@@ -17,8 +20,8 @@ pub proof fn mixture_follows_the_room(mixture: Blend, cooler: Temperature, warme
   claim 0 <= mixture.temperature(warmer) - mixture.temperature(cooler) <= warmer - cooler
 
   share_of_a_gap(
-    min(cooler + mixture.server_rise, 6000) - mixture.outside,
-    min(warmer + mixture.server_rise, 6000) - mixture.outside,
+    min(cooler + mixture.server_rise, highest_temperature) - mixture.outside,
+    min(warmer + mixture.server_rise, highest_temperature) - mixture.outside,
     mixture.return_weight,
     mixture.weight,
   )
@@ -107,8 +110,10 @@ pub proof fn warmer_room_has_more_heat(
 
 // Damper return air counts for a little more in the mixture, but not enough to outweigh its warmth.
 proof fn blend_is_warmer(outside: Air, first: Air, second: Air, share: Percent) {
-  require 200 <= first.temperature <= second.temperature
-  require 0 <= second.moisture - first.moisture <= 92 * (second.temperature - first.temperature)
+  require least_rise <= first.temperature <= second.temperature
+  require 0
+    <= second.moisture - first.moisture
+    <= steepest_saturation * (second.temperature - first.temperature)
   claim blended_temperature(outside, first, share) <= blended_temperature(outside, second, share)
 
   rest = outside.heat_capacity() * (100 - share)

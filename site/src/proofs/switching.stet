@@ -82,7 +82,7 @@ proof fn plan_still_works(
 proof fn split_is_still_tried(one: Plant, other: Plant, outside: Air, plan: Plan) {
   spec settings = plan.journey.settings
 
-  require are_alike_but_for_the_unit(one, other), 0 < settings.wetting < 10
+  require are_alike_but_for_the_unit(one, other), is_token(:evaporate_chill, settings)
   require cheapest_with_share(
     :evaporate_chill,
     one,
@@ -114,6 +114,8 @@ proof fn depth_is_still_tried(one: Plant, other: Plant, outside: Air, plan: Plan
   at = drying.cheapest_of(first, end, one, outside, share)
   best = drying.depths[at]
   prove best == Depth(one.outline, drying.coldest + at)
+  prove drying.proposal(one, outside, share) is some(proposed)
+    and settings == one.limit(Settings { ..proposed, return_share: share })
   prove settings.room == best.room
     and settings.chill == other.mixed(outside, share, best.room).temperature - best.temperature
 }

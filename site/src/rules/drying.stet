@@ -35,7 +35,8 @@ pub fn Depth.electricity_with(self, plant: Plant, outside: Air, share: Percent) 
 pub type Effort = Int where it.abs() <= 1_000_000_000 * joule
 
 // The electricity before rounding, times the chiller's performance, and without the entering air's
-// enthalpy. So it ranks the depths for any one air.
+// enthalpy. So it ranks the depths for any one air. The 10, here and in `least_electricity`, is for
+// the performance being in tenths.
 pub fn Depth.effort(self, plant: Plant) -> Effort {
   @heat_added * joule * plant.performance - 10 * @enthalpy()
 }

@@ -16,6 +16,9 @@ pub data Outline {
 
 pub Outline is Json
 
+// No outline takes air that's warmer than this.
+pub const warmest_intake = 50 * degree
+
 // Opposite edges stay a degree apart, and the humidity edge can't close the outline.
 fn has_room(
   coolest: Temperature,
@@ -25,7 +28,7 @@ fn has_room(
   humidity: Int,
 ) -> Bool {
   0 <= coolest
-    and coolest + degree <= warmest <= 50 * degree
+    and coolest + degree <= warmest <= warmest_intake
     and -30 * degree <= driest
     and driest + degree <= dampest <= 30 * degree
     and 20 <= humidity <= 95

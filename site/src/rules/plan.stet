@@ -28,6 +28,9 @@ pub spec fn is_as_good(found: Plan?, treatment: Treatment, cost: Int) -> Bool {
 // The search only proposes settings. Running them through the plant decides.
 pub fn checked(treatment: Treatment, plant: Plant, outside: Air, settings: Settings) -> Plan? {
   claim never panics
+  claim if result is some(plan) {
+    is_sound(plan, plant, outside) and plan.treatment == treatment
+  }
 
   journey = plant.run(outside, settings)
   if not treatment.permits(journey.settings) or not plant.can_sustain(journey) { return none }

@@ -140,6 +140,10 @@ pub fn Plant.run(self, outside: Air, wanted: Settings) -> Journey {
 
 pub fn Plant.room(self, settings: Settings) -> Temperature { settings.room else @outline.warmest }
 
+// No leg takes more, even if it removes and adds all the heat that a Leg can hold. The proofs need
+// some such bound, to know that a price can't overflow.
+pub const most_leg_electricity = 2_000_000
+
 // Joules of electricity for each kilogram of air. The heater is electric. The fans are left out,
 // since they move the same air whatever is done to it.
 pub fn Plant.electricity(self, leg: Leg) -> Int {
@@ -150,6 +154,7 @@ pub fn Plant.electricity(self, leg: Leg) -> Int {
   @chiller_electricity(leg.heat_removed) + leg.heat_added
 }
 
+// The 10, here and in the claim above, is for the performance being in tenths.
 pub fn Plant.chiller_electricity(self, heat: Int) -> Int { (heat * 10).ceil_div(@performance) }
 
 // The cost is what the electricity and the water come to, rounded down. A tenth of a cent is 10^8

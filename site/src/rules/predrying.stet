@@ -7,7 +7,7 @@ import ./legs
 import ./moist_air { Air, Percent }
 import ./one_stage { one_stage }
 import ./outline { Outline }
-import ./plant { Plant }
+import ./plant { Plant, most_leg_electricity }
 import ./saturation { saturation }
 import ./treatment { Treatment }
 
@@ -22,7 +22,8 @@ pub fn rest_of(treatment: Treatment) -> Treatment {
   if treatment == :predry_mix { :mix_chill } else { :reheat }
 }
 
-type Electricity = Int where 0 <= it <= 6_000_000
+// Three of a journey's legs can take electricity.
+type Electricity = Int where 0 <= it <= 3 * most_leg_electricity
 
 // The settings for the stages after Pretreat, and the joules that those take.
 pub data Finish { settings: Settings, electricity: Electricity }

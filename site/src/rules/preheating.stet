@@ -7,7 +7,7 @@ import ./journey { Settings }
 import ./legs { Drop, evaporate, pad_limit, reheat }
 import ./moist_air { Air, Percent, air_heat, coolest_where, latent_heat, vapor_heat }
 import ./outline { Outline }
-import ./plant { Plant, settling_margin }
+import ./plant { Plant, most_leg_electricity, settling_margin }
 import ./saturation { Moisture, Temperature, highest_temperature }
 import ./treatment { token_amount }
 
@@ -47,7 +47,7 @@ pub fn cheapest_room(plant: Plant, outside: Air, share: Percent, mixture: Blend)
   var best: Temperature? = none
   var lowest = 0, joules = 0
   for room in first..=outline.warmest {
-    invariant 0 <= joules <= 2_000_000
+    invariant 0 <= joules <= most_leg_electricity
     invariant if best is some(found) { room_cost(plant, outside, share, mixture, found) == lowest }
     invariant every cooler in first..room {
       if room_cost(plant, outside, share, mixture, cooler) is some(cost) {

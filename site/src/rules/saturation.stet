@@ -42,13 +42,16 @@ pub proof fn warmer_air_holds_more(cooler: Temperature, warmer: Temperature) {
   claim saturation(cooler) <= saturation(warmer)
 }
 
-// A hundredth of a degree never makes room for more than 92 mg.
+// A hundredth of a degree never makes room for more milligrams than this.
+pub const steepest_saturation = 92
+
 pub proof fn saturation_is_gradual(cooler: Temperature, warmer: Temperature) {
   require cooler <= warmer
-  claim saturation(warmer) - saturation(cooler) <= 92 * (warmer - cooler)
+  claim saturation(warmer) - saturation(cooler) <= steepest_saturation * (warmer - cooler)
   decreases warmer - cooler
 
   if cooler < warmer {
+    // The curve is steepest at its warm end, where a degree makes room for under 9.1 g.
     prove every at in 0..121 { curve[at + 1] - curve[at] <= 9100 }
     saturation_is_gradual(cooler + 1, warmer)
   }

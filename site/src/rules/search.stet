@@ -81,7 +81,7 @@ spec fn beats_all_before(
 }
 
 // Milligrams of water that rounding the pad's drop to a hundredth of a degree can waste.
-const rounding_water = 5
+pub const rounding_water = 5
 
 // This is the one exception to taking the cheapest. With electricity that's free, or nearly,
 // running the heater to trim that waste costs less. But it isn't a reason to say that outside air

@@ -241,7 +241,8 @@ data Trial {
   water_price: Fifths,
 }
 
-// The plant can keep this up: the room gets no warmer, cooler, damper or drier with each pass.
+// The plant can keep this up: the room gets no warmer, cooler, damper or drier with each pass. The
+// 60 °C at which return air stops is written out, to check `highest_temperature`.
 fn lasts(plant: Plant, way: journey.Journey) -> Bool {
   plant.outline.holds(way.intake())
     and plant.can_sustain(way)

@@ -13,6 +13,7 @@ pub fn in_hundredths(shift: WeatherShift) -> Int { shift * degree / 10 }
 
 // The moisture stays, unless the air is cooled past its dew point and can't hold it all.
 pub fn shifted_air(air: Air, shift: WeatherShift) -> Air {
+  // The numbers are written out to check the code's: tenths of a degree, from −60 to 60 °C.
   claim result.temperature == max(-6000, min(air.temperature + 10 * shift, 6000))
   claim result.moisture == min(air.moisture, saturation(result.temperature))
 
