@@ -84,7 +84,7 @@ fn to_half_degree(temperature: Int) -> Int { (temperature + 25).floor_div(50) * 
 // What an arrow key does. `right` and `up` are each -1, 0 or 1.
 pub fn Grip.nudged(self, study: Study, right: Int, up: Int) -> Study {
   match self {
-    :outside => Study { ..study, outside: shifted(study.outside, right, up) }
+    :outside => Study { ..study, outside: nudged_air(study.outside, right, up) }
     :returned =>
       study.with_return_at(study.journey().returned.temperature + (right + up) * degree / 2)
     :stage(stage) => {
@@ -110,7 +110,7 @@ fn heading(stage: Stage, journey: Journey) -> Int {
   if is_warming { 1 } else { -1 }
 }
 
-fn shifted(air: Air, right: Int, up: Int) -> Air {
+fn nudged_air(air: Air, right: Int, up: Int) -> Air {
   temperature =
     (air.temperature + right * degree / 2).clamp(lowest_temperature, highest_temperature)
   Air.capped(temperature, max(air.moisture + up * 250, 0))

@@ -82,7 +82,7 @@ spec fn water_left_behind(way: Journey) -> Int {
 // `settling_margin`.
 pub proof fn plans_only_drain_what_came_in(plant: Plant, outside: Air) {
   claim if cheapest(plant, outside) is some(plan) {
-    plan.journey.drained() <= water_left_behind(plan.journey) + 100 * 50
+    plan.journey.drained_hundredths() <= water_left_behind(plan.journey) + 100 * 50
   }
 
   // The return air brings back no more than the intake took in, but for that much.

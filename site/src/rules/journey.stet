@@ -1,7 +1,7 @@
 // The air's whole way from outside to the servers' intake.
 import json { Json }
 import ./moist_air { Air, Percent }
-import ./legs { Drop, Leg, Shift }
+import ./legs { Drop, Leg, Warming }
 import ./saturation { Temperature }
 
 // The stages, in the order that the air meets them.
@@ -12,7 +12,7 @@ pub type Stage = pretreat | mix | evaporate | chill | reheat
 // the intake temperature that the return air is reckoned from, which is the outline's warmest edge
 // if it's none.
 pub data Settings {
-  pretreat: Shift = 0,
+  pretreat: Warming = 0,
   return_share: Percent = 0,
   wetting: Drop = 0,
   chill: Drop = 0,
@@ -72,7 +72,7 @@ pub fn follow(
   spec share = settings.return_share
   spec water =
     outside.moisture * (100 - share) + returned.moisture * share + 100 * result.evaporated()
-  claim 0 <= water - 100 * result.intake().moisture - result.drained() < 100
+  claim 0 <= water - 100 * result.intake().moisture - result.drained_hundredths() < 100
   claim result.keeps_to_its_jobs()
   claim result.outside == outside and result.returned == returned and result.settings == settings
   claim if settings == Settings {} { result.intake() == outside }
@@ -103,9 +103,9 @@ pub fn Journey.intake(self) -> Air { @reheated.air }
 
 pub fn Journey.evaporated(self) -> Int { @wetted.evaporated }
 
-// This is in hundredths of a milligram for each kilogram of the whole airflow, so that none is lost
-// when little air passes through the make-up unit.
-pub fn Journey.drained(self) -> Int {
+// Hundredths of a milligram for each kilogram of the whole airflow, so that none is lost when
+// little air passes through the make-up unit.
+pub fn Journey.drained_hundredths(self) -> Int {
   @pretreated.drained * @percent_through(:pretreat) + 100 * (@mixed.drained + @chilled.drained)
 }
 

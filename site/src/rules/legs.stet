@@ -15,7 +15,7 @@ pub fn as_drop(difference: Int) -> Drop {
 }
 
 // How far to warm, or if it's negative, to cool.
-pub type Shift = Int
+pub type Warming = Int
   where lowest_temperature - highest_temperature <= it <= highest_temperature - lowest_temperature
 
 // No two airs on the chart are further apart than this.
@@ -168,11 +168,11 @@ pub fn reheat(entering: Air, rise: Drop) -> Leg {
 }
 
 // A make-up unit has a coil and a heater, and runs one or the other.
-pub fn pretreat(entering: Air, shift: Shift, coil: Temperature) -> Leg {
-  claim if shift <= 0 { result == chill(entering, -shift, coil) }
-  claim if shift >= 0 { result == reheat(entering, shift) }
-  claim if shift == 0 { result == Leg { air: entering } }
+pub fn pretreat(entering: Air, warming: Warming, coil: Temperature) -> Leg {
+  claim if warming <= 0 { result == chill(entering, -warming, coil) }
+  claim if warming >= 0 { result == reheat(entering, warming) }
+  claim if warming == 0 { result == Leg { air: entering } }
 
-  if shift == 0 { return Leg { air: entering } }
-  if shift < 0 { chill(entering, -shift, coil) } else { reheat(entering, shift) }
+  if warming == 0 { return Leg { air: entering } }
+  if warming < 0 { chill(entering, -warming, coil) } else { reheat(entering, warming) }
 }

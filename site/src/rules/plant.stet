@@ -67,8 +67,8 @@ pub fn Plant.limit(self, wanted: Settings) -> Settings {
 }
 
 // The make-up unit needs the chiller to chill, and the heater to heat.
-pub fn Plant.can_pretreat(self, shift: Int) -> Bool {
-  @has(:pretreat) and @has(if shift < 0 { :chill } else { :reheat })
+pub fn Plant.can_pretreat(self, warming: Int) -> Bool {
+  @has(:pretreat) and @has(if warming < 0 { :chill } else { :reheat })
 }
 
 pub spec fn Plant.allows(self, settings: Settings) -> Bool {

@@ -70,7 +70,7 @@ test "the make-up unit is billed for the outside air alone, and return air follo
   way = plant.run(muggy, Settings { pretreat: -2000, return_share: 75 })
   expect way.pretreated == Leg { air: air_at(10.0, 7.629), heat_removed: 46_920, drained: 10_371 }
   expect way.returned == air_at(37.0, 7.629) and way.mixed.air == air_at(30.25, 7.629)
-  expect way.drained() == 10_371 * 25 and plant.cost(way) == plant.price(2933, 0)
+  expect way.drained_hundredths() == 10_371 * 25 and plant.cost(way) == plant.price(2933, 0)
 
   closed = plant.run(muggy, Settings { pretreat: -2000, return_share: 100 })
   expect closed.pretreated == Leg { air: muggy } and closed.returned.moisture == plant.outline.top()

@@ -593,5 +593,5 @@ test "a good chiller doesn't dry the air that goes round again" {
   plan = cheapest(plant, Air.at_humidity(2800, 80.0)) else panic("this air can be reached")
   expect plan.treatment == :chill_reheat and plan.journey.settings.return_share == 99
   expect plan.journey.intake().moisture is 8850..=8949
-  expect plan.journey.drained() / 100 is 100..=152
+  expect plan.journey.drained_hundredths() / 100 is 100..=152
 }

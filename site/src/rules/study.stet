@@ -104,8 +104,8 @@ pub fn Study.reach_below(self, journey: Journey, stage: Stage) -> Int {
   min(@plant.coil - journey.outside.temperature, 0)
 }
 
-fn Study.can_pretreat(self, journey: Journey, shift: Int) -> Bool {
-  @plant.can_pretreat(shift) and journey.settings.return_share < 100
+fn Study.can_pretreat(self, journey: Journey, warming: Int) -> Bool {
+  @plant.can_pretreat(warming) and journey.settings.return_share < 100
 }
 
 // Takes over one stage by hand, and leaves the others as they were.

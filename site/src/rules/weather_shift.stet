@@ -9,7 +9,7 @@ pub type WeatherShift = Int where -widest_shift <= it <= widest_shift
 
 pub const widest_shift = 100
 
-pub fn in_hundredths(shift: WeatherShift) -> Int { shift * degree / 10 }
+pub fn shift_in_hundredths(shift: WeatherShift) -> Int { shift * degree / 10 }
 
 // The moisture stays, unless the air is cooled past its dew point and can't hold it all.
 pub fn shifted_air(air: Air, shift: WeatherShift) -> Air {
@@ -21,7 +21,7 @@ pub fn shifted_air(air: Air, shift: WeatherShift) -> Air {
   claim result.moisture <= air.moisture
   claim result.moisture == air.moisture or (shift < 0 and result.is_saturated())
 
-  wanted = air.temperature + in_hundredths(shift)
+  wanted = air.temperature + shift_in_hundredths(shift)
   temperature = wanted.clamp(lowest_temperature, highest_temperature)
   proof warmer_air_holds_more(air.temperature, max(air.temperature, temperature))
   Air.capped(temperature, air.moisture)

@@ -7,8 +7,13 @@ import ./search { cheapest, cheapest_given }
 import ./treatment { Treatment }
 
 // For each kilogram of air: joules, milligrams, hundredths of a milligram, and billionths of a
-// cent.
-pub data Usage { electricity: Int = 0, evaporated: Int = 0, drained: Int = 0, cost: Int = 0 }
+// cent. Drained water needs the finer unit, since only a percentage of the air is pretreated.
+pub data Usage {
+  electricity: Int = 0,
+  evaporated: Int = 0,
+  drained_hundredths: Int = 0,
+  cost: Int = 0,
+}
 
 // An unreachable hour has no treatment, and uses nothing.
 pub data Outcome { treatment: Treatment?, usage: Usage = Usage {} }
@@ -33,7 +38,7 @@ pub spec fn is_usage_of(usage: Usage, plant: Plant, journey: Journey) -> Bool {
   drained = a.drained + b.drained + c.drained + d.drained
   0 <= 100 * (usage.electricity - joules) - percent * plant.electricity(unit) < 100
     and 100 * usage.evaporated == 100 * evaporated + percent * unit.evaporated
-    and usage.drained == 100 * drained + percent * unit.drained
+    and usage.drained_hundredths == 100 * drained + percent * unit.drained
     and plant.is_price_of(usage.cost, usage.electricity, usage.evaporated)
 }
 
@@ -60,7 +65,7 @@ fn usage_of(plant: Plant, journey: Journey) -> Usage {
   Usage {
     electricity: plant.total_electricity(journey),
     evaporated: journey.evaporated(),
-    drained: journey.drained(),
+    drained_hundredths: journey.drained_hundredths(),
     cost: plant.cost(journey),
   }
 }
@@ -84,7 +89,8 @@ pub fn tally(outcomes: [Outcome]) -> List<Tally> {
   // So the year's totals leave no hour out, and count none twice.
   claim result.sum(row => row.usage.electricity) == outcomes.sum(hour => hour.usage.electricity)
   claim result.sum(row => row.usage.evaporated) == outcomes.sum(hour => hour.usage.evaporated)
-  claim result.sum(row => row.usage.drained) == outcomes.sum(hour => hour.usage.drained)
+  claim result.sum(row => row.usage.drained_hundredths)
+    == outcomes.sum(hour => hour.usage.drained_hundredths)
   claim result.sum(row => row.usage.cost) == outcomes.sum(hour => hour.usage.cost)
 
   var rows = List.filled_by(unreachable_row + 1, at => Tally { treatment: Treatment.all.get(at) })
@@ -109,7 +115,7 @@ pub fn tally(outcomes: [Outcome]) -> List<Tally> {
 pub spec fn adds_up(total: Usage, hours: [Outcome]) -> Bool {
   total.electricity == hours.sum(hour => hour.usage.electricity)
     and total.evaporated == hours.sum(hour => hour.usage.evaporated)
-    and total.drained == hours.sum(hour => hour.usage.drained)
+    and total.drained_hundredths == hours.sum(hour => hour.usage.drained_hundredths)
     and total.cost == hours.sum(hour => hour.usage.cost)
 }
 
@@ -123,7 +129,7 @@ pub fn Usage.plus(self, other: Usage) -> Usage {
   Usage {
     electricity: @electricity + other.electricity,
     evaporated: @evaporated + other.evaporated,
-    drained: @drained + other.drained,
+    drained_hundredths: @drained_hundredths + other.drained_hundredths,
     cost: @cost + other.cost,
   }
 }
@@ -131,7 +137,7 @@ pub fn Usage.plus(self, other: Usage) -> Usage {
 pub fn total_usage(tallies: [Tally]) -> Usage {
   claim result.electricity == tallies.sum(row => row.usage.electricity)
   claim result.evaporated == tallies.sum(row => row.usage.evaporated)
-  claim result.drained == tallies.sum(row => row.usage.drained)
+  claim result.drained_hundredths == tallies.sum(row => row.usage.drained_hundredths)
   claim result.cost == tallies.sum(row => row.usage.cost)
 
   var total = Usage {}

@@ -22,7 +22,7 @@ test "the year's electricity, drained water and cost are its hours' added up" {
   expect total_usage(tally(sort_hours(Plant { switched_off: [:pretreat, :mix] }, hours))) == Usage {
     electricity: 2 * 16_949,
     evaporated: 3979,
-    drained: 2 * 735_400,
+    drained_hundredths: 2 * 735_400,
     cost: 2 * 56_496_666 + 3979 * 250,
   }
 }
@@ -81,7 +81,7 @@ test "with the make-up unit off, a year's figures are just what they were" {
   rows = sorted_year(climate, Plant { most_return, switched_off: [:pretreat] })
   expect rows[..9].map(row => row.hours) == counts and rows.last()?.hours == unreachable
   total = total_usage(rows)
-  expect [total.electricity, total.evaporated, total.drained, total.cost] == usage
+  expect [total.electricity, total.evaporated, total.drained_hundredths, total.cost] == usage
 }
 
 test "predrying makes the damp hours cheaper" {

@@ -29,15 +29,16 @@ pub live climate: Climate? = if @pasted is none {
   @source.value.climate
 }
 
-live chosen: Weather = if @climate is some(sample) {
+live unshifted: Weather = if @climate is some(sample) {
   sample.year()
 } else {
   @pasted else panic("with no climate there's pasted weather")
 }
 
+// What's wanted follows the settings at once, and what's shown catches up when it has been sorted.
 live wanted_plant = desk.current.plant
 live wanted_shift = desk.current.weather_shift
-pub live wanted_weather = @chosen.shifted(@wanted_shift)
+pub live wanted_weather = @unshifted.shifted(@wanted_shift)
 
 // The outcomes are kept with what they were worked out from, so the two are never shown apart.
 // `weather` has already been shifted.
@@ -64,8 +65,8 @@ pub fn adopt(next: Weather) {
   choose(none)
 }
 
-// The year for the weather and settings that are chosen at the call, which may not be on show yet.
-pub fn sorted_as_chosen() -> Sorted {
+// The year for the plant and the shifted weather that are wanted at the call.
+pub fn sorted_as_wanted() -> Sorted {
   if not @is_sorting and @sorted is some(last) { return last }
   (setup, shift, hours) = (copy @wanted_plant, @wanted_shift, copy @wanted_weather)
   pairs = as_pairs(hours.hours.map(hour => hour.air))
@@ -77,6 +78,6 @@ pub fn sorted_as_chosen() -> Sorted {
 task keep_sorted {
   loop {
     await until @is_sorting
-    @sorted = await sorted_as_chosen()
+    @sorted = await sorted_as_wanted()
   }
 }

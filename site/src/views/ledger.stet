@@ -10,11 +10,12 @@ import ./words { result_label }
 
 pub data Bill { kilowatt_hours: F64, liters: F64, drained_liters: F64, dollars: F64 }
 
+// The division by 100 is for drained water being counted in hundredths of a milligram.
 pub fn Bill.of(usage: Usage, airflow: Airflow) -> Bill {
   Bill {
     kilowatt_hours: kilowatts(usage.electricity, airflow),
     liters: liters_an_hour(usage.evaporated, airflow),
-    drained_liters: liters_an_hour(usage.drained, airflow) / 100.0,
+    drained_liters: liters_an_hour(usage.drained_hundredths, airflow) / 100.0,
     dollars: dollars_an_hour(usage.cost, airflow),
   }
 }

@@ -3,7 +3,7 @@ import ../rules/journey { Stage }
 import ../rules/moist_air { Air }
 import ../rules/outline { Edge, Outline }
 import ../rules/treatment { Treatment }
-import ../rules/weather_shift { WeatherShift, in_hundredths }
+import ../rules/weather_shift { WeatherShift, shift_in_hundredths }
 
 pub table stage_label(stage: Stage) -> Str {
   :pretreat  => "Pretreat"
@@ -31,7 +31,7 @@ pub fn describe(air: Air) -> Text {
 }
 
 pub fn describe_shift(shift: WeatherShift) -> Text {
-  "{celsius(in_hundredths(shift).abs())} {if shift < 0 { "cooler" } else { "warmer" }}"
+  "{celsius(shift_in_hundredths(shift).abs())} {if shift < 0 { "cooler" } else { "warmer" }}"
 }
 
 pub fn edge_value(outline: Outline, edge: Edge) -> Text {

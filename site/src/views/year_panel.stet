@@ -149,7 +149,7 @@ action download_all() {
   overlap if running
 
   flow = @airflow
-  year = await almanac.sorted_as_chosen()
+  year = await almanac.sorted_as_wanted()
   rows = hour_rows(year.weather.hours, year.outcomes, flow)
   Files.download(File([hours_csv(rows)], "sorted-hours.csv"))
 }

@@ -55,10 +55,13 @@ fn Climate.air_at(self, position: Size, warm_spell: F64, damp_spell: F64) -> Air
   time_of_day = (tau * (F64(position) - hottest_hour) / 24.0).cos()
   daily_mean = @mean + @seasons * season + @spells * warm_spell
   dew_point = daily_mean - @dryness - @seasons * season * 0.15 + @dryness.sqrt() * damp_spell * 0.9
-  Air.capped(in_hundredths(daily_mean + @days * time_of_day), saturation(in_hundredths(dew_point)))
+  Air.capped(
+    nearest_temperature(daily_mean + @days * time_of_day),
+    saturation(nearest_temperature(dew_point)),
+  )
 }
 
-fn in_hundredths(celsius: F64) -> Temperature {
+fn nearest_temperature(celsius: F64) -> Temperature {
   (celsius * 100.0).round().to_int_clamped(lowest_temperature, highest_temperature)
 }
 
