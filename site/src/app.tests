@@ -67,6 +67,29 @@ test "a drag straight after a shift is typed keeps the shift, and isn't shifted"
   expect (tab.value(shift_field), tab.value("Outside temperature")) == ("2", "42")
 }
 
+test "a grip is taken hold of where it was drawn, though the press sets a field that moves it" {
+  tab = open_page()
+  tab.type("Outside temperature", "30")
+  pull(tab, "Outside", -0.1, 0.0)
+  tab.pointer_up()
+  expect tab.value("Outside temperature") == "37"
+  tab.click("Undo")
+  expect tab.value("Outside temperature") == "30"
+}
+
+test "a finger's drag leaves a field to be typed in" {
+  tab = open_page()
+  tab.type(shift_field, "2")
+  tab.finger_down("Drag: Outside", 15.0, 15.0)
+  tab.finger_move(css(".plot"), 600.0, 400.0)
+  tab.finger_up()
+  dragged = tab.value("Outside temperature")
+  expect dragged != "42" and tab.is_focused(shift_field)
+  tab.press("enter")
+  wait(1s)
+  expect tab.is_visible("2.0 °C warmer") and tab.value("Outside temperature") == dragged
+}
+
 test "outside air can't be dragged past saturation" {
   tab = open_page()
   pull(tab, "Outside", -0.55, 0.2)
