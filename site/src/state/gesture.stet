@@ -5,12 +5,13 @@ import ../chart/placing { Place, Plot, place_all }
 import ../rules/study { Study }
 import ./almanac
 import ./desk
+import ./latest
 
 // A press that moves fewer pixels than this is only a click.
 const slack = 3.0
 
-// Each move is worked out afresh from how things were at the press. The frame is held too, or it
-// could shrink under the pointer.
+// Each move is worked out afresh from `before`, which is none until the first. The frame is held
+// too, or it could shrink under the pointer.
 data Drag {
   grip: Grip,
   place: Place?,
@@ -18,8 +19,7 @@ data Drag {
   pressed_at: (F64, F64),
   anchor: Spot,
   frame: Frame,
-  before: Study,
-  has_moved: Bool = false,
+  before: Study? = none,
 }
 
 var drag: Drag? = none
@@ -49,7 +49,6 @@ pub fn press(grip: Grip, event: PointerEvent) {
     pressed_at: (event.client_x, event.client_y),
     anchor: @shown_frame.spot(grip.air(desk.current, desk.journey)),
     frame: @shown_frame,
-    before: desk.current,
   }
 }
 
@@ -57,17 +56,16 @@ pub fn press(grip: Grip, event: PointerEvent) {
 pub fn follow(event: PointerEvent) {
   now = @drag else return
   (across, down) = (event.client_x - now.pressed_at.0, event.client_y - now.pressed_at.1)
-  if event.id != now.pointer or (not now.has_moved and across.hypot(down) < slack) { return }
+  if event.id != now.pointer or (now.before is none and across.hypot(down) < slack) { return }
 
   to = Spot {
     x: now.anchor.x + 100.0 * across / event.width,
     y: now.anchor.y + 100.0 * down / event.height,
   }
 
-  // A field that was being typed in is only set just after the press, when it loses the focus.
-  before = if now.has_moved { copy now.before } else { copy desk.current }
+  before = latest.study_to_drag(now.before)
   desk.preview(now.grip.dragged(before, now.frame, to, event.width / event.height))
-  @drag = Drag { ..now, before, has_moved: true }
+  @drag = Drag { ..now, before }
 }
 
 pub fn release(event: PointerEvent) {

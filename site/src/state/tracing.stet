@@ -4,6 +4,7 @@ import ../weather/weather { Hour }
 import ./almanac
 import ./desk
 import ./gesture
+import ./latest
 
 var picked: Hour? = none
 
@@ -17,10 +18,9 @@ fn is_on_show(candidate: Hour) -> Bool {
     and almanac.wanted_weather.at(candidate.position) == candidate
 }
 
-// This is part of a gesture, which `desk.keep` ends. The hour is looked up afresh, since the ones
-// that are drawn have the last shift until the year has been sorted again.
+// This is part of a gesture, which `desk.keep` ends.
 pub fn preview(drawn: Hour) {
-  next = almanac.wanted_weather.at(drawn.position) else return
+  next = latest.hour(drawn) else return
   @picked = next
   desk.preview(Study { ..desk.current, outside: next.air, by_hand: none })
 }

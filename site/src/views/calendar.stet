@@ -1,9 +1,9 @@
 // The year as a strip, with a column for each day and a row for each hour.
-import browser
 import icons { Icon }
 import ../chart/marks
 import ../state/almanac
 import ../state/desk
+import ../state/latest
 import ../state/tracing
 import ../weather/weather { hours_in_a_day }
 import ./words { result_name }
@@ -46,9 +46,7 @@ pub view Calendar() {
       aria-valuetext={tracing.hour?.when else "No hour chosen"}
       on.pointerdown={
         if event.button != 0 or @pointer is not none { return }
-
-        // A shift that has just been typed isn't set until its field loses the focus.
-        if document.active_element is some(field) { field.blur() }
+        latest.leave_field()
         tracing.stop()
         @pointer = event.id
         scrub(event)

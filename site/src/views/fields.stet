@@ -1,4 +1,6 @@
-// Fields for numbers. An entry that's out of range is brought to the nearest that's allowed.
+// Fields for numbers. An entry that's out of range is brought to the nearest that's allowed. It's
+// only set by Enter, or when its field loses the focus, and state/latest.stet says what that means
+// for the other controls.
 import ../rules/moist_air { Air }
 import ../rules/saturation { highest_temperature, lowest_temperature }
 

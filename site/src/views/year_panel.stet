@@ -7,6 +7,7 @@ import ../rules/treatment { Treatment }
 import ../rules/year { total_usage }
 import ../state/almanac
 import ../state/desk
+import ../state/latest
 import ../state/tracing
 import ./ledger { Bill, HourRow, TreatmentRow, hour_rows, hours_csv }
 import ./words { celsius, figure, money, percentage, result_label, result_name }
@@ -143,13 +144,12 @@ view Hours() {
   </DataTable>
 }
 
-// The rows on show may be from before the last change, since the click itself can set a field. Each
-// click takes what's chosen at once, so it doesn't wait for an earlier one.
+// Each click takes what's chosen at once, so it doesn't wait for an earlier one.
 action download_all() {
   overlap if running
 
   flow = @airflow
-  year = await almanac.sorted_as_wanted()
+  year = await latest.year()
   rows = hour_rows(year.weather.hours, year.outcomes, flow)
   Files.download(File([hours_csv(rows)], "sorted-hours.csv"))
 }
