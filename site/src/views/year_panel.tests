@@ -1,6 +1,6 @@
 import test_tabs { BrowserTab, css, open_tab, wait }
 import ../helpers {
-  download, enter, four_hours, paste_weather, reading, rows_in, six_hours, totals,
+  download, enter, four_hours, paste_weather, preview_weather, reading, rows_in, six_hours, totals,
 }
 
 with test_tabs
@@ -96,6 +96,27 @@ test "a search narrows the hours that are listed, but not those that are downloa
   wait(1s)
   expect rows(tab) == ["Day 1, 03:00 | 26.0 °C | 70% | Predry + mix | 248 | 0 | 671 | $29.81"]
   expect rows_in(download(tab)).map(cells => cells[1]) == ["25.00", "16.00", "35.00", "26.00"]
+}
+
+test "README.md's example gives the answer that it shows" {
+  tab = open_tab("/")
+  preview_weather(tab, """
+    Time,Temp (C),RH (%)
+    09:00,16,50
+    10:00,25,40
+    11:00,35,20
+    12:00,26,70
+    """)
+  tab.click("Sort 4 hours")
+  wait(1s)
+  expect tab.texts(css(".answer"))[0].starts_with("Outside air does the job for 3 of 4 hours")
+  tab.click("Hour by hour")
+  expect rows(tab) == [
+    "09:00 | 16.0 °C | 50% | Mix | 0 | 0 | 0 | $0",
+    "10:00 | 25.0 °C | 40% | Outside air alone | 0 | 0 | 0 | $0",
+    "11:00 | 35.0 °C | 20% | Evaporate | 0 | 1,150 | 0 | $2.88",
+    "12:00 | 26.0 °C | 70% | Predry + mix | 248 | 0 | 671 | $29.81",
+  ]
 }
 
 test "an unreachable hour isn't downloaded as a free one" {
