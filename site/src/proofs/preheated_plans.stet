@@ -43,7 +43,6 @@ pub proof fn preheated_and_wetted(plant: Plant, outside: Air, settings: Settings
     prove kept.journey.evaporated() * plant.water_price
       <= (heated.journey.evaporated() + rounding_water) * plant.water_price
     prove heated.cost >= heated.journey.evaporated() * plant.water_price
-    prove is_kept_in_the_headline(kept, plant, heated.cost)
   }
 }
 
@@ -57,7 +56,6 @@ proof fn preheating_is_weighed(plant: Plant, outside: Air, settings: Settings, f
     or is_as_good(found, :preheat_evaporate, plant.cost(plant.run(outside, settings)))
 
   share = settings.return_share
-  settings_are_a_blend(plant, outside, settings)
   least_cost_is_a_floor(plant, outside, settings)
   preheating_is_matched(plant, outside, settings, 1)
   if settings.pretreat >= token_amount {

@@ -110,7 +110,6 @@ proof fn depth_is_still_tried(one: Plant, other: Plant, outside: Air, plan: Plan
   prove drying.coldest == Drying(other).coldest and drying.depths.size == Drying(other).depths.size
   prove end == Drying(other).range_end(other, outside, share) and 0 < end <= drying.depths.size
   first = drying.range_start(one, outside, share)
-  prove first == Drying(other).range_start(other, outside, share)
   at = drying.cheapest_of(first, end, one, outside, share)
   best = drying.depths[at]
   prove best == Depth(one.outline, drying.coldest + at)
