@@ -83,10 +83,10 @@ spec fn beats_all_before(
 // Milligrams of water that rounding the pad's drop to a hundredth of a degree can waste.
 pub const rounding_water = 5
 
-// This is the one exception to taking the cheapest. With electricity that's free, or nearly,
-// running the heater to trim that waste costs less. But it isn't a reason to say that outside air
-// can't do the job, so an hour in the headline keeps its plan unless preheating saves more water
-// than that.
+// This is the only place where a cheaper plan is passed over. With electricity that's free, or
+// nearly, running the heater to trim that waste costs less. But it isn't a reason to say that
+// outside air can't do the job, so an hour in the headline keeps its plan unless preheating saves
+// more water than that.
 fn preheated_if_worthwhile(
   take unpreheated: Plan?,
   plant: Plant,
