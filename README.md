@@ -42,7 +42,7 @@ From there, you can drag the points and the outline's edges, or use the arrow ke
 - **The cheapest.** No listed treatment reaches the outline for less, apart from [two small exceptions](#which-plan-is-cheapest), and a tie goes to the earlier one. An hour is only unreachable if none reaches it. Both rules cover whole percentages of return air and hundredths of a degree, in a room that stays steady.
 - **The headline.** It counts every hour that needs nothing or only mixing, whatever the prices, and none that runs the chiller, the heater or the make-up unit.
 - **The make-up unit.** Switching it on never makes an hour dearer or unreachable. Only the last three treatments use it, and never while it's off.
-- **The bill and the counts.** Each hour gets its own plan's treatment, electricity, water and drained water, and is [billed for just those](#which-plan-is-cheapest). Each treatment's figures, and the year's, are their hours' added up. With the unreachable, the counts total the hours that were read, and the headline is the sum of the first four.
+- **The bill and the counts.** Each hour gets its own plan's treatment, electricity, water and drained water, and [costs what its electricity and water come to](#which-plan-is-cheapest). Each treatment's figures, and the year's, are their hours' added up. With the unreachable, the counts total the hours that were read, and the headline is the sum of the first four.
 - **The shift.** It changes each hour's air [as described below](#shifting-the-weather), and keeps the hours' number, order and times.
 - **Pasted lines.** None goes missing, unless the whole text is refused. Apart from blank lines and the first table's headings, each becomes an hour, a line of units, a further reading in an hour that's counted, or a line that's reported.
 
